@@ -6,16 +6,58 @@ pub type SessionId = Text where it.size > 0 and it.bytes.all(byte => byte is '0'
 // The holders of a story are numbered from 1, and a number is never used again.
 pub type Turn = Int where it >= 1
 
+// A length of time, or a reading of the clock that starts at boot. Any Duration fits.
+pub type Millis = Int where 0 <= it < 1 << 53
+
+// The extra time that a holder gets by asking for a moment.
+pub const moment: Millis = 30_000
+
 pub type Rank = routine | correction
 
 pub fn Rank.outranks(self, other: Rank) -> Bool { self is :correction and other is :routine }
 
 pub data Colleague { session: SessionId, name: Text, rank: Rank }
 
-// Tickets are numbered in the order that requests arrive.
-pub data Request { who: Colleague, ticket: Int }
+pub data Request {
+  who: Colleague,
+  ticket: Int,  // Tickets are numbered in the order that requests arrive.
+  filed: Millis,
+  deadline: Millis,              // How long a holder has to answer.
+  moment_asked: Millis? = none,  // When the present holder last asked this request for a moment.
+}
 
-pub data Holder { who: Colleague, turn: Turn }
+pub data Holder { who: Colleague, turn: Turn, since: Millis }
+
+// When the holder's time to answer ends. It starts again for each holder, or a request that had
+// waited long would take the story from the one ahead of it at once.
+fn Request.answer_by(self, holder: Holder) -> Int { max(@filed, holder.since) + @deadline }
+
+// When this request ends the holder's turn. A moment counts once, except that a correction may go
+// on asking a routine edit for more.
+pub fn Request.due(self, holder: Holder) -> Int {
+  // Nobody loses the story before the deadline, counted from the request and from their own start.
+  claim result >= @filed + @deadline and result >= holder.since + @deadline
+
+  // Silence buys no time.
+  claim if @moment_asked is none { result <= max(@filed, holder.since) + @deadline }
+
+  // However often a holder asks, only a correction can keep anyone waiting for a second moment.
+  claim if holder.who.rank is :routine or @who.rank is :correction {
+    result <= max(@filed, holder.since) + @deadline + 30_000
+  }
+
+  // Even a correction has to keep asking.
+  claim if @moment_asked is some(asked) {
+    result <= max(asked, max(@filed, holder.since) + @deadline) + 30_000
+  }
+
+  asked = @moment_asked else return @answer_by(holder)
+  if holder.who.rank.outranks(@who.rank) {
+    max(asked, @answer_by(holder)) + moment
+  } else {
+    @answer_by(holder) + moment
+  }
+}
 
 pub table Ending {
   finished
@@ -65,7 +107,7 @@ pub fn Roster.place_of(self, session: SessionId) -> Int? {
   @queue.find_where(request => request.who.session == session)
 }
 
-pub fn Roster.file_request(edit self, who: Colleague) {
+pub fn Roster.file_request(edit self, who: Colleague, deadline: Millis, now: Millis) {
   claim @seat == old @seat
   claim @queue.size == old @queue.size + 1
   claim every request in old @queue { @queue.has(request) }
@@ -75,23 +117,25 @@ pub fn Roster.file_request(edit self, who: Colleague) {
 
   place = @queue.find_where(request => who.rank.outranks(request.who.rank)) else @queue.size
   @last_ticket += 1
-  @queue.insert(place, Request { who, ticket: @last_ticket })
+  @queue.insert(place, Request { who, ticket: @last_ticket, filed: now, deadline })
 }
 
 // Gives the story to the first in line, unless someone still holds it.
-pub fn Roster.grant(edit self) {
+pub fn Roster.grant(edit self, now: Millis) {
   claim if old @seat is :held(_) or old @queue.is_empty() {
     self == old self
   } else {
     @seat is :held(holder)
       and holder.who == old @queue[0].who
       and holder.turn == (old self).last_turn() + 1
-      and @queue == old @queue[1..]
+      and holder.since == now
+      and @queue == (old @queue[1..]).map(request => Request { ..request, moment_asked: none })
   }
 
   if @seat is :held(_) or @queue.is_empty() { return }
   first = @queue.remove(0)
-  @seat = :held(Holder { who: first.who, turn: @last_turn() + 1 })
+  @seat = :held(Holder { who: first.who, turn: @last_turn() + 1, since: now })
+  @queue = @queue.map(request => Request { ..request, moment_asked: none })
 }
 
 // Ends this session's turn. It does nothing if the turn is over already.
@@ -113,4 +157,51 @@ pub fn Roster.forget(edit self, session: SessionId) {
 
   @release(session, :vanished)
   @queue.retain(request => request.who.session != session)
+}
+
+// Asks for a moment from each request that needs an answer. It does nothing unless this session
+// holds the story.
+pub fn Roster.ask_for_moment(edit self, session: SessionId, now: Millis) {
+  claim @seat == old @seat and @queue.size == old @queue.size
+  claim every at, request in @queue {
+    request == Request { ..old @queue[at], moment_asked: request.moment_asked }
+  }
+
+  :held(holder) = @seat else return
+  if holder.who.session != session { return }
+  @queue = @queue.map(request => {
+    if needs_answer(request, holder, now) {
+      Request { ..request, moment_asked: now }
+    } else {
+      request
+    }
+  })
+}
+
+// A moment that can be renewed is renewed when it's half spent, and not on every look.
+fn needs_answer(request: Request, holder: Holder, now: Millis) -> Bool {
+  request.moment_asked is none
+    or (holder.who.rank.outranks(request.who.rank) and request.due(holder) - now < moment / 2)
+}
+
+// When the present turn runs out, or none if the story isn't held or nobody wants it. Any request
+// can end it, though the story then goes to the first in line.
+pub fn Roster.due(self) -> Int? {
+  :held(holder) = @seat else return none
+  @queue.map(request => request.due(holder)).min()
+}
+
+// Supersedes a holder whose time has run out.
+pub fn Roster.enforce_deadlines(edit self, now: Millis) {
+  claim @queue == old @queue
+  claim @seat
+    == if old @seat is :held(holder) and @queue.any(request => request.due(holder) <= now) {
+      :released(holder, :superseded)
+    } else {
+      old @seat
+    }
+
+  if @seat is :held(holder) and @due() is some(due) and due <= now {
+    @seat = :released(holder, :superseded)
+  }
 }
