@@ -1,4 +1,5 @@
 // Who has a story, and who is waiting for it. These are the rules alone, and they use no ports.
+import json { Json }
 
 // A session's random name, which is also the name of its folder.
 pub type SessionId = Text where it.size > 0 and it.bytes.all(byte => byte is '0'..='9' | 'a'..='f')
@@ -78,6 +79,8 @@ pub type Roster {
   claim every later in 0..@queue.size {
     every earlier in 0..later { goes_before(@queue[earlier], @queue[later]) }
   }
+
+pub Roster is Json { is_saved = true }
 
 // Corrections go ahead of routine edits, and requests of equal rank keep their arrival order.
 fn goes_before(first: Request, second: Request) -> Bool {

@@ -1,0 +1,42 @@
+// A story's file, and the hidden folder beside it that has everything else about it:
+//
+//     flood.md
+//     .flood.md.handover/
+//       ledger/N      the Nth version of the roster
+//       staging/      ledger entries that are still being written
+//
+// Colleagues can write to all of this, so it's reached through an io.Folder, which follows no link.
+import error
+import io
+
+const state_suffix = ".handover"
+
+pub type StoryName =
+  Text where not it.is_empty() and not it.starts_with(".") and not it.contains("/"),
+    "must be the name of a file in the desk's folder, with no slash and no dot at the start"
+
+pub type Story { pub readonly desk: read io.Folder, pub readonly name: Text }
+
+pub fn Story.new(desk: io.Folder, name: StoryName) -> Story { Story { desk, name } }
+
+// Returns the path, from the desk's folder, of something in the hidden folder.
+pub fn Story.path(self, below: Str) -> Text { ".{@name}{state_suffix}/{below}" }
+
+// Makes the hidden folder, if it isn't there yet.
+pub fn Story.prepare(self) {
+  for folder in ["ledger", "staging"] { @desk.make_folders(@path(folder)) }
+}
+
+// Returns the names in a folder below the hidden one, which needn't have been made yet.
+pub fn Story.list(self, below: Str) -> List<Text> {
+  @desk.list_names(@path(below)) catch io.Error { reason: :missing, .. } { [] }
+}
+
+// Returns the names there that are numbers, from the lowest.
+pub fn Story.list_numbers(self, below: Str) -> List<Int> {
+  @list(below).filter_map(name => name.to_int()).sorted()
+}
+
+pub fn Story.damaged(self, path: Str, why: Str) -> error.Error {
+  error.other("{@desk.name_of(path)} is damaged: {why}")
+}
