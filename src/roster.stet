@@ -76,6 +76,7 @@ pub type Roster {
   last_ticket: Int = 0,
 }
   claim every request in @queue { request.ticket <= @last_ticket }
+  // allow(slow-guard): each request is a running process, so the queue stays short.
   claim every later in 0..@queue.size {
     every earlier in 0..later { goes_before(@queue[earlier], @queue[later]) }
   }
@@ -103,6 +104,12 @@ pub fn Roster.last_turn(self) -> Int {
     :unused => 0
     :held(holder) | :released(holder, _) => holder.turn
   }
+}
+
+// Returns the sessions that hold the story or are waiting for it.
+pub fn Roster.sessions(self) -> List<SessionId> {
+  waiting: List<SessionId> = @queue.map(request => request.who.session)
+  if @holder() is some(holder) { [holder.who.session] + waiting } else { waiting }
 }
 
 // Returns how many requests are ahead of this session's, or none if it isn't waiting.

@@ -4,6 +4,7 @@
 //     .flood.md.handover/
 //       ledger/N      the Nth version of the roster
 //       staging/      ledger entries that are still being written
+//       sessions/ID/  a running session's lock, and its only way to the story
 //
 // Colleagues can write to all of this, so it's reached through an io.Folder, which follows no link.
 import error
@@ -22,9 +23,14 @@ pub fn Story.new(desk: io.Folder, name: StoryName) -> Story { Story { desk, name
 // Returns the path, from the desk's folder, of something in the hidden folder.
 pub fn Story.path(self, below: Str) -> Text { ".{@name}{state_suffix}/{below}" }
 
+// A story that hasn't been written yet is empty.
+pub fn Story.text(self) -> List<u8> {
+  @desk.read(@name) catch io.Error { reason: :missing, .. } { [] }
+}
+
 // Makes the hidden folder, if it isn't there yet.
 pub fn Story.prepare(self) {
-  for folder in ["ledger", "staging"] { @desk.make_folders(@path(folder)) }
+  for folder in ["ledger", "staging", "sessions"] { @desk.make_folders(@path(folder)) }
 }
 
 // Returns the names in a folder below the hidden one, which needn't have been made yet.

@@ -1,0 +1,56 @@
+// A session's folder, which is both its sign of life and its fence.
+//
+// The session holds an flock on the folder, which the kernel drops however the process ends.
+//
+// A save is a rename from that folder onto the story. So once the folder has been removed, the
+// kernel refuses the save, even if the session was suspended after its last look at the ledger.
+// Renaming the folder wouldn't be enough, since the sleeper may have it open. Nothing may ever make
+// the folder again.
+import codec
+import io
+import ./roster { SessionId }
+import ./story { Story }
+
+pub type Session { pub readonly id: SessionId, _lock: io.Lock }
+
+fn folder(story: Story, id: SessionId) -> Text { story.path("sessions/{id}") }
+
+pub fn Session.begin(story: Story) -> Session {
+  id: SessionId = codec.hex(Random.bytes(16))
+  story.desk.make_folders(folder(story, id), durable: false)
+  Session { id, _lock: story.desk.subfolder(folder(story, id)).lock(wait: 0s) }
+}
+
+// A suspended session counts as alive. The lock that's tried is shared, so that two processes that
+// ask at once don't take each other for the session.
+pub fn is_alive(story: Story, id: SessionId) -> Bool {
+  _probe = story.desk.subfolder(folder(story, id)).lock(wait: 0s, shared: true) catch e {
+    if e.reason is :busy | :missing { return e.reason is :busy }
+    fail e
+  }
+
+  false
+}
+
+// Cuts a session off from the story for good. Returns false if a save or another fence got in the
+// way, and it has to be tried again.
+pub fn fence(story: Story, id: SessionId) -> Bool {
+  story.desk.remove_tree(folder(story, id), durable: false) catch e {
+    if e.reason is not :not_empty | :missing | :busy { fail e }
+  }
+
+  not story.desk.exists(folder(story, id))
+}
+
+// Replaces the story, whole and durably. Returns false, and leaves it alone, if the session has
+// been fenced. A session has to make its saves one at a time.
+pub fn publish(story: Story, id: SessionId, text: [u8]) -> Bool {
+  staged = "{folder(story, id)}/save"
+  {
+    story.desk.remove(staged, durable: false)  // A save that was killed may have left one.
+    story.desk.stage(story.name, text, at: staged, durable: false)
+    story.desk.rename(staged, story.name)
+  } catch io.Error { reason: :missing, .. } { return false }
+
+  true
+}

@@ -1,0 +1,41 @@
+// Moves a story from one holder to the next. There's no daemon, so every running session does this
+// work for all of them, and any can finish what another began.
+import unix { Process }
+import ./ledger { Ledger }
+import ./roster { Millis, Roster }
+import ./session
+import ./story { Story }
+
+// This clock doesn't jump when the date is set, and runs on while the machine sleeps. It starts
+// again at boot, but no session from before then is alive.
+pub fn now() -> Millis { Process.read_clock(:since_boot) / 1_000_000 }
+
+pub fn forget_dead(story: Story, edit roster: Roster) {
+  for id in roster.sessions() {
+    if not session.is_alive(story, id) {
+      _ = session.fence(story, id)  // This only tidies up. A holder is fenced before the grant.
+      roster.forget(id)
+    }
+  }
+}
+
+// Makes whatever changes are due. The end of a turn is saved before its holder is fenced, so that
+// a holder who asks for a moment just in time isn't left with a story that it can't save.
+pub fn advance(story: Story, edit ledger: Ledger) {
+  ledger.change(story, (edit roster) => {
+    forget_dead(story, edit roster)
+    roster.enforce_deadlines(now())
+  })
+
+  ledger.change(story, (edit roster) => fence_and_grant(story, edit roster))
+}
+
+fn fence_and_grant(story: Story, edit roster: Roster) {
+  // No new turn begins until the last holder has been fenced.
+  claim before Roster.grant(granting, _) {
+    if granting.seat is :released(former, _) { session.fence(id: former.who.session) returned true }
+  }
+
+  if roster.seat is :released(former, _) and not session.fence(story, former.who.session) { return }
+  roster.grant(now())
+}
