@@ -50,7 +50,9 @@ pub fn publish(story: Story, id: SessionId, text: [u8]) -> Bool {
     story.desk.remove(staged, durable: false)  // A save that was killed may have left one.
     story.desk.stage(story.name, text, at: staged, durable: false)
     story.desk.rename(staged, story.name)
-  } catch io.Error { reason: :missing, .. } { return false }
+  } catch io.Error { reason: :missing, .. } {
+    return false
+  }
 
   true
 }

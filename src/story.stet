@@ -5,6 +5,7 @@
 //       ledger/N      the Nth version of the roster
 //       staging/      ledger entries that are still being written
 //       sessions/ID/  a running session's lock, and its only way to the story
+//       turns/N/      the Nth holder's draft, which stays after the turn
 //
 // Colleagues can write to all of this, so it's reached through an io.Folder, which follows no link.
 import error
@@ -12,8 +13,8 @@ import io
 
 const state_suffix = ".handover"
 
-pub type StoryName =
-  Text where not it.is_empty() and not it.starts_with(".") and not it.contains("/"),
+pub type StoryName = Text
+  where not it.is_empty() and not it.starts_with(".") and not it.contains("/"),
     "must be the name of a file in the desk's folder, with no slash and no dot at the start"
 
 pub type Story { pub readonly desk: read io.Folder, pub readonly name: Text }
@@ -24,8 +25,10 @@ pub fn Story.new(desk: io.Folder, name: StoryName) -> Story { Story { desk, name
 pub fn Story.path(self, below: Str) -> Text { ".{@name}{state_suffix}/{below}" }
 
 // A story that hasn't been written yet is empty.
-pub fn Story.text(self) -> List<u8> {
-  @desk.read(@name) catch io.Error { reason: :missing, .. } { [] }
+pub fn Story.text(self) -> List<u8> { @read_if_there(@name) else [] }
+
+pub fn Story.read_if_there(self, path: Str) -> List<u8>? {
+  @desk.read(path) catch io.Error { reason: :missing, .. } { none }
 }
 
 // Makes the hidden folder, if it isn't there yet.

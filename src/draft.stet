@@ -1,0 +1,75 @@
+// The working draft of one turn. Its folder has:
+//
+//     draft/NAME   the file that the editor works on, and whatever the editor puts beside it
+//     author       who has the turn
+//     base         the story as this turn found it, or last saved it
+//     saving       the text of a save that's under way, which then becomes `base`
+import json { Json }
+import ./ledger { Ledger }
+import ./roster { Colleague, Holder, Turn }
+import ./session
+import ./story { Story }
+
+pub type Draft { story: Story, pub readonly turn: Turn }
+
+data Author { who: Colleague }
+
+Author is Json { is_saved = true }
+
+pub fn Draft.of(story: Story, turn: Turn) -> Draft { Draft { story, turn } }
+
+fn Draft.path(self, below: Str) -> Text { @story.path("turns/{@turn}/{below}") }
+
+// The file for the editor. It has the story's name, so that the editor knows what kind it is.
+pub fn Draft.file(self) -> Text { @path("draft/{@story.name}") }
+
+pub fn Draft.create(story: Story, holder: Holder, base: [u8], text: [u8]) -> Draft {
+  draft = Draft.of(story, holder.turn)
+  story.desk.make_folders(draft.path("draft"))
+  story.desk.save(draft.path("base"), base)
+  story.desk.save(draft.file(), text)
+  story.desk.save(draft.path("author"), json.encode(Author { who: holder.who }))
+  draft
+}
+
+// Returns none if the draft was never completely created.
+pub fn Draft.author(self) -> Colleague? {
+  saved = try @story.read_if_there(@path("author"))
+  json.decode_saved<Author>(saved).who catch e { fail @story.damaged(@path("author"), "{e}") }
+}
+
+// A save that was stopped just after it replaced the story hasn't updated `base` yet.
+fn Draft.has_unrecorded_save(self, current: [u8]) -> Bool {
+  @story.read_if_there(@path("saving")) is some(saving) and saving == current
+}
+
+// Returns the version of the story that this draft grew from. `current` is the story's text now.
+pub fn Draft.base(self, current: [u8]) -> List<u8> {
+  if @has_unrecorded_save(current) { copy current } else { @story.desk.read(@path("base")) }
+}
+
+// `story_changed` means that something other than handover has changed the story.
+pub type SaveResult = saved | turn_over | story_changed
+
+pub fn Draft.save(self, edit ledger: Ledger) -> SaveResult {
+  // Only this turn's own saves wait for this lock.
+  _lock = @story.desk.subfolder(@story.path("turns/{@turn}")).lock()
+  text = @story.desk.read(@file())
+  current = @story.text()
+
+  // The story is read before the ledger, so that a successor's save isn't taken for an outsider's.
+  // The turn may still end after this look, and then it's the fence that refuses.
+  ledger.refresh(@story)
+  holder = ledger.roster.holder() else return :turn_over
+  if holder.turn != @turn { return :turn_over }
+
+  if @has_unrecorded_save(current) { @story.desk.rename(@path("saving"), @path("base")) }
+  base = @base(current)
+  if text == base { return :saved }
+  if current != base { return :story_changed }
+
+  @story.desk.save(@path("saving"), text)
+  if not session.publish(@story, holder.who.session, text) { return :turn_over }
+  @story.desk.rename(@path("saving"), @path("base"))
+  :saved
+}

@@ -1,0 +1,57 @@
+// Helpers for tests that run the real main on a simulated machine.
+import io
+import tasks
+import server/scenarios { HostProcess, read_file, start_command, wait }
+
+// What each colleague has typed, and their editor hasn't read yet.
+pub shared port Keyboards = Typed { press, next }
+
+pub type Typed { commands: Map<Text, Deque<Text>> = Map() }
+
+pub fn Typed.new() -> Typed { Typed {} }
+
+fn Typed.press(edit self, name: Str, command: Str) {
+  @commands.get_or_insert(name, Deque<Text>()).push_back(command)
+}
+
+fn Typed.next(edit self, name: Str) -> Text? {
+  @commands.get_or_insert(name, Deque<Text>()).pop_front()
+}
+
+// Stands in for the editor of the colleague that USER names. Like a real one, it has a buffer.
+pub fn fake_editor() -> u8 {
+  name = "{Env.get("USER") else panic("each session has a user")}"
+  file: Path = "{Env.args().last() else panic("the draft is the last argument")}"
+  {
+    var buffer = io.read_text(file)
+    while tasks.sleep(50ms) is :woke {
+      command = Keyboards.next(name) else continue
+      match command.cut(' ') {
+        ("add", some(paragraph)) => buffer.add("\n{paragraph}\n")
+        ("replace", some(paragraph)) => buffer = "{paragraph}\n"
+        ("write", _) => io.save(file, buffer)
+        ("exit", some(code)) => return u8(code.to_int() else panic("an exit code"))
+        else => panic("an unknown command")
+      }
+    }
+  } catch _ {}
+
+  1
+}
+
+// Starts a session, and lets it settle.
+pub fn open(name: Str, options: Str = "", story_name: Str = "flood.md") -> HostProcess {
+  process = start_command("USER={name} edit {story_name} {options}")
+  wait(500ms)
+  process
+}
+
+// Gives a colleague's editor these commands, which have semicolons between them.
+pub fn keys(name: Str, commands: Str) {
+  for command in commands.split(';') { Keyboards.press(name, command.trim()) }
+  wait(1s)
+}
+
+pub fn story() -> Text { read_file("flood.md") else "" }
+
+pub fn draft(turn: Int) -> Text? { read_file(".flood.md.handover/turns/{turn}/draft/flood.md") }
