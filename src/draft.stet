@@ -4,7 +4,12 @@
 //     author       who has the turn
 //     base         the story as this turn found it, or last saved it
 //     saving       the text of a save that's under way, which then becomes `base`
+//     kept/HASH    copies of the draft from when it was handed over, or couldn't be saved
+import codec
+import io
 import json { Json }
+import sha256
+import tasks
 import ./ledger { Ledger }
 import ./roster { Colleague, Holder, Turn }
 import ./session
@@ -23,19 +28,44 @@ fn Draft.path(self, below: Str) -> Text { @story.path("turns/{@turn}/{below}") }
 // The file for the editor. It has the story's name, so that the editor knows what kind it is.
 pub fn Draft.file(self) -> Text { @path("draft/{@story.name}") }
 
-pub fn Draft.create(story: Story, holder: Holder, base: [u8], text: [u8]) -> Draft {
+pub fn Draft.create(story: Story, holder: Holder, base: [u8], text: [u8]) {
   draft = Draft.of(story, holder.turn)
   story.desk.make_folders(draft.path("draft"))
   story.desk.save(draft.path("base"), base)
   story.desk.save(draft.file(), text)
   story.desk.save(draft.path("author"), json.encode(Author { who: holder.who }))
-  draft
 }
 
 // Returns none if the draft was never completely created.
 pub fn Draft.author(self) -> Colleague? {
   saved = try @story.read_if_there(@path("author"))
   json.decode_saved<Author>(saved).who catch e { fail @story.damaged(@path("author"), "{e}") }
+}
+
+// An editor that saves by renaming leaves no file for an instant.
+pub fn Draft.text(self) -> List<u8>? { @story.read_if_there(@file()) }
+
+// This differs after each write by the editor, even one of the same text.
+pub fn Draft.stat(self) -> io.Stat? { @story.desk.stat(@file()) }
+
+// Returns the text unless the editor is in the middle of writing it, as it stays if it was
+// suspended there. An empty file is taken for one that has just been truncated.
+pub fn Draft.complete_text(self) -> List<u8>? {
+  for _ in 0..10 {
+    before = @stat()
+    text = @text() else []
+    is_open = @story.desk.is_open_for_writing(@file()) == true
+    if not text.is_empty() and not is_open and @stat() == before { return text }
+    _ = tasks.sleep(50ms)
+  }
+
+  none
+}
+
+// Stores a durable copy that the editor can't change.
+pub fn Draft.keep(self, text: [u8]) {
+  @story.desk.make_folders(@path("kept"))
+  @story.desk.save(@path("kept/{codec.hex(sha256.sha256(text))}"), text)
 }
 
 // A save that was stopped just after it replaced the story hasn't updated `base` yet.
@@ -49,12 +79,19 @@ pub fn Draft.base(self, current: [u8]) -> List<u8> {
 }
 
 // `story_changed` means that something other than handover has changed the story.
-pub type SaveResult = saved | turn_over | story_changed
+pub type SaveResult = saved | unchanged | turn_over | story_changed
 
+// Saves the draft as the story, or else keeps a copy of it for review.
 pub fn Draft.save(self, edit ledger: Ledger) -> SaveResult {
   // Only this turn's own saves wait for this lock.
   _lock = @story.desk.subfolder(@story.path("turns/{@turn}")).lock()
   text = @story.desk.read(@file())
+  outcome = @try_to_publish(text, edit ledger)
+  if outcome is :turn_over | :story_changed { @keep(text) }
+  outcome
+}
+
+fn Draft.try_to_publish(self, text: [u8], edit ledger: Ledger) -> SaveResult {
   current = @story.text()
 
   // The story is read before the ledger, so that a successor's save isn't taken for an outsider's.
@@ -65,7 +102,7 @@ pub fn Draft.save(self, edit ledger: Ledger) -> SaveResult {
 
   if @has_unrecorded_save(current) { @story.desk.rename(@path("saving"), @path("base")) }
   base = @base(current)
-  if text == base { return :saved }
+  if text == base { return :unchanged }
   if current != base { return :story_changed }
 
   @story.desk.save(@path("saving"), text)

@@ -67,3 +67,83 @@ test "a name that isn't a file in the desk's folder is refused" with scenarios {
     expect run_command("edit flood.md --deadline 0s").exit_code == 2
   })
 }
+
+test "a takeover carries the unsaved draft, and the late save is refused" with scenarios {
+  in_newsroom(() => {
+    ann = open("Ann")
+    keys("Ann", "add Unsaved.; write")
+    ann.signal(:stop)
+    bob = open("Bob", "--deadline 10s")
+    wait(9s)
+    expect draft(2) is none
+    wait(2s)
+    expect draft(2) == "Lead.\n\nUnsaved.\n" and story() == "Lead.\n"
+    expect bob.stderr().contains("as turn 2, after Ann ran out of time")
+
+    ann.signal(:cont)
+    keys("Ann", "add Late.; write; exit 0")
+    expect ann.exit_code() == 3 and story() == "Lead.\n"
+    keys("Bob", "add Urgent.; write; exit 0")
+    expect story() == "Lead.\n\nUnsaved.\n\nUrgent.\n"
+  })
+}
+
+test "a killed session's draft goes to the next in line at once" with scenarios {
+  in_newsroom(() => {
+    ann = open("Ann")
+    keys("Ann", "add Unsaved.; write")
+    _ = open("Bob", "--deadline 1h")
+    ann.signal(:kill)
+    wait(1s)
+    expect draft(2) == "Lead.\n\nUnsaved.\n"
+  })
+}
+
+test "a draft is carried past a colleague who is suspended in the queue" with scenarios {
+  in_newsroom(() => {
+    ann = open("Ann")
+    keys("Ann", "add Unsaved.; write")
+    bob = open("Bob")
+    bob.signal(:stop)
+    _ = open("Cy", "--deadline 5s")
+    ann.signal(:kill)
+    wait(6s)
+    expect draft(3) == "Lead.\n\nUnsaved.\n"
+
+    bob.signal(:cont)
+    expect bob.wait_for_exit(1s) == 3 and draft(2) is none
+  })
+}
+
+test "quitting leaves a carried draft unsaved, writing saves it, and giving up drops it"
+    with scenarios {
+  in_newsroom(() => {
+    ann = open("Ann")
+    keys("Ann", "add Unsaved.; write")
+    ann.signal(:kill)
+    (commands, next_draft, saved) = each(
+      ("exit 0", "Lead.\n\nUnsaved.\n", "Lead.\n"),
+      ("write; exit 0", "Lead.\n\nUnsaved.\n", "Lead.\n\nUnsaved.\n"),
+      ("exit 1", "Lead.\n", "Lead.\n"),
+    )
+
+    _ = open("Bob")
+    keys("Bob", commands)
+    _ = open("Cy")
+    expect draft(3) == next_draft and story() == saved
+  })
+}
+
+test "a draft isn't carried over a newer story, or if it has been truncated" with scenarios {
+  in_newsroom(() => {
+    ann = open("Ann")
+    keys("Ann", "add Unsaved.; write")
+    ann.signal(:kill)
+    (path, text) = each(("flood.md", "Newer.\n"), (".flood.md.handover/turns/1/draft/flood.md", ""))
+    write_file(path, text)
+
+    bob = open("Bob")
+    wait(1s)
+    expect draft(2) == story() and bob.stderr().contains("isn't carried along")
+  })
+}

@@ -27,7 +27,9 @@ pub data Request {
   moment_asked: Millis? = none,  // When the present holder last asked this request for a moment.
 }
 
-pub data Holder { who: Colleague, turn: Turn, since: Millis }
+pub data Holder { who: Colleague, turn: Turn, since: Millis, follows: Predecessor? }
+
+pub data Predecessor { name: Text, ending: Ending }
 
 // When the holder's time to answer ends. It starts again for each holder, or a request that had
 // waited long would take the story from the one ahead of it at once.
@@ -60,12 +62,13 @@ pub fn Request.due(self, holder: Holder) -> Int {
   }
 }
 
-pub table Ending {
-  finished
-  discarded
-  yielded
-  superseded
-  vanished
+// How a turn ended. `told` follows the holder's name in a message.
+pub table Ending | told: Str {
+  finished       | "finished"
+  discarded      | "discarded their draft"
+  yielded        | "yielded"
+  superseded     | "ran out of time"
+  vanished       | "was cut off"
 }
 
 pub type Seat = unused | held(Holder) | released(Holder, Ending)
@@ -73,6 +76,9 @@ pub type Seat = unused | held(Holder) | released(Holder, Ending)
 pub type Roster {
   pub readonly seat: Seat = :unused,
   pub readonly queue: List<Request> = [],  // The first is served next.
+  // The turn whose draft the next holder starts from. A holder that was suspended throughout its
+  // turn never opened one, so this isn't always the last turn.
+  pub readonly draft_to_carry: Turn? = none,
   last_ticket: Int = 0,
 }
   claim every request in @queue { request.ticket <= @last_ticket }
@@ -96,6 +102,10 @@ pub fn Roster.new() -> Roster { Roster {} }
 
 pub fn Roster.holder(self) -> read Holder? {
   if @seat is :held(holder) { holder } else { none }
+}
+
+pub fn Roster.is_held_by(self, session: SessionId) -> Bool {
+  @seat is :held(holder) and holder.who.session == session
 }
 
 // Returns 0 if nobody has had the story yet.
@@ -143,9 +153,20 @@ pub fn Roster.grant(edit self, now: Millis) {
   }
 
   if @seat is :held(_) or @queue.is_empty() { return }
+  follows: Predecessor? = if @seat is :released(former, ending) {
+    Predecessor { name: former.who.name, ending }
+  } else {
+    none
+  }
+
   first = @queue.remove(0)
-  @seat = :held(Holder { who: first.who, turn: @last_turn() + 1, since: now })
+  @seat = :held(Holder { who: first.who, turn: @last_turn() + 1, since: now, follows })
   @queue = @queue.map(request => Request { ..request, moment_asked: none })
+}
+
+// Records that this session's draft is ready, unless its turn is over already.
+pub fn Roster.mark_opened(edit self, session: SessionId) {
+  if @seat is :held(holder) and holder.who.session == session { @draft_to_carry = holder.turn }
 }
 
 // Ends this session's turn. It does nothing if the turn is over already.
@@ -158,7 +179,10 @@ pub fn Roster.release(edit self, session: SessionId, ending: Ending) {
       old @seat
     }
 
-  if @seat is :held(holder) and holder.who.session == session { @seat = :released(holder, ending) }
+  if @seat is :held(holder) and holder.who.session == session {
+    @seat = :released(holder, ending)
+    if ending is :discarded { @draft_to_carry = none }
+  }
 }
 
 // Removes a session whose process has ended, whether it was holding the story or waiting for it.

@@ -1,7 +1,8 @@
 // One editing session, from its request to the end of its turn.
 import sockets
 import tasks
-import ./draft { Draft }
+import ./carry
+import ./draft { Draft, SaveResult }
 import ./editor { Editor }
 import ./ledger { Ledger }
 import ./messages { say }
@@ -32,18 +33,19 @@ pub fn run(story: Story, options: Options) -> Outcome {
     ledger: Ledger.load(story),
   }
 
-  holder = wrapper.wait_for_turn() else {
-    say("your turn at {story.name} came and went while this session was suspended")
-    return :turn_over
+  holder = wrapper.wait_for_turn() else return wrapper.missed_turn()
+  if not wrapper.open_draft(holder) { return wrapper.missed_turn() }
+  draft = Draft.of(story, holder.turn)
+  wrapper.work_on(draft) catch e {
+    say("{e}")
+    say("your draft is in {story.desk.name_of(draft.file())}")
+    :not_saved
   }
+}
 
-  current = story.text()
-  draft = Draft.create(story, holder, current, current)
-  say("you have {story.name}, as turn {holder.turn}")
-
-  // Ctrl-C and Ctrl-\ are the editor's. Any other signal may end this process as a crash would.
-  exit = sockets.ignore_signals([:int, :quit], () => wrapper.run_editor(draft))
-  wrapper.finish(draft, exit)
+fn Wrapper.missed_turn(self) -> Outcome {
+  say("your turn at {@story.name} ended before this session could open it")
+  :turn_over
 }
 
 // Returns none if the turn was over before this process saw it.
@@ -67,6 +69,50 @@ fn Wrapper.wait_for_turn(edit self) -> Holder? {
   }
 }
 
+// Returns false if the turn ended meanwhile.
+fn Wrapper.open_draft(edit self, holder: Holder) -> Bool {
+  current = @story.text()
+  carried = carry.unsaved_draft(@story, @ledger.roster.draft_to_carry, current)
+  Draft.create(@story, holder, current, if carried is :unsaved(text) { text } else { current })
+  @ledger.change(@story, (edit roster) => roster.mark_opened(holder.who.session))
+  if not @ledger.roster.is_held_by(holder.who.session) { return false }
+
+  after = if holder.follows is some(former) {
+    ", after {former.name} {former.ending.told}"
+  } else {
+    ""
+  }
+
+  say("you have {@story.name}, as turn {holder.turn}{after}")
+  match carried {
+    :nothing => {}
+    :unsaved(_) => say("you are starting from a draft that hasn't been saved")
+    :left_behind(why) => say("the last draft is kept for review, and isn't carried along: {why}")
+  }
+
+  true
+}
+
+fn Wrapper.work_on(edit self, draft: Draft) -> Outcome {
+  as_opened = (draft.stat(), draft.text())
+
+  // Ctrl-C and Ctrl-\ are the editor's. Any other signal may end this process as a crash would.
+  exit = sockets.ignore_signals([:int, :quit], () => @run_editor(draft))
+  if exit is not :accepted {
+    if draft.text() is some(text) { draft.keep(text) }
+    @leave(if exit is :rejected { :discarded } else { :vanished })
+    say("not saved: the editor failed or gave up")
+    return :not_saved
+  }
+
+  // Someone who only looks at a carried draft mustn't publish it by quitting.
+  is_untouched = (draft.stat(), draft.text()) == as_opened
+  saved: SaveResult = if is_untouched { :unchanged } else { draft.save(edit @ledger) }
+  outcome = report_save(@story, saved)
+  @leave(:finished)
+  outcome
+}
+
 fn Wrapper.run_editor(edit self, draft: Draft) -> editor.Exit {
   running = Editor.start(@options.desk_path, draft)
   loop {
@@ -74,34 +120,29 @@ fn Wrapper.run_editor(edit self, draft: Draft) -> editor.Exit {
   }
 }
 
-fn Wrapper.finish(edit self, draft: Draft, exit: editor.Exit) -> Outcome {
-  if exit is not :accepted {
-    @leave(if exit is :rejected { :discarded } else { :vanished })
-    say("the editor failed or gave up, so the draft wasn't saved")
-    return :not_saved
-  }
+fn report_save(story: Story, saved: SaveResult) -> Outcome {
+  say(match saved {
+    :saved => "saved {story.name}"
+    :unchanged => "nothing new to save"
+    :turn_over => "not saved: {story.name} has been handed over. Your draft is kept for review"
+    :story_changed =>
+      "not saved: another program has changed {story.name}. Your draft is kept for review"
+  })
 
-  saved = draft.save(edit @ledger)
-  @leave(:finished)
   match saved {
-    :saved => {
-      say("saved {@story.name}")
-      :done
-    }
-    :turn_over => {
-      say("not saved: {@story.name} has been handed over")
-      :turn_over
-    }
-    :story_changed => {
-      say("not saved: something other than handover has changed {@story.name}")
-      :not_saved
-    }
+    :saved | :unchanged => :done
+    :turn_over => :turn_over
+    :story_changed => :not_saved
   }
 }
 
-// If the fence doesn't go up here, the next grant sees to it.
+// If this fails, the next session finds that the lock is gone, and ends the turn itself.
 fn Wrapper.leave(edit self, ending: Ending) {
   id = @session.id
-  @ledger.change(@story, (edit roster) => roster.release(id, ending))
-  _ = session.fence(@story, id)
+  {
+    @ledger.change(@story, (edit roster) => roster.release(id, ending))
+    _ = session.fence(@story, id)
+  } catch e {
+    say("couldn't record the end of your turn: {e}")
+  }
 }
