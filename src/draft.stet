@@ -48,6 +48,11 @@ pub fn Draft.text(self) -> List<u8>? { @story.read_if_there(@file()) }
 // This differs after each write by the editor, even one of the same text.
 pub fn Draft.stat(self) -> io.Stat? { @story.desk.stat(@file()) }
 
+// When the draft, and each file that the editor keeps beside it, was last written.
+pub fn Draft.write_times(self) -> List<Moment> {
+  @story.desk.list(@path("draft")).map(entry => entry.stat.modified.moment())
+}
+
 // Returns the text unless the editor is in the middle of writing it, as it stays if it was
 // suspended there. An empty file is taken for one that has just been truncated.
 pub fn Draft.complete_text(self) -> List<u8>? {

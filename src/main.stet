@@ -20,16 +20,22 @@ type Command =
 data Edit {
   rank: Rank = :routine,     // corrections go ahead of routine edits
   deadline: Deadline = 30s,  // how long the holder has to answer
+  idle: Idle = 2m,           // once it's yours, yield on request if you've been away this long
   name: Text?,               // what colleagues see you as (default: $USER)
 }
 
 type Deadline = Duration where it >= 1s, "must be at least 1s, so that the holder can answer"
 
+type Idle = Duration where it >= 0s
+
 Handover is cli.Cli { desk as "--desk FOLDER", command as "COMMAND" }
 Command is cli.Cli { edit_story as "edit" }
 
 Edit is cli.Cli {
-  rank as "--rank", deadline as "--deadline DURATION", name as "--as NAME"
+  rank as "--rank",
+  deadline as "--deadline DURATION",
+  idle as "--idle DURATION",
+  name as "--as NAME"
 }
 
 fn user_name() -> Text {
@@ -45,6 +51,7 @@ fn run(folder: Path, command: Command) -> u8 {
         name: edit_options.name else user_name(),
         rank: edit_options.rank,
         deadline: edit_options.deadline.ms(),
+        idle: edit_options.idle,
       }
 
       wrapper.run(Story.new(desk, name), options).exit_code

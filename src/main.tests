@@ -1,4 +1,4 @@
-import server/scenarios { CommandResult, read_file, run_command, wait, write_file }
+import server/scenarios { CommandResult, read_file, run_command, set_disk_fault, wait, write_file }
 import ./newsroom { Keyboards, Typed, draft, fake_editor, keys, open, story }
 
 with Keyboards = Typed.new()
@@ -52,7 +52,7 @@ test "corrections go first, and then routine edits in their order of arrival" wi
     _ = open("Cy", "--rank correction")
     _ = open("Di")
     _ = open("Ed", "--rank correction")
-    expect bob.stderr().ends_with("Ann has flood.md, and you are number 3 in line\n")
+    expect bob.stderr().ends_with("asks for a moment, and you are number 3 in line\n")
 
     for name in ["Di", "Ed", "Bob", "Cy"] { keys(name, "add {name}; write; exit 0") }
     keys("Ann", "exit 0")
@@ -145,5 +145,70 @@ test "a draft isn't carried over a newer story, or if it has been truncated" wit
     bob = open("Bob")
     wait(1s)
     expect draft(2) == story() and bob.stderr().contains("isn't carried along")
+  })
+}
+
+test "a wrapper whose user went to lunch yields at once, and leaves the editor open"
+    with scenarios {
+  in_newsroom(() => {
+    ann = open("Ann")
+    keys("Ann", "add Unsaved.; write")
+    wait(2m)
+    bob = open("Bob", "--deadline 1h")
+    wait(500ms)
+    expect draft(2) == "Lead.\n\nUnsaved.\n" and bob.stderr().contains("after Ann yielded")
+    expect ann.exit_code() is none and ann.stderr().contains("has been handed over")
+  })
+}
+
+test "a wrapper whose user is working gets one moment past the deadline" with scenarios {
+  in_newsroom(() => {
+    ann = open("Ann")
+    bob = open("Bob", "--deadline 10s")
+    expect ann.stderr().contains("Bob wants flood.md (routine), and takes it within 40s")
+    expect bob.stderr().contains("Ann has flood.md and asks for a moment")
+
+    wait(37s)
+    keys("Ann", "add Just in time.; write")
+    expect draft(2) is none
+    wait(3s)
+    expect draft(2) == "Lead.\n\nJust in time.\n"
+  })
+}
+
+test "a routine edit waits for a correction for as long as it's being worked on" with scenarios {
+  in_newsroom(() => {
+    _ = open("Ann", "--rank correction --idle 1m")
+    _ = open("Bob", "--deadline 1s")
+    wait(50s)
+    keys("Ann", "write")
+    wait(55s)
+    expect draft(2) is none
+    wait(6s)
+    expect draft(2) == "Lead.\n"
+  })
+}
+
+test "nothing is yielded to a colleague who has stopped waiting" with scenarios {
+  in_newsroom(() => {
+    ann = open("Ann", "--idle 10s")
+    open("Bob", "--deadline 1s").signal(:int)
+    wait(40s)
+    keys("Ann", "add Second.; write; exit 0")
+    expect ann.exit_code() == 0 and story() == "Lead.\n\nSecond.\n"
+  })
+}
+
+test "a wrapper that can't write its answer keeps the editor running" with scenarios {
+  in_newsroom(() => {
+    ann = open("Ann", "--idle 10s")
+    _ = open("Bob")
+    set_disk_fault(:full)
+    wait(12s)
+    expect ann.exit_code() is none and ann.stderr().contains("can't answer requests")
+
+    set_disk_fault(:ok)
+    wait(1s)
+    expect draft(2) == "Lead.\n"
   })
 }

@@ -195,7 +195,7 @@ pub fn Roster.forget(edit self, session: SessionId) {
 
 // Asks for a moment from each request that needs an answer. It does nothing unless this session
 // holds the story.
-pub fn Roster.ask_for_moment(edit self, session: SessionId, now: Millis) {
+fn Roster.ask_for_moment(edit self, session: SessionId, now: Millis) {
   claim @seat == old @seat and @queue.size == old @queue.size
   claim every at, request in @queue {
     request == Request { ..old @queue[at], moment_asked: request.moment_asked }
@@ -216,6 +216,23 @@ pub fn Roster.ask_for_moment(edit self, session: SessionId, now: Millis) {
 fn needs_answer(request: Request, holder: Holder, now: Millis) -> Bool {
   request.moment_asked is none
     or (holder.who.rank.outranks(request.who.rank) and request.due(holder) - now < moment / 2)
+}
+
+// The answer of a holder's wrapper to those who are waiting. `is_here` says whether its user is.
+pub fn Roster.answer(edit self, session: SessionId, is_here: Bool, now: Millis) {
+  // A wrapper only gives a story up if somebody wants it, and its own user is away.
+  claim @seat
+    == if old @seat is :held(holder)
+        and holder.who.session == session
+        and not is_here
+        and old @queue.size > 0 {
+          :released(holder, :yielded)
+        } else {
+          old @seat
+        }
+
+  if @queue.is_empty() { return }
+  if is_here { @ask_for_moment(session, now) } else { @release(session, :yielded) }
 }
 
 // When the present turn runs out, or none if the story isn't held or nobody wants it. Any request

@@ -5,8 +5,9 @@ import ./carry
 import ./draft { Draft, SaveResult }
 import ./editor { Editor }
 import ./ledger { Ledger }
-import ./messages { say }
-import ./roster { Colleague, Ending, Holder, Millis, Rank }
+import ./messages { interrupt, say }
+import ./presence
+import ./roster { Colleague, Ending, Holder, Millis, Rank, Request }
 import ./session { Session }
 import ./story { Story }
 import ./takeover
@@ -14,7 +15,7 @@ import ./takeover
 // How often a session looks at the others. The kernel has no event for a lock that's let go.
 const tick = 100ms
 
-pub data Options { desk_path: Text, name: Text, rank: Rank, deadline: Millis }
+pub data Options { desk_path: Text, name: Text, rank: Rank, deadline: Millis, idle: Duration }
 
 pub table Outcome | exit_code: u8 {
   done            | 0
@@ -22,7 +23,16 @@ pub table Outcome | exit_code: u8 {
   turn_over       | 3
 }
 
-type Wrapper { story: Story, options: Options, session: Session, ledger: Ledger }
+type Wrapper {
+  story: Story,
+  options: Options,
+  session: Session,
+  ledger: Ledger,
+  // What the user has been told since the editor started.
+  notices: Set<Notice> = Set(),
+}
+
+type Notice = request(ticket: Int) | turn_over | trouble
 
 pub fn run(story: Story, options: Options) -> Outcome {
   story.prepare()
@@ -60,7 +70,9 @@ fn Wrapper.wait_for_turn(edit self) -> Holder? {
     if @ledger.roster.holder() is some(holder) and holder.who == who { return holder }
     place = try @ledger.roster.place_of(who.session)
     if @ledger.roster.holder() is some(holder) {
-      status = "{holder.who.name} has {@story.name}, and you are number {place + 1} in line"
+      has_answered = @ledger.roster.queue[place].moment_asked is not none
+      plea = if has_answered { " and asks for a moment" } else { "" }
+      status = "{holder.who.name} has {@story.name}{plea}, and you are number {place + 1} in line"
       if status != last_status { say(status) }
       last_status = status
     }
@@ -117,7 +129,44 @@ fn Wrapper.run_editor(edit self, draft: Draft) -> editor.Exit {
   running = Editor.start(@options.desk_path, draft)
   loop {
     if running.wait(tick) is some(exit) { return exit }
+
+    // A failure mustn't leave this loop, since that would kill the editor and its unwritten text.
+    @answer_requests(draft) catch e {
+      if @notices.add(:trouble) { interrupt("can't answer requests for {@story.name}: {e}") }
+    }
   }
+}
+
+// Yields if the user is away, and otherwise asks for a moment. The editor stays open even when the
+// turn is over, since it may have text that it hasn't written.
+fn Wrapper.answer_requests(edit self, draft: Draft) {
+  if @notices.has(:turn_over) { return }
+
+  id = @session.id
+  @ledger.refresh(@story)
+  if not @ledger.roster.queue.is_empty() {
+    is_here = presence.was_active_within(@options.idle, draft)
+    @ledger.change(@story, (edit roster) => {
+      takeover.forget_dead(@story, edit roster)
+      roster.answer(id, is_here, takeover.now())
+    })
+  }
+
+  if @ledger.roster.holder() is some(holder) and holder.who.session == id {
+    for request in @ledger.roster.queue {
+      if @notices.add(:request(request.ticket)) { interrupt(describe(request, holder, @story)) }
+    }
+  } else {
+    @notices.add(:turn_over)
+    interrupt("{@story.name} has been handed over. What you write now is only kept for review")
+  }
+}
+
+fn describe(request: Request, holder: Holder, story: Story) -> Text {
+  asks = "{request.who.name} wants {story.name} ({request.who.rank.name})"
+  if holder.who.rank.outranks(request.who.rank) { return "{asks}, and waits while you work" }
+  seconds_left = max(request.due(holder) - takeover.now(), 0).ceil_div(1000)
+  "{asks}, and takes it within {seconds_left}s. Write your draft, or finish"
 }
 
 fn report_save(story: Story, saved: SaveResult) -> Outcome {
