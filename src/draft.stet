@@ -102,8 +102,7 @@ fn Draft.try_to_publish(self, text: [u8], edit ledger: Ledger) -> SaveResult {
   // The story is read before the ledger, so that a successor's save isn't taken for an outsider's.
   // The turn may still end after this look, and then it's the fence that refuses.
   ledger.refresh(@story)
-  holder = ledger.roster.holder() else return :turn_over
-  if holder.turn != @turn { return :turn_over }
+  id = ledger.roster.session_with(@turn) else return :turn_over
 
   if @has_unrecorded_save(current) { @story.desk.rename(@path("saving"), @path("base")) }
   base = @base(current)
@@ -111,7 +110,7 @@ fn Draft.try_to_publish(self, text: [u8], edit ledger: Ledger) -> SaveResult {
   if current != base { return :story_changed }
 
   @story.desk.save(@path("saving"), text)
-  if not session.publish(@story, holder.who.session, text) { return :turn_over }
+  if not session.publish(@story, id, text) { return :turn_over }
   @story.desk.rename(@path("saving"), @path("base"))
   :saved
 }

@@ -18,13 +18,18 @@ fn command_line() -> Text {
 
 // `desk_path` is absolute, since an editor may change its folder. Dropping the result kills the
 // editor.
-pub fn Editor.start(desk_path: Str, draft: Draft) -> Editor {
+pub fn Editor.start(desk_path: Str, story_name: Str, draft: Draft) -> Editor {
   options = exec.Start {
     input: :inherit,
     output: :inherit,
     error: :inherit,
     group: :inherit,
     parent_death_signal: :hup,  // Editors rescue their unwritten text at a hangup.
+    settings: [
+      exec.any_env("HANDOVER_DESK", desk_path),
+      exec.any_env("HANDOVER_STORY", story_name),
+      exec.any_env("HANDOVER_TURN", "{draft.turn}"),
+    ],
   }
 
   // As in git, the setting is a line for the shell, so it may have arguments.

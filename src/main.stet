@@ -3,7 +3,9 @@ import cli
 import io
 import settings
 import unix { Process }
+import ./from_editor
 import ./messages { say }
+import ./outcome { Outcome }
 import ./roster { Rank }
 import ./story { Story, StoryName }
 import ./wrapper
@@ -16,6 +18,8 @@ data Handover {
 
 type Command =
   | edit_story(story: StoryName, Edit)  // open a story in your editor, or ask for it if it's held
+  | save  // from inside the editor: save your draft as the story, and carry on
+  | yield_story  // from inside the editor: hand the story over now, with your draft
 
 data Edit {
   rank: Rank = :routine,     // corrections go ahead of routine edits
@@ -29,7 +33,7 @@ type Deadline = Duration where it >= 1s, "must be at least 1s, so that the holde
 type Idle = Duration where it >= 0s
 
 Handover is cli.Cli { desk as "--desk FOLDER", command as "COMMAND" }
-Command is cli.Cli { edit_story as "edit" }
+Command is cli.Cli { edit_story as "edit", yield_story as "yield" }
 
 Edit is cli.Cli {
   rank as "--rank",
@@ -42,30 +46,36 @@ fn user_name() -> Text {
   if Env.get("USER") is some(user) { "{user}" } else { "user {Process.user()}" }
 }
 
-fn run(folder: Path, command: Command) -> u8 {
+fn run(folder: Path, command: Command) -> Outcome {
+  desk = io.Folder.open_to_edit(folder)
   match command {
-    :edit_story(name, edit_options) => {
-      desk = io.Folder.open_to_edit(folder)
+    :edit_story(name, given) => {
       options = wrapper.Options {
         desk_path: io.real_path(folder),
-        name: edit_options.name else user_name(),
-        rank: edit_options.rank,
-        deadline: edit_options.deadline.ms(),
-        idle: edit_options.idle,
+        name: given.name else user_name(),
+        rank: given.rank,
+        deadline: given.deadline.ms(),
+        idle: given.idle,
       }
 
-      wrapper.run(Story.new(desk, name), options).exit_code
+      wrapper.run(Story.new(desk, name), options)
+    }
+    :save => {
+      caller = from_editor.caller()
+      from_editor.save(Story.new(desk, caller.story), caller.turn)
+    }
+    :yield_story => {
+      caller = from_editor.caller()
+      from_editor.yield_story(Story.new(desk, caller.story), caller.turn)
     }
   }
 }
 
 fn main() -> u8 {
   arguments = cli.read<Handover>("handover") catch e { return cli.report(e) }
-  run(
-    arguments.desk?.path() else settings.path("HANDOVER_DESK") else ".",
-    arguments.command,
-  ) catch e {
+  folder = arguments.desk?.path() else settings.path("HANDOVER_DESK") else "."
+  run(folder, arguments.command).exit_code catch e {
     say("{e}")
-    1
+    Outcome.failed.exit_code
   }
 }

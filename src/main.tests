@@ -1,5 +1,5 @@
 import server/scenarios { CommandResult, read_file, run_command, set_disk_fault, wait, write_file }
-import ./newsroom { Keyboards, Typed, draft, fake_editor, keys, open, story }
+import ./newsroom { Keyboards, Typed, draft, fake_editor, from_turn, keys, open, story }
 
 with Keyboards = Typed.new()
 
@@ -210,5 +210,32 @@ test "a wrapper that can't write its answer keeps the editor running" with scena
     set_disk_fault(:ok)
     wait(1s)
     expect draft(2) == "Lead.\n"
+  })
+}
+
+test "a holder can save and carry on, until the turn is over" with scenarios {
+  in_newsroom(() => {
+    _ = open("Ann")
+    keys("Ann", "add First.; write")
+    expect run_command(from_turn(1, "save")).exit_code == 0 and story() == "Lead.\n\nFirst.\n"
+
+    keys("Ann", "add Second.; write")
+    bob = open("Bob", "--deadline 1h")
+    expect run_command(from_turn(1, "yield")).exit_code == 0
+    wait(1s)
+    expect draft(2) == "Lead.\n\nFirst.\n\nSecond.\n" and bob.stderr().contains("after Ann yielded")
+
+    expect run_command(from_turn(1, each("save", "yield"))).exit_code == 3
+    expect story() == "Lead.\n\nFirst.\n"
+    expect run_command(from_turn(2, "save")).exit_code == 0 and story() == draft(2)
+  })
+}
+
+test "save and yield need a session" with scenarios {
+  in_newsroom(() => {
+    expect run_command(each("save", "yield")) == CommandResult {
+      exit_code: 1,
+      stderr: "handover: run this from an editor that `handover edit` started\n",
+    }
   })
 }

@@ -55,3 +55,8 @@ pub fn keys(name: Str, commands: Str) {
 pub fn story() -> Text { read_file("flood.md") else "" }
 
 pub fn draft(turn: Int) -> Text? { read_file(".flood.md.handover/turns/{turn}/draft/flood.md") }
+
+// The command line of a command that's run from the editor of this turn.
+pub fn from_turn(turn: Int, command: Str) -> Text {
+  "HANDOVER_STORY=flood.md HANDOVER_TURN={turn} {command}"
+}

@@ -108,6 +108,11 @@ pub fn Roster.is_held_by(self, session: SessionId) -> Bool {
   @seat is :held(holder) and holder.who.session == session
 }
 
+// Returns none unless that turn is the present one.
+pub fn Roster.session_with(self, turn: Turn) -> SessionId? {
+  if @seat is :held(holder) and holder.turn == turn { holder.who.session } else { none }
+}
+
 // Returns 0 if nobody has had the story yet.
 pub fn Roster.last_turn(self) -> Int {
   match @seat {

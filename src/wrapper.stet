@@ -6,6 +6,7 @@ import ./draft { Draft, SaveResult }
 import ./editor { Editor }
 import ./ledger { Ledger }
 import ./messages { interrupt, say }
+import ./outcome { Outcome, report_save }
 import ./presence
 import ./roster { Colleague, Ending, Holder, Millis, Rank, Request }
 import ./session { Session }
@@ -16,12 +17,6 @@ import ./takeover
 const tick = 100ms
 
 pub data Options { desk_path: Text, name: Text, rank: Rank, deadline: Millis, idle: Duration }
-
-pub table Outcome | exit_code: u8 {
-  done            | 0
-  not_saved       | 1
-  turn_over       | 3
-}
 
 type Wrapper {
   story: Story,
@@ -49,7 +44,7 @@ pub fn run(story: Story, options: Options) -> Outcome {
   wrapper.work_on(draft) catch e {
     say("{e}")
     say("your draft is in {story.desk.name_of(draft.file())}")
-    :not_saved
+    :failed
   }
 }
 
@@ -114,19 +109,18 @@ fn Wrapper.work_on(edit self, draft: Draft) -> Outcome {
     if draft.text() is some(text) { draft.keep(text) }
     @leave(if exit is :rejected { :discarded } else { :vanished })
     say("not saved: the editor failed or gave up")
-    return :not_saved
+    return :failed
   }
 
   // Someone who only looks at a carried draft mustn't publish it by quitting.
   is_untouched = (draft.stat(), draft.text()) == as_opened
   saved: SaveResult = if is_untouched { :unchanged } else { draft.save(edit @ledger) }
-  outcome = report_save(@story, saved)
   @leave(:finished)
-  outcome
+  report_save(@story.name, saved)
 }
 
 fn Wrapper.run_editor(edit self, draft: Draft) -> editor.Exit {
-  running = Editor.start(@options.desk_path, draft)
+  running = Editor.start(@options.desk_path, @story.name, draft)
   loop {
     if running.wait(tick) is some(exit) { return exit }
 
@@ -167,22 +161,6 @@ fn describe(request: Request, holder: Holder, story: Story) -> Text {
   if holder.who.rank.outranks(request.who.rank) { return "{asks}, and waits while you work" }
   seconds_left = max(request.due(holder) - takeover.now(), 0).ceil_div(1000)
   "{asks}, and takes it within {seconds_left}s. Write your draft, or finish"
-}
-
-fn report_save(story: Story, saved: SaveResult) -> Outcome {
-  say(match saved {
-    :saved => "saved {story.name}"
-    :unchanged => "nothing new to save"
-    :turn_over => "not saved: {story.name} has been handed over. Your draft is kept for review"
-    :story_changed =>
-      "not saved: another program has changed {story.name}. Your draft is kept for review"
-  })
-
-  match saved {
-    :saved | :unchanged => :done
-    :turn_over => :turn_over
-    :story_changed => :not_saved
-  }
 }
 
 // If this fails, the next session finds that the lock is gone, and ends the turn itself.
