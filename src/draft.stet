@@ -6,6 +6,7 @@
 //     saving       the text of a save that's under way, which then becomes `base`
 //     kept/HASH    copies of the draft from when it was handed over, or couldn't be saved
 import codec
+import file_trees
 import io
 import json { Json }
 import sha256
@@ -71,6 +72,22 @@ pub fn Draft.complete_text(self) -> List<u8>? {
 pub fn Draft.keep(self, text: [u8]) {
   @story.desk.make_folders(@path("kept"))
   @story.desk.save(@path("kept/{codec.hex(sha256.sha256(text))}"), text)
+}
+
+// Returns the kept copies from the oldest, and then the draft as it is now.
+pub fn Draft.versions(self) -> List<List<u8>> {
+  var versions = @read_all("kept")
+  if @text() is some(text) { versions.push(text) }
+  versions
+}
+
+// Reads the files in one of the turn's folders from the oldest, apart from unfinished saves.
+fn Draft.read_all(self, folder: Str) -> List<List<u8>> {
+  entries = @story.desk.list(@path(folder)) catch io.Error { reason: :missing, .. } { return [] }
+  entries
+    .filter(entry => not file_trees.is_unfinished(entry.name))
+    .sorted_by(entry => entry.stat.modified)
+    .map(entry => @story.desk.read(@path("{folder}/{entry.name}")))
 }
 
 // A save that was stopped just after it replaced the story hasn't updated `base` yet.

@@ -3,6 +3,7 @@ import cli
 import io
 import settings
 import unix { Process }
+import ./desk as desk_view
 import ./from_editor
 import ./messages { say }
 import ./outcome { Outcome }
@@ -20,6 +21,7 @@ type Command =
   | edit_story(story: StoryName, Edit)  // open a story in your editor, or ask for it if it's held
   | save  // from inside the editor: save your draft as the story, and carry on
   | yield_story  // from inside the editor: hand the story over now, with your draft
+  | desk(stories: List<StoryName>)  // show who has each story, and any stranded paragraphs
 
 data Edit {
   rank: Rank = :routine,     // corrections go ahead of routine edits
@@ -68,6 +70,7 @@ fn run(folder: Path, command: Command) -> Outcome {
       caller = from_editor.caller()
       from_editor.yield_story(Story.new(desk, caller.story), caller.turn)
     }
+    :desk(names) => desk_view.show(desk, names)
   }
 }
 

@@ -239,3 +239,82 @@ test "save and yield need a session" with scenarios {
     }
   })
 }
+
+fn desk() -> Text {
+  result = run_command("desk")
+  expect result.exit_code == 0 and result.stderr == ""
+  result.stdout
+}
+
+// The lines of the stranded paragraphs that the desk sees.
+fn stranded() -> List<Text> {
+  desk().lines().filter_map(line => copy line.strip_prefix("    | "))
+}
+
+test "the desk sees who has each story, and who is waiting" with scenarios {
+  in_newsroom(() => {
+    write_file("budget.md", "")
+    _ = open("Ann")
+    _ = open("Bob")
+    _ = open("Cy", "--rank correction --deadline 10s")
+    open("Di", story_name: "fire.md").signal(:kill)
+
+    // Ann began just under 2 s ago, and Cy asked just over 1 s ago. Times are rounded down.
+    expect desk() == """
+      budget.md: free
+      fire.md: free, since Di was cut off (turn 1)
+      flood.md: Ann has it (routine, turn 1, for 1s)
+        next deadline in 38s
+        waiting 1: Cy (correction, asked to wait a moment)
+        waiting 2: Bob (routine, asked to wait a moment)
+
+      """
+    expect run_command("desk budget.md nothing.md").exit_code == 1
+  })
+}
+
+test "what a former holder writes late is stranded, and what was carried isn't" with scenarios {
+  in_newsroom(() => {
+    _ = open("Ann", "--idle 0s")
+    keys("Ann", "add Carried.; write; add Still in the buffer.")
+    _ = open("Bob")
+    expect stranded().is_empty()
+
+    keys("Ann", "write")
+    keys("Bob", "write; exit 0")
+    expect desk() == """
+      flood.md: free, since Bob finished (turn 2)
+        stranded 22b5520c5d, by Ann in turn 1:
+          | Still in the buffer.
+
+      """
+  })
+}
+
+test "a carried paragraph that's cut is stranded, even if its author's draft loses it"
+    with scenarios {
+  in_newsroom(() => {
+    _ = open("Ann", "--idle 0s")
+    keys("Ann", "add Carried.; write")
+    _ = open("Bob")
+    keys("Ann", "replace Late.; write")
+    expect run_command(from_turn(1, "save")).exit_code == 3
+    keys("Ann", "replace Later.; write; exit 1")
+    keys("Bob", each("replace All new.; write; exit 0", "exit 1"))
+    expect stranded() == ["Carried.", "Late.", "Later."] and not desk().contains("by Bob")
+  })
+}
+
+test "a turn that can't be read is reported, and hides no other" with scenarios {
+  in_newsroom(() => {
+    for name in ["Ann", "Bob"] {
+      _ = open(name)
+      keys(name, "add {name}\u{1b}[2J; write; exit 1")
+    }
+
+    write_file(".flood.md.handover/turns/2/author", "?")
+    result = run_command("desk")
+    expect result.exit_code == 1 and result.stderr.contains("turn 2")
+    expect result.stdout.ends_with("| Ann\u{fffd}[2J\n")
+  })
+}

@@ -21,6 +21,22 @@ pub type Story { pub readonly desk: read io.Folder, pub readonly name: Text }
 
 pub fn Story.new(desk: io.Folder, name: StoryName) -> Story { Story { desk, name } }
 
+// Returns the files in the desk's folder, and any story that has been opened but has no file,
+// sorted.
+pub fn story_names(desk: io.Folder) -> List<StoryName> {
+  var names = desk.list().filter_map(entry => match entry.stat.kind {
+    :file => StoryName.of(entry.name)
+    :folder => StoryName.of(try (try entry.name.strip_prefix(".")).strip_suffix(state_suffix))
+    else => none
+  })
+
+  names.sort()
+  names.dedup()
+  names
+}
+
+pub fn Story.is_known(self) -> Bool { @desk.exists(@name) or @desk.exists(@path("ledger")) }
+
 // Returns the path, from the desk's folder, of something in the hidden folder.
 pub fn Story.path(self, below: Str) -> Text { ".{@name}{state_suffix}/{below}" }
 

@@ -10,6 +10,16 @@ import ./story { Story }
 // again at boot, but no session from before then is alive.
 pub fn now() -> Millis { Process.read_clock(:since_boot) / 1_000_000 }
 
+// Returns the roster as it will be once its dead sessions have been noticed. It changes nothing.
+pub fn living_roster(story: Story) -> Roster {
+  var roster = copy Ledger.load(story).roster
+  for id in roster.sessions() {
+    if not session.is_alive(story, id) { roster.forget(id) }
+  }
+
+  roster
+}
+
 pub fn forget_dead(story: Story, edit roster: Roster) {
   for id in roster.sessions() {
     if not session.is_alive(story, id) {
