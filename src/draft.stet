@@ -1,10 +1,11 @@
 // The working draft of one turn. Its folder has:
 //
-//     draft/NAME   the file that the editor works on, and whatever the editor puts beside it
-//     author       who has the turn
-//     base         the story as this turn found it, or last saved it
-//     saving       the text of a save that's under way, which then becomes `base`
-//     kept/HASH    copies of the draft from when it was handed over, or couldn't be saved
+//     draft/NAME     the file that the editor works on, and whatever the editor puts beside it
+//     author         who has the turn
+//     base           the story as this turn found it, or last saved it
+//     saving         the text of a save that's under way, which then becomes `base`
+//     kept/HASH      copies of the draft from when it was handed over, or couldn't be saved
+//     reviewed/HASH  the paragraphs that the desk has dismissed
 import codec
 import file_trees
 import io
@@ -69,9 +70,16 @@ pub fn Draft.complete_text(self) -> List<u8>? {
 }
 
 // Stores a durable copy that the editor can't change.
-pub fn Draft.keep(self, text: [u8]) {
-  @story.desk.make_folders(@path("kept"))
-  @story.desk.save(@path("kept/{codec.hex(sha256.sha256(text))}"), text)
+pub fn Draft.keep(self, text: [u8]) { @store("kept", text) }
+
+pub fn Draft.mark_reviewed(self, paragraph: [u8]) { @store("reviewed", paragraph) }
+
+pub fn Draft.reviewed(self) -> List<List<u8>> { @read_all("reviewed") }
+
+// A file is named for its contents, so processes that store the same text needn't take turns.
+fn Draft.store(self, folder: Str, text: [u8]) {
+  @story.desk.make_folders(@path(folder))
+  @story.desk.save(@path("{folder}/{codec.hex(sha256.sha256(text))}"), text)
 }
 
 // Returns the kept copies from the oldest, and then the draft as it is now.

@@ -9,6 +9,8 @@ import ./messages { say }
 import ./outcome { Outcome }
 import ./roster { Rank }
 import ./story { Story, StoryName }
+import ./stranded
+import ./takeover
 import ./wrapper
 
 // Lets colleagues take turns at a news story, and take it over when it can't wait.
@@ -22,6 +24,7 @@ type Command =
   | save  // from inside the editor: save your draft as the story, and carry on
   | yield_story  // from inside the editor: hand the story over now, with your draft
   | desk(stories: List<StoryName>)  // show who has each story, and any stranded paragraphs
+  | dismiss(story: StoryName, labels: Labels)  // take reviewed paragraphs off the desk's list
 
 data Edit {
   rank: Rank = :routine,     // corrections go ahead of routine edits
@@ -32,6 +35,7 @@ data Edit {
 
 type Deadline = Duration where it >= 1s, "must be at least 1s, so that the holder can answer"
 
+type Labels = List<Text> where it.size > 0
 type Idle = Duration where it >= 0s
 
 Handover is cli.Cli { desk as "--desk FOLDER", command as "COMMAND" }
@@ -71,6 +75,11 @@ fn run(folder: Path, command: Command) -> Outcome {
       from_editor.yield_story(Story.new(desk, caller.story), caller.turn)
     }
     :desk(names) => desk_view.show(desk, names)
+    :dismiss(name, labels) => {
+      story = Story.new(desk, name)
+      stranded.dismiss(story, takeover.living_roster(story), labels)
+      :done
+    }
   }
 }
 

@@ -1,4 +1,7 @@
-import server/scenarios { CommandResult, read_file, run_command, set_disk_fault, wait, write_file }
+import server/scenarios {
+  CommandResult, check_concurrent, read_file, run_command, set_disk_fault, wait, write_file,
+}
+import ./paragraphs
 import ./newsroom { Keyboards, Typed, draft, fake_editor, from_turn, keys, open, story }
 
 with Keyboards = Typed.new()
@@ -316,5 +319,35 @@ test "a turn that can't be read is reported, and hides no other" with scenarios 
     result = run_command("desk")
     expect result.exit_code == 1 and result.stderr.contains("turn 2")
     expect result.stdout.ends_with("| Ann\u{fffd}[2J\n")
+  })
+}
+
+// Leaves "One." and "Two." stranded in two turns' drafts.
+fn strand_two_paragraphs() {
+  _ = open("Ann", "--idle 0s")
+  keys("Ann", "add One.; add Two.; write")
+  _ = open("Bob")
+  keys("Bob", "exit 1")
+}
+
+fn dismiss(paragraph: Str) -> Text { "dismiss flood.md {paragraphs.label(paragraph.bytes)}" }
+
+test "a dismissed paragraph leaves the list, and the others stay" with scenarios {
+  in_newsroom(() => {
+    strand_two_paragraphs()
+    expect run_command("{dismiss("One.")} 0123456789").exit_code == 1
+    expect stranded() == ["One.", "Two."]
+
+    expect run_command(dismiss("One.")) == CommandResult {}
+    keys("Ann", "add Three.; write; exit 0")
+    expect stranded() == ["Two.", "Three."]
+  })
+}
+
+test "two people can dismiss at once" with scenarios {
+  in_newsroom(() => {
+    strand_two_paragraphs()
+    keys("Ann", "exit 0")
+    check_concurrent(dismiss("One."), dismiss("Two."), reads: ["desk"])
   })
 }

@@ -1,5 +1,6 @@
 // Finds the stranded paragraphs of a story. They're worked out from the drafts at each look, so
 // they include what a former holder writes later, and no crash can leave them unrecorded.
+import error
 import ./draft { Draft }
 import ./paragraphs { Paragraph, Sieve, split }
 import ./roster { Roster, Turn }
@@ -35,7 +36,23 @@ fn holders_draft(story: Story, roster: Roster) -> List<u8> {
 fn sift(draft: Draft, current: [u8], edit sieve: Sieve) -> List<Stranded> {
   author = draft.author() else return []  // No editor was started in this turn.
   written = draft.versions().flat_map(text => split(text))
-  sieve.sift(split(draft.base(current)), written, []).map(paragraph => {
+  sieve.sift(split(draft.base(current)), written, draft.reviewed()).map(paragraph => {
     Stranded { turn: draft.turn, author: author.name, paragraph }
   })
+}
+
+// Marks the paragraphs that have these labels as reviewed. It marks none if any label is unknown.
+pub fn dismiss(story: Story, roster: Roster, labels: [Text]) {
+  found = find(story, roster).found.group_by(stranded => paragraphs.label(stranded.paragraph))
+  if labels.first_where(label => not found.has(label)) is some(unknown) {
+    fail error.other("{story.name} has no stranded paragraph {unknown}")
+  }
+
+  // The earliest turn goes last, so that a dismissal that's cut short leaves the right author
+  // shown.
+  for label in labels {
+    for stranded in reverse found[label] {
+      Draft.of(story, stranded.turn).mark_reviewed(stranded.paragraph)
+    }
+  }
 }
