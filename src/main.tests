@@ -1,5 +1,8 @@
+import sim
+import tasks
 import server/scenarios {
-  CommandResult, check_concurrent, read_file, run_command, set_disk_fault, wait, write_file,
+  CommandResult, check_concurrent, read_file, run_command, set_disk_fault, start_command, wait,
+  write_file,
 }
 import ./paragraphs
 import ./newsroom { Keyboards, Typed, draft, fake_editor, from_turn, keys, open, story }
@@ -349,5 +352,128 @@ test "two people can dismiss at once" with scenarios {
     strand_two_paragraphs()
     keys("Ann", "exit 0")
     check_concurrent(dismiss("One."), dismiss("Two."), reads: ["desk"])
+  })
+}
+
+// Types a whole edit ahead, for an editor that hasn't started yet.
+fn type_ahead(name: Str) {
+  for command in ["add {name} wrote.", "write", "exit 0"] { Keyboards.press(name, command) }
+}
+
+fn edit_as(name: Str, options: Str = "") -> CommandResult {
+  run_command("USER={name} edit flood.md {options}")
+}
+
+fn is_kept(paragraph: Str) -> Bool { story().contains(paragraph) or stranded().has(paragraph) }
+
+test "wherever a save is suspended, it can't overwrite the next holder's" with scenarios {
+  in_newsroom(() => {
+    ann = open("Ann")
+    keys("Ann", "add Ann wrote.; write")
+    ann.signal(:stop)
+    for command in ["replace Bob's.", "write", "exit 0"] { Keyboards.press("Bob", command) }
+
+    operation = each(1..=150)
+    (late, bob) = sim.pause_at_file_operation(
+      operation,
+      1h,
+      () => run_command(from_turn(1, "save")),
+      _ => edit_as("Bob", "--deadline 1s"),
+    )
+
+    if operation == 150 { expect bob is none }  // So no operation was left out.
+    if bob is some(takeover) {
+      expect takeover.exit_code == 0 and story() == "Bob's.\n"
+      expect late.exit_code == 0 or (late.exit_code == 3 and stranded() == ["Ann wrote."])
+    }
+  })
+}
+
+test "wherever a session is suspended, it holds nobody up and loses nothing" with scenarios {
+  set_time_limit(120s)
+  in_newsroom(() => {
+    for name in ["Ann", "Bob"] { type_ahead(name) }
+    operation = each(1..=400)
+    (ann, bob) = sim.pause_at_file_operation(
+      operation,
+      1h,
+      () => edit_as("Ann"),
+      _ => {
+        began = Clock.monotonic()
+        result = edit_as("Bob", "--deadline 1s")
+        (result, Clock.monotonic() - began)
+      },
+    )
+
+    if operation == 400 { expect bob is none }
+    if bob is some((result, time)) {
+      expect result.exit_code == 0 and time < 3s and story().contains("Bob wrote.")
+    }
+
+    if ann.stderr.contains("ended before this session could open it") {
+      expect ann.exit_code == 3
+    } else {
+      expect ann.exit_code is 0 | 3 and is_kept("Ann wrote.")
+      if ann.exit_code == 0 { expect story().contains("Ann wrote.") }
+    }
+  })
+}
+
+test "colleagues who arrive at once each get a turn of their own" with scenarios {
+  in_newsroom(() => {
+    names: [Str] = ["Ann", "Bob", "Cy"]
+    for name in names { type_ahead(name) }
+    sim.set_max_delay(1s)
+    results = simulate(only: [], () => tasks.map(names, name => edit_as(name)))
+    for index, name in names {
+      expect results[index].exit_code == 0 and story().count("{name} wrote.") == 1
+      expect results.count(result => result.stderr.contains("as turn {index + 1}")) == 1
+    }
+  })
+}
+
+test "whatever fails in a takeover, the story is whole and the old draft is kept" with scenarios {
+  set_time_limit(120s)
+  in_newsroom(() => {
+    ann = open("Ann")
+    keys("Ann", "add Ann wrote.; write")
+    ann.signal(:kill)
+    type_ahead("Bob")
+    bob = simulate(() => edit_as("Bob"))
+
+    saved = "Lead.\n\nAnn wrote.\n\nBob wrote.\n"
+    without_carry = "Lead.\n\nBob wrote.\n"
+    if bob.stderr.contains("isn't carried along") {
+      expect story() == without_carry or (story() == "Lead.\n" and bob.exit_code != 0)
+    } else {
+      expect story() == saved or (story() == "Lead.\n" and bob.exit_code != 0)
+    }
+
+    expect is_kept("Ann wrote.")
+    type_ahead("Cy")
+    expect edit_as("Cy").exit_code == 0
+      and story().ends_with("Cy wrote.\n")
+      and is_kept("Ann wrote.")
+  })
+}
+
+test "a save that's killed anywhere doesn't stop the session's next" with scenarios {
+  in_newsroom(() => {
+    ann = open("Ann")
+    keys("Ann", "add First.; write")
+    ann.signal(:stop)
+    save = start_command(from_turn(1, "save"))
+    operation = each(1..=150)
+    (_, killed) = sim.pause_at_file_operation(
+      operation,
+      1h,
+      () => save.wait_for_exit(1m),
+      _ => save.signal(:kill),
+    )
+    if operation == 150 { expect killed is none }
+
+    ann.signal(:cont)
+    keys("Ann", "add Second.; write; exit 0")
+    expect ann.exit_code() == 0 and story() == "Lead.\n\nFirst.\n\nSecond.\n"
   })
 }
