@@ -5,4 +5,5 @@ limits src/main.stet
   may edit $--desk, $HANDOVER_DESK, .
   may read /dev/stdin
   may run sh -c *
-  only src/editor may use programs, exec.any_program
+  only src/editor may use exec.any_program, exec.any_env
+  only src/permissions may use ProcessControl

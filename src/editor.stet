@@ -3,6 +3,7 @@ import error
 import exec
 import tasks
 import ./draft { Draft }
+import ./permissions { Umask, with_umask }
 
 // `rejected` is an exit code other than 0, as from vim's :cq. `lost` means that the editor was
 // killed or couldn't be run, so it says nothing about what the user wanted.
@@ -18,7 +19,7 @@ fn command_line() -> Text {
 
 // `desk_path` is absolute, since an editor may change its folder. Dropping the result kills the
 // editor.
-pub fn Editor.start(desk_path: Str, story_name: Str, draft: Draft) -> Editor {
+pub fn Editor.start(desk_path: Str, story_name: Str, draft: Draft, umask: Umask) -> Editor {
   options = exec.Start {
     input: :inherit,
     output: :inherit,
@@ -34,7 +35,7 @@ pub fn Editor.start(desk_path: Str, story_name: Str, draft: Draft) -> Editor {
 
   // As in git, the setting is a line for the shell, so it may have arguments.
   words: List<Text> = ["-c", "exec {command_line()} \"$1\"", "sh", "{desk_path}/{draft.file()}"]
-  match exec.start(exec.any_program("sh", words), options) {
+  match with_umask(umask, () => exec.start(exec.any_program("sh", words), options)) {
     :started(child) => Editor { child }
     :not_runnable => fail error.other("can't start the editor: sh isn't a program")
     :failed(cause) => fail error.other("can't start sh for the editor: {cause}")

@@ -7,6 +7,7 @@ import ./desk as desk_view
 import ./from_editor
 import ./messages { say }
 import ./outcome { Outcome }
+import ./permissions
 import ./roster { Rank }
 import ./story { Story, StoryName }
 import ./stranded
@@ -52,31 +53,39 @@ fn user_name() -> Text {
   if Env.get("USER") is some(user) { "{user}" } else { "user {Process.user()}" }
 }
 
+fn story_to_change(desk: io.Folder, name: StoryName) -> Story {
+  story = Story.new(desk, name)
+  _ = permissions.adopt(story)
+  story
+}
+
 fn run(folder: Path, command: Command) -> Outcome {
   desk = io.Folder.open_to_edit(folder)
   match command {
     :edit_story(name, given) => {
+      story = Story.new(desk, name)
       options = wrapper.Options {
         desk_path: io.real_path(folder),
         name: given.name else user_name(),
         rank: given.rank,
         deadline: given.deadline.ms(),
         idle: given.idle,
+        own_umask: permissions.adopt(story),
       }
 
-      wrapper.run(Story.new(desk, name), options)
+      wrapper.run(story, options)
     }
     :save => {
       caller = from_editor.caller()
-      from_editor.save(Story.new(desk, caller.story), caller.turn)
+      from_editor.save(story_to_change(desk, caller.story), caller.turn)
     }
     :yield_story => {
       caller = from_editor.caller()
-      from_editor.yield_story(Story.new(desk, caller.story), caller.turn)
+      from_editor.yield_story(story_to_change(desk, caller.story), caller.turn)
     }
     :desk(names) => desk_view.show(desk, names)
     :dismiss(name, labels) => {
-      story = Story.new(desk, name)
+      story = story_to_change(desk, name)
       stranded.dismiss(story, takeover.living_roster(story), labels)
       :done
     }

@@ -47,8 +47,10 @@ pub fn Story.read_if_there(self, path: Str) -> List<u8>? {
   @desk.read(path) catch io.Error { reason: :missing, .. } { none }
 }
 
-// Makes the hidden folder, if it isn't there yet.
+// Makes the hidden folder, if it isn't there yet. A link, a folder or a file that this user can't
+// read is refused first, so that it leaves nothing behind and takes nobody's turn.
 pub fn Story.prepare(self) {
+  _ = @text()
   for folder in ["ledger", "staging", "sessions"] { @desk.make_folders(@path(folder)) }
 }
 

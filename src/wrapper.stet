@@ -7,6 +7,7 @@ import ./editor { Editor }
 import ./ledger { Ledger }
 import ./messages { interrupt, say }
 import ./outcome { Outcome, report_save }
+import ./permissions { Umask }
 import ./presence
 import ./roster { Colleague, Ending, Holder, Millis, Rank, Request }
 import ./session { Session }
@@ -16,7 +17,14 @@ import ./takeover
 // How often a session looks at the others. The kernel has no event for a lock that's let go.
 const tick = 100ms
 
-pub data Options { desk_path: Text, name: Text, rank: Rank, deadline: Millis, idle: Duration }
+pub data Options {
+  desk_path: Text,
+  name: Text,
+  rank: Rank,
+  deadline: Millis,
+  idle: Duration,
+  own_umask: Umask,
+}
 
 type Wrapper {
   story: Story,
@@ -120,7 +128,7 @@ fn Wrapper.work_on(edit self, draft: Draft) -> Outcome {
 }
 
 fn Wrapper.run_editor(edit self, draft: Draft) -> editor.Exit {
-  running = Editor.start(@options.desk_path, @story.name, draft)
+  running = Editor.start(@options.desk_path, @story.name, draft, @options.own_umask)
   loop {
     if running.wait(tick) is some(exit) { return exit }
 
