@@ -477,3 +477,16 @@ test "a save that's killed anywhere doesn't stop the session's next" with scenar
     expect ann.exit_code() == 0 and story() == "Lead.\n\nFirst.\n\nSecond.\n"
   })
 }
+
+test "on a slow disk, a correction isn't superseded while it opens its draft" with scenarios {
+  in_newsroom(() => {
+    ann = open("Ann")
+    bob = open("Bob", "--rank correction")
+    _ = open("Cy", "--deadline 1s")
+    keys("Ann", "add Unsaved.; write")
+    set_disk_fault(:slow(150ms))
+    ann.signal(:kill)
+    wait(20s)
+    expect bob.stderr().contains("you have flood.md") and draft(3) is none
+  })
+}

@@ -86,6 +86,9 @@ fn Wrapper.wait_for_turn(edit self) -> Holder? {
 
 // Returns false if the turn ended meanwhile.
 fn Wrapper.open_draft(edit self, holder: Holder) -> Bool {
+  // Those who are still waiting get their answer first, since opening may outlast a short deadline.
+  @ledger.change(@story, (edit roster) => roster.answer(holder.who.session, true, takeover.now()))
+
   current = @story.text()
   carried = carry.unsaved_draft(@story, @ledger.roster.draft_to_carry, current)
   Draft.create(@story, holder, current, if carried is :unsaved(text) { text } else { current })
