@@ -8,11 +8,17 @@ import ./from_editor
 import ./messages { say }
 import ./outcome { Outcome }
 import ./permissions
-import ./roster { Rank }
+import ./roster { Rank, Roster }
+import ./session
 import ./story { Story, StoryName }
 import ./stranded
 import ./takeover
 import ./wrapper
+
+// No new turn begins until the last holder has been fenced.
+claim before Roster.grant(granting, _) {
+  if granting.seat is :released(former, _) { session.fence(id: former.who.session) returned true }
+}
 
 // Lets colleagues take turns at a news story, and take it over when it can't wait.
 data Handover {

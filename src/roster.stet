@@ -86,6 +86,23 @@ pub type Roster {
   claim every later in 0..@queue.size {
     every earlier in 0..later { goes_before(@queue[earlier], @queue[later]) }
   }
+  // Each new holder gets the next number, and nobody comes straight after a holder who is still
+  // there.
+  claim every method {
+    if @seat is :held(holder) and @seat != old @seat {
+      old @seat is not :held(_) and holder.turn == (old self).last_turn() + 1
+    } else {
+      @last_turn() == (old self).last_turn()
+    }
+  }
+  // Whoever gets the story was waiting for it, and leaves no one behind who should have gone first.
+  claim every method {
+    if @seat is :held(holder) and @seat != old @seat {
+      any served in old @queue {
+        served.who == holder.who and every waiting in @queue { goes_before(served, waiting) }
+      }
+    }
+  }
 
 pub Roster is Json { is_saved = true }
 

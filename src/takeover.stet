@@ -40,12 +40,8 @@ pub fn advance(story: Story, edit ledger: Ledger) {
   ledger.change(story, (edit roster) => fence_and_grant(story, edit roster))
 }
 
+// The claim in main.stet holds every grant to this order.
 fn fence_and_grant(story: Story, edit roster: Roster) {
-  // No new turn begins until the last holder has been fenced.
-  claim before Roster.grant(granting, _) {
-    if granting.seat is :released(former, _) { session.fence(id: former.who.session) returned true }
-  }
-
   if roster.seat is :released(former, _) and not session.fence(story, former.who.session) { return }
   roster.grant(now())
 }
