@@ -10,6 +10,21 @@
 2. A paragraph that I wrote to my draft, and that didn't reach the story, is kept for the desk to review.
 3. When I take a story over, I start from the last holder's unsaved draft.
 4. A correction gets the story before any routine edit, and nobody of my rank who asked after me gets it before me.
-5. Nobody who is away, suspended or dead can keep me from the story past my deadline and one moment.
+5. No holder who is away, suspended or dead keeps the story past my deadline and one moment.
 6. The story isn't taken from me before someone's deadline has passed, unless my wrapper yields it.
 7. Whatever crashes, the story is one whole saved version, and no two turns have the same number.
+
+## Other rules
+- A deadline is at least 1 second. It starts again for each new holder, and so does the moment.
+- Any request's deadline ends the holder's turn, but the story then goes to the first in line.
+- A request lasts as long as its process, so Ctrl-C withdraws it. A suspended request keeps its place. If its turn comes and is taken before it wakes, it exits with 3.
+- A killed session's draft is carried to whoever opens the story next, however much later.
+- Quitting without writing saves nothing, so a carried draft stays unsaved and is carried on.
+- An editor that exits with an error, as by vim's `:cq`, discards the draft. It isn't carried, but it's kept for review.
+- A draft isn't carried if it's empty, its editor is in the middle of writing it, or the story has changed since it was begun. It's kept for review.
+- A save is refused if another program has changed the story. Nothing is ever merged.
+- Paragraphs are separated by blank lines, and compared exactly, apart from white space at the ends of lines. So a carried paragraph that the next holder rewords is listed as stranded.
+- Dismissing a paragraph only takes it off the list. Drafts and the ledger are never removed. A story's hidden folder can be deleted by hand once none of its sessions is running, and its turns then start again from 1.
+- A story is a regular file directly in the desk's folder, whose name doesn't begin with a dot. A link is refused. A missing story is created by its first save.
+- Write access to the desk's folder is what lets someone edit a story, even a read-only one. Drafts are closed to those who can't read the story when the drafts are made.
+- If the wrapper is killed, its editor gets a hangup.
