@@ -43,7 +43,7 @@ These are about the rules, given the times, the locks and the paragraphs that ar
 - The story goes to a waiting correction before any routine edit, and within a rank to the earliest request. Filing a request loses no other.
 - Each new holder gets the next number, and only once the last turn has ended.
 - No turn is granted until the call that fences the last holder has reported success.
-- A holder is superseded when a request is due, and not otherwise. That's never before the request's deadline, and at most 30 seconds after it, except for a routine edit that waits on a correction.
+- A check of the deadlines supersedes the holder exactly when a request is due. That's never before its deadline, counted from the request or the holder's start, whichever is later. It's at most 30 seconds after, except for a routine edit that waits on a correction.
 - A wrapper yields by itself only if someone is waiting and its user counts as away.
 - Each paragraph of a turn is listed as stranded unless it's in the story, was in the story as that turn or a later one left it, is in the holder's draft, or has been dismissed.
 
