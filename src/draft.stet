@@ -113,15 +113,19 @@ pub type SaveResult = saved | unchanged | turn_over | story_changed
 
 // Saves the draft as the story, or else keeps a copy of it for review.
 pub fn Draft.save(self, edit ledger: Ledger) -> SaveResult {
+  // The lock comes before the draft is read, or an older text could be saved over a newer one.
+  claim before io.Folder.read { io.Folder.lock(shared: false) returned _ }
+
   // Only this turn's own saves wait for this lock.
-  _lock = @story.desk.subfolder(@story.path("turns/{@turn}")).lock()
+  lock = @story.desk.subfolder(@story.path("turns/{@turn}")).lock()
   text = @story.desk.read(@file())
-  outcome = @try_to_publish(text, edit ledger)
+  outcome = @try_to_publish(text, edit ledger, lock)
   if outcome is :turn_over | :story_changed { @keep(text) }
   outcome
 }
 
-fn Draft.try_to_publish(self, text: [u8], edit ledger: Ledger) -> SaveResult {
+// It borrows the turn's lock, so that the lock can't have been let go.
+fn Draft.try_to_publish(self, text: [u8], edit ledger: Ledger, _lock: io.Lock) -> SaveResult {
   current = @story.text()
 
   // The story is read before the ledger, so that a successor's save isn't taken for an outsider's.

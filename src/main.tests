@@ -490,3 +490,35 @@ test "on a slow disk, a correction isn't superseded while it opens its draft" wi
     expect bob.stderr().contains("you have flood.md") and draft(3) is none
   })
 }
+
+test "wherever a save is suspended, a second save of its turn ends up as the story" with scenarios {
+  in_newsroom(() => {
+    ann = open("Ann")
+    keys("Ann", "add First.; write")
+    ann.signal(:stop)
+
+    newer = "Lead.\n\nFirst.\n\nSecond.\n"
+    operation = each(1..=150)
+    (first, second) = sim.pause_at_file_operation(
+      operation,
+      1h,
+      () => run_command(from_turn(1, "save")),
+      _ => {
+        write_file(".flood.md.handover/turns/1/draft/flood.md", newer)
+        save = start_command(from_turn(1, "save"))
+        wait(1s)
+        save
+      },
+    )
+
+    if operation == 150 { expect second is none }
+    if second is some(save) {
+      expect first.exit_code == 0 and save.wait_for_exit(1m) == 0 and story() == newer
+
+      // The turn still knows the story for its own, so it can go on saving.
+      ann.signal(:cont)
+      keys("Ann", "add Third.; write; exit 0")
+      expect ann.exit_code() == 0 and story() == "Lead.\n\nFirst.\n\nThird.\n"
+    }
+  })
+}
