@@ -522,3 +522,28 @@ test "wherever a save is suspended, a second save of its turn ends up as the sto
     }
   })
 }
+
+test "wherever a session is suspended, it doesn't take its successor's draft for its own"
+    with scenarios {
+  in_newsroom(() => {
+    Keyboards.press("Ann", "exit 0")
+    operation = each(1..=300)
+    (_, successor) = sim.pause_at_file_operation(
+      operation,
+      1h,
+      () => edit_as("Ann"),
+      _ => {
+        bob = open("Bob", "--deadline 1s")
+        wait(2s)
+        keys("Bob", "add Bob wrote.; write")
+        bob
+      },
+    )
+
+    if operation == 300 { expect successor is none }
+    if successor is some(bob) {
+      keys("Bob", "exit 1")
+      expect bob.exit_code() == 1 and stranded() == ["Bob wrote."] and desk().contains("by Bob")
+    }
+  })
+}

@@ -89,6 +89,9 @@ fn Wrapper.open_draft(edit self, holder: Holder) -> Bool {
   // Those who are still waiting get their answer first, since opening may outlast a short deadline.
   @ledger.change(@story, (edit roster) => roster.answer(holder.who.session, true, takeover.now()))
 
+  // If the turn is over, the draft to carry may by now be a successor's.
+  if not @ledger.roster.is_held_by(holder.who.session) { return false }
+
   current = @story.text()
   carried = carry.unsaved_draft(@story, @ledger.roster.draft_to_carry, current)
   Draft.create(@story, holder, current, if carried is :unsaved(text) { text } else { current })
