@@ -15,7 +15,7 @@
 7. Whatever crashes, the story is one whole saved version, and no two turns have the same number.
 
 ## Other rules
-- A deadline is at least 1 second. It starts again for each new holder, and so does the moment.
+- A deadline is at least 1 second, and is counted from when the holder could first have seen the request. It starts again for each new holder, and so does the moment.
 - Any request's deadline ends the holder's turn, but the story then goes to the first in line.
 - A request lasts as long as its process, so Ctrl-C withdraws it. A suspended request keeps its place. If its turn comes and is taken before it wakes, it exits with 3.
 - A killed session's draft is carried to whoever opens the story next, however much later.

@@ -265,12 +265,13 @@ test "the desk sees who has each story, and who is waiting" with scenarios {
     _ = open("Cy", "--rank correction --deadline 10s")
     open("Di", story_name: "fire.md").signal(:kill)
 
-    // Ann began just under 2 s ago, and Cy asked just over 1 s ago. Times are rounded down.
+    // Ann began just under 2 s ago, and Cy's request reached the ledger just under 1 s ago. Times
+    // are rounded down.
     expect desk() == """
       budget.md: free
       fire.md: free, since Di was cut off (turn 1)
       flood.md: Ann has it (routine, turn 1, for 1s)
-        next deadline in 38s
+        next deadline in 39s
         waiting 1: Cy (correction, asked to wait a moment)
         waiting 2: Bob (routine, asked to wait a moment)
 
@@ -525,6 +526,7 @@ test "wherever a save is suspended, a second save of its turn ends up as the sto
 
 test "wherever a session is suspended, it doesn't take its successor's draft for its own"
     with scenarios {
+  run_as_written()  // Shorter tests give these commands damaged input.
   in_newsroom(() => {
     Keyboards.press("Ann", "exit 0")
     operation = each(1..=300)
@@ -545,5 +547,32 @@ test "wherever a session is suspended, it doesn't take its successor's draft for
       keys("Bob", "exit 1")
       expect bob.exit_code() == 1 and stranded() == ["Bob wrote."] and desk().contains("by Bob")
     }
+  })
+}
+
+test "wherever a request is suspended, a working holder still gets to answer it" with scenarios {
+  run_as_written()
+  in_newsroom(() => {
+    ann = open("Ann")
+    ann.signal(:stop)  // So that it's Bob's operation that's paused.
+    bob = start_command("USER=Bob edit flood.md --deadline 5s")
+    operation = each(1..=60)
+    (_, had_arrived) = sim.pause_at_file_operation(
+      operation,
+      1h,
+      () => scenarios.wait_for(1m, () => bob.stderr().contains("in line")),
+      _ => {
+        ann.signal(:cont)
+        wait(10s)
+        ann.stderr().contains("Bob wants")
+      },
+    )
+
+    // The deadline and the moment are counted from when the request reached her.
+    if operation == 60 { expect had_arrived == true }
+    wait(if had_arrived == true { 24s } else { 34s })
+    expect draft(2) is none and ann.stderr().contains("takes it within 35s")
+    wait(2s)
+    expect draft(2) == "Lead.\n"
   })
 }

@@ -25,6 +25,7 @@ pub data Request {
   filed: Millis,
   deadline: Millis,              // How long a holder has to answer.
   moment_asked: Millis? = none,  // When the present holder last asked this request for a moment.
+  is_new: Bool = false,          // Whether it has yet to go through `start_deadlines`.
 }
 
 pub data Holder { who: Colleague, turn: Turn, since: Millis, follows: Predecessor? }
@@ -159,7 +160,20 @@ pub fn Roster.file_request(edit self, who: Colleague, deadline: Millis, now: Mil
 
   place = @queue.find_where(request => who.rank.outranks(request.who.rank)) else @queue.size
   @last_ticket += 1
-  @queue.insert(place, Request { who, ticket: @last_ticket, filed: now, deadline })
+  @queue.insert(place, Request { who, ticket: @last_ticket, filed: now, deadline, is_new: true })
+}
+
+// Counts each new request as filed now. Its sender may have been suspended between reading the
+// clock and adding it to the ledger, and the holder couldn't have answered it in that time.
+pub fn Roster.start_deadlines(edit self, now: Millis) {
+  if @seat is not :held(_) { return }
+  @queue = @queue.map(request => {
+    if request.is_new {
+      Request { ..request, filed: max(request.filed, now), is_new: false }
+    } else {
+      request
+    }
+  })
 }
 
 // Gives the story to the first in line, unless someone still holds it.
@@ -266,6 +280,10 @@ pub fn Roster.due(self) -> Int? {
 
 // Supersedes a holder whose time has run out.
 pub fn Roster.enforce_deadlines(edit self, now: Millis) {
+  proved require if @seat is :held(_) {
+    every request in @queue { not request.is_new }
+  }
+
   claim @queue == old @queue
   claim @seat
     == if old @seat is :held(holder) and @queue.any(request => request.due(holder) <= now) {

@@ -54,6 +54,7 @@ fn contested(holder: Rank, requester: Rank) -> Roster {
   roster.file_request(colleague(1, holder), 1000, 0)
   roster.grant(0)
   roster.file_request(colleague(2, requester), 10_000, 5000)
+  roster.start_deadlines(5000)
   roster
 }
 
@@ -85,10 +86,19 @@ test "only the holder can ask for a moment" {
 test "a short deadline hurries the holder but jumps no queue, and starts again for the next" {
   var roster = contested(:routine, :routine)
   roster.file_request(colleague(3, :routine), 1000, 6000)
+  roster.start_deadlines(6000)
   roster.ask_for_moment("1", 6500)
   roster.enforce_deadlines(37_000)
   roster.grant(37_000)
   expect roster.holder()?.who.session == "2" and roster.due() == 38_000
+}
+
+test "a request that arrives late has its deadline counted from then, and only once" {
+  var roster = contested(:routine, :routine)
+  roster.file_request(colleague(3, :routine), 1000, 6000)
+  roster.start_deadlines(9000)
+  roster.start_deadlines(9500)
+  expect roster.queue.map(request => request.filed) == [5000, 9000] and roster.due() == 10_000
 }
 
 test "a request that's withdrawn takes its deadline with it" {

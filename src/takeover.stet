@@ -34,6 +34,7 @@ pub fn forget_dead(story: Story, edit roster: Roster) {
 pub fn advance(story: Story, edit ledger: Ledger) {
   ledger.change(story, (edit roster) => {
     forget_dead(story, edit roster)
+    roster.start_deadlines(now())
     roster.enforce_deadlines(now())
   })
 

@@ -156,6 +156,7 @@ fn Wrapper.answer_requests(edit self, draft: Draft) {
     is_here = presence.was_active_within(@options.idle, draft)
     @ledger.change(@story, (edit roster) => {
       takeover.forget_dead(@story, edit roster)
+      roster.start_deadlines(takeover.now())
       roster.answer(id, is_here, takeover.now())
     })
   }
