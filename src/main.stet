@@ -20,6 +20,13 @@ claim before Roster.grant(granting, _) {
   if granting.seat is :released(former, _) { session.fence(id: former.who.session) returned true }
 }
 
+// Every time that the roster is given has just been read from the clock.
+claim before Roster.file_request(now: time) { last takeover.now returned time }
+claim before Roster.start_deadlines(now: time) { last takeover.now returned time }
+claim before Roster.grant(now: time) { last takeover.now returned time }
+claim before Roster.answer(now: time) { last takeover.now returned time }
+claim before Roster.enforce_deadlines(now: time) { last takeover.now returned time }
+
 // Lets colleagues take turns at a news story, and take it over when it can't wait.
 data Handover {
   desk: cli.File?,  // the folder of stories (default: $HANDOVER_DESK, or this one)
@@ -66,6 +73,12 @@ fn story_to_change(desk: io.Folder, name: StoryName) -> Story {
 }
 
 fn run(folder: Path, command: Command) -> Outcome {
+  claim before wrapper.run(_, options) {
+    command is :edit_story(_, given)
+      and options.rank == given.rank
+      and options.deadline == given.deadline.ms()
+  }
+
   desk = io.Folder.open_to_edit(folder)
   match command {
     :edit_story(name, given) => {

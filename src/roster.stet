@@ -42,6 +42,12 @@ pub fn Request.due(self, holder: Holder) -> Int {
   // Nobody loses the story before the deadline, counted from the request and from their own start.
   claim result >= @filed + @deadline and result >= holder.since + @deadline
 
+  // A holder who asks for a moment gets all of it, on top of the deadline.
+  claim if @moment_asked is some(asked) {
+    result >= max(@filed, holder.since) + @deadline + 30_000
+      and (holder.who.rank is :routine or @who.rank is :correction or result >= asked + 30_000)
+  }
+
   // Silence buys no time.
   claim if @moment_asked is none { result <= max(@filed, holder.since) + @deadline }
 
@@ -104,6 +110,23 @@ pub type Roster {
       }
     }
   }
+  // Until it's served or forgotten, a request keeps its ticket and its deadline.
+  claim every method except [forget] {
+    every was in old @queue {
+      @queue.any(request => is_same_request(request, was))
+        or (@seat != old @seat and @seat is :held(holder) and holder.who == was.who)
+    }
+  }
+  // A moment is never taken back from the holder who asked for it.
+  claim every method except [grant, forget] {
+    every was in old @queue {
+      if was.moment_asked is some(asked) {
+        any request in @queue {
+          request.ticket == was.ticket and request.moment_asked is some(latest) and latest >= asked
+        }
+      }
+    }
+  }
 
 pub Roster is Json { is_saved = true }
 
@@ -114,6 +137,16 @@ fn goes_before(first: Request, second: Request) -> Bool {
   } else {
     first.who.rank is :correction
   }
+}
+
+// Only a new request's time of filing can change, and only to a later one.
+spec fn is_same_request(request: Request, was: Request) -> Bool {
+  (request.who, request.ticket, request.deadline) == (was.who, was.ticket, was.deadline)
+    and if was.is_new {
+      request.filed >= was.filed
+    } else {
+      request.filed == was.filed and not request.is_new
+    }
 }
 
 pub fn Roster.new() -> Roster { Roster {} }
@@ -155,7 +188,12 @@ pub fn Roster.file_request(edit self, who: Colleague, deadline: Millis, now: Mil
   claim @queue.size == old @queue.size + 1
   claim every request in old @queue { @queue.has(request) }
   claim any request in @queue {
-    request.who == who and request.ticket == old @last_ticket + 1
+    request.who == who
+      and request.ticket == old @last_ticket + 1
+      and request.filed == now
+      and request.deadline == deadline
+      and request.moment_asked is none
+      and request.is_new
   }
 
   place = @queue.find_where(request => who.rank.outranks(request.who.rank)) else @queue.size
@@ -166,6 +204,16 @@ pub fn Roster.file_request(edit self, who: Colleague, deadline: Millis, now: Mil
 // Counts each new request as filed now. Its sender may have been suspended between reading the
 // clock and adding it to the ledger, and the holder couldn't have answered it in that time.
 pub fn Roster.start_deadlines(edit self, now: Millis) {
+  claim @seat == old @seat and @queue.size == old @queue.size
+  claim every at, was in old @queue {
+    @queue[at]
+      == if @seat is :held(_) and was.is_new {
+        Request { ..was, filed: max(was.filed, now), is_new: false }
+      } else {
+        was
+      }
+  }
+
   if @seat is not :held(_) { return }
   @queue = @queue.map(request => {
     if request.is_new {
@@ -266,6 +314,24 @@ pub fn Roster.answer(edit self, session: SessionId, is_here: Bool, now: Millis) 
         } else {
           old @seat
         }
+
+  // A holder who is there gets a moment from everyone, and a correction is never left with less
+  // than half of one from a routine edit.
+  claim if is_here and @seat is :held(holder) and holder.who.session == session {
+    every request in @queue {
+      request.moment_asked is not none
+        and (holder.who.rank is :routine
+          or request.who.rank is :correction
+          or request.due(holder) >= now + 15_000)
+    }
+  }
+
+  // Nobody else can ask for one, and it can't be dated ahead.
+  claim @queue.size == old @queue.size
+  claim every at, was in old @queue {
+    @queue[at] == was
+      or (is_here and @is_held_by(session) and @queue[at] == Request { ..was, moment_asked: now })
+  }
 
   if @queue.is_empty() { return }
   if is_here { @ask_for_moment(session, now) } else { @release(session, :yielded) }

@@ -8,7 +8,13 @@ import ./story { Story }
 
 // This clock doesn't jump when the date is set, and runs on while the machine sleeps. It starts
 // again at boot, but no session from before then is alive.
-pub fn now() -> Millis { Process.read_clock(:since_boot) / 1_000_000 }
+pub fn now() -> Millis {
+  claim any Process.read_clock(clock) returned nanos {
+    clock is :since_boot and result == nanos / 1_000_000
+  }
+
+  Process.read_clock(:since_boot) / 1_000_000
+}
 
 // Returns the roster as it will be once its dead sessions have been noticed. It changes nothing.
 pub fn living_roster(story: Story) -> Roster {

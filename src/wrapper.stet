@@ -9,7 +9,7 @@ import ./messages { interrupt, say }
 import ./outcome { Outcome, report_save }
 import ./permissions { Umask }
 import ./presence
-import ./roster { Colleague, Ending, Holder, Millis, Rank, Request }
+import ./roster { Colleague, Ending, Holder, Millis, Rank, Request, Roster }
 import ./session { Session }
 import ./story { Story }
 import ./takeover
@@ -38,6 +38,11 @@ type Wrapper {
 type Notice = request(ticket: Int) | turn_over | trouble
 
 pub fn run(story: Story, options: Options) -> Outcome {
+  // The request has the rank and the deadline that its user gave.
+  claim before Roster.file_request(_, who, deadline, _) {
+    who.rank == options.rank and deadline == options.deadline
+  }
+
   story.prepare()
   var wrapper = Wrapper {
     story,
