@@ -4,7 +4,7 @@ import ./draft { Draft }
 import ./ledger { Ledger }
 import ./messages { say }
 import ./outcome { Outcome }
-import ./roster { Turn }
+import ./roster { Roster, Turn }
 import ./session
 import ./story { Story, StoryName }
 
@@ -27,6 +27,9 @@ pub fn save(story: Story, turn: Turn) -> Outcome {
 }
 
 pub fn yield_story(story: Story, turn: Turn) -> Outcome {
+  // An editor can only yield the turn that it was started for.
+  claim before Roster.release(_, id, _) { Roster.session_with(turn: turn) returned some(id) }
+
   var ledger = Ledger.load(story)
   id = copy ledger.roster.session_with(turn) else {
     say("{story.name} has been handed over already")

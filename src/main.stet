@@ -27,6 +27,17 @@ claim before Roster.grant(now: time) { last takeover.now returned time }
 claim before Roster.answer(now: time) { last takeover.now returned time }
 claim before Roster.enforce_deadlines(now: time) { last takeover.now returned time }
 
+// A session only loses its turn or its place for being dead if its lock was found to be gone.
+claim before Roster.forget(_, id) { last session.is_alive(id: id) returned false }
+
+// Otherwise a turn is ended by a deadline, or by its own session or that session's editor.
+claim never uses Roster.release except [
+  Roster.forget,
+  Roster.answer,
+  wrapper.run,
+  from_editor.yield_story,
+]
+
 // Lets colleagues take turns at a news story, and take it over when it can't wait.
 data Handover {
   desk: cli.File?,  // the folder of stories (default: $HANDOVER_DESK, or this one)

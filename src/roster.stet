@@ -161,6 +161,10 @@ pub fn Roster.is_held_by(self, session: SessionId) -> Bool {
 
 // Returns none unless that turn is the present one.
 pub fn Roster.session_with(self, turn: Turn) -> SessionId? {
+  claim every session: SessionId {
+    (result == session) == (@is_held_by(session) and @last_turn() == turn)
+  }
+
   if @seat is :held(holder) and holder.turn == turn { holder.who.session } else { none }
 }
 

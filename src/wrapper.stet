@@ -9,7 +9,7 @@ import ./messages { interrupt, say }
 import ./outcome { Outcome, report_save }
 import ./permissions { Umask }
 import ./presence
-import ./roster { Colleague, Ending, Holder, Millis, Rank, Request, Roster }
+import ./roster { Colleague, Ending, Holder, Millis, Rank, Request, Roster, SessionId }
 import ./session { Session }
 import ./story { Story }
 import ./takeover
@@ -43,6 +43,12 @@ pub fn run(story: Story, options: Options) -> Outcome {
     who.rank == options.rank and deadline == options.deadline
   }
 
+  // A wrapper only ends its own turn, and only answers for its own user.
+  claim before Roster.release(_, id, _) { is_own(id) or session.is_alive(id: id) returned false }
+  claim before Roster.answer(_, id, is_here, _) {
+    is_own(id) and (is_here or last presence.was_active_within(time: options.idle) returned false)
+  }
+
   story.prepare()
   var wrapper = Wrapper {
     story,
@@ -59,6 +65,10 @@ pub fn run(story: Story, options: Options) -> Outcome {
     say("your draft is in {story.desk.name_of(draft.file())}")
     :failed
   }
+}
+
+spec fn is_own(id: SessionId) -> Bool {
+  any Session.begin returned own { own.id == id }
 }
 
 fn Wrapper.missed_turn(self) -> Outcome {
