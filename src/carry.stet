@@ -1,18 +1,43 @@
 // Decides what a new holder starts from.
 import ./draft { Draft }
-import ./roster { Turn }
+import ./roster { Roster }
 import ./story { Story }
 
 pub type Carried = nothing | unsaved(List<u8>) | left_behind(why: Text)
 
-// Takes up the draft of turn `from`, and keeps a copy of it as it is now. `current` is the story's
-// text. A draft that can't be read doesn't hold up the takeover.
-pub fn unsaved_draft(story: Story, from: Turn?, current: [u8]) -> Carried {
-  turn = from else return :nothing
+// Takes up the roster's draft to carry, and keeps a copy of it as it is now. `current` is the
+// story's text. A draft that can't be read doesn't hold up the takeover.
+pub fn unsaved_draft(story: Story, roster: Roster, current: [u8]) -> Carried {
+  claim before take_up(former, text) { former.turn == roster.draft_to_carry and text == current }
+  claim if roster.draft_to_carry is none {
+    result is :nothing
+  } else {
+    last take_up returned result or (take_up failed _ and result is :left_behind(_))
+  }
+
+  turn = roster.draft_to_carry else return :nothing
   take_up(Draft.of(story, turn), current) catch e { :left_behind("{e}") }
 }
 
 fn take_up(former: Draft, current: [u8]) -> Carried {
+  // Whatever is carried has been kept for review, and grew from the story as it is now.
+  claim if succeeds and result is :unsaved(text) {
+    Draft.complete_text returned some(text)
+      and Draft.keep(text: text) returned _
+      and any Draft.base returned base { base == current }
+  }
+
+  // A draft is only passed over if it has nothing new, can't be read whole, or is out of date.
+  claim if succeeds and result is not :unsaved(_) {
+    any Draft.base returned base {
+      if result is :nothing {
+        Draft.text returned some(base)
+      } else {
+        Draft.complete_text returned none or base != current
+      }
+    }
+  }
+
   base = former.base(current)
   if former.text() is some(text) and text == base { return :nothing }
 

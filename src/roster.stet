@@ -127,6 +127,8 @@ pub type Roster {
       }
     }
   }
+  // The draft to carry stays through any takeover, until a holder opens another or discards it.
+  claim every method except [mark_opened, release] { @draft_to_carry == old @draft_to_carry }
 
 pub Roster is Json { is_saved = true }
 
@@ -254,6 +256,13 @@ pub fn Roster.grant(edit self, now: Millis) {
 
 // Records that this session's draft is ready, unless its turn is over already.
 pub fn Roster.mark_opened(edit self, session: SessionId) {
+  claim @seat == old @seat and @queue == old @queue
+  claim if @is_held_by(session) {
+    @draft_to_carry is some(turn) and turn == @last_turn()
+  } else {
+    @draft_to_carry == old @draft_to_carry
+  }
+
   if @seat is :held(holder) and holder.who.session == session { @draft_to_carry = holder.turn }
 }
 
@@ -266,6 +275,13 @@ pub fn Roster.release(edit self, session: SessionId, ending: Ending) {
     } else {
       old @seat
     }
+
+  // Only the present holder can discard a draft, so a late `:cq` doesn't drop its successor's.
+  claim if ending is :discarded and (old self).is_held_by(session) {
+    @draft_to_carry is none
+  } else {
+    @draft_to_carry == old @draft_to_carry
+  }
 
   if @seat is :held(holder) and holder.who.session == session {
     @seat = :released(holder, ending)

@@ -101,6 +101,17 @@ test "a request that arrives late has its deadline counted from then, and only o
   expect roster.queue.map(request => request.filed) == [5000, 9000] and roster.due() == 10_000
 }
 
+test "the draft to carry outlasts a turn that never opened one, and a late discard" {
+  var roster = contested(:routine, :routine)
+  roster.mark_opened("1")
+  roster.enforce_deadlines(15_000)
+  roster.grant(15_000)
+  roster.release("1", :discarded)
+  roster.forget("2")
+  roster.mark_opened("2")
+  expect roster.last_turn() == 2 and roster.draft_to_carry == 1
+}
+
 test "a request that's withdrawn takes its deadline with it" {
   var roster = contested(:routine, :correction)
   roster.forget("2")

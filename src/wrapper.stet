@@ -101,6 +101,18 @@ fn Wrapper.wait_for_turn(edit self) -> Holder? {
 
 // Returns false if the turn ended meanwhile.
 fn Wrapper.open_draft(edit self, holder: Holder) -> Bool {
+  // The draft to carry is looked up while this turn lasts, and it's what the new draft starts as.
+  claim before carry.unsaved_draft(_, roster, _) { roster.is_held_by(holder.who.session) }
+  claim before Draft.create(_, author, base, text) {
+    author == holder
+      and last carry.unsaved_draft(current: base) returned carried
+      and text == if carried is :unsaved(unsaved) { unsaved } else { base }
+  }
+
+  // The new draft takes the old one's place as soon as it's whole, and no sooner.
+  claim before Roster.mark_opened(_, id) { id == holder.who.session and Draft.create returned _ }
+  claim if succeeds and result { Roster.mark_opened called }
+
   // Those who are still waiting get their answer first, since opening may outlast a short deadline.
   @ledger.change(@story, (edit roster) => roster.answer(holder.who.session, true, takeover.now()))
 
@@ -108,7 +120,7 @@ fn Wrapper.open_draft(edit self, holder: Holder) -> Bool {
   if not @ledger.roster.is_held_by(holder.who.session) { return false }
 
   current = @story.text()
-  carried = carry.unsaved_draft(@story, @ledger.roster.draft_to_carry, current)
+  carried = carry.unsaved_draft(@story, @ledger.roster, current)
   Draft.create(@story, holder, current, if carried is :unsaved(text) { text } else { current })
   @ledger.change(@story, (edit roster) => roster.mark_opened(holder.who.session))
   if not @ledger.roster.is_held_by(holder.who.session) { return false }
