@@ -312,6 +312,24 @@ test "a carried paragraph that's cut is stranded, even if its author's draft los
   })
 }
 
+test "a paragraph is safe if a later turn saved it, but not if only an earlier one did"
+    with scenarios {
+  in_newsroom(() => {
+    for (name, commands) in [
+      ("Ann", "replace Saved first.; write; exit 0"),
+      ("Bob", "replace Saved later.; write; exit 1"),
+      ("Cy", "replace Saved later.; write; exit 0"),
+      ("Di", "replace Final.; write; exit 0"),
+      ("Ed", "replace Saved first.; write; exit 1"),
+    ] {
+      _ = open(name)
+      keys(name, commands)
+    }
+
+    expect stranded() == ["Saved first."] and desk().contains("by Ed in turn 5")
+  })
+}
+
 test "a turn that can't be read is reported, and hides no other" with scenarios {
   in_newsroom(() => {
     for name in ["Ann", "Bob"] {

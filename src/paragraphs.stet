@@ -28,7 +28,7 @@ pub fn label(paragraph: Paragraph) -> Text { codec.hex(sha256.sha256(paragraph)[
 
 // Goes through a story's turns from the latest to the first. A paragraph is safe if it's been in
 // the story at some time since its turn, or is on its way there in the present holder's draft.
-pub type Sieve { safe: Set<Paragraph> }
+pub type Sieve { pub readonly safe: Set<Paragraph> }
 
 pub fn Sieve.new(story: [Paragraph], holders_draft: [Paragraph]) -> Sieve {
   claim every paragraph: Paragraph {

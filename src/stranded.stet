@@ -12,19 +12,72 @@ pub data Stranded { turn: Turn, author: Text, paragraph: Paragraph }
 // message for each turn that couldn't be read.
 pub data Findings { found: List<Stranded>, problems: List<Text> }
 
+// The paragraphs of one turn. `base` has those of the story as that turn left it.
+data Work {
+  author: Text,
+  base: List<Paragraph>,
+  written: List<Paragraph>,
+  reviewed: List<Paragraph>,
+}
+
 pub fn find(story: Story, roster: Roster) -> Findings {
-  current = story.text()
-  var sieve = Sieve.new(split(current), split(holders_draft(story, roster)))
-  var findings = Findings { found: [], problems: [] }
-  for turn in reverse 1..=roster.last_turn() {
-    findings.found.append(sift(Draft.of(story, turn), current, edit sieve) catch e {
-      findings.problems.push("turn {turn}: {e}")
-      continue
-    })
+  // Every turn is looked at, and one that can't be read is reported.
+  claim if succeeds {
+    every turn in 1..=roster.last_turn() { read_work(turn: turn) called }
   }
 
-  findings.found.sort_by(stranded => stranded.turn)
-  findings
+  claim if succeeds and result.problems.is_empty() { read_work never failed }
+
+  // What was written is listed exactly if it never reached the story, and hasn't been dismissed.
+  claim if succeeds { lists_the_stranded(result.found) }
+
+  current = story.text()
+  var sieve = Sieve.new(split(current), split(holders_draft(story, roster)))
+  var found = List<Stranded>(), problems = List<Text>()
+  for turn in reverse 1..roster.last_turn() + 1 {
+    invariant every later in turn..=roster.last_turn() { read_work(turn: later) called }
+    invariant if problems.is_empty() { read_work never failed }
+    invariant every read_work(_, later, _) returned _ { later >= turn }
+    invariant every paragraph: Paragraph { sieve.safe.has(paragraph) == is_safe(paragraph, turn) }
+    invariant lists_the_stranded(found)
+
+    work = (read_work(story, turn, current) catch e {
+      problems.push("turn {turn}: {e}")
+      continue
+    }) else continue
+
+    sifted = sieve.sift(work.base, work.written, work.reviewed)
+    found.append(sifted.map(paragraph => Stranded { turn, author: work.author, paragraph }))
+  }
+
+  found.sort_by(stranded => stranded.turn)
+  Findings { found, problems }
+}
+
+spec fn lists_the_stranded(found: [Stranded]) -> Bool {
+  every stranded: Stranded {
+    found.has(stranded)
+      == (is_unreviewed(stranded) and not is_safe(stranded.paragraph, stranded.turn))
+  }
+}
+
+// That author wrote it in that turn, and the desk hasn't dismissed it.
+spec fn is_unreviewed(stranded: Stranded) -> Bool {
+  any read_work(_, turn, _) returned some(work) {
+    turn == stranded.turn
+      and work.author == stranded.author
+      and work.written.has(stranded.paragraph)
+      and not work.reviewed.has(stranded.paragraph)
+  }
+}
+
+// It's in the story or the holder's draft, or was in the story as that turn or a later one left it.
+spec fn is_safe(paragraph: Paragraph, turn: Int) -> Bool {
+  (any Story.text returned text { split(text).has(paragraph) })
+    or (any holders_draft returned text { split(text).has(paragraph) })
+    or (any read_work(_, later, _) returned some(work) {
+      later >= turn and work.base.has(paragraph)
+    })
 }
 
 // If it can't be read, more paragraphs count as stranded, and `find` reports it with its turn.
@@ -33,12 +86,17 @@ fn holders_draft(story: Story, roster: Roster) -> List<u8> {
   (Draft.of(story, holder.turn).text() else []) catch _ { [] }
 }
 
-fn sift(draft: Draft, current: [u8], edit sieve: Sieve) -> List<Stranded> {
-  author = draft.author() else return []  // No editor was started in this turn.
+// Returns none if no editor was started in that turn.
+fn read_work(story: Story, turn: Turn, current: [u8]) -> Work? {
+  draft = Draft.of(story, turn)
+  author = try draft.author()
   written = draft.versions().flat_map(text => split(text))
-  sieve.sift(split(draft.base(current)), written, draft.reviewed()).map(paragraph => {
-    Stranded { turn: draft.turn, author: author.name, paragraph }
-  })
+  Work {
+    author: author.name,
+    base: split(draft.base(current)),
+    written,
+    reviewed: draft.reviewed(),
+  }
 }
 
 // Marks the paragraphs that have these labels as reviewed. It marks none if any label is unknown.
