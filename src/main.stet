@@ -34,9 +34,11 @@ claim before Roster.forget(_, id) { last session.is_alive(id: id) returned false
 claim never uses Roster.release except [
   Roster.forget,
   Roster.answer,
-  wrapper.run,
+  wrapper.Wrapper.leave,
   from_editor.yield_story,
 ]
+
+claim never uses Roster.answer except [wrapper.Wrapper.open_draft, wrapper.Wrapper.answer_requests]
 
 // Lets colleagues take turns at a news story, and take it over when it can't wait.
 data Handover {

@@ -9,7 +9,7 @@ import ./messages { interrupt, say }
 import ./outcome { Outcome, report_save }
 import ./permissions { Umask }
 import ./presence
-import ./roster { Colleague, Ending, Holder, Millis, Rank, Request, Roster, SessionId }
+import ./roster { Colleague, Ending, Holder, Millis, Rank, Request, Roster }
 import ./session { Session }
 import ./story { Story }
 import ./takeover
@@ -43,12 +43,6 @@ pub fn run(story: Story, options: Options) -> Outcome {
     who.rank == options.rank and deadline == options.deadline
   }
 
-  // A wrapper only ends its own turn, and only answers for its own user.
-  claim before Roster.release(_, id, _) { is_own(id) or session.is_alive(id: id) returned false }
-  claim before Roster.answer(_, id, is_here, _) {
-    is_own(id) and (is_here or last presence.was_active_within(time: options.idle) returned false)
-  }
-
   story.prepare()
   var wrapper = Wrapper {
     story,
@@ -67,10 +61,6 @@ pub fn run(story: Story, options: Options) -> Outcome {
   }
 }
 
-spec fn is_own(id: SessionId) -> Bool {
-  any Session.begin returned own { own.id == id }
-}
-
 fn Wrapper.missed_turn(self) -> Outcome {
   say("your turn at {@story.name} ended before this session could open it")
   :turn_over
@@ -78,6 +68,8 @@ fn Wrapper.missed_turn(self) -> Outcome {
 
 // Returns none if the turn was over before this process saw it.
 fn Wrapper.wait_for_turn(edit self) -> Holder? {
+  claim if succeeds and result is some(holder) { holder.who.session == @session.id }
+
   who = Colleague { session: @session.id, name: @options.name, rank: @options.rank }
   deadline = @options.deadline
   @ledger.change(@story, (edit roster) => roster.file_request(who, deadline, takeover.now()))
@@ -101,6 +93,8 @@ fn Wrapper.wait_for_turn(edit self) -> Holder? {
 
 // Returns false if the turn ended meanwhile.
 fn Wrapper.open_draft(edit self, holder: Holder) -> Bool {
+  claim before Roster.answer(_, id, is_here, _) { id == holder.who.session and is_here }
+
   // The draft to carry is looked up while this turn lasts, and it's what the new draft starts as.
   claim before carry.unsaved_draft(_, roster, _) { roster.is_held_by(holder.who.session) }
   claim before Draft.create(_, author, base, text) {
@@ -175,6 +169,11 @@ fn Wrapper.run_editor(edit self, draft: Draft) -> editor.Exit {
 // Yields if the user is away, and otherwise asks for a moment. The editor stays open even when the
 // turn is over, since it may have text that it hasn't written.
 fn Wrapper.answer_requests(edit self, draft: Draft) {
+  claim before Roster.answer(_, id, is_here, _) {
+    id == old @session.id
+      and last presence.was_active_within(time: old @options.idle) returned is_here
+  }
+
   if @notices.has(:turn_over) { return }
 
   id = @session.id
@@ -207,6 +206,8 @@ fn describe(request: Request, holder: Holder, story: Story) -> Text {
 
 // If this fails, the next session finds that the lock is gone, and ends the turn itself.
 fn Wrapper.leave(edit self, ending: Ending) {
+  claim before Roster.release(_, id, _) { id == old @session.id }
+
   id = @session.id
   {
     @ledger.change(@story, (edit roster) => roster.release(id, ending))
