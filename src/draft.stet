@@ -13,7 +13,7 @@ import json { Json }
 import sha256
 import tasks
 import ./ledger { Ledger }
-import ./roster { Colleague, Holder, Turn }
+import ./roster { Colleague, Holder, Roster, Turn }
 import ./session
 import ./story { Story }
 
@@ -103,6 +103,8 @@ fn Draft.has_unrecorded_save(self, current: [u8]) -> Bool {
   @story.read_if_there(@path("saving")) is some(saving) and saving == current
 }
 
+fn Draft.record_save(self) { @story.desk.rename(@path("saving"), @path("base")) }
+
 // Returns the version of the story that this draft grew from. `current` is the story's text now.
 pub fn Draft.base(self, current: [u8]) -> List<u8> {
   if @has_unrecorded_save(current) { copy current } else { @story.desk.read(@path("base")) }
@@ -116,6 +118,11 @@ pub fn Draft.save(self, edit ledger: Ledger) -> SaveResult {
   // The lock comes before the draft is read, or an older text could be saved over a newer one.
   claim before io.Folder.read { io.Folder.lock(shared: false) returned _ }
 
+  // A draft that's refused has been kept.
+  claim if succeeds and result is :turn_over | :story_changed {
+    after Draft.try_to_publish(_, refused, _, _) returned _ { Draft.keep(text: refused) returned _ }
+  }
+
   // Only this turn's own saves wait for this lock.
   lock = @story.desk.subfolder(@story.path("turns/{@turn}")).lock()
   text = @story.desk.read(@file())
@@ -126,6 +133,12 @@ pub fn Draft.save(self, edit ledger: Ledger) -> SaveResult {
 
 // It borrows the turn's lock, so that the lock can't have been let go.
 fn Draft.try_to_publish(self, text: [u8], edit ledger: Ledger, _lock: io.Lock) -> SaveResult {
+  // A turn saves through its own session's folder, which is the one that a takeover fences.
+  claim before session.publish(_, id, _) { Roster.session_with(turn: @turn) returned some(id) }
+  claim if succeeds {
+    (result is :saved) == session.publish(text: text) returned true
+  }
+
   current = @story.text()
 
   // The story is read before the ledger, so that a successor's save isn't taken for an outsider's.
@@ -133,13 +146,13 @@ fn Draft.try_to_publish(self, text: [u8], edit ledger: Ledger, _lock: io.Lock) -
   ledger.refresh(@story)
   id = ledger.roster.session_with(@turn) else return :turn_over
 
-  if @has_unrecorded_save(current) { @story.desk.rename(@path("saving"), @path("base")) }
+  if @has_unrecorded_save(current) { @record_save() }
   base = @base(current)
   if text == base { return :unchanged }
   if current != base { return :story_changed }
 
   @story.desk.save(@path("saving"), text)
   if not session.publish(@story, id, text) { return :turn_over }
-  @story.desk.rename(@path("saving"), @path("base"))
+  @record_save()
   :saved
 }

@@ -1,15 +1,17 @@
 // handover: lets an urgent editor take a story from whoever has it open.
 import cli
+import exec
 import io
 import settings
 import unix { Process }
 import ./desk as desk_view
+import ./draft { Draft }
 import ./from_editor
 import ./messages { say }
 import ./outcome { Outcome }
 import ./permissions
 import ./roster { Rank, Roster }
-import ./session
+import ./session { Session }
 import ./story { Story, StoryName }
 import ./stranded
 import ./takeover
@@ -39,6 +41,59 @@ claim never uses Roster.release except [
 ]
 
 claim never uses Roster.answer except [wrapper.Wrapper.open_draft, wrapper.Wrapper.answer_requests]
+
+// Apart from starting the editor, these are all the ways in which the program changes a file.
+claim never uses files except [
+  files.read,
+  exec.start,
+  io.Folder.open_to_edit,
+  io.Folder.lock,
+  session.fence,
+  io.Folder.save,
+  io.Folder.stage,
+  io.Folder.rename,
+  io.Folder.rename_new,
+  io.Folder.remove,
+  io.Folder.make_folders,
+]
+
+// A story is only ever written by a rename out of a session's folder.
+claim before io.Folder.save(_, path) { is_hidden_in("turns/", path) }
+claim before io.Folder.stage(at: path) { is_temporary(path) }
+
+claim before io.Folder.rename(_, from, to) inside session.publish, Draft.record_save {
+  (any session.folder returned own { from == "{own}/save" })
+    or (is_hidden_in("turns/", from) and is_hidden_in("turns/", to))
+}
+
+// No ledger entry is replaced, and neither an entry nor a draft is removed.
+claim before io.Folder.rename_new(_, from, to) {
+  is_hidden_in("staging/", from) and is_hidden_in("ledger/", to)
+}
+
+claim before io.Folder.remove(_, path) { is_temporary(path) }
+
+// Drafts and ledger entries are synced.
+claim before io.Folder.save(durable: is_durable) { is_durable }
+claim before io.Folder.rename_new(durable: is_durable) { is_durable }
+
+// A session's folder is only made under a new random name, so a fenced one never comes back.
+claim before io.Folder.make_folders(_, path) inside Session.begin,
+    Story.prepare,
+    Draft.create,
+    Draft.store {
+  is_hidden_in("", path) and (not is_hidden_in("sessions/", path) or Random.bytes called)
+}
+
+// Whether the path is in a story's hidden folder, and goes on with `folder`. No story's name begins
+// with a dot.
+spec fn is_hidden_in(folder: [u8], path: [u8]) -> Bool {
+  path.starts_with(".") and path.cut('/').1 is some(below) and below.starts_with(folder)
+}
+
+spec fn is_temporary(path: [u8]) -> Bool {
+  is_hidden_in("staging/", path) or is_hidden_in("sessions/", path)
+}
 
 // Lets colleagues take turns at a news story, and take it over when it can't wait.
 data Handover {

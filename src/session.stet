@@ -5,7 +5,7 @@
 // A save is a rename from that folder onto the story. So once the folder has been removed, the
 // kernel refuses the save, even if the session was suspended after its last look at the ledger.
 // Renaming the folder wouldn't be enough, since the sleeper may have it open. Nothing may ever make
-// the folder again.
+// the folder again, as main.stet claims.
 import codec
 import io
 import ./roster { SessionId }
@@ -16,6 +16,10 @@ pub type Session { pub readonly id: SessionId, _lock: io.Lock }
 fn folder(story: Story, id: SessionId) -> Text { story.path("sessions/{id}") }
 
 pub fn Session.begin(story: Story) -> Session {
+  claim before io.Folder.make_folders(_, path) {
+    any Random.bytes(size) returned name { size >= 16 and path == folder(story, codec.hex(name)) }
+  }
+
   id: SessionId = codec.hex(Random.bytes(16))
   story.desk.make_folders(folder(story, id), durable: false)
   Session { id, _lock: story.desk.subfolder(folder(story, id)).lock(wait: 0s) }
@@ -35,6 +39,12 @@ pub fn is_alive(story: Story, id: SessionId) -> Bool {
 // Cuts a session off from the story for good. Returns false if a save or another fence got in the
 // way, and it has to be tried again.
 pub fn fence(story: Story, id: SessionId) -> Bool {
+  claim never uses files except [files.read, io.Folder.remove_tree]
+  claim before io.Folder.remove_tree(_, path) { path == folder(story, id) }
+  claim if succeeds and result {
+    last io.Folder.exists(path: folder(story, id)) returned false
+  }
+
   story.desk.remove_tree(folder(story, id), durable: false) catch e {
     if e.reason is not :not_empty | :missing | :busy { fail e }
   }
@@ -45,6 +55,17 @@ pub fn fence(story: Story, id: SessionId) -> Bool {
 // Replaces the story, whole and durably. Returns false, and leaves it alone, if the session has
 // been fenced. A session has to make its saves one at a time.
 pub fn publish(story: Story, id: SessionId, text: [u8]) -> Bool {
+  // The story is replaced in one durable step, by a file in this session's folder that has the
+  // text.
+  claim before io.Folder.rename(_, from, to, durable) {
+    from == "{folder(story, id)}/save"
+      and to == story.name
+      and durable
+      and last io.Folder.stage(data: text, at: from) returned _
+  }
+
+  claim if succeeds and result { io.Folder.rename returned _ }
+
   staged = "{folder(story, id)}/save"
   {
     story.desk.remove(staged, durable: false)  // A save that was killed may have left one.

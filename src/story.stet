@@ -17,7 +17,7 @@ pub type StoryName = Text
   where not it.is_empty() and not it.starts_with(".") and not it.contains("/"),
     "must be the name of a file in the desk's folder, with no slash and no dot at the start"
 
-pub type Story { pub readonly desk: read io.Folder, pub readonly name: Text }
+pub type Story { pub readonly desk: read io.Folder, pub readonly name: StoryName }
 
 pub fn Story.new(desk: io.Folder, name: StoryName) -> Story { Story { desk, name } }
 
