@@ -19,9 +19,16 @@ fn entry_path(story: Story, entry: Int) -> Text { story.path("ledger/{entry}") }
 
 fn read_entry(story: Story, entry: Int) -> Roster {
   path = entry_path(story, entry)
-  json.decode_saved<Roster>(story.desk.read(path)) catch json.Error(e) {
+  roster = json.decode_saved<Roster>(story.desk.read(path)) catch json.Error(e) {
     fail story.damaged(path, "{e}")
   }
+
+  // Each request and each turn takes an entry of its own.
+  if max(roster.last_ticket, roster.last_turn()) > entry {
+    fail story.damaged(path, "it counts more requests or turns than the ledger has entries")
+  }
+
+  roster
 }
 
 pub fn Ledger.load(story: Story) -> Ledger {

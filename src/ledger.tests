@@ -57,3 +57,20 @@ test "a damaged entry is reported, and isn't taken for an empty roster" {
     expect Ledger.load(story) fails error.Error(_)
   })
 }
+
+test "an entry with an impossible turn or ticket is reported as damaged" {
+  with_story(story => {
+    var ledger = Ledger.load(story)
+    ledger.file(story, 1)
+    ledger.change(story, (edit roster) => roster.grant(0))
+    expect Ledger.load(story).roster.last_turn() == 1
+
+    path = story.path("ledger/2")
+    field = each(`"turn":`, `"last_ticket":`)
+    story.desk.save(
+      path,
+      story.desk.read_text(path).replace("{field}1", "{field}{Int.max_value()}"),
+    )
+    expect Ledger.load(story) fails error.Error(_)
+  })
+}

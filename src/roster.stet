@@ -86,7 +86,7 @@ pub type Roster {
   // The turn whose draft the next holder starts from. A holder that was suspended throughout its
   // turn never opened one, so this isn't always the last turn.
   pub readonly draft_to_carry: Turn? = none,
-  last_ticket: Int = 0,
+  pub readonly last_ticket: Int = 0,
 }
   claim every request in @queue { request.ticket <= @last_ticket }
   // allow(slow-guard): each request is a running process, so the queue stays short.

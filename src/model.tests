@@ -1,0 +1,226 @@
+// Runs the real main beside a plain model of NOTES.md, which has no files, locks or clock.
+import server/scenarios { HostProcess, power_loss, run_command, wait, write_file }
+import ./main as handover
+import ./newsroom { Keyboards, Typed, draft, fake_editor, from_turn, keys, open, story }
+import ./roster { Rank }
+
+with Keyboards = Typed.new()
+
+// With so few paragraphs, different turns often write the same one.
+type Word = flood | fire | storm | strike
+
+// Picks one of the sessions that are running, counting from the latest to have begun its turn.
+type Pick = Int where 0 <= it < 3
+
+type Action =
+  | arrive(Rank)
+  | write(Pick, Word, Word)
+  | save(Pick)
+  | yield_story(Pick)
+  | quit(Pick)
+  | give_up(Pick)
+  | kill(Pick)
+  | withdraw(Pick)
+  | run_out_of_time
+  | change_from_outside(Word)
+  | power_cut
+
+// A session lasts some 2 s for each of these, so nobody counts as away.
+type Actions = List<Action> where it.size <= 24
+
+data Waiter { name: Text, rank: Rank, process: HostProcess }
+
+data ModelTurn {
+  owner: Waiter,
+  base: List<Word>,
+  draft: List<Word>,
+  kept: List<Word> = [],
+  has_written: Bool = false,
+  is_running: Bool = true,
+}
+
+// Turns are named by their index, which is one less than their number.
+data Model {
+  story: List<Word> = [:flood],
+  turns: List<ModelTurn> = [],
+  holder: Int? = none,
+  to_carry: Int? = none,
+  queue: List<Waiter> = [],
+  arrivals: Int = 0,
+}
+
+fn text_of(words: [Word]) -> Text { words.map(word => "{word.name}\n").join("\n") }
+
+fn Model.arrive(edit self, rank: Rank, deadline: Str) {
+  @arrivals += 1
+  name = "Colleague{@arrivals}"
+  @queue.push(Waiter {
+    name,
+    rank,
+    process: open(name, "--rank {rank.name} --deadline {deadline}"),
+  })
+
+  @queue.sort_by(waiter => waiter.rank is :routine)
+}
+
+fn Model.serve_next(edit self) {
+  if @holder is not none or @queue.is_empty() { return }
+  var text = copy @story
+  if @to_carry is some(at) and @turns[at].draft != @turns[at].base {
+    @keep(at)
+    if @turns[at].base == @story { text = @turns[at].draft }
+  }
+
+  @holder = @turns.size
+  @to_carry = @turns.size
+  @turns.push(ModelTurn { owner: @queue.remove(0), base: @story, draft: text })
+}
+
+fn Model.keep(edit self, at: Int) { @turns[at].kept += copy @turns[at].draft }
+
+// Returns the exit code.
+fn Model.save(edit self, at: Int) -> Int {
+  if @holder == at and @turns[at].draft == @turns[at].base { return 0 }
+  if @holder != at or @story != @turns[at].base {
+    @keep(at)
+    return if @holder == at { 1 } else { 3 }
+  }
+
+  @story = @turns[at].draft
+  @turns[at].base = @story
+  0
+}
+
+fn Model.end_session(edit self, at: Int) {
+  @turns[at].is_running = false
+  if @holder == at { @holder = none }
+}
+
+fn Model.running(self, pick: Pick) -> Int? {
+  var running = List<Int>()
+  for at, turn in reverse @turns {
+    if turn.is_running { running.push(at) }
+  }
+
+  if running.is_empty() { none } else { running[pick % running.size] }
+}
+
+// Does the action both for real and in the model.
+fn Model.act(edit self, action: Action) {
+  match action {
+    :arrive(rank) => @arrive(rank, "1h")
+    :write(pick, first, second) => if @running(pick) is some(at) {
+      keys(@turns[at].owner.name, "replace {first.name}; add {second.name}; write")
+      @turns[at].draft = [first, second]
+      @turns[at].has_written = true
+    }
+    :save(pick) => if @running(pick) is some(at) {
+      code = @save(at)
+      expect run_command(from_turn(at + 1, "save")).exit_code == code
+    }
+    :yield_story(pick) => if @running(pick) is some(at) {
+      expect run_command(from_turn(at + 1, "yield")).exit_code == if @holder == at { 0 } else { 3 }
+      if @holder == at { @holder = none }
+    }
+    :quit(pick) => if @running(pick) is some(at) {
+      keys(@turns[at].owner.name, "exit 0")
+      code = if @turns[at].has_written { @save(at) } else { 0 }
+      expect @turns[at].owner.process.exit_code() == code
+      @end_session(at)
+    }
+    :give_up(pick) => if @running(pick) is some(at) {
+      keys(@turns[at].owner.name, "exit 1")
+      if @holder == at { @to_carry = none }
+      @end_session(at)
+    }
+    :kill(pick) => if @running(pick) is some(at) {
+      @turns[at].owner.process.signal(:kill)
+      @end_session(at)
+    }
+    :withdraw(pick) => if pick < @queue.size { @queue.remove(pick).process.signal(:int) }
+    :run_out_of_time => if @holder is some(at) {
+      @turns[at].owner.process.signal(:stop)
+      @arrive(:routine, "1s")
+      wait(1200ms)
+      @holder = none
+
+      // If the story went to someone ahead, that short deadline would soon end their turn too.
+      if @queue.size > 1 { @queue.remove(@queue.size - 1).process.signal(:int) }
+      @turns[at].owner.process.signal(:cont)
+    }
+    :change_from_outside(word) => {
+      @story = [word]
+      write_file("flood.md", text_of(@story))
+    }
+    :power_cut => {
+      power_loss()
+      @queue.clear()
+      for at in 0..@turns.size { @end_session(at) }
+    }
+  }
+
+  wait(500ms)
+  @serve_next()
+}
+
+// Each stranded paragraph with the first turn that it's stranded in, as in "fire 2", sorted.
+fn Model.stranded(self) -> List<Text> {
+  Word.all
+    .filter_map(word => {
+      if @story.has(word) or (@holder is some(at) and @turns[at].draft.has(word)) { return none }
+      for at, turn in @turns {
+        was_written = turn.draft.has(word) or turn.kept.has(word)
+        if was_written and not @turns[at..].any(later => later.base.has(word)) {
+          return "{word.name} {at + 1}"
+        }
+      }
+
+      none
+    })
+    .sorted()
+}
+
+fn Model.compare(self) {
+  expect story() == text_of(@story) and draft(@turns.size + 1) is none
+  for at, turn in @turns { expect draft(at + 1) == text_of(turn.draft) }
+
+  desk = run_command("desk flood.md")
+  expect desk.exit_code == 0
+  lines = desk.stdout.lines()
+  status = if @holder is some(at) { "{@turns[at].owner.name} has it" } else { "free" }
+  expect lines[0].starts_with("flood.md: {status}")
+
+  var waiting = List<Text>(), stranded = List<Text>()
+  for at, line in lines {
+    match line.words().list() {
+      ["waiting", _, name, ..] => waiting.push(name)
+      ["stranded", _, "by", _, "in", "turn", number] => {
+        stranded.push("{lines[at + 1].trim_prefix("    | ")} {number.trim_suffix(":")}")
+      }
+      else => {}
+    }
+  }
+
+  expect waiting == @queue.map(waiter => waiter.name) and stranded.sorted() == @stranded()
+}
+
+test "the story, the drafts and the desk agree with a plain model" (actions: Actions)
+    with scenarios {
+  set_time_limit(120s)
+  files: [(Str, [u8])] = [("flood.md", "flood\n")]
+  scenarios.run(
+    handover.main,
+    autostart: false,
+    files: files,
+    other_programs: _ => fake_editor(),
+    () => {
+      var model = Model {}
+      for action in actions {
+        // Most actions need someone in an editor.
+        if model.holder is none { model.act(:arrive(:routine)) }
+        model.act(action)
+        model.compare()
+      }
+    },
+  )
+}
