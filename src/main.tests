@@ -594,3 +594,76 @@ test "wherever a request is suspended, a working holder still gets to answer it"
     expect draft(2) == "Lead.\n"
   })
 }
+
+test "a draft is carried from an editor that couldn't be run to its end" with scenarios {
+  in_newsroom(() => {
+    ann = open("Ann")
+    keys("Ann", "add Unsaved.; write; exit {each(126, 127)}")
+    _ = open("Bob")
+    expect ann.exit_code() == 1 and story() == "Lead.\n" and draft(2) == "Lead.\n\nUnsaved.\n"
+  })
+}
+
+test "a save that's killed anywhere doesn't stop the draft from being carried" with scenarios {
+  run_as_written()
+  in_newsroom(() => {
+    ann = open("Ann")
+    keys("Ann", "add First.; write")
+    ann.signal(:stop)
+    save = start_command(from_turn(1, "save"))
+    operation = each(1..=150)
+    (_, killed) = sim.pause_at_file_operation(
+      operation,
+      1h,
+      () => save.wait_for_exit(1m),
+      _ => save.signal(:kill),
+    )
+    if operation == 150 { expect killed is none }
+
+    keys("Ann", "add Second.; write")
+    ann.signal(:kill)
+    _ = open("Bob")
+    expect draft(2) == "Lead.\n\nFirst.\n\nSecond.\n"
+  })
+}
+
+test "wherever in a takeover the editor finishes writing, half a draft isn't carried"
+    with scenarios {
+  run_as_written()
+  in_newsroom(() => {
+    _ = open("Ann")
+    keys("Ann", "add Unsaved.; write_slowly")
+    expect run_command(from_turn(1, "yield")).exit_code == 0
+    wait(1s)
+
+    Keyboards.press("Bob", "exit 0")
+    operation = each(1..=200)
+    (bob, _) =
+      sim.pause_at_file_operation(operation, 1h, () => edit_as("Bob"), _ => keys("Ann", "finish"))
+
+    if operation == 200 { expect bob.stderr.contains("only partly written") }
+    is_left = bob.stderr.contains("only partly written")
+    expect draft(2) == if is_left { "Lead.\n" } else { "Lead.\n\nUnsaved.\n" }
+  })
+}
+
+test "wherever a takeover is suspended, a save meanwhile is built on or refused" with scenarios {
+  run_as_written()
+  in_newsroom(() => {
+    ann = open("Ann")
+    keys("Ann", "add Ann wrote.; write")
+    ann.signal(:kill)
+    type_ahead("Bob")
+    operation = each(1..=400)
+    (bob, save) = sim.pause_at_file_operation(
+      operation,
+      1h,
+      () => edit_as("Bob"),
+      _ => run_command(from_turn(1, "save")),
+    )
+
+    if operation == 400 { expect save is none }
+    if save is some(late) { expect late.exit_code is 0 | 3 }
+    expect bob.exit_code == 0 and story() == "Lead.\n\nAnn wrote.\n\nBob wrote.\n"
+  })
+}

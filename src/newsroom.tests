@@ -30,6 +30,13 @@ pub fn fake_editor() -> u8 {
         ("add", some(paragraph)) => buffer.add("\n{paragraph}\n")
         ("replace", some(paragraph)) => buffer = "{paragraph}\n"
         ("write", _) => io.save(file, buffer)
+        ("write_slowly", _) => {
+          in_place = io.open_to_write(file)
+          in_place.resize(0)
+          in_place.add(buffer.bytes[..buffer.size - 4])
+          while Keyboards.next(name) is none { _ = tasks.sleep(50ms) }  // Any key finishes it.
+          in_place.add(buffer.bytes[buffer.size - 4..])
+        }
         ("exit", some(code)) => return u8(code.to_int() else panic("an exit code"))
         else => panic("an unknown command")
       }
