@@ -667,3 +667,46 @@ test "wherever a takeover is suspended, a save meanwhile is built on or refused"
     expect bob.exit_code == 0 and story() == "Lead.\n\nAnn wrote.\n\nBob wrote.\n"
   })
 }
+
+test "someone whose editor only writes its swap file is still there" with scenarios {
+  in_newsroom(() => {
+    _ = open("Ann")
+    wait(2m)
+    write_file(".flood.md.handover/turns/1/draft/.flood.md.swp", "")
+    expect open("Bob").stderr().contains("asks for a moment")
+  })
+}
+
+test "setting the date back doesn't keep an absent correction at work" with scenarios {
+  in_newsroom(() => {
+    _ = open("Ann", "--rank correction")
+    scenarios.move_clock(-1h)
+    _ = open("Bob", "--deadline 1s")
+    wait(32s)
+    expect draft(2) == "Lead.\n"
+  })
+}
+
+test "Ctrl-C in the editor doesn't end the turn" with scenarios {
+  in_newsroom(() => {
+    ann = open("Ann")
+    ann.signal(each(:int, :quit))
+    keys("Ann", "add Second.; write; exit 0")
+    expect ann.exit_code() == 0 and story() == "Lead.\n\nSecond.\n"
+  })
+}
+
+test "a holder's draft that can't be read hides no stranded paragraph" with scenarios {
+  in_newsroom(() => {
+    _ = open("Ann", "--idle 0s")
+    keys("Ann", "add Carried.; write")
+    _ = open("Bob")
+    scenarios.main_host().edit_disk((edit disk) => {
+      disk.denied.push(".flood.md.handover/turns/2/draft/flood.md")
+    })
+
+    result = run_command("desk")
+    expect result.exit_code == 1 and result.stderr.contains("turn 2")
+    expect result.stdout.ends_with("| Carried.\n")
+  })
+}

@@ -51,3 +51,36 @@ test "sessions whose locks are gone are passed over at once" {
     expect story.list("sessions") == [cy.id]
   })
 }
+
+test "a grant waits while a late save gets in the way of the fence" {
+  with_story((story, edit ledger) => {
+    ann = join(story, edit ledger, "Ann")
+    _bob = join(story, edit ledger, "Bob")
+    _ = tasks.sleep(10s)
+
+    // A removal tries the folder, empties it, and tries again.
+    for _ in 0..2 { FileControl.remove_in.answer_next(:failed(:not_empty)) }
+    advance(story, edit ledger)
+    expect ledger.roster.seat is :released(_, :superseded)
+
+    advance(story, edit ledger)
+    expect ledger.roster.holder()?.who.name == "Bob" and not session.publish(story, ann.id, "late")
+  })
+}
+
+test "a holder whose lock can't be tried isn't taken for dead" {
+  with_story((story, edit ledger) => {
+    ann = join(story, edit ledger, "Ann")
+    FileControl.flock.answer_next(:failed(:denied))
+    expect advance(story, edit ledger) fails io.Error { reason: :denied, .. }
+    expect ledger.roster.is_held_by(ann.id) and session.publish(story, ann.id, "still hers")
+  })
+}
+
+test "a dead session isn't taken for alive while another process tries its lock" {
+  with_story((story, edit _ledger) => {
+    id = copy Session.begin(story).id
+    _probe = story.desk.subfolder(story.path("sessions/{id}")).lock(shared: true)
+    expect not session.is_alive(story, id)
+  })
+}
