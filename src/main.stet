@@ -40,6 +40,8 @@ claim never uses Roster.release except [
   from_editor.yield_story,
 ]
 
+// A wrapper only leaves once its editor has ended. Until then it can only answer.
+claim before wrapper.Wrapper.leave { wrapper.Wrapper.run_editor returned _ }
 claim never uses Roster.answer except [wrapper.Wrapper.open_draft, wrapper.Wrapper.answer_requests]
 
 // Apart from starting the editor, these are all the ways in which the program changes a file.

@@ -13,7 +13,11 @@ import ./story { Story }
 
 pub type Session { pub readonly id: SessionId, _lock: io.Lock }
 
-fn folder(story: Story, id: SessionId) -> Text { story.path("sessions/{id}") }
+fn folder(story: Story, id: SessionId) -> Text {
+  claim result == ".{story.name}.handover/sessions/{id}"
+
+  story.path("sessions/{id}")
+}
 
 pub fn Session.begin(story: Story) -> Session {
   claim before io.Folder.make_folders(_, path) {
