@@ -39,16 +39,36 @@ For several users, give the folder a common group and mode 2770 or 2775. Colleag
 Each session holds an flock on a folder of its own, and saves by renaming a file from that folder onto the story. A takeover removes the folder before the next turn begins. So the kernel refuses the rename, even if the session was suspended just before making it. The queue is a series of numbered files, with no lock that a suspended process could hold. All of this is in `.flood.md.handover/`, beside the story, along with every turn's draft.
 
 ## What's proved
-These are about the rules, given the times, the locks and the paragraphs that are passed to them.
-- The story goes to a waiting correction before any routine edit, and within a rank to the earliest request. Filing a request loses no other.
+The proofs cover what one process decides, and which calls it makes. They don't cover what the kernel does with those calls, how processes interleave, or the helpers that read and write a draft's files.
+
+**The story's file**
+- The only call that writes a story is a rename out of the folder of the session that the ledger named for that turn. The editor is another program, and isn't covered.
+- No turn is granted until the last holder's folder has been found to be gone. A session's folder is only ever made under a new random name.
+- A save takes a lock before it reads the draft, and a draft that's refused has been copied for review. That the lock keeps two saves apart is only tested.
+- No call removes a draft or a ledger entry, or replaces an entry.
+
+**The queue**
+- The story goes to a waiting correction before any routine edit, and within a rank to the earliest request.
+- A request stays in line until it's served, or its session's lock is found to be gone.
 - Each new holder gets the next number, and only once the last turn has ended.
-- No turn is granted until the call that fences the last holder has reported success.
-- A check of the deadlines supersedes the holder exactly when a request is due. That's never before its deadline, counted from the request or the holder's start, whichever is later. It's at most 30 seconds after, except for a routine edit that waits on a correction.
-- A wrapper yields by itself only if someone is waiting and its user counts as away.
-- Each paragraph of a turn is listed as stranded unless it's in the story, was in the story as that turn or a later one left it, is in the holder's draft, or has been dismissed.
+
+**Deadlines**
+- A request has the rank and the deadline from its command line, and its times are readings of the clock that starts at boot.
+- A check of the deadlines supersedes the holder exactly when a request is due. That's never before its deadline, counted from the request or the holder's start, whichever is later. It's at most 30 seconds after, except for a routine edit that waits on a correction. That the checks keep being made is only tested.
+- When a wrapper answers for a user who is there, it asks every request for a moment, and none of those is then due until 30 seconds past its deadline.
+- A wrapper yields by itself only if someone is waiting and its user counts as away. Telling who is away is only tested.
+
+**Drafts**
+- The draft to carry is that of the last holder to have opened one, unless they discarded it while they had the story.
+- A new draft starts as that one, which is first copied for review. It's only passed over if it has nothing new, can't be read whole, or grew from another version of the story. Telling whether it's whole, and which version it grew from, is only tested.
+- A paragraph of a turn is found stranded exactly if it isn't in the story, wasn't in the story as that turn or a later one left it, isn't in the holder's draft, and hasn't been dismissed. Every turn is looked at, and one that can't be read counts as a problem. Reading the drafts, splitting them into paragraphs and printing the list are only tested.
+
+## What's checked as it runs
+A ledger entry is refused as damaged if its queue is out of order, or it counts more turns or requests than there have been entries.
 
 ## What's only tested
-Everything that touches the system: that the fence stops a save, the ledger, the locks, telling who is away, carrying a draft, and reading drafts and splitting them into paragraphs.
-- src/main.tests runs the program on a simulated machine. It suspends a session at each of its file operations while a colleague takes over, and tries kills, power cuts and failing disks during a takeover.
+Besides the jobs named above: that the kernel refuses a fenced save, that the ledger keeps every change when processes race, that a lock shows who is alive, and that a crash leaves the story whole.
+- src/main.tests runs the program on a simulated machine. It suspends a session, a request, a save and a takeover at each of their file operations while a colleague acts, and tries kills, power cuts and failing disks during a takeover.
+- src/model.tests compares the program with a plain model of the rules, over generated runs of up to 24 actions.
 - The scripts in test/ use real processes. One holds a save at its rename with strace, and one queues 40 colleagues for a story of 1 MB.
 - The permissions for sharing are checked by their modes, and haven't been tried with a second user.
