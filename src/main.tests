@@ -710,3 +710,25 @@ test "a holder's draft that can't be read hides no stranded paragraph" with scen
     expect result.stdout.ends_with("| Carried.\n")
   })
 }
+
+test "a draft goes on as it was handed over, though nobody opens it until later" with scenarios {
+  in_newsroom(() => {
+    ann = open("Ann", "--idle 10s")
+    keys("Ann", "add Scoop.; write")
+
+    // She yields to nobody, or her wrapper yields to a colleague who is suspended.
+    if each(true, false) {
+      expect run_command(from_turn(1, "yield")).exit_code == 0
+    } else {
+      bob = open("Bob", "--deadline 1h")
+      bob.signal(:stop)
+      wait(10s)
+      expect ann.stderr().contains("has been handed over")
+      bob.signal(:kill)
+    }
+
+    keys("Ann", "replace Notes to self.; write")
+    _ = open("Cy")
+    expect draft(2) == "Lead.\n\nScoop.\n" and stranded() == ["Notes to self."]
+  })
+}
