@@ -35,6 +35,7 @@ data ModelTurn {
   base: List<Word>,
   draft: List<Word>,
   kept: List<Word> = [],
+  handed_over: List<Word>? = none,  // The draft as it was when the story was yielded or taken.
   has_written: Bool = false,
   is_running: Bool = true,
 }
@@ -66,9 +67,12 @@ fn Model.arrive(edit self, rank: Rank, deadline: Str) {
 fn Model.serve_next(edit self) {
   if @holder is not none or @queue.is_empty() { return }
   var text = copy @story
-  if @to_carry is some(at) and @turns[at].draft != @turns[at].base {
-    @keep(at)
-    if @turns[at].base == @story { text = @turns[at].draft }
+  if @to_carry is some(at) {
+    last = copy (@turns[at].handed_over else @turns[at].draft)
+    if last != @turns[at].base {
+      if @turns[at].base == @story { text = last }
+      @turns[at].kept += last
+    }
   }
 
   @holder = @turns.size
@@ -77,6 +81,12 @@ fn Model.serve_next(edit self) {
 }
 
 fn Model.keep(edit self, at: Int) { @turns[at].kept += copy @turns[at].draft }
+
+fn Model.hand_over(edit self, at: Int) {
+  @holder = none
+  @turns[at].handed_over = copy @turns[at].draft
+  @keep(at)
+}
 
 // Returns the exit code.
 fn Model.save(edit self, at: Int) -> Int {
@@ -120,7 +130,7 @@ fn Model.act(edit self, action: Action) {
     }
     :yield_story(pick) => if @running(pick) is some(at) {
       expect run_command(from_turn(at + 1, "yield")).exit_code == if @holder == at { 0 } else { 3 }
-      if @holder == at { @holder = none }
+      if @holder == at { @hand_over(at) }
     }
     :quit(pick) => if @running(pick) is some(at) {
       keys(@turns[at].owner.name, "exit 0")
@@ -142,7 +152,7 @@ fn Model.act(edit self, action: Action) {
       @turns[at].owner.process.signal(:stop)
       @arrive(:routine, "1s")
       wait(1200ms)
-      @holder = none
+      @hand_over(at)
 
       // If the story went to someone ahead, that short deadline would soon end their turn too.
       if @queue.size > 1 { @queue.remove(@queue.size - 1).process.signal(:int) }
@@ -216,8 +226,9 @@ test "the story, the drafts and the desk agree with a plain model" (actions: Act
     () => {
       var model = Model {}
       for action in actions {
-        // Most actions need someone in an editor.
-        if model.holder is none { model.act(:arrive(:routine)) }
+        // Most actions need a holder, but a former one may write while the story is free.
+        is_late_write = action is :write(pick, _, _) and model.running(pick) is not none
+        if model.holder is none and not is_late_write { model.act(:arrive(:routine)) }
         model.act(action)
         model.compare()
       }
