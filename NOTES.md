@@ -18,6 +18,7 @@
 - A deadline is at least 1 second, and is counted from when the holder could first have seen the request. It starts again for each new holder, and so does the moment.
 - Any request's deadline ends the holder's turn, but the story then goes to the first in line.
 - A request lasts as long as its process, so Ctrl-C withdraws it. A suspended request keeps its place. If its turn comes and is taken before it wakes, it exits with 3.
+- A draft is carried as it was when its author was told that the turn was over, however much later the story is next opened.
 - A killed session's draft is carried to whoever opens the story next, however much later.
 - Quitting without writing saves nothing, so a carried draft stays unsaved and is carried on.
 - An editor that exits with an error, as by vim's `:cq`, discards the draft. It isn't carried, but it's kept for review.

@@ -1,11 +1,22 @@
 // Decides what a new holder starts from.
 import ./draft { Draft }
+import ./messages { interrupt }
 import ./roster { Roster }
 import ./story { Story }
 
 pub type Carried = nothing | unsaved(List<u8>) | left_behind(why: Text)
 
-// Takes up the roster's draft to carry, and keeps a copy of it as it is now. `current` is the
+// Comes before a former holder is told that their turn is over, so that what they write after that
+// isn't carried. They have to be told even if it fails.
+pub fn hand_over(draft: Draft) {
+  claim Draft.seal(self: draft) called
+
+  draft.seal() catch e {
+    interrupt("what you write now may still go to the next holder: {e}")
+  }
+}
+
+// Takes up the roster's draft to carry, and keeps a copy of it. `current` is the
 // story's text. A draft that can't be read doesn't hold up the takeover.
 pub fn unsaved_draft(story: Story, roster: Roster, current: [u8]) -> Carried {
   claim before take_up(former, text) { former.turn == roster.draft_to_carry and text == current }
@@ -31,7 +42,7 @@ fn take_up(former: Draft, current: [u8]) -> Carried {
   claim if succeeds and result is not :unsaved(_) {
     any Draft.base returned base {
       if result is :nothing {
-        Draft.text returned some(base)
+        Draft.text_to_carry returned some(base)
       } else {
         Draft.complete_text returned none or base != current
       }
@@ -39,7 +50,7 @@ fn take_up(former: Draft, current: [u8]) -> Carried {
   }
 
   base = former.base(current)
-  if former.text() is some(text) and text == base { return :nothing }
+  if former.text_to_carry() is some(text) and text == base { return :nothing }
 
   text = former.complete_text() else return :left_behind("it's empty, or only partly written")
   former.keep(text)

@@ -4,6 +4,7 @@
 //     author         who has the turn
 //     base           the story as this turn found it, or last saved it
 //     saving         the text of a save that's under way, which then becomes `base`
+//     sealed         the draft as it was handed over, or empty if it wasn't whole then
 //     kept/HASH      copies of the draft from when it was handed over, or couldn't be saved
 //     reviewed/HASH  the paragraphs that the desk has dismissed
 import codec
@@ -55,18 +56,40 @@ pub fn Draft.write_times(self) -> List<Moment> {
   @story.desk.list(@path("draft")).map(entry => entry.stat.modified.moment())
 }
 
-// Returns the text unless the editor is in the middle of writing it, as it stays if it was
+// The text that goes to the next holder. The seal is looked for last, so that a text which was
+// written after it can't be returned.
+pub fn Draft.text_to_carry(self) -> List<u8>? {
+  text = @text()
+  @sealed_text() else text
+}
+
+fn Draft.sealed_text(self) -> List<u8>? { @story.read_if_there(@path("sealed")) }
+
+// Returns the text to carry unless the editor is in the middle of writing it, as it stays if it was
 // suspended there. An empty file is taken for one that has just been truncated.
 pub fn Draft.complete_text(self) -> List<u8>? {
   for _ in 0..10 {
     before = @stat()
     text = @text() else []
+    if @sealed_text() is some(sealed) {
+      return if sealed.is_empty() { none } else { sealed }
+    }
+
     is_open = @story.desk.is_open_for_writing(@file()) == true
     if not text.is_empty() and not is_open and @stat() == before { return text }
     _ = tasks.sleep(50ms)
   }
 
   none
+}
+
+// Fixes the text to carry, for a turn that has ended while its editor is open. The first seal
+// stays.
+pub fn Draft.seal(self) {
+  text = @complete_text() else []
+  if @sealed_text() is not none { return }
+  @keep(text)
+  @story.desk.save(@path("sealed"), text)
 }
 
 // Stores a durable copy that the editor can't change.

@@ -1,5 +1,6 @@
 // The commands that a holder runs from inside the editor, as with vim's `:!handover save`.
 import error
+import ./carry
 import ./draft { Draft }
 import ./ledger { Ledger }
 import ./messages { say }
@@ -29,6 +30,7 @@ pub fn save(story: Story, turn: Turn) -> Outcome {
 pub fn yield_story(story: Story, turn: Turn) -> Outcome {
   // An editor can only yield the turn that it was started for.
   claim before Roster.release(_, id, _) { Roster.session_with(turn: turn) returned some(id) }
+  claim if succeeds and result is :done { carry.hand_over called }
 
   var ledger = Ledger.load(story)
   id = copy ledger.roster.session_with(turn) else {
@@ -37,6 +39,7 @@ pub fn yield_story(story: Story, turn: Turn) -> Outcome {
   }
 
   ledger.change(story, (edit roster) => roster.release(id, :yielded))
+  carry.hand_over(Draft.of(story, turn))
   _ = session.fence(story, id)  // If this is put off, the next grant sees to it.
   say("you have yielded {story.name}, and your draft goes with it")
   :done

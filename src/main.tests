@@ -631,11 +631,21 @@ test "wherever in a takeover the editor finishes writing, half a draft isn't car
     with scenarios {
   run_as_written()
   in_newsroom(() => {
-    _ = open("Ann")
+    ann = open("Ann")
     keys("Ann", "add Unsaved.; write_slowly")
-    expect run_command(from_turn(1, "yield")).exit_code == 0
-    wait(1s)
 
+    // A yield seals the draft, and a suspended wrapper leaves it to be read as it stands.
+    is_yielded = each(true, false)
+    if is_yielded {
+      expect run_command(from_turn(1, "yield")).exit_code == 0
+    } else {
+      ann.signal(:stop)
+      waiter = open("Cy", "--deadline 1s")
+      wait(700ms)
+      waiter.signal(:kill)
+    }
+
+    wait(1s)
     Keyboards.press("Bob", "exit 0")
     operation = each(1..=200)
     (bob, _) =
@@ -643,7 +653,8 @@ test "wherever in a takeover the editor finishes writing, half a draft isn't car
 
     if operation == 200 { expect bob.stderr.contains("only partly written") }
     is_left = bob.stderr.contains("only partly written")
-    expect draft(2) == if is_left { "Lead.\n" } else { "Lead.\n\nUnsaved.\n" }
+    expect draft(if is_yielded { 2 } else { 3 })
+      == if is_left { "Lead.\n" } else { "Lead.\n\nUnsaved.\n" }
   })
 }
 
@@ -730,5 +741,60 @@ test "a draft goes on as it was handed over, though nobody opens it until later"
     keys("Ann", "replace Notes to self.; write")
     _ = open("Cy")
     expect draft(2) == "Lead.\n\nScoop.\n" and stranded() == ["Notes to self."]
+  })
+}
+
+test "a wrapper that wakes after a yield doesn't seal the draft again" with scenarios {
+  in_newsroom(() => {
+    ann = open("Ann")
+    keys("Ann", "add Scoop.; write")
+    ann.signal(:stop)
+    expect run_command(from_turn(1, "yield")).exit_code == 0
+    keys("Ann", "replace Notes to self.; write")
+    ann.signal(:cont)
+    wait(1s)
+
+    expect stranded() == ["Scoop.", "Notes to self."]
+    _ = open("Bob")
+    expect draft(2) == "Lead.\n\nScoop.\n"
+  })
+}
+
+test "a former holder whose draft can't be sealed is still told" with scenarios {
+  in_newsroom(() => {
+    ann = open("Ann")
+    ann.signal(:stop)
+    _ = open("Bob", "--deadline 1s")
+    wait(2s)
+    set_disk_fault(:full)
+    ann.signal(:cont)
+    wait(1s)
+    expect ann.stderr().contains("may still go to the next holder")
+    expect ann.exit_code() is none and ann.stderr().contains("has been handed over")
+  })
+}
+
+test "wherever a takeover is suspended, it doesn't carry what's written after the seal"
+    with scenarios {
+  run_as_written()
+  in_newsroom(() => {
+    ann = open("Ann")
+    keys("Ann", "add Scoop.; write")
+    ann.signal(:stop)
+    Keyboards.press("Bob", "exit 0")
+    operation = each(1..=400)
+    (_, was_paused) = sim.pause_at_file_operation(
+      operation,
+      1h,
+      () => edit_as("Bob", "--deadline 1s"),
+      _ => if not desk().contains("Ann has it") {
+        ann.signal(:cont)
+        wait(1s)
+        keys("Ann", "replace Notes to self.; write")
+      },
+    )
+
+    if operation == 400 { expect was_paused is none }
+    expect draft(2) == "Lead.\n\nScoop.\n"
   })
 }

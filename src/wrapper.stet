@@ -193,6 +193,7 @@ fn Wrapper.answer_requests(edit self, draft: Draft) {
     }
   } else {
     @notices.add(:turn_over)
+    carry.hand_over(draft)
     interrupt("{@story.name} has been handed over. What you write now is only kept for review")
   }
 }
