@@ -27,3 +27,27 @@ chmod 660 desk/flood.md
 kill -STOP $ann
 as_colleague env EDITOR='sed -i s/Lead/Corrected/' "$PROGRAM" edit flood.md --deadline 1s
 test "$(cat desk/flood.md)" = Corrected.
+
+# Whatever a story's permissions were in earlier turns, its present ones say who may edit it. A draft
+# can be read by just those who could read the story when it was made.
+can_read() { if as_colleague cat "$1" > /dev/null 2>&1; then echo yes; else echo no; fi; }
+own_group=$(id -g)
+for mask in 022 077; do
+  for group in $own_group 4321; do
+    for mode in 600 640 660 644 444; do
+      story=$mask-$group-$mode.md
+      echo Lead. > desk/$story
+      chgrp $group desk/$story
+      chmod $mode desk/$story
+      (umask $mask; EDITOR='sed -i s/Lead/First/' "$PROGRAM" edit $story)
+      for file in base draft/$story; do
+        test "$(can_read desk/.$story.handover/turns/1/$file)" = "$(can_read desk/$story)"
+      done
+
+      chgrp $own_group desk/$story
+      chmod 660 desk/$story
+      as_colleague env EDITOR='sed -i s/First/Second/' "$PROGRAM" edit $story
+      test "$(cat desk/$story)" = Second.
+    done
+  done
+done
