@@ -14,6 +14,7 @@ import json { Json }
 import sha256
 import tasks
 import ./ledger { Ledger }
+import ./permissions
 import ./roster { Colleague, Holder, Roster, Turn }
 import ./session
 import ./story { Story }
@@ -33,7 +34,7 @@ pub fn Draft.file(self) -> Text { @path("draft/{@story.name}") }
 
 pub fn Draft.create(story: Story, holder: Holder, base: [u8], text: [u8]) {
   draft = Draft.of(story, holder.turn)
-  story.desk.make_folders(draft.path("draft"))
+  story.desk.make_folders(draft.path("draft"), mode: permissions.turn_mode(story))
   story.desk.save(draft.path("base"), base)
   story.desk.save(draft.file(), text)
   story.desk.save(draft.path("author"), json.encode(Author { who: holder.who }))

@@ -51,7 +51,7 @@ pub fn Story.read_if_there(self, path: Str) -> List<u8>? {
 // read is refused first, so that it leaves nothing behind and takes nobody's turn.
 pub fn Story.prepare(self) {
   _ = @text()
-  for folder in ["ledger", "staging", "sessions"] { @desk.make_folders(@path(folder)) }
+  for folder in ["ledger", "staging", "sessions", "turns"] { @desk.make_folders(@path(folder)) }
 }
 
 // Returns the names in a folder below the hidden one, which needn't have been made yet.
