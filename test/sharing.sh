@@ -51,3 +51,13 @@ for mask in 022 077; do
     done
   done
 done
+
+# Linux only tells a file's owner whether it's being written. So half of a colleague's draft mustn't
+# pass for a whole one.
+start Bob; bob=$!
+keys Bob 'exec 4> "$1"; printf Half >&4; touch writing'
+wait_for test -e writing
+kill -STOP $bob
+as_colleague env EDITOR=true "$PROGRAM" edit flood.md --deadline 1s 2> Cy.log
+cat Cy.log
+told Cy 'partly written'
