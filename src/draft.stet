@@ -69,6 +69,12 @@ fn Draft.sealed_text(self) -> List<u8>? { @story.read_if_there(@path("sealed")) 
 // Returns the text to carry unless the editor is in the middle of writing it, as it stays if it was
 // suspended there. An empty file is taken for one that has just been truncated.
 pub fn Draft.complete_text(self) -> List<u8>? {
+  // A text only counts as whole if it's sealed, or the system has said that nobody is writing it.
+  claim if succeeds and result is some(text) {
+    last Draft.sealed_text returned some(text)
+      or last io.Folder.is_open_for_writing returned some(false)
+  }
+
   for _ in 0..10 {
     before = @stat()
     text = @text() else []
