@@ -23,6 +23,7 @@
 - Quitting without writing saves nothing, so a carried draft stays unsaved and is carried on.
 - An editor that exits with an error, as by vim's `:cq`, discards the draft. It isn't carried, but it's kept for review.
 - A draft isn't carried if it's empty, its editor is in the middle of writing it, or the story has changed since it was begun. It's kept for review.
+- Linux doesn't say whether another user's draft is being written. So unless that user's session set it aside at the handover, it's carried with a warning to check how it ends.
 - A save is refused if another program has changed the story. Nothing is ever merged.
 - Paragraphs are separated by blank lines, and compared exactly, apart from white space at the ends of lines. So a carried paragraph that the next holder rewords is listed as stranded.
 - Dismissing a paragraph only takes it off the list. Drafts and the ledger are never removed. A story's hidden folder can be deleted by hand once none of its sessions is running, and its turns then start again from 1.

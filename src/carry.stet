@@ -4,7 +4,8 @@ import ./messages { interrupt }
 import ./roster { Roster }
 import ./story { Story }
 
-pub type Carried = nothing | unsaved(List<u8>) | left_behind(why: Text)
+// `is_checked` is false if the system couldn't say whether the editor had finished writing.
+pub type Carried = nothing | unsaved(text: List<u8>, is_checked: Bool) | left_behind(why: Text)
 
 // Comes before a former holder is told that their turn is over, so that what they write after that
 // isn't carried. They have to be told even if it fails.
@@ -32,19 +33,21 @@ pub fn unsaved_draft(story: Story, roster: Roster, current: [u8]) -> Carried {
 
 fn take_up(former: Draft, current: [u8]) -> Carried {
   // Whatever is carried has been kept for review, and grew from the story as it is now.
-  claim if succeeds and result is :unsaved(text) {
-    Draft.complete_text returned some(text)
+  claim if succeeds and result is :unsaved(text, is_checked) {
+    (any Draft.read_to_carry returned reading {
+      if is_checked { reading == :whole(text) } else { reading == :unchecked(text) }
+    })
       and Draft.keep(text: text) returned _
       and any Draft.base returned base { base == current }
   }
 
   // A draft is only passed over if it has nothing new, can't be read whole, or is out of date.
-  claim if succeeds and result is not :unsaved(_) {
+  claim if succeeds and result is not :unsaved(_, _) {
     any Draft.base returned base {
       if result is :nothing {
         Draft.text_to_carry returned some(base)
       } else {
-        Draft.complete_text returned none or base != current
+        Draft.read_to_carry returned :partial or base != current
       }
     }
   }
@@ -52,11 +55,16 @@ fn take_up(former: Draft, current: [u8]) -> Carried {
   base = former.base(current)
   if former.text_to_carry() is some(text) and text == base { return :nothing }
 
-  text = former.complete_text() else return :left_behind("it's empty, or only partly written")
+  (text, is_checked) = match former.read_to_carry() {
+    :whole(found) => (found, true)
+    :unchecked(found) => (found, false)
+    :partial => return :left_behind("it's empty, or only partly written")
+  }
+
   former.keep(text)
   if base != current {
     return :left_behind("the story has changed since it was begun")
   }
 
-  :unsaved(text)
+  :unsaved(text, is_checked)
 }

@@ -66,11 +66,14 @@ pub fn Draft.text_to_carry(self) -> List<u8>? {
 
 fn Draft.sealed_text(self) -> List<u8>? { @story.read_if_there(@path("sealed")) }
 
-// Returns the text to carry unless the editor is in the middle of writing it, as it stays if it was
-// suspended there. An empty file is taken for one that has just been truncated.
-pub fn Draft.complete_text(self) -> List<u8>? {
+// `unchecked` is for another user's draft, since Linux only tells a file's owner if it's open.
+pub type Reading = whole(List<u8>) | unchecked(List<u8>) | partial
+
+// Reads the text to carry. It's partial if the editor is in the middle of writing it, as it stays
+// if it was suspended there. An empty file is taken for one that has just been truncated.
+pub fn Draft.read_to_carry(self) -> Reading {
   // A text only counts as whole if it's sealed, or the system has said that nobody is writing it.
-  claim if succeeds and result is some(text) {
+  claim if succeeds and result is :whole(text) {
     last Draft.sealed_text returned some(text)
       or last io.Folder.is_open_for_writing returned some(false)
   }
@@ -79,21 +82,24 @@ pub fn Draft.complete_text(self) -> List<u8>? {
     before = @stat()
     text = @text() else []
     if @sealed_text() is some(sealed) {
-      return if sealed.is_empty() { none } else { sealed }
+      return if sealed.is_empty() { :partial } else { :whole(sealed) }
     }
 
-    is_open = @story.desk.is_open_for_writing(@file()) == true
-    if not text.is_empty() and not is_open and @stat() == before { return text }
+    is_open = @story.desk.is_open_for_writing(@file())
+    if not text.is_empty() and is_open != true and @stat() == before {
+      return if is_open is none { :unchecked(text) } else { :whole(text) }
+    }
+
     _ = tasks.sleep(50ms)
   }
 
-  none
+  :partial
 }
 
 // Fixes the text to carry, for a turn that has ended while its editor is open. The first seal
 // stays.
 pub fn Draft.seal(self) {
-  text = @complete_text() else []
+  text: List<u8> = if @read_to_carry() is :whole(found) | :unchecked(found) { found } else { [] }
   if @sealed_text() is not none { return }
   @keep(text)
   @story.desk.save(@path("sealed"), text)

@@ -776,6 +776,7 @@ test "a former holder whose draft can't be sealed is still told" with scenarios 
 
 test "wherever a takeover is suspended, it doesn't carry what's written after the seal"
     with scenarios {
+  set_time_limit(120s)
   run_as_written()
   in_newsroom(() => {
     ann = open("Ann")

@@ -100,7 +100,7 @@ fn Wrapper.open_draft(edit self, holder: Holder) -> Bool {
   claim before Draft.create(_, author, base, text) {
     author == holder
       and last carry.unsaved_draft(current: base) returned carried
-      and text == if carried is :unsaved(unsaved) { unsaved } else { base }
+      and text == if carried is :unsaved(unsaved, _) { unsaved } else { base }
   }
 
   // The new draft takes the old one's place as soon as it's whole, and no sooner.
@@ -115,7 +115,7 @@ fn Wrapper.open_draft(edit self, holder: Holder) -> Bool {
 
   current = @story.text()
   carried = carry.unsaved_draft(@story, @ledger.roster, current)
-  Draft.create(@story, holder, current, if carried is :unsaved(text) { text } else { current })
+  Draft.create(@story, holder, current, if carried is :unsaved(text, _) { text } else { current })
   @ledger.change(@story, (edit roster) => roster.mark_opened(holder.who.session))
   if not @ledger.roster.is_held_by(holder.who.session) { return false }
 
@@ -128,7 +128,12 @@ fn Wrapper.open_draft(edit self, holder: Holder) -> Bool {
   say("you have {@story.name}, as turn {holder.turn}{after}")
   match carried {
     :nothing => {}
-    :unsaved(_) => say("you are starting from a draft that hasn't been saved")
+    :unsaved(_, is_checked) => {
+      say("you are starting from a draft that hasn't been saved")
+      if not is_checked {
+        say("check how it ends, since it may be only partly written")
+      }
+    }
     :left_behind(why) => say("the last draft is kept for review, and isn't carried along: {why}")
   }
 

@@ -59,5 +59,12 @@ keys Bob 'exec 4> "$1"; printf Half >&4; touch writing'
 wait_for test -e writing
 kill -STOP $bob
 as_colleague env EDITOR=true "$PROGRAM" edit flood.md --deadline 1s 2> Cy.log
-cat Cy.log
 told Cy 'partly written'
+
+# A draft that its own user handed over needs no warning.
+start Di; di=$!
+keys Di 'echo Whole. > "$1"; "$PROGRAM" yield; exit 0'
+expect_exit 3 $di
+as_colleague env EDITOR=cat "$PROGRAM" edit flood.md > opened 2> Ed.log
+test "$(cat opened)" = Whole.
+if told Ed 'partly written'; then exit 1; fi
