@@ -799,3 +799,16 @@ test "wherever a takeover is suspended, it doesn't carry what's written after th
     expect draft(2) == "Lead.\n\nScoop.\n"
   })
 }
+
+test "a dismissed paragraph doesn't come back under someone who only looked at it" with scenarios {
+  in_newsroom(() => {
+    ann = open("Ann")
+    keys("Ann", "add Unsaved.; write")
+    ann.signal(:kill)
+    expect run_command(dismiss("Unsaved.")).exit_code == 0
+
+    _ = open("Bob")
+    keys("Bob", "exit 0")
+    expect desk() == "flood.md: free, since Bob finished (turn 2)\n"
+  })
+}
