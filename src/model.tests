@@ -2,6 +2,7 @@
 import server/scenarios { HostProcess, power_loss, run_command, wait, write_file }
 import ./main as handover
 import ./newsroom { Keyboards, Typed, draft, fake_editor, from_turn, keys, open, story }
+import ./paragraphs
 import ./roster { Rank }
 
 with Keyboards = Typed.new()
@@ -24,6 +25,7 @@ type Action =
   | run_out_of_time
   | change_from_outside(Word)
   | power_cut
+  | dismiss_all
 
 // A session lasts some 2 s for each of these, so nobody counts as away.
 type Actions = List<Action> where it.size <= 24
@@ -35,6 +37,9 @@ data ModelTurn {
   base: List<Word>,
   draft: List<Word>,
   kept: List<Word> = [],
+  // What the turn was given by the last one, and what the desk has dismissed. Neither is its to
+  // list.
+  unlisted: List<Word> = [],
   handed_over: List<Word>? = none,  // The draft as it was when the story was yielded or taken.
   has_written: Bool = false,
   is_running: Bool = true,
@@ -48,6 +53,7 @@ data Model {
   to_carry: Int? = none,
   queue: List<Waiter> = [],
   arrivals: Int = 0,
+  dismissed: List<Word> = [],  // Nobody has written these since the desk dismissed them.
 }
 
 fn text_of(words: [Word]) -> Text { words.map(word => "{word.name}\n").join("\n") }
@@ -77,7 +83,8 @@ fn Model.serve_next(edit self) {
 
   @holder = @turns.size
   @to_carry = @turns.size
-  @turns.push(ModelTurn { owner: @queue.remove(0), base: @story, draft: text })
+  unlisted = text.filter(word => not @story.has(word))
+  @turns.push(ModelTurn { owner: @queue.remove(0), base: @story, draft: text, unlisted })
 }
 
 fn Model.keep(edit self, at: Int) { @turns[at].kept += copy @turns[at].draft }
@@ -123,6 +130,7 @@ fn Model.act(edit self, action: Action) {
       keys(@turns[at].owner.name, "replace {first.name}; add {second.name}; write")
       @turns[at].draft = [first, second]
       @turns[at].has_written = true
+      @dismissed.retain(word => word != first and word != second)
     }
     :save(pick) => if @running(pick) is some(at) {
       code = @save(at)
@@ -160,6 +168,7 @@ fn Model.act(edit self, action: Action) {
     }
     :change_from_outside(word) => {
       @story = [word]
+      @dismissed.retain(other => other != word)
       write_file("flood.md", text_of(@story))
     }
     :power_cut => {
@@ -167,27 +176,33 @@ fn Model.act(edit self, action: Action) {
       @queue.clear()
       for at in 0..@turns.size { @end_session(at) }
     }
+    :dismiss_all => for word in Word.all {
+      turns = @stranded_in(word)
+      code = run_command("dismiss flood.md {paragraphs.label(word.name.bytes)}").exit_code
+      expect code == if turns.is_empty() { 1 } else { 0 }
+      for at in turns { @turns[at].unlisted.push(word) }
+      if code == 0 { @dismissed.push(word) }
+    }
   }
 
   wait(500ms)
   @serve_next()
 }
 
+fn Model.stranded_in(self, word: Word) -> List<Int> {
+  var found = List<Int>()
+  if @story.has(word) or (@holder is some(at) and @turns[at].draft.has(word)) { return found }
+  for at, turn in @turns {
+    was_written = (turn.draft.has(word) or turn.kept.has(word)) and not turn.unlisted.has(word)
+    if was_written and not @turns[at..].any(later => later.base.has(word)) { found.push(at) }
+  }
+
+  found
+}
+
 // Each stranded paragraph with the first turn that it's stranded in, as in "fire 2", sorted.
 fn Model.stranded(self) -> List<Text> {
-  Word.all
-    .filter_map(word => {
-      if @story.has(word) or (@holder is some(at) and @turns[at].draft.has(word)) { return none }
-      for at, turn in @turns {
-        was_written = turn.draft.has(word) or turn.kept.has(word)
-        if was_written and not @turns[at..].any(later => later.base.has(word)) {
-          return "{word.name} {at + 1}"
-        }
-      }
-
-      none
-    })
-    .sorted()
+  Word.all.filter_map(word => "{word.name} {(try @stranded_in(word).first()) + 1}").sorted()
 }
 
 fn Model.compare(self) {
@@ -212,11 +227,10 @@ fn Model.compare(self) {
   }
 
   expect waiting == @queue.map(waiter => waiter.name) and stranded.sorted() == @stranded()
+  for word in @dismissed { expect not lines.has("    | {word.name}") }
 }
 
-test "the story, the drafts and the desk agree with a plain model" (actions: Actions)
-    with scenarios {
-  set_time_limit(120s)
+fn play(actions: [Action]) {
   files: [(Str, [u8])] = [("flood.md", "flood\n")]
   scenarios.run(
     handover.main,
@@ -226,12 +240,38 @@ test "the story, the drafts and the desk agree with a plain model" (actions: Act
     () => {
       var model = Model {}
       for action in actions {
-        // Most actions need a holder, but a former one may write while the story is free.
+        // Most actions need a holder, but a late write or a dismissal can find the story free.
         is_late_write = action is :write(pick, _, _) and model.running(pick) is not none
-        if model.holder is none and not is_late_write { model.act(:arrive(:routine)) }
+        needs_holder = not is_late_write and action is not :dismiss_all
+        if model.holder is none and needs_holder { model.act(:arrive(:routine)) }
         model.act(action)
         model.compare()
       }
     },
+  )
+}
+
+test "the story, the drafts and the desk agree with a plain model" (actions: Actions)
+    with scenarios {
+  set_time_limit(120s)
+  play(actions)
+}
+
+// Generated runs seldom get this far.
+test "they agree however two turns end, with a dismissal between them" with scenarios {
+  set_time_limit(120s)
+  endings: List<Action> = [
+    :yield_story(0),
+    :quit(0),
+    :give_up(0),
+    :kill(0),
+    :run_out_of_time,
+    :power_cut,
+  ]
+  second_turn: List<Action> = each([], [:write(0, :fire, :strike)], [:change_from_outside(:storm)])
+  play(
+    [:write(0, :fire, :storm), each(endings), :dismiss_all, :arrive(:routine)]
+      + second_turn
+      + [each(endings)]
   )
 }
