@@ -59,7 +59,7 @@ fn roster_lines(name: Str, roster: Roster, now: Millis) -> List<Text> {
   lines
 }
 
-// A paragraph that was carried through several turns is shown once, under the one that wrote it.
+// A paragraph that's stranded in several turns is shown once, under the first.
 fn stranded_lines(found: [Stranded]) -> List<Text> {
   var lines = List<Text>(), shown = Set<Paragraph>()
   for Stranded { turn, author, paragraph } in found {

@@ -3,6 +3,7 @@
 //     draft/NAME     the file that the editor works on, and whatever the editor puts beside it
 //     author         who has the turn
 //     base           the story as this turn found it, or last saved it
+//     carried        the unsaved paragraphs that it started with, which an earlier turn has kept
 //     saving         the text of a save that's under way, which then becomes `base`
 //     sealed         the draft as it was handed over, or empty if it wasn't whole then
 //     kept/HASH      copies of the draft from when it was handed over, or couldn't be saved
@@ -14,6 +15,7 @@ import json { Json }
 import sha256
 import tasks
 import ./ledger { Ledger }
+import ./paragraphs { Paragraph, split }
 import ./permissions
 import ./roster { Colleague, Holder, Roster, Turn }
 import ./session
@@ -37,6 +39,9 @@ pub fn Draft.create(story: Story, holder: Holder, base: [u8], text: [u8]) {
   story.desk.make_folders(draft.path("draft"), mode: permissions.turn_mode(story))
   story.desk.save(draft.path("base"), base)
   story.desk.save(draft.file(), text)
+
+  carried = paragraphs.without(split(text), split(base))
+  if not carried.is_empty() { story.desk.save(draft.path("carried"), carried.join("\n\n")) }
   story.desk.save(draft.path("author"), json.encode(Author { who: holder.who }))
 }
 
@@ -44,6 +49,10 @@ pub fn Draft.create(story: Story, holder: Holder, base: [u8], text: [u8]) {
 pub fn Draft.author(self) -> Colleague? {
   saved = try @story.read_if_there(@path("author"))
   json.decode_saved<Author>(saved).who catch e { fail @story.damaged(@path("author"), "{e}") }
+}
+
+pub fn Draft.carried(self) -> List<Paragraph> {
+  split(@story.read_if_there(@path("carried")) else [])
 }
 
 // An editor that saves by renaming leaves no file for an instant.

@@ -23,6 +23,11 @@ pub fn split(text: [u8]) -> List<Paragraph> {
   paragraphs
 }
 
+pub fn without(paragraphs: [Paragraph], others: [Paragraph]) -> List<Paragraph> {
+  left_out = Set.of(others)
+  paragraphs.filter(paragraph => not left_out.has(paragraph))
+}
+
 // A name that depends only on the text, so it can't come to mean a paragraph that arrives later.
 pub fn label(paragraph: Paragraph) -> Text { codec.hex(sha256.sha256(paragraph)[..5]) }
 

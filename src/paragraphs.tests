@@ -11,6 +11,10 @@ test "splitting loses nothing but white space" (text: List<u8>) {
   expect kept == text.filter(byte => not byte.is_space())
 }
 
+test "paragraphs that are joined by blank lines split back into themselves" (text: List<u8>) {
+  expect split(split(text).join("\n\n")) == split(text)
+}
+
 test "a paragraph that a later turn saved isn't stranded, even if it has been cut since" {
   var sieve = Sieve.new(split("lead"), [])
   expect sieve.sift(split("lead\n\ncarried"), [], []).is_empty()

@@ -12,7 +12,8 @@ pub data Stranded { turn: Turn, author: Text, paragraph: Paragraph }
 // message for each turn that couldn't be read.
 pub data Findings { found: List<Stranded>, problems: List<Text> }
 
-// The paragraphs of one turn. `base` has those of the story as that turn left it.
+// The paragraphs of one turn. `base` has those of the story as that turn left it. `written` leaves
+// out those that were carried to it, since they belong to the turn that wrote them.
 data Work {
   author: Text,
   base: List<Paragraph>,
@@ -90,7 +91,7 @@ fn holders_draft(story: Story, roster: Roster) -> List<u8> {
 fn read_work(story: Story, turn: Turn, current: [u8]) -> Work? {
   draft = Draft.of(story, turn)
   author = try draft.author()
-  written = draft.versions().flat_map(text => split(text))
+  written = paragraphs.without(draft.versions().flat_map(text => split(text)), draft.carried())
   Work {
     author: author.name,
     base: split(draft.base(current)),
