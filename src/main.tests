@@ -1,3 +1,4 @@
+import file_details
 import sim
 import tasks
 import server/scenarios {
@@ -810,5 +811,13 @@ test "a dismissed paragraph doesn't come back under someone who only looked at i
     _ = open("Bob")
     keys("Bob", "exit 0")
     expect desk() == "flood.md: free, since Bob finished (turn 2)\n"
+  })
+}
+
+test "the desk doesn't read a file that nobody has opened" with scenarios {
+  in_newsroom(() => {
+    write_file("video.mp4", "Frames.\n")
+    file_details.chmod("video.mp4", 0o200)
+    expect desk() == "flood.md: free\nvideo.mp4: free\n"
   })
 }
