@@ -1,6 +1,7 @@
 // Finds the stranded paragraphs of a story. They're worked out from the drafts at each look, so
 // they include what a former holder writes later, and no crash can leave them unrecorded.
 import error
+import io
 import ./draft { Draft }
 import ./paragraphs { Paragraph, Sieve, split }
 import ./roster { Roster, Turn }
@@ -31,6 +32,9 @@ pub fn find(story: Story, roster: Roster) -> Findings {
 
   // What was written is listed exactly if it never reached the story, and hasn't been dismissed.
   claim if succeeds { lists_the_stranded(result.found) }
+
+  // A file that has never been opened costs nothing, however large it is.
+  claim if roster.last_turn() == 0 { io.Folder.read never called }
 
   current = story.text()
   var sieve = Sieve.new(split(current), split(holders_draft(story, roster)))
