@@ -36,6 +36,8 @@ pub fn find(story: Story, roster: Roster) -> Findings {
   // A file that has never been opened costs nothing, however large it is.
   claim if roster.last_turn() == 0 { io.Folder.read never called }
 
+  if roster.last_turn() == 0 { return Findings { found: [], problems: [] } }
+
   current = story.text()
   var sieve = Sieve.new(split(current), split(holders_draft(story, roster)))
   var found = List<Stranded>(), problems = List<Text>()
