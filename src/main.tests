@@ -1,4 +1,5 @@
 import file_details
+import io
 import sim
 import tasks
 import server/scenarios {
@@ -819,5 +820,63 @@ test "the desk doesn't read a file that nobody has opened" with scenarios {
     write_file("video.mp4", "Frames.\n")
     file_details.chmod("video.mp4", 0o200)
     expect desk() == "flood.md: free\nvideo.mp4: free\n"
+  })
+}
+
+test "wherever a dismissal is killed, what's left is shown under its first author" with scenarios {
+  run_as_written()
+  in_newsroom(() => {
+    for name in ["Ann", "Bob"] {
+      _ = open(name)
+      keys(name, "add Same.; write; exit 1")
+    }
+
+    dismissal = start_command(dismiss("Same."))
+    operation = each(1..=200)
+    (_, killed) = sim.pause_at_file_operation(
+      operation,
+      1h,
+      () => dismissal.wait_for_exit(1m),
+      _ => dismissal.signal(:kill),
+    )
+
+    if operation == 200 { expect killed is none and stranded().is_empty() }
+    expect stranded().is_empty() or desk().contains("by Ann in turn 1")
+  })
+}
+
+test "wherever a refused save is suspended, the desk shows no part of its copy" with scenarios {
+  run_as_written()
+  in_newsroom(() => {
+    _ = open("Ann")
+    expect run_command(from_turn(1, "yield")).exit_code == 0
+    keys("Ann", "add Late.; write")
+    operation = each(1..=100)
+    (_, paused) = sim.pause_at_file_operation(
+      operation,
+      1h,
+      () => run_command(from_turn(1, "save")),
+      _ => {
+        // A large copy would be only partly written here.
+        kept = ".flood.md.handover/turns/1/kept"
+        for name in io.list_names("./.flood.md.handover/turns/1/kept")
+            .filter(name => name.starts_with(".")) {
+          write_file("{kept}/{name}", "Lead.\n\nLa")
+        }
+
+        expect stranded() == ["Late."]
+      },
+    )
+
+    if operation == 100 { expect paused is none }
+  })
+}
+
+test "a discarded draft stays on the desk, even if its file is emptied later" with scenarios {
+  in_newsroom(() => {
+    _ = open("Ann")
+    keys("Ann", "add Dropped.; write; exit 1")
+    write_file(".flood.md.handover/turns/1/draft/flood.md", "")
+    expect stranded() == ["Dropped."]
   })
 }
