@@ -746,6 +746,17 @@ test "a draft goes on as it was handed over, though nobody opens it until later"
   })
 }
 
+test "undoing everything after a yield doesn't take the draft back" with scenarios {
+  in_newsroom(() => {
+    _ = open("Ann")
+    keys("Ann", "add Scoop.; write")
+    expect run_command(from_turn(1, "yield")).exit_code == 0
+    keys("Ann", "replace Lead.; write")
+    _ = open("Bob")
+    expect draft(2) == "Lead.\n\nScoop.\n"
+  })
+}
+
 test "a wrapper that wakes after a yield doesn't seal the draft again" with scenarios {
   in_newsroom(() => {
     ann = open("Ann")
