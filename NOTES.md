@@ -4,6 +4,12 @@
 - **Does a moment outlast a request's deadline?** Here it does. The deadline is the time that the holder has to answer, and asking for a moment adds 30 seconds to it.
 - **May a routine edit take a story from someone who's making a correction?** Here it may only once the correction's wrapper stops asking for moments, as it does when it's idle or suspended.
 - **Are there more ranks than `correction` and `routine`?** The spec names no others, so breaking news is a short deadline and not a rank.
+- **Does "the unsaved draft" include text that's only in the editor's buffer?** Here it doesn't. What a reporter typed and never wrote isn't carried or listed, and is lost if they quit without writing. Carrying it would need each editor to be set up to write on its own.
+- **Should a draft be carried if it can't be checked for being whole?** Here it is. Another user's comes with a warning, and one whose editor was killed in mid-write comes with none. Refusing them would leave most suspended colleagues' drafts behind.
+- **Should a save be refused while the draft is being written?** Here it isn't, since some editors always have their file open. So `handover save` at that instant publishes part of the draft, or an empty story.
+- **Must the fence survive the hidden folder's deletion, as by `git clean -x`?** Here it doesn't. Turns start again from 1, so an editor that's still open may share a new holder's draft, and can save it.
+- **Must a save never overwrite another program's change?** Here it looks first, so a change that comes between that look and the rename is lost.
+- **When a private story is shared, should its earlier drafts be shared too?** Here they stay closed. So colleagues don't get the last one carried, and their `handover desk` reports those turns and exits with 1.
 
 ## Rules that must always hold
 1. Once a story has been taken from me, nothing that my session does can overwrite it, wherever that session was suspended.

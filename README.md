@@ -21,7 +21,7 @@ When someone asks for a story, the holder's wrapper answers:
 | is suspended, as by Ctrl-Z | doesn't answer | at the deadline (30 seconds by default) |
 | was killed | has lost its lock | at once |
 
-The former holder's editor stays open. Whatever they write from then on goes to the desk, and not to the story:
+The former holder's editor stays open, and they're told that the story has been handed over. Whatever they write from then on goes to the desk, and not to the story or the next holder:
 
     $ handover desk
     flood.md: Bob has it (correction, turn 2, for 5s)
@@ -33,7 +33,7 @@ Text that an editor has never written to the draft can't be carried or kept.
 
 The exit code is 0 for success, 1 for a failure, 2 for a wrong command line, and 3 if your turn was over.
 
-For several users, give the folder a common group and mode 2770 or 2775. Colleagues are trusted: whoever can write there can also change a story without `handover`.
+For several users, give the folder a common group and mode 2770 or 2775. If it has been used already, give the hidden folders in it the same group and access. Colleagues are trusted: whoever can write there can also change a story without `handover`.
 
 ## How a late save is stopped
 Each session holds an flock on a folder of its own, and saves by renaming a file from that folder onto the story. A takeover removes the folder before the next turn begins. So the kernel refuses the rename, even if the session was suspended just before making it. The queue is a series of numbered files, with no lock that a suspended process could hold. All of this is in `.flood.md.handover/`, beside the story, along with every turn's draft.
@@ -60,8 +60,9 @@ The proofs cover what one process decides, and which calls it makes. They don't 
 
 **Drafts**
 - The draft to carry is that of the last holder to have opened one, unless they discarded it while they had the story.
-- A new draft starts as that one, which is first copied for review. It's only passed over if it has nothing new, can't be read whole, or grew from another version of the story. Telling whether it's whole, and which version it grew from, is only tested.
-- A paragraph of a turn is found stranded exactly if it isn't in the story, wasn't in the story as that turn or a later one left it, isn't in the holder's draft, and hasn't been dismissed. Every turn is looked at, and one that can't be read counts as a problem. Reading the drafts, splitting them into paragraphs and printing the list are only tested.
+- A new draft starts as that one, which is first copied for review. It's only passed over if it has nothing new, can't be read whole, or grew from another version of the story. Telling which version it grew from is only tested.
+- A draft only counts as whole if it was set aside at the handover, or Linux said that nobody had it open for writing. So one that a killed editor left cut short counts as whole. Setting a draft aside, and the warning when Linux can't say, are only tested.
+- A paragraph of a turn is found stranded exactly if it isn't in the story, wasn't in the story as that turn or a later one left it, isn't in the holder's draft, and hasn't been dismissed. Every turn is looked at, and one that can't be read counts as a problem. Reading the drafts, splitting them into paragraphs, leaving a carried paragraph to the turn that wrote it, and printing the list are only tested.
 
 ## What's checked as it runs
 A ledger entry is refused as damaged if its queue is out of order, or it counts more turns or requests than there have been entries.
@@ -69,6 +70,6 @@ A ledger entry is refused as damaged if its queue is out of order, or it counts 
 ## What's only tested
 Besides the jobs named above: that the kernel refuses a fenced save, that the ledger keeps every change when processes race, that a lock shows who is alive, and that a crash leaves the story whole.
 - src/main.tests runs the program on a simulated machine. It suspends a session, a request, a save and a takeover at each of their file operations while a colleague acts, and tries kills, power cuts and failing disks during a takeover.
-- src/model.tests compares the program with a plain model of the rules, over generated runs of up to 24 actions.
+- src/model.tests compares the program with a plain model of the rules, over generated runs of up to 24 actions, and every pair of ways for two turns to end.
 - The scripts in test/ use real processes. One holds a save at its rename with strace, and one queues 40 colleagues for a story of 1 MB.
-- The permissions for sharing are checked by their modes, and haven't been tried with a second user.
+- test/sharing.sh stands in for a second user, by running without root's privileges on files that have another owner. It's skipped unless it's run as root. Two real accounts haven't been tried.
