@@ -891,3 +891,12 @@ test "a discarded draft stays on the desk, even if its file is emptied later" wi
     expect stranded() == ["Dropped."]
   })
 }
+
+test "a file whose name is too long for a story doesn't fail the desk" with scenarios {
+  in_newsroom(() => {
+    name = "x".repeat(250)
+    write_file(name, "")
+    expect desk() == "flood.md: free\n"
+    expect run_command("desk {name}").exit_code == 1
+  })
+}
