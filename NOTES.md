@@ -33,6 +33,6 @@
 - A save is refused if another program has changed the story. Nothing is ever merged.
 - Paragraphs are separated by blank lines, and compared exactly, apart from white space at the ends of lines. So a carried paragraph that the next holder rewords is listed as stranded.
 - Dismissing a paragraph only takes it off the list. It's still carried with its draft, and stays off the list when it is. Drafts and the ledger are never removed. A story's hidden folder can be deleted by hand once none of its sessions is running, and its turns then start again from 1.
-- A story is a regular file directly in the desk's folder, whose name doesn't begin with a dot. A link is refused. A missing story is created by its first save.
+- A story is a regular file directly in the desk's folder, whose name doesn't begin with a dot. A link is refused. A missing story is created by its first save. A name of more than 245 bytes is too long, and `handover desk` leaves such a file out unless it's named.
 - Write access to the desk's folder is what lets someone edit a story, even a read-only one. A turn's drafts are closed to those who couldn't read the story when it began, so they aren't carried or shown to them. Who has a story isn't hidden.
 - If the wrapper is killed, its editor gets a hangup.

@@ -10,8 +10,12 @@
 // Colleagues can write to all of this, so it's reached through an io.Folder, which follows no link.
 import error
 import io
+import system
 
 const state_suffix = ".handover"
+
+// Linux's limit on a name, in bytes.
+const max_name_size = 255
 
 pub type StoryName = Text
   where not it.is_empty() and not it.starts_with(".") and not it.contains("/"),
@@ -22,7 +26,7 @@ pub type Story { pub readonly desk: read io.Folder, pub readonly name: StoryName
 pub fn Story.new(desk: io.Folder, name: StoryName) -> Story { Story { desk, name } }
 
 // Returns the files in the desk's folder, and any story that has been opened but has no file,
-// sorted.
+// sorted. A file is left out if its hidden folder's name would be too long.
 pub fn story_names(desk: io.Folder) -> List<StoryName> {
   var names = desk.list().filter_map(entry => match entry.stat.kind {
     :file => StoryName.of(entry.name)
@@ -30,6 +34,7 @@ pub fn story_names(desk: io.Folder) -> List<StoryName> {
     else => none
   })
 
+  names.retain(name => system.raw_name_bytes(".{name}{state_suffix}").size <= max_name_size)
   names.sort()
   names.dedup()
   names
