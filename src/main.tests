@@ -7,7 +7,7 @@ import server/scenarios {
   write_file,
 }
 import ./paragraphs
-import ./newsroom { Keyboards, Typed, draft, fake_editor, from_turn, keys, open, story }
+import ./newsroom { Keyboards, Typed, draft, draft_file, fake_editor, from_turn, keys, open, story }
 
 with Keyboards = Typed.new()
 
@@ -147,7 +147,7 @@ test "a draft isn't carried over a newer story, or if it has been truncated" wit
     ann = open("Ann")
     keys("Ann", "add Unsaved.; write")
     ann.signal(:kill)
-    (path, text) = each(("flood.md", "Newer.\n"), (".flood.md.handover/turns/1/draft/flood.md", ""))
+    (path, text) = each(("flood.md", "Newer.\n"), (draft_file(1), ""))
     write_file(path, text)
 
     bob = open("Bob")
@@ -525,7 +525,7 @@ test "wherever a save is suspended, a second save of its turn ends up as the sto
       1h,
       () => run_command(from_turn(1, "save")),
       _ => {
-        write_file(".flood.md.handover/turns/1/draft/flood.md", newer)
+        write_file(draft_file(1), newer)
         save = start_command(from_turn(1, "save"))
         wait(1s)
         save
@@ -714,9 +714,7 @@ test "a holder's draft that can't be read hides no stranded paragraph" with scen
     _ = open("Ann", "--idle 0s")
     keys("Ann", "add Carried.; write")
     _ = open("Bob")
-    scenarios.main_host().edit_disk((edit disk) => {
-      disk.denied.push(".flood.md.handover/turns/2/draft/flood.md")
-    })
+    scenarios.main_host().edit_disk((edit disk) => { disk.denied.push(draft_file(2)) })
 
     result = run_command("desk")
     expect result.exit_code == 1 and result.stderr.contains("turn 2")
@@ -887,7 +885,7 @@ test "a discarded draft stays on the desk, even if its file is emptied later" wi
   in_newsroom(() => {
     _ = open("Ann")
     keys("Ann", "add Dropped.; write; exit 1")
-    write_file(".flood.md.handover/turns/1/draft/flood.md", "")
+    write_file(draft_file(1), "")
     expect stranded() == ["Dropped."]
   })
 }
@@ -898,5 +896,22 @@ test "a file whose name is too long for a story doesn't fail the desk" with scen
     write_file(name, "")
     expect desk() == "flood.md: free\n"
     expect run_command("desk {name}").exit_code == 1
+  })
+}
+
+test "a draft isn't saved while it's being written, or once it's empty" with scenarios {
+  in_newsroom(() => {
+    ann = open("Ann")
+    keys("Ann", "replace Flood hits city; write_slowly")
+    refused = run_command(from_turn(1, "save"))
+    expect refused.exit_code == 1 and refused.stderr.contains("still being written")
+    expect story() == "Lead.\n"
+
+    keys("Ann", "finish")
+    expect run_command(from_turn(1, "save")).exit_code == 0 and story() == "Flood hits city\n"
+
+    keys("Ann", "clear; write; exit 0")
+    expect ann.wait_for_exit(1s) == 1 and ann.stderr().contains("is empty")
+    expect story() == "Flood hits city\n" and stranded().is_empty()
   })
 }

@@ -29,6 +29,7 @@ pub fn fake_editor() -> u8 {
       match command.cut(' ') {
         ("add", some(paragraph)) => buffer.add("\n{paragraph}\n")
         ("replace", some(paragraph)) => buffer = "{paragraph}\n"
+        ("clear", _) => buffer = ""
         ("write", _) => io.save(file, buffer)
         ("write_slowly", _) => {
           in_place = io.open_to_write(file)
@@ -61,7 +62,9 @@ pub fn keys(name: Str, commands: Str) {
 
 pub fn story() -> Text { read_file("flood.md") else "" }
 
-pub fn draft(turn: Int) -> Text? { read_file(".flood.md.handover/turns/{turn}/draft/flood.md") }
+pub fn draft_file(turn: Int) -> Text { ".flood.md.handover/turns/{turn}/draft/flood.md" }
+
+pub fn draft(turn: Int) -> Text? { read_file(draft_file(turn)) }
 
 // The command line of a command that's run from the editor of this turn.
 pub fn from_turn(turn: Int, command: Str) -> Text {
