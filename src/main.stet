@@ -68,6 +68,14 @@ claim before io.Folder.rename(_, from, to) inside session.publish, Draft.record_
     or (is_hidden_in("turns/", from) and is_hidden_in("turns/", to))
 }
 
+// A story is never blanked, or replaced by a file that Linux has just said is being written.
+claim before session.publish(_, _, text) { not text.trim().is_empty() }
+
+claim before session.publish {
+  last io.Folder.is_open_for_writing returned some(false)
+    or last io.Folder.is_open_for_writing returned none
+}
+
 // No ledger entry is replaced, and neither an entry nor a draft is removed.
 claim before io.Folder.rename_new(_, from, to) {
   is_hidden_in("staging/", from) and is_hidden_in("ledger/", to)

@@ -915,3 +915,72 @@ test "a draft isn't saved while it's being written, or once it's empty" with sce
     expect story() == "Flood hits city\n" and stranded().is_empty()
   })
 }
+
+test "wherever in a save the editor begins to write, only a whole draft is saved" with scenarios {
+  run_as_written()
+  in_newsroom(() => {
+    ann = open("Ann")
+    keys("Ann", "add First.; write; add Second.")
+    ann.signal(:stop)
+    operation = each(1..=150)
+    (save, paused) = sim.pause_at_file_operation(
+      operation,
+      1h,
+      () => run_command(from_turn(1, "save")),
+      _ => keys("Ann", "write_slowly"),
+    )
+
+    if operation == 150 { expect paused is none }
+    expect save.exit_code is 0 | 1
+    expect story() == if save.exit_code == 0 { "Lead.\n\nFirst.\n" } else { "Lead.\n" }
+  })
+}
+
+test "a save waits half a second for the editor to finish" with scenarios {
+  in_newsroom(() => {
+    _ = open("Ann")
+    keys("Ann", "add Second.; write_slowly")
+    save = start_command(from_turn(1, "save"))
+    (time, code, saved) = each((440ms, 0, "Lead.\n\nSecond.\n"), (700ms, 1, "Lead.\n"))
+    wait(time)
+    keys("Ann", "finish")
+    expect save.exit_code() == code and story() == saved
+  })
+}
+
+test "no kind of white space is saved as the story, or carried" with scenarios {
+  in_newsroom(() => {
+    ann = open("Ann")
+    write_file(
+      draft_file(1),
+      each("", "\n", " \t\r\n", "\u{b}\u{c}", "\u{a0}\u{3000}", "\u{feff}\n"),
+    )
+    expect run_command(from_turn(1, "save")).exit_code == 1 and desk().contains("Ann has it")
+
+    keys("Ann", "exit 0")
+    expect ann.wait_for_exit(1s) == 1 and story() == "Lead.\n"
+    _ = open("Bob")
+    wait(1s)
+    expect draft(2) == "Lead.\n"
+  })
+}
+
+test "a turn that's over is reported as that, whatever state its draft is in" with scenarios {
+  in_newsroom(() => {
+    _ = open("Ann")
+    expect run_command(from_turn(1, "yield")).exit_code == 0
+    keys("Ann", each("clear; write", "add Late.; write_slowly"))
+    expect run_command(from_turn(1, "save")).exit_code == 3
+  })
+}
+
+test "an unchanged draft has nothing new to save, even if it's empty or open" with scenarios {
+  in_newsroom(() => {
+    (text, commands) = each(("", "write"), ("Lead.\n", "add Ab; write_slowly"))
+    write_file("flood.md", text)
+    _ = open("Ann")
+    keys("Ann", commands)
+    expect run_command(from_turn(1, "save"))
+      == CommandResult { stderr: "handover: nothing new to save\n" }
+  })
+}
