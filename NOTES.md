@@ -6,7 +6,6 @@
 - **Are there more ranks than `correction` and `routine`?** The spec names no others, so breaking news is a short deadline and not a rank.
 - **Does "the unsaved draft" include text that's only in the editor's buffer?** Here it doesn't. What a reporter typed and never wrote isn't carried or listed, and is lost if they quit without writing. Carrying it would need each editor to be set up to write on its own.
 - **Should a draft be carried if it can't be checked for being whole?** Here it is. Another user's comes with a warning, and one whose editor was killed in mid-write comes with none. Refusing them would leave most suspended colleagues' drafts behind.
-- **Should a save be refused while the draft is being written?** Here it isn't, since some editors always have their file open. So `handover save` at that instant publishes part of the draft, or an empty story.
 - **Must the fence survive the hidden folder's deletion, as by `git clean -x`?** Here it doesn't. Turns start again from 1, so an editor that's still open may share a new holder's draft, and can save it.
 - **Must a save never overwrite another program's change?** Here it looks first, so a change that comes between that look and the rename is lost.
 - **When a private story is shared, should its earlier drafts be shared too?** Here they stay closed. So colleagues don't get the last one carried, and their `handover desk` reports those turns and exits with 1.
@@ -28,8 +27,9 @@
 - A killed session's draft is carried to whoever opens the story next, however much later.
 - Quitting without writing saves nothing, so a carried draft stays unsaved and is carried on.
 - An editor that exits with an error, as by vim's `:cq`, discards the draft. It isn't carried, but it's kept for review.
-- A draft isn't carried if it's empty, its editor is in the middle of writing it, or the story has changed since it was begun. It's kept for review.
+- A draft isn't carried if it's empty or only white space, its editor is in the middle of writing it, or the story has changed since it was begun. It's kept for review.
 - Linux doesn't say whether another user's draft is being written. So unless that user's session set it aside at the handover, it's carried with a warning to check how it ends.
+- A save is refused with exit code 1 if the draft is empty or only white space, or Linux says for half a second that it's open for writing. A refused `handover save` doesn't end the turn. A turn that's over still gets 3, and an unchanged draft still has nothing new to save.
 - A save is refused if another program has changed the story. Nothing is ever merged.
 - Paragraphs are separated by blank lines, and compared exactly, apart from white space at the ends of lines. So a carried paragraph that the next holder rewords is listed as stranded.
 - Dismissing a paragraph only takes it off the list. It's still carried with its draft, and stays off the list when it is. Drafts and the ledger are never removed. A story's hidden folder can be deleted by hand once none of its sessions is running, and its turns then start again from 1.

@@ -15,7 +15,7 @@ import json { Json }
 import sha256
 import tasks
 import ./ledger { Ledger }
-import ./paragraphs { Paragraph, split }
+import ./paragraphs { Paragraph, is_blank, split }
 import ./permissions
 import ./roster { Colleague, Holder, Roster, Turn }
 import ./session
@@ -75,11 +75,35 @@ pub fn Draft.text_to_carry(self) -> List<u8>? {
 
 fn Draft.sealed_text(self) -> List<u8>? { @story.read_if_there(@path("sealed")) }
 
-// `unchecked` is for another user's draft, since Linux only tells a file's owner if it's open.
+// `is_being_written` is none for another user's draft, since Linux only tells a file's owner.
+data Look { text: List<u8>, is_being_written: Bool? }
+
+// Reads the file, and gives the editor half a second to finish writing it. One that's blank may
+// have just been truncated.
+fn Draft.look(self) -> Look {
+  claim if succeeds and result.is_being_written != true {
+    last io.Folder.is_open_for_writing returned result.is_being_written
+  }
+
+  var waited = 0ms
+  loop {
+    before = @stat()
+    text = @text() else []
+    is_open = @story.desk.is_open_for_writing(@file())
+    is_being_written: Bool? = if @stat() == before { is_open } else { true }
+    if (is_being_written != true and not is_blank(text)) or waited >= 500ms {
+      return Look { text, is_being_written }
+    }
+
+    _ = tasks.sleep(50ms)
+    waited += 50ms
+  }
+}
+
 pub type Reading = whole(List<u8>) | unchecked(List<u8>) | partial
 
-// Reads the text to carry. It's partial if the editor is in the middle of writing it, as it stays
-// if it was suspended there. An empty file is taken for one that has just been truncated.
+// Reads the text to carry. It's partial if it's blank, or the editor is in the middle of writing
+// it, as it stays if it was suspended there.
 pub fn Draft.read_to_carry(self) -> Reading {
   // A text only counts as whole if it's sealed, or the system has said that nobody is writing it.
   claim if succeeds and result is :whole(text) {
@@ -87,22 +111,17 @@ pub fn Draft.read_to_carry(self) -> Reading {
       or last io.Folder.is_open_for_writing returned some(false)
   }
 
-  for _ in 0..10 {
-    before = @stat()
-    text = @text() else []
-    if @sealed_text() is some(sealed) {
-      return if sealed.is_empty() { :partial } else { :whole(sealed) }
-    }
+  if @sealed_text() is some(sealed) { return sealed_reading(sealed) }
+  Look { text, is_being_written } = @look()
 
-    is_open = @story.desk.is_open_for_writing(@file())
-    if not text.is_empty() and is_open != true and @stat() == before {
-      return if is_open is none { :unchecked(text) } else { :whole(text) }
-    }
+  // The text may have been written after a seal that was made meanwhile.
+  if @sealed_text() is some(sealed) { return sealed_reading(sealed) }
+  if is_being_written == true or is_blank(text) { return :partial }
+  if is_being_written is none { :unchecked(text) } else { :whole(text) }
+}
 
-    _ = tasks.sleep(50ms)
-  }
-
-  :partial
+fn sealed_reading(take sealed: List<u8>) -> Reading {
+  if is_blank(sealed) { :partial } else { :whole(sealed) }
 }
 
 // Fixes the text to carry, for a turn that has ended while its editor is open. The first seal
@@ -156,34 +175,37 @@ pub fn Draft.base(self, current: [u8]) -> List<u8> {
 }
 
 // `story_changed` means that something other than handover has changed the story.
-pub type SaveResult = saved | unchanged | turn_over | story_changed
+pub type SaveResult = saved | unchanged | turn_over | story_changed | being_written | blank
 
-// Saves the draft as the story, or else keeps a copy of it for review.
+// Saves the draft as the story. If it never can be saved, a copy is kept for review.
 pub fn Draft.save(self, edit ledger: Ledger) -> SaveResult {
   // The lock comes before the draft is read, or an older text could be saved over a newer one.
   claim before io.Folder.read { io.Folder.lock(shared: false) returned _ }
 
-  // A draft that's refused has been kept.
+  // A draft that's refused for good has been kept.
   claim if succeeds and result is :turn_over | :story_changed {
-    after Draft.try_to_publish(_, refused, _, _) returned _ { Draft.keep(text: refused) returned _ }
+    after Draft.try_to_publish(_, refused, _, _) returned _ {
+      Draft.keep(text: refused.text) returned _
+    }
   }
 
   // Only this turn's own saves wait for this lock.
   lock = @story.desk.subfolder(@story.path("turns/{@turn}")).lock()
-  text = @story.desk.read(@file())
-  outcome = @try_to_publish(text, edit ledger, lock)
-  if outcome is :turn_over | :story_changed { @keep(text) }
+  look = @look()
+  outcome = @try_to_publish(look, edit ledger, lock)
+  if outcome is :turn_over | :story_changed { @keep(look.text) }
   outcome
 }
 
 // It borrows the turn's lock, so that the lock can't have been let go.
-fn Draft.try_to_publish(self, text: [u8], edit ledger: Ledger, _lock: io.Lock) -> SaveResult {
+fn Draft.try_to_publish(self, look: Look, edit ledger: Ledger, _lock: io.Lock) -> SaveResult {
   // A turn saves through its own session's folder, which is the one that a takeover fences.
   claim before session.publish(_, id, _) { Roster.session_with(turn: @turn) returned some(id) }
   claim if succeeds {
-    (result is :saved) == session.publish(text: text) returned true
+    (result is :saved) == session.publish(text: look.text) returned true
   }
 
+  text = look.text
   current = @story.text()
 
   // The story is read before the ledger, so that a successor's save isn't taken for an outsider's.
@@ -194,6 +216,8 @@ fn Draft.try_to_publish(self, text: [u8], edit ledger: Ledger, _lock: io.Lock) -
   if @has_unrecorded_save(current) { @record_save() }
   base = @base(current)
   if text == base { return :unchanged }
+  if look.is_being_written == true { return :being_written }
+  if is_blank(text) { return :blank }
   if current != base { return :story_changed }
 
   @story.desk.save(@path("saving"), text)

@@ -16,6 +16,7 @@ type Pick = Int where 0 <= it < 3
 type Action =
   | arrive(Rank)
   | write(Pick, Word, Word)
+  | write_nothing(Pick)
   | save(Pick)
   | yield_story(Pick)
   | quit(Pick)
@@ -27,7 +28,7 @@ type Action =
   | power_cut
   | dismiss_all
 
-// A session lasts some 2 s for each of these, so nobody counts as away.
+// A session lasts some 3 s for each of these, so nobody counts as away.
 type Actions = List<Action> where it.size <= 24
 
 data Waiter { name: Text, rank: Rank, process: HostProcess }
@@ -76,7 +77,7 @@ fn Model.serve_next(edit self) {
   if @to_carry is some(at) {
     last = copy (@turns[at].handed_over else @turns[at].draft)
     if last != @turns[at].base {
-      if @turns[at].base == @story { text = last }
+      if @turns[at].base == @story and not last.is_empty() { text = last }
       @turns[at].kept += last
     }
   }
@@ -103,6 +104,7 @@ fn Model.save(edit self, at: Int) -> Int {
     return if @holder == at { 1 } else { 3 }
   }
 
+  if @turns[at].draft.is_empty() { return 1 }
   @story = @turns[at].draft
   @turns[at].base = @story
   0
@@ -131,6 +133,11 @@ fn Model.act(edit self, action: Action) {
       @turns[at].draft = [first, second]
       @turns[at].has_written = true
       @dismissed.retain(word => word != first and word != second)
+    }
+    :write_nothing(pick) => if @running(pick) is some(at) {
+      keys(@turns[at].owner.name, "clear; write")
+      @turns[at].draft = []
+      @turns[at].has_written = true
     }
     :save(pick) => if @running(pick) is some(at) {
       code = @save(at)
@@ -185,7 +192,7 @@ fn Model.act(edit self, action: Action) {
     }
   }
 
-  wait(500ms)
+  wait(1s)  // A new holder gives an empty draft half a second to be written.
   @serve_next()
 }
 
@@ -268,7 +275,8 @@ test "they agree however two turns end, with a dismissal between them" with scen
     :run_out_of_time,
     :power_cut,
   ]
-  second_turn: List<Action> = each([], [:write(0, :fire, :strike)], [:change_from_outside(:storm)])
+  second_turn: List<Action> =
+    each([], [:write(0, :fire, :strike)], [:write_nothing(0)], [:change_from_outside(:storm)])
   play(
     [:write(0, :fire, :storm), each(endings), :dismiss_all, :arrive(:routine)]
       + second_turn

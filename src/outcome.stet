@@ -26,5 +26,13 @@ pub fn report_save(story_name: Str, saved: SaveResult) -> Outcome {
       say("not saved: another program has changed {story_name}. Your draft is kept for review")
       :failed
     }
+    :being_written => {
+      say("not saved: your draft is still being written, or a program has it open for writing")
+      :failed
+    }
+    :blank => {
+      say("not saved: your draft is empty, or only white space")
+      :failed
+    }
   }
 }

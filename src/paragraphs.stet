@@ -1,6 +1,7 @@
 // Decides which paragraphs of a story's drafts are stranded. It uses no ports.
 import codec
 import sha256
+import unicode
 
 // Bytes and not text, so that a story in any encoding is compared exactly.
 pub type Paragraph = List<u8>
@@ -21,6 +22,12 @@ pub fn split(text: [u8]) -> List<Paragraph> {
   }
 
   paragraphs
+}
+
+// An editor may leave a byte-order mark in a file that has nothing else.
+pub fn is_blank(text: [u8]) -> Bool {
+  if text.trim().is_empty() { return true }
+  text.utf8() is some(decoded) and unicode.trim(decoded.trim_prefix("\u{feff}")).is_empty()
 }
 
 pub fn without(paragraphs: [Paragraph], others: [Paragraph]) -> List<Paragraph> {

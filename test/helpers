@@ -39,6 +39,14 @@ start() {
 # keys NAME LINE: has that session's editor run the line, once it has started.
 keys() { printf '%s\n' "$2" | timeout 60 tee "$1.keys" > /dev/null; }
 
+# from_editor NAME COMMAND: has that session's editor run the command, and prints its exit code.
+from_editor() {
+  rm -f "$1.code"
+  keys "$1" "\"\$PROGRAM\" $2; echo \$? > '$PWD/$1.code'"
+  wait_for test -s "$1.code"
+  cat "$1.code"
+}
+
 told() { grep -qsF -- "$2" "$1.log"; }
 
 # expect_exit CODE PID
