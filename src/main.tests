@@ -7,7 +7,10 @@ import server/scenarios {
   write_file,
 }
 import ./paragraphs
-import ./newsroom { Keyboards, Typed, draft, draft_file, fake_editor, from_turn, keys, open, story }
+import ./newsroom {
+  Keyboards, Typed, delete_hidden_folder, draft, draft_file, fake_editor, from_turn, keys, open,
+  story,
+}
 
 with Keyboards = Typed.new()
 
@@ -982,5 +985,17 @@ test "an unchanged draft has nothing new to save, even if it's empty or open" wi
     keys("Ann", commands)
     expect run_command(from_turn(1, "save"))
       == CommandResult { stderr: "handover: nothing new to save\n" }
+  })
+}
+
+test "a waiting session doesn't outlive the hidden folder, or end a later turn" with scenarios {
+  in_newsroom(() => {
+    ann = open("Ann")
+    bob = open("Bob", "--deadline 10m")
+    delete_hidden_folder()
+    _ = open("Cy")
+    wait(2s)
+    expect desk() == "flood.md: Cy has it (routine, turn 1, for 2s)\n" and bob.exit_code() == 3
+    expect ann.exit_code() is none and ann.stderr().contains("Keep your text elsewhere")
   })
 }

@@ -70,3 +70,5 @@ pub fn draft(turn: Int) -> Text? { read_file(draft_file(turn)) }
 pub fn from_turn(turn: Int, command: Str) -> Text {
   "HANDOVER_STORY=flood.md HANDOVER_TURN={turn} {command}"
 }
+
+pub fn delete_hidden_folder() { io.remove_tree("./.flood.md.handover") }
