@@ -6,18 +6,18 @@
 - **Are there more ranks than `correction` and `routine`?** The spec names no others, so breaking news is a short deadline and not a rank.
 - **Does "the unsaved draft" include text that's only in the editor's buffer?** Here it doesn't. What a reporter typed and never wrote isn't carried or listed, and is lost if they quit without writing. Carrying it would need each editor to be set up to write on its own.
 - **Should a draft be carried if it can't be checked for being whole?** Here it is. Another user's comes with a warning, and one whose editor was killed in mid-write comes with none. Refusing them would leave most suspended colleagues' drafts behind.
-- **Must the fence survive the hidden folder's deletion, as by `git clean -x`?** Here it doesn't. Turns start again from 1, so an editor that's still open may share a new holder's draft, and can save it.
 - **Must a save never overwrite another program's change?** Here it looks first, so a change that comes between that look and the rename is lost.
 - **When a private story is shared, should its earlier drafts be shared too?** Here they stay closed. So colleagues don't get the last one carried, and their `handover desk` reports those turns and exits with 1.
 
 ## Rules that must always hold
-1. Once a story has been taken from me, nothing that my session does can overwrite it, wherever that session was suspended.
-2. A paragraph that I wrote to my draft, and that didn't reach the story, is kept for the desk to review.
+1. Once a story has been taken from me, nothing that my session does can overwrite it, wherever that session was suspended, and even if the hidden folder is deleted.
+2. A paragraph that I wrote to my draft, and that didn't reach the story, is kept for the desk to review, until the hidden folder is deleted.
 3. When I take a story over, I start from the last holder's unsaved draft.
 4. A correction gets the story before any routine edit, and nobody of my rank who asked after me gets it before me.
 5. No holder who is away, suspended or dead keeps the story past my deadline and one moment.
 6. The story isn't taken from me before someone's deadline has passed, unless my wrapper yields it.
-7. Whatever crashes, the story is one whole saved version, and no two turns have the same number.
+7. Whatever crashes, the story is one whole saved version, and no two turns in one hidden folder have the same number.
+8. No session from before a deletion of the hidden folder can change the story, or a later session's draft, turn or place in line.
 
 ## Other rules
 - A deadline is at least 1 second, and is counted from when the holder could first have seen the request. It starts again for each new holder, and so does the moment.
@@ -32,7 +32,8 @@
 - A save is refused with exit code 1 if the draft is empty or only white space, or Linux says for half a second that it's open for writing. A refused `handover save` doesn't end the turn. A turn that's over still gets 3, and an unchanged draft still has nothing new to save.
 - A save is refused if another program has changed the story. Nothing is ever merged.
 - Paragraphs are separated by blank lines, and compared exactly, apart from white space at the ends of lines. So a carried paragraph that the next holder rewords is listed as stranded.
-- Dismissing a paragraph only takes it off the list. It's still carried with its draft, and stays off the list when it is. Drafts and the ledger are never removed. A story's hidden folder can be deleted by hand once none of its sessions is running, and its turns then start again from 1.
+- Dismissing a paragraph only takes it off the list. It's still carried with its draft, and stays off the list when it is. The program never removes a draft or the ledger.
+- Deleting a story's hidden folder ends all of its sessions. A waiting `edit` exits with 3, and so do `handover save` and `handover yield`. An open editor stays open, and its user is told to keep their text elsewhere. The drafts are gone, and turns start again from 1.
 - A story is a regular file directly in the desk's folder, whose name doesn't begin with a dot. A link is refused. A missing story is created by its first save. A name of more than 245 bytes is too long, and `handover desk` leaves such a file out unless it's named.
 - Write access to the desk's folder is what lets someone edit a story, even a read-only one. A turn's drafts are closed to those who couldn't read the story when it began, so they aren't carried or shown to them. Who has a story isn't hidden.
 - If the wrapper is killed, its editor gets a hangup.

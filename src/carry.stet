@@ -24,11 +24,18 @@ pub fn unsaved_draft(story: Story, roster: Roster, current: [u8]) -> Carried {
   claim if roster.draft_to_carry is none {
     result is :nothing
   } else {
-    last take_up returned result or (take_up failed _ and result is :left_behind(_))
+    last take_up returned result
+      or (result is :left_behind(_)
+        and (take_up failed _ or Draft.open failed _ or Draft.open returned none))
   }
 
   turn = roster.draft_to_carry else return :nothing
-  take_up(Draft.of(story, turn), current) catch e { :left_behind("{e}") }
+  {
+    former = Draft.open(story, turn) else return :left_behind("it's missing")
+    take_up(former, current)
+  } catch e {
+    :left_behind("{e}")
+  }
 }
 
 fn take_up(former: Draft, current: [u8]) -> Carried {

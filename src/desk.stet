@@ -6,7 +6,7 @@ import ./messages { say }
 import ./outcome { Outcome }
 import ./paragraphs { Paragraph }
 import ./roster { Millis, Roster }
-import ./story { Story, StoryName, story_names }
+import ./story { Story, StoryName, is_known, story_names }
 import ./stranded { Stranded }
 import ./takeover
 
@@ -14,7 +14,7 @@ import ./takeover
 pub fn show(desk: io.Folder, names: [StoryName]) -> Outcome {
   var outcome = Outcome.done
   for name in if names.is_empty() { story_names(desk) } else { copy names } {
-    problems = show_story(Story.new(desk, name)) catch e { ["{e}"] }
+    problems = show_story(desk, name) catch e { ["{e}"] }
     for problem in problems {
       say("{name}: {problem}")
       outcome = :failed
@@ -25,10 +25,15 @@ pub fn show(desk: io.Folder, names: [StoryName]) -> Outcome {
 }
 
 // Returns a message for each draft that couldn't be read.
-fn show_story(story: Story) -> List<Text> {
-  if not story.is_known() { fail story.desk.error(story.name, :missing) }
+fn show_story(desk: io.Folder, name: StoryName) -> List<Text> {
+  if not is_known(desk, name) { fail desk.error(name, :missing) }
+  story = Story.open(desk, name) else {
+    print(roster_lines(name, Roster.new(), takeover.now()))
+    return []
+  }
+
   roster = takeover.living_roster(story)
-  print(roster_lines(story.name, roster, takeover.now()))
+  print(roster_lines(name, roster, takeover.now()))
 
   findings = stranded.find(story, roster)
   print(stranded_lines(findings.found))

@@ -1,6 +1,6 @@
 // The working draft of one turn. Its folder has:
 //
-//     draft/NAME     the file that the editor works on, and whatever the editor puts beside it
+//     draft-ID/NAME  the file that the editor works on, and whatever the editor puts beside it
 //     author         who has the turn
 //     base           the story as this turn found it, or last saved it
 //     carried        the unsaved paragraphs that it started with, which an earlier turn has kept
@@ -8,6 +8,9 @@
 //     sealed         the draft as it was handed over, or empty if it wasn't whole then
 //     kept/HASH      copies of the draft from when it was handed over, or couldn't be saved
 //     reviewed/HASH  the paragraphs that the desk has dismissed
+//
+// The editor writes by name, so its file's path has the session's ID. A later turn with the same
+// number, after the hidden folder has been deleted, then has a different one.
 import codec
 import file_trees
 import io
@@ -17,53 +20,79 @@ import tasks
 import ./ledger { Ledger }
 import ./paragraphs { Paragraph, is_blank, split }
 import ./permissions
-import ./roster { Colleague, Holder, Roster, Turn }
+import ./roster { Colleague, Holder, Roster, SessionId, Turn }
 import ./session
-import ./story { Story }
+import ./story { Story, damaged, read_if_there }
 
-pub type Draft { story: Story, pub readonly turn: Turn }
+pub type Draft { story: read Story, pub readonly turn: Turn, author: Author }
 
-data Author { who: Colleague }
+// An earlier build called the editor's folder just `draft`, and didn't tell the editor its session.
+data Author { who: Colleague, has_own_folder: Bool = false }
 
 Author is Json { is_saved = true }
 
-pub fn Draft.of(story: Story, turn: Turn) -> Draft { Draft { story, turn } }
+// Returns none if the draft was never completely created.
+pub fn Draft.open(story: Story, turn: Turn) -> Draft? {
+  path = "{turn}/author"
+  author = json.decode_saved<Author>(try read_if_there(story.turns, path)) catch json.Error(e) {
+    fail damaged(story.turns, path, "{e}")
+  }
 
-fn Draft.path(self, below: Str) -> Text { @story.path("turns/{@turn}/{below}") }
+  Draft { story, turn, author }
+}
 
-// The file for the editor. It has the story's name, so that the editor knows what kind it is.
-pub fn Draft.file(self) -> Text { @path("draft/{@story.name}") }
+// The draft that `create` makes for this holder.
+pub fn Draft.of(story: Story, holder: Holder) -> Draft {
+  from story
+
+  Draft { story, turn: holder.turn, author: Author { who: holder.who, has_own_folder: true } }
+}
 
 pub fn Draft.create(story: Story, holder: Holder, base: [u8], text: [u8]) {
-  draft = Draft.of(story, holder.turn)
-  story.desk.make_folders(draft.path("draft"), mode: permissions.turn_mode(story))
-  story.desk.save(draft.path("base"), base)
-  story.desk.save(draft.file(), text)
+  draft = Draft.of(story, holder)
+  story.turns.make_folders(draft.editor_folder(), mode: permissions.turn_mode(story))
+  draft.write("base", base)
+  story.turns.save(draft.file(), text)
 
   carried = paragraphs.without(split(text), split(base))
-  if not carried.is_empty() { story.desk.save(draft.path("carried"), carried.join("\n\n")) }
-  story.desk.save(draft.path("author"), json.encode(Author { who: holder.who }))
+  if not carried.is_empty() { draft.write("carried", carried.join("\n\n")) }
+  draft.write("author", json.encode(draft.author))
 }
 
-// Returns none if the draft was never completely created.
-pub fn Draft.author(self) -> Colleague? {
-  saved = try @story.read_if_there(@path("author"))
-  json.decode_saved<Author>(saved).who catch e { fail @story.damaged(@path("author"), "{e}") }
+// Paths are from the story's `turns` folder.
+fn Draft.path(self, below: Str) -> Text { "{@turn}/{below}" }
+
+fn Draft.read(self, below: Str) -> List<u8>? { read_if_there(@story.turns, @path(below)) }
+
+fn Draft.write(self, below: Str, text: [u8]) { @story.turns.save(@path(below), text) }
+
+pub fn Draft.owner(self) -> read Colleague { @author.who }
+
+// The session that this draft's editor was told that it belongs to.
+pub fn Draft.editors_session(self) -> SessionId? {
+  if @author.has_own_folder { @author.who.session } else { none }
 }
 
-pub fn Draft.carried(self) -> List<Paragraph> {
-  split(@story.read_if_there(@path("carried")) else [])
+fn Draft.editor_folder(self) -> Text {
+  @path(if @author.has_own_folder { "draft-{@author.who.session}" } else { "draft" })
 }
+
+// The file for the editor. It has the story's name, so that the editor knows what kind it is.
+fn Draft.file(self) -> Text { "{@editor_folder()}/{@story.name}" }
+
+pub fn Draft.file_from_desk(self) -> Text { @story.path("turns/{@file()}") }
+
+pub fn Draft.carried(self) -> List<Paragraph> { split(@read("carried") else []) }
 
 // An editor that saves by renaming leaves no file for an instant.
-pub fn Draft.text(self) -> List<u8>? { @story.read_if_there(@file()) }
+pub fn Draft.text(self) -> List<u8>? { read_if_there(@story.turns, @file()) }
 
 // This differs after each write by the editor, even one of the same text.
-pub fn Draft.stat(self) -> io.Stat? { @story.desk.stat(@file()) }
+pub fn Draft.stat(self) -> io.Stat? { @story.turns.stat(@file()) }
 
 // When the draft, and each file that the editor keeps beside it, was last written.
 pub fn Draft.write_times(self) -> List<Moment> {
-  @story.desk.list(@path("draft")).map(entry => entry.stat.modified.moment())
+  @story.turns.list(@editor_folder()).map(entry => entry.stat.modified.moment())
 }
 
 // The text that goes to the next holder. The seal is looked for last, so that a text which was
@@ -73,7 +102,7 @@ pub fn Draft.text_to_carry(self) -> List<u8>? {
   @sealed_text() else text
 }
 
-fn Draft.sealed_text(self) -> List<u8>? { @story.read_if_there(@path("sealed")) }
+fn Draft.sealed_text(self) -> List<u8>? { @read("sealed") }
 
 // `is_being_written` is none for another user's draft, since Linux only tells a file's owner.
 data Look { text: List<u8>, is_being_written: Bool? }
@@ -89,7 +118,7 @@ fn Draft.look(self) -> Look {
   loop {
     before = @stat()
     text = @text() else []
-    is_open = @story.desk.is_open_for_writing(@file())
+    is_open = @story.turns.is_open_for_writing(@file())
     is_being_written: Bool? = if @stat() == before { is_open } else { true }
     if (is_being_written != true and not is_blank(text)) or waited >= 500ms {
       return Look { text, is_being_written }
@@ -130,7 +159,7 @@ pub fn Draft.seal(self) {
   text: List<u8> = if @read_to_carry() is :whole(found) | :unchecked(found) { found } else { [] }
   if @sealed_text() is not none { return }
   @keep(text)
-  @story.desk.save(@path("sealed"), text)
+  @write("sealed", text)
 }
 
 // Stores a durable copy that the editor can't change.
@@ -142,8 +171,8 @@ pub fn Draft.reviewed(self) -> List<List<u8>> { @read_all("reviewed") }
 
 // A file is named for its contents, so processes that store the same text needn't take turns.
 fn Draft.store(self, folder: Str, text: [u8]) {
-  @story.desk.make_folders(@path(folder))
-  @story.desk.save(@path("{folder}/{codec.hex(sha256.sha256(text))}"), text)
+  @story.turns.make_folders(@path(folder))
+  @write("{folder}/{codec.hex(sha256.sha256(text))}", text)
 }
 
 // Returns the kept copies from the oldest, and then the draft as it is now.
@@ -155,23 +184,23 @@ pub fn Draft.versions(self) -> List<List<u8>> {
 
 // Reads the files in one of the turn's folders from the oldest, apart from unfinished saves.
 fn Draft.read_all(self, folder: Str) -> List<List<u8>> {
-  entries = @story.desk.list(@path(folder)) catch io.Error { reason: :missing, .. } { return [] }
+  entries = @story.turns.list(@path(folder)) catch io.Error { reason: :missing, .. } { return [] }
   entries
     .filter(entry => not file_trees.is_unfinished(entry.name))
     .sorted_by(entry => entry.stat.modified)
-    .map(entry => @story.desk.read(@path("{folder}/{entry.name}")))
+    .map(entry => @story.turns.read(@path("{folder}/{entry.name}")))
 }
 
 // A save that was stopped just after it replaced the story hasn't updated `base` yet.
 fn Draft.has_unrecorded_save(self, current: [u8]) -> Bool {
-  @story.read_if_there(@path("saving")) is some(saving) and saving == current
+  @read("saving") is some(saving) and saving == current
 }
 
-fn Draft.record_save(self) { @story.desk.rename(@path("saving"), @path("base")) }
+fn Draft.record_save(self) { @story.turns.rename(@path("saving"), @path("base")) }
 
 // Returns the version of the story that this draft grew from. `current` is the story's text now.
 pub fn Draft.base(self, current: [u8]) -> List<u8> {
-  if @has_unrecorded_save(current) { copy current } else { @story.desk.read(@path("base")) }
+  if @has_unrecorded_save(current) { copy current } else { @story.turns.read(@path("base")) }
 }
 
 // `story_changed` means that something other than handover has changed the story.
@@ -190,7 +219,7 @@ pub fn Draft.save(self, edit ledger: Ledger) -> SaveResult {
   }
 
   // Only this turn's own saves wait for this lock.
-  lock = @story.desk.subfolder(@story.path("turns/{@turn}")).lock()
+  lock = @story.turns.subfolder("{@turn}").lock()
   look = @look()
   outcome = @try_to_publish(look, edit ledger, lock)
   if outcome is :turn_over | :story_changed { @keep(look.text) }
@@ -220,7 +249,7 @@ fn Draft.try_to_publish(self, look: Look, edit ledger: Ledger, _lock: io.Lock) -
   if is_blank(text) { return :blank }
   if current != base { return :story_changed }
 
-  @story.desk.save(@path("saving"), text)
+  @write("saving", text)
   if not session.publish(@story, id, text) { return :turn_over }
   @record_save()
   :saved

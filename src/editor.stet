@@ -30,11 +30,17 @@ pub fn Editor.start(desk_path: Str, story_name: Str, draft: Draft, umask: Umask)
       exec.any_env("HANDOVER_DESK", desk_path),
       exec.any_env("HANDOVER_STORY", story_name),
       exec.any_env("HANDOVER_TURN", "{draft.turn}"),
+      exec.any_env("HANDOVER_SESSION", draft.owner().session),
     ],
   }
 
   // As in git, the setting is a line for the shell, so it may have arguments.
-  words: List<Text> = ["-c", "exec {command_line()} \"$1\"", "sh", "{desk_path}/{draft.file()}"]
+  words: List<Text> = [
+    "-c",
+    "exec {command_line()} \"$1\"",
+    "sh",
+    "{desk_path}/{draft.file_from_desk()}",
+  ]
   match with_umask(umask, () => exec.start(exec.any_program("sh", words), options)) {
     :started(child) => Editor { child }
     :not_runnable => fail error.other("can't start the editor: sh isn't a program")

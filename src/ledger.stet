@@ -10,36 +10,35 @@ import codec
 import io
 import json
 import ./roster { Roster }
-import ./story { Story }
+import ./story { Story, damaged }
 
 // The roster as of entry number `entry`, which is 0 before the first change.
 pub type Ledger { pub readonly roster: Roster, entry: Int }
 
-fn entry_path(story: Story, entry: Int) -> Text { story.path("ledger/{entry}") }
-
 fn read_entry(story: Story, entry: Int) -> Roster {
-  path = entry_path(story, entry)
-  roster = json.decode_saved<Roster>(story.desk.read(path)) catch json.Error(e) {
-    fail story.damaged(path, "{e}")
+  name = "{entry}"
+  roster = json.decode_saved<Roster>(story.ledger.read(name)) catch json.Error(e) {
+    fail damaged(story.ledger, name, "{e}")
   }
 
   // Each request and each turn takes an entry of its own.
   if max(roster.last_ticket, roster.last_turn()) > entry {
-    fail story.damaged(path, "it counts more requests or turns than the ledger has entries")
+    fail damaged(story.ledger, name, "it counts more requests or turns than the ledger has entries")
   }
 
   roster
 }
 
 pub fn Ledger.load(story: Story) -> Ledger {
-  entry = story.list_numbers("ledger").last() else return Ledger { roster: Roster.new(), entry: 0 }
+  entries = story.ledger.list_names().filter_map(name => name.to_int())
+  entry = entries.max() else return Ledger { roster: Roster.new(), entry: 0 }
   Ledger { roster: read_entry(story, entry), entry }
 }
 
 // Catches up with what other processes have changed.
 pub fn Ledger.refresh(edit self, story: Story) {
   var latest = @entry
-  while story.desk.exists(entry_path(story, latest + 1)) { latest += 1 }
+  while story.ledger.exists("{latest + 1}") { latest += 1 }
   if latest != @entry {
     self = Ledger { roster: read_entry(story, latest), entry: latest }
   }
@@ -63,10 +62,16 @@ pub fn Ledger.change<E>(edit self, story: Story, decide: fn(edit Roster) fails E
 // Returns false if that number is taken. `save_new` won't do here, since it refuses while another
 // process's save of the name is under way, and that process may be suspended.
 fn add_entry(story: Story, entry: Int, roster: Roster) -> Bool {
-  path = entry_path(story, entry)
+  name = "{entry}"
   staged = story.path("staging/{codec.hex(Random.bytes(16))}")
-  story.desk.stage(path, "{json.encode(roster)}\n", at: staged, durable: false)
-  story.desk.rename_new(staged, path) catch e {
+  story.ledger.stage(
+    name,
+    "{json.encode(roster)}\n",
+    at: staged,
+    durable: false,
+    drafts: story.desk,
+  )
+  story.desk.rename_new(staged, name, into: story.ledger) catch e {
     story.desk.remove(staged, durable: false)
     if e.reason is :exists { return false }
     fail e

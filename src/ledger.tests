@@ -9,8 +9,7 @@ with Fs, Disk, FileInfo, FileControl = FakeDisk.new()
 
 fn with_story(scene: fn(Story) fails io.Error | error.Error) {
   desk = io.Folder.open_or_create("desk")
-  story = Story.new(desk, "flood.md")
-  story.prepare()
+  story = Story.prepare(desk, "flood.md")
   scene(story)
 }
 
@@ -39,7 +38,8 @@ test "changes that are made at once are all kept" {
       ledger.file(story, number)
     }))
 
-    expect waiting(story).sorted() == ["0", "1", "2"] and story.list("staging").is_empty()
+    expect waiting(story).sorted() == ["0", "1", "2"]
+      and story.desk.list_names(story.path("staging")).is_empty()
   })
 }
 
@@ -47,7 +47,7 @@ test "a decision that changes nothing writes nothing" {
   with_story(story => {
     var ledger = Ledger.load(story)
     ledger.change(story, (edit roster) => roster.enforce_deadlines(0))
-    expect story.list("ledger").is_empty()
+    expect story.desk.list_names(story.path("ledger")).is_empty()
   })
 }
 

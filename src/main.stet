@@ -59,13 +59,13 @@ claim never uses files except [
   io.Folder.make_folders,
 ]
 
-// A story is only ever written by a rename out of a session's folder.
-claim before io.Folder.save(_, path) { is_hidden_in("turns/", path) }
+// A story is only ever written by a rename out of a session's folder. Drafts and ledger entries are
+// only written through their open folders, since after a deletion their names are someone else's.
+claim before io.Folder.save(folder, _) { is_turns(folder) }
 claim before io.Folder.stage(at: path) { is_temporary(path) }
 
-claim before io.Folder.rename(_, from, to) inside session.publish, Draft.record_save {
-  (any session.folder returned own { from == "{own}/save" })
-    or (is_hidden_in("turns/", from) and is_hidden_in("turns/", to))
+claim before io.Folder.rename(folder, from, _, _, into) inside session.publish, Draft.record_save {
+  (any session.folder returned own { from == "{own}/save" }) or (is_turns(folder) and into is none)
 }
 
 // A story is never blanked, or replaced by a file that Linux has just said is being written.
@@ -77,8 +77,8 @@ claim before session.publish {
 }
 
 // No ledger entry is replaced, and neither an entry nor a draft is removed.
-claim before io.Folder.rename_new(_, from, to) {
-  is_hidden_in("staging/", from) and is_hidden_in("ledger/", to)
+claim before io.Folder.rename_new(_, from, _, _, into) {
+  is_hidden_in("staging/", from) and into is some(folder) and folder.name.ends_with("/ledger")
 }
 
 claim before io.Folder.remove(_, path) { is_temporary(path) }
@@ -88,12 +88,15 @@ claim before io.Folder.save(durable: is_durable) { is_durable }
 claim before io.Folder.rename_new(durable: is_durable) { is_durable }
 
 // A session's folder is only made under a new random name, so a fenced one never comes back.
-claim before io.Folder.make_folders(_, path) inside Session.begin,
+claim before io.Folder.make_folders(folder, path) inside Session.begin,
     Story.prepare,
     Draft.create,
     Draft.store {
-  is_hidden_in("", path) and (not is_hidden_in("sessions/", path) or Random.bytes called)
+  is_turns(folder)
+    or (is_hidden_in("", path) and (not is_hidden_in("sessions/", path) or Random.bytes called))
 }
+
+spec fn is_turns(folder: io.Folder) -> Bool { folder.name.ends_with("/turns") }
 
 // Whether the path is in a story's hidden folder, and goes on with `folder`. No story's name begins
 // with a dot.
@@ -144,12 +147,6 @@ fn user_name() -> Text {
   if Env.get("USER") is some(user) { "{user}" } else { "user {Process.user()}" }
 }
 
-fn story_to_change(desk: io.Folder, name: StoryName) -> Story {
-  story = Story.new(desk, name)
-  _ = permissions.adopt(story)
-  story
-}
-
 fn run(folder: Path, command: Command) -> Outcome {
   claim before wrapper.run(_, options) {
     command is :edit_story(_, given)
@@ -160,29 +157,29 @@ fn run(folder: Path, command: Command) -> Outcome {
   desk = io.Folder.open_to_edit(folder)
   match command {
     :edit_story(name, given) => {
-      story = Story.new(desk, name)
       options = wrapper.Options {
         desk_path: io.real_path(folder),
         name: given.name else user_name(),
         rank: given.rank,
         deadline: given.deadline.ms(),
         idle: given.idle,
-        own_umask: permissions.adopt(story),
+        own_umask: permissions.adopt(desk),
       }
 
-      wrapper.run(story, options)
+      wrapper.run(Story.prepare(desk, name), options)
     }
     :save => {
-      caller = from_editor.caller()
-      from_editor.save(story_to_change(desk, caller.story), caller.turn)
+      _ = permissions.adopt(desk)
+      from_editor.on_own_draft(desk, from_editor.save)
     }
     :yield_story => {
-      caller = from_editor.caller()
-      from_editor.yield_story(story_to_change(desk, caller.story), caller.turn)
+      _ = permissions.adopt(desk)
+      from_editor.on_own_draft(desk, from_editor.yield_story)
     }
     :desk(names) => desk_view.show(desk, names)
     :dismiss(name, labels) => {
-      story = story_to_change(desk, name)
+      _ = permissions.adopt(desk)
+      story = Story.open(desk, name) else fail stranded.not_stranded(name, labels[0])
       stranded.dismiss(story, takeover.living_roster(story), labels)
       :done
     }

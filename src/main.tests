@@ -688,7 +688,7 @@ test "someone whose editor only writes its swap file is still there" with scenar
   in_newsroom(() => {
     _ = open("Ann")
     wait(2m)
-    write_file(".flood.md.handover/turns/1/draft/.flood.md.swp", "")
+    write_file(draft_file(1).replace("/flood.md", "/.flood.md.swp"), "")
     expect open("Bob").stderr().contains("asks for a moment")
   })
 }
@@ -717,7 +717,8 @@ test "a holder's draft that can't be read hides no stranded paragraph" with scen
     _ = open("Ann", "--idle 0s")
     keys("Ann", "add Carried.; write")
     _ = open("Bob")
-    scenarios.main_host().edit_disk((edit disk) => { disk.denied.push(draft_file(2)) })
+    file = draft_file(2)
+    scenarios.main_host().edit_disk((edit disk) => { disk.denied.push(file) })
 
     result = run_command("desk")
     expect result.exit_code == 1 and result.stderr.contains("turn 2")
@@ -1109,5 +1110,29 @@ test "a former holder is told of a deletion too, and can't save or yield a later
     (command, code) = each(("exit 0", 3), ("exit 1", 1))
     keys("Ann", command)
     expect ann.exit_code() == code and every_file() == files
+  })
+}
+
+test "a turn that an earlier build began is saved, carried and listed" with scenarios {
+  in_newsroom(() => {
+    ann = open("Ann")
+    keys("Ann", "add Unsaved.; write")
+    ann.signal(:kill)
+
+    // That build's editors weren't told their session, so they can't act for this one's turns.
+    old_save = "HANDOVER_STORY=flood.md HANDOVER_TURN=1 save"
+    expect run_command(old_save).exit_code == 3 and story() == "Lead.\n"
+
+    turn = io.Folder.open_to_edit("./.flood.md.handover/turns/1")
+    turn.rename(turn.list_names().filter(name => name.starts_with("draft"))[0], "draft")
+    turn.save("author", `{"who":{"session":"a1","name":"Ann","rank":"routine"}}`)
+    expect stranded() == ["Unsaved."]
+
+    if each(true, false) {
+      expect run_command(old_save).exit_code == 0 and story() == "Lead.\n\nUnsaved.\n"
+    }
+
+    _ = open("Bob")
+    expect draft(2) == "Lead.\n\nUnsaved.\n"
   })
 }

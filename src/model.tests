@@ -1,7 +1,9 @@
 // Runs the real main beside a plain model of NOTES.md, which has no files, locks or clock.
 import server/scenarios { HostProcess, power_loss, run_command, wait, write_file }
 import ./main as handover
-import ./newsroom { Keyboards, Typed, draft, fake_editor, from_turn, keys, open, story }
+import ./newsroom {
+  Keyboards, Typed, delete_hidden_folder, draft, fake_editor, from_turn, keys, open, story,
+}
 import ./paragraphs
 import ./roster { Rank }
 
@@ -26,6 +28,7 @@ type Action =
   | run_out_of_time
   | change_from_outside(Word)
   | power_cut
+  | delete_folder
   | dismiss_all
 
 // A session lasts some 3 s for each of these, so nobody counts as away.
@@ -54,7 +57,8 @@ data Model {
   to_carry: Int? = none,
   queue: List<Waiter> = [],
   arrivals: Int = 0,
-  dismissed: List<Word> = [],  // Nobody has written these since the desk dismissed them.
+  old_commands: List<Text> = [],  // What the editors from before a deletion could still run.
+  dismissed: List<Word> = [],     // Nobody has written these since the desk dismissed them.
 }
 
 fn text_of(words: [Word]) -> Text { words.map(word => "{word.name}\n").join("\n") }
@@ -183,6 +187,21 @@ fn Model.act(edit self, action: Action) {
       @queue.clear()
       for at in 0..@turns.size { @end_session(at) }
     }
+    :delete_folder => {
+      for at in 0..@turns.size {
+        @old_commands.push(from_turn(at + 1, if at % 2 == 0 { "save" } else { "yield" }))
+      }
+
+      delete_hidden_folder()
+      wait(500ms)
+      for waiter in @queue { expect waiter.process.exit_code() == 3 }
+      for turn in @turns.filter(turn => turn.is_running) {
+        expect turn.owner.process.exit_code() is none
+        expect turn.owner.process.stderr().contains("Keep your text elsewhere")
+      }
+
+      self = Model { story: @story, arrivals: @arrivals, old_commands: @old_commands }
+    }
     :dismiss_all => for word in Word.all {
       turns = @stranded_in(word)
       code = run_command("dismiss flood.md {paragraphs.label(word.name.bytes)}").exit_code
@@ -213,6 +232,7 @@ fn Model.stranded(self) -> List<Text> {
 }
 
 fn Model.compare(self) {
+  for command in @old_commands.first_items(2) { expect run_command(command).exit_code == 3 }
   expect story() == text_of(@story) and draft(@turns.size + 1) is none
   for at, turn in @turns { expect draft(at + 1) == text_of(turn.draft) }
 
@@ -274,6 +294,7 @@ test "they agree however two turns end, with a dismissal between them" with scen
     :kill(0),
     :run_out_of_time,
     :power_cut,
+    :delete_folder,
   ]
   second_turn: List<Action> =
     each([], [:write(0, :fire, :strike)], [:write_nothing(0)], [:change_from_outside(:storm)])

@@ -18,19 +18,22 @@ fn Typed.next(edit self, name: Str) -> Text? {
   @commands.get_or_insert(name, Deque<Text>()).pop_front()
 }
 
-// Stands in for the editor of the colleague that USER names. Like a real one, it has a buffer.
+// Stands in for the editor of the colleague that USER names. Like a real one, it has a buffer,
+// and stays open if its file's folder is gone.
 pub fn fake_editor() -> u8 {
   name = "{Env.get("USER") else panic("each session has a user")}"
   file: Path = "{Env.args().last() else panic("the draft is the last argument")}"
   {
-    var buffer = io.read_text(file)
+    var buffer = io.read_text(file) catch io.Error { reason: :missing, .. } { "" }
     while tasks.sleep(50ms) is :woke {
       command = Keyboards.next(name) else continue
       match command.cut(' ') {
         ("add", some(paragraph)) => buffer.add("\n{paragraph}\n")
         ("replace", some(paragraph)) => buffer = "{paragraph}\n"
         ("clear", _) => buffer = ""
-        ("write", _) => io.save(file, buffer)
+        ("write", _) => io.save(file, buffer) catch e {
+          if io.exists(file) { fail e }
+        }
         ("write_slowly", _) => {
           in_place = io.open_to_write(file)
           in_place.resize(0)
@@ -62,13 +65,27 @@ pub fn keys(name: Str, commands: Str) {
 
 pub fn story() -> Text { read_file("flood.md") else "" }
 
-pub fn draft_file(turn: Int) -> Text { ".flood.md.handover/turns/{turn}/draft/flood.md" }
+// Returns the session that has begun a draft in this turn.
+fn session_of(turn: Int) -> Text? {
+  names = io.list_names(
+    "./.flood.md.handover/turns/{turn}"
+  ) catch io.Error { reason: :missing, .. } {
+    return none
+  }
+
+  names.filter_map(name => copy name.strip_prefix("draft-")).first()
+}
+
+pub fn draft_file(turn: Int) -> Text {
+  ".flood.md.handover/turns/{turn}/draft-{session_of(turn) else "none"}/flood.md"
+}
 
 pub fn draft(turn: Int) -> Text? { read_file(draft_file(turn)) }
 
 // The command line of a command that's run from the editor of this turn.
 pub fn from_turn(turn: Int, command: Str) -> Text {
-  "HANDOVER_STORY=flood.md HANDOVER_TURN={turn} {command}"
+  session = session_of(turn) else panic("that turn has an editor")
+  "HANDOVER_STORY=flood.md HANDOVER_TURN={turn} HANDOVER_SESSION={session} {command}"
 }
 
 pub fn delete_hidden_folder() { io.remove_tree("./.flood.md.handover") }

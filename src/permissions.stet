@@ -2,6 +2,7 @@
 // others. So the hidden folder's permissions follow the desk's, through the umask. Only a turn's
 // own folder follows the story's too, since the rest outlasts any change to those.
 import file_details
+import io
 import unix { Metadata, Process, ProcessControl }
 import ./story { Story }
 
@@ -39,11 +40,11 @@ fn new_group(desk: Access, own_group: Int) -> Int {
 
 fn access(metadata: Metadata) -> Access { Access { mode: metadata.mode, group: metadata.group } }
 
-fn desk_access(story: Story) -> Access { access(file_details.metadata_of(story.desk)) }
+fn desk_access(desk: io.Folder) -> Access { access(file_details.metadata_of(desk)) }
 
-// Sets this process's umask for work in a story's desk, and returns the user's own.
-pub fn adopt(story: Story) -> Umask {
-  desk = desk_access(story)
+// Sets this process's umask for work in the desk's folder, and returns the user's own.
+pub fn adopt(folder: io.Folder) -> Umask {
+  desk = desk_access(folder)
   own = ProcessControl.umask(0o077)
   _ = ProcessControl.umask(umask_for(desk, own, Process.group()))
   own
@@ -52,7 +53,7 @@ pub fn adopt(story: Story) -> Umask {
 // The mode for a turn's folder, which has every copy of the story's text.
 pub fn turn_mode(story: Story) -> Int {
   file = file_details.metadata_in(story.desk, story.name).map(access)
-  mode_for_readers(desk_access(story), file, Process.group())
+  mode_for_readers(desk_access(story.desk), file, Process.group())
 }
 
 pub fn with_umask<T: Owned>(mask: Umask, f: fn() -> T) -> T {

@@ -8,6 +8,11 @@
 //       turns/N/      the Nth holder's draft, which stays after the turn
 //
 // Colleagues can write to all of this, so it's reached through an io.Folder, which follows no link.
+//
+// If the hidden folder is deleted, the numbers start again from 1. So a process opens `ledger` and
+// `turns` once, and never reaches them by name after that. The kernel lets nothing be made in a
+// deleted folder, so the process can't touch the new ones, wherever it was suspended. The other
+// names are random, and never come back.
 import error
 import io
 import system
@@ -21,9 +26,48 @@ pub type StoryName = Text
   where not it.is_empty() and not it.starts_with(".") and not it.contains("/"),
     "must be the name of a file in the desk's folder, with no slash and no dot at the start"
 
-pub type Story { pub readonly desk: read io.Folder, pub readonly name: StoryName }
+pub type Story {
+  pub readonly desk: read io.Folder,
+  pub readonly name: StoryName,
+  pub readonly ledger: io.Folder,
+  pub readonly turns: io.Folder,
+}
+  claim @ledger.name.ends_with("/ledger") and @turns.name.ends_with("/turns")
 
-pub fn Story.new(desk: io.Folder, name: StoryName) -> Story { Story { desk, name } }
+fn hidden_path(name: StoryName, below: Str) -> Text { ".{name}{state_suffix}/{below}" }
+
+fn open_existing(desk: io.Folder, name: StoryName) -> Story {
+  // The ledger comes first, so that after a deletion between the two it's the one that's dead.
+  ledger = desk.subfolder(hidden_path(name, "ledger"))
+  Story { desk, name, ledger, turns: desk.subfolder(hidden_path(name, "turns")) }
+}
+
+// Returns none if there's no hidden folder.
+pub fn Story.open(desk: io.Folder, name: StoryName) -> Story? {
+  open_existing(desk, name) catch io.Error { reason: :missing, .. } { none }
+}
+
+// Makes the hidden folder, if it isn't there yet. A link, a folder or a file that this user can't
+// read is refused first, so that it leaves nothing behind and takes nobody's turn.
+pub fn Story.prepare(desk: io.Folder, name: StoryName) -> Story {
+  _ = read_if_there(desk, name)
+  for folder in ["ledger", "staging", "sessions", "turns"] {
+    desk.make_folders(hidden_path(name, folder))
+  }
+
+  open_existing(desk, name)
+}
+
+// Whether the hidden folder has been deleted since it was opened, even if there's a new one.
+pub fn Story.is_deleted(self) -> Bool {
+  not (@is_at(@ledger, "ledger") and @is_at(@turns, "turns"))
+}
+
+fn Story.is_at(self, folder: io.Folder, below: Str) -> Bool {
+  folder.stat() is some(opened)
+    and @desk.stat(@path(below)) is some(named)
+    and named.is_same_file(opened)
+}
 
 // Returns the files in the desk's folder, and any story that has been opened but has no file,
 // sorted. A file is left out if its hidden folder's name would be too long.
@@ -40,35 +84,20 @@ pub fn story_names(desk: io.Folder) -> List<StoryName> {
   names
 }
 
-pub fn Story.is_known(self) -> Bool { @desk.exists(@name) or @desk.exists(@path("ledger")) }
+pub fn is_known(desk: io.Folder, name: StoryName) -> Bool {
+  desk.exists(name) or desk.exists(hidden_path(name, "ledger"))
+}
 
 // Returns the path, from the desk's folder, of something in the hidden folder.
-pub fn Story.path(self, below: Str) -> Text { ".{@name}{state_suffix}/{below}" }
+pub fn Story.path(self, below: Str) -> Text { hidden_path(@name, below) }
 
 // A story that hasn't been written yet is empty.
-pub fn Story.text(self) -> List<u8> { @read_if_there(@name) else [] }
+pub fn Story.text(self) -> List<u8> { read_if_there(@desk, @name) else [] }
 
-pub fn Story.read_if_there(self, path: Str) -> List<u8>? {
-  @desk.read(path) catch io.Error { reason: :missing, .. } { none }
+pub fn read_if_there(folder: io.Folder, path: Str) -> List<u8>? {
+  folder.read(path) catch io.Error { reason: :missing, .. } { none }
 }
 
-// Makes the hidden folder, if it isn't there yet. A link, a folder or a file that this user can't
-// read is refused first, so that it leaves nothing behind and takes nobody's turn.
-pub fn Story.prepare(self) {
-  _ = @text()
-  for folder in ["ledger", "staging", "sessions", "turns"] { @desk.make_folders(@path(folder)) }
-}
-
-// Returns the names in a folder below the hidden one, which needn't have been made yet.
-pub fn Story.list(self, below: Str) -> List<Text> {
-  @desk.list_names(@path(below)) catch io.Error { reason: :missing, .. } { [] }
-}
-
-// Returns the names there that are numbers, from the lowest.
-pub fn Story.list_numbers(self, below: Str) -> List<Int> {
-  @list(below).filter_map(name => name.to_int()).sorted()
-}
-
-pub fn Story.damaged(self, path: Str, why: Str) -> error.Error {
-  error.other("{@desk.name_of(path)} is damaged: {why}")
+pub fn damaged(folder: io.Folder, path: Str, why: Str) -> error.Error {
+  error.other("{folder.name_of(path)} is damaged: {why}")
 }

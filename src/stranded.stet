@@ -90,16 +90,15 @@ spec fn is_safe(paragraph: Paragraph, turn: Int) -> Bool {
 // If it can't be read, more paragraphs count as stranded, and `find` reports it with its turn.
 fn holders_draft(story: Story, roster: Roster) -> List<u8> {
   holder = roster.holder() else return []
-  (Draft.of(story, holder.turn).text() else []) catch _ { [] }
+  (Draft.open(story, holder.turn)?.text() else []) catch _ { [] }
 }
 
 // Returns none if no editor was started in that turn.
 fn read_work(story: Story, turn: Turn, current: [u8]) -> Work? {
-  draft = Draft.of(story, turn)
-  author = try draft.author()
+  draft = try Draft.open(story, turn)
   written = paragraphs.without(draft.versions().flat_map(text => split(text)), draft.carried())
   Work {
-    author: author.name,
+    author: draft.owner().name,
     base: split(draft.base(current)),
     written,
     reviewed: draft.reviewed(),
@@ -110,14 +109,18 @@ fn read_work(story: Story, turn: Turn, current: [u8]) -> Work? {
 pub fn dismiss(story: Story, roster: Roster, labels: [Text]) {
   found = find(story, roster).found.group_by(stranded => paragraphs.label(stranded.paragraph))
   if labels.first_where(label => not found.has(label)) is some(unknown) {
-    fail error.other("{story.name} has no stranded paragraph {unknown}")
+    fail not_stranded(story.name, unknown)
   }
 
   // The earliest turn goes last, so that a dismissal that's cut short leaves the right author
   // shown.
   for label in labels {
     for stranded in reverse found[label] {
-      Draft.of(story, stranded.turn).mark_reviewed(stranded.paragraph)
+      if Draft.open(story, stranded.turn) is some(draft) { draft.mark_reviewed(stranded.paragraph) }
     }
   }
+}
+
+pub fn not_stranded(story_name: Str, label: Str) -> error.Error {
+  error.other("{story_name} has no stranded paragraph {label}")
 }

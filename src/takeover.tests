@@ -10,8 +10,7 @@ with Fs, Disk, FileInfo, FileControl = FakeDisk.new(), Process = FakeProcess.new
 
 fn with_story(scene: fn(Story, edit Ledger) fails io.Error | error.Error) {
   desk = io.Folder.open_or_create("desk")
-  story = Story.new(desk, "flood.md")
-  story.prepare()
+  story = Story.prepare(desk, "flood.md")
   var ledger = Ledger.load(story)
   scene(story, edit ledger)
 }
@@ -48,7 +47,7 @@ test "sessions whose locks are gone are passed over at once" {
 
     advance(story, edit ledger)
     expect ledger.roster.holder()?.who.name == "Cy" and ledger.roster.last_turn() == 2
-    expect story.list("sessions") == [cy.id]
+    expect story.desk.list_names(story.path("sessions")) == [cy.id]
   })
 }
 

@@ -1,4 +1,5 @@
 // One editing session, from its request to the end of its turn.
+import io
 import sockets
 import tasks
 import ./carry
@@ -6,7 +7,7 @@ import ./draft { Draft, SaveResult }
 import ./editor { Editor }
 import ./ledger { Ledger }
 import ./messages { interrupt, say }
-import ./outcome { Outcome, report_save }
+import ./outcome { Outcome, deletion_notice, report_deletion, report_save, unless_deleted }
 import ./permissions { Umask }
 import ./presence
 import ./roster { Colleague, Ending, Holder, Millis, Rank, Request, Roster }
@@ -27,7 +28,7 @@ pub data Options {
 }
 
 type Wrapper {
-  story: Story,
+  story: read Story,
   options: Options,
   session: Session,
   ledger: Ledger,
@@ -35,7 +36,7 @@ type Wrapper {
   notices: Set<Notice> = Set(),
 }
 
-type Notice = request(ticket: Int) | turn_over | trouble
+type Notice = request(ticket: Int) | turn_over | deletion | trouble
 
 pub fn run(story: Story, options: Options) -> Outcome {
   // The request has the rank and the deadline that its user gave.
@@ -43,25 +44,35 @@ pub fn run(story: Story, options: Options) -> Outcome {
     who.rank == options.rank and deadline == options.deadline
   }
 
-  story.prepare()
-  var wrapper = Wrapper {
-    story,
-    options,
-    session: Session.begin(story),
-    ledger: Ledger.load(story),
-  }
+  // A session keeps to the hidden folder that it began in.
+  claim Story.open never called and Story.prepare never called
 
-  holder = wrapper.wait_for_turn() else return wrapper.missed_turn()
-  if not wrapper.open_draft(holder) { return wrapper.missed_turn() }
-  draft = Draft.of(story, holder.turn)
-  wrapper.work_on(draft) catch e {
-    say("{e}")
-    say("your draft is in {story.desk.name_of(draft.file())}")
-    :failed
-  }
+  unless_deleted(story, () => {
+    var wrapper = Wrapper {
+      story,
+      options,
+      session: Session.begin(story),
+      ledger: Ledger.load(story),
+    }
+
+    // Nothing that this needs goes missing, except while a deletion is under way.
+    holder = (wrapper.wait_for_turn() catch io.Error { reason: :missing, .. } {
+      return report_deletion(story.name)
+    }) else return wrapper.missed_turn()
+
+    if not wrapper.open_draft(holder) { return wrapper.missed_turn() }
+    draft = Draft.of(story, holder)
+    wrapper.work_on(draft) catch e {
+      if story.is_deleted() { fail e }
+      say("{e}")
+      say("your draft is in {story.desk.name_of(draft.file_from_desk())}")
+      :failed
+    }
+  })
 }
 
 fn Wrapper.missed_turn(self) -> Outcome {
+  if @story.is_deleted() { return report_deletion(@story.name) }
   say("your turn at {@story.name} ended before this session could open it")
   :turn_over
 }
@@ -156,7 +167,7 @@ fn Wrapper.work_on(edit self, draft: Draft) -> Outcome {
   is_untouched = (draft.stat(), draft.text()) == as_opened
   saved: SaveResult = if is_untouched { :unchanged } else { draft.save(edit @ledger) }
   @leave(:finished)
-  report_save(@story.name, saved)
+  report_save(@story, saved)
 }
 
 fn Wrapper.run_editor(edit self, draft: Draft) -> editor.Exit {
@@ -179,9 +190,17 @@ fn Wrapper.answer_requests(edit self, draft: Draft) {
       and last presence.was_active_within(time: old @options.idle) returned is_here
   }
 
+  id = @session.id
+  if @notices.has(:deletion) { return }
+  if @story.is_deleted() {
+    @notices.add(:deletion)
+    interrupt(deletion_notice(@story.name))
+    _ = session.fence(@story, id)  // A deletion that stopped partway may have left its folder.
+    return
+  }
+
   if @notices.has(:turn_over) { return }
 
-  id = @session.id
   @ledger.refresh(@story)
   if not @ledger.roster.queue.is_empty() {
     is_here = presence.was_active_within(@options.idle, draft)
@@ -219,6 +238,6 @@ fn Wrapper.leave(edit self, ending: Ending) {
     @ledger.change(@story, (edit roster) => roster.release(id, ending))
     _ = session.fence(@story, id)
   } catch e {
-    say("couldn't record the end of your turn: {e}")
+    if not @story.is_deleted() { say("couldn't record the end of your turn: {e}") }
   }
 }

@@ -17,7 +17,8 @@ kill -STOP $ann
 
 # -P picks the renames that involve the session's folder. Killing strace lets the call go ahead.
 renames=rename,renameat,renameat2
-strace -f -o trace -P "$(echo "$HANDOVER_DESK"/.flood.md.handover/sessions/*)" \
+folder=$(echo "$HANDOVER_DESK"/.flood.md.handover/sessions/*)
+HANDOVER_SESSION=${folder##*/} strace -f -o trace -P "$folder" \
   -e trace=$renames -e inject=$renames:delay_enter=100s \
   sh -c 'HANDOVER_STORY=flood.md HANDOVER_TURN=1 "$PROGRAM" save 2> save.log; echo $? > code' &
 tracer=$!

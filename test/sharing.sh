@@ -40,8 +40,10 @@ for mask in 022 077; do
       chgrp $group desk/$story
       chmod $mode desk/$story
       (umask $mask; EDITOR='sed -i s/Lead/First/' "$PROGRAM" edit $story)
-      for file in base draft/$story; do
-        test "$(can_read desk/.$story.handover/turns/1/$file)" = "$(can_read desk/$story)"
+      turn=desk/.$story.handover/turns/1
+      for file in $turn/base $turn/draft-*/$story; do
+        test -f $file
+        test "$(can_read $file)" = "$(can_read desk/$story)"
       done
 
       chgrp $own_group desk/$story
