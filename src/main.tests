@@ -1136,3 +1136,13 @@ test "a turn that an earlier build began is saved, carried and listed" with scen
     expect draft(2) == "Lead.\n\nUnsaved.\n"
   })
 }
+
+test "what a killed session had written comes with a warning to check how it ends" with scenarios {
+  in_newsroom(() => {
+    ann = open("Ann")
+    keys("Ann", "add Twelve people; write_slowly")
+    ann.signal(:kill)
+    bob = open("Bob")
+    expect draft(2) == "Lead.\n\nTwelve peo" and bob.stderr().contains("check how it ends")
+  })
+}
