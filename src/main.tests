@@ -1146,3 +1146,37 @@ test "what a killed session had written comes with a warning to check how it end
     expect draft(2) == "Lead.\n\nTwelve peo" and bob.stderr().contains("check how it ends")
   })
 }
+
+test "half a draft comes with a warning, however it was cut off and whoever had it since"
+    with scenarios {
+  in_newsroom(() => {
+    ann = open("Ann")
+    keys("Ann", "add Twelve people; write")
+    write_file(draft_file(1), "Lead.\n\nTwelve peo")
+    match each(["killed", "editor lost", "superseded and then killed"]) {
+      "killed" => ann.signal(:kill)
+      "editor lost" => keys("Ann", "exit 127")
+      else => {
+        ann.signal(:stop)
+        waiter = open("Bob", "--deadline 1h")
+        waiter.signal(:stop)
+        hurried = open("Cy", "--deadline 2s")
+        wait(2s)
+        expect desk().contains("Bob has it")
+        for process in [ann, waiter, hurried] { process.signal(:kill) }
+      }
+    }
+
+    if each(true, false) {
+      di = open("Di", "--idle 0s")
+      expect di.stderr().contains("check how it ends")
+      if each(true, false) { keys("Di", "exit 0") }
+    }
+
+    ed = open("Ed")
+    wait(1s)
+    expect ed.stderr().contains("check how it ends")
+    keys("Ed", "write; exit 0")
+    expect story() == "Lead.\n\nTwelve peo"
+  })
+}

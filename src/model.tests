@@ -45,6 +45,8 @@ data ModelTurn {
   // list.
   unlisted: List<Word> = [],
   handed_over: List<Word>? = none,  // The draft as it was when the story was yielded or taken.
+  warned_of: List<Word>? = none,    // The carried draft, if it came with a warning to check it.
+  was_cut_off: Bool = false,
   has_written: Bool = false,
   is_running: Bool = true,
 }
@@ -77,11 +79,16 @@ fn Model.arrive(edit self, rank: Rank, deadline: Str) {
 
 fn Model.serve_next(edit self) {
   if @holder is not none or @queue.is_empty() { return }
-  var text = copy @story
+  var text = copy @story, warned_of: List<Word>? = none
   if @to_carry is some(at) {
     last = copy (@turns[at].handed_over else @turns[at].draft)
     if last != @turns[at].base {
-      if @turns[at].base == @story and not last.is_empty() { text = last }
+      if @turns[at].base == @story and not last.is_empty() {
+        text = last
+        is_cut_short = @turns[at].was_cut_off and @turns[at].handed_over is none
+        if is_cut_short or @turns[at].warned_of == last { warned_of = last }
+      }
+
       @turns[at].kept += last
     }
   }
@@ -89,7 +96,7 @@ fn Model.serve_next(edit self) {
   @holder = @turns.size
   @to_carry = @turns.size
   unlisted = text.filter(word => not @story.has(word))
-  @turns.push(ModelTurn { owner: @queue.remove(0), base: @story, draft: text, unlisted })
+  @turns.push(ModelTurn { owner: @queue.remove(0), base: @story, draft: text, unlisted, warned_of })
 }
 
 fn Model.keep(edit self, at: Int) { @turns[at].kept += copy @turns[at].draft }
@@ -117,6 +124,11 @@ fn Model.save(edit self, at: Int) -> Int {
 fn Model.end_session(edit self, at: Int) {
   @turns[at].is_running = false
   if @holder == at { @holder = none }
+}
+
+fn Model.cut_off(edit self, at: Int) {
+  if @turns[at].is_running { @turns[at].was_cut_off = true }
+  @end_session(at)
 }
 
 fn Model.running(self, pick: Pick) -> Int? {
@@ -164,7 +176,7 @@ fn Model.act(edit self, action: Action) {
     }
     :kill(pick) => if @running(pick) is some(at) {
       @turns[at].owner.process.signal(:kill)
-      @end_session(at)
+      @cut_off(at)
     }
     :withdraw(pick) => if pick < @queue.size { @queue.remove(pick).process.signal(:int) }
     :run_out_of_time => if @holder is some(at) {
@@ -185,7 +197,7 @@ fn Model.act(edit self, action: Action) {
     :power_cut => {
       power_loss()
       @queue.clear()
-      for at in 0..@turns.size { @end_session(at) }
+      for at in 0..@turns.size { @cut_off(at) }
     }
     :delete_folder => {
       for at in 0..@turns.size {
@@ -234,7 +246,10 @@ fn Model.stranded(self) -> List<Text> {
 fn Model.compare(self) {
   for command in @old_commands.first_items(2) { expect run_command(command).exit_code == 3 }
   expect story() == text_of(@story) and draft(@turns.size + 1) is none
-  for at, turn in @turns { expect draft(at + 1) == text_of(turn.draft) }
+  for at, turn in @turns {
+    expect draft(at + 1) == text_of(turn.draft)
+    expect turn.owner.process.stderr().contains("check how it ends") == (turn.warned_of is not none)
+  }
 
   desk = run_command("desk flood.md")
   expect desk.exit_code == 0
@@ -301,6 +316,6 @@ test "they agree however two turns end, with a dismissal between them" with scen
   play(
     [:write(0, :fire, :storm), each(endings), :dismiss_all, :arrive(:routine)]
       + second_turn
-      + [each(endings)]
+      + [each(endings), :arrive(:routine)]
   )
 }
