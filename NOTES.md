@@ -5,7 +5,6 @@
 - **May a routine edit take a story from someone who's making a correction?** Here it may only once the correction's wrapper stops asking for moments, as it does when it's idle or suspended.
 - **Are there more ranks than `correction` and `routine`?** The spec names no others, so breaking news is a short deadline and not a rank.
 - **Does "the unsaved draft" include text that's only in the editor's buffer?** Here it doesn't. What a reporter typed and never wrote isn't carried or listed, and is lost if they quit without writing. Carrying it would need each editor to be set up to write on its own.
-- **Should a draft be carried if it can't be checked for being whole?** Here it is. Another user's comes with a warning, and one whose editor was killed in mid-write comes with none. Refusing them would leave most suspended colleagues' drafts behind.
 - **Must a save never overwrite another program's change?** Here it looks first, so a change that comes between that look and the rename is lost.
 - **When a private story is shared, should its earlier drafts be shared too?** Here they stay closed. So colleagues don't get the last one carried, and their `handover desk` reports those turns and exits with 1.
 
@@ -28,7 +27,7 @@
 - Quitting without writing saves nothing, so a carried draft stays unsaved and is carried on.
 - An editor that exits with an error, as by vim's `:cq`, discards the draft. It isn't carried, but it's kept for review.
 - A draft isn't carried if it's empty or only white space, its editor is in the middle of writing it, or the story has changed since it was begun. It's kept for review.
-- Linux doesn't say whether another user's draft is being written. So unless that user's session set it aside at the handover, it's carried with a warning to check how it ends.
+- A draft that can't be checked for being whole is still carried, with a warning to check how it ends. That's every draft whose session was cut off, and every draft of another user, since Linux doesn't say whether that's being written. One that its own session set aside at a handover needs no warning. The warning goes on with the text until someone changes it.
 - A save is refused with exit code 1 if the draft is empty or only white space, or Linux says for half a second that it's open for writing. A refused `handover save` doesn't end the turn. A turn that's over still gets 3, and an unchanged draft still has nothing new to save.
 - A save is refused if another program has changed the story. Nothing is ever merged.
 - Paragraphs are separated by blank lines, and compared exactly, apart from white space at the ends of lines. So a carried paragraph that the next holder rewords is listed as stranded.

@@ -4,7 +4,7 @@ import ./messages { interrupt }
 import ./roster { Roster }
 import ./story { Story }
 
-// `is_checked` is false if the system couldn't say whether the editor had finished writing.
+// `is_checked` is false if the editor that wrote the text may not have finished writing it.
 pub type Carried = nothing | unsaved(text: List<u8>, is_checked: Bool) | left_behind(why: Text)
 
 // Comes before a former holder is told that their turn is over, so that what they write after that
@@ -42,10 +42,17 @@ fn take_up(former: Draft, current: [u8]) -> Carried {
   // Whatever is carried has been kept for review, and grew from the story as it is now.
   claim if succeeds and result is :unsaved(text, is_checked) {
     (any Draft.read_to_carry returned reading {
-      if is_checked { reading == :whole(text) } else { reading == :unchecked(text) }
+      reading == :whole(text) or (reading == :unchecked(text) and not is_checked)
     })
       and Draft.keep(text: text) returned _
       and any Draft.base returned base { base == current }
+  }
+
+  // There's a warning exactly if the text can't be checked now, or came to that turn with one.
+  claim if succeeds and result is :unsaved(text, is_checked) {
+    is_checked
+      == (last Draft.read_to_carry returned :whole(text)
+        and last Draft.is_marked_unchecked(text: text) returned false)
   }
 
   // A draft is only passed over if it has nothing new, can't be read whole, or is out of date.
@@ -63,7 +70,7 @@ fn take_up(former: Draft, current: [u8]) -> Carried {
   if former.text_to_carry() is some(text) and text == base { return :nothing }
 
   (text, is_checked) = match former.read_to_carry() {
-    :whole(found) => (found, true)
+    :whole(found) => (found, not former.is_marked_unchecked(found))
     :unchecked(found) => (found, false)
     :partial => return :left_behind("it's empty, or only partly written")
   }

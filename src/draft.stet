@@ -1,13 +1,15 @@
 // The working draft of one turn. Its folder has:
 //
-//     draft-ID/NAME  the file that the editor works on, and whatever the editor puts beside it
-//     author         who has the turn
-//     base           the story as this turn found it, or last saved it
-//     carried        the unsaved paragraphs that it started with, which an earlier turn has kept
-//     saving         the text of a save that's under way, which then becomes `base`
-//     sealed         the draft as it was handed over, or empty if it wasn't whole then
-//     kept/HASH      copies of the draft from when it was handed over, or couldn't be saved
-//     reviewed/HASH  the paragraphs that the desk has dismissed
+//     draft-ID/NAME   the file that the editor works on, and whatever the editor puts beside it
+//     author          who has the turn
+//     base            the story as this turn found it, or last saved it
+//     carried         the unsaved paragraphs that it started with, which an earlier turn has kept
+//     saving          the text of a save that's under way, which then becomes `base`
+//     sealed          the draft as it was handed over, or empty if it wasn't whole then
+//     finished        is there if the editor was quit normally, and its draft wasn't saved
+//     unchecked/HASH  the text that it started with, if that came with a warning
+//     kept/HASH       copies of the draft from when it was handed over, or couldn't be saved
+//     reviewed/HASH   the paragraphs that the desk has dismissed
 //
 // The editor writes by name, so its file's path has the session's ID. A later turn with the same
 // number, after the hidden folder has been deleted, then has a different one.
@@ -129,15 +131,33 @@ fn Draft.look(self) -> Look {
   }
 }
 
+// The wrapper holds this for as long as its editor runs. Returns none if a successor is trying it.
+pub fn Draft.lock_for_editor(self) -> io.Lock? {
+  @story.turns.subfolder(@editor_folder()).lock(wait: 0s) catch io.Error { reason: :busy, .. } {
+    none
+  }
+}
+
+pub fn Draft.mark_finished(self) { @write("finished", []) }
+
+// Whether the editor is gone without having been quit normally, so that it may have been stopped in
+// the middle of a write. A suspended one isn't gone.
+fn Draft.was_cut_off(self) -> Bool {
+  not session.is_locked(@story.turns, @editor_folder()) and @read("finished") is none
+}
+
+// An `unchecked` text may be only partly written.
 pub type Reading = whole(List<u8>) | unchecked(List<u8>) | partial
 
 // Reads the text to carry. It's partial if it's blank, or the editor is in the middle of writing
 // it, as it stays if it was suspended there.
 pub fn Draft.read_to_carry(self) -> Reading {
-  // A text only counts as whole if it's sealed, or the system has said that nobody is writing it.
+  // A text only counts as whole if it's sealed, or the system has said that nobody is writing it
+  // and its editor wasn't cut off.
   claim if succeeds and result is :whole(text) {
     last Draft.sealed_text returned some(text)
-      or last io.Folder.is_open_for_writing returned some(false)
+      or (last io.Folder.is_open_for_writing returned some(false)
+        and last Draft.was_cut_off returned false)
   }
 
   if @sealed_text() is some(sealed) { return sealed_reading(sealed) }
@@ -146,7 +166,7 @@ pub fn Draft.read_to_carry(self) -> Reading {
   // The text may have been written after a seal that was made meanwhile.
   if @sealed_text() is some(sealed) { return sealed_reading(sealed) }
   if is_being_written == true or is_blank(text) { return :partial }
-  if is_being_written is none { :unchecked(text) } else { :whole(text) }
+  if is_being_written is none or @was_cut_off() { :unchecked(text) } else { :whole(text) }
 }
 
 fn sealed_reading(take sealed: List<u8>) -> Reading {
@@ -165,14 +185,23 @@ pub fn Draft.seal(self) {
 // Stores a durable copy that the editor can't change.
 pub fn Draft.keep(self, text: [u8]) { @store("kept", text) }
 
+// The warning about a text goes on with it, until someone changes it.
+pub fn Draft.mark_unchecked(self, text: [u8]) { @store("unchecked", text) }
+
+pub fn Draft.is_marked_unchecked(self, text: [u8]) -> Bool {
+  @read(stored("unchecked", text)) is not none
+}
+
 pub fn Draft.mark_reviewed(self, paragraph: [u8]) { @store("reviewed", paragraph) }
 
 pub fn Draft.reviewed(self) -> List<List<u8>> { @read_all("reviewed") }
 
 // A file is named for its contents, so processes that store the same text needn't take turns.
+fn stored(folder: Str, text: [u8]) -> Text { "{folder}/{codec.hex(sha256.sha256(text))}" }
+
 fn Draft.store(self, folder: Str, text: [u8]) {
   @story.turns.make_folders(@path(folder))
-  @write("{folder}/{codec.hex(sha256.sha256(text))}", text)
+  @write(stored(folder, text), text)
 }
 
 // Returns the kept copies from the oldest, and then the draft as it is now.

@@ -29,10 +29,13 @@ pub fn Session.begin(story: Story) -> Session {
   Session { id, _lock: story.desk.subfolder(folder(story, id)).lock(wait: 0s) }
 }
 
-// A suspended session counts as alive. The lock that's tried is shared, so that two processes that
-// ask at once don't take each other for the session.
-pub fn is_alive(story: Story, id: SessionId) -> Bool {
-  _probe = story.desk.subfolder(folder(story, id)).lock(wait: 0s, shared: true) catch e {
+// A suspended session counts as alive.
+pub fn is_alive(story: Story, id: SessionId) -> Bool { is_locked(story.desk, folder(story, id)) }
+
+// The lock that's tried is shared, so that two processes that ask at once don't take each other for
+// its holder.
+pub fn is_locked(parent: io.Folder, path: Str) -> Bool {
+  _probe = parent.subfolder(path).lock(wait: 0s, shared: true) catch e {
     if e.reason is :busy | :missing { return e.reason is :busy }
     fail e
   }

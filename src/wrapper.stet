@@ -127,6 +127,7 @@ fn Wrapper.open_draft(edit self, holder: Holder) -> Bool {
   current = @story.text()
   carried = carry.unsaved_draft(@story, @ledger.roster, current)
   Draft.create(@story, holder, current, if carried is :unsaved(text, _) { text } else { current })
+  if carried is :unsaved(text, false) { Draft.of(@story, holder).mark_unchecked(text) }
   @ledger.change(@story, (edit roster) => roster.mark_opened(holder.who.session))
   if not @ledger.roster.is_held_by(holder.who.session) { return false }
 
@@ -166,11 +167,18 @@ fn Wrapper.work_on(edit self, draft: Draft) -> Outcome {
   // Someone who only looks at a carried draft mustn't publish it by quitting.
   is_untouched = (draft.stat(), draft.text()) == as_opened
   saved: SaveResult = if is_untouched { :unchanged } else { draft.save(edit @ledger) }
+
+  // If this can't be recorded, the next holder only gets a warning that isn't needed.
+  if saved is not :saved | :being_written {
+    draft.mark_finished() catch _ {}
+  }
+
   @leave(:finished)
   report_save(@story, saved)
 }
 
 fn Wrapper.run_editor(edit self, draft: Draft) -> editor.Exit {
+  _lock = draft.lock_for_editor()
   running = Editor.start(@options.desk_path, @story.name, draft, @options.own_umask)
   loop {
     if running.wait(tick) is some(exit) { return exit }
