@@ -75,8 +75,9 @@ pub fn Draft.editors_session(self) -> SessionId? {
   if @author.has_own_folder { @author.who.session } else { none }
 }
 
+// Editors show the whole path, so it only has the start of the ID.
 fn Draft.editor_folder(self) -> Text {
-  @path(if @author.has_own_folder { "draft-{@author.who.session}" } else { "draft" })
+  @path(if @editors_session() is some(id) { "draft-{id.first_bytes(10)}" } else { "draft" })
 }
 
 // The file for the editor. It has the story's name, so that the editor knows what kind it is.

@@ -65,19 +65,15 @@ pub fn keys(name: Str, commands: Str) {
 
 pub fn story() -> Text { read_file("flood.md") else "" }
 
-// Returns the session that has begun a draft in this turn.
+// Returns the session that has made a draft in this turn.
 fn session_of(turn: Int) -> Text? {
-  names = io.list_names(
-    "./.flood.md.handover/turns/{turn}"
-  ) catch io.Error { reason: :missing, .. } {
-    return none
-  }
-
-  names.filter_map(name => copy name.strip_prefix("draft-")).first()
+  author = try read_file(".flood.md.handover/turns/{turn}/author")
+  copy (try author.cut_text(`"session":"`).1).cut('"').0
 }
 
 pub fn draft_file(turn: Int) -> Text {
-  ".flood.md.handover/turns/{turn}/draft-{session_of(turn) else "none"}/flood.md"
+  session = session_of(turn) else "none"
+  ".flood.md.handover/turns/{turn}/draft-{session.first_bytes(10)}/flood.md"
 }
 
 pub fn draft(turn: Int) -> Text? { read_file(draft_file(turn)) }
