@@ -4,7 +4,6 @@
 - **Does a moment outlast a request's deadline?** Here it does. The deadline is the time that the holder has to answer, and asking for a moment adds 30 seconds to it.
 - **May a routine edit take a story from someone who's making a correction?** Here it may only once the correction's wrapper stops asking for moments, as it does when it's idle or suspended.
 - **Are there more ranks than `correction` and `routine`?** The spec names no others, so breaking news is a short deadline and not a rank.
-- **Does "the unsaved draft" include text that's only in the editor's buffer?** Here it doesn't. What a reporter typed and never wrote isn't carried or listed, and is lost if they quit without writing. Carrying it would need each editor to be set up to write on its own.
 - **Must a save never overwrite another program's change?** Here it looks first, so a change that comes between that look and the rename is lost.
 - **When a private story is shared, should its earlier drafts be shared too?** Here they stay closed. So colleagues don't get the last one carried, and their `handover desk` reports those turns and exits with 1.
 
@@ -17,12 +16,16 @@
 6. The story isn't taken from me before someone's deadline has passed, unless my wrapper yields it.
 7. Whatever crashes, the story is one whole saved version, and no two turns in one hidden folder have the same number.
 8. No session from before a deletion of the hidden folder can change the story, or a later session's draft, turn or place in line.
+9. What I typed in vim and left alone for 10 seconds reaches the next holder or the desk, unless I throw it away while the story is mine.
+10. My session never publishes text that I have only typed.
 
 ## Other rules
 - A deadline is at least 1 second, and is counted from when the holder could first have seen the request. It starts again for each new holder, and so does the moment.
 - Any request's deadline ends the holder's turn, but the story then goes to the first in line.
 - A request lasts as long as its process, so Ctrl-C withdraws it. A suspended request keeps its place. If its turn comes and is taken before it wakes, it exits with 3.
 - A draft is carried as it was when its author was told that the turn was over, however much later the story is next opened.
+- Older typing never replaces a later write, even another program's. If a reporter has both written and typed, the newer is carried, and the desk sees the paragraphs of both. A buffer that was emptied and not written doesn't count.
+- A vim that's killed, gets a hangup or loses its terminal has been cut off, and hasn't discarded its draft.
 - A killed session's draft is carried to whoever opens the story next, however much later.
 - Quitting without writing saves nothing, so a carried draft stays unsaved and is carried on.
 - An editor that exits with an error, as by vim's `:cq`, discards the draft. It isn't carried, but it's kept for review.

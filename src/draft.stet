@@ -1,6 +1,7 @@
 // The working draft of one turn. Its folder has:
 //
 //     draft-ID/NAME   the file that the editor works on, and whatever the editor puts beside it
+//       .typed-N      vim's latest copy of text that hasn't been written (see typing.vim)
 //     author          who has the turn
 //     base            the story as this turn found it, or last saved it
 //     carried         the unsaved paragraphs that it started with, which an earlier turn has kept
@@ -18,6 +19,7 @@ import file_trees
 import io
 import json { Json }
 import sha256
+import system { FileTime }
 import tasks
 import ./ledger { Ledger }
 import ./paragraphs { Paragraph, is_blank, split }
@@ -98,10 +100,60 @@ pub fn Draft.write_times(self) -> List<Moment> {
   @story.turns.list(@editor_folder()).map(entry => entry.stat.modified.moment())
 }
 
+data Typed { text: List<u8>, copied: FileTime }
+
+fn Draft.typed(self) -> Typed? {
+  loop {
+    names = @story.turns.list_names(@editor_folder()) catch io.Error { reason: :missing, .. } { [] }
+    number = try names.filter_map(name => (try name.strip_prefix(".typed-")).to_int()).max()
+    path = "{@editor_folder()}/.typed-{number}"
+
+    // It goes missing when vim replaces it.
+    if @story.turns.stat(path) is some(stat) and read_if_there(@story.turns, path) is some(text) {
+      return Typed { text, copied: stat.modified }
+    }
+  }
+}
+
+// What has been typed since the file was last written. Vim removes its copy at a write, but it can
+// be stopped before that, and doesn't see another program's.
+fn Draft.unwritten_text(self) -> List<u8>? {
+  // Older typing never replaces a later write.
+  claim if succeeds and result is some(text) {
+    any Draft.typed returned some(typed) {
+      text == typed.text
+        and any Draft.stat returned stat {
+          if stat is some(file) { file.modified <= typed.copied }
+        }
+    }
+  }
+
+  // Typing is only passed over if it's blank, or there has been a write since.
+  claim if succeeds and result is none {
+    any Draft.typed returned found {
+      if found is some(typed) {
+        is_blank(typed.text) or any Draft.stat returned some(file) { file.modified > typed.copied }
+      }
+    }
+  }
+
+  Typed { text, copied } = try @typed()
+  if is_blank(text) or (@stat() is some(file) and file.modified > copied) { none } else { text }
+}
+
+// The draft as it's written now, and as it's typed. Typing is read first, since a write removes it.
+pub fn Draft.present_texts(self) -> List<List<u8>> {
+  typed = @typed()
+  var texts = List<List<u8>>()
+  if @text() is some(text) { texts.push(text) }
+  if typed is some(found) { texts.push(found.text) }
+  texts
+}
+
 // The text that goes to the next holder. The seal is looked for last, so that a text which was
 // written after it can't be returned.
 pub fn Draft.text_to_carry(self) -> List<u8>? {
-  text = @text()
+  text = @unwritten_text() else @text()
   @sealed_text() else text
 }
 
@@ -153,16 +205,24 @@ pub type Reading = whole(List<u8>) | unchecked(List<u8>) | partial
 // Reads the text to carry. It's partial if it's blank, or the editor is in the middle of writing
 // it, as it stays if it was suspended there.
 pub fn Draft.read_to_carry(self) -> Reading {
-  // A text only counts as whole if it's sealed, or the system has said that nobody is writing it
-  // and its editor wasn't cut off.
+  // A text only counts as whole if it's sealed, or else if its editor wasn't cut off, and it's
+  // vim's finished copy or the system has said that nobody is writing it.
   claim if succeeds and result is :whole(text) {
     last Draft.sealed_text returned some(text)
-      or (last io.Folder.is_open_for_writing returned some(false)
-        and last Draft.was_cut_off returned false)
+      or (last Draft.was_cut_off returned false
+        and (last Draft.unwritten_text returned some(text)
+          or last io.Folder.is_open_for_writing returned some(false)))
   }
 
+  // The written file is only looked at if nothing newer has been typed.
+  claim before Draft.look { last Draft.unwritten_text returned none }
+
   if @sealed_text() is some(sealed) { return sealed_reading(sealed) }
-  Look { text, is_being_written } = @look()
+  Look { text, is_being_written } = if @unwritten_text() is some(typed) {
+    Look { text: typed, is_being_written: false }
+  } else {
+    @look()
+  }
 
   // The text may have been written after a seal that was made meanwhile.
   if @sealed_text() is some(sealed) { return sealed_reading(sealed) }
@@ -206,11 +266,7 @@ fn Draft.store(self, folder: Str, text: [u8]) {
 }
 
 // Returns the kept copies from the oldest, and then the draft as it is now.
-pub fn Draft.versions(self) -> List<List<u8>> {
-  var versions = @read_all("kept")
-  if @text() is some(text) { versions.push(text) }
-  versions
-}
+pub fn Draft.versions(self) -> List<List<u8>> { @read_all("kept") + @present_texts() }
 
 // Reads the files in one of the turn's folders from the oldest, apart from unfinished saves.
 fn Draft.read_all(self, folder: Str) -> List<List<u8>> {

@@ -1,9 +1,17 @@
 // Runs the user's own text editor.
 import error
 import exec
+import shlex
 import tasks
 import ./draft { Draft }
 import ./permissions { Umask, with_umask }
+import ./session
+import ./story { Story }
+
+const vim_script: [u8] = embed "typing.vim"
+
+// Goes before the user's line, and puts an option ahead of theirs, which may end with `--`.
+const start_vim = `start() { vim=$1; shift; exec "$vim" --cmd 'call execute(split($HANDOVER_VIM_SCRIPT, "\n"))' "$@"; }; start`
 
 // `rejected` is an exit code other than 0, as from vim's :cq. `lost` means that the editor was
 // killed or couldn't be run, so it says nothing about what the user wanted.
@@ -17,30 +25,69 @@ fn command_line() -> Text {
   "vi"
 }
 
+// As in git, the setting is a line for the shell, so it may have arguments.
+pub type EditorCommand { line: Text, is_vim: Bool }
+
+pub fn EditorCommand.from_env() -> EditorCommand {
+  line = command_line()
+  EditorCommand { line, is_vim: is_called_vim(line) and has_vims_timers(line) }
+}
+
+fn is_called_vim(line: Str) -> Bool {
+  shlex.split(line) is some([program, ..]) and program.split('/').last() is some("vim" | "vi")
+}
+
+expect ["vi", "vim -u NONE", " '/my bin/vim' -n"].all(is_called_vim)
+expect not ["nano", "nvi", "vim/ed", "ed vim", "'vim"].any(is_called_vim)
+
+// `vi` may be another program, which would refuse vim's options.
+fn has_vims_timers(line: Str) -> Bool {
+  words: List<Text> = ["-c", "set -- {line}\nexec \"$1\" --version"]
+  answer = exec.run(exec.any_program("sh", words), timeout: 5s) catch _ { return false }
+  answer.output_if_ok() is some(version)
+    and version.starts_with("VIM")
+    and version.contains("+timers")
+}
+
 // `desk_path` is absolute, since an editor may change its folder. Dropping the result kills the
 // editor.
-pub fn Editor.start(desk_path: Str, story_name: Str, draft: Draft, umask: Umask) -> Editor {
+pub fn Editor.start(
+  command: EditorCommand,
+  desk_path: Str,
+  story: Story,
+  draft: Draft,
+  umask: Umask,
+) -> Editor {
+  file = "{desk_path}/{draft.file_from_desk()}"
+  id = draft.owner().session
+  var launch = "exec"
+  var settings: List<exec.EnvVar> = [
+    exec.any_env("HANDOVER_DESK", desk_path),
+    exec.any_env("HANDOVER_STORY", story.name),
+    exec.any_env("HANDOVER_TURN", "{draft.turn}"),
+    exec.any_env("HANDOVER_SESSION", id),
+  ]
+
+  // The script isn't put in a file, where a colleague could change it and so run code as this user.
+  if command.is_vim {
+    launch = start_vim
+    settings += [
+      exec.any_env("HANDOVER_VIM_SCRIPT", vim_script.utf8_lossy()),
+      exec.any_env("HANDOVER_VIM_DRAFT", file),
+      exec.any_env("HANDOVER_VIM_SESSION", "{desk_path}/{session.folder(story, id)}"),
+    ]
+  }
+
   options = exec.Start {
     input: :inherit,
     output: :inherit,
     error: :inherit,
     group: :inherit,
     parent_death_signal: :hup,  // Editors rescue their unwritten text at a hangup.
-    settings: [
-      exec.any_env("HANDOVER_DESK", desk_path),
-      exec.any_env("HANDOVER_STORY", story_name),
-      exec.any_env("HANDOVER_TURN", "{draft.turn}"),
-      exec.any_env("HANDOVER_SESSION", draft.owner().session),
-    ],
+    settings,
   }
 
-  // As in git, the setting is a line for the shell, so it may have arguments.
-  words: List<Text> = [
-    "-c",
-    "exec {command_line()} \"$1\"",
-    "sh",
-    "{desk_path}/{draft.file_from_desk()}",
-  ]
+  words: List<Text> = ["-c", "{launch} {command.line} \"$1\"", "sh", file]
   match with_umask(umask, () => exec.start(exec.any_program("sh", words), options)) {
     :started(child) => Editor { child }
     :not_runnable => fail error.other("can't start the editor: sh isn't a program")
@@ -53,7 +100,7 @@ pub fn Editor.wait(self, time: Duration) -> Exit? {
   match tasks.limit_waits(time, () => exec.wait_for_end(@child)) {
     :timed_out => none
     :exited(0) => :accepted
-    :exited(126 | 127) | :killed(_) => :lost  // Those codes are the shell's.
+    :exited(126 | 127) | :killed(_) => :lost  // Those codes are the shell's, and typing.vim's.
     :exited(_) => :rejected
     :gone => panic("the editor's exit is only collected once")
   }

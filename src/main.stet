@@ -6,6 +6,7 @@ import settings
 import unix { Process }
 import ./desk as desk_view
 import ./draft { Draft }
+import ./editor { EditorCommand }
 import ./from_editor
 import ./messages { say }
 import ./outcome { Outcome }
@@ -44,10 +45,11 @@ claim never uses Roster.release except [
 claim before wrapper.Wrapper.leave { wrapper.Wrapper.run_editor returned _ }
 claim never uses Roster.answer except [wrapper.Wrapper.open_draft, wrapper.Wrapper.answer_requests]
 
-// Apart from starting the editor, these are all the ways in which the program changes a file.
+// Apart from running the editor, these are all the ways in which the program changes a file.
 claim never uses files except [
   files.read,
   exec.start,
+  exec.run,
   io.Folder.open_to_edit,
   io.Folder.lock,
   session.fence,
@@ -75,6 +77,9 @@ claim before session.publish {
   last io.Folder.is_open_for_writing returned some(false)
     or last io.Folder.is_open_for_writing returned none
 }
+
+// It's only ever given what's in the draft's own file, and never what was just typed.
+claim before session.publish(_, _, text) { last Draft.text returned some(text) }
 
 // No ledger entry is replaced, and neither an entry nor a draft is removed.
 claim before io.Folder.rename_new(_, from, _, _, into) {
@@ -163,6 +168,7 @@ fn run(folder: Path, command: Command) -> Outcome {
         rank: given.rank,
         deadline: given.deadline.ms(),
         idle: given.idle,
+        editor: EditorCommand.from_env(),
         own_umask: permissions.adopt(desk),
       }
 

@@ -1180,3 +1180,45 @@ test "half a draft comes with a warning, however it was cut off and whoever had 
     expect story() == "Lead.\n\nTwelve peo"
   })
 }
+
+test "older typing doesn't replace a write that vim didn't notice, but it's listed" with scenarios {
+  in_newsroom(() => {
+    ann = open("Ann")
+    keys("Ann", "add Resigned.; pause; replace Stayed.; write unnoticed")
+    expect stranded().is_empty()
+    ann.signal(:kill)
+    _ = open("Bob")
+    expect draft(2) == "Stayed.\n" and stranded() == ["Resigned."]
+  })
+}
+
+test "a buffer that was emptied and not written doesn't replace the written draft" with scenarios {
+  in_newsroom(() => {
+    _ = open("Ann", "--idle 0s")
+    keys("Ann", "add Scoop.; write; clear; pause")
+    _ = open("Bob")
+    expect draft(2) == "Lead.\n\nScoop.\n"
+  })
+}
+
+test "wherever in a takeover vim replaces its copy, what was typed is carried" with scenarios {
+  set_time_limit(120s)
+  run_as_written()
+  in_newsroom(() => {
+    ann = open("Ann")
+    keys("Ann", "add Scoop.; pause")
+    ann.signal(:stop)
+    Keyboards.press("Bob", "exit 0")
+    commands = each("pause", "write")
+    operation = each(1..=500)
+    (_, paused) = sim.pause_at_file_operation(
+      operation,
+      1h,
+      () => edit_as("Bob", "--deadline 1s"),
+      _ => keys("Ann", commands),
+    )
+
+    if operation == 500 { expect paused is none }
+    expect draft(2) == "Lead.\n\nScoop.\n" and story() == "Lead.\n"
+  })
+}

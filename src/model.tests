@@ -18,6 +18,7 @@ type Pick = Int where 0 <= it < 3
 type Action =
   | arrive(Rank)
   | write(Pick, Word, Word)
+  | type_in(Pick, Word, Word)
   | write_nothing(Pick)
   | save(Pick)
   | yield_story(Pick)
@@ -40,6 +41,7 @@ data ModelTurn {
   owner: Waiter,
   base: List<Word>,
   draft: List<Word>,
+  typed: List<Word>? = none,  // What's in the editor, if it has changed since it was written.
   kept: List<Word> = [],
   // What the turn was given by the last one, and what the desk has dismissed. Neither is its to
   // list.
@@ -50,6 +52,10 @@ data ModelTurn {
   has_written: Bool = false,
   is_running: Bool = true,
 }
+
+fn ModelTurn.unsaved(self) -> List<Word> { copy (@typed else @draft) }
+
+fn ModelTurn.has(self, word: Word) -> Bool { @draft.has(word) or @unsaved().has(word) }
 
 // Turns are named by their index, which is one less than their number.
 data Model {
@@ -81,7 +87,7 @@ fn Model.serve_next(edit self) {
   if @holder is not none or @queue.is_empty() { return }
   var text = copy @story, warned_of: List<Word>? = none
   if @to_carry is some(at) {
-    last = copy (@turns[at].handed_over else @turns[at].draft)
+    last = copy (@turns[at].handed_over else @turns[at].unsaved())
     if last != @turns[at].base {
       if @turns[at].base == @story and not last.is_empty() {
         text = last
@@ -103,8 +109,8 @@ fn Model.keep(edit self, at: Int) { @turns[at].kept += copy @turns[at].draft }
 
 fn Model.hand_over(edit self, at: Int) {
   @holder = none
-  @turns[at].handed_over = copy @turns[at].draft
-  @keep(at)
+  @turns[at].handed_over = @turns[at].unsaved()
+  @turns[at].kept += @turns[at].unsaved()
 }
 
 // Returns the exit code.
@@ -147,12 +153,19 @@ fn Model.act(edit self, action: Action) {
     :write(pick, first, second) => if @running(pick) is some(at) {
       keys(@turns[at].owner.name, "replace {first.name}; add {second.name}; write")
       @turns[at].draft = [first, second]
+      @turns[at].typed = none
       @turns[at].has_written = true
+      @dismissed.retain(word => word != first and word != second)
+    }
+    :type_in(pick, first, second) => if @running(pick) is some(at) {
+      keys(@turns[at].owner.name, "replace {first.name}; add {second.name}; pause")
+      @turns[at].typed = [first, second]
       @dismissed.retain(word => word != first and word != second)
     }
     :write_nothing(pick) => if @running(pick) is some(at) {
       keys(@turns[at].owner.name, "clear; write")
       @turns[at].draft = []
+      @turns[at].typed = none
       @turns[at].has_written = true
     }
     :save(pick) => if @running(pick) is some(at) {
@@ -165,13 +178,19 @@ fn Model.act(edit self, action: Action) {
     }
     :quit(pick) => if @running(pick) is some(at) {
       keys(@turns[at].owner.name, "exit 0")
+      if @holder == at { @turns[at].typed = none }
       code = if @turns[at].has_written { @save(at) } else { 0 }
       expect @turns[at].owner.process.exit_code() == code
       @end_session(at)
     }
     :give_up(pick) => if @running(pick) is some(at) {
       keys(@turns[at].owner.name, "exit 1")
-      if @holder == at { @to_carry = none }
+      if @holder == at {
+        @to_carry = none
+        @turns[at].typed = none
+      }
+
+      @keep(at)
       @end_session(at)
     }
     :kill(pick) => if @running(pick) is some(at) {
@@ -229,9 +248,9 @@ fn Model.act(edit self, action: Action) {
 
 fn Model.stranded_in(self, word: Word) -> List<Int> {
   var found = List<Int>()
-  if @story.has(word) or (@holder is some(at) and @turns[at].draft.has(word)) { return found }
+  if @story.has(word) or (@holder is some(at) and @turns[at].has(word)) { return found }
   for at, turn in @turns {
-    was_written = (turn.draft.has(word) or turn.kept.has(word)) and not turn.unlisted.has(word)
+    was_written = (turn.has(word) or turn.kept.has(word)) and not turn.unlisted.has(word)
     if was_written and not @turns[at..].any(later => later.base.has(word)) { found.push(at) }
   }
 
@@ -283,7 +302,8 @@ fn play(actions: [Action]) {
       var model = Model {}
       for action in actions {
         // Most actions need a holder, but a late write or a dismissal can find the story free.
-        is_late_write = action is :write(pick, _, _) and model.running(pick) is not none
+        is_late_write =
+          action is :write(pick, _, _) | :type_in(pick, _, _) and model.running(pick) is not none
         needs_holder = not is_late_write and action is not :dismiss_all
         if model.holder is none and needs_holder { model.act(:arrive(:routine)) }
         model.act(action)
@@ -311,8 +331,13 @@ test "they agree however two turns end, with a dismissal between them" with scen
     :power_cut,
     :delete_folder,
   ]
-  second_turn: List<Action> =
-    each([], [:write(0, :fire, :strike)], [:write_nothing(0)], [:change_from_outside(:storm)])
+  second_turn: List<Action> = each(
+    [],
+    [:write(0, :fire, :strike)],
+    [:type_in(0, :fire, :strike)],
+    [:write_nothing(0)],
+    [:change_from_outside(:storm)],
+  )
   play(
     [:write(0, :fire, :storm), each(endings), :dismiss_all, :arrive(:routine)]
       + second_turn

@@ -19,10 +19,18 @@ fn Typed.next(edit self, name: Str) -> Text? {
 }
 
 // Stands in for the editor of the colleague that USER names. Like a real one, it has a buffer,
-// and stays open if its file's folder is gone.
+// and stays open if its file's folder is gone. `pause` and `exit` do what typing.vim does.
 pub fn fake_editor() -> u8 {
+  if Env.args().any(word => word.ends_with("--version")) {
+    Console.print("VIM +timers")
+    return 0
+  }
+
   name = "{Env.get("USER") else panic("each session has a user")}"
-  file: Path = "{Env.args().last() else panic("the draft is the last argument")}"
+  argument = copy Env.args().last() else panic("the draft is the last argument")
+  file: Path = "{argument}"
+  beside: Path = "{argument.parent_folder()}"
+  var copies = 0
   {
     var buffer = io.read_text(file) catch io.Error { reason: :missing, .. } { "" }
     while tasks.sleep(50ms) is :woke {
@@ -30,9 +38,18 @@ pub fn fake_editor() -> u8 {
       match command.cut(' ') {
         ("add", some(paragraph)) => buffer.add("\n{paragraph}\n")
         ("replace", some(paragraph)) => buffer = "{paragraph}\n"
+        ("pause", _) => {
+          io.save("{beside}/.typed-{copies + 1}", buffer)
+          io.remove("{beside}/.typed-{copies}")
+          copies += 1
+        }
         ("clear", _) => buffer = ""
-        ("write", _) => io.save(file, buffer) catch e {
-          if io.exists(file) { fail e }
+        ("write", how) => {
+          io.save(file, buffer) catch e {
+            if io.exists(file) { fail e }
+          }
+
+          if copies > 0 and how != "unnoticed" { io.remove("{beside}/.typed-{copies}") }
         }
         ("write_slowly", _) => {
           in_place = io.open_to_write(file)
@@ -41,7 +58,13 @@ pub fn fake_editor() -> u8 {
           while Keyboards.next(name) is none { _ = tasks.sleep(50ms) }  // Any key finishes it.
           in_place.add(buffer.bytes[buffer.size - 4..])
         }
-        ("exit", some(code)) => return u8(code.to_int() else panic("an exit code"))
+        ("exit", some(code)) => {
+          if copies > 0 and io.exists("{Env.get("HANDOVER_VIM_SESSION") else panic("it's vim")}") {
+            io.remove("{beside}/.typed-{copies}")
+          }
+
+          return u8(code.to_int() else panic("an exit code"))
+        }
         else => panic("an unknown command")
       }
     }

@@ -13,7 +13,7 @@ import ./story { Story }
 
 pub type Session { pub readonly id: SessionId, _lock: io.Lock }
 
-fn folder(story: Story, id: SessionId) -> Text {
+pub fn folder(story: Story, id: SessionId) -> Text {
   claim result == ".{story.name}.handover/sessions/{id}"
 
   story.path("sessions/{id}")

@@ -90,7 +90,7 @@ spec fn is_safe(paragraph: Paragraph, turn: Int) -> Bool {
 // If it can't be read, more paragraphs count as stranded, and `find` reports it with its turn.
 fn holders_draft(story: Story, roster: Roster) -> List<u8> {
   holder = roster.holder() else return []
-  (Draft.open(story, holder.turn)?.text() else []) catch _ { [] }
+  (Draft.open(story, holder.turn)?.present_texts() else []).join("\n\n") catch _ { [] }
 }
 
 // Returns none if no editor was started in that turn.

@@ -4,7 +4,7 @@ import sockets
 import tasks
 import ./carry
 import ./draft { Draft, SaveResult }
-import ./editor { Editor }
+import ./editor { Editor, EditorCommand }
 import ./ledger { Ledger }
 import ./messages { interrupt, say }
 import ./outcome { Outcome, deletion_notice, report_deletion, report_save, unless_deleted }
@@ -24,6 +24,7 @@ pub data Options {
   rank: Rank,
   deadline: Millis,
   idle: Duration,
+  editor: EditorCommand,
   own_umask: Umask,
 }
 
@@ -179,7 +180,7 @@ fn Wrapper.work_on(edit self, draft: Draft) -> Outcome {
 
 fn Wrapper.run_editor(edit self, draft: Draft) -> editor.Exit {
   _lock = draft.lock_for_editor()
-  running = Editor.start(@options.desk_path, @story.name, draft, @options.own_umask)
+  running = Editor.start(@options.editor, @options.desk_path, @story, draft, @options.own_umask)
   loop {
     if running.wait(tick) is some(exit) { return exit }
 
@@ -227,6 +228,7 @@ fn Wrapper.answer_requests(edit self, draft: Draft) {
     @notices.add(:turn_over)
     carry.hand_over(draft)
     interrupt("{@story.name} has been handed over. What you write now is only kept for review")
+    _ = session.fence(@story, id)  // From here on, vim keeps what's typed even if it's quit.
   }
 }
 
