@@ -17,7 +17,7 @@
 7. Whatever crashes, the story is one whole saved version, and no two turns in one hidden folder have the same number.
 8. No session from before a deletion of the hidden folder can change the story, or a later session's draft, turn or place in line.
 9. What I typed in vim and left alone for 10 seconds reaches the next holder or the desk, unless I throw it away while the story is mine.
-10. My session never publishes text that I have only typed.
+10. My session never publishes text that has only been typed, by me or by the last holder.
 
 ## Other rules
 - A deadline is at least 1 second, and is counted from when the holder could first have seen the request. It starts again for each new holder, and so does the moment.
@@ -27,7 +27,7 @@
 - Older typing never replaces a later write, even another program's. If a reporter has both written and typed, the newer is carried, and the desk sees the paragraphs of both. A buffer that was emptied and not written doesn't count.
 - A vim that's killed, gets a hangup or loses its terminal has been cut off, and hasn't discarded its draft.
 - A killed session's draft is carried to whoever opens the story next, however much later.
-- Quitting without writing saves nothing, so a carried draft stays unsaved and is carried on.
+- Quitting without writing saves nothing, so a carried draft stays unsaved and is carried on. `handover save` does publish a carried draft that its author had written. One that was only typed has nothing new to save until the new holder writes it.
 - An editor that exits with an error, as by vim's `:cq`, discards the draft. It isn't carried, but it's kept for review.
 - A draft isn't carried if it's empty or only white space, its editor is in the middle of writing it, or the story has changed since it was begun. It's kept for review.
 - A draft that can't be checked for being whole is still carried, with a warning to check how it ends. That's every draft whose session was cut off, and every draft of another user, since Linux doesn't say whether that's being written. One that its own session set aside at a handover needs no warning. The warning goes on with the text until someone changes it.

@@ -1,11 +1,10 @@
 // Decides what a new holder starts from.
-import ./draft { Draft }
+import ./draft { Caveat, Draft }
 import ./messages { interrupt }
 import ./roster { Roster }
 import ./story { Story }
 
-// `is_checked` is false if the editor that wrote the text may not have finished writing it.
-pub type Carried = nothing | unsaved(text: List<u8>, is_checked: Bool) | left_behind(why: Text)
+pub type Carried = nothing | unsaved(text: List<u8>, caveats: List<Caveat>) | left_behind(why: Text)
 
 // Comes before a former holder is told that their turn is over, so that what they write after that
 // isn't carried. They have to be told even if it fails.
@@ -40,19 +39,17 @@ pub fn unsaved_draft(story: Story, roster: Roster, current: [u8]) -> Carried {
 
 fn take_up(former: Draft, current: [u8]) -> Carried {
   // Whatever is carried has been kept for review, and grew from the story as it is now.
-  claim if succeeds and result is :unsaved(text, is_checked) {
-    (any Draft.read_to_carry returned reading {
-      reading == :whole(text) or (reading == :unchecked(text) and not is_checked)
-    })
+  claim if succeeds and result is :unsaved(text, _) {
+    (Draft.read_to_carry returned :whole(text) or Draft.read_to_carry returned :unchecked(text))
       and Draft.keep(text: text) returned _
       and any Draft.base returned base { base == current }
   }
 
   // There's a warning exactly if the text can't be checked now, or came to that turn with one.
-  claim if succeeds and result is :unsaved(text, is_checked) {
-    is_checked
-      == (last Draft.read_to_carry returned :whole(text)
-        and last Draft.is_marked_unchecked(text: text) returned false)
+  claim if succeeds and result is :unsaved(text, caveats) {
+    caveats.has(:unchecked)
+      == (last Draft.read_to_carry returned :unchecked(text)
+        or Draft.is_marked(_, :unchecked, text) returned true)
   }
 
   // A draft is only passed over if it has nothing new, can't be read whole, or is out of date.
@@ -70,7 +67,7 @@ fn take_up(former: Draft, current: [u8]) -> Carried {
   if former.text_to_carry() is some(text) and text == base { return :nothing }
 
   (text, is_checked) = match former.read_to_carry() {
-    :whole(found) => (found, not former.is_marked_unchecked(found))
+    :whole(found) => (found, true)
     :unchecked(found) => (found, false)
     :partial => return :left_behind("it's empty, or only partly written")
   }
@@ -80,5 +77,8 @@ fn take_up(former: Draft, current: [u8]) -> Carried {
     return :left_behind("the story has changed since it was begun")
   }
 
-  :unsaved(text, is_checked)
+  var caveats = List<Caveat>()
+  if not is_checked or former.is_marked(:unchecked, text) { caveats.push(:unchecked) }
+  if former.is_marked(:unwritten, text) { caveats.push(:unwritten) }
+  :unsaved(text, caveats)
 }

@@ -9,6 +9,7 @@
 //     sealed          the draft as it was handed over, or empty if it wasn't whole then
 //     finished        is there if the editor was quit normally, and its draft wasn't saved
 //     unchecked/HASH  the text that it started with, if that came with a warning
+//     unwritten/HASH  a text that it started with or handed on, if that had only been typed
 //     kept/HASH       copies of the draft from when it was handed over, or couldn't be saved
 //     reviewed/HASH   the paragraphs that the desk has dismissed
 //
@@ -219,6 +220,7 @@ pub fn Draft.read_to_carry(self) -> Reading {
 
   if @sealed_text() is some(sealed) { return sealed_reading(sealed) }
   Look { text, is_being_written } = if @unwritten_text() is some(typed) {
+    @mark(:unwritten, typed)
     Look { text: typed, is_being_written: false }
   } else {
     @look()
@@ -246,11 +248,23 @@ pub fn Draft.seal(self) {
 // Stores a durable copy that the editor can't change.
 pub fn Draft.keep(self, text: [u8]) { @store("kept", text) }
 
-// The warning about a text goes on with it, until someone changes it.
-pub fn Draft.mark_unchecked(self, text: [u8]) { @store("unchecked", text) }
+// What a later holder has to know about a text. It goes on with it, until someone changes it.
+pub type Caveat = unchecked | unwritten
 
-pub fn Draft.is_marked_unchecked(self, text: [u8]) -> Bool {
-  @read(stored("unchecked", text)) is not none
+pub fn Draft.mark(self, caveat: Caveat, text: [u8]) { @store(caveat.name, text) }
+
+// Returns none if the text hasn't been marked in this turn.
+fn Draft.marked_at(self, caveat: Caveat, text: [u8]) -> FileTime? {
+  @story.turns.stat(@path(stored(caveat.name, text)))?.modified
+}
+
+pub fn Draft.is_marked(self, caveat: Caveat, text: [u8]) -> Bool {
+  @marked_at(caveat, text) is not none
+}
+
+// Whether this is someone else's typing, which was carried here and hasn't been written since.
+fn Draft.is_only_typed(self, text: [u8]) -> Bool {
+  @marked_at(:unwritten, text) is some(marked) and @stat() is some(file) and file.modified <= marked
 }
 
 pub fn Draft.mark_reviewed(self, paragraph: [u8]) { @store("reviewed", paragraph) }
@@ -290,7 +304,14 @@ pub fn Draft.base(self, current: [u8]) -> List<u8> {
 }
 
 // `story_changed` means that something other than handover has changed the story.
-pub type SaveResult = saved | unchanged | turn_over | story_changed | being_written | blank
+pub type SaveResult =
+  | saved
+  | unchanged
+  | turn_over
+  | story_changed
+  | being_written
+  | blank
+  | only_typed
 
 // Saves the draft as the story. If it never can be saved, a copy is kept for review.
 pub fn Draft.save(self, edit ledger: Ledger) -> SaveResult {
@@ -333,6 +354,7 @@ fn Draft.try_to_publish(self, look: Look, edit ledger: Ledger, _lock: io.Lock) -
   if text == base { return :unchanged }
   if look.is_being_written == true { return :being_written }
   if is_blank(text) { return :blank }
+  if @is_only_typed(text) { return :only_typed }
   if current != base { return :story_changed }
 
   @write("saving", text)

@@ -79,7 +79,9 @@ claim before session.publish {
 }
 
 // It's only ever given what's in the draft's own file, and never what was just typed.
-claim before session.publish(_, _, text) { last Draft.text returned some(text) }
+claim before session.publish(_, _, text) {
+  last Draft.text returned some(text) and last Draft.is_only_typed(text: text) returned false
+}
 
 // No ledger entry is replaced, and neither an entry nor a draft is removed.
 claim before io.Folder.rename_new(_, from, _, _, into) {

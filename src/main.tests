@@ -1222,3 +1222,22 @@ test "wherever in a takeover vim replaces its copy, what was typed is carried" w
     expect draft(2) == "Lead.\n\nScoop.\n" and story() == "Lead.\n"
   })
 }
+
+test "carried typing isn't published until someone has written it" with scenarios {
+  in_newsroom(() => {
+    ann = open("Ann", "--idle 0s")
+    keys("Ann", "add Scoop.; pause")
+    if each(true, false) { ann.signal(:kill) }
+    _ = open("Bob", "--idle 0s")
+    _ = open("Cy")
+    wait(1s)
+    expect draft(3) == "Lead.\n\nScoop.\n"
+
+    refused = run_command(from_turn(3, "save"))
+    expect refused.exit_code == 0 and refused.stderr.contains("nothing new to save")
+    expect story() == "Lead.\n"
+
+    keys("Cy", "write")
+    expect run_command(from_turn(3, "save")).exit_code == 0 and story() == draft(3)
+  })
+}

@@ -46,8 +46,9 @@ data ModelTurn {
   // What the turn was given by the last one, and what the desk has dismissed. Neither is its to
   // list.
   unlisted: List<Word> = [],
-  handed_over: List<Word>? = none,  // The draft as it was when the story was yielded or taken.
-  warned_of: List<Word>? = none,    // The carried draft, if it came with a warning to check it.
+  handed_over: List<Word>? = none,    // The draft as it was when the story was yielded or taken.
+  warned_of: List<Word>? = none,      // The carried draft, if it came with a warning to check it.
+  only_typed: List<List<Word>> = [],  // Texts that it was given or handed on as someone's typing.
   was_cut_off: Bool = false,
   has_written: Bool = false,
   is_running: Bool = true,
@@ -85,12 +86,14 @@ fn Model.arrive(edit self, rank: Rank, deadline: Str) {
 
 fn Model.serve_next(edit self) {
   if @holder is not none or @queue.is_empty() { return }
-  var text = copy @story, warned_of: List<Word>? = none
+  var text = copy @story, warned_of: List<Word>? = none, only_typed = List<List<Word>>()
   if @to_carry is some(at) {
     last = copy (@turns[at].handed_over else @turns[at].unsaved())
     if last != @turns[at].base {
       if @turns[at].base == @story and not last.is_empty() {
         text = last
+        is_typed = @turns[at].handed_over is none and @turns[at].typed is not none
+        if is_typed or @turns[at].only_typed.has(last) { only_typed.push(last) }
         is_cut_short = @turns[at].was_cut_off and @turns[at].handed_over is none
         if is_cut_short or @turns[at].warned_of == last { warned_of = last }
       }
@@ -102,7 +105,14 @@ fn Model.serve_next(edit self) {
   @holder = @turns.size
   @to_carry = @turns.size
   unlisted = text.filter(word => not @story.has(word))
-  @turns.push(ModelTurn { owner: @queue.remove(0), base: @story, draft: text, unlisted, warned_of })
+  @turns.push(ModelTurn {
+    owner: @queue.remove(0),
+    base: @story,
+    draft: text,
+    unlisted,
+    warned_of,
+    only_typed,
+  })
 }
 
 fn Model.keep(edit self, at: Int) { @turns[at].kept += copy @turns[at].draft }
@@ -110,12 +120,17 @@ fn Model.keep(edit self, at: Int) { @turns[at].kept += copy @turns[at].draft }
 fn Model.hand_over(edit self, at: Int) {
   @holder = none
   @turns[at].handed_over = @turns[at].unsaved()
+  if @turns[at].typed is some(typed) { @turns[at].only_typed.push(typed) }
   @turns[at].kept += @turns[at].unsaved()
 }
 
 // Returns the exit code.
 fn Model.save(edit self, at: Int) -> Int {
   if @holder == at and @turns[at].draft == @turns[at].base { return 0 }
+  if @holder == at and not @turns[at].has_written and not @turns[at].only_typed.is_empty() {
+    return 0
+  }
+
   if @holder != at or @story != @turns[at].base {
     @keep(at)
     return if @holder == at { 1 } else { 3 }

@@ -128,7 +128,10 @@ fn Wrapper.open_draft(edit self, holder: Holder) -> Bool {
   current = @story.text()
   carried = carry.unsaved_draft(@story, @ledger.roster, current)
   Draft.create(@story, holder, current, if carried is :unsaved(text, _) { text } else { current })
-  if carried is :unsaved(text, false) { Draft.of(@story, holder).mark_unchecked(text) }
+  if carried is :unsaved(text, caveats) {
+    for caveat in caveats { Draft.of(@story, holder).mark(caveat, text) }
+  }
+
   @ledger.change(@story, (edit roster) => roster.mark_opened(holder.who.session))
   if not @ledger.roster.is_held_by(holder.who.session) { return false }
 
@@ -141,9 +144,9 @@ fn Wrapper.open_draft(edit self, holder: Holder) -> Bool {
   say("you have {@story.name}, as turn {holder.turn}{after}")
   match carried {
     :nothing => {}
-    :unsaved(_, is_checked) => {
+    :unsaved(_, caveats) => {
       say("you are starting from a draft that hasn't been saved")
-      if not is_checked {
+      if caveats.has(:unchecked) {
         say("check how it ends, since it may be only partly written")
       }
     }
