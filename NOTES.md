@@ -1,11 +1,8 @@
 # Notes
 
 ## Open questions
-- **Does a moment outlast a request's deadline?** Here it does. The deadline is the time that the holder has to answer, and asking for a moment adds 30 seconds to it.
-- **May a routine edit take a story from someone who's making a correction?** Here it may only once the correction's wrapper stops asking for moments, as it does when it's idle or suspended.
-- **Are there more ranks than `correction` and `routine`?** The spec names no others, so breaking news is a short deadline and not a rank.
-- **Must a save never overwrite another program's change?** Here it looks first, so a change that comes between that look and the rename is lost.
-- **When a private story is shared, should its earlier drafts be shared too?** Here they stay closed. So colleagues don't get the last one carried, and their `handover desk` reports those turns and exits with 1.
+- **Must typing be kept in a vim that was built without timers, such as Debian's vim.tiny?** Here it isn't, since that vim can't run the script. It counts as another editor, and its user isn't told.
+- **May `handover save` publish a carried draft that the new holder hasn't written?** Here it may if the draft's author wrote it, as it always could, and not if they only typed it. A stricter reading of "never publishes text that I haven't written" would refuse both.
 
 ## Rules that must always hold
 1. Once a story has been taken from me, nothing that my session does can overwrite it, wherever that session was suspended, and even if the hidden folder is deleted.
@@ -20,6 +17,9 @@
 10. My session never publishes text that has only been typed, by me or by the last holder.
 
 ## Other rules
+- The only ranks are `correction` and `routine`. Breaking news is a short deadline.
+- A deadline is the time that the holder has to answer, and asking for a moment adds 30 seconds to it.
+- A routine edit takes a story from a correction only once the correction's wrapper stops asking for moments, as it does when it's idle or suspended.
 - A deadline is at least 1 second, and is counted from when the holder could first have seen the request. It starts again for each new holder, and so does the moment.
 - Any request's deadline ends the holder's turn, but the story then goes to the first in line.
 - A request lasts as long as its process, so Ctrl-C withdraws it. A suspended request keeps its place. If its turn comes and is taken before it wakes, it exits with 3.
@@ -32,10 +32,10 @@
 - A draft isn't carried if it's empty or only white space, its editor is in the middle of writing it, or the story has changed since it was begun. It's kept for review.
 - A draft that can't be checked for being whole is still carried, with a warning to check how it ends. That's every draft whose session was cut off, and every draft of another user, since Linux doesn't say whether that's being written. One that its own session set aside at a handover needs no warning. The warning goes on with the text until someone changes it.
 - A save is refused with exit code 1 if the draft is empty or only white space, or Linux says for half a second that it's open for writing. A refused `handover save` doesn't end the turn. A turn that's over still gets 3, and an unchanged draft still has nothing new to save.
-- A save is refused if another program has changed the story. Nothing is ever merged.
+- A save is refused if another program has changed the story. It looks first, so a change that comes between that look and the rename is lost. Nothing is ever merged.
 - Paragraphs are separated by blank lines, and compared exactly, apart from white space at the ends of lines. So a carried paragraph that the next holder rewords is listed as stranded.
 - Dismissing a paragraph only takes it off the list. It's still carried with its draft, and stays off the list when it is. The program never removes a draft or the ledger.
 - Deleting a story's hidden folder ends all of its sessions. A waiting `edit` exits with 3, and so do `handover save` and `handover yield`. An open editor stays open, and its user is told to keep their text elsewhere. The drafts are gone, and turns start again from 1.
 - A story is a regular file directly in the desk's folder, whose name doesn't begin with a dot. A link is refused. A missing story is created by its first save. A name of more than 245 bytes is too long, and `handover desk` leaves such a file out unless it's named.
-- Write access to the desk's folder is what lets someone edit a story, even a read-only one. A turn's drafts are closed to those who couldn't read the story when it began, so they aren't carried or shown to them. Who has a story isn't hidden.
+- Write access to the desk's folder is what lets someone edit a story, even a read-only one. A turn's drafts are closed to those who couldn't read the story when it began, so they aren't carried or shown to them. They stay closed when a private story is shared, and a colleague's `handover desk` then reports those turns and exits with 1. Who has a story isn't hidden.
 - If the wrapper is killed, its editor gets a hangup.

@@ -10,7 +10,7 @@ Stories are the files in one folder: this one, or the one that `--desk` or `$HAN
     handover edit flood.md --as Bob --rank correction --deadline 10s  # an editor needs it
     handover desk                                                     # who has what
 
-`edit` waits its turn, and opens a working draft in `$VISUAL` or `$EDITOR`. The draft becomes the story when you've written it and the editor exits with 0. From inside the editor, `handover save` saves it sooner, and `handover yield` hands the story over now. In vim, that's `:w` and then `:!handover save`.
+`edit` waits its turn, and opens a working draft in `$VISUAL` or `$EDITOR`. The draft becomes the story when you've written it and the editor exits with 0. From inside the editor, `handover save` saves it sooner, and `handover yield` hands the story over now. In vim, that's `:w` and then `:!handover save`. A draft that's blank, or still being written, isn't saved.
 
 When someone asks for a story, the holder's wrapper answers:
 
@@ -29,22 +29,32 @@ The former holder's editor stays open, and they're told that the story has been 
         | The bridge is closed.
     $ handover dismiss flood.md e4a1e29755
 
-Text that an editor has never written to the draft can't be carried or kept.
-
 The exit code is 0 for success, 1 for a failure, 2 for a wrong command line, and 3 if your turn was over.
 
 For several users, give the folder a common group and mode 2770 or 2775. If it has been used already, give the hidden folders in it the same group and access. Colleagues are trusted: whoever can write there can also change a story without `handover`.
 
+## Text that was typed and not written
+When the editor is vim, what you type is part of the unsaved draft even if you never write it. It needs no setup, and has these limits:
+- The editor has to be called as `vim` or `vi`, with any path and arguments, and `vim --version` has to show `+timers`. With any other editor, including vim.tiny, only written text is carried or kept.
+- Text counts once it has been left alone for 10 seconds, in any mode. Newer typing may be missing.
+- If you quit without writing while the story is yours, as by `:q!` or `:cq`, it's thrown away. What you type after being told that the story has been handed over goes only to the desk, and stays there when you quit.
+- `handover save` and quitting publish only what was written.
+- Nothing is copied from a buffer that vim encrypts, or in its restricted mode.
+
 ## How a late save is stopped
 Each session holds an flock on a folder of its own, and saves by renaming a file from that folder onto the story. A takeover removes the folder before the next turn begins. So the kernel refuses the rename, even if the session was suspended just before making it. The queue is a series of numbered files, with no lock that a suspended process could hold. All of this is in `.flood.md.handover/`, beside the story, along with every turn's draft.
+
+Deleting that folder, as `git clean -x` does, loses the drafts and ends every session of the story. An open editor stays open, and its user is told to keep their text elsewhere.
 
 ## What's proved
 The proofs cover what one process decides, and which calls it makes. They don't cover what the kernel does with those calls, how processes interleave, or the helpers that read and write a draft's files.
 
 **The story's file**
-- The only call that writes a story is a rename out of the folder of the session that the ledger named for that turn. The editor is another program, and isn't covered.
+- The only call that writes a story is a rename out of the folder of the session that the ledger named for that turn. The editor is another program, and isn't covered. Nor is the script that vim is given.
 - No turn is granted until the last holder's folder has been found to be gone. A session's folder is only ever made under a new random name.
-- A save takes a lock before it reads the draft, and a draft that's refused has been copied for review. That the lock keeps two saves apart is only tested.
+- A save takes a lock before it reads the draft, and a draft that's refused because the turn is over, or the story has changed, has been copied for review. That the lock keeps two saves apart is only tested.
+- What's saved is what was read from the draft's own file, and never vim's copy of the typing. It's never empty or all ASCII white space, and Linux hasn't just said that the file is open for writing. Other white space, the half second's wait, and telling that a carried draft was only typed are only tested.
+- Drafts and ledger entries are only written through an open `turns` or `ledger` folder, and a session never opens its story a second time. That this shuts it out after a deletion, and that `save` and `yield` know their own session's turn, are only tested.
 - No call removes a draft or a ledger entry, or replaces an entry.
 
 **The queue**
@@ -61,7 +71,8 @@ The proofs cover what one process decides, and which calls it makes. They don't 
 **Drafts**
 - The draft to carry is that of the last holder to have opened one, unless they discarded it while they had the story.
 - A new draft starts as that one, which is first copied for review. It's only passed over if it has nothing new, can't be read whole, or grew from another version of the story. Telling which version it grew from is only tested.
-- A draft only counts as whole if it was set aside at the handover, or Linux said that nobody had it open for writing. So one that a killed editor left cut short counts as whole. Setting a draft aside, and the warning when Linux can't say, are only tested.
+- Vim's copy of the typing is preferred to the written draft, unless it's blank or the draft's file has a later time. Making that copy, and dropping it at `:q!`, are only tested.
+- A draft only counts as whole if it was set aside at the handover, or else if its editor wasn't found to be cut off, and it's vim's copy or Linux said that nobody had it open for writing. Any other that's carried is marked for a warning. Setting a draft aside, telling that an editor was cut off, and printing the warning are only tested.
 - A paragraph of a turn is found stranded exactly if it isn't in the story, wasn't in the story as that turn or a later one left it, isn't in the holder's draft, and hasn't been dismissed. Every turn is looked at, and one that can't be read counts as a problem. Reading the drafts, splitting them into paragraphs, leaving a carried paragraph to the turn that wrote it, and printing the list are only tested.
 
 ## What's checked as it runs
@@ -69,7 +80,8 @@ A ledger entry is refused as damaged if its queue is out of order, or it counts 
 
 ## What's only tested
 Besides the jobs named above: that the kernel refuses a fenced save, that the ledger keeps every change when processes race, that a lock shows who is alive, and that a crash leaves the story whole.
-- src/main.tests runs the program on a simulated machine. It suspends a session, a request, a save and a takeover at each of their file operations while a colleague acts, and tries kills, power cuts and failing disks during a takeover.
+- src/main.tests runs the program on a simulated machine. It suspends a session, a request, a save and a takeover at each of their file operations while a colleague acts, and tries kills, power cuts and failing disks during a takeover. It also deletes the hidden folder at each file operation of a session, a takeover, a save and a yield.
 - src/model.tests compares the program with a plain model of the rules, over generated runs of up to 24 actions, and every pair of ways for two turns to end.
 - The scripts in test/ use real processes. One holds a save at its rename with strace, and one queues 40 colleagues for a story of 1 MB.
+- test/vim.sh and test/vim_ways.sh drive real vim on a terminal, in its different modes and through each way for a turn to end. They've been run with vim 9.0, and are skipped if there's no vim.
 - test/sharing.sh stands in for a second user, by running without root's privileges on files that have another owner. It's skipped unless it's run as root. Two real accounts haven't been tried.
