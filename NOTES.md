@@ -30,7 +30,7 @@
 - Quitting without writing saves nothing, so a carried draft stays unsaved and is carried on. `handover save` does publish a carried draft that its author had written. One that was only typed has nothing new to save until the new holder writes it.
 - An editor that exits with an error, as by vim's `:cq`, discards the draft. It isn't carried, but it's kept for review.
 - A draft isn't carried if it's empty or only white space, its editor is in the middle of writing it, or the story has changed since it was begun. It's kept for review.
-- A draft that can't be checked for being whole is still carried, with a warning to check how it ends. That's every draft whose session was cut off, and every draft of another user, since Linux doesn't say whether that's being written. One that its own session set aside at a handover needs no warning. The warning goes on with the text until someone changes it.
+- A draft that can't be checked for being whole is still carried, with a warning to check how it ends. That's every draft whose session was cut off, and every written draft of another user, since Linux doesn't say whether that's being written. One that its own session set aside at a handover needs no warning. The warning goes on with the text until someone changes it.
 - A save is refused with exit code 1 if the draft is empty or only white space, or Linux says for half a second that it's open for writing. A refused `handover save` doesn't end the turn. A turn that's over still gets 3, and an unchanged draft still has nothing new to save.
 - A save is refused if another program has changed the story. It looks first, so a change that comes between that look and the rename is lost. Nothing is ever merged.
 - Paragraphs are separated by blank lines, and compared exactly, apart from white space at the ends of lines. So a carried paragraph that the next holder rewords is listed as stranded.

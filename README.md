@@ -70,7 +70,7 @@ The proofs cover what one process decides, and which calls it makes. They don't 
 
 **Drafts**
 - The draft to carry is that of the last holder to have opened one, unless they discarded it while they had the story.
-- A new draft starts as that one, which is first copied for review. It's only passed over if it has nothing new, can't be read whole, or grew from another version of the story. Telling which version it grew from is only tested.
+- A new draft starts as that one, which is first copied for review. It's only passed over if it has nothing new, is blank or can't be read whole, or grew from another version of the story. Telling which version it grew from is only tested.
 - Vim's copy of the typing is preferred to the written draft, unless it's blank or the draft's file has a later time. Making that copy, and dropping it at `:q!`, are only tested.
 - A draft only counts as whole if it was set aside at the handover, or else if its editor wasn't found to be cut off, and it's vim's copy or Linux said that nobody had it open for writing. Any other that's carried is marked for a warning. Setting a draft aside, telling that an editor was cut off, and printing the warning are only tested.
 - A paragraph of a turn is found stranded exactly if it isn't in the story, wasn't in the story as that turn or a later one left it, isn't in the holder's draft, and hasn't been dismissed. Every turn is looked at, and one that can't be read counts as a problem. Reading the drafts, splitting them into paragraphs, leaving a carried paragraph to the turn that wrote it, and printing the list are only tested.

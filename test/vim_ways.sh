@@ -4,8 +4,9 @@
 set -eu
 . "$(dirname "$0")/vim_helpers"
 
+# is_carried [DEADLINE]
 is_carried() {
-  take_as_bob --deadline 1s
+  take_as_bob --deadline "${1-1s}"
   cmp three opened
   cmp two desk/flood.md
 }
@@ -33,7 +34,7 @@ ended_by() {
   type_third Ann
   sleep 10
   eval "$1"
-  is_carried
+  is_carried 20s
   told Bob 'after Ann was cut off'
   told Bob 'check how it ends'
   test "$(stranded_by)" = 'Ann 1 The mayor has resigned.'
@@ -52,14 +53,14 @@ stored_as() {
   left_after ''
 }
 
-# rewritten_by KEYS: the keys write the draft with "stayed", and then vim is suspended at once.
+# rewritten_by KEYS: the keys write "stayed" to the draft, and make `written`. Vim is then suspended.
 rewritten_by() {
   open_vim Ann
   type_third Ann
   sleep 10
   sed -i s/resigned/stayed/ three
   press Ann "\\033$1"
-  wait_for cmp -s three desk/.flood.md.handover/turns/1/draft*/flood.md
+  wait_for test -e written
   kill -STOP $wrapper $vim
   is_carried
 }
@@ -126,8 +127,8 @@ for format in 'iconv -t latin1' 'sed "s/$/\r/"' 'sed "1s/^/\xef\xbb\xbf/"'; do
   side_by_side stored_as "$format"
 done
 
-side_by_side rewritten_by ':s/resigned/stayed/ | noautocmd w\r'
-side_by_side rewritten_by ':!cp three %%\r'
+side_by_side rewritten_by ':s/resigned/stayed/ | noautocmd w | call writefile([], "written")\r'
+side_by_side rewritten_by ':!cp three %% && touch written\r'
 side_by_side quits_by ':cq\r' 1
 side_by_side quits_by 'ZQ' 0
 side_by_side quits_by ':bdelete!\r:q\r' 0
