@@ -91,6 +91,16 @@ quits_late_by() {
   test "$(stranded_by)" = 'Ann 1 The mayor has resigned.'
 }
 
+# saves_by KEYS: what's written is published, and typing that came after it isn't.
+saves_by() {
+  open_vim Ann
+  type_third Ann
+  press Ann "\\033$1"
+  exits Ann 0
+  cmp three desk/flood.md
+  test -z "$(stranded)"
+}
+
 # A vi that isn't vim gets no option that it doesn't know.
 another_vi() {
   printf '#!/bin/sh\ncase $1 in -*) exit 1; esac\ncp three "$1"\n' > vi
@@ -129,6 +139,9 @@ done
 
 side_by_side rewritten_by ':s/resigned/stayed/ | noautocmd w | call writefile([], "written")\r'
 side_by_side rewritten_by ':!cp three %% && touch written\r'
+side_by_side saves_by ':wq\r'
+side_by_side saves_by 'ZZ'
+side_by_side saves_by ':w\roUnwritten.\033:q!\r'
 side_by_side quits_by ':cq\r' 1
 side_by_side quits_by 'ZQ' 0
 side_by_side quits_by ':bdelete!\r:q\r' 0
