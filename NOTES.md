@@ -1,13 +1,12 @@
 # Notes
 
 ## Open questions
-- **Must typing be kept in a vim that was built without timers, such as Debian's vim.tiny?** Here it isn't, since that vim can't run the script. It counts as another editor, and its user isn't told.
-- **May `handover save` publish a carried draft that the new holder hasn't written?** Here it may if the draft's author wrote it, as it always could, and not if they only typed it. A stricter reading of "never publishes text that I haven't written" would refuse both.
+- **Should a parked paragraph return if someone else has published the same words meanwhile, and a correction has since cut or changed them?** Here it does, since a merge only compares the three texts that the rule names, and neither the draft's starting version nor the present text has that paragraph. It isn't published until the new holder writes the draft.
 
 ## Rules that must always hold
 1. Once a story has been taken from me, nothing that my session does can overwrite it, wherever that session was suspended, and even if the hidden folder is deleted.
 2. A paragraph that I wrote to my draft, and that didn't reach the story, is kept for the desk to review, until the hidden folder is deleted.
-3. When I take a story over, I start from the last holder's unsaved draft.
+3. When I take a story over without `--from-saved`, I start from the last holder's unsaved draft, with any parked drafts merged into it.
 4. A correction gets the story before any routine edit, and nobody of my rank who asked after me gets it before me.
 5. No holder who is away, suspended or dead keeps the story past my deadline and one moment.
 6. The story isn't taken from me before someone's deadline has passed, unless my wrapper yields it.
@@ -15,6 +14,9 @@
 8. No session from before a deletion of the hidden folder can change the story, or a later session's draft, turn or place in line.
 9. What I typed in vim and left alone for 10 seconds reaches the next holder or the desk, unless I throw it away while the story is mine.
 10. My session never publishes text that has only been typed, by me or by the last holder.
+11. A turn that I open with `--from-saved` never publishes anyone else's unsaved text.
+12. Resuming a parked draft never undoes a saved correction.
+13. Whatever crashes, my parked draft waits until it's resumed, and is resumed only once. Each paragraph that I added is then in the new draft or kept for the desk.
 
 ## Other rules
 - The only ranks are `correction` and `routine`. Breaking news is a short deadline.
@@ -25,16 +27,23 @@
 - A request lasts as long as its process, so Ctrl-C withdraws it. A suspended request keeps its place. If its turn comes and is taken before it wakes, it exits with 3.
 - A draft is carried as it was when its author was told that the turn was over, however much later the story is next opened.
 - Older typing never replaces a later write, even another program's. If a reporter has both written and typed, the newer is carried, and the desk sees the paragraphs of both. A buffer that was emptied and not written doesn't count.
+- A vim that was built without timers, such as Debian's vim.tiny, is another editor, and its user isn't told.
 - A vim that's killed, gets a hangup or loses its terminal has been cut off, and hasn't discarded its draft.
-- A killed session's draft is carried to whoever opens the story next, however much later.
-- Quitting without writing saves nothing, so a carried draft stays unsaved and is carried on. `handover save` does publish a carried draft that its author had written. One that was only typed has nothing new to save until the new holder writes it.
+- A killed session's draft is carried, or parked, by whoever opens the story next, however much later.
+- Quitting without writing saves nothing, so a carried draft stays unsaved and is carried on. `handover save` may publish a carried draft that its author wrote, though the new holder hasn't. One that was only typed has nothing new to save until the new holder writes it.
 - An editor that exits with an error, as by vim's `:cq`, discards the draft. It isn't carried, but it's kept for review.
 - A draft isn't carried if it's empty or only white space, its editor is in the middle of writing it, or the story has changed since it was begun. It's kept for review.
 - A draft that can't be checked for being whole is still carried, with a warning to check how it ends. That's every draft whose session was cut off, and every written draft of another user, since Linux doesn't say whether that's being written. One that its own session set aside at a handover needs no warning. The warning goes on with the text until someone changes it.
+- `--from-saved` parks just the draft that would have been carried, as it was handed over. It goes by the name of the turn that last had it, and its paragraphs are listed under whoever wrote them. If it can't be set aside, as on a full disk, the edit fails and the draft is still to be carried.
+- The next edit without `--from-saved` resumes every parked draft, newest first. One that its user may not read, or that can't be read, stays parked, and they're told why.
+- A resumed draft has nothing new to save until a holder writes it, even if it's carried on. If it's discarded, it isn't parked again. A parked draft's warning to check how it ends goes to whoever resumes it, and not to whoever parks it.
+- The paragraphs that a user is told were left out are those that the resumed drafts added and the new draft lacks, each counted once. A removal or a move that's left out isn't counted.
+- In a merge, neighbouring paragraphs that the present text replaced count as one, so an addition from between them follows all that replaced them. A draft's change to white space alone is only kept if the draft returns byte for byte.
+- When an edit has a draft carried, left behind, parked or resumed, vim shows the opening messages on its own screen.
 - A save is refused with exit code 1 if the draft is empty or only white space, or Linux says for half a second that it's open for writing. A refused `handover save` doesn't end the turn. A turn that's over still gets 3, and an unchanged draft still has nothing new to save.
-- A save is refused if another program has changed the story. It looks first, so a change that comes between that look and the rename is lost. Nothing is ever merged.
+- A save is refused if another program has changed the story. It looks first, so a change that comes between that look and the rename is lost. A save never merges.
 - Paragraphs are separated by blank lines, and compared exactly, apart from white space at the ends of lines. So a carried paragraph that the next holder rewords is listed as stranded.
-- Dismissing a paragraph only takes it off the list. It's still carried with its draft, and stays off the list when it is. The program never removes a draft or the ledger.
+- Dismissing a paragraph only takes it off the list. It's still carried or resumed with its draft, and stays off the list when it is. The program never removes a draft or the ledger.
 - Deleting a story's hidden folder ends all of its sessions. A waiting `edit` exits with 3, and so do `handover save` and `handover yield`. An open editor stays open, and its user is told to keep their text elsewhere. The drafts are gone, and turns start again from 1.
 - A story is a regular file directly in the desk's folder, whose name doesn't begin with a dot. A link is refused. A missing story is created by its first save. A name of more than 245 bytes is too long, and `handover desk` leaves such a file out unless it's named.
 - Write access to the desk's folder is what lets someone edit a story, even a read-only one. A turn's drafts are closed to those who couldn't read the story when it began, so they aren't carried or shown to them. They stay closed when a private story is shared, and a colleague's `handover desk` then reports those turns and exits with 1. Who has a story isn't hidden.
