@@ -1,0 +1,115 @@
+// Makes a parked draft's changes to the present text. It uses no ports.
+//
+// Throughout, `base` is the version that the draft grew from.
+import diff
+import ./layout { Layout, Plan }
+import ./paragraphs { Paragraph }
+
+pub fn merge(base: [u8], draft: [u8], present: [u8]) -> List<u8> {
+  claim if present == base { result == draft }
+
+  if present == base { return copy draft }
+  (drafted, target) = (Layout.of(draft), Layout.of(present))
+  target.apply(plan(Layout.of(base).paragraphs, drafted.paragraphs, target.paragraphs), drafted)
+}
+
+// A run of neighbouring paragraphs: base[from..to] became text[new_from..new_to].
+data Change { from: Int, to: Int, new_from: Int, new_to: Int }
+
+fn changes(base: [Paragraph], text: [Paragraph]) -> List<Change> {
+  var found = List<Change>(), from = 0, new_from = 0
+  for item in diff.items(base, text) + [:same(base.size, text.size)] {
+    :same(to, new_to) = item else continue
+    if from < to or new_from < new_to { found.push(Change { from, to, new_from, new_to }) }
+    from = to + 1
+    new_from = new_to + 1
+  }
+
+  found
+}
+
+// Returns where one of the draft's changes goes in the present text, whose own changes are `made`,
+// or none if it clashes with one of those.
+fn place(change: Change, made: [Change]) -> Int? {
+  earlier = made.partition_point(other => other.from < change.from or other.to <= change.from)
+  nearest = made[max(earlier - 1, 0)..].first_items(2)
+  if change.from < change.to
+      and nearest.any(other => other.from < change.to and change.from < other.to) {
+    return none
+  }
+
+  last = made[..earlier].last() else return change.from
+  last.new_to + max(change.from - last.to, 0)
+}
+
+fn has_moved_any(base: [Paragraph], text: [Paragraph], made: [Change]) -> Bool {
+  removed = Set.of(made.flat_map(change => copy base[change.from..change.to]))
+  made.any(change => text[change.new_from..change.new_to].any(paragraph => removed.has(paragraph)))
+}
+
+// A number for each paragraph, which starts as how many copies of it there are.
+type Tally { counts: Map<Paragraph, Int> = Map() }
+
+fn Tally.of(paragraphs: [Paragraph]) -> Tally {
+  var tally = Tally {}
+  for paragraph in paragraphs { tally.add(paragraph) }
+  tally
+}
+
+fn Tally.count(self, paragraph: Paragraph) -> Int { @counts.get(paragraph) else 0 }
+
+fn Tally.add(edit self, paragraph: Paragraph) { @counts.increment(paragraph) }
+
+// Returns false if there's none left.
+fn Tally.use_one(edit self, paragraph: Paragraph) -> Bool {
+  if @count(paragraph) <= 0 { return false }
+  @counts[paragraph] -= 1
+  true
+}
+
+// How many copies of each paragraph the draft may add. That's none of one that the present text has
+// dropped, and otherwise as many as it has more than the present text.
+fn room_to_add(base: [Paragraph], draft: [Paragraph], present: [Paragraph]) -> Tally {
+  (had, has) = (Tally.of(base), Tally.of(present))
+  var room = Tally {}, unmatched = copy has
+  for paragraph in draft {
+    is_dropped = has.count(paragraph) < had.count(paragraph)
+    if not is_dropped and not unmatched.use_one(paragraph) { room.add(paragraph) }
+  }
+
+  room
+}
+
+fn plan(base: [Paragraph], draft: [Paragraph], present: [Paragraph]) -> Plan {
+  made = changes(base, present)
+
+  // A move is a removal and an addition. A paragraph stays where it is if its addition clashes, or
+  // if the present text has an order of its own, which a move could undo.
+  is_reordered = has_moved_any(base, present, made)
+  var placed = List<(Change, Int)>(), staying = Tally {}
+  for change in changes(base, draft) {
+    found = place(change, made)
+    if found is some(at) { placed.push((change, at)) }
+    if found is none or is_reordered {
+      for paragraph in draft[change.new_from..change.new_to] { staying.add(paragraph) }
+    }
+  }
+
+  var room = room_to_add(base, draft, present), removed = Set<Int>()
+  for (change, start) in placed {
+    for at in start..start + change.to - change.from {
+      if staying.use_one(present[at]) { continue }
+      removed.add(at)
+      room.add(present[at])
+    }
+  }
+
+  var added = List<layout.Addition>()
+  for (change, before) in placed {
+    for source in change.new_from..change.new_to {
+      if room.use_one(draft[source]) { added.push(layout.Addition { source, before }) }
+    }
+  }
+
+  Plan { removed, added }
+}

@@ -1,0 +1,161 @@
+// Each character is a paragraph.
+fn text_of(letters: Str) -> Text { letters.char_list().map(letter => "{letter}\n").join("\n") }
+
+fn merged(base: Str, draft: Str, present: Str) -> Text {
+  text = merge(text_of(base).bytes, text_of(draft).bytes, text_of(present).bytes).utf8_lossy()
+  letters = text.replace("\n", "")
+  expect text == text_of(letters)
+  letters
+}
+
+test "changes that only adjoin don't clash" {
+  expect merged("abc", "Abxc", "aBc") == "ABxc"
+  expect merged("abc", "aBc", "axbyc") == "axByc"
+  expect merged("abc", "bc", "ac") == "c"
+}
+
+test "a change is left out whole if the present text changed any of it, or added within it" {
+  expect merged("abc", "aBcx", "aYc") == "aYcx"
+  expect merged("abc", "ABc", "aYc") == "aYc"
+  expect merged("abc", "c", "aybc") == "aybc"
+  expect merged("abc", "aBxc", "aBc") == "aBc"
+}
+
+test "an addition follows what it followed, or whatever replaced that" {
+  expect merged("abc", "abxc", "aYZc") == "aYZxc"
+  expect merged("abc", "abxc", "ac") == "axc"
+  expect merged("abc", "axbc", "aYc") == "axYc"
+  expect merged("abc", "axbc", "YZc") == "YZxc"
+  expect merged("abc", "xabc", "Ybc") == "xYbc"
+  expect merged("abc", "xabcz", "wabcy") == "wxabcyz"
+  expect merged("", "x", "y") == "yx"
+}
+
+test "a paragraph that both added appears once" {
+  expect merged("ab", "abxy", "abx") == "abxy"
+  expect merged("ab", "abx", "xab") == "xab"
+}
+
+test "a paragraph that the present text has dropped doesn't come back" {
+  expect merged("abcd", "acdb", "aBcd") == "aBcd"
+  expect merged("abcd", "abcdb", "acd") == "acd"
+  expect merged("abcbd", "acbdb", "acbd") == "acbd"
+}
+
+test "a move is made whole or not at all, and never over the present text's own order" {
+  expect merged("abcd", "bcda", "abCd") == "bCda"
+  expect merged("abcde", "cdea", "aBcde") == "aBcde"
+  expect merged("abcd", "bca", "abcD") == "abcD"
+  expect merged("abcde", "acdebx", "bacde") == "bacdex"
+}
+
+test "a paragraph may be repeated" {
+  expect merged("a*b*c", "a*b*c*d", "A*b*c") == "A*b*c*d"
+  expect merged("a*b*c", "a*b", "b*c") == "b"
+}
+
+test "a byte-order mark doesn't disguise a corrected headline" {
+  (base, draft) = ("\u{feff}a\n\nb\n\nc\n", "\u{feff}b\n\nc\n\na\n")
+  expect merge(base.bytes, draft.bytes, "\u{feff}A\n\nb\n\nc\n").utf8_lossy()
+    == "\u{feff}A\n\nb\n\nc\n"
+}
+
+test "a correction of white space stays" {
+  expect merge("a\r\n\r\nb\r\n", "a\r\n\r\nB\r\n", "a  \n\n\nb\n").utf8_lossy() == "a  \n\n\nB\r\n"
+}
+
+// A plain model of the rules, for texts in which nothing is moved or repeated. A side says which of
+// the base's four paragraphs it keeps, and at which of the five places it has a new one.
+data Side { keeps: [Bool; 4], adds: [Bool; 5] }
+
+// What the side has at a place. New paragraphs count as being at the start of their run.
+fn Side.new_at(self, at: Int, names: Str) -> Text {
+  if at > 0 and not @keeps[at - 1] { return "" }
+  var found = ""
+  for later in at..=@run_end(at) {
+    if @adds[later] { found.add(names[later..later + 1]) }
+  }
+
+  found
+}
+
+fn Side.run_start(self, at: Int) -> Int {
+  (@keeps[..at].find_last_where(is_kept => is_kept) else -1) + 1
+}
+
+fn Side.run_end(self, at: Int) -> Int { at + (@keeps[at..].find(true) else (4 - at)) }
+
+fn Side.letters(self, names: Str) -> Text {
+  var letters = ""
+  for at in 0..=4 {
+    letters.add(@new_at(at, names))
+    if at < 4 and @keeps[at] { letters.add("abcd"[at..at + 1]) }
+  }
+
+  letters
+}
+
+fn clashes(draft: Side, present: Side, at: Int) -> Bool {
+  (start, end) = (draft.run_start(at), draft.run_end(at))
+  start < end and (present.keeps[start..end].has(false) or present.adds[start + 1..end].has(true))
+}
+
+fn modeled(draft: Side, present: Side) -> Text {
+  var letters = ""
+  for at in 0..=4 {
+    theirs = present.new_at(at, "VWXYZ")
+    ours = if clashes(draft, present, at) { "" } else { draft.new_at(at, "vwxyz") }
+    replaces_next = at < 4 and not present.keeps[at]
+    letters.add(if replaces_next { ours + theirs } else { theirs + ours })
+    if at < 4 and present.keeps[at] and (draft.keeps[at] or clashes(draft, present, at)) {
+      letters.add("abcd"[at..at + 1])
+    }
+  }
+
+  letters
+}
+
+test "a merge agrees with a plain model" (pairs: List<(Side, Side)>) {
+  for (draft, present) in pairs {
+    expect merged("abcd", draft.letters("vwxyz"), present.letters("VWXYZ"))
+      == modeled(draft, present)
+  }
+}
+
+// Every text of up to four paragraphs, out of four.
+fn small_texts() -> List<Text> {
+  var texts: List<Text> = [""], done = 0
+  while texts[done].size < 4 {
+    for letter in "abcx".chars { texts.push("{texts[done]}{letter}") }
+    done += 1
+  }
+
+  texts
+}
+
+fn shared_order(letters: Str, others: Str) -> List<Char> {
+  letters.char_list().filter(letter => others.contains("{letter}"))
+}
+
+fn has_repeats(letters: Str) -> Bool { Set.of(letters.bytes).size < letters.size }
+
+test "however paragraphs are moved or repeated, no correction is undone and nothing is doubled" {
+  set_time_limit(120s)
+  base = each("abc", "aba", "aab")
+  draft = each(small_texts())
+  for present in small_texts() {
+    result = merged(base, draft, present)
+    for letter in ["a", "b", "c", "x"] {
+      (had, drafted) = (base.count(letter), draft.count(letter))
+      (has, got) = (present.count(letter), result.count(letter))
+      expect has - had <= got <= if has < had { has } else { max(has, drafted) }
+      if drafted >= had and has >= had { expect got >= has }
+    }
+
+    if draft == base { expect result == present }
+    if not [base, draft, present].any(has_repeats)
+        and shared_order(base, present) != shared_order(present, base) {
+      expect shared_order(result, present) == shared_order(present, result)
+    }
+  }
+}
