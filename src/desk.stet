@@ -61,6 +61,7 @@ fn roster_lines(name: Str, roster: Roster, now: Millis) -> List<Text> {
     lines.push("  waiting {place + 1}: {request.who.name} ({request.who.rank.name}{plea})")
   }
 
+  for parked in roster.parked { lines.push("  parked: {parked.title()}") }
   lines
 }
 

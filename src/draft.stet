@@ -7,6 +7,7 @@
 //     carried         the unsaved paragraphs that it started with, which an earlier turn has kept
 //     saving          the text of a save that's under way, which then becomes `base`
 //     sealed          the draft as it was handed over, or empty if it wasn't whole then
+//     parked-N        the draft as turn N parked it, with the version it grew from in parked-N-base
 //     finished        is there if the editor was quit normally, and its draft wasn't saved
 //     unchecked/HASH  the text that it started with, if that came with a warning
 //     unwritten/HASH  a text that it started with or handed on, if that had only been typed
@@ -247,6 +248,13 @@ pub fn Draft.seal(self) {
 
 // Stores a durable copy that the editor can't change.
 pub fn Draft.keep(self, text: [u8]) { @store("kept", text) }
+
+// Stores the text for turn `by` to park. Each turn has its own names, since one that was superseded
+// while it did this may wake and finish.
+pub fn Draft.park(self, by: Turn, text: [u8], base: [u8]) {
+  @write("parked-{by}", text)
+  @write("parked-{by}-base", base)
+}
 
 // What a later holder has to know about a text. It goes on with it, until someone changes it.
 pub type Caveat = unchecked | unwritten

@@ -132,6 +132,7 @@ data Edit {
   rank: Rank = :routine,     // corrections go ahead of routine edits
   deadline: Deadline = 30s,  // how long the holder has to answer
   idle: Idle = 2m,           // once it's yours, yield on request if you've been away this long
+  from_saved: Bool,          // start from the saved story, and park any unsaved draft
   name: Text?,               // what colleagues see you as (default: $USER)
 }
 
@@ -147,6 +148,7 @@ Edit is cli.Cli {
   rank as "--rank",
   deadline as "--deadline DURATION",
   idle as "--idle DURATION",
+  from_saved as "--from-saved",
   name as "--as NAME"
 }
 
@@ -159,6 +161,7 @@ fn run(folder: Path, command: Command) -> Outcome {
     command is :edit_story(_, given)
       and options.rank == given.rank
       and options.deadline == given.deadline.ms()
+      and options.from_saved == given.from_saved
   }
 
   desk = io.Folder.open_to_edit(folder)
@@ -170,6 +173,7 @@ fn run(folder: Path, command: Command) -> Outcome {
         rank: given.rank,
         deadline: given.deadline.ms(),
         idle: given.idle,
+        from_saved: given.from_saved,
         editor: EditorCommand.from_env(),
         own_umask: permissions.adopt(desk),
       }

@@ -8,8 +8,8 @@ import server/scenarios {
 }
 import ./paragraphs
 import ./newsroom {
-  Keyboards, Typed, delete_hidden_folder, draft, draft_file, fake_editor, from_turn, keys, open,
-  story,
+  Keyboards, Typed, delete_hidden_folder, desk, draft, draft_file, fake_editor, from_turn, keys,
+  open, story, stranded,
 }
 
 with Keyboards = Typed.new()
@@ -249,17 +249,6 @@ test "save and yield need a session" with scenarios {
       stderr: "handover: run this from an editor that `handover edit` started\n",
     }
   })
-}
-
-fn desk() -> Text {
-  result = run_command("desk")
-  expect result.exit_code == 0 and result.stderr == ""
-  result.stdout
-}
-
-// The lines of the stranded paragraphs that the desk sees.
-fn stranded() -> List<Text> {
-  desk().lines().filter_map(line => copy line.strip_prefix("    | "))
 }
 
 test "the desk sees who has each story, and who is waiting" with scenarios {

@@ -1,7 +1,7 @@
 // Helpers for tests that run the real main on a simulated machine.
 import io
 import tasks
-import server/scenarios { HostProcess, read_file, start_command, wait }
+import server/scenarios { HostProcess, read_file, run_command, start_command, wait }
 
 // What each colleague has typed, and their editor hasn't read yet.
 pub shared port Keyboards = Typed { press, next }
@@ -38,6 +38,10 @@ pub fn fake_editor() -> u8 {
       match command.cut(' ') {
         ("add", some(paragraph)) => buffer.add("\n{paragraph}\n")
         ("replace", some(paragraph)) => buffer = "{paragraph}\n"
+        ("change", some(words)) => {
+          (from, some(to)) = words.cut(' ') else panic("two words")
+          buffer = buffer.replace(from, to)
+        }
         ("pause", _) => {
           io.save("{beside}/.typed-{copies + 1}", buffer)
           io.remove("{beside}/.typed-{copies}")
@@ -105,6 +109,17 @@ pub fn draft(turn: Int) -> Text? { read_file(draft_file(turn)) }
 pub fn from_turn(turn: Int, command: Str) -> Text {
   session = session_of(turn) else panic("that turn has an editor")
   "HANDOVER_STORY=flood.md HANDOVER_TURN={turn} HANDOVER_SESSION={session} {command}"
+}
+
+pub fn desk() -> Text {
+  result = run_command("desk")
+  expect result.exit_code == 0 and result.stderr == ""
+  result.stdout
+}
+
+// The lines of the stranded paragraphs that the desk sees.
+pub fn stranded() -> List<Text> {
+  desk().lines().filter_map(line => copy line.strip_prefix("    | "))
 }
 
 pub fn delete_hidden_folder() { io.remove_tree("./.flood.md.handover") }

@@ -78,6 +78,12 @@ pub table Ending | told: Str {
   vanished       | "was cut off"
 }
 
+// The draft that `name` had in `turn`, which turn `by` set aside. It's unchecked if it came with a
+// warning.
+pub data Parked { turn: Turn, name: Text, by: Turn, is_unchecked: Bool }
+
+pub fn Parked.title(self) -> Text { "{@name}'s draft from turn {@turn}" }
+
 pub type Seat = unused | held(Holder) | released(Holder, Ending)
 
 pub type Roster {
@@ -87,6 +93,7 @@ pub type Roster {
   // turn never opened one, so this isn't always the last turn.
   pub readonly draft_to_carry: Turn? = none,
   pub readonly last_ticket: Int = 0,
+  pub readonly parked: List<Parked> = [],  // The oldest is first.
 }
   claim every request in @queue { request.ticket <= @last_ticket }
   // allow(slow-guard): each request is a running process, so the queue stays short.
@@ -129,6 +136,8 @@ pub type Roster {
   }
   // The draft to carry stays through any takeover, until a holder opens another or discards it.
   claim every method except [mark_opened, release] { @draft_to_carry == old @draft_to_carry }
+  // A parked draft waits through every takeover, discard and death of a session.
+  claim every method except [mark_opened] { @parked == old @parked }
 
 pub Roster is Json { is_saved = true }
 
@@ -254,16 +263,22 @@ pub fn Roster.grant(edit self, now: Millis) {
   @queue = @queue.map(request => Request { ..request, moment_asked: none })
 }
 
-// Records that this session's draft is ready, unless its turn is over already.
-pub fn Roster.mark_opened(edit self, session: SessionId) {
+// Records that this session's draft is ready, and any draft that it `parks`, unless its turn is
+// over already.
+pub fn Roster.mark_opened(edit self, session: SessionId, parks: Parked? = none) {
   claim @seat == old @seat and @queue == old @queue
   claim if @is_held_by(session) {
-    @draft_to_carry is some(turn) and turn == @last_turn()
+    @draft_to_carry is some(turn)
+      and turn == @last_turn()
+      and @parked == if parks is some(added) { old @parked + [added] } else { old @parked }
   } else {
-    @draft_to_carry == old @draft_to_carry
+    @draft_to_carry == old @draft_to_carry and @parked == old @parked
   }
 
-  if @seat is :held(holder) and holder.who.session == session { @draft_to_carry = holder.turn }
+  if @seat is :held(holder) and holder.who.session == session {
+    @draft_to_carry = holder.turn
+    if parks is some(added) { @parked.push(added) }
+  }
 }
 
 // Ends this session's turn. It does nothing if the turn is over already.

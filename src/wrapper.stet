@@ -8,6 +8,7 @@ import ./editor { Editor, EditorCommand }
 import ./ledger { Ledger }
 import ./messages { interrupt, say }
 import ./outcome { Outcome, deletion_notice, report_deletion, report_save, unless_deleted }
+import ./parking
 import ./permissions { Umask }
 import ./presence
 import ./roster { Colleague, Ending, Holder, Millis, Rank, Request, Roster }
@@ -24,6 +25,7 @@ pub data Options {
   rank: Rank,
   deadline: Millis,
   idle: Duration,
+  from_saved: Bool,
   editor: EditorCommand,
   own_umask: Umask,
 }
@@ -108,15 +110,22 @@ fn Wrapper.open_draft(edit self, holder: Holder) -> Bool {
   claim before Roster.answer(_, id, is_here, _) { id == holder.who.session and is_here }
 
   // The draft to carry is looked up while this turn lasts, and it's what the new draft starts as.
+  // An edit of the saved story starts as just that.
   claim before carry.unsaved_draft(_, roster, _) { roster.is_held_by(holder.who.session) }
   claim before Draft.create(_, author, base, text) {
     author == holder
       and last carry.unsaved_draft(current: base) returned carried
-      and text == if carried is :unsaved(unsaved, _) { unsaved } else { base }
+      and last Story.text returned base
+      and text
+        == if not old @options.from_saved and carried is :unsaved(unsaved, _) {
+          unsaved
+        } else {
+          base
+        }
   }
 
   // The new draft takes the old one's place as soon as it's whole, and no sooner.
-  claim before Roster.mark_opened(_, id) { id == holder.who.session and Draft.create returned _ }
+  claim before Roster.mark_opened(_, id, _) { id == holder.who.session and Draft.create returned _ }
   claim if succeeds and result { Roster.mark_opened called }
 
   // Those who are still waiting get their answer first, since opening may outlast a short deadline.
@@ -127,12 +136,17 @@ fn Wrapper.open_draft(edit self, holder: Holder) -> Bool {
 
   current = @story.text()
   carried = carry.unsaved_draft(@story, @ledger.roster, current)
-  Draft.create(@story, holder, current, if carried is :unsaved(text, _) { text } else { current })
-  if carried is :unsaved(text, caveats) {
-    for caveat in caveats { Draft.of(@story, holder).mark(caveat, text) }
+  opening = if @options.from_saved {
+    parking.park(@story, @ledger.roster, holder.turn, carried, current)
+  } else {
+    parking.carry_on(carried)
   }
 
-  @ledger.change(@story, (edit roster) => roster.mark_opened(holder.who.session))
+  text: [u8] = if opening.text is some(unsaved) { unsaved } else { current }
+  Draft.create(@story, holder, current, text)
+  for caveat in opening.caveats { Draft.of(@story, holder).mark(caveat, text) }
+
+  @ledger.change(@story, (edit roster) => roster.mark_opened(holder.who.session, opening.parks))
   if not @ledger.roster.is_held_by(holder.who.session) { return false }
 
   after = if holder.follows is some(former) {
@@ -142,17 +156,7 @@ fn Wrapper.open_draft(edit self, holder: Holder) -> Bool {
   }
 
   say("you have {@story.name}, as turn {holder.turn}{after}")
-  match carried {
-    :nothing => {}
-    :unsaved(_, caveats) => {
-      say("you are starting from a draft that hasn't been saved")
-      if caveats.has(:unchecked) {
-        say("check how it ends, since it may be only partly written")
-      }
-    }
-    :left_behind(why) => say("the last draft is kept for review, and isn't carried along: {why}")
-  }
-
+  for message in opening.news { say(message) }
   true
 }
 
