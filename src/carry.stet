@@ -80,5 +80,6 @@ fn take_up(former: Draft, current: [u8]) -> Carried {
   var caveats = List<Caveat>()
   if not is_checked or former.is_marked(:unchecked, text) { caveats.push(:unchecked) }
   if former.is_marked(:unwritten, text) { caveats.push(:unwritten) }
+  if former.hands_on_resumed(text) { caveats.push(:resumed) }
   :unsaved(text, caveats)
 }

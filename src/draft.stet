@@ -11,6 +11,8 @@
 //     finished        is there if the editor was quit normally, and its draft wasn't saved
 //     unchecked/HASH  the text that it started with, if that came with a warning
 //     unwritten/HASH  a text that it started with or handed on, if that had only been typed
+//     resumed/HASH    the text that it started with, if that was resumed and nobody had written it
+//     still-resumed   is there if it then ended without a write
 //     kept/HASH       copies of the draft from when it was handed over, or couldn't be saved
 //     reviewed/HASH   the paragraphs that the desk has dismissed
 //
@@ -220,6 +222,9 @@ pub fn Draft.read_to_carry(self) -> Reading {
   claim before Draft.look { last Draft.unwritten_text returned none }
 
   if @sealed_text() is some(sealed) { return sealed_reading(sealed) }
+
+  // This is recorded before the text is read or sealed, since a late write would hide it.
+  if @is_unwritten_since_resumed() { @write("still-resumed", []) }
   Look { text, is_being_written } = if @unwritten_text() is some(typed) {
     @mark(:unwritten, typed)
     Look { text: typed, is_being_written: false }
@@ -256,8 +261,19 @@ pub fn Draft.park(self, by: Turn, text: [u8], base: [u8]) {
   @write("parked-{by}-base", base)
 }
 
-// What a later holder has to know about a text. It goes on with it, until someone changes it.
-pub type Caveat = unchecked | unwritten
+// `base` is the version of the story that the text grew from.
+pub data Parcel { text: List<u8>, base: List<u8> }
+
+pub fn Draft.parked_by(self, by: Turn) -> Parcel {
+  Parcel {
+    text: @story.turns.read(@path("parked-{by}")),
+    base: @story.turns.read(@path("parked-{by}-base")),
+  }
+}
+
+// What a later holder has to know about a text. It goes on with it until someone changes it, or for
+// `resumed`, until a holder writes it.
+pub type Caveat = unchecked | unwritten | resumed
 
 pub fn Draft.mark(self, caveat: Caveat, text: [u8]) { @store(caveat.name, text) }
 
@@ -273,6 +289,21 @@ pub fn Draft.is_marked(self, caveat: Caveat, text: [u8]) -> Bool {
 // Whether this is someone else's typing, which was carried here and hasn't been written since.
 fn Draft.is_only_typed(self, text: [u8]) -> Bool {
   @marked_at(:unwritten, text) is some(marked) and @stat() is some(file) and file.modified <= marked
+}
+
+fn Draft.is_unwritten_since_resumed(self) -> Bool {
+  @story.turns.stat(@path(Caveat.resumed.name)) is some(marks)
+    and @stat() is some(file)
+    and file.modified <= marks.modified
+}
+
+fn Draft.is_only_resumed(self, text: [u8]) -> Bool {
+  @is_unwritten_since_resumed() and @is_marked(:resumed, text)
+}
+
+// Whether the text to carry was resumed, and its holder didn't write it before the handover.
+pub fn Draft.hands_on_resumed(self, text: [u8]) -> Bool {
+  @read("still-resumed") is not none and @is_marked(:resumed, text)
 }
 
 pub fn Draft.mark_reviewed(self, paragraph: [u8]) { @store("reviewed", paragraph) }
@@ -320,6 +351,7 @@ pub type SaveResult =
   | being_written
   | blank
   | only_typed
+  | only_resumed
 
 // Saves the draft as the story. If it never can be saved, a copy is kept for review.
 pub fn Draft.save(self, edit ledger: Ledger) -> SaveResult {
@@ -363,6 +395,7 @@ fn Draft.try_to_publish(self, look: Look, edit ledger: Ledger, _lock: io.Lock) -
   if look.is_being_written == true { return :being_written }
   if is_blank(text) { return :blank }
   if @is_only_typed(text) { return :only_typed }
+  if @is_only_resumed(text) { return :only_resumed }
   if current != base { return :story_changed }
 
   @write("saving", text)

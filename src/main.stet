@@ -83,6 +83,9 @@ claim before session.publish(_, _, text) {
   last Draft.text returned some(text) and last Draft.is_only_typed(text: text) returned false
 }
 
+// Nor is it given a resumed draft that its holder hasn't written.
+claim before session.publish(_, _, text) { last Draft.is_only_resumed(text: text) returned false }
+
 // No ledger entry is replaced, and neither an entry nor a draft is removed.
 claim before io.Folder.rename_new(_, from, _, _, into) {
   is_hidden_in("staging/", from) and into is some(folder) and folder.name.ends_with("/ledger")

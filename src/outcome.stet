@@ -41,6 +41,10 @@ pub fn report_save(story: Story, saved: SaveResult) -> Outcome {
       say("nothing new to save: the draft that you started from was only typed, so write it first")
       :done
     }
+    :only_resumed => {
+      say("nothing new to save: the draft that you started from was resumed, so write it first")
+      :done
+    }
     :turn_over => {
       say("not saved: {story.name} has been handed over. Your draft is kept for review")
       :turn_over

@@ -1,9 +1,12 @@
-// Sets a draft aside for an edit of the saved story.
+// Sets a draft aside for an edit of the saved story, and gives it back to the next ordinary edit.
 //
-// The roster says which drafts are parked. That changes in the same entry that makes a new draft
-// the one to carry, so whatever crashes, a draft has either been parked or is still to be carried.
+// The roster says which drafts are parked. That only changes in the entry that makes a new draft
+// the one to carry, so no crash can leave a draft in both places, or in neither.
 import ./carry { Carried }
-import ./draft { Caveat, Draft }
+import ./draft { Caveat, Draft, Parcel }
+import ./layout { Layout }
+import ./merge { merge }
+import ./paragraphs { Paragraph }
 import ./roster { Parked, Roster, Turn }
 import ./story { Story }
 
@@ -12,12 +15,17 @@ pub data Opening {
   text: List<u8>? = none,
   caveats: List<Caveat> = [],
   parks: Parked? = none,
+  resumes: List<Turn> = [],
   news: List<Text> = [],
+}
+
+pub fn Opening.text_or(self, current: [u8]) -> [u8] {
+  if @text is some(unsaved) { unsaved } else { current }
 }
 
 const check_ending = "check how it ends, since it may be only partly written"
 
-pub fn carry_on(take carried: Carried) -> Opening {
+fn carry_on(take carried: Carried) -> Opening {
   match take carried {
     :nothing => Opening {}
     :unsaved(text, caveats) => {
@@ -39,7 +47,7 @@ pub fn park(
   take carried: Carried,
   current: [u8],
 ) -> Opening {
-  claim if succeeds { result.text is none }
+  claim if succeeds { result.text is none and result.resumes.is_empty() }
 
   // Just what would have been carried is parked, with its warning, and only once it's stored.
   claim if succeeds {
@@ -57,8 +65,70 @@ pub fn park(
 
   :unsaved(text, caveats) = carried else return carry_on(carried)
   turn = roster.draft_to_carry else panic("a draft was carried")
-  former = Draft.open(story, turn) else fail story.turns.error("{turn}", :missing)
+  former = former_draft(story, turn)
   former.park(by, text, current)
   parks = Parked { turn, name: former.owner().name, by, is_unchecked: caveats.has(:unchecked) }
   Opening { parks, news: ["{parks.title()} is parked, and you are starting from the saved story"] }
+}
+
+// Merges the parked drafts into what the turn would otherwise start from. As with a carried draft,
+// one that can't be read doesn't hold up the takeover.
+pub fn resume(story: Story, roster: Roster, take carried: Carried, current: [u8]) -> Opening {
+  // A draft only leaves the list if it has been read and merged.
+  claim every turn in result.resumes {
+    any read_parked(_, parked) returned stored {
+      parked.turn == turn and merge(base: stored.base, draft: stored.text) returned _
+    }
+  }
+
+  claim result.parks is none
+  claim if not result.resumes.is_empty() {
+    result.caveats.has(:resumed) and result.text is some(text) and last merge returned text
+  }
+
+  claim if result.resumes.is_empty() {
+    if old carried is :unsaved(text, _) { result.text == text } else { result.text is none }
+  }
+
+  var opening = carry_on(carried), added = Set<Paragraph>()
+  for parked in reverse roster.parked {
+    stored = read_parked(story, parked) catch e {
+      opening.news.push("{parked.title()} stays parked: {e}")
+      continue
+    }
+
+    opening.text = merge(stored.base, stored.text, opening.text_or(current))
+    opening.resumes.push(parked.turn)
+    opening.caveats.push_unique(:resumed)
+    opening.news.push("you are resuming {parked.title()}, which hasn't been saved")
+    if parked.is_unchecked {
+      opening.caveats.push_unique(:unchecked)
+      opening.news.push(check_ending)
+    }
+
+    added.extend(paragraphs.without(paragraphs_of(stored.text), paragraphs_of(stored.base)))
+  }
+
+  if not opening.resumes.is_empty() {
+    left_out = paragraphs.without(added.keys(), paragraphs_of(opening.text_or(current)))
+    opening.news.push(left_out_notice(left_out.size))
+  }
+
+  opening
+}
+
+fn read_parked(story: Story, parked: Parked) -> Parcel {
+  former_draft(story, parked.turn).parked_by(parked.by)
+}
+
+fn former_draft(story: Story, turn: Turn) -> Draft {
+  Draft.open(story, turn) else fail story.turns.error("{turn}", :missing)
+}
+
+fn paragraphs_of(text: [u8]) -> List<Paragraph> { Layout.of(text).paragraphs }
+
+table left_out_notice(count: Int) -> Text {
+  0    => "0 paragraphs were left out"
+  1    => "1 paragraph was left out, and is kept for review"
+  else => "{count} paragraphs were left out, and are kept for review"
 }

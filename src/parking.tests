@@ -99,3 +99,201 @@ test "a parked draft is named for its last turn, and its paragraphs for their wr
     expect stranded() == [bridge] and desk().contains("by Ann in turn 1")
   })
 }
+
+test "a resumed draft has nothing new to save until it's written" with scenarios {
+  in_newsroom(() => {
+    _ = open("Ann", "--idle 0s")
+    keys("Ann", "add {bridge}; {each("write", "pause")}")
+    _ = bob_corrects()
+    cy = open("Cy")
+    expect draft(3) == text_of([headline, two, river, bridge])
+    expect cy.stderr().contains("resuming Ann's draft from turn 1")
+    expect parked().is_empty() and stranded().is_empty()
+
+    refused = run_command(from_turn(3, "save"))
+    expect refused.exit_code == 0 and refused.stderr.contains("nothing new to save")
+    expect story() == text_of([headline, two, river])
+
+    keys("Cy", "write")
+    expect run_command(from_turn(3, "save")).exit_code == 0 and story() == draft(3)
+  })
+}
+
+test "a resumed draft that's carried on can be saved once a holder has written it" with scenarios {
+  in_newsroom(() => {
+    ann_hands_over(text_of([headline, twelve, river, bridge]))
+    _ = bob_corrects()
+    writer = each("Cy", "Di", "nobody")
+    for at, name in ["Cy", "Di"] {
+      process = open(name)
+      if name == writer { keys(name, "write") }
+      if each(true, false) {
+        process.signal(:kill)
+      } else {
+        yield_turn(at + 3)
+        keys(name, "write")  // This is too late to count.
+      }
+    }
+
+    _ = open("Ed")
+    expect run_command(from_turn(5, "save")).exit_code == 0
+    expect story().contains(bridge) == (writer != "nobody")
+  })
+}
+
+test "changes beside a correction are merged with it" with scenarios {
+  in_newsroom(() => {
+    ann_hands_over(text_of(["Flood hits city", twelve, bridge, river]))
+    _ = bob_corrects()
+    expect open("Cy").stderr().contains("0 paragraphs were left out")
+    expect draft(3) == text_of(["Flood hits city", two, bridge, river]) and stranded().is_empty()
+  })
+}
+
+test "a change to a corrected paragraph is left out, and stays stranded" with scenarios {
+  in_newsroom(() => {
+    reworded = "Twelve people were hurt, police said."
+    ann_hands_over(text_of([headline, reworded, river, bridge]))
+    _ = bob_corrects()
+    expect open("Cy").stderr().contains("1 paragraph was left out")
+    expect draft(3) == text_of([headline, two, river, bridge])
+    expect stranded() == [reworded] and desk().contains("by Ann in turn 1")
+  })
+}
+
+test "a corrected paragraph doesn't come back because the draft moved it" with scenarios {
+  in_newsroom(() => {
+    ann_hands_over(text_of([headline, river, twelve]))
+    _ = bob_corrects()
+    _ = open("Cy")
+    expect draft(3) is some(text)
+      and (text == text_of([headline, two, river]) or text == text_of([headline, river, two]))
+  })
+}
+
+test "several drafts are parked, and resumed from the newest" with scenarios {
+  in_newsroom(() => {
+    ann_hands_over(text_of([headline, twelve, river, bridge]))
+    _ = open("Bob", "--from-saved")
+    keys("Bob", "change Twelve Two; write")
+    yield_turn(2)
+
+    _ = open("Di", "--from-saved")
+    expect draft(3) == text_of([headline, twelve, river])
+    expect parked() == ["Ann's draft from turn 1", "Bob's draft from turn 2"]
+    keys("Di", "add Roads are shut.; write; exit 0")
+    expect story() == text_of([headline, twelve, river, "Roads are shut."])
+
+    expect open("Cy").stderr() == """
+      handover: you have flood.md, as turn 4, after Di finished
+      handover: you are resuming Bob's draft from turn 2, which hasn't been saved
+      handover: you are resuming Ann's draft from turn 1, which hasn't been saved
+      handover: 0 paragraphs were left out
+
+      """
+    expect draft(4) == text_of([headline, two, river, "Roads are shut.", bridge])
+  })
+}
+
+test "a parked draft is merged into a carried one, or outlasts its discarding" with scenarios {
+  in_newsroom(() => {
+    ann_hands_over(text_of([headline, twelve, river, bridge]))
+    _ = open("Bob", "--from-saved")
+    (code, hurt) = each((127, two), (1, twelve))
+    keys("Bob", "change Twelve Two; write; exit {code}")
+    _ = open("Cy")
+    expect draft(3) == text_of([headline, hurt, river, bridge])
+  })
+}
+
+test "a draft is parked as it was handed over, and isn't parked again after a discard"
+    with scenarios {
+  in_newsroom(() => {
+    ann = open("Ann")
+    keys("Ann", "add {bridge}  ; write")
+    written = draft(1)
+    ann.signal(:stop)
+    _ = open("Bob", "--from-saved --deadline 1s")
+    wait(2s)
+    if each(true, false) { keys("Ann", "add Late quote.; write") }  // Her wrapper then seals this.
+    ann.signal(:cont)
+    wait(1s)
+    expect ann.stderr().contains("has been handed over")
+    keys("Ann", "add Late quote.; write")
+    expect run_command(from_turn(1, "save")).exit_code == 3
+
+    keys("Bob", "exit 0")
+    _ = open("Cy")
+    expect draft(3) == written and stranded() == ["Late quote."]
+
+    keys("Cy", "exit 1")
+    expect parked().is_empty() and stranded() == [bridge, "Late quote."]
+    expect desk().count("by Ann in turn 1") == 2
+    _ = open("Di")
+    expect draft(4) == text_of([headline, twelve, river])
+  })
+}
+
+test "a warning goes to whoever resumes a draft, which is then carried on as one" with scenarios {
+  in_newsroom(() => {
+    ann = open("Ann")
+    write_file(draft_file(1), text_of([headline, twelve, river]) + "\nThe bri")
+    ann.signal(:kill)
+    expect not bob_corrects().stderr().contains("check how it ends")
+
+    changed = text_of(["Flood hits city", two, river])
+    write_file("flood.md", changed)
+    for at, name in ["Cy", "Di"] {
+      expect open(name).stderr().contains("check how it ends")
+      expect draft(at + 3) == changed + "\nThe bri"
+      keys(name, "exit 0")
+      expect story() == changed
+    }
+  })
+}
+
+test "spacing and line endings stay, and a saved draft isn't parked again" with scenarios {
+  in_newsroom(() => {
+    original = "{headline}\r\n\r\n\r\n{twelve}\r\n\r\n{river}\r\n"
+    write_file("flood.md", original)
+    ann_hands_over("{original}\r\n{bridge}\r\n")
+    _ = bob_corrects()
+    _ = open("Cy")
+    expect draft(3) == "{original.replace("Twelve", "Two")}\r\n{bridge}\r\n"
+
+    keys("Cy", "write; exit 0")
+    _ = open("Di", "--from-saved")
+    expect story() == draft(3) and draft(4) == story() and parked().is_empty()
+  })
+}
+
+test "a dismissed paragraph is still resumed" with scenarios {
+  in_newsroom(() => {
+    ann_hands_over(text_of([headline, twelve, river, bridge]))
+    _ = bob_corrects()
+    expect run_command("dismiss flood.md {paragraphs.label(bridge.bytes)}").exit_code == 0
+    expect stranded().is_empty() and parked().size == 1
+    _ = open("Cy")
+    expect draft(3) == text_of([headline, two, river, bridge])
+  })
+}
+
+test "a draft that can't be read stays parked, and the others are resumed" with scenarios {
+  in_newsroom(() => {
+    ann_hands_over(text_of([headline, twelve, river, bridge]))
+    _ = open("Bob", "--from-saved")
+    keys("Bob", "change Twelve Two; write; exit 127")
+    _ = open("Di", "--from-saved")
+    keys("Di", "exit 0")
+
+    file = ".flood.md.handover/turns/1/parked-2"
+    scenarios.main_host().edit_disk((edit disk) => { disk.denied.push(file) })
+    expect open("Cy").stderr().contains("Ann's draft from turn 1 stays parked")
+    expect draft(4) == text_of([headline, two, river]) and parked() == ["Ann's draft from turn 1"]
+
+    keys("Cy", "exit 0")
+    scenarios.main_host().edit_disk((edit disk) => disk.denied.clear())
+    _ = open("Ed")
+    expect draft(5) == text_of([headline, two, river, bridge]) and parked().is_empty()
+  })
+}

@@ -263,20 +263,28 @@ pub fn Roster.grant(edit self, now: Millis) {
   @queue = @queue.map(request => Request { ..request, moment_asked: none })
 }
 
-// Records that this session's draft is ready, and any draft that it `parks`, unless its turn is
-// over already.
-pub fn Roster.mark_opened(edit self, session: SessionId, parks: Parked? = none) {
+// Records that this session's draft is ready, with the drafts that it `parks` or `resumes`, unless
+// its turn is over already.
+pub fn Roster.mark_opened(
+  edit self,
+  session: SessionId,
+  parks: Parked? = none,
+  resumes: [Turn] = [],
+) {
   claim @seat == old @seat and @queue == old @queue
   claim if @is_held_by(session) {
     @draft_to_carry is some(turn)
       and turn == @last_turn()
-      and @parked == if parks is some(added) { old @parked + [added] } else { old @parked }
+      and @parked
+        == (old @parked).filter(waiting => not resumes.has(waiting.turn))
+          + if parks is some(added) { [added] } else { [] }
   } else {
     @draft_to_carry == old @draft_to_carry and @parked == old @parked
   }
 
   if @seat is :held(holder) and holder.who.session == session {
     @draft_to_carry = holder.turn
+    @parked.retain(waiting => not resumes.has(waiting.turn))
     if parks is some(added) { @parked.push(added) }
   }
 }

@@ -109,24 +109,37 @@ fn Wrapper.wait_for_turn(edit self) -> Holder? {
 fn Wrapper.open_draft(edit self, holder: Holder) -> Bool {
   claim before Roster.answer(_, id, is_here, _) { id == holder.who.session and is_here }
 
-  // The draft to carry is looked up while this turn lasts, and it's what the new draft starts as.
-  // An edit of the saved story starts as just that.
+  // The draft to carry is looked up while this turn lasts, and it's what the new draft starts as,
+  // with any parked drafts merged in. An edit of the saved story starts as just that.
   claim before carry.unsaved_draft(_, roster, _) { roster.is_held_by(holder.who.session) }
   claim before Draft.create(_, author, base, text) {
     author == holder
       and last carry.unsaved_draft(current: base) returned carried
       and last Story.text returned base
-      and text
-        == if not old @options.from_saved and carried is :unsaved(unsaved, _) {
-          unsaved
-        } else {
-          base
-        }
+      and if old @options.from_saved {
+        text == base
+      } else {
+        last parking.resume(carried: carried, current: base) returned opening
+          and if opening.resumes.is_empty() {
+            text == if carried is :unsaved(unsaved, _) { unsaved } else { base }
+          } else {
+            opening.text == text
+          }
+      }
   }
 
   // The new draft takes the old one's place as soon as it's whole, and no sooner.
-  claim before Roster.mark_opened(_, id, _) { id == holder.who.session and Draft.create returned _ }
+  claim before Roster.mark_opened(_, id, _, _) {
+    id == holder.who.session and Draft.create returned _
+  }
+
   claim if succeeds and result { Roster.mark_opened called }
+
+  // That same entry parks and resumes just the drafts that were stored or merged.
+  claim before Roster.mark_opened(_, _, parks, resumes) {
+    (any parking.park returned opening { parks == opening.parks and resumes.is_empty() })
+      or (any parking.resume returned opening { parks is none and resumes == opening.resumes })
+  }
 
   // Those who are still waiting get their answer first, since opening may outlast a short deadline.
   @ledger.change(@story, (edit roster) => roster.answer(holder.who.session, true, takeover.now()))
@@ -139,14 +152,17 @@ fn Wrapper.open_draft(edit self, holder: Holder) -> Bool {
   opening = if @options.from_saved {
     parking.park(@story, @ledger.roster, holder.turn, carried, current)
   } else {
-    parking.carry_on(carried)
+    parking.resume(@story, @ledger.roster, carried, current)
   }
 
-  text: [u8] = if opening.text is some(unsaved) { unsaved } else { current }
+  text = opening.text_or(current)
   Draft.create(@story, holder, current, text)
   for caveat in opening.caveats { Draft.of(@story, holder).mark(caveat, text) }
 
-  @ledger.change(@story, (edit roster) => roster.mark_opened(holder.who.session, opening.parks))
+  @ledger.change(@story, (edit roster) => {
+    roster.mark_opened(holder.who.session, opening.parks, opening.resumes)
+  })
+
   if not @ledger.roster.is_held_by(holder.who.session) { return false }
 
   after = if holder.follows is some(former) {
