@@ -1,6 +1,8 @@
-// Runs the real main beside a plain model of NOTES.md, which has no files, locks or clock.
+// Runs the real main beside a plain model of NOTES.md, which has no files, locks or clock. It uses
+// the real merge, which merge.tests compares with a model of its own.
 import server/scenarios { HostProcess, power_loss, run_command, wait, write_file }
 import ./main as handover
+import ./merge { merge }
 import ./newsroom {
   Keyboards, Typed, delete_hidden_folder, draft, fake_editor, from_turn, keys, open, story,
 }
@@ -17,6 +19,7 @@ type Pick = Int where 0 <= it < 3
 
 type Action =
   | arrive(Rank)
+  | arrive_from_saved(Rank)
   | write(Pick, Word, Word)
   | type_in(Pick, Word, Word)
   | write_nothing(Pick)
@@ -35,7 +38,9 @@ type Action =
 // A session lasts some 3 s for each of these, so nobody counts as away.
 type Actions = List<Action> where it.size <= 24
 
-data Waiter { name: Text, rank: Rank, process: HostProcess }
+data Waiter { name: Text, rank: Rank, from_saved: Bool, process: HostProcess }
+
+data ModelParked { at: Int, base: List<Word>, text: List<Word>, has_warning: Bool }
 
 data ModelTurn {
   owner: Waiter,
@@ -46,15 +51,21 @@ data ModelTurn {
   // What the turn was given by the last one, and what the desk has dismissed. Neither is its to
   // list.
   unlisted: List<Word> = [],
-  handed_over: List<Word>? = none,    // The draft as it was when the story was yielded or taken.
-  warned_of: List<Word>? = none,      // The carried draft, if it came with a warning to check it.
+  handed_over: List<Word>? = none,  // The draft as it was when the story was yielded or taken.
+  warned_of: List<Word>? = none,  // The carried draft, if it came with a warning to check it.
   only_typed: List<List<Word>> = [],  // Texts that it was given or handed on as someone's typing.
+  resumed: List<Word>? = none,  // What it started from, if that was resumed and is still unwritten.
   was_cut_off: Bool = false,
   has_written: Bool = false,
   is_running: Bool = true,
 }
 
 fn ModelTurn.unsaved(self) -> List<Word> { copy (@typed else @draft) }
+
+fn ModelTurn.record_write(edit self) {
+  @has_written = true
+  if @handed_over is none { @resumed = none }
+}
 
 fn ModelTurn.has(self, word: Word) -> Bool { @draft.has(word) or @unsaved().has(word) }
 
@@ -64,6 +75,7 @@ data Model {
   turns: List<ModelTurn> = [],
   holder: Int? = none,
   to_carry: Int? = none,
+  parked: List<ModelParked> = [],
   queue: List<Waiter> = [],
   arrivals: Int = 0,
   old_commands: List<Text> = [],  // What the editors from before a deletion could still run.
@@ -72,13 +84,20 @@ data Model {
 
 fn text_of(words: [Word]) -> Text { words.map(word => "{word.name}\n").join("\n") }
 
-fn Model.arrive(edit self, rank: Rank, deadline: Str) {
+fn merged(parked: ModelParked, present: [Word]) -> List<Word> {
+  text = merge(text_of(parked.base).bytes, text_of(parked.text).bytes, text_of(present).bytes)
+  text.utf8_lossy().words().map(name => Word.from_name(name) else panic("it's one of the words"))
+}
+
+fn Model.arrive(edit self, rank: Rank, deadline: Str, from_saved: Bool = false) {
   @arrivals += 1
   name = "Colleague{@arrivals}"
+  option = if from_saved { "--from-saved" } else { "" }
   @queue.push(Waiter {
     name,
     rank,
-    process: open(name, "--rank {rank.name} --deadline {deadline}"),
+    from_saved,
+    process: open(name, "--rank {rank.name} --deadline {deadline} {option}"),
   })
 
   @queue.sort_by(waiter => waiter.rank is :routine)
@@ -87,6 +106,7 @@ fn Model.arrive(edit self, rank: Rank, deadline: Str) {
 fn Model.serve_next(edit self) {
   if @holder is not none or @queue.is_empty() { return }
   var text = copy @story, warned_of: List<Word>? = none, only_typed = List<List<Word>>()
+  var resumed: List<Word>? = none
   if @to_carry is some(at) {
     last = copy (@turns[at].handed_over else @turns[at].unsaved())
     if last != @turns[at].base {
@@ -96,10 +116,29 @@ fn Model.serve_next(edit self) {
         if is_typed or @turns[at].only_typed.has(last) { only_typed.push(last) }
         is_cut_short = @turns[at].was_cut_off and @turns[at].handed_over is none
         if is_cut_short or @turns[at].warned_of == last { warned_of = last }
+        if @turns[at].resumed == last { resumed = last }
+        if @queue[0].from_saved {
+          @parked.push(ModelParked {
+            at,
+            base: @story,
+            text: last,
+            has_warning: warned_of is not none,
+          })
+        }
       }
 
       @turns[at].kept += last
     }
+  }
+
+  if @queue[0].from_saved {
+    (text, warned_of, only_typed, resumed) = (@story, none, [], none)
+  } else if not @parked.is_empty() {
+    for parked in reverse @parked { text = merged(parked, text) }
+    if warned_of is not none or @parked.any(parked => parked.has_warning) { warned_of = text }
+    only_typed = []
+    resumed = text
+    @parked.clear()
   }
 
   @holder = @turns.size
@@ -112,6 +151,7 @@ fn Model.serve_next(edit self) {
     unlisted,
     warned_of,
     only_typed,
+    resumed,
   })
 }
 
@@ -131,6 +171,7 @@ fn Model.save(edit self, at: Int) -> Int {
     return 0
   }
 
+  if @holder == at and @turns[at].resumed is not none { return 0 }
   if @holder != at or @story != @turns[at].base {
     @keep(at)
     return if @holder == at { 1 } else { 3 }
@@ -165,11 +206,12 @@ fn Model.running(self, pick: Pick) -> Int? {
 fn Model.act(edit self, action: Action) {
   match action {
     :arrive(rank) => @arrive(rank, "1h")
+    :arrive_from_saved(rank) => @arrive(rank, "1h", from_saved: true)
     :write(pick, first, second) => if @running(pick) is some(at) {
       keys(@turns[at].owner.name, "replace {first.name}; add {second.name}; write")
       @turns[at].draft = [first, second]
       @turns[at].typed = none
-      @turns[at].has_written = true
+      @turns[at].record_write()
       @dismissed.retain(word => word != first and word != second)
     }
     :type_in(pick, first, second) => if @running(pick) is some(at) {
@@ -181,7 +223,7 @@ fn Model.act(edit self, action: Action) {
       keys(@turns[at].owner.name, "clear; write")
       @turns[at].draft = []
       @turns[at].typed = none
-      @turns[at].has_written = true
+      @turns[at].record_write()
     }
     :save(pick) => if @running(pick) is some(at) {
       code = @save(at)
@@ -303,6 +345,8 @@ fn Model.compare(self) {
   }
 
   expect waiting == @queue.map(waiter => waiter.name) and stranded.sorted() == @stranded()
+  expect lines.filter_map(line => copy line.strip_prefix("  parked: "))
+    == @parked.map(parked => "{@turns[parked.at].owner.name}'s draft from turn {parked.at + 1}")
   for word in @dismissed { expect not lines.has("    | {word.name}") }
 }
 
@@ -319,7 +363,7 @@ fn play(actions: [Action]) {
         // Most actions need a holder, but a late write or a dismissal can find the story free.
         is_late_write =
           action is :write(pick, _, _) | :type_in(pick, _, _) and model.running(pick) is not none
-        needs_holder = not is_late_write and action is not :dismiss_all
+        needs_holder = not is_late_write and action is not :dismiss_all | :arrive_from_saved(_)
         if model.holder is none and needs_holder { model.act(:arrive(:routine)) }
         model.act(action)
         model.compare()
@@ -357,5 +401,30 @@ test "they agree however two turns end, with a dismissal between them" with scen
     [:write(0, :fire, :storm), each(endings), :dismiss_all, :arrive(:routine)]
       + second_turn
       + [each(endings), :arrive(:routine)]
+  )
+}
+
+test "they agree however a draft is parked, and whatever the parking turn does" with scenarios {
+  set_time_limit(120s)
+  first_turn: List<Action> = each(
+    [:write(0, :flood, :fire), :yield_story(0)],
+    [:type_in(0, :flood, :fire), :run_out_of_time, :quit(0)],
+    [:write(0, :fire, :storm), :power_cut],
+  )
+  second_turn: List<Action> = each(
+    [],
+    [:write(0, :strike, :flood)],
+    [:type_in(0, :storm, :strike)],
+    [:change_from_outside(:storm)],
+  )
+  endings: List<Action> = [:yield_story(0), :quit(0), :give_up(0), :power_cut]
+  next: List<Action> = each([], [:arrive_from_saved(:routine), :quit(0)])
+  play(
+    first_turn
+      + [:arrive_from_saved(:correction)]
+      + second_turn
+      + [each(endings)]
+      + next
+      + [:arrive(:routine), :save(0), :yield_story(0), :arrive(:routine), :save(0)]
   )
 }

@@ -99,6 +99,9 @@ pub fn resume(story: Story, roster: Roster, take carried: Carried, current: [u8]
 
     opening.text = merge(stored.base, stored.text, opening.text_or(current))
     opening.resumes.push(parked.turn)
+
+    // Writing the result is all that's needed, even if what it was merged into was only typed.
+    opening.caveats.retain(caveat => caveat is not :unwritten)
     opening.caveats.push_unique(:resumed)
     opening.news.push("you are resuming {parked.title()}, which hasn't been saved")
     if parked.is_unchecked {

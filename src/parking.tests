@@ -1,4 +1,5 @@
-import server/scenarios { HostProcess, run_command, wait, write_file }
+import sim
+import server/scenarios { HostProcess, power_loss, run_command, start_command, wait, write_file }
 import ./main as handover
 import ./newsroom {
   Keyboards, Typed, desk, draft, draft_file, fake_editor, from_turn, keys, open, story, stranded,
@@ -295,5 +296,96 @@ test "a draft that can't be read stays parked, and the others are resumed" with 
     scenarios.main_host().edit_disk((edit disk) => disk.denied.clear())
     _ = open("Ed")
     expect draft(5) == text_of([headline, two, river, bridge]) and parked().is_empty()
+  })
+}
+
+test "writing a resumed draft also counts for the typing that it was merged into" with scenarios {
+  in_newsroom(() => {
+    ann_hands_over(text_of([headline, twelve, river, bridge]))
+    _ = open("Bob", "--from-saved")
+    keys("Bob", "add {bridge}; pause")
+    yield_turn(2)
+    _ = open("Cy")
+    keys("Cy", "write")
+    yield_turn(3)
+    _ = open("Di")
+    expect run_command(from_turn(4, "save")).exit_code == 0
+    expect story() == text_of([headline, twelve, river, bridge])
+  })
+}
+
+test "a draft that can't be set aside is still carried" with scenarios {
+  in_newsroom(() => {
+    ann_hands_over(text_of([headline, twelve, river, bridge]))
+    file = ".flood.md.handover/turns/1/parked-2-base"
+    scenarios.main_host().edit_disk((edit disk) => { disk.denied.push(file) })
+    expect open("Bob", "--from-saved").exit_code() == 1 and parked().is_empty()
+    _ = open("Cy")
+    expect draft(3) == text_of([headline, twelve, river, bridge])
+  })
+}
+
+// Leaves Ann's draft to be parked or, after a correction, to be resumed. Returns the command that
+// does that, for an editor that quits at once.
+fn set_up_opening() -> Text {
+  ann_hands_over(text_of([headline, twelve, river, bridge]))
+  keys("Ann", "exit 0")
+  Keyboards.press("Cy", "exit 0")
+  if each(true, false) { return "USER=Cy edit flood.md --from-saved" }
+  _ = bob_corrects()
+  "USER=Cy edit flood.md"
+}
+
+// Di cuts Ann's paragraph from her draft, so that Ed would see it if it were resumed again.
+fn expect_resumed_once() {
+  saved = story()
+  Keyboards.press("Di", "change bridge road")
+  di = open("Di", "--deadline 1s")
+  wait(2s)
+  keys("Di", "write; exit 0")
+  expect di.exit_code() == 0 and story() == "{saved}\nThe road is closed.\n"
+
+  _ = open("Ed")
+  keys("Ed", "write; exit 0")
+  expect not story().contains(bridge) and parked().is_empty() and stranded() == [bridge]
+}
+
+test "wherever parking or resuming is stopped, the draft comes back just once" with scenarios {
+  set_time_limit(120s)
+  run_as_written()
+  in_newsroom(() => {
+    cy = start_command(set_up_opening())
+    how = each("killed", "power cut", "suspended")
+    operation = each(1..=450)
+    (_, stopped) = sim.pause_at_file_operation(
+      operation,
+      1h,
+      () => cy.wait_for_exit(1h),
+      _ => match how {
+        "killed" => cy.signal(:kill)
+        "power cut" => power_loss()
+        else => expect_resumed_once()
+      },
+    )
+
+    if operation == 450 { expect stopped is none }  // So no operation was left out.
+    if how == "suspended" and stopped is not none {
+      expect parked().is_empty() and stranded() == [bridge] and not story().contains(bridge)
+    } else {
+      expect_resumed_once()
+    }
+  })
+}
+
+test "whatever fails in a resumption, the draft waits or is in the new one" with scenarios {
+  set_time_limit(120s)
+  in_newsroom(() => {
+    ann_hands_over(text_of([headline, twelve, river, bridge]))
+    keys("Ann", "exit 0")
+    _ = bob_corrects()
+    Keyboards.press("Cy", "exit 0")
+    _ = simulate(() => run_command("USER=Cy edit flood.md"))
+    expect story() == text_of([headline, two, river]) and stranded() == [bridge]
+    expect_resumed_once()
   })
 }
