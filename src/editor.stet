@@ -4,11 +4,13 @@ import exec
 import shlex
 import tasks
 import ./draft { Draft }
+import ./messages
 import ./permissions { Umask, with_umask }
 import ./session
 import ./story { Story }
 
-const vim_script: [u8] = embed "typing.vim"
+const typing_script: [u8] = embed "typing.vim"
+const opening_script: [u8] = embed "opening.vim"
 
 // Goes before the user's line, and puts an option ahead of theirs, which may end with `--`.
 const start_vim = `start() { vim=$1; shift; exec "$vim" --cmd 'call execute(split($HANDOVER_VIM_SCRIPT, "\n"))' "$@"; }; start`
@@ -49,14 +51,15 @@ fn has_vims_timers(line: Str) -> Bool {
     and version.contains("+timers")
 }
 
-// `desk_path` is absolute, since an editor may change its folder. Dropping the result kills the
-// editor.
+// `desk_path` is absolute, since an editor may change its folder. Vim shows `opening_messages`
+// on its own screen. Dropping the result kills the editor.
 pub fn Editor.start(
   command: EditorCommand,
   desk_path: Str,
   story: Story,
   draft: Draft,
   umask: Umask,
+  opening_messages: [Text],
 ) -> Editor {
   file = "{desk_path}/{draft.file_from_desk()}"
   id = draft.owner().session
@@ -71,8 +74,11 @@ pub fn Editor.start(
   // The script isn't put in a file, where a colleague could change it and so run code as this user.
   if command.is_vim {
     launch = start_vim
+    var script = typing_script.utf8_lossy()
+    if not opening_messages.is_empty() { script.add(opening_script.utf8_lossy()) }
     settings += [
-      exec.any_env("HANDOVER_VIM_SCRIPT", vim_script.utf8_lossy()),
+      exec.any_env("HANDOVER_VIM_SCRIPT", script),
+      exec.any_env("HANDOVER_VIM_MESSAGES", opening_messages.map(messages.line).join("\n")),
       exec.any_env("HANDOVER_VIM_DRAFT", file),
       exec.any_env("HANDOVER_VIM_SESSION", "{desk_path}/{session.folder(story, id)}"),
     ]

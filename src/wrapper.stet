@@ -35,6 +35,8 @@ type Wrapper {
   options: Options,
   session: Session,
   ledger: Ledger,
+  // What the user was told as the draft opened, if there was more to tell than whose turn it is.
+  opening_messages: List<Text> = [],
   // What the user has been told since the editor started.
   notices: Set<Notice> = Set(),
 }
@@ -171,8 +173,9 @@ fn Wrapper.open_draft(edit self, holder: Holder) -> Bool {
     ""
   }
 
-  say("you have {@story.name}, as turn {holder.turn}{after}")
-  for message in opening.news { say(message) }
+  told = ["you have {@story.name}, as turn {holder.turn}{after}"] + opening.news
+  for message in told { say(message) }
+  if not opening.news.is_empty() { @opening_messages = told }
   true
 }
 
@@ -203,7 +206,9 @@ fn Wrapper.work_on(edit self, draft: Draft) -> Outcome {
 
 fn Wrapper.run_editor(edit self, draft: Draft) -> editor.Exit {
   _lock = draft.lock_for_editor()
-  running = Editor.start(@options.editor, @options.desk_path, @story, draft, @options.own_umask)
+  running = Editor.start(
+    @options.editor, @options.desk_path, @story, draft, @options.own_umask, @opening_messages,
+  )
   loop {
     if running.wait(tick) is some(exit) { return exit }
 
