@@ -2,7 +2,7 @@
 //
 // Throughout, `base` is the version that the draft grew from.
 import diff
-import ./layout { Layout, Plan }
+import ./layout { Addition, Layout, Plan }
 import ./paragraphs { Paragraph }
 
 pub fn merge(base: [u8], draft: [u8], present: [u8]) -> List<u8> {
@@ -51,6 +51,10 @@ fn has_moved_any(base: [Paragraph], text: [Paragraph], made: [Change]) -> Bool {
 type Tally { counts: Map<Paragraph, Int> = Map() }
 
 fn Tally.of(paragraphs: [Paragraph]) -> Tally {
+  claim every paragraph: Paragraph {
+    result.count(paragraph) == paragraphs.count(other => other == paragraph)
+  }
+
   var tally = Tally {}
   for paragraph in paragraphs { tally.add(paragraph) }
   tally
@@ -70,6 +74,8 @@ fn Tally.use_one(edit self, paragraph: Paragraph) -> Bool {
 // How many copies of each paragraph the draft may add. That's none of one that the present text has
 // dropped, and otherwise as many as it has more than the present text.
 fn room_to_add(base: [Paragraph], draft: [Paragraph], present: [Paragraph]) -> Tally {
+  claim has_none_gone(result, base, present)
+
   (had, has) = (Tally.of(base), Tally.of(present))
   var room = Tally {}, unmatched = copy has
   for paragraph in draft {
@@ -80,7 +86,31 @@ fn room_to_add(base: [Paragraph], draft: [Paragraph], present: [Paragraph]) -> T
   room
 }
 
+spec fn is_gone(paragraph: Paragraph, base: [Paragraph], present: [Paragraph]) -> Bool {
+  base.has(paragraph) and not present.has(paragraph)
+}
+
+spec fn brings_none_back(
+  added: [Addition],
+  base: [Paragraph],
+  draft: [Paragraph],
+  present: [Paragraph],
+) -> Bool {
+  every addition in added {
+    0 <= addition.source < draft.size and not is_gone(draft[addition.source], base, present)
+  }
+}
+
+spec fn has_none_gone(room: Tally, base: [Paragraph], present: [Paragraph]) -> Bool {
+  every paragraph: Paragraph {
+    if is_gone(paragraph, base, present) { room.count(paragraph) <= 0 }
+  }
+}
+
 fn plan(base: [Paragraph], draft: [Paragraph], present: [Paragraph]) -> Plan {
+  // A paragraph that the present text no longer has never comes back.
+  claim brings_none_back(result.added, base, draft, present)
+
   made = changes(base, present)
 
   // A move is a removal and an addition. A paragraph stays where it is if its addition clashes, or
@@ -97,17 +127,25 @@ fn plan(base: [Paragraph], draft: [Paragraph], present: [Paragraph]) -> Plan {
 
   var room = room_to_add(base, draft, present), removed = Set<Int>()
   for (change, start) in placed {
+    invariant has_none_gone(room, base, present)
+
     for at in start..start + change.to - change.from {
+      invariant has_none_gone(room, base, present)
+
       if staying.use_one(present[at]) { continue }
       removed.add(at)
       room.add(present[at])
     }
   }
 
-  var added = List<layout.Addition>()
+  var added = List<Addition>()
   for (change, before) in placed {
+    invariant has_none_gone(room, base, present) and brings_none_back(added, base, draft, present)
+
     for source in change.new_from..change.new_to {
-      if room.use_one(draft[source]) { added.push(layout.Addition { source, before }) }
+      invariant has_none_gone(room, base, present) and brings_none_back(added, base, draft, present)
+
+      if room.use_one(draft[source]) { added.push(Addition { source, before }) }
     }
   }
 

@@ -81,6 +81,13 @@ pub fn resume(story: Story, roster: Roster, take carried: Carried, current: [u8]
     }
   }
 
+  // It only stays if it can't be read, and its warning isn't lost.
+  claim every parked in roster.parked {
+    read_parked(parked: parked) failed _
+      or (result.resumes.has(parked.turn)
+        and (not parked.is_unchecked or result.caveats.has(:unchecked)))
+  }
+
   claim result.parks is none
   claim if not result.resumes.is_empty() {
     result.caveats.has(:resumed) and result.text is some(text) and last merge returned text
