@@ -70,3 +70,16 @@ expect_exit 3 $di
 as_colleague env EDITOR=cat "$PROGRAM" edit flood.md > opened 2> Ed.log
 test "$(cat opened)" = Whole.
 if told Ed 'partly written'; then exit 1; fi
+
+# A draft from when the story was private stays parked until someone who may read it comes.
+echo Lead. > desk/fire.md
+chmod 600 desk/fire.md
+EDITOR="sh -c 'echo Secret. > \"\$0\"; exit 127'" "$PROGRAM" edit fire.md --as Ann || test $? = 1
+EDITOR=true "$PROGRAM" edit fire.md --from-saved
+chmod 660 desk/fire.md
+as_colleague env EDITOR=cat "$PROGRAM" edit fire.md > opened 2> Flo.log
+test "$(cat opened)" = Lead.
+told Flo "Ann's draft from turn 1 stays parked"
+as_colleague "$PROGRAM" desk fire.md > listed || test $? = 1
+grep -x "  parked: Ann's draft from turn 1" listed
+test "$(EDITOR=cat "$PROGRAM" edit fire.md)" = Secret.
