@@ -33,6 +33,26 @@ The exit code is 0 for success, 1 for a failure, 2 for a wrong command line, and
 
 For several users, give the folder a common group and mode 2770 or 2775. If it has been used already, give the hidden folders in it the same group and access. Colleagues are trusted: whoever can write there can also change a story without `handover`.
 
+## Correcting the saved story alone
+    handover edit flood.md --as Bob --rank correction --from-saved
+
+This starts from the saved story, so saving can't publish a colleague's unfinished text. The draft that would have been carried is parked. Several can be, and the desk lists them, oldest first, and their paragraphs as stranded:
+
+    flood.md: free, since Bob finished (turn 2)
+      parked: Ann's draft from turn 1
+
+The next edit without the option resumes them all, newest first, apart from any that its user may not read. It says whose they are, and how many paragraphs were left out. The result is an unsaved draft, and has nothing new to save until you write it.
+
+A draft returns byte for byte if the text is still the version that it grew from. Otherwise its changes are made to the present text. A change is a run of neighbouring paragraphs that were added, removed or replaced.
+- A change is left out whole if the present text has changed a paragraph that it removes or replaces, or added one between them. Its new paragraphs stay on the desk.
+- An addition follows the paragraph that it followed, or whatever replaced that. Where both added at one place, the draft's come second.
+- A paragraph that both added appears once, and one that the present text has dropped never comes back.
+- Paragraphs keep their bytes, and so does the spacing away from the draft's changes. A blank line sets off what it adds.
+
+**Moved and repeated paragraphs** are matched as `diff` matches lines: the longest series that two texts have in the same order is unchanged, and any other copy was removed in one place or added in another. Past 500 changed paragraphs, the series may not be the longest. A move never loses or doubles a paragraph. It stays where the present text has it if either half of the move is left out, or if the present text has moved any paragraph itself.
+
+When a draft is carried, left behind, parked or resumed, vim shows the opening messages at the foot of its screen. They stay for 3 seconds, and then until the cursor has moved. If they don't fit, or vim has no popups, it pages through them and waits for a key.
+
 ## Text that was typed and not written
 When the editor is vim, what you type is part of the unsaved draft even if you never write it. It needs no setup, and has these limits:
 - The editor has to be called as `vim` or `vi`, with any path and arguments, and `vim --version` has to show `+timers`. With any other editor, including vim.tiny, only written text is carried or kept.
@@ -53,7 +73,7 @@ The proofs cover what one process decides, and which calls it makes. They don't 
 - The only call that writes a story is a rename out of the folder of the session that the ledger named for that turn. The editor is another program, and isn't covered. Nor is the script that vim is given.
 - No turn is granted until the last holder's folder has been found to be gone. A session's folder is only ever made under a new random name.
 - A save takes a lock before it reads the draft, and a draft that's refused because the turn is over, or the story has changed, has been copied for review. That the lock keeps two saves apart is only tested.
-- What's saved is what was read from the draft's own file, and never vim's copy of the typing. It's never empty or all ASCII white space, and Linux hasn't just said that the file is open for writing. Other white space, the half second's wait, and telling that a carried draft was only typed are only tested.
+- What's saved is what was read from the draft's own file, and never vim's copy of the typing. It's never empty or all ASCII white space, and Linux hasn't just said that the file is open for writing. Other white space, the half second's wait, and telling that a draft was only typed, or was resumed and hasn't been written, are only tested.
 - Drafts and ledger entries are only written through an open `turns` or `ledger` folder, and a session never opens its story a second time. That this shuts it out after a deletion, and that `save` and `yield` know their own session's turn, are only tested.
 - No call removes a draft or a ledger entry, or replaces an entry.
 
@@ -70,10 +90,16 @@ The proofs cover what one process decides, and which calls it makes. They don't 
 
 **Drafts**
 - The draft to carry is that of the last holder to have opened one, unless they discarded it while they had the story.
-- A new draft starts as that one, which is first copied for review. It's only passed over if it has nothing new, is blank or can't be read whole, or grew from another version of the story. Telling which version it grew from is only tested.
+- Unless it's opened with `--from-saved` or resumes another, a new draft starts as that one, which is first copied for review. It's only passed over if it has nothing new, is blank or can't be read whole, or grew from another version of the story. Telling which version it grew from is only tested.
 - Vim's copy of the typing is preferred to the written draft, unless it's blank or the draft's file has a later time. Making that copy, and dropping it at `:q!`, are only tested.
 - A draft only counts as whole if it was set aside at the handover, or else if its editor wasn't found to be cut off, and it's vim's copy or Linux said that nobody had it open for writing. Any other that's carried is marked for a warning. Setting a draft aside, telling that an editor was cut off, and printing the warning are only tested.
 - A paragraph of a turn is found stranded exactly if it isn't in the story, wasn't in the story as that turn or a later one left it, isn't in the holder's draft, and hasn't been dismissed. Every turn is looked at, and one that can't be read counts as a problem. Reading the drafts, splitting them into paragraphs, leaving a carried paragraph to the turn that wrote it, and printing the list are only tested.
+
+**Parking**
+- A draft that's opened with `--from-saved` starts as the story's text. It parks just the draft that would have been carried, with its warning, and only after storing it.
+- The list of parked drafts only changes in the ledger entry that makes the holder's new draft the one to carry, once that draft has been written.
+- Any other edit resumes each parked draft unless reading it fails, and passes its warning on. A draft only leaves the list if it has been merged, and the new draft is the last merge's result. The order of the merges, and that each builds on the one before, are only tested.
+- A draft returns byte for byte if the present text is the version that it grew from. Otherwise no paragraph is chosen from it that was in that version and isn't in the present text. The other rules of merging, including that a correction's own paragraphs stay, and putting the bytes together are only tested.
 
 ## What's checked as it runs
 A ledger entry is refused as damaged if its queue is out of order, or it counts more turns or requests than there have been entries.
@@ -81,7 +107,9 @@ A ledger entry is refused as damaged if its queue is out of order, or it counts 
 ## What's only tested
 Besides the jobs named above: that the kernel refuses a fenced save, that the ledger keeps every change when processes race, that a lock shows who is alive, and that a crash leaves the story whole.
 - src/main.tests runs the program on a simulated machine. It suspends a session, a request, a save and a takeover at each of their file operations while a colleague acts, and tries kills, power cuts and failing disks during a takeover. It also deletes the hidden folder at each file operation of a session, a takeover, a save and a yield.
-- src/model.tests compares the program with a plain model of the rules, over generated runs of up to 24 actions, and every pair of ways for two turns to end.
-- The scripts in test/ use real processes. One holds a save at its rename with strace, and one queues 40 colleagues for a story of 1 MB.
-- test/vim.sh and test/vim_ways.sh drive real vim on a terminal, in its different modes and through each way for a turn to end. They've been run with vim 9.0, and are skipped if there's no vim.
+- src/model.tests compares the program with a plain model of the rules, over generated runs of up to 24 actions, and every pair of ways for two turns to end. It uses the real merge.
+- src/parking.tests kills, suspends and cuts the power to a session at each file operation of parking and resuming.
+- src/merge.tests compares merging with a plain model where nothing is moved or repeated. For moves and repeats, it tries every pair of small texts for a correction that's undone or a paragraph that's lost or doubled.
+- The scripts in test/ use real processes. One holds a save at its rename with strace, one queues 40 colleagues for a story of 1 MB, and one resumes ten drafts of it.
+- test/vim.sh and test/vim_ways.sh drive real vim on a terminal, in its different modes and through each way for a turn to end. They've been run with vim 9.0, and are skipped if there's no vim. test/vim_screen.sh reads the opening messages off its screen, and also needs tmux.
 - test/sharing.sh stands in for a second user, by running without root's privileges on files that have another owner. It's skipped unless it's run as root. Two real accounts haven't been tried.
