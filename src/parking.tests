@@ -386,6 +386,12 @@ test "whatever fails in a resumption, the draft waits or is in the new one" with
     Keyboards.press("Cy", "exit 0")
     _ = simulate(() => run_command("USER=Cy edit flood.md"))
     expect story() == text_of([headline, two, river]) and stranded() == [bridge]
-    expect_resumed_once()
+
+    // The fault may be in the editor, which then exits with an error and so discards the draft.
+    if desk().contains("Cy discarded their draft") {
+      expect draft(3) == text_of([headline, two, river, bridge]) and parked().is_empty()
+    } else {
+      expect_resumed_once()
+    }
   })
 }
