@@ -97,8 +97,8 @@ The proofs cover what one process decides, and which calls it makes. They don't 
 
 **Parking**
 - A draft that's opened with `--from-saved` starts as the story's text. It parks just the draft that would have been carried, with its warning, and only after storing it.
-- The list of parked drafts only changes in the ledger entry that makes the holder's new draft the one to carry, once that draft has been written.
-- Any other edit resumes each parked draft unless reading it fails, and passes its warning on. A draft only leaves the list if it has been merged, and the new draft is the last merge's result. The order of the merges, and that each builds on the one before, are only tested.
+- The list of parked drafts only changes in the ledger entry that makes the holder's new draft the one to carry, once that draft has been created.
+- Any other edit resumes each parked draft unless reading it fails. A draft only leaves the list if it has been merged, and the new draft is the last merge's result. The order of the merges, that each builds on the one before, and that a warning reaches the user are only tested.
 - A draft returns byte for byte if the present text is the version that it grew from. Otherwise no paragraph is chosen from it that was in that version and isn't in the present text. The other rules of merging, including that a correction's own paragraphs stay, and putting the bytes together are only tested.
 
 ## What's checked as it runs
