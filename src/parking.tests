@@ -350,31 +350,46 @@ fn expect_resumed_once() {
   expect not story().contains(bridge) and parked().is_empty() and stranded() == [bridge]
 }
 
-test "wherever parking or resuming is stopped, the draft comes back just once" with scenarios {
-  set_time_limit(120s)
+type Stop = killed | power_cut | suspended
+
+fn stop_at_each_operation(how: Stop) {
   run_as_written()
   in_newsroom(() => {
     cy = start_command(set_up_opening())
-    how = each("killed", "power cut", "suspended")
     operation = each(1..=450)
     (_, stopped) = sim.pause_at_file_operation(
       operation,
       1h,
       () => cy.wait_for_exit(1h),
       _ => match how {
-        "killed" => cy.signal(:kill)
-        "power cut" => power_loss()
-        else => expect_resumed_once()
+        :killed => cy.signal(:kill)
+        :power_cut => power_loss()
+        :suspended => expect_resumed_once()
       },
     )
 
     if operation == 450 { expect stopped is none }  // So no operation was left out.
-    if how == "suspended" and stopped is not none {
+    if how is :suspended and stopped is not none {
       expect parked().is_empty() and stranded() == [bridge] and not story().contains(bridge)
     } else {
       expect_resumed_once()
     }
   })
+}
+
+test "wherever parking or resuming is killed, the draft comes back just once" with scenarios {
+  set_time_limit(120s)
+  stop_at_each_operation(:killed)
+}
+
+test "wherever the power is cut, a parked draft comes back just once" with scenarios {
+  set_time_limit(120s)
+  stop_at_each_operation(:power_cut)
+}
+
+test "wherever parking or resuming is suspended, the draft comes back just once" with scenarios {
+  set_time_limit(120s)
+  stop_at_each_operation(:suspended)
 }
 
 test "whatever fails in a resumption, the draft waits or is in the new one" with scenarios {
