@@ -1,7 +1,8 @@
 # Notes
 
 ## Open questions
-- **Should a parked paragraph return if someone else has published the same words meanwhile, and a correction has since cut or changed them?** Here it does, since a merge only compares the three texts that the rule names, and neither the draft's starting version nor the present text has that paragraph. It isn't published until the new holder writes the draft.
+- **Should a hold keep the story for a holder who is away or suspended?** The ticket that added holds says that routine requests wait past their deadlines, but doesn't lift rule 5, so rule 5 wins. Such a holder's hold keeps a request waiting only until its deadline and one moment. After that, a holder who goes idle yields at once, and one who is suspended loses the story within 10 seconds, which is how long it takes to notice.
+- **Should a parked paragraph return if a later turn saved it and then cut it again before that turn ended?** Here it does, unsaved, since no turn left it in the story, and only a turn's last save is kept. The same goes for one that another program put in the story, if the very next turn cut it.
 
 ## Rules that must always hold
 1. Once a story has been taken from me, nothing that my session does can overwrite it, wherever that session was suspended, and even if the hidden folder is deleted.
@@ -16,7 +17,9 @@
 10. My session never publishes text that has only been typed, by me or by the last holder.
 11. A turn that I open with `--from-saved` never publishes anyone else's unsaved text.
 12. Resuming a parked draft never undoes a saved correction.
-13. Whatever crashes, my parked draft waits until it's resumed, and is resumed only once. Each paragraph that I added is then in the new draft or kept for the desk.
+13. Whatever crashes, my parked draft waits until it's resumed, and is resumed only once. Each paragraph that I added is then in the new draft or kept for the desk, unless a later turn has published it.
+14. My hold never delays a correction.
+15. My hold ends with my turn, and never costs me the story sooner than I'd have lost it without one.
 
 ## Other rules
 - The only ranks are `correction` and `routine`. Breaking news is a short deadline.
@@ -24,6 +27,10 @@
 - A routine edit takes a story from a correction only once the correction's wrapper stops asking for moments, as it does when it's idle or suspended.
 - A deadline is at least 1 second, and is counted from when the holder could first have seen the request. It starts again for each new holder, and so does the moment.
 - Any request's deadline ends the holder's turn, but the story then goes to the first in line.
+- A hold lasts from 1 second to 15 minutes, and a new one replaces the last. Routine requests wait for it even past their deadlines, and one that's overdue takes the story as soon as it runs out.
+- A correction takes a story that's on hold by its own deadline. A routine request that's waiting for the hold doesn't end the turn for it.
+- Putting a story on hold doesn't count as typing or writing, since that would keep a correction waiting for a holder who is away. A hold is refused with 3 once its wrapper has been killed.
+- The next deadline, on the desk and in a holder's warning, counts the whole hold for as long as the holder is known to be there.
 - A request lasts as long as its process, so Ctrl-C withdraws it. A suspended request keeps its place. If its turn comes and is taken before it wakes, it exits with 3.
 - A draft is carried as it was when its author was told that the turn was over, however much later the story is next opened.
 - Older typing never replaces a later write, even another program's. If a reporter has both written and typed, the newer is carried, and the desk sees the paragraphs of both. A buffer that was emptied and not written doesn't count.
@@ -35,7 +42,9 @@
 - A draft isn't carried if it's empty or only white space, its editor is in the middle of writing it, or the story has changed since it was begun. It's kept for review.
 - A draft that can't be checked for being whole is still carried, with a warning to check how it ends. That's every draft whose session was cut off, and every written draft of another user, since Linux doesn't say whether that's being written. One that its own session set aside at a handover needs no warning. The warning goes on with the text until someone changes it.
 - `--from-saved` parks just the draft that would have been carried, as it was handed over. It goes by the name of the turn that last had it, and its paragraphs are listed under whoever wrote them. If it can't be set aside, as on a full disk, the edit fails and the draft is still to be carried.
-- The next edit without `--from-saved` resumes every parked draft, newest first. One that its user may not read, or that can't be read, stays parked, and they're told why.
+- The next edit without `--from-saved` resumes every parked draft, newest first. One that its user may not read, or that can't be read, stays parked, and they're told why. So does one with a later turn that they can't read, since that turn may have published its paragraphs.
+- A parked paragraph is retracted if a later turn left it in the story, and the story or the text that it would be merged into no longer has it. It doesn't return, even if the story is again the version that its draft grew from, and it's neither stranded nor counted as left out.
+- A change that has a retracted paragraph removes nothing, since there's no telling which paragraph that one replaced. Its other new paragraphs still return, unless the change is left out whole.
 - A resumed draft has nothing new to save until a holder writes it, even if it's carried on. If it's discarded, it isn't parked again. A parked draft's warning to check how it ends goes to whoever resumes it, and not to whoever parks it.
 - The paragraphs that a user is told were left out are those that the resumed drafts added and the new draft lacks, each counted once. A removal or a move that's left out isn't counted.
 - In a merge, neighbouring paragraphs that the present text replaced count as one, so an addition from between them follows all that replaced them. A draft's change to white space alone is only kept if the draft returns byte for byte.
@@ -44,7 +53,7 @@
 - A save is refused if another program has changed the story. It looks first, so a change that comes between that look and the rename is lost. A save never merges.
 - Paragraphs are separated by blank lines, and compared exactly, apart from white space at the ends of lines. So a carried paragraph that the next holder rewords is listed as stranded.
 - Dismissing a paragraph only takes it off the list. It's still carried or resumed with its draft, and stays off the list when it is. The program never removes a draft or the ledger.
-- Deleting a story's hidden folder ends all of its sessions. A waiting `edit` exits with 3, and so do `handover save` and `handover yield`. An open editor stays open, and its user is told to keep their text elsewhere. The drafts are gone, and turns start again from 1.
+- Deleting a story's hidden folder ends all of its sessions. A waiting `edit` exits with 3, and so do `handover save`, `handover hold` and `handover yield`. An open editor stays open, and its user is told to keep their text elsewhere. The drafts are gone, and turns start again from 1.
 - A story is a regular file directly in the desk's folder, whose name doesn't begin with a dot. A link is refused. A missing story is created by its first save. A name of more than 245 bytes is too long, and `handover desk` leaves such a file out unless it's named.
 - Write access to the desk's folder is what lets someone edit a story, even a read-only one. A turn's drafts are closed to those who couldn't read the story when it began, so they aren't carried or shown to them. They stay closed when a private story is shared, and a colleague's `handover desk` then reports those turns and exits with 1. Who has a story isn't hidden.
 - If the wrapper is killed, its editor gets a hangup.
