@@ -55,7 +55,7 @@ fn roster_lines(name: Str, roster: Roster, now: Millis) -> List<Text> {
   }
 
   var lines: List<Text> = ["{name}: {status}"]
-  if roster.due() is some(due) { lines.push("  next deadline in {span(due - now)}") }
+  if roster.due(now) is some(due) { lines.push("  next deadline in {span(due - now)}") }
   for place, request in roster.queue {
     plea = if request.moment_asked is none { "" } else { ", asked to wait a moment" }
     lines.push("  waiting {place + 1}: {request.who.name} ({request.who.rank.name}{plea})")

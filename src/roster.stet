@@ -13,6 +13,9 @@ pub type Millis = Int where 0 <= it < 1 << 53
 // The extra time that a holder gets by asking for a moment.
 pub const moment: Millis = 30_000
 
+// How long a holder with a hold counts as being there, after the last sign that they are.
+const confirmation_lasts: Millis = 10_000
+
 pub type Rank = routine | correction
 
 pub fn Rank.outranks(self, other: Rank) -> Bool { self is :correction and other is :routine }
@@ -28,7 +31,21 @@ pub data Request {
   is_new: Bool = false,          // Whether it has yet to go through `start_deadlines`.
 }
 
-pub data Holder { who: Colleague, turn: Turn, since: Millis, follows: Predecessor? }
+pub data Holder {
+  who: Colleague,
+  turn: Turn,
+  since: Millis,
+  follows: Predecessor?,
+  hold: Hold? = none,  // The latest one, which may have run out.
+}
+
+// Routine requests wait `until` then. `confirmed` is when the holder was last known to be there.
+pub data Hold { until: Millis, confirmed: Millis }
+
+// Returns none unless it's still running.
+pub fn Holder.hold_at(self, now: Millis) -> Hold? {
+  if @hold is some(hold) and now < hold.until { hold } else { none }
+}
 
 pub data Predecessor { name: Text, ending: Ending }
 
@@ -36,9 +53,9 @@ pub data Predecessor { name: Text, ending: Ending }
 // waited long would take the story from the one ahead of it at once.
 fn Request.answer_by(self, holder: Holder) -> Int { max(@filed, holder.since) + @deadline }
 
-// When this request ends the holder's turn. A moment counts once, except that a correction may go
-// on asking a routine edit for more.
-pub fn Request.due(self, holder: Holder) -> Int {
+// When this request would end the holder's turn if there were no hold. A moment counts once, except
+// that a correction may go on asking a routine edit for more.
+fn Request.due(self, holder: Holder) -> Int {
   // Nobody loses the story before the deadline, counted from the request and from their own start.
   claim result >= @filed + @deadline and result >= holder.since + @deadline
 
@@ -67,6 +84,35 @@ pub fn Request.due(self, holder: Holder) -> Int {
   } else {
     @answer_by(holder) + moment
   }
+}
+
+// How long a hold keeps this request waiting, or 0 if none does. A holder who isn't there can't use
+// one to keep the story past the deadline and one moment.
+fn Request.held_off_until(self, holder: Holder, is_here: Bool) -> Int {
+  if @who.rank is :correction { return 0 }
+  hold = holder.hold else return 0
+  if is_here { hold.until } else { min(hold.until, @answer_by(holder) + moment) }
+}
+
+// When this request ends the holder's turn, if the holder stays as they are `now`.
+pub fn Request.takes_over(self, holder: Holder, now: Millis) -> Int {
+  // A hold never costs its holder any time, and never delays a correction.
+  claim result >= @due(holder)
+  claim if holder.hold is none or @who.rank is :correction { result == @due(holder) }
+
+  claim if holder.hold is some(hold) and @who.rank is :routine {
+    // Once it has run out, nobody waits for it.
+    result <= max(@due(holder), hold.until)
+      and if now < hold.confirmed + 10_000 {
+        result >= hold.until
+      } else {
+        // A holder who has stopped answering keeps it for just the deadline and one moment.
+        result == max(@due(holder), min(hold.until, max(@filed, holder.since) + @deadline + 30_000))
+      }
+  }
+
+  is_here = holder.hold is some(hold) and now < hold.confirmed + confirmation_lasts
+  max(@due(holder), @held_off_until(holder, is_here))
 }
 
 // How a turn ended. `told` follows the holder's name in a message.
@@ -103,7 +149,7 @@ pub type Roster {
   // Each new holder gets the next number, and nobody comes straight after a holder who is still
   // there.
   claim every method {
-    if @seat is :held(holder) and @seat != old @seat {
+    if @seat is :held(holder) and not is_same_turn(@seat, old @seat) {
       old @seat is not :held(_) and holder.turn == (old self).last_turn() + 1
     } else {
       @last_turn() == (old self).last_turn()
@@ -111,7 +157,7 @@ pub type Roster {
   }
   // Whoever gets the story was waiting for it, and leaves no one behind who should have gone first.
   claim every method {
-    if @seat is :held(holder) and @seat != old @seat {
+    if @seat is :held(holder) and not is_same_turn(@seat, old @seat) {
       any served in old @queue {
         served.who == holder.who and every waiting in @queue { goes_before(served, waiting) }
       }
@@ -121,7 +167,7 @@ pub type Roster {
   claim every method except [forget] {
     every was in old @queue {
       @queue.any(request => is_same_request(request, was))
-        or (@seat != old @seat and @seat is :held(holder) and holder.who == was.who)
+        or (not is_same_turn(@seat, old @seat) and @seat is :held(holder) and holder.who == was.who)
     }
   }
   // A moment is never taken back from the holder who asked for it.
@@ -132,6 +178,12 @@ pub type Roster {
           request.ticket == was.ticket and request.moment_asked is some(latest) and latest >= asked
         }
       }
+    }
+  }
+  // A turn begins with no hold, and only `hold` starts one or changes when it ends.
+  claim every method except [hold] {
+    if @seat is :held(holder) {
+      holder.hold?.until == if old @seat is :held(was) { was.hold?.until } else { none }
     }
   }
   // The draft to carry stays through any takeover, until a holder opens another or discards it.
@@ -147,6 +199,15 @@ fn goes_before(first: Request, second: Request) -> Bool {
     first.ticket < second.ticket
   } else {
     first.who.rank is :correction
+  }
+}
+
+// Whether the seat is as it was, apart from its holder's hold.
+spec fn is_same_turn(seat: Seat, was: Seat) -> Bool {
+  if seat is :held(holder) and was is :held(former) {
+    holder == Holder { ..former, hold: holder.hold }
+  } else {
+    seat == was
   }
 }
 
@@ -320,6 +381,31 @@ pub fn Roster.forget(edit self, session: SessionId) {
   @queue.retain(request => request.who.session != session)
 }
 
+// Has routine requests wait for `length` from now, in place of any earlier hold. It does nothing
+// unless this session holds the story.
+pub fn Roster.hold(edit self, session: SessionId, length: Millis, now: Millis) {
+  claim @queue == old @queue and is_same_turn(@seat, old @seat)
+  claim if @seat is :held(holder) and holder.who.session == session {
+    holder.hold is some(hold) and hold.until == now + length and hold.confirmed == now
+  } else {
+    self == old self
+  }
+
+  if @seat is :held(holder) and holder.who.session == session {
+    @seat = :held(Holder { ..holder, hold: Hold { until: now + length, confirmed: now } })
+  }
+}
+
+// Like a moment, a confirmation is renewed when it's half spent.
+fn Roster.confirm_hold(edit self, session: SessionId, now: Millis) {
+  if @seat is :held(holder)
+      and holder.who.session == session
+      and holder.hold_at(now) is some(hold)
+      and now - hold.confirmed >= confirmation_lasts / 2 {
+    @seat = :held(Holder { ..holder, hold: Hold { ..hold, confirmed: now } })
+  }
+}
+
 // Asks for a moment from each request that needs an answer. It does nothing unless this session
 // holds the story.
 fn Roster.ask_for_moment(edit self, session: SessionId, now: Millis) {
@@ -347,16 +433,25 @@ fn needs_answer(request: Request, holder: Holder, now: Millis) -> Bool {
 
 // The answer of a holder's wrapper to those who are waiting. `is_here` says whether its user is.
 pub fn Roster.answer(edit self, session: SessionId, is_here: Bool, now: Millis) {
-  // A wrapper only gives a story up if somebody wants it, and its own user is away.
-  claim @seat
-    == if old @seat is :held(holder)
-        and holder.who.session == session
-        and not is_here
-        and old @queue.size > 0 {
-          :released(holder, :yielded)
-        } else {
-          old @seat
-        }
+  // A wrapper gives a story up exactly if its own user is away, and somebody wants it who needn't
+  // wait for a hold.
+  claim if old @seat is :held(holder)
+      and holder.who.session == session
+      and not is_here
+      and (old @queue).any(request => not waits_for_absent(request, holder, now)) {
+    @seat == :released(holder, :yielded)
+  } else {
+    is_same_turn(@seat, old @seat)
+  }
+
+  // A hold is confirmed just by its own holder's being there, with at least 5 seconds to spare.
+  claim if @seat is :held(holder) and old @seat is :held(was) and holder.hold is some(hold) {
+    if is_here and holder.who.session == session and @queue.size > 0 and now < hold.until {
+      now - hold.confirmed < 5000 and (holder == was or hold.confirmed == now)
+    } else {
+      holder == was
+    }
+  }
 
   // A holder who is there gets a moment from everyone, and a correction is never left with less
   // than half of one from a routine edit.
@@ -377,14 +472,29 @@ pub fn Roster.answer(edit self, session: SessionId, is_here: Bool, now: Millis) 
   }
 
   if @queue.is_empty() { return }
-  if is_here { @ask_for_moment(session, now) } else { @release(session, :yielded) }
+  if is_here {
+    @ask_for_moment(session, now)
+    @confirm_hold(session, now)
+  } else if @seat is :held(holder)
+      and @queue.any(request => request.held_off_until(holder, is_here) <= now) {
+    @release(session, :yielded)
+  }
+}
+
+// Only a routine request waits for a holder who is away, and only while there's a hold, and its own
+// deadline and one moment haven't passed.
+spec fn waits_for_absent(request: Request, holder: Holder, now: Int) -> Bool {
+  request.who.rank is :routine
+    and holder.hold is some(hold)
+    and now < hold.until
+    and now < max(request.filed, holder.since) + request.deadline + 30_000
 }
 
 // When the present turn runs out, or none if the story isn't held or nobody wants it. Any request
 // can end it, though the story then goes to the first in line.
-pub fn Roster.due(self) -> Int? {
+pub fn Roster.due(self, now: Millis) -> Int? {
   :held(holder) = @seat else return none
-  @queue.map(request => request.due(holder)).min()
+  @queue.map(request => request.takes_over(holder, now)).min()
 }
 
 // Supersedes a holder whose time has run out.
@@ -395,13 +505,14 @@ pub fn Roster.enforce_deadlines(edit self, now: Millis) {
 
   claim @queue == old @queue
   claim @seat
-    == if old @seat is :held(holder) and @queue.any(request => request.due(holder) <= now) {
-      :released(holder, :superseded)
-    } else {
-      old @seat
-    }
+    == if old @seat is :held(holder)
+        and @queue.any(request => request.takes_over(holder, now) <= now) {
+          :released(holder, :superseded)
+        } else {
+          old @seat
+        }
 
-  if @seat is :held(holder) and @due() is some(due) and due <= now {
+  if @seat is :held(holder) and @due(now) is some(due) and due <= now {
     @seat = :released(holder, :superseded)
   }
 }

@@ -72,15 +72,16 @@ test "a moment counts once, unless a correction asks it of a routine edit" (
 ) {
   var roster = contested(holder, other)
   roster.ask_for_moment("1", 6000)
-  expect roster.due() == 45_000
+  expect roster.due(6000) == 45_000
   roster.ask_for_moment("1", 40_000)
-  expect roster.due() == if holder is :correction and other is :routine { 70_000 } else { 45_000 }
+  expect roster.due(40_000)
+    == if holder is :correction and other is :routine { 70_000 } else { 45_000 }
 }
 
 test "only the holder can ask for a moment" {
   var roster = contested(:routine, :routine)
   roster.ask_for_moment("2", 6000)
-  expect roster.due() == 15_000
+  expect roster.due(6000) == 15_000
 }
 
 test "a short deadline hurries the holder but jumps no queue, and starts again for the next" {
@@ -90,7 +91,7 @@ test "a short deadline hurries the holder but jumps no queue, and starts again f
   roster.ask_for_moment("1", 6500)
   roster.enforce_deadlines(37_000)
   roster.grant(37_000)
-  expect roster.holder()?.who.session == "2" and roster.due() == 38_000
+  expect roster.holder()?.who.session == "2" and roster.due(37_000) == 38_000
 }
 
 test "a request that arrives late has its deadline counted from then, and only once" {
@@ -98,7 +99,7 @@ test "a request that arrives late has its deadline counted from then, and only o
   roster.file_request(colleague(3, :routine), 1000, 6000)
   roster.start_deadlines(9000)
   roster.start_deadlines(9500)
-  expect roster.queue.map(request => request.filed) == [5000, 9000] and roster.due() == 10_000
+  expect roster.queue.map(request => request.filed) == [5000, 9000] and roster.due(9500) == 10_000
 }
 
 test "the draft to carry outlasts a turn that never opened one, and a late discard" {
@@ -117,4 +118,57 @@ test "a request that's withdrawn takes its deadline with it" {
   roster.forget("2")
   roster.enforce_deadlines(1_000_000)
   expect roster.seat is :held(_)
+}
+
+// What a holder does from some second on.
+type Absence = away | suspended
+type Second = Int where 6 <= it <= 120
+
+// Checks the deadlines each second, and returns when session 1 loses the story.
+fn Roster.second_lost(take self, absence: Absence, absent_from: Int) -> Int {
+  var roster = self, second = 6
+  loop {
+    is_here = second < absent_from
+    if is_here or absence is :away { roster.answer("1", is_here, second * 1000) }
+    roster.enforce_deadlines(second * 1000)
+    if not roster.is_held_by("1") { return second }
+    second += 1
+  }
+}
+
+test "a hold adds time for a holder who is there, takes none away, and delays no correction" (
+  holder: Rank,
+  other: Rank,
+  until: Second,
+  absence: Absence,
+  absent_from: Second,
+) {
+  plain = contested(holder, other)
+  var held = copy plain
+  held.hold("1", (until - 5) * 1000, 5000)
+  (without, lost) =
+    (plain.second_lost(absence, absent_from), held.second_lost(absence, absent_from))
+
+  expect without <= lost <= max(without, until)
+  if other is :correction {
+    expect lost == without
+  } else {
+    // The deadline and one moment end at 45 s.
+    expect lost >= min(until, max(45, absent_from))
+    expect lost <= max(without, max(45, absent_from + if absence is :away { 0 } else { 10 }))
+  }
+}
+
+test "only the holder can put a story on hold or confirm it, and the next starts without one" {
+  var roster = contested(:routine, :routine)
+  roster.hold("2", 600_000, 6000)
+  expect roster == contested(:routine, :routine)
+
+  roster.hold("1", 600_000, 6000)
+  roster.answer("2", true, 15_000)
+  expect roster.due(15_999) == 606_000 and roster.due(16_000) == 45_000
+
+  roster.release("1", :yielded)
+  roster.grant(20_000)
+  expect roster.holder() is some(holder) and holder.hold is none
 }

@@ -263,7 +263,8 @@ fn Wrapper.answer_requests(edit self, draft: Draft) {
 fn describe(request: Request, holder: Holder, story: Story) -> Text {
   asks = "{request.who.name} wants {story.name} ({request.who.rank.name})"
   if holder.who.rank.outranks(request.who.rank) { return "{asks}, and waits while you work" }
-  seconds_left = max(request.due(holder) - takeover.now(), 0).ceil_div(1000)
+  now = takeover.now()
+  seconds_left = max(request.takes_over(holder, now) - now, 0).ceil_div(1000)
   "{asks}, and takes it within {seconds_left}s. Write your draft, or finish"
 }
 
