@@ -55,6 +55,10 @@ fn roster_lines(name: Str, roster: Roster, now: Millis) -> List<Text> {
   }
 
   var lines: List<Text> = ["{name}: {status}"]
+  if roster.holder()?.hold_at(now) is some(hold) {
+    lines.push("  hold: {span(hold.until - now)} left")
+  }
+
   if roster.due(now) is some(due) { lines.push("  next deadline in {span(due - now)}") }
   for place, request in roster.queue {
     plea = if request.moment_asked is none { "" } else { ", asked to wait a moment" }

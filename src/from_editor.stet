@@ -9,6 +9,7 @@ import ./outcome { Outcome, report_deletion, report_save, unless_deleted }
 import ./roster { Roster, SessionId, Turn }
 import ./session
 import ./story { Story, StoryName }
+import ./takeover
 
 data Caller { story: StoryName, turn: Turn, session: SessionId? }
 
@@ -39,6 +40,29 @@ pub fn on_own_draft<E>(desk: io.Folder, command: fn(Story, Draft) -> Outcome fai
 pub fn save(story: Story, draft: Draft) -> Outcome {
   var ledger = Ledger.load(story)
   report_save(story, draft.save(edit ledger))
+}
+
+pub fn hold(story: Story, draft: Draft, length: Duration) -> Outcome {
+  // An editor can only put its own turn on hold, and for as long as it was asked to.
+  claim before Roster.hold(_, id, millis, _) {
+    Roster.session_with(turn: draft.turn) returned some(id) and millis == length.ms()
+  }
+
+  var ledger = Ledger.load(story)
+  id = copy ledger.roster.session_with(draft.turn) else return report_turn_over(story)
+
+  // The ledger only shows that a wrapper was killed once another session has noticed.
+  if not session.is_alive(story, id) { return report_turn_over(story) }
+  ledger.change(story, (edit roster) => roster.hold(id, length.ms(), takeover.now()))
+  if story.is_deleted() or not ledger.roster.is_held_by(id) { return report_turn_over(story) }
+  say("your hold on {story.name} lasts {length}, and routine requests wait while you work")
+  :done
+}
+
+fn report_turn_over(story: Story) -> Outcome {
+  if story.is_deleted() { return report_deletion(story.name) }
+  say("no hold: your turn at {story.name} is over")
+  :turn_over
 }
 
 pub fn yield_story(story: Story, draft: Draft) -> Outcome {

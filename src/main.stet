@@ -28,6 +28,7 @@ claim before Roster.file_request(now: time) { last takeover.now returned time }
 claim before Roster.start_deadlines(now: time) { last takeover.now returned time }
 claim before Roster.grant(now: time) { last takeover.now returned time }
 claim before Roster.answer(now: time) { last takeover.now returned time }
+claim before Roster.hold(now: time) { last takeover.now returned time }
 claim before Roster.enforce_deadlines(now: time) { last takeover.now returned time }
 
 // A session only loses its turn or its place for being dead if its lock was found to be gone.
@@ -127,6 +128,7 @@ data Handover {
 type Command =
   | edit_story(story: StoryName, Edit)  // open a story in your editor, or ask for it if it's held
   | save  // from inside the editor: save your draft as the story, and carry on
+  | hold(duration: HoldLength)  // from inside the editor: have routine requests wait this long
   | yield_story  // from inside the editor: hand the story over now, with your draft
   | desk(stories: List<StoryName>)  // show who has each story, and any stranded paragraphs
   | dismiss(story: StoryName, labels: Labels)  // take reviewed paragraphs off the desk's list
@@ -140,6 +142,8 @@ data Edit {
 }
 
 type Deadline = Duration where it >= 1s, "must be at least 1s, so that the holder can answer"
+
+type HoldLength = Duration where 1s <= it <= 15m, "must be from 1s to 15m"
 
 type Labels = List<Text> where it.size > 0
 type Idle = Duration where it >= 0s
@@ -167,6 +171,8 @@ fn run(folder: Path, command: Command) -> Outcome {
       and options.from_saved == given.from_saved
   }
 
+  claim before from_editor.hold(_, _, length) { command is :hold(given) and length == given }
+
   desk = io.Folder.open_to_edit(folder)
   match command {
     :edit_story(name, given) => {
@@ -186,6 +192,10 @@ fn run(folder: Path, command: Command) -> Outcome {
     :save => {
       _ = permissions.adopt(desk)
       from_editor.on_own_draft(desk, from_editor.save)
+    }
+    :hold(length) => {
+      _ = permissions.adopt(desk)
+      from_editor.on_own_draft(desk, (story, draft) => from_editor.hold(story, draft, length))
     }
     :yield_story => {
       _ = permissions.adopt(desk)

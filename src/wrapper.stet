@@ -90,7 +90,7 @@ fn Wrapper.wait_for_turn(edit self) -> Holder? {
   deadline = @options.deadline
   @ledger.change(@story, (edit roster) => roster.file_request(who, deadline, takeover.now()))
 
-  var last_status = ""
+  var last_status = "", last_hold_end: Millis? = none
   loop {
     takeover.advance(@story, edit @ledger)
     if @ledger.roster.holder() is some(holder) and holder.who == who { return holder }
@@ -101,6 +101,14 @@ fn Wrapper.wait_for_turn(edit self) -> Holder? {
       status = "{holder.who.name} has {@story.name}{plea}, and you are number {place + 1} in line"
       if status != last_status { say(status) }
       last_status = status
+
+      now = takeover.now()
+      if who.rank is :routine
+          and holder.hold_at(now) is some(hold)
+          and hold.until != last_hold_end {
+        say("{holder.who.name} has a hold on {@story.name}, with {seconds(hold.until - now)} left")
+        last_hold_end = hold.until
+      }
     }
 
     _ = tasks.sleep(tick)
@@ -219,8 +227,8 @@ fn Wrapper.run_editor(edit self, draft: Draft) -> editor.Exit {
   }
 }
 
-// Yields if the user is away, and otherwise asks for a moment. The editor stays open even when the
-// turn is over, since it may have text that it hasn't written.
+// Yields if the user is away, as far as their hold allows, and otherwise asks for a moment. The
+// editor stays open even when the turn is over, since it may have text that it hasn't written.
 fn Wrapper.answer_requests(edit self, draft: Draft) {
   claim before Roster.answer(_, id, is_here, _) {
     id == old @session.id
@@ -264,9 +272,11 @@ fn describe(request: Request, holder: Holder, story: Story) -> Text {
   asks = "{request.who.name} wants {story.name} ({request.who.rank.name})"
   if holder.who.rank.outranks(request.who.rank) { return "{asks}, and waits while you work" }
   now = takeover.now()
-  seconds_left = max(request.takes_over(holder, now) - now, 0).ceil_div(1000)
-  "{asks}, and takes it within {seconds_left}s. Write your draft, or finish"
+  time_left = seconds(request.takes_over(holder, now) - now)
+  "{asks}, and takes it within {time_left}. Write your draft, or finish"
 }
+
+fn seconds(millis: Int) -> Text { "{max(millis, 0).ceil_div(1000)}s" }
 
 // If this fails, the next session finds that the lock is gone, and ends the turn itself.
 fn Wrapper.leave(edit self, ending: Ending) {

@@ -1,0 +1,149 @@
+// `handover hold`, through the real main.
+import server/scenarios { CommandResult, HostProcess, run_command, wait }
+import ./main as handover
+import ./newsroom { Keyboards, Typed, desk, draft, fake_editor, from_turn, keys, open, story }
+
+with Keyboards = Typed.new()
+
+const three = "Flood hits town\n\nTwelve people were hurt.\n\nThe river rose overnight.\n"
+
+// Ann has turn 1. Times are from when the scene began.
+data Scene { ann: HostProcess, began: MonotonicTime }
+
+fn with_ann(options: Str, steps: fn(Scene)) {
+  files: [(Str, [u8])] = [("flood.md", three.bytes)]
+  scenarios.run(
+    handover.main,
+    autostart: false,
+    files: files,
+    other_programs: _ => fake_editor(),
+    () => {
+      ann = open("Ann", options)
+      steps(Scene { ann, began: Clock.monotonic() })
+    },
+  )
+}
+
+fn Scene.wait_until(self, time: Duration) { wait(@began + time - Clock.monotonic()) }
+
+// Expects that turn to begin within a second after that time.
+fn Scene.expect_turn_at(self, turn: Int, time: Duration) {
+  @wait_until(time - 100ms)
+  expect draft(turn) is none
+  @wait_until(time + 1s)
+  expect draft(turn) is not none
+}
+
+fn hold(length: Str) -> CommandResult { run_command(from_turn(1, "hold {length}")) }
+
+fn put_on_hold(length: Str) { expect hold(length).exit_code == 0 }
+
+fn ask(name: Str, rank: Str = "routine") -> HostProcess {
+  open(name, "--deadline 1s --rank {rank}")
+}
+
+test "a routine request waits for a hold, and everyone is told" with scenarios {
+  with_ann("", scene => {
+    expect hold("45s") == CommandResult {
+      stderr: "handover: your hold on flood.md lasts 45s, and routine requests wait while you work\n",
+    }
+
+    bob = ask("Bob")
+    expect scene.ann.stderr().contains("Bob wants flood.md (routine), and takes it within 45s")
+    expect desk() == """
+      flood.md: Ann has it (routine, turn 1, for 0s)
+        hold: 44s left
+        next deadline in 44s
+        waiting 1: Bob (routine, asked to wait a moment)
+
+      """
+
+    keys("Ann", "change town city; write")
+    scene.wait_until(40s)
+    expect run_command(from_turn(1, "save")).exit_code == 0 and story().contains("city")
+    keys("Ann", "add The bridge is closed.; write")
+    scene.expect_turn_at(2, 45s)
+    expect draft(2) == "{story()}\nThe bridge is closed.\n"
+    expect bob.stderr().count("hold") == 1
+    expect bob.stderr().contains("Ann has a hold on flood.md, with 45s left")
+  })
+}
+
+test "a request that came before a hold waits for it too" with scenarios {
+  with_ann("", scene => {
+    bob = ask("Bob")
+    scene.wait_until(10s)
+    expect not bob.stderr().contains("hold")
+    put_on_hold("40s")
+    wait(200ms)
+    expect bob.stderr().contains("Ann has a hold on flood.md, with 40s left")
+    scene.expect_turn_at(2, 50s)
+  })
+}
+
+test "a correction doesn't wait for a hold" with scenarios {
+  with_ann("", scene => {
+    put_on_hold("10m")
+    bob = ask("Bob")
+    scene.wait_until(5s)
+    cy = ask("Cy", "correction")
+    expect scene.ann.stderr().contains("Cy wants flood.md (correction), and takes it within 31s")
+    expect desk().contains("next deadline in 30s")
+
+    scene.expect_turn_at(2, 36s)
+    expect desk().contains("Cy has it") and not desk().contains("hold")
+    expect not cy.stderr().contains("hold")
+    keys("Cy", "exit 0")
+    expect bob.stderr().contains("you have flood.md, as turn 3")
+  })
+}
+
+test "a short hold doesn't bring a deadline forward" with scenarios {
+  with_ann("", scene => {
+    put_on_hold("5s")
+    _ = open("Bob")
+    scene.wait_until(10s)
+    expect not desk().contains("hold")
+    scene.expect_turn_at(2, 60s)
+  })
+}
+
+test "a new hold replaces the last, even if it's shorter" with scenarios {
+  with_ann("", scene => {
+    put_on_hold("10m")
+    bob = ask("Bob")
+    scene.wait_until(40s)
+    put_on_hold("3s")
+    scene.expect_turn_at(2, 43s)
+    expect bob.stderr().contains("with 3s left")
+  })
+}
+
+test "a hold ends with its turn" with scenarios {
+  with_ann("", scene => {
+    put_on_hold("10m")
+    _ = ask("Bob")
+    scene.wait_until(5s)
+    expect run_command(from_turn(1, "yield")).exit_code == 0
+    wait(500ms)
+    expect draft(2) == three and hold("10m").exit_code == 3 and not desk().contains("hold")
+
+    scene.wait_until(10s)
+    expect not ask("Cy").stderr().contains("hold")
+    scene.expect_turn_at(3, 41s)
+  })
+}
+
+test "a hold needs an editor and a length from 1s to 15m, or it changes nothing" with scenarios {
+  with_ann("", scene => {
+    put_on_hold("1s")
+    put_on_hold("15m")
+    for length in ["", "0s", "10", "15m1s", "901s", "900001ms", "999ms", "-5s", "soon", "1m 1m"] {
+      expect hold(length).exit_code == 2
+    }
+
+    expect run_command("hold 1m").exit_code == 1
+    scene.wait_until(10s)
+    expect desk() == "flood.md: Ann has it (routine, turn 1, for 10s)\n  hold: 14m left\n"
+  })
+}
