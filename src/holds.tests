@@ -1,4 +1,5 @@
 // `handover hold`, through the real main.
+import sim
 import server/scenarios { CommandResult, HostProcess, run_command, wait }
 import ./main as handover
 import ./newsroom { Keyboards, Typed, desk, draft, fake_editor, from_turn, keys, open, story }
@@ -145,5 +146,147 @@ test "a hold needs an editor and a length from 1s to 15m, or it changes nothing"
     expect run_command("hold 1m").exit_code == 1
     scene.wait_until(10s)
     expect desk() == "flood.md: Ann has it (routine, turn 1, for 10s)\n  hold: 14m left\n"
+  })
+}
+
+test "a holder who keeps working has all of the longest hold" with scenarios {
+  set_time_limit(120s)
+  with_ann("", scene => {
+    put_on_hold("15m")
+    _ = ask("Bob")
+    for minute in 1..15 {
+      scene.wait_until(1m * minute)
+      keys("Ann", "write")
+    }
+
+    scene.expect_turn_at(2, 15m)
+  })
+}
+
+test "a holder who is away or suspended keeps the story for at most a deadline and one moment"
+    with scenarios {
+  is_away = each(true, false)
+  with_ann(
+    "--rank {each("routine", "correction")} --idle {if is_away { 0s } else { 2m }}",
+    scene => {
+      (length, lost_at) = each(("20s", 20s), ("10m", 31s))
+      put_on_hold(length)
+      if not is_away { scene.ann.signal(:stop) }
+      _ = ask("Bob")
+      scene.wait_until(10500ms)
+      expect desk().contains("next deadline in {lost_at - 11s}")
+      scene.expect_turn_at(2, lost_at)
+    },
+  )
+}
+
+test "an overdue request takes the story from a holder who leaves during a hold" with scenarios {
+  with_ann("--idle 1m", scene => {
+    put_on_hold("10m")
+    _ = ask("Bob")
+    scene.wait_until(42s)
+    match each(["idle", "suspended", "killed"]) {
+      "idle" => scene.expect_turn_at(2, 59500ms)  // Her draft was made just before the scene began.
+      "suspended" => {
+        scene.ann.signal(:stop)
+        scene.expect_turn_at(2, 50s)  // Her wrapper last confirmed the hold at 40 s.
+      }
+      else => {
+        scene.ann.signal(:kill)
+        wait(500ms)
+        expect draft(2) == three
+      }
+    }
+  })
+}
+
+test "a holder who comes back in time has the rest of her hold" with scenarios {
+  with_ann("--idle 1m", scene => {
+    put_on_hold("2m")
+    scene.wait_until(70s)
+    _ = ask("Bob")
+    expect scene.ann.stderr().contains("takes it within 31s")
+    scene.wait_until(95s)
+    keys("Ann", "write")
+    scene.expect_turn_at(2, 2m)
+  })
+}
+
+test "a correction takes the story from an absent holder as if there were no hold" with scenarios {
+  with_ann("--idle 0s", scene => {
+    put_on_hold("10m")
+    _ = ask("Bob")
+    if each(true, false) {
+      scene.ann.signal(:stop)
+      _ = ask("Cy", "correction")
+      scene.expect_turn_at(2, 1500ms)
+    } else {
+      expect ask("Cy", "correction").stderr().contains("as turn 2, after Ann yielded")
+    }
+  })
+}
+
+test "a correction that's being worked on outlasts its own hold" with scenarios {
+  with_ann("--rank correction --idle 1m", scene => {
+    put_on_hold("40s")
+    _ = ask("Bob")
+    scene.expect_turn_at(2, 59500ms)
+  })
+}
+
+test "a killed session has no hold, and can't make one" with scenarios {
+  with_ann("", scene => {
+    put_on_hold("10m")
+    scene.ann.signal(:kill)
+    wait(100ms)
+    expect hold("10m").exit_code == 3
+    expect desk() == "flood.md: free, since Ann was cut off (turn 1)\n"
+  })
+}
+
+test "wherever a hold is suspended, it doesn't reach the next holder's turn" with scenarios {
+  run_as_written()
+  with_ann("", scene => {
+    scene.ann.signal(:stop)
+    operation = each(1..=80)
+    (late, had_landed) = sim.pause_at_file_operation(
+      operation,
+      1h,
+      () => hold("10m"),
+      _ => {
+        is_on_hold = desk().contains("hold")
+        _ = ask("Cy", "correction")
+        wait(2s)
+        is_on_hold
+      },
+    )
+
+    if operation == 80 { expect had_landed is none }  // So no operation was left out.
+    expect late.exit_code == if had_landed == false { 3 } else { 0 }
+    if had_landed is not none {
+      expect desk().contains("Cy has it") and not desk().contains("hold")
+    }
+  })
+}
+
+test "wherever a takeover is suspended, a hold that succeeds meanwhile stops it" with scenarios {
+  set_time_limit(120s)
+  run_as_written()
+  with_ann("", scene => {
+    scene.ann.signal(:stop)
+    Keyboards.press("Bob", "exit 0")
+    operation = each(1..=400)
+    (bob, held) = sim.pause_at_file_operation(
+      operation,
+      1h,
+      () => run_command("USER=Bob edit flood.md --deadline 1s"),
+      _ => (Clock.monotonic(), hold("5s").exit_code),
+    )
+
+    if operation == 400 { expect held is none }
+    expect bob.exit_code == 0
+    if held is some((began, code)) {
+      expect code == if Clock.monotonic() - began >= 5s { 0 } else { 3 }
+    }
   })
 }

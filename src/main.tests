@@ -1053,14 +1053,15 @@ test "wherever a session is suspended, it changes nothing after a deletion" with
   })
 }
 
-test "wherever a save or a yield is suspended, it changes nothing after a deletion" with scenarios {
+test "wherever a save, a hold or a yield is suspended, it changes nothing after a deletion"
+    with scenarios {
   set_time_limit(120s)
   run_as_written()
   in_newsroom(() => {
     ann = open("Ann")
     keys("Ann", "add Ann wrote.; write")
     ann.signal(:stop)
-    command = each("save", "yield")
+    command = each("save", "hold 10m", "yield")
     if exit_code_after_deletion(from_turn(1, command), each(1..=150), 150) is some(code) {
       expect code == 3 or (code == 0 and command == "save" and story().contains("Ann wrote."))
     }
@@ -1085,7 +1086,7 @@ test "a former holder is told of a deletion too, and can't save or yield a later
     with scenarios {
   in_newsroom(() => {
     ann = open("Ann")
-    late = from_turn(1, each("save", "yield"))
+    late = from_turn(1, each("save", "hold 10m", "yield"))
     expect run_command(from_turn(1, "yield")).exit_code == 0
     wait(1s)
     delete_hidden_folder()

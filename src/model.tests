@@ -24,6 +24,7 @@ type Action =
   | type_in(Pick, Word, Word)
   | write_nothing(Pick)
   | save(Pick)
+  | hold(Pick)
   | yield_story(Pick)
   | quit(Pick)
   | give_up(Pick)
@@ -57,6 +58,7 @@ data ModelTurn {
   resumed: List<Word>? = none,  // What it started from, if that was resumed and is still unwritten.
   was_cut_off: Bool = false,
   has_written: Bool = false,
+  has_hold: Bool = false,  // No turn lasts long enough for it to run out.
   is_running: Bool = true,
 }
 
@@ -229,6 +231,11 @@ fn Model.act(edit self, action: Action) {
       code = @save(at)
       expect run_command(from_turn(at + 1, "save")).exit_code == code
     }
+    :hold(pick) => if @running(pick) is some(at) {
+      code = run_command(from_turn(at + 1, "hold 15m")).exit_code
+      expect code == if @holder == at { 0 } else { 3 }
+      if @holder == at { @turns[at].has_hold = true }
+    }
     :yield_story(pick) => if @running(pick) is some(at) {
       expect run_command(from_turn(at + 1, "yield")).exit_code == if @holder == at { 0 } else { 3 }
       if @holder == at { @hand_over(at) }
@@ -258,7 +265,7 @@ fn Model.act(edit self, action: Action) {
     :run_out_of_time => if @holder is some(at) {
       @turns[at].owner.process.signal(:stop)
       @arrive(:routine, "1s")
-      wait(1200ms)
+      wait(if @turns[at].has_hold { 31200ms } else { 1200ms })
       @hand_over(at)
 
       // If the story went to someone ahead, that short deadline would soon end their turn too.
@@ -332,6 +339,9 @@ fn Model.compare(self) {
   lines = desk.stdout.lines()
   status = if @holder is some(at) { "{@turns[at].owner.name} has it" } else { "free" }
   expect lines[0].starts_with("flood.md: {status}")
+
+  expect lines.any(line => line.starts_with("  hold: "))
+    == (@holder is some(at) and @turns[at].has_hold)
 
   var waiting = List<Text>(), stranded = List<Text>()
   for at, line in lines {
