@@ -1,16 +1,18 @@
 // Makes a parked draft's changes to the present text. It uses no ports.
 //
-// Throughout, `base` is the version that the draft grew from.
+// Throughout, `base` is the version that the draft grew from, and `retracted` has those of its new
+// paragraphs that have since been published and then cut or changed.
 import diff
 import ./layout { Addition, Layout, Plan }
 import ./paragraphs { Paragraph }
 
-pub fn merge(base: [u8], draft: [u8], present: [u8]) -> List<u8> {
-  claim if present == base { result == draft }
+pub fn merge(base: [u8], draft: [u8], present: [u8], retracted: Set<Paragraph>) -> List<u8> {
+  claim if present == base and retracted.is_empty() { result == draft }
 
-  if present == base { return copy draft }
+  if present == base and retracted.is_empty() { return copy draft }
   (drafted, target) = (Layout.of(draft), Layout.of(present))
-  target.apply(plan(Layout.of(base).paragraphs, drafted.paragraphs, target.paragraphs), drafted)
+  chosen = plan(Layout.of(base).paragraphs, drafted.paragraphs, target.paragraphs, retracted)
+  target.apply(chosen, drafted)
 }
 
 // A run of neighbouring paragraphs: base[from..to] became text[new_from..new_to].
@@ -40,6 +42,22 @@ fn place(change: Change, made: [Change]) -> Int? {
 
   last = made[..earlier].last() else return change.from
   last.new_to + max(change.from - last.to, 0)
+}
+
+// A change with a retracted paragraph removes nothing, since there's no telling what that one
+// replaced. It becomes two additions, on either side of what it would have removed.
+fn without_displacing(
+  change: Change,
+  draft: [Paragraph],
+  retracted: Set<Paragraph>,
+) -> List<Change> {
+  first = draft[change.new_from..change.new_to].find_where(paragraph => retracted.has(paragraph))
+    else return [change]
+  at = change.new_from + first
+  [
+    Change { ..change, to: change.from, new_to: at },
+    Change { ..change, from: change.to, new_from: at },
+  ]
 }
 
 fn has_moved_any(base: [Paragraph], text: [Paragraph], made: [Change]) -> Bool {
@@ -107,7 +125,12 @@ spec fn has_none_gone(room: Tally, base: [Paragraph], present: [Paragraph]) -> B
   }
 }
 
-fn plan(base: [Paragraph], draft: [Paragraph], present: [Paragraph]) -> Plan {
+fn plan(
+  base: [Paragraph],
+  draft: [Paragraph],
+  present: [Paragraph],
+  retracted: Set<Paragraph>,
+) -> Plan {
   // A paragraph that the present text no longer has never comes back.
   claim brings_none_back(result.added, base, draft, present)
 
@@ -119,7 +142,12 @@ fn plan(base: [Paragraph], draft: [Paragraph], present: [Paragraph]) -> Plan {
   var placed = List<(Change, Int)>(), staying = Tally {}
   for change in changes(base, draft) {
     found = place(change, made)
-    if found is some(at) { placed.push((change, at)) }
+    if found is not none {
+      for part in without_displacing(change, draft, retracted) {
+        placed.push((part, place(part, made) else panic("no part clashes if the whole doesn't")))
+      }
+    }
+
     if found is none or is_reordered {
       for paragraph in draft[change.new_from..change.new_to] { staying.add(paragraph) }
     }
@@ -145,6 +173,7 @@ fn plan(base: [Paragraph], draft: [Paragraph], present: [Paragraph]) -> Plan {
     for source in change.new_from..change.new_to {
       invariant has_none_gone(room, base, present) and brings_none_back(added, base, draft, present)
 
+      if retracted.has(draft[source]) { continue }
       if room.use_one(draft[source]) { added.push(Addition { source, before }) }
     }
   }

@@ -1,8 +1,10 @@
 // Each character is a paragraph.
 fn text_of(letters: Str) -> Text { letters.char_list().map(letter => "{letter}\n").join("\n") }
 
-fn merged(base: Str, draft: Str, present: Str) -> Text {
-  text = merge(text_of(base).bytes, text_of(draft).bytes, text_of(present).bytes).utf8_lossy()
+fn merged(base: Str, draft: Str, present: Str, retracted: Str = "") -> Text {
+  paragraphs = Set.of(Layout.of(text_of(retracted).bytes).paragraphs)
+  text = merge(text_of(base).bytes, text_of(draft).bytes, text_of(present).bytes, paragraphs)
+    .utf8_lossy()
   letters = text.replace("\n", "")
   expect text == text_of(letters)
   letters
@@ -54,14 +56,29 @@ test "a paragraph may be repeated" {
   expect merged("a*b*c", "a*b", "b*c") == "b"
 }
 
+test "a retracted paragraph doesn't return, even to the version that the draft grew from" {
+  expect merged("abc", "abcxy", "abcX", retracted: "x") == "abcXy"
+  expect merged("abc", "abcxy", "abc", retracted: "x") == "abcy"
+  expect merged("abc", "xabxc", "abc", retracted: "x") == "abc"
+}
+
+test "a retracted paragraph displaces nothing, and its neighbours keep their places" {
+  expect merged("abc", "axc", "abc", retracted: "x") == "abc"
+  expect merged("abc", "awxyc", "abc", retracted: "x") == "awbyc"
+  expect merged("abc", "abxy", "abcX", retracted: "x") == "abcXy"
+  expect merged("abcd", "xbC", "abcd", retracted: "x") == "abC"
+  expect merged("abc", "axyc", "aBc", retracted: "x") == "aBc"
+}
+
 test "a byte-order mark doesn't disguise a corrected headline" {
   (base, draft) = ("\u{feff}a\n\nb\n\nc\n", "\u{feff}b\n\nc\n\na\n")
-  expect merge(base.bytes, draft.bytes, "\u{feff}A\n\nb\n\nc\n").utf8_lossy()
+  expect merge(base.bytes, draft.bytes, "\u{feff}A\n\nb\n\nc\n", Set()).utf8_lossy()
     == "\u{feff}A\n\nb\n\nc\n"
 }
 
 test "a correction of white space stays" {
-  expect merge("a\r\n\r\nb\r\n", "a\r\n\r\nB\r\n", "a  \n\n\nb\n").utf8_lossy() == "a  \n\n\nB\r\n"
+  expect merge("a\r\n\r\nb\r\n", "a\r\n\r\nB\r\n", "a  \n\n\nb\n", Set()).utf8_lossy()
+    == "a  \n\n\nB\r\n"
 }
 
 // A plain model of the rules, for texts in which nothing is moved or repeated. A side says which of
@@ -100,14 +117,37 @@ fn clashes(draft: Side, present: Side, at: Int) -> Bool {
   start < end and (present.keeps[start..end].has(false) or present.adds[start + 1..end].has(true))
 }
 
-fn modeled(draft: Side, present: Side) -> Text {
+// What the draft adds at a place, if it doesn't clash. In a run that has a retracted paragraph,
+// those after that one are at the run's end.
+fn added_at(draft: Side, at: Int, retracted: Str) -> Text {
+  (start, end) = (draft.run_start(at), draft.run_end(at))
+  var letters = "", place = start
+  for letter in draft.new_at(start, "vwxyz").chars {
+    if retracted.contains("{letter}") {
+      place = end
+    } else if place == at {
+      letters.push_char(letter)
+    }
+  }
+
+  letters
+}
+
+fn is_removed(draft: Side, at: Int, retracted: Str) -> Bool {
+  added = draft.new_at(draft.run_start(at), "vwxyz")
+  not draft.keeps[at] and not retracted.char_list().any(letter => added.contains("{letter}"))
+}
+
+fn modeled(draft: Side, present: Side, retracted: Str = "") -> Text {
   var letters = ""
   for at in 0..=4 {
     theirs = present.new_at(at, "VWXYZ")
-    ours = if clashes(draft, present, at) { "" } else { draft.new_at(at, "vwxyz") }
+    ours = if clashes(draft, present, at) { "" } else { added_at(draft, at, retracted) }
     replaces_next = at < 4 and not present.keeps[at]
     letters.add(if replaces_next { ours + theirs } else { theirs + ours })
-    if at < 4 and present.keeps[at] and (draft.keeps[at] or clashes(draft, present, at)) {
+    if at < 4
+        and present.keeps[at]
+        and (not is_removed(draft, at, retracted) or clashes(draft, present, at)) {
       letters.add("abcd"[at..at + 1])
     }
   }
@@ -119,6 +159,18 @@ test "a merge agrees with a plain model" (pairs: List<(Side, Side)>) {
   for (draft, present) in pairs {
     expect merged("abcd", draft.letters("vwxyz"), present.letters("VWXYZ"))
       == modeled(draft, present)
+  }
+}
+
+test "it agrees whichever paragraphs are retracted" (cases: List<(Side, Side, [Bool; 5])>) {
+  for (draft, present, is_retracted) in cases {
+    var retracted = ""
+    for at in 0..=4 {
+      if draft.adds[at] and is_retracted[at] { retracted.add("vwxyz"[at..at + 1]) }
+    }
+
+    expect merged("abcd", draft.letters("vwxyz"), present.letters("VWXYZ"), retracted)
+      == modeled(draft, present, retracted)
   }
 }
 
@@ -156,6 +208,21 @@ test "however paragraphs are moved or repeated, no correction is undone and noth
     if not [base, draft, present].any(has_repeats)
         and shared_order(base, present) != shared_order(present, base) {
       expect shared_order(result, present) == shared_order(present, result)
+    }
+  }
+}
+
+test "however paragraphs are moved or repeated, a retracted one only ever leaves more in place" {
+  set_time_limit(120s)
+  base = each("abc", "aba", "aab")
+  draft = each(small_texts().filter(text => text.contains("x")))
+  for present in small_texts().filter(text => not text.contains("x")) {
+    (result, otherwise) = (merged(base, draft, present, "x"), merged(base, draft, present))
+    expect not result.contains("x")
+    for letter in ["a", "b", "c"] {
+      expect otherwise.count(letter)
+        <= result.count(letter)
+        <= max(present.count(letter), draft.count(letter))
     }
   }
 }

@@ -87,7 +87,8 @@ data Model {
 fn text_of(words: [Word]) -> Text { words.map(word => "{word.name}\n").join("\n") }
 
 fn merged(parked: ModelParked, present: [Word]) -> List<Word> {
-  text = merge(text_of(parked.base).bytes, text_of(parked.text).bytes, text_of(present).bytes)
+  text =
+    merge(text_of(parked.base).bytes, text_of(parked.text).bytes, text_of(present).bytes, Set())
   text.utf8_lossy().words().map(name => Word.from_name(name) else panic("it's one of the words"))
 }
 

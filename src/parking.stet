@@ -104,7 +104,7 @@ pub fn resume(story: Story, roster: Roster, take carried: Carried, current: [u8]
       continue
     }
 
-    opening.text = merge(stored.base, stored.text, opening.text_or(current))
+    opening.text = merge(stored.base, stored.text, opening.text_or(current), Set())
     opening.resumes.push(parked.turn)
 
     // Writing the result is all that's needed, even if what it was merged into was only typed.
