@@ -36,6 +36,8 @@ pub fn Layout.of(whole: [u8]) -> Layout {
   Layout { paragraphs: split(text), mark: whole[..whole.size - text.size], lines, gaps }
 }
 
+pub fn paragraphs_of(text: [u8]) -> List<Paragraph> { Layout.of(text).paragraphs }
+
 // The other text's paragraph number `source` goes before this one's number `before`.
 pub data Addition { source: Int, before: Int }
 

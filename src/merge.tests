@@ -2,7 +2,7 @@
 fn text_of(letters: Str) -> Text { letters.char_list().map(letter => "{letter}\n").join("\n") }
 
 fn merged(base: Str, draft: Str, present: Str, retracted: Str = "") -> Text {
-  paragraphs = Set.of(Layout.of(text_of(retracted).bytes).paragraphs)
+  paragraphs = Set.of(layout.paragraphs_of(text_of(retracted).bytes))
   text = merge(text_of(base).bytes, text_of(draft).bytes, text_of(present).bytes, paragraphs)
     .utf8_lossy()
   letters = text.replace("\n", "")

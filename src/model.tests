@@ -86,9 +86,16 @@ data Model {
 
 fn text_of(words: [Word]) -> Text { words.map(word => "{word.name}\n").join("\n") }
 
-fn merged(parked: ModelParked, present: [Word]) -> List<Word> {
+fn Model.merged(self, parked: ModelParked, present: [Word]) -> List<Word> {
+  var retracted = Set<List<u8>>()
+  for word in parked.text {
+    was_published = @turns[parked.at + 1..].any(later => later.base.has(word))
+    is_gone = not @story.has(word) or not present.has(word)
+    if was_published and is_gone and not parked.base.has(word) { retracted.add(word.name.bytes) }
+  }
+
   text =
-    merge(text_of(parked.base).bytes, text_of(parked.text).bytes, text_of(present).bytes, Set())
+    merge(text_of(parked.base).bytes, text_of(parked.text).bytes, text_of(present).bytes, retracted)
   text.utf8_lossy().words().map(name => Word.from_name(name) else panic("it's one of the words"))
 }
 
@@ -137,7 +144,7 @@ fn Model.serve_next(edit self) {
   if @queue[0].from_saved {
     (text, warned_of, only_typed, resumed) = (@story, none, [], none)
   } else if not @parked.is_empty() {
-    for parked in reverse @parked { text = merged(parked, text) }
+    for parked in reverse @parked { text = @merged(parked, text) }
     if warned_of is not none or @parked.any(parked => parked.has_warning) { warned_of = text }
     only_typed = []
     resumed = text
@@ -437,5 +444,24 @@ test "they agree however a draft is parked, and whatever the parking turn does" 
       + [each(endings)]
       + next
       + [:arrive(:routine), :save(0), :yield_story(0), :arrive(:routine), :save(0)]
+  )
+}
+
+test "they agree however a parked paragraph is published and taken back" with scenarios {
+  set_time_limit(120s)
+  published: List<Action> = each([:quit(0)], [:save(0), :give_up(0)], [:yield_story(0)])
+  taken_back: List<Action> = each(
+    [:write(0, :flood, :strike), :quit(0)],
+    [:write(0, :flood, :strike), :yield_story(0)],
+    [:change_from_outside(:flood), :quit(0)],
+    [:quit(0)],
+  )
+  play(
+    [:write(0, :fire, :storm), :yield_story(0)]
+      + [:arrive_from_saved(:routine), :write(0, :flood, :fire)]
+      + published
+      + [:arrive_from_saved(:correction)]
+      + taken_back
+      + [:arrive(:routine)]
   )
 }

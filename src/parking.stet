@@ -4,9 +4,10 @@
 // the one to carry, so no crash can leave a draft in both places, or in neither.
 import ./carry { Carried }
 import ./draft { Caveat, Draft, Parcel }
-import ./layout { Layout }
+import ./layout { paragraphs_of }
 import ./merge { merge }
 import ./paragraphs { Paragraph }
+import ./published { Published }
 import ./roster { Parked, Roster, Turn }
 import ./story { Story }
 
@@ -81,9 +82,10 @@ pub fn resume(story: Story, roster: Roster, take carried: Carried, current: [u8]
     }
   }
 
-  // It only stays if it can't be read, and its warning isn't lost.
+  // It only stays if it or a later turn can't be read, and its warning isn't lost.
   claim every parked in roster.parked {
     read_parked(parked: parked) failed _
+      or Published.add_turns_after(turn: parked.turn) failed _
       or (result.resumes.has(parked.turn)
         and (not parked.is_unchecked or result.caveats.has(:unchecked)))
   }
@@ -98,13 +100,19 @@ pub fn resume(story: Story, roster: Roster, take carried: Carried, current: [u8]
   }
 
   var opening = carry_on(carried), added = Set<Paragraph>()
+  var published = Published.new(roster.last_turn())
   for parked in reverse roster.parked {
-    stored = read_parked(story, parked) catch e {
+    stored = {
+      published.add_turns_after(story, parked.turn, current)
+      read_parked(story, parked)
+    } catch e {
       opening.news.push("{parked.title()} stays parked: {e}")
       continue
     }
 
-    opening.text = merge(stored.base, stored.text, opening.text_or(current), Set())
+    new = paragraphs.without(paragraphs_of(stored.text), paragraphs_of(stored.base))
+    retracted = published.retracted(new, current, opening.text_or(current))
+    opening.text = merge(stored.base, stored.text, opening.text_or(current), retracted)
     opening.resumes.push(parked.turn)
 
     // Writing the result is all that's needed, even if what it was merged into was only typed.
@@ -116,7 +124,7 @@ pub fn resume(story: Story, roster: Roster, take carried: Carried, current: [u8]
       opening.news.push(check_ending)
     }
 
-    added.extend(paragraphs.without(paragraphs_of(stored.text), paragraphs_of(stored.base)))
+    added.extend(new.filter(paragraph => not retracted.has(paragraph)))
   }
 
   if not opening.resumes.is_empty() {
@@ -134,8 +142,6 @@ fn read_parked(story: Story, parked: Parked) -> Parcel {
 fn former_draft(story: Story, turn: Turn) -> Draft {
   Draft.open(story, turn) else fail story.turns.error("{turn}", :missing)
 }
-
-fn paragraphs_of(text: [u8]) -> List<Paragraph> { Layout.of(text).paragraphs }
 
 table left_out_notice(count: Int) -> Text {
   0    => "0 paragraphs were left out"

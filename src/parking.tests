@@ -12,6 +12,7 @@ const headline = "Flood hits town"
 const twelve = "Twelve people were hurt."
 const two = "Two people were hurt."
 const river = "The river rose overnight."
+const arrest = "Police have arrested John Smith."
 const bridge = "The bridge is closed."
 
 fn text_of(paragraphs: [Str]) -> Text { paragraphs.join("\n\n") + "\n" }
@@ -322,6 +323,91 @@ test "a draft that can't be set aside is still carried" with scenarios {
     expect open("Bob", "--from-saved").exit_code() == 1 and parked().is_empty()
     _ = open("Cy")
     expect draft(3) == text_of([headline, twelve, river, bridge])
+  })
+}
+
+// Has a turn that's opened with `--from-saved` leave the story as these paragraphs.
+fn publish(name: Str, turn: Int, paragraphs: [Str]) {
+  process = open(name, "--from-saved")
+  write_file(draft_file(turn), text_of(paragraphs))
+  keys(name, "exit 0")
+  expect process.exit_code() == 0 and story() == text_of(paragraphs)
+}
+
+test "a parked paragraph doesn't return once it's been published and then changed or cut"
+    with scenarios {
+  in_newsroom(() => {
+    ann_hands_over(text_of([headline, twelve, river, arrest, bridge]))
+    publish("Bob", 2, [headline, twelve, river, arrest])
+    corrected: List<Str> =
+      each([headline, twelve, river, "Police have arrested a man."], [headline, twelve, river])
+    publish("Di", 3, corrected)
+
+    expect open("Cy").stderr().contains("0 paragraphs were left out")
+    expect draft(4) == text_of(corrected + [bridge]) and stranded().is_empty()
+  })
+}
+
+test "a retracted paragraph doesn't displace the one that was put back" with scenarios {
+  in_newsroom(() => {
+    ann_hands_over(text_of([headline, two, river, bridge]))
+    publish("Bob", 2, [headline, two, river])
+    if each(true, false) {
+      publish("Di", 3, [headline, twelve, river])
+    } else {
+      write_file("flood.md", text_of([headline, twelve, river]))
+      publish("Di", 3, [headline, twelve, river])
+    }
+
+    expect open("Cy").stderr().contains("0 paragraphs were left out")
+    expect draft(4) == text_of([headline, twelve, river, bridge]) and stranded().is_empty()
+  })
+}
+
+test "a published paragraph doesn't return over an unsaved change to it, carried or parked"
+    with scenarios {
+  in_newsroom(() => {
+    ann_hands_over(text_of([headline, twelve, river, arrest, bridge]))
+    publish("Bob", 2, [headline, twelve, river, arrest])
+    _ = open("Di", "--from-saved")
+    keys("Di", "change Smith Doe; write; exit 127")
+    is_parked = each(true, false)
+    if is_parked { publish("Ed", 4, [headline, twelve, river, arrest]) }
+
+    expect open("Cy").stderr().contains("0 paragraphs were left out")
+    expect draft(if is_parked { 5 } else { 4 })
+      == text_of([headline, twelve, river, "Police have arrested John Doe.", bridge])
+  })
+}
+
+test "a paragraph that's written again after it was cut does return" with scenarios {
+  in_newsroom(() => {
+    ann_hands_over(text_of([headline, twelve, river, bridge]))
+    publish("Bob", 2, [headline, twelve, river, arrest])
+    publish("Di", 3, [headline, twelve, river])
+    _ = open("Ed", "--from-saved")
+    keys("Ed", "add {arrest}; write; exit 127")
+    publish("Flo", 5, [headline, two, river])
+    _ = open("Cy")
+    expect draft(6) == text_of([headline, two, river, arrest, bridge])
+  })
+}
+
+test "a draft stays parked while a turn that may have published it can't be read" with scenarios {
+  in_newsroom(() => {
+    ann_hands_over(text_of([headline, twelve, river, arrest, bridge]))
+    publish("Bob", 2, [headline, twelve, river, arrest])
+    publish("Di", 3, [headline, twelve, river])
+
+    file = ".flood.md.handover/turns/2/base"
+    scenarios.main_host().edit_disk((edit disk) => { disk.denied.push(file) })
+    expect open("Cy").stderr().contains("Ann's draft from turn 1 stays parked")
+    expect draft(4) == story()
+
+    keys("Cy", "exit 0")
+    scenarios.main_host().edit_disk((edit disk) => disk.denied.clear())
+    _ = open("Ed")
+    expect draft(5) == text_of([headline, twelve, river, bridge]) and stranded().is_empty()
   })
 }
 

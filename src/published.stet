@@ -1,0 +1,40 @@
+// Finds the paragraphs of a parked draft that have been published, and then cut or changed.
+import ./draft { Draft }
+import ./layout { paragraphs_of }
+import ./paragraphs { Paragraph, without }
+import ./roster { Turn }
+import ./story { Story }
+
+// The paragraphs that the turns from `first` on left in the story. Drafts are resumed newest first,
+// so it only has to grow backwards, and each turn is read once.
+pub type Published { pub readonly paragraphs: Set<Paragraph>, pub readonly first: Int }
+
+// `turn` is the one that's being opened, which has left nothing yet.
+pub fn Published.new(turn: Int) -> Published { Published { paragraphs: Set(), first: turn } }
+
+// `current` is the story's text.
+pub fn Published.add_turns_after(edit self, story: Story, turn: Turn, current: [u8]) {
+  while @first - 1 > turn {
+    @paragraphs.extend(left_by(story, @first - 1, current))
+    @first -= 1
+  }
+}
+
+// A turn in which no editor was started left the story as the one before it did.
+fn left_by(story: Story, turn: Turn, current: [u8]) -> List<Paragraph> {
+  draft = Draft.open(story, turn) else return []
+  paragraphs_of(draft.base(current))
+}
+
+// Returns those of a draft's `added` paragraphs that were published, and that the story or the
+// `present` text that it's being merged into no longer has.
+pub fn Published.retracted(
+  self,
+  added: [Paragraph],
+  current: [u8],
+  present: [u8],
+) -> Set<Paragraph> {
+  found = added.filter(paragraph => @paragraphs.has(paragraph))
+  if found.is_empty() { return Set() }
+  Set.of(without(found, paragraphs_of(current)) + without(found, paragraphs_of(present)))
+}
