@@ -337,6 +337,12 @@ fn Draft.has_unrecorded_save(self, current: [u8]) -> Bool {
 
 fn Draft.record_save(self) { @story.turns.rename(@path("saving"), @path("base")) }
 
+// Records such a save from a later turn, before the story changes and there's no telling that it
+// was made. `saving` stays, since a save that's only suspended will still rename it.
+pub fn Draft.settle_save(self, current: [u8]) {
+  if @has_unrecorded_save(current) { @write("base", current) }
+}
+
 // Returns the version of the story that this draft grew from. `current` is the story's text now.
 pub fn Draft.base(self, current: [u8]) -> List<u8> {
   if @has_unrecorded_save(current) { copy current } else { @story.turns.read(@path("base")) }

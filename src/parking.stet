@@ -7,7 +7,7 @@ import ./draft { Caveat, Draft, Parcel }
 import ./layout { paragraphs_of }
 import ./merge { merge }
 import ./paragraphs { Paragraph }
-import ./published { Published }
+import ./published { Published, settle_before }
 import ./roster { Parked, Roster, Turn }
 import ./story { Story }
 
@@ -62,6 +62,11 @@ pub fn park(
     } else {
       result.parks is none
     }
+  }
+
+  // A turn that can't be read mustn't hold up a correction.
+  if not roster.parked.is_empty() {
+    settle_before(story, by, current) catch _ {}
   }
 
   :unsaved(text, caveats) = carried else return carry_on(carried)

@@ -411,6 +411,35 @@ test "a draft stays parked while a turn that may have published it can't be read
   })
 }
 
+test "wherever a save is killed, a paragraph that it published can be retracted" with scenarios {
+  set_time_limit(120s)
+  run_as_written()
+  in_newsroom(() => {
+    ann_hands_over(text_of([headline, twelve, river, arrest]))
+    keys("Ann", "exit 0")
+    bob = open("Bob", "--from-saved")
+    keys("Bob", "add {arrest}; write")
+    bob.signal(:stop)
+    save = start_command(from_turn(2, "save"))
+    operation = each(1..=150)
+    (_, killed) = sim.pause_at_file_operation(
+      operation,
+      1h,
+      () => save.wait_for_exit(1m),
+      _ => save.signal(:kill),
+    )
+
+    if operation == 150 { expect killed is none }
+    was_published = story().contains(arrest)
+    bob.signal(:cont)
+    keys("Bob", "exit 1")
+    publish("Di", 3, [headline, two, river])
+    _ = open("Cy")
+    expect draft(4) == if was_published { story() } else { "{story()}\n{arrest}\n" }
+    expect stranded().is_empty()
+  })
+}
+
 // Leaves Ann's draft to be parked or, after a correction, to be resumed. Returns the command that
 // does that, for an editor that quits at once.
 fn set_up_opening() -> Text {

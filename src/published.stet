@@ -20,6 +20,14 @@ pub fn Published.add_turns_after(edit self, story: Story, turn: Turn, current: [
   }
 }
 
+// Makes sure that what the last turn before `turn` published is on record, even if its save was
+// stopped halfway.
+pub fn settle_before(story: Story, turn: Turn, current: [u8]) {
+  for earlier in reverse 1..turn {
+    if Draft.open(story, earlier) is some(draft) { return draft.settle_save(current) }
+  }
+}
+
 // A turn in which no editor was started left the story as the one before it did.
 fn left_by(story: Story, turn: Turn, current: [u8]) -> List<Paragraph> {
   draft = Draft.open(story, turn) else return []
