@@ -134,6 +134,9 @@ fn plan(
   // A paragraph that the present text no longer has never comes back.
   claim brings_none_back(result.added, base, draft, present)
 
+  // Nor does one that has been retracted.
+  claim every addition in result.added { not retracted.has(draft[addition.source]) }
+
   made = changes(base, present)
 
   // A move is a removal and an addition. A paragraph stays where it is if its addition clashes, or
@@ -169,9 +172,11 @@ fn plan(
   var added = List<Addition>()
   for (change, before) in placed {
     invariant has_none_gone(room, base, present) and brings_none_back(added, base, draft, present)
+    invariant every addition in added { not retracted.has(draft[addition.source]) }
 
     for source in change.new_from..change.new_to {
       invariant has_none_gone(room, base, present) and brings_none_back(added, base, draft, present)
+      invariant every addition in added { not retracted.has(draft[addition.source]) }
 
       if retracted.has(draft[source]) { continue }
       if room.use_one(draft[source]) { added.push(Addition { source, before }) }

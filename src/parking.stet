@@ -95,6 +95,12 @@ pub fn resume(story: Story, roster: Roster, take carried: Carried, current: [u8]
         and (not parked.is_unchecked or result.caveats.has(:unchecked)))
   }
 
+  // It's merged without its retracted paragraphs, once the turns after it have been read.
+  claim before merge(_, _, present, retracted) {
+    last Published.retracted(current: current, present: present) returned retracted
+      and last Published.add_turns_after returned _
+  }
+
   claim result.parks is none
   claim if not result.resumes.is_empty() {
     result.caveats.has(:resumed) and result.text is some(text) and last merge returned text

@@ -14,7 +14,24 @@ pub fn Published.new(turn: Int) -> Published { Published { paragraphs: Set(), fi
 
 // `current` is the story's text.
 pub fn Published.add_turns_after(edit self, story: Story, turn: Turn, current: [u8]) {
+  // No later turn is passed over, and nothing is forgotten or made up.
+  claim if succeeds { @first == min(old @first, turn + 1) }
+  claim every later in @first..old @first { left_by(turn: later) returned _ }
+  claim every left_by(_, later, _) returned _ { later > turn }
+  claim every paragraph: Paragraph {
+    @paragraphs.has(paragraph)
+      == ((old @paragraphs).has(paragraph) or any left_by returned left { left.has(paragraph) })
+  }
+
   while @first - 1 > turn {
+    invariant min(old @first, turn + 1) <= @first <= old @first
+    invariant every later in @first..old @first { left_by(turn: later) returned _ }
+    invariant every left_by(_, later, _) returned _ { later > turn }
+    invariant every paragraph: Paragraph {
+      @paragraphs.has(paragraph)
+        == ((old @paragraphs).has(paragraph) or any left_by returned left { left.has(paragraph) })
+    }
+
     @paragraphs.extend(left_by(story, @first - 1, current))
     @first -= 1
   }
@@ -42,6 +59,13 @@ pub fn Published.retracted(
   current: [u8],
   present: [u8],
 ) -> Set<Paragraph> {
+  claim every paragraph: Paragraph {
+    result.has(paragraph)
+      == (added.has(paragraph)
+        and @paragraphs.has(paragraph)
+        and not (paragraphs_of(current).has(paragraph) and paragraphs_of(present).has(paragraph)))
+  }
+
   found = added.filter(paragraph => @paragraphs.has(paragraph))
   if found.is_empty() { return Set() }
   Set.of(without(found, paragraphs_of(current)) + without(found, paragraphs_of(present)))
