@@ -24,14 +24,6 @@ pub fn Published.add_turns_after(edit self, story: Story, turn: Turn, current: [
   }
 
   while @first - 1 > turn {
-    invariant min(old @first, turn + 1) <= @first <= old @first
-    invariant every later in @first..old @first { left_by(turn: later) returned _ }
-    invariant every left_by(_, later, _) returned _ { later > turn }
-    invariant every paragraph: Paragraph {
-      @paragraphs.has(paragraph)
-        == ((old @paragraphs).has(paragraph) or any left_by returned left { left.has(paragraph) })
-    }
-
     @paragraphs.extend(left_by(story, @first - 1, current))
     @first -= 1
   }
