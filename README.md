@@ -33,6 +33,18 @@ The exit code is 0 for success, 1 for a failure, 2 for a wrong command line, and
 
 For several users, give the folder a common group and mode 2770 or 2775. If it has been used already, give the hidden folders in it the same group and access. Colleagues are trusted: whoever can write there can also change a story without `handover`.
 
+## Holding a story while you finish
+    :!handover hold 5m
+
+From inside the editor, this has routine requests wait for that long, from 1s to 15m, even past their deadlines. A new hold replaces the last, and a hold ends with your turn. It never delays a correction, and never costs you time that you'd have had without it. Each routine editor who is waiting is told, and the desk shows it:
+
+    flood.md: Ann has it (routine, turn 1, for 8m)
+      hold: 4m left
+      next deadline in 4m
+      waiting 1: Bob (routine, asked to wait a moment)
+
+**A hold is for someone who is working.** If you're away (`--idle`) or suspended, a routine request waits for it only until 30 seconds after its deadline. If that time has already passed, you lose the story as soon as you count as away, or within 10 seconds of being suspended.
+
 ## Correcting the saved story alone
     handover edit flood.md --as Bob --rank correction --from-saved
 
@@ -41,10 +53,13 @@ This starts from the saved story, so saving can't publish a colleague's unfinish
     flood.md: free, since Bob finished (turn 2)
       parked: Ann's draft from turn 1
 
-The next edit without the option resumes them all, newest first, apart from any that its user may not read. It says whose they are, and how many paragraphs were left out. The result is an unsaved draft, and has nothing new to save until you write it.
+The next edit without the option resumes them all, newest first, apart from any that its user may not read, or whose later turns they may not. It says whose they are, and how many paragraphs were left out. The result is an unsaved draft, and has nothing new to save until you write it.
 
-A draft returns byte for byte if the text is still the version that it grew from. Otherwise its changes are made to the present text. A change is a run of neighbouring paragraphs that were added, removed or replaced.
+A parked paragraph is *retracted* if a later turn left it in the saved story, and it has since been cut or changed. It has been published, so it doesn't return, isn't stranded and isn't counted as left out.
+
+A draft returns byte for byte if the text is still the version that it grew from, and none of its paragraphs is retracted. Otherwise its changes are made to the present text. A change is a run of neighbouring paragraphs that were added, removed or replaced.
 - A change is left out whole if the present text has changed a paragraph that it removes or replaces, or added one between them. Its new paragraphs stay on the desk.
+- A change that has a retracted paragraph removes nothing. Unless it's left out whole, its other new paragraphs return, before or after what it would have removed.
 - An addition follows the paragraph that it followed, or whatever replaced that. Where both added at one place, the draft's come second.
 - A paragraph that both added appears once, and one that the present text has dropped never comes back.
 - Paragraphs keep their bytes, and so does the spacing away from the draft's changes. A blank line sets off what it adds.
@@ -84,9 +99,16 @@ The proofs cover what one process decides, and which calls it makes. They don't 
 
 **Deadlines**
 - A request has the rank and the deadline from its command line, and its times are readings of the clock that starts at boot.
-- A check of the deadlines supersedes the holder exactly when a request is due. That's never before its deadline, counted from the request or the holder's start, whichever is later. It's at most 30 seconds after, except for a routine edit that waits on a correction. That the checks keep being made is only tested.
+- A check of the deadlines supersedes the holder exactly when a request is due. That's never before its deadline, counted from the request or the holder's start, whichever is later. It's at most 30 seconds after, except for a routine edit that waits on a correction or a hold. That the checks keep being made is only tested.
 - When a wrapper answers for a user who is there, it asks every request for a moment, and none of those is then due until 30 seconds past its deadline.
 - A wrapper yields by itself only if someone is waiting and its user counts as away. Telling who is away is only tested.
+
+**Holds**
+- A hold has the length from its command line, and replaces the last. An editor can only put its own turn on hold, nothing else changes when a hold ends, and each turn begins without one.
+- A hold never makes a request due sooner, and doesn't change when a correction is due or whether a wrapper yields to one. Once it has run out, nobody waits for it.
+- No routine request is due during a hold that was made or confirmed in the last 10 seconds. Only the holder's wrapper confirms it, and it does whenever it answers a request for a user who is there, and the last time was 5 seconds ago or more. That it keeps answering is only tested.
+- A hold that hasn't been confirmed, or whose wrapper answers for a user who is away, keeps a routine request waiting until the hold runs out or 30 seconds after the request's deadline, whichever comes first.
+- The limits on a hold's length, the exit codes, the messages and the desk's lines are only tested.
 
 **Drafts**
 - The draft to carry is that of the last holder to have opened one, unless they discarded it while they had the story.
@@ -98,17 +120,19 @@ The proofs cover what one process decides, and which calls it makes. They don't 
 **Parking**
 - A draft that's opened with `--from-saved` starts as the story's text. It parks just the draft that would have been carried, with its warning, and only after storing it.
 - The list of parked drafts only changes in the ledger entry that makes the holder's new draft the one to carry, once that draft has been created.
-- Any other edit resumes each parked draft unless reading it fails. A draft only leaves the list if it has been merged, and the new draft is the last merge's result. The order of the merges, that each builds on the one before, and that a warning reaches the user are only tested.
-- A draft returns byte for byte if the present text is the version that it grew from. Otherwise no paragraph is chosen from it that was in that version and isn't in the present text. The other rules of merging, including that a correction's own paragraphs stay, and putting the bytes together are only tested.
+- Any other edit resumes each parked draft unless reading it or a later turn fails. A draft only leaves the list if it has been merged, and the new draft is the last merge's result. The order of the merges, that each builds on the one before, and that a warning reaches the user are only tested.
+- A draft returns byte for byte if the present text is the version that it grew from, and nothing was found to be retracted. Otherwise no paragraph is chosen from it that was found to be retracted, or that was in that version and isn't in the present text. The other rules of merging, including that a correction's own paragraphs stay and that a retracted one displaces nothing, and putting the bytes together are only tested.
+- A paragraph is found to be retracted exactly if it's among the draft's new ones and those that were gathered as published, and the story or the present text lacks it. Gathering skips no turn in its range. That the range is the turns after the draft's, reading what each left, and picking out the draft's new paragraphs are only tested.
 
 ## What's checked as it runs
 A ledger entry is refused as damaged if its queue is out of order, or it counts more turns or requests than there have been entries.
 
 ## What's only tested
 Besides the jobs named above: that the kernel refuses a fenced save, that the ledger keeps every change when processes race, that a lock shows who is alive, and that a crash leaves the story whole.
-- src/main.tests runs the program on a simulated machine. It suspends a session, a request, a save and a takeover at each of their file operations while a colleague acts, and tries kills, power cuts and failing disks during a takeover. It also deletes the hidden folder at each file operation of a session, a takeover, a save and a yield.
+- src/main.tests runs the program on a simulated machine. It suspends a session, a request, a save and a takeover at each of their file operations while a colleague acts, and tries kills, power cuts and failing disks during a takeover. It also deletes the hidden folder at each file operation of a session, a takeover, a save, a hold and a yield.
+- src/holds.tests times holds on that machine, for holders who are working, away, suspended and killed. It suspends a hold at each file operation while a correction takes the story, and a takeover at each while a hold is made.
 - src/model.tests compares the program with a plain model of the rules, over generated runs of up to 24 actions, and every pair of ways for two turns to end. It uses the real merge.
-- src/parking.tests kills, suspends and cuts the power to a session at each file operation of parking and resuming.
+- src/parking.tests kills, suspends and cuts the power to a session at each file operation of parking and resuming. It also kills a save that publishes a parked paragraph at each of its own.
 - src/merge.tests compares merging with a plain model where nothing is moved or repeated. For moves and repeats, it tries every pair of small texts for a correction that's undone or a paragraph that's lost or doubled.
 - The scripts in test/ use real processes. One holds a save at its rename with strace, one queues 40 colleagues for a story of 1 MB, and one resumes ten drafts of it.
 - test/vim.sh and test/vim_ways.sh drive real vim on a terminal, in its different modes and through each way for a turn to end. They've been run with vim 9.0, and are skipped if there's no vim. test/vim_screen.sh reads the opening messages off its screen, and also needs tmux.
