@@ -104,25 +104,28 @@ The proofs cover what one process decides, and which calls it makes. They don't 
 - A wrapper yields by itself only if someone is waiting and its user counts as away. Telling who is away is only tested.
 
 **Holds**
-- A hold has the length from its command line, and replaces the last. An editor can only put its own turn on hold, nothing else changes when a hold ends, and each turn begins without one.
-- A hold never makes a request due sooner, and doesn't change when a correction is due or whether a wrapper yields to one. Once it has run out, nobody waits for it.
-- No routine request is due during a hold that was made or confirmed in the last 10 seconds. Only the holder's wrapper confirms it, and it does whenever it answers a request for a user who is there, and the last time was 5 seconds ago or more. That it keeps answering is only tested.
-- A hold that hasn't been confirmed, or whose wrapper answers for a user who is away, keeps a routine request waiting until the hold runs out or 30 seconds after the request's deadline, whichever comes first.
-- The limits on a hold's length, the exit codes, the messages and the desk's lines are only tested.
+- A new hold replaces the last, and has the length from its command line. Nothing else moves the time at which it runs out. An editor can only put its own turn on hold, and each turn begins without one.
+- A hold never makes a request due sooner. Once it has run out, nobody waits for it.
+- A hold doesn't change when a correction is due, or whether a wrapper yields to one. A correction may still wait longer than it would have, since a routine request with an earlier deadline no longer ends the turn for it.
+- No routine request is due during a hold that was made or confirmed in the last 10 seconds. Only the holder's wrapper confirms a hold. It does so as it answers requests for a user who is there, if 5 seconds have passed since the last time.
+- If those 10 seconds have passed, or the wrapper finds its user away, a hold keeps a routine request waiting until it runs out or until 30 seconds after the request's deadline, whichever comes first.
+- These are only tested: that `handover hold` records the hold, that the wrapper keeps answering, the limits on a hold's length, the exit codes, the messages and the desk's lines.
 
 **Drafts**
 - The draft to carry is that of the last holder to have opened one, unless they discarded it while they had the story.
-- Unless it's opened with `--from-saved` or resumes another, a new draft starts as that one, which is first copied for review. It's only passed over if it has nothing new, is blank or can't be read whole, or grew from another version of the story. Telling which version it grew from is only tested.
+- Unless it's opened with `--from-saved` or resumes another, a new draft starts as that one, which is first copied for review. It's only passed over if it has nothing new, is blank or can't be read whole, or grew from another version of the story. Telling whether it's blank or half written, and which version it grew from, are only tested.
 - Vim's copy of the typing is preferred to the written draft, unless it's blank or the draft's file has a later time. Making that copy, and dropping it at `:q!`, are only tested.
 - A draft only counts as whole if it was set aside at the handover, or else if its editor wasn't found to be cut off, and it's vim's copy or Linux said that nobody had it open for writing. Any other that's carried is marked for a warning. Setting a draft aside, telling that an editor was cut off, and printing the warning are only tested.
-- A paragraph of a turn is found stranded exactly if it isn't in the story, wasn't in the story as that turn or a later one left it, isn't in the holder's draft, and hasn't been dismissed. Every turn is looked at, and one that can't be read counts as a problem. Reading the drafts, splitting them into paragraphs, leaving a carried paragraph to the turn that wrote it, and printing the list are only tested.
+- A paragraph of a turn is found stranded exactly if it isn't in the story, wasn't in the story as that turn or a later one left it, isn't in the holder's draft, and hasn't been dismissed. Paragraphs go by their text, so a second copy of one that's in the story is never stranded. Every turn is looked at, and one that can't be read counts as a problem. Reading the drafts, splitting them into paragraphs, leaving a carried paragraph to the turn that wrote it, and printing the list are only tested.
 
 **Parking**
-- A draft that's opened with `--from-saved` starts as the story's text. It parks just the draft that would have been carried, with its warning, and only after storing it.
+- A draft that's opened with `--from-saved` starts as the story's text. A draft is only parked once it has been stored, and keeps its warning. That such an edit parks the draft that would have been carried, and leaves earlier ones parked, is only tested.
 - The list of parked drafts only changes in the ledger entry that makes the holder's new draft the one to carry, once that draft has been created.
-- Any other edit resumes each parked draft unless reading it or a later turn fails. A draft only leaves the list if it has been merged, and the new draft is the last merge's result. The order of the merges, that each builds on the one before, and that a warning reaches the user are only tested.
-- A draft returns byte for byte if the present text is the version that it grew from, and nothing was found to be retracted. Otherwise no paragraph is chosen from it that was found to be retracted, or that was in that version and isn't in the present text. The other rules of merging, including that a correction's own paragraphs stay and that a retracted one displaces nothing, and putting the bytes together are only tested.
-- A paragraph is found to be retracted exactly if it's among the draft's new ones and those that were gathered as published, and the story or the present text lacks it. Gathering skips no turn in its range. That the range is the turns after the draft's, reading what each left, and picking out the draft's new paragraphs are only tested.
+- Resuming merges every parked draft, unless reading it or a later turn fails. A draft only leaves the list if it has been merged, and the new draft is the last merge's result. That the merges go newest first, that they keep the carried draft and each other's work, and that a warning reaches the user are only tested.
+- A merge returns a draft byte for byte if the present text is the version that it grew from, and nothing was found to be retracted.
+- In any other merge, the step that picks paragraphs to add never picks a retracted one, or one that the present text has cut or changed since the draft began. Giving that step the right paragraphs, and building the text from its answer, are only tested.
+- The other rules of merging are only tested: that a draft's new paragraphs return, that a correction's own stay, and that a retracted one displaces nothing. REVIEWS.md has cases where they fail, for moved and repeated paragraphs.
+- A draft's new paragraph counts as retracted exactly if it's on the list of published paragraphs, and the story or the present text lacks it. That this list has what the later turns left in the story, and finding the draft's new paragraphs, are only tested.
 
 ## What's checked as it runs
 A ledger entry is refused as damaged if its queue is out of order, or it counts more turns or requests than there have been entries.
