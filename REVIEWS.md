@@ -29,7 +29,7 @@ Each of these was seen. They follow from README.md or NOTES.md, but could hurt s
 
 ### Tried, with no bug found
 All of it used the built program and real processes, under one account.
-- Holds: cases 1 and 8, 15 ways to write a length, a request long after the hold began, and holders who were suspended, killed or making a correction.
+- The ticket's case 8, and case 1's times and messages. For holds, 15 ways to write a length, a request long after the hold began, and holders who were suspended, killed or making a correction.
 - Three runs of 150 overlapping sessions that saved, yielded, held, parked, discarded, and were stopped or killed at random. No written paragraph was lost or doubled.
 - Merges of up to 200,000 paragraphs that were reworded, shuffled, moved in blocks or heavily repeated. Each took under a second.
 - Unwritten typing in real vim, 21 ways, including prompts, a shell, splits, odd file names, Latin-1 and UTF-16. It was carried unless she had just written it to another file by `:saveas`, or with `cpo+=+`.
