@@ -1,31 +1,7 @@
 #!/bin/sh
 # The opening messages are on real vim's screen, as tmux shows it.
 set -eu
-if ! command -v tmux > /dev/null; then
-  echo 'this needs tmux(1)' > "$SKIP_FILE"
-  exit 0
-fi
-
-. "$(dirname "$0")/vim_helpers"
-
-# open_screen NAME OPTION...: starts a session on a screen of 80 by 24, and waits for vim to take it.
-open_screen() {
-  name=$1
-  shift
-  tmux -S "$name.tmux" -f /dev/null new -d -x 80 -y 24 \
-    "\"\$PROGRAM\" edit flood.md --as $name $*; echo \$? > $name.exit"
-  sessions="$sessions $(tmux -S "$name.tmux" display -p '#{pid}')"
-  wait_for is_in_vim "$name"
-}
-
-is_in_vim() { test "$(tmux -S "$1.tmux" display -p '#{alternate_on}')" = 1; }
-
-# shows NAME TEXT: the text may go over the end of a line.
-shows() { tmux -S "$1.tmux" capture-pane -p | tr -s ' \n' ' ' | grep -qF -- "$2"; }
-hides() { ! shows "$@"; }
-
-# enter NAME LINE
-enter() { tmux -S "$1.tmux" send-keys -l "$2"; tmux -S "$1.tmux" send-keys Enter; }
+. "$(dirname "$0")/screen_helpers"
 
 # leaves_draft NAME OPTION...: that colleague adds a paragraph, and is cut off.
 leaves_draft() {
