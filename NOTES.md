@@ -20,6 +20,7 @@
 13. Whatever crashes, my parked draft waits until it's resumed, and is resumed only once. Each paragraph that I added is then in the new draft or kept for the desk, unless a later turn has published it.
 14. My hold never delays a correction.
 15. My hold ends with my turn, and never costs me the story sooner than I'd have lost it without one.
+16. In vim, the line that I see under my cursor is the line that I edit, whatever I've just been told. I see each message, in any typing mode, and lose no keystroke to it.
 
 ## Other rules
 - The only ranks are `correction` and `routine`. Breaking news is a short deadline.

@@ -66,7 +66,14 @@ A draft returns byte for byte if the text is still the version that it grew from
 
 **Moved and repeated paragraphs** are matched as `diff` matches lines: the longest series that two texts have in the same order is unchanged, and any other copy was removed in one place or added in another. Past 500 changed paragraphs, the series may not be the longest. A move never loses or doubles a paragraph. It stays where the present text has it if either half of the move is left out, or if the present text has moved any paragraph itself.
 
-When a draft is carried, left behind, parked or resumed, vim shows the opening messages at the foot of its screen. They stay for 3 seconds, and then until the cursor has moved. If they don't fit, or vim has no popups, it pages through them and waits for a key.
+## Messages while you edit
+Vim shows a request's warning, and anything else that the wrapper tells you, in a popup at the top or the foot of its screen, away from the cursor. It takes no keystroke and moves no text. A message stays for 10 seconds, and then until the cursor has moved. If several don't fit, the newest come first. During a prompt, Ex mode or a shell command, a message is written over the top of the screen, and the popup follows once you're back. A vim that has no popups only gets the first of those.
+
+When a draft is carried, left behind, parked or resumed, vim shows the opening messages in the same way, for 3 seconds. If they don't fit, or vim has no popups, it pages through them and waits for a key.
+
+**With any other editor, including vim.tiny, a message is printed on the terminal as `write` would print it.** That can scroll the screen without the editor knowing, and leave text in the wrong place. Redraw it before you go on, which is Ctrl-L in most editors.
+
+If a script runs `handover save`, `hold` or `yield` in the background, send its output to a file. What it prints on vim's screen is painted over within a moment.
 
 ## Text that was typed and not written
 When the editor is vim, what you type is part of the unsaved draft even if you never write it. It needs no setup, and has these limits:
@@ -138,5 +145,5 @@ Besides the jobs named above: that the kernel refuses a fenced save, that the le
 - src/parking.tests kills, suspends and cuts the power to a session at each file operation of parking and resuming. It also kills a save that publishes a parked paragraph at each of its own.
 - src/merge.tests compares merging with a plain model where nothing is moved or repeated. For moves and repeats, it tries every pair of small texts for a correction that's undone or a paragraph that's lost or doubled.
 - The scripts in test/ use real processes. One holds a save at its rename with strace, one queues 40 colleagues for a story of 1 MB, and one resumes ten drafts of it.
-- test/vim.sh and test/vim_ways.sh drive real vim on a terminal, in its different modes and through each way for a turn to end. They've been run with vim 9.0, and are skipped if there's no vim. test/vim_screen.sh reads the opening messages off its screen, and also needs tmux.
+- test/vim.sh and test/vim_ways.sh drive real vim on a terminal, in its different modes and through each way for a turn to end. They've been run with vim 9.0, and are skipped if there's no vim. test/vim_screen.sh reads the opening messages off its screen, and also needs tmux. So does test/vim_messages.sh, which compares the screen and the text, in each mode, with those of a vim that's told nothing. A vim without popups hasn't been tried.
 - test/sharing.sh stands in for a second user, by running without root's privileges on files that have another owner. It's skipped unless it's run as root. Two real accounts haven't been tried.

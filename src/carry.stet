@@ -1,19 +1,20 @@
 // Decides what a new holder starts from.
 import ./draft { Caveat, Draft }
-import ./messages { interrupt }
 import ./roster { Roster }
 import ./story { Story }
 
 pub type Carried = nothing | unsaved(text: List<u8>, caveats: List<Caveat>) | left_behind(why: Text)
 
 // Comes before a former holder is told that their turn is over, so that what they write after that
-// isn't carried. They have to be told even if it fails.
-pub fn hand_over(draft: Draft) {
+// isn't carried. They have to be told even if it fails, so it then returns a warning for them.
+pub fn hand_over(draft: Draft) -> Text? {
   claim Draft.seal(self: draft) called
 
   draft.seal() catch e {
-    interrupt("what you write now may still go to the next holder: {e}")
+    return "what you write now may still go to the next holder: {e}"
   }
+
+  none
 }
 
 // Takes up the roster's draft to carry, and keeps a copy of it. `current` is the

@@ -5,6 +5,8 @@
 //     author          who has the turn
 //     base            the story as this turn found it, or last saved it
 //     carried         the unsaved paragraphs that it started with, which an earlier turn has kept
+//     inbox           the wrapper's messages for vim to show (see messages.vim)
+//     printed         changes when a command from the editor has printed on the terminal
 //     saving          the text of a save that's under way, which then becomes `base`
 //     sealed          the draft as it was handed over, or empty if it wasn't whole then
 //     parked-N        the draft as turn N parked it, with the version it grew from in parked-N-base
@@ -90,6 +92,19 @@ fn Draft.editor_folder(self) -> Text {
 fn Draft.file(self) -> Text { "{@editor_folder()}/{@story.name}" }
 
 pub fn Draft.file_from_desk(self) -> Text { @story.path("turns/{@file()}") }
+
+pub fn Draft.inbox_from_desk(self) -> Text { @story.path("turns/{@path("inbox")}") }
+
+// Its first line isn't a message. That has the disk set room aside, in case it fills up.
+pub fn Draft.create_inbox(self) -> io.File {
+  inbox = @story.turns.create_new(@path("inbox"), replacing: none)
+  inbox.add("\n")
+  inbox
+}
+
+pub fn Draft.printed_from_desk(self) -> Text { @story.path("turns/{@path("printed")}") }
+
+pub fn Draft.mark_printed(self) { @write("printed", codec.hex(Random.bytes(16))) }
 
 pub fn Draft.carried(self) -> List<Paragraph> { split(@read("carried") else []) }
 

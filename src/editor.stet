@@ -1,6 +1,7 @@
 // Runs the user's own text editor.
 import error
 import exec
+import io
 import shlex
 import tasks
 import ./draft { Draft }
@@ -10,16 +11,17 @@ import ./session
 import ./story { Story }
 
 const typing_script: [u8] = embed "typing.vim"
-const opening_script: [u8] = embed "opening.vim"
+const messages_script: [u8] = embed "messages.vim"
 
-// Goes before the user's line, and puts an option ahead of theirs, which may end with `--`.
-const start_vim = `start() { vim=$1; shift; exec "$vim" --cmd 'call execute(split($HANDOVER_VIM_SCRIPT, "\n"))' "$@"; }; start`
+// Goes before the user's line. It opens vim's inbox, and puts an option ahead of theirs, which may
+// end with `--`.
+const start_vim = `start() { vim=$1; shift; command exec 9< "$HANDOVER_VIM_INBOX"; exec "$vim" --cmd 'call execute(split($HANDOVER_VIM_SCRIPT, "\n"))' "$@"; }; start`
 
 // `rejected` is an exit code other than 0, as from vim's :cq. `lost` means that the editor was
 // killed or couldn't be run, so it says nothing about what the user wanted.
 pub type Exit = accepted | rejected | lost
 
-pub type Editor { child: exec.Child }
+pub type Editor { child: exec.Child, is_vim: Bool, inbox: io.File? }
 
 fn command_line() -> Text {
   if Env.get("VISUAL") is some(visual) and not visual.is_blank() { return "{visual}" }
@@ -63,7 +65,7 @@ pub fn Editor.start(
 ) -> Editor {
   file = "{desk_path}/{draft.file_from_desk()}"
   id = draft.owner().session
-  var launch = "exec"
+  var launch = "exec", inbox: io.File? = none
   var settings: List<exec.EnvVar> = [
     exec.any_env("HANDOVER_DESK", desk_path),
     exec.any_env("HANDOVER_STORY", story.name),
@@ -74,10 +76,12 @@ pub fn Editor.start(
   // The script isn't put in a file, where a colleague could change it and so run code as this user.
   if command.is_vim {
     launch = start_vim
-    var script = typing_script.utf8_lossy()
-    if not opening_messages.is_empty() { script.add(opening_script.utf8_lossy()) }
+    inbox = draft.create_inbox() catch _ { none }  // Messages are still printed without one.
+    inbox_file = if inbox is none { "/dev/null" } else { "{desk_path}/{draft.inbox_from_desk()}" }
     settings += [
-      exec.any_env("HANDOVER_VIM_SCRIPT", script),
+      exec.any_env("HANDOVER_VIM_SCRIPT", concat([typing_script, messages_script]).utf8_lossy()),
+      exec.any_env("HANDOVER_VIM_INBOX", inbox_file),
+      exec.any_env("HANDOVER_VIM_PRINTED", "{desk_path}/{draft.printed_from_desk()}"),
       exec.any_env("HANDOVER_VIM_MESSAGES", opening_messages.map(messages.line).join("\n")),
       exec.any_env("HANDOVER_VIM_DRAFT", file),
       exec.any_env("HANDOVER_VIM_SESSION", "{desk_path}/{session.folder(story, id)}"),
@@ -95,9 +99,19 @@ pub fn Editor.start(
 
   words: List<Text> = ["-c", "{launch} {command.line} \"$1\"", "sh", file]
   match with_umask(umask, () => exec.start(exec.any_program("sh", words), options)) {
-    :started(child) => Editor { child }
+    :started(child) => Editor { child, is_vim: command.is_vim, inbox }
     :not_runnable => fail error.other("can't start the editor: sh isn't a program")
     :failed(cause) => fail error.other("can't start sh for the editor: {cause}")
+  }
+}
+
+// Tells the user something while the editor runs. Vim can't show it during a prompt or a shell
+// command, so it's printed too. That comes first, since vim paints over it.
+pub fn Editor.tell(self, message: Str) {
+  if not @is_vim { return messages.interrupt(message) }
+  messages.overlay(message)
+  if @inbox is some(inbox) {
+    inbox.add("{messages.line(message)}\n") catch _ {}
   }
 }
 

@@ -1,6 +1,7 @@
 // The commands that a holder runs from inside the editor, as with vim's `:!handover save`.
 import error
 import io
+import unix { Terminal }
 import ./carry
 import ./draft { Draft }
 import ./ledger { Ledger }
@@ -30,7 +31,14 @@ pub fn on_own_draft<E>(desk: io.Folder, command: fn(Story, Draft) -> Outcome fai
   unless_deleted(story, () => {
     // After a deletion, the turn's number may be someone else's.
     if Draft.open(story, caller.turn) is some(draft) and draft.editors_session() == caller.session {
-      command(story, draft)
+      outcome = command(story, draft)
+
+      // If this ran in the background, it has printed on vim's screen, which has to be redrawn.
+      if Terminal.is_terminal(:error) {
+        draft.mark_printed() catch _ {}
+      }
+
+      outcome
     } else {
       report_deletion(story.name)
     }
@@ -77,7 +85,7 @@ pub fn yield_story(story: Story, draft: Draft) -> Outcome {
   }
 
   ledger.change(story, (edit roster) => roster.release(id, :yielded))
-  carry.hand_over(draft)
+  if carry.hand_over(draft) is some(warning) { say(warning) }
   _ = session.fence(story, id)  // If this is put off, the next grant sees to it.
   if story.is_deleted() { return report_deletion(story.name) }
   say("you have yielded {story.name}, and your draft goes with it")

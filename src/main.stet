@@ -60,11 +60,14 @@ claim never uses files except [
   io.Folder.rename_new,
   io.Folder.remove,
   io.Folder.make_folders,
+  Draft.create_inbox,
+  editor.Editor.tell,
 ]
 
 // A story is only ever written by a rename out of a session's folder. Drafts and ledger entries are
 // only written through their open folders, since after a deletion their names are someone else's.
 claim before io.Folder.save(folder, _) { is_turns(folder) }
+claim before io.Folder.create_new(folder, _) { is_turns(folder) }
 claim before io.Folder.stage(at: path) { is_temporary(path) }
 
 claim before io.Folder.rename(folder, from, _, _, into) inside session.publish, Draft.record_save {

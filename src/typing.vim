@@ -74,6 +74,7 @@ function HandoverCheck(...)
     if !has_key(g:handover, 'has_complained')
       let g:handover.has_complained = 1
       echomsg "handover: can't keep a copy of what you type"
+      call HandoverTell("handover: can't keep a copy of what you type", 100)
     endif
   endtry
 endfunction

@@ -6,7 +6,7 @@ import ./carry
 import ./draft { Draft, SaveResult }
 import ./editor { Editor, EditorCommand }
 import ./ledger { Ledger }
-import ./messages { interrupt, say }
+import ./messages { say }
 import ./outcome { Outcome, deletion_notice, report_deletion, report_save, unless_deleted }
 import ./parking
 import ./permissions { Umask }
@@ -213,6 +213,9 @@ fn Wrapper.work_on(edit self, draft: Draft) -> Outcome {
 }
 
 fn Wrapper.run_editor(edit self, draft: Draft) -> editor.Exit {
+  // While the editor has the screen, nothing is printed except by way of it.
+  claim never uses Stderr except [Editor.tell]
+
   _lock = draft.lock_for_editor()
   running = Editor.start(
     @options.editor, @options.desk_path, @story, draft, @options.own_umask, @opening_messages,
@@ -221,15 +224,15 @@ fn Wrapper.run_editor(edit self, draft: Draft) -> editor.Exit {
     if running.wait(tick) is some(exit) { return exit }
 
     // A failure mustn't leave this loop, since that would kill the editor and its unwritten text.
-    @answer_requests(draft) catch e {
-      if @notices.add(:trouble) { interrupt("can't answer requests for {@story.name}: {e}") }
+    @answer_requests(draft, running) catch e {
+      if @notices.add(:trouble) { running.tell("can't answer requests for {@story.name}: {e}") }
     }
   }
 }
 
 // Yields if the user is away, as far as their hold allows, and otherwise asks for a moment. The
 // editor stays open even when the turn is over, since it may have text that it hasn't written.
-fn Wrapper.answer_requests(edit self, draft: Draft) {
+fn Wrapper.answer_requests(edit self, draft: Draft, running: Editor) {
   claim before Roster.answer(_, id, is_here, _) {
     id == old @session.id
       and last presence.was_active_within(time: old @options.idle) returned is_here
@@ -239,7 +242,7 @@ fn Wrapper.answer_requests(edit self, draft: Draft) {
   if @notices.has(:deletion) { return }
   if @story.is_deleted() {
     @notices.add(:deletion)
-    interrupt(deletion_notice(@story.name))
+    running.tell(deletion_notice(@story.name))
     _ = session.fence(@story, id)  // A deletion that stopped partway may have left its folder.
     return
   }
@@ -258,12 +261,12 @@ fn Wrapper.answer_requests(edit self, draft: Draft) {
 
   if @ledger.roster.holder() is some(holder) and holder.who.session == id {
     for request in @ledger.roster.queue {
-      if @notices.add(:request(request.ticket)) { interrupt(describe(request, holder, @story)) }
+      if @notices.add(:request(request.ticket)) { running.tell(describe(request, holder, @story)) }
     }
   } else {
     @notices.add(:turn_over)
-    carry.hand_over(draft)
-    interrupt("{@story.name} has been handed over. What you write now is only kept for review")
+    if carry.hand_over(draft) is some(warning) { running.tell(warning) }
+    running.tell("{@story.name} has been handed over. What you write now is only kept for review")
     _ = session.fence(@story, id)  // From here on, vim keeps what's typed even if it's quit.
   }
 }
