@@ -1231,3 +1231,20 @@ test "carried typing isn't published until someone has written it" with scenario
     expect run_command(from_turn(3, "save")).exit_code == 0 and story() == draft(3)
   })
 }
+
+test "a former holder's late paragraph stays listed when her draft loses it" with scenarios {
+  in_newsroom(() => {
+    _ = open("Ann", "--idle 0s")
+    _ = open("Bob")
+    keys("Bob", "replace Corrected.; write; exit 0")
+    keys("Ann", "add Late quote.; {each("write", "pause")}")
+    wait(10s)
+    keys("Ann", "replace Lead.; write")
+    wait(11s)
+    keys("Ann", "exit 0")
+    expect stranded() == ["Late quote."] and desk().contains("by Ann in turn 1")
+
+    expect run_command(dismiss("Late quote.")).exit_code == 0
+    expect stranded().is_empty()
+  })
+}

@@ -34,6 +34,19 @@ types_late() {
   test "$(stranded_by)" = 'Ann 1 Late quote.'
 }
 
+reloads_late() {
+  open_vim Ann --idle 1s
+  EDITOR='sed -i s/Twelve/Two/' "$PROGRAM" edit flood.md --as Bob 2> Bob.log
+  wait_for told Ann 'has been handed over'
+  press Ann 'Go\rLate quote.'
+  sleep 11
+  press Ann '\033:e!\r'
+  sleep 2
+  press Ann ':q\r'
+  exits Ann 0
+  test "$(stranded_by)" = 'Ann 1 Late quote.'
+}
+
 throws_it_away() {
   open_vim Ann
   type_third Ann
@@ -59,5 +72,7 @@ writes_and_yields() {
   test "$(stranded)" = 'The mayor has stayed.'
 }
 
-for scene in goes_to_lunch types_late throws_it_away writes_and_yields; do side_by_side $scene; done
+for scene in goes_to_lunch types_late reloads_late throws_it_away writes_and_yields; do
+  side_by_side $scene
+done
 finish_cases
