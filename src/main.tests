@@ -1248,3 +1248,52 @@ test "a former holder's late paragraph stays listed when her draft loses it" wit
     expect stranded().is_empty()
   })
 }
+
+// Some of these begin with others, and the last is the story's own.
+table LateWords | text: Str {
+  late          | "Late"
+  quote         | "Late quote."
+  other         | "Other."
+  shortened     | "Lead"
+  lead          | "Lead."
+}
+
+type Pause = Int where 0 <= it <= 10
+
+// She makes her draft two paragraphs, and leaves it for a second and the pause.
+data LateEdit { paragraphs: [LateWords; 2], is_written: Bool, pause: Pause }
+
+type LateEdits = List<LateEdit> where it.size <= 8
+
+fn is_longer(paragraph: Str, than: Str) -> Bool {
+  paragraph != than and paragraph.starts_with(than)
+}
+
+test "whatever a former holder leaves for 10 seconds stays listed, if only in a longer form" (
+  edits: LateEdits,
+) with scenarios {
+  set_time_limit(120s)
+  in_newsroom(() => {
+    _ = open("Ann")
+    expect run_command(from_turn(1, "yield")).exit_code == 0
+
+    // `ages` has how many seconds each paragraph of her draft has been there.
+    var ages = Map<Text, Int>(), due = Set<Text>(), lengthened = Set<Text>()
+    for LateEdit { paragraphs: [first, second], is_written, pause } in edits {
+      how = if is_written { "write" } else { "pause" }
+      keys("Ann", "replace {first.text}; add {second.text}; {how}")
+      wait(1s * pause)
+
+      own = [first, second].filter(words => words is not :lead).map(words => copy words.text)
+      lengthened.add_all(due.filter(was => own.any(paragraph => is_longer(paragraph, was))))
+      ages = Map.of(own, paragraph => (paragraph, (ages.get(paragraph) else 0) + 1 + pause))
+      due.extend(own.filter(paragraph => ages[paragraph] >= 10))
+
+      listed = stranded()
+      for paragraph in due {
+        expect listed.has(paragraph)
+          or (lengthened.has(paragraph) and listed.any(other => is_longer(other, paragraph)))
+      }
+    }
+  })
+}

@@ -36,7 +36,7 @@ type Action =
   | delete_folder
   | dismiss_all
 
-// A session lasts some 3 s for each of these, so nobody counts as away.
+// A session lasts less than a minute for each of these, so nobody counts as away.
 type Actions = List<Action> where it.size <= 24
 
 data Waiter { name: Text, rank: Rank, from_saved: Bool, process: HostProcess }
@@ -107,7 +107,7 @@ fn Model.arrive(edit self, rank: Rank, deadline: Str, from_saved: Bool = false) 
     name,
     rank,
     from_saved,
-    process: open(name, "--rank {rank.name} --deadline {deadline} {option}"),
+    process: open(name, "--rank {rank.name} --deadline {deadline} --idle 1h {option}"),
   })
 
   @queue.sort_by(waiter => waiter.rank is :routine)
@@ -167,6 +167,13 @@ fn Model.serve_next(edit self) {
 
 fn Model.keep(edit self, at: Int) { @turns[at].kept += copy @turns[at].draft }
 
+// A former holder leaves her text for 10 seconds before she changes it, so the desk keeps it.
+fn Model.leave_alone_if_late(edit self, at: Int) {
+  if @holder == at { return }
+  wait(10s)
+  @turns[at].kept += @turns[at].draft + @turns[at].unsaved()
+}
+
 fn Model.hand_over(edit self, at: Int) {
   @holder = none
   @turns[at].handed_over = @turns[at].unsaved()
@@ -218,6 +225,7 @@ fn Model.act(edit self, action: Action) {
     :arrive(rank) => @arrive(rank, "1h")
     :arrive_from_saved(rank) => @arrive(rank, "1h", from_saved: true)
     :write(pick, first, second) => if @running(pick) is some(at) {
+      @leave_alone_if_late(at)
       keys(@turns[at].owner.name, "replace {first.name}; add {second.name}; write")
       @turns[at].draft = [first, second]
       @turns[at].typed = none
@@ -225,11 +233,13 @@ fn Model.act(edit self, action: Action) {
       @dismissed.retain(word => word != first and word != second)
     }
     :type_in(pick, first, second) => if @running(pick) is some(at) {
+      @leave_alone_if_late(at)
       keys(@turns[at].owner.name, "replace {first.name}; add {second.name}; pause")
       @turns[at].typed = [first, second]
       @dismissed.retain(word => word != first and word != second)
     }
     :write_nothing(pick) => if @running(pick) is some(at) {
+      @leave_alone_if_late(at)
       keys(@turns[at].owner.name, "clear; write")
       @turns[at].draft = []
       @turns[at].typed = none
