@@ -6,7 +6,7 @@
 
 ## Rules that must always hold
 1. Once a story has been taken from me, nothing that my session does can overwrite it, wherever that session was suspended, and even if the hidden folder is deleted.
-2. A paragraph that I wrote to my draft, and that didn't reach the story, is kept for the desk to review, until the hidden folder is deleted.
+2. A paragraph that I wrote to my draft, and that didn't reach the story, is kept for the desk to review, until the hidden folder is deleted. So is one that I wrote or typed after a handover, and left for 10 seconds while my session ran, whatever I do to my draft next. It stays listed until it's published or dismissed.
 3. When I take a story over without `--from-saved`, I start from the last holder's unsaved draft, with any parked drafts merged into it.
 4. A correction gets the story before any routine edit, and nobody of my rank who asked after me gets it before me.
 5. No holder who is away, suspended or dead keeps the story past my deadline and one moment.
@@ -35,6 +35,7 @@
 - A request lasts as long as its process, so Ctrl-C withdraws it. A suspended request keeps its place. If its turn comes and is taken before it wakes, it exits with 3.
 - A draft is carried as it was when its author was told that the turn was over, however much later the story is next opened.
 - Older typing never replaces a later write, even another program's. If a reporter has both written and typed, the newer is carried, and the desk sees the paragraphs of both. A buffer that was emptied and not written doesn't count.
+- After a handover, a paragraph is kept once it has been in the draft for about 5 seconds, including one from before the handover. If it's then lengthened, its longer form may take its place. One that's reworded is listed in each form that lasted that long.
 - A vim that was built without timers, such as Debian's vim.tiny, is another editor, and its user isn't told.
 - A vim that's killed, gets a hangup or loses its terminal has been cut off, and hasn't discarded its draft.
 - A killed session's draft is carried, or parked, by whoever opens the story next, however much later.

@@ -29,6 +29,8 @@ The former holder's editor stays open, and they're told that the story has been 
         | The bridge is closed.
     $ handover dismiss flood.md e4a1e29755
 
+A late paragraph that they leave for 10 seconds, while their session runs, stays listed until it's published or dismissed, even if they reload the draft or write it again without it. One that they have only lengthened may be listed just in its longer form.
+
 The exit code is 0 for success, 1 for a failure, 2 for a wrong command line, and 3 if your turn was over.
 
 For several users, give the folder a common group and mode 2770 or 2775. If it has been used already, give the hidden folders in it the same group and access. Colleagues are trusted: whoever can write there can also change a story without `handover`.
@@ -123,7 +125,7 @@ The proofs cover what one process decides, and which calls it makes. They don't 
 - Unless it's opened with `--from-saved` or resumes another, a new draft starts as that one, which is first copied for review. It's only passed over if it has nothing new, is blank or can't be read whole, or grew from another version of the story. Telling whether it's blank or half written, and which version it grew from, are only tested.
 - Vim's copy of the typing is preferred to the written draft, unless it's blank or the draft's file has a later time. Making that copy, and dropping it at `:q!`, are only tested.
 - A draft only counts as whole if it was set aside at the handover, or else if its editor wasn't found to be cut off, and it's vim's copy or Linux said that nobody had it open for writing. Any other that's carried is marked for a warning. Setting a draft aside, telling that an editor was cut off, and printing the warning are only tested.
-- A paragraph of a turn is found stranded exactly if it isn't in the story, wasn't in the story as that turn or a later one left it, isn't in the holder's draft, and hasn't been dismissed. Paragraphs go by their text, so a second copy of one that's in the story is never stranded. Every turn is looked at, and one that can't be read counts as a problem. Reading the drafts, splitting them into paragraphs, leaving a carried paragraph to the turn that wrote it, and printing the list are only tested.
+- A paragraph of a turn is found stranded exactly if it isn't in the story, wasn't in the story as that turn or a later one left it, isn't in the holder's draft, and hasn't been dismissed. Paragraphs go by their text, so a second copy of one that's in the story is never stranded. Every turn is looked at, and one that can't be read counts as a problem. Keeping a former holder's late paragraphs, reading the drafts, splitting them into paragraphs, leaving a carried paragraph to the turn that wrote it, and printing the list are only tested.
 
 **Parking**
 - A draft that's opened with `--from-saved` starts as the story's text. A draft is only parked once it has been stored, and keeps its warning. That such an edit parks the draft that would have been carried, and leaves earlier ones parked, is only tested.
@@ -139,7 +141,7 @@ A ledger entry is refused as damaged if its queue is out of order, or it counts 
 
 ## What's only tested
 Besides the jobs named above: that the kernel refuses a fenced save, that the ledger keeps every change when processes race, that a lock shows who is alive, and that a crash leaves the story whole.
-- src/main.tests runs the program on a simulated machine. It suspends a session, a request, a save and a takeover at each of their file operations while a colleague acts, and tries kills, power cuts and failing disks during a takeover. It also deletes the hidden folder at each file operation of a session, a takeover, a save, a hold and a yield.
+- src/main.tests runs the program on a simulated machine. It suspends a session, a request, a save and a takeover at each of their file operations while a colleague acts, and tries kills, power cuts and failing disks during a takeover. It also deletes the hidden folder at each file operation of a session, a takeover, a save, a hold and a yield, and draws a former holder's late edits and pauses.
 - src/holds.tests times holds on that machine, for holders who are working, away, suspended and killed. It suspends a hold at each file operation while a correction takes the story, and a takeover at each while a hold is made.
 - src/model.tests compares the program with a plain model of the rules, over generated runs of up to 24 actions, and every pair of ways for two turns to end. It uses the real merge.
 - src/parking.tests kills, suspends and cuts the power to a session at each file operation of parking and resuming. It also kills a save that publishes a parked paragraph at each of its own.

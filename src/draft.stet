@@ -16,6 +16,7 @@
 //     resumed/HASH    the text that it started with, if that was resumed and nobody had written it
 //     still-resumed   is there if it then ended without a write
 //     kept/HASH       copies of the draft from when it was handed over, or couldn't be saved
+//     late            the paragraphs that stayed in it for a while after the handover
 //     reviewed/HASH   the paragraphs that the desk has dismissed
 //
 // The editor writes by name, so its file's path has the session's ID. A later turn with the same
@@ -269,6 +270,9 @@ pub fn Draft.seal(self) {
 // Stores a durable copy that the editor can't change.
 pub fn Draft.keep(self, text: [u8]) { @store("kept", text) }
 
+// Replaces the late paragraphs. Only the turn's own wrapper does this.
+pub fn Draft.keep_late(self, late: [Paragraph]) { @write("late", late.join("\n\n")) }
+
 // Stores the text for turn `by` to park. Each turn has its own names, since one that was superseded
 // while it did this may wake and finish.
 pub fn Draft.park(self, by: Turn, text: [u8], base: [u8]) {
@@ -333,8 +337,12 @@ fn Draft.store(self, folder: Str, text: [u8]) {
   @write(stored(folder, text), text)
 }
 
-// Returns the kept copies from the oldest, and then the draft as it is now.
-pub fn Draft.versions(self) -> List<List<u8>> { @read_all("kept") + @present_texts() }
+// Returns the kept copies from the oldest, the late paragraphs, and then the draft as it is now.
+// That's read first, since a paragraph may be kept and leave it meanwhile.
+pub fn Draft.versions(self) -> List<List<u8>> {
+  present = @present_texts()
+  @read_all("kept") + [@read("late") else []] + present
+}
 
 // Reads the files in one of the turn's folders from the oldest, apart from unfinished saves.
 fn Draft.read_all(self, folder: Str) -> List<List<u8>> {

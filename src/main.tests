@@ -1297,3 +1297,34 @@ test "whatever a former holder leaves for 10 seconds stays listed, if only in a 
     }
   })
 }
+
+test "a late paragraph that's typed with pauses is listed once, and a slip isn't kept"
+    with scenarios {
+  in_newsroom(() => {
+    _ = open("Ann")
+    expect run_command(from_turn(1, "yield")).exit_code == 0
+    for (words, pause) in [("Ltae", 1s), ("Late", 10s), ("Late quo", 10s), ("Late quote.", 10s)] {
+      keys("Ann", "replace {words}; pause")
+      wait(pause)
+    }
+
+    keys("Ann", "replace Lead.; write")
+    expect stranded() == ["Late quote."]
+  })
+}
+
+test "a late paragraph is kept once the disk has room again" with scenarios {
+  in_newsroom(() => {
+    ann = open("Ann")
+    expect run_command(from_turn(1, "yield")).exit_code == 0
+    keys("Ann", "add Late quote.; write")
+    set_disk_fault(:full)
+    wait(10s)
+    expect ann.exit_code() is none and ann.stderr().count("can't keep what you write") == 1
+
+    write_file(draft_file(1), "")
+    set_disk_fault(:ok)
+    wait(2s)
+    expect stranded() == ["Late quote."]
+  })
+}

@@ -5,6 +5,7 @@ import tasks
 import ./carry
 import ./draft { Draft, SaveResult }
 import ./editor { Editor, EditorCommand }
+import ./late { Late }
 import ./ledger { Ledger }
 import ./messages { say }
 import ./outcome { Outcome, deletion_notice, report_deletion, report_save, unless_deleted }
@@ -39,9 +40,10 @@ type Wrapper {
   opening_messages: List<Text> = [],
   // What the user has been told since the editor started.
   notices: Set<Notice> = Set(),
+  late: Late? = none,
 }
 
-type Notice = request(ticket: Int) | turn_over | deletion | trouble
+type Notice = request(ticket: Int) | turn_over | deletion | trouble | late_trouble
 
 pub fn run(story: Story, options: Options) -> Outcome {
   // The request has the rank and the deadline that its user gave.
@@ -227,7 +229,17 @@ fn Wrapper.run_editor(edit self, draft: Draft) -> editor.Exit {
     @answer_requests(draft, running) catch e {
       if @notices.add(:trouble) { running.tell("can't answer requests for {@story.name}: {e}") }
     }
+
+    @keep_late_text(draft) catch e {
+      if @notices.add(:late_trouble) { running.tell("can't keep what you write for review: {e}") }
+    }
   }
+}
+
+fn Wrapper.keep_late_text(edit self, draft: Draft) {
+  if not @notices.has(:turn_over) or @notices.has(:deletion) { return }
+  if @late is none { @late = Late.new(draft, @story.text()) }
+  if edit @late is some(late) { late.watch(draft, takeover.now()) }
 }
 
 // Yields if the user is away, as far as their hold allows, and otherwise asks for a moment. The
