@@ -11,6 +11,7 @@ with Keyboards = Typed.new()
 const headline = "Flood hits town"
 const twelve = "Twelve people were hurt."
 const two = "Two people were hurt."
+const twenty = "Twenty people were hurt."
 const river = "The river rose overnight."
 const arrest = "Police have arrested John Smith."
 const bridge = "The bridge is closed."
@@ -361,6 +362,29 @@ test "a retracted paragraph doesn't displace the one that was put back" with sce
 
     expect open("Cy").stderr().contains("0 paragraphs were left out")
     expect draft(4) == text_of([headline, twelve, river, bridge]) and stranded().is_empty()
+  })
+}
+
+test "a parked draft doesn't cut a paragraph that a correction has put back" with scenarios {
+  in_newsroom(() => {
+    cut: List<Str> = each([headline, river, twenty], [twenty, headline, river], [headline, river])
+    ann_hands_over(text_of(cut))
+    publish("Bob", 2, cut)
+    publish("Di", 3, [headline, twelve, river])
+
+    expect open("Cy").stderr().contains("0 paragraphs were left out")
+    expect draft(4) == story() and stranded().is_empty()
+  })
+}
+
+test "an unpublished replacement for a paragraph that was put back is left out" with scenarios {
+  in_newsroom(() => {
+    ann_hands_over(text_of([headline, twenty, river, bridge]))
+    publish("Bob", 2, [headline, river])
+    publish("Di", 3, [headline, twelve, river])
+
+    expect open("Cy").stderr().contains("1 paragraph was left out")
+    expect draft(4) == text_of([headline, twelve, river, bridge]) and stranded() == [twenty]
   })
 }
 
