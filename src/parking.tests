@@ -435,6 +435,56 @@ test "a draft stays parked while a turn that may have published it can't be read
   })
 }
 
+// With so few paragraphs, they're often repeated, moved, cut and put back.
+type Word = flood | fire | storm | strike
+type Version = List<Word> where 1 <= it.size <= 5
+
+// A later turn leaves the story as it first was, as Ann drafted it, or as something else.
+type Correction = first | drafted | other(Version)
+
+data History { first: Version, drafted: Version, corrections: List<Correction> }
+  where 1 <= corrections.size <= 3
+
+// The story as each later turn left it.
+fn History.later(self) -> List<List<Word>> {
+  @corrections.map(correction => match correction {
+    :first => copy @first
+    :drafted => copy @drafted
+    :other(version) => copy version
+  })
+}
+
+fn names(words: [Word]) -> List<Str> { words.map(word => word.name) }
+
+fn copies(word: Word, words: [Word]) -> Int { words.count(other => other == word) }
+
+// Parks Ann's draft, makes the corrections, and returns what Cy starts from and is told.
+fn History.play(self) -> (List<Word>, Text) {
+  write_file("flood.md", text_of(names(@first)))
+  ann_hands_over(text_of(names(@drafted)))
+  for at, version in @later() { publish("Editor{at}", at + 2, names(version)) }
+  cy = open("Cy")
+  text = draft(@corrections.size + 2) else panic("he has the story")
+  (text.words().map(name => Word.from_name(name) else panic("it's one of the words")), cy.stderr())
+}
+
+test "whatever the later turns did, resuming takes out nothing that they put in, or the reverse" (
+  history: History,
+) with scenarios {
+  set_time_limit(120s)
+  in_newsroom(() => {
+    (resumed, _) = history.play()
+    later = history.later()
+    saved = later[later.size - 1]
+    for word in Word.all {
+      for version in later {
+        expect copies(word, resumed) >= copies(word, saved) - copies(word, version)
+        if version.has(word) and not saved.has(word) { expect not resumed.has(word) }
+      }
+    }
+  })
+}
+
 test "wherever a save is killed, a paragraph that it published can be retracted" with scenarios {
   set_time_limit(120s)
   run_as_written()
