@@ -2,7 +2,7 @@
 
 ## Open questions
 - **Should a hold keep the story for a holder who is away or suspended?** The ticket that added holds says that routine requests wait past their deadlines, but doesn't lift rule 5, so rule 5 wins. Such a holder's hold keeps a request waiting only until its deadline and one moment. After that, a holder who goes idle yields at once, and one who is suspended loses the story within 10 seconds, which is how long it takes to notice.
-- **Should a parked paragraph return if a later turn saved it and then cut it again before that turn ended?** Here it does, unsaved, since no turn left it in the story, and only a turn's last save is kept. The same goes for one that another program put in the story, if the very next turn cut it.
+- **Should a parked draft's move be made again, if a later turn published it and a correction moved the paragraph back?** Here it is, unsaved. The ticket only counts a paragraph as corrected if the story was left without it, and otherwise has the draft return byte for byte. If a paragraph's place counts as a correction, that's against rule 12.
 
 ## Rules that must always hold
 1. Once a story has been taken from me, nothing that my session does can overwrite it, wherever that session was suspended, and even if the hidden folder is deleted.
@@ -16,7 +16,7 @@
 9. What I typed in vim and left alone for 10 seconds reaches the next holder or the desk, unless I throw it away while the story is mine.
 10. My session never publishes text that has only been typed, by me or by the last holder.
 11. A turn that I open with `--from-saved` never publishes anyone else's unsaved text.
-12. Resuming a parked draft never undoes a saved correction.
+12. A draft that's carried or resumed never undoes a saved correction.
 13. Whatever crashes, my parked draft waits until it's resumed, and is resumed only once. Each paragraph that I added is then in the new draft or kept for the desk, unless a later turn has published it.
 14. My hold never delays a correction.
 15. My hold ends with my turn, and never costs me the story sooner than I'd have lost it without one.
@@ -46,6 +46,7 @@
 - `--from-saved` parks just the draft that would have been carried, as it was handed over. It goes by the name of the turn that last had it, and its paragraphs are listed under whoever wrote them. If it can't be set aside, as on a full disk, the edit fails and the draft is still to be carried.
 - The next edit without `--from-saved` resumes every parked draft, newest first. One that its user may not read, or that can't be read, stays parked, and they're told why. So does one with a later turn that they can't read, since that turn may have published its paragraphs.
 - A parked paragraph is retracted if a later turn left it in the story, and the story or the text that it would be merged into no longer has it. It doesn't return, even if the story is again the version that its draft grew from, and it's neither stranded nor counted as left out.
+- A paragraph counts as put back by its place, so cutting and restoring one copy doesn't protect another with the same words. A change that would remove or replace it is left out whole, even if it has a retracted paragraph too.
 - A change that has a retracted paragraph removes nothing, since there's no telling which paragraph that one replaced. Its other new paragraphs still return, unless the change is left out whole.
 - A resumed draft has nothing new to save until a holder writes it, even if it's carried on. If it's discarded, it isn't parked again. A parked draft's warning to check how it ends goes to whoever resumes it, and not to whoever parks it.
 - The paragraphs that a user is told were left out are those that the resumed drafts added and the new draft lacks, each counted once. A removal or a move that's left out isn't counted.

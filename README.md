@@ -57,10 +57,12 @@ This starts from the saved story, so saving can't publish a colleague's unfinish
 
 The next edit without the option resumes them all, newest first, apart from any that its user may not read, or whose later turns they may not. It says whose they are, and how many paragraphs were left out. The result is an unsaved draft, and has nothing new to save until you write it.
 
-A parked paragraph is *retracted* if a later turn left it in the saved story, and it has since been cut or changed. It has been published, so it doesn't return, isn't stranded and isn't counted as left out.
+A parked paragraph is *retracted* if a later turn left it in the saved story, and it has since been cut or changed. It has been published, so it doesn't return, isn't stranded and isn't counted as left out. Only a turn's last save is kept, so **a paragraph that one turn saved and cut again may return,** unsaved. So may one that another program put in the story, if the very next turn cut it.
 
-A draft returns byte for byte if the text is still the version that it grew from, and none of its paragraphs is retracted. Otherwise its changes are made to the present text. A change is a run of neighbouring paragraphs that were added, removed or replaced.
-- A change is left out whole if the present text has changed a paragraph that it removes or replaces, or added one between them. Its new paragraphs stay on the desk.
+A paragraph that a later turn left the story without counts as corrected, even if it has since been put back. The draft doesn't remove or replace it.
+
+A draft returns byte for byte if the text is still the version that it grew from, none of its paragraphs is retracted, and it removes or replaces none that was put back. Otherwise its changes are made to the present text. A change is a run of neighbouring paragraphs that were added, removed or replaced.
+- A change is left out whole if a paragraph that it removes or replaces has been changed in the present text, or was put back, or if the present text has added one between them. Its new paragraphs stay on the desk.
 - A change that has a retracted paragraph removes nothing. Unless it's left out whole, its other new paragraphs return, before or after what it would have removed.
 - An addition follows the paragraph that it followed, or whatever replaced that. Where both added at one place, the draft's come second.
 - A paragraph that both added appears once, and one that the present text has dropped never comes back.
@@ -131,9 +133,10 @@ The proofs cover what one process decides, and which calls it makes. They don't 
 - A draft that's opened with `--from-saved` starts as the story's text. A draft is only parked once it has been stored, and keeps its warning. That such an edit parks the draft that would have been carried, and leaves earlier ones parked, is only tested.
 - The list of parked drafts only changes in the ledger entry that makes the holder's new draft the one to carry, once that draft has been created.
 - Resuming merges every parked draft, unless reading it or a later turn fails. A draft only leaves the list if it has been merged, and the new draft is the last merge's result. That the merges go newest first, that they keep the carried draft and each other's work, and that a warning reaches the user are only tested.
-- A merge returns a draft byte for byte if the present text is the version that it grew from, and nothing was found to be retracted.
+- A merge returns a draft byte for byte if the present text is the version that it grew from, and nothing was found to be retracted or put back.
 - In any other merge, the step that picks paragraphs to add never picks a retracted one, or one that the present text has cut or changed since the draft began. Giving that step the right paragraphs, and building the text from its answer, are only tested.
-- The other rules of merging are only tested: that a draft's new paragraphs return, that a correction's own stay, and that a retracted one displaces nothing. REVIEWS.md has cases where they fail, for moved and repeated paragraphs.
+- Comparing a later version with the one that a draft grew from finds each of the draft's removed paragraphs that the version lacks altogether, and none that it has as many copies of. That every later turn is compared, and that the merge then leaves those paragraphs alone, are only tested.
+- The other rules of merging are only tested: that a draft's new paragraphs return, that a correction's own stay, and that a retracted one displaces nothing.
 - A draft's new paragraph counts as retracted exactly if it's on the list of published paragraphs, and the story or the present text lacks it. That this list has what the later turns left in the story, and finding the draft's new paragraphs, are only tested.
 
 ## What's checked as it runs
@@ -144,7 +147,7 @@ Besides the jobs named above: that the kernel refuses a fenced save, that the le
 - src/main.tests runs the program on a simulated machine. It suspends a session, a request, a save and a takeover at each of their file operations while a colleague acts, and tries kills, power cuts and failing disks during a takeover. It also deletes the hidden folder at each file operation of a session, a takeover, a save, a hold and a yield, and draws a former holder's late edits and pauses.
 - src/holds.tests times holds on that machine, for holders who are working, away, suspended and killed. It suspends a hold at each file operation while a correction takes the story, and a takeover at each while a hold is made.
 - src/model.tests compares the program with a plain model of the rules, over generated runs of up to 24 actions, and every pair of ways for two turns to end. It uses the real merge.
-- src/parking.tests kills, suspends and cuts the power to a session at each file operation of parking and resuming. It also kills a save that publishes a parked paragraph at each of its own.
+- src/parking.tests kills, suspends and cuts the power to a session at each file operation of parking and resuming. It also kills a save that publishes a parked paragraph at each of its own, and draws drafts and later corrections, to look for one that resuming undoes.
 - src/merge.tests compares merging with a plain model where nothing is moved or repeated. For moves and repeats, it tries every pair of small texts for a correction that's undone or a paragraph that's lost or doubled.
 - The scripts in test/ use real processes. One holds a save at its rename with strace, one queues 40 colleagues for a story of 1 MB, and one resumes ten drafts of it.
 - test/vim.sh and test/vim_ways.sh drive real vim on a terminal, in its different modes and through each way for a turn to end. They've been run with vim 9.0, and are skipped if there's no vim. test/vim_screen.sh reads the opening messages off its screen, and also needs tmux. So does test/vim_messages.sh, which compares the screen and the text, in each mode, with those of a vim that's told nothing. A vim without popups hasn't been tried.

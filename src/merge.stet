@@ -1,17 +1,25 @@
 // Makes a parked draft's changes to the present text. It uses no ports.
 //
 // Throughout, `base` is the version that the draft grew from, and `retracted` has those of its new
-// paragraphs that have since been published and then cut or changed.
+// paragraphs that have since been published and then cut or changed. `cut` has the places in `base`
+// of paragraphs that the draft removes or replaces, and that a later turn left the story without.
+// Those count as corrected, even if they've been put back.
 import diff
 import ./layout { Addition, Layout, Plan }
 import ./paragraphs { Paragraph }
 
-pub fn merge(base: [u8], draft: [u8], present: [u8], retracted: Set<Paragraph>) -> List<u8> {
-  claim if present == base and retracted.is_empty() { result == draft }
+pub fn merge(
+  base: [u8],
+  draft: [u8],
+  present: [u8],
+  retracted: Set<Paragraph>,
+  cut: Set<Int>,
+) -> List<u8> {
+  claim if present == base and retracted.is_empty() and cut.is_empty() { result == draft }
 
-  if present == base and retracted.is_empty() { return copy draft }
+  if present == base and retracted.is_empty() and cut.is_empty() { return copy draft }
   (drafted, target) = (Layout.of(draft), Layout.of(present))
-  chosen = plan(Layout.of(base).paragraphs, drafted.paragraphs, target.paragraphs, retracted)
+  chosen = plan(Layout.of(base).paragraphs, drafted.paragraphs, target.paragraphs, retracted, cut)
   target.apply(chosen, drafted)
 }
 
@@ -30,6 +38,36 @@ fn changes(base: [Paragraph], text: [Paragraph]) -> List<Change> {
   found
 }
 
+// Returns the places in `base` of the paragraphs that the text has removed, replaced or moved.
+pub fn removals(base: [Paragraph], text: [Paragraph]) -> List<Int> {
+  var places = List<Int>()
+  for change in changes(base, text) {
+    for at in change.from..change.to { places.push(at) }
+  }
+
+  places
+}
+
+// Returns those of the `places` in `base` whose paragraphs the text is without. One that it has
+// moved doesn't count, and nor does another copy of the same words.
+pub fn lacking(places: [Int], base: [Paragraph], text: [Paragraph]) -> List<Int> {
+  require every at in places { 0 <= at < base.size }
+  claim every at in places { text.has(base[at]) or result.has(at) }
+  claim every at in result {
+    places.has(at) and copies(base[at], text) < copies(base[at], base)
+  }
+
+  (had, has) = (Tally.of(base), Tally.of(text))
+  fewer = places.filter(at => has.count(base[at]) < had.count(base[at]))
+  if fewer.all(at => has.count(base[at]) == 0) { return fewer }
+  removed = Set.of(removals(base, text))
+  fewer.filter(at => has.count(base[at]) == 0 or removed.has(at))
+}
+
+spec fn copies(paragraph: Paragraph, text: [Paragraph]) -> Int {
+  text.count(other => other == paragraph)
+}
+
 // Returns where one of the draft's changes goes in the present text, whose own changes are `made`,
 // or none if it clashes with one of those.
 fn place(change: Change, made: [Change]) -> Int? {
@@ -42,6 +80,14 @@ fn place(change: Change, made: [Change]) -> Int? {
 
   last = made[..earlier].last() else return change.from
   last.new_to + max(change.from - last.to, 0)
+}
+
+fn removes_any(change: Change, places: Set<Int>) -> Bool {
+  for at in change.from..change.to {
+    if places.has(at) { return true }
+  }
+
+  false
 }
 
 // A change with a retracted paragraph removes nothing, since there's no telling what that one
@@ -130,6 +176,7 @@ fn plan(
   draft: [Paragraph],
   present: [Paragraph],
   retracted: Set<Paragraph>,
+  cut: Set<Int>,
 ) -> Plan {
   // A paragraph that the present text no longer has never comes back.
   claim brings_none_back(result.added, base, draft, present)
@@ -144,7 +191,7 @@ fn plan(
   is_reordered = has_moved_any(base, present, made)
   var placed = List<(Change, Int)>(), staying = Tally {}
   for change in changes(base, draft) {
-    found = place(change, made)
+    found = if removes_any(change, cut) { none } else { place(change, made) }
     if found is not none {
       for part in without_displacing(change, draft, retracted) {
         placed.push((part, place(part, made) else panic("no part clashes if the whole doesn't")))

@@ -1,9 +1,14 @@
 // Each character is a paragraph.
 fn text_of(letters: Str) -> Text { letters.char_list().map(letter => "{letter}\n").join("\n") }
 
-fn merged(base: Str, draft: Str, present: Str, retracted: Str = "") -> Text {
-  paragraphs = Set.of(layout.paragraphs_of(text_of(retracted).bytes))
-  text = merge(text_of(base).bytes, text_of(draft).bytes, text_of(present).bytes, paragraphs)
+fn split_of(letters: Str) -> List<Paragraph> { layout.paragraphs_of(text_of(letters).bytes) }
+
+// `between` is the story as a turn left it, before the present text.
+fn merged(base: Str, draft: Str, present: Str, retracted: Str = "", between: Str? = none) -> Text {
+  paragraphs = Set.of(split_of(retracted))
+  removed = removals(split_of(base), split_of(draft))
+  cut = Set.of(lacking(removed, split_of(base), split_of(between else base)))
+  text = merge(text_of(base).bytes, text_of(draft).bytes, text_of(present).bytes, paragraphs, cut)
     .utf8_lossy()
   letters = text.replace("\n", "")
   expect text == text_of(letters)
@@ -70,14 +75,29 @@ test "a retracted paragraph displaces nothing, and its neighbours keep their pla
   expect merged("abc", "axyc", "aBc", retracted: "x") == "aBc"
 }
 
+test "a paragraph that was cut and put back counts as corrected" {
+  expect merged("abc", "acx", "abc", between: "ac") == "abcx"
+  expect merged("abc", "aBxcy", "Abc", between: "aYc") == "Abcy"
+  expect merged("abcd", "ad", "abcd", between: "abd") == "abcd"
+  expect merged("abcd", "acdb", "abcd", between: "acd") == "abcd"
+  expect merged("abc", "awxyc", "abc", retracted: "x", between: "axc") == "abc"
+}
+
+test "nothing else does, even if it has the same words or was moved for a while" {
+  expect merged("abc", "Abxc", "abc", between: "ac") == "Abxc"
+  expect merged("a*b*", "aYb*", "a*b*", between: "ab*") == "a*b*"
+  expect merged("a*b*", "a*bY", "a*b*", between: "ab*") == "a*bY"
+  expect merged("abcd", "Abcd", "abcd", between: "bcda") == "Abcd"
+}
+
 test "a byte-order mark doesn't disguise a corrected headline" {
   (base, draft) = ("\u{feff}a\n\nb\n\nc\n", "\u{feff}b\n\nc\n\na\n")
-  expect merge(base.bytes, draft.bytes, "\u{feff}A\n\nb\n\nc\n", Set()).utf8_lossy()
+  expect merge(base.bytes, draft.bytes, "\u{feff}A\n\nb\n\nc\n", Set(), Set()).utf8_lossy()
     == "\u{feff}A\n\nb\n\nc\n"
 }
 
 test "a correction of white space stays" {
-  expect merge("a\r\n\r\nb\r\n", "a\r\n\r\nB\r\n", "a  \n\n\nb\n", Set()).utf8_lossy()
+  expect merge("a\r\n\r\nb\r\n", "a\r\n\r\nB\r\n", "a  \n\n\nb\n", Set(), Set()).utf8_lossy()
     == "a  \n\n\nB\r\n"
 }
 

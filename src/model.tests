@@ -2,7 +2,7 @@
 // the real merge, which merge.tests compares with a model of its own.
 import server/scenarios { HostProcess, power_loss, run_command, wait, write_file }
 import ./main as handover
-import ./merge { merge }
+import ./merge { lacking, merge, removals }
 import ./newsroom {
   Keyboards, Typed, delete_hidden_folder, draft, fake_editor, from_turn, keys, open, story,
 }
@@ -86,6 +86,8 @@ data Model {
 
 fn text_of(words: [Word]) -> Text { words.map(word => "{word.name}\n").join("\n") }
 
+fn paragraphs_of(words: [Word]) -> List<List<u8>> { words.map(word => copy word.name.bytes) }
+
 fn Model.merged(self, parked: ModelParked, present: [Word]) -> List<Word> {
   var retracted = Set<List<u8>>()
   for word in parked.text {
@@ -94,8 +96,18 @@ fn Model.merged(self, parked: ModelParked, present: [Word]) -> List<Word> {
     if was_published and is_gone and not parked.base.has(word) { retracted.add(word.name.bytes) }
   }
 
-  text =
-    merge(text_of(parked.base).bytes, text_of(parked.text).bytes, text_of(present).bytes, retracted)
+  base = paragraphs_of(parked.base)
+  removed = removals(base, paragraphs_of(parked.text))
+  cut = Set.of(
+    @turns[parked.at + 1..].flat_map(later => lacking(removed, base, paragraphs_of(later.base)))
+  )
+  text = merge(
+    text_of(parked.base).bytes,
+    text_of(parked.text).bytes,
+    text_of(present).bytes,
+    retracted,
+    cut,
+  )
   text.utf8_lossy().words().map(name => Word.from_name(name) else panic("it's one of the words"))
 }
 

@@ -7,7 +7,7 @@ import ./draft { Caveat, Draft, Parcel }
 import ./layout { paragraphs_of }
 import ./merge { merge }
 import ./paragraphs { Paragraph }
-import ./published { Published, settle_before }
+import ./published { Published, cut_since, settle_before }
 import ./roster { Parked, Roster, Turn }
 import ./story { Story }
 
@@ -91,14 +91,20 @@ pub fn resume(story: Story, roster: Roster, take carried: Carried, current: [u8]
   claim every parked in roster.parked {
     read_parked(parked: parked) failed _
       or Published.add_turns_after(turn: parked.turn) failed _
+      or cut_since(turn: parked.turn) failed _
       or (result.resumes.has(parked.turn)
         and (not parked.is_unchecked or result.caveats.has(:unchecked)))
   }
 
   // It's merged without its retracted paragraphs, once the turns after it have been read.
-  claim before merge(_, _, present, retracted) {
+  claim before merge(_, _, present, retracted, _) {
     last Published.retracted(current: current, present: present) returned retracted
       and last Published.add_turns_after returned _
+  }
+
+  // What those turns cut counts as corrected.
+  claim before merge(base, text, _, _, cut) {
+    last cut_since(opening: roster.last_turn(), stored: Parcel { text, base }) returned cut
   }
 
   claim result.parks is none
@@ -113,9 +119,10 @@ pub fn resume(story: Story, roster: Roster, take carried: Carried, current: [u8]
   var opening = carry_on(carried), added = Set<Paragraph>()
   var published = Published.new(roster.last_turn())
   for parked in reverse roster.parked {
-    stored = {
+    (stored, cut) = {
       published.add_turns_after(story, parked.turn, current)
-      read_parked(story, parked)
+      parcel = read_parked(story, parked)
+      (parcel, cut_since(story, parked.turn, roster.last_turn(), parcel, current))
     } catch e {
       opening.news.push("{parked.title()} stays parked: {e}")
       continue
@@ -123,7 +130,7 @@ pub fn resume(story: Story, roster: Roster, take carried: Carried, current: [u8]
 
     new = paragraphs.without(paragraphs_of(stored.text), paragraphs_of(stored.base))
     retracted = published.retracted(new, current, opening.text_or(current))
-    opening.text = merge(stored.base, stored.text, opening.text_or(current), retracted)
+    opening.text = merge(stored.base, stored.text, opening.text_or(current), retracted, cut)
     opening.resumes.push(parked.turn)
 
     // Writing the result is all that's needed, even if what it was merged into was only typed.

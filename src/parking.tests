@@ -388,6 +388,24 @@ test "an unpublished replacement for a paragraph that was put back is left out" 
   })
 }
 
+test "a paragraph that was put back, or a turn that never opened, spoils no other change"
+    with scenarios {
+  in_newsroom(() => {
+    drafted = "{headline}  \n\n\n{twenty}\n\n{river}"
+    ann_hands_over(drafted)
+    _ = open("Bob", "--from-saved")
+    sleeper = open("Ed", "--from-saved")
+    sleeper.signal(:stop)
+    keys("Bob", "change town city; write; exit 0")
+    _ = open("Di", "--from-saved --deadline 1s")
+    wait(2s)
+    keys("Di", "change city town; write; exit 0")
+
+    _ = open("Cy")
+    expect draft(3) is none and draft(5) == drafted
+  })
+}
+
 test "a published paragraph doesn't return over an unsaved change to it, carried or parked"
     with scenarios {
   in_newsroom(() => {

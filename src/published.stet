@@ -1,6 +1,7 @@
-// Finds the paragraphs of a parked draft that have been published, and then cut or changed.
-import ./draft { Draft }
+// Finds what the later turns have done with the paragraphs that a parked draft adds and removes.
+import ./draft { Draft, Parcel }
 import ./layout { paragraphs_of }
+import ./merge { lacking, removals }
 import ./paragraphs { Paragraph, without }
 import ./roster { Turn }
 import ./story { Story }
@@ -61,4 +62,27 @@ pub fn Published.retracted(
   found = added.filter(paragraph => @paragraphs.has(paragraph))
   if found.is_empty() { return Set() }
   Set.of(without(found, paragraphs_of(current)) + without(found, paragraphs_of(present)))
+}
+
+// Returns the places, in a draft's base, of the paragraphs that it removes or replaces and that a
+// turn after its `turn` left the story without. `opening` is the one that has left nothing yet.
+pub fn cut_since(
+  story: Story,
+  turn: Turn,
+  opening: Int,
+  stored: Parcel,
+  current: [u8],
+) -> Set<Int> {
+  base = paragraphs_of(stored.base)
+  removed = removals(base, paragraphs_of(stored.text))
+  var cut = Set<Int>(), seen = copy stored.base
+  if removed.is_empty() { return cut }
+  for later in turn + 1..opening {
+    version = Draft.open(story, later)?.base(current) else continue
+    if version == seen { continue }
+    cut.extend(lacking(removed, base, paragraphs_of(version)))
+    seen = version
+  }
+
+  cut
 }
