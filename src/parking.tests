@@ -453,6 +453,38 @@ test "a draft stays parked while a turn that may have published it can't be read
   })
 }
 
+const unhurt = "No injuries."
+const stars = "* * *"
+const districts: [Str] = [headline, "North", unhurt, "South", unhurt]
+
+test "a further copy of a paragraph returns, though an old copy was corrected" with scenarios {
+  in_newsroom(() => {
+    write_file("flood.md", text_of(districts))
+    ann_hands_over(text_of(districts + ["East", unhurt]))
+    corrected: List<Str> = [headline, "North", "Two hurt.", "South", unhurt]
+    publish("Bob", 2, corrected)
+
+    expect open("Cy").stderr().contains("0 paragraphs were left out")
+    expect draft(3) == text_of(corrected + ["East", unhurt]) and stranded().is_empty()
+  })
+}
+
+fn ann_adds_a_section() {
+  write_file("flood.md", text_of([headline, twelve, stars, river]))
+  ann_hands_over(text_of([headline, twelve, stars, river, stars, bridge]))
+}
+
+test "a further copy is left out, counted and listed if its words are gone" with scenarios {
+  in_newsroom(() => {
+    ann_adds_a_section()
+    publish("Bob", 2, [headline, river])
+
+    expect open("Cy").stderr().contains("1 paragraph was left out")
+    expect draft(3) == text_of([headline, river, bridge])
+    expect stranded() == [stars] and desk().contains("by Ann in turn 1")
+  })
+}
+
 // With so few paragraphs, they're often repeated, moved, cut and put back.
 type Word = flood | fire | storm | strike
 type Version = List<Word> where 1 <= it.size <= 5
