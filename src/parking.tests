@@ -487,7 +487,7 @@ test "a further copy is left out, counted and listed if its words are gone" with
 
 // With so few paragraphs, they're often repeated, moved, cut and put back.
 type Word = flood | fire | storm | strike
-type Version = List<Word> where 1 <= it.size <= 5
+type Version = List<Word> where 1 <= it.size <= 9
 
 // A later turn leaves the story as it first was, as Ann drafted it, or as something else.
 type Correction = first | drafted | other(Version)
@@ -532,6 +532,57 @@ test "whatever the later turns did, resuming takes out nothing that they put in,
         if version.has(word) and not saved.has(word) { expect not resumed.has(word) }
       }
     }
+  })
+}
+
+test "once a turn has published the whole draft, resuming it adds and removes nothing" (
+  drawn: History,
+) with scenarios {
+  set_time_limit(120s)
+  in_newsroom(() => {
+    history = History { ..drawn, corrections: [:drafted] + drawn.corrections[1..] }
+    (resumed, told) = history.play()
+    saved = history.later()[history.corrections.size - 1]
+    for word in Word.all { expect copies(word, resumed) == copies(word, saved) }
+    expect stranded().is_empty() and not told.contains("kept for review")
+  })
+}
+
+// A paragraph below the headline, what Ann adds after it, and what each of two turns does to it.
+data Slot { word: Word, addition: Word?, fates: [Fate; 2] }
+  where word is not :strike and addition is not some(:strike)
+
+type Fate = kept | cut | reworded
+type Slots = List<Slot> where 1 <= it.size <= 4
+
+test "whatever words it has, each addition returns, or else is counted and listed" (slots: Slots)
+    with scenarios {
+  set_time_limit(120s)
+  var first: List<Word> = [:flood], drafted = copy first, later = [copy first, copy first]
+  for slot in slots {
+    first.push(slot.word)
+    drafted.push(slot.word)
+    if slot.addition is some(word) { drafted.push(word) }
+    for at, fate in slot.fates {
+      if fate is not :cut {
+        later[at].push(if fate is :kept { slot.word } else { :strike })
+      }
+    }
+  }
+
+  in_newsroom(() => {
+    history = History { first, drafted, corrections: [:other(later[0]), :other(later[1])] }
+    (resumed, told) = history.play()
+    var lost = List<Text>()
+    for word in Word.all {
+      (added, saved) = (copies(word, drafted) - copies(word, first), copies(word, later[1]))
+      is_gone = first.has(word) and saved == 0
+      expect copies(word, resumed) == if is_gone { 0 } else { saved + added }
+      if is_gone and added > 0 { lost.push(word.name) }
+    }
+
+    expect stranded().sorted() == lost.sorted()
+    expect drafted == first or told.contains("handover: {lost.size} paragraph")
   })
 }
 
