@@ -17,7 +17,7 @@
 10. My session never publishes text that has only been typed, by me or by the last holder.
 11. A turn that I open with `--from-saved` never publishes anyone else's unsaved text.
 12. A draft that's carried or resumed never undoes a saved correction.
-13. Whatever crashes, my parked draft waits until it's resumed, and is resumed only once. Each paragraph that I added is then in the new draft or kept for the desk, unless a later turn has published it.
+13. Whatever crashes, my parked draft waits until it's resumed, and is resumed only once. Each paragraph that I added then reaches the new draft or stays on the desk, until it's published or dismissed.
 14. My hold never delays a correction.
 15. My hold ends with my turn, and never costs me the story sooner than I'd have lost it without one.
 16. In vim, the line that I see under my cursor is the line that I edit, whatever I've just been told. I see each message, in any typing mode, and lose no keystroke to it.
@@ -49,7 +49,9 @@
 - A paragraph counts as put back by its place, so cutting and restoring one copy doesn't protect another with the same words. A change that would remove or replace it is left out whole, even if it has a retracted paragraph too.
 - A change that has a retracted paragraph removes nothing, since there's no telling which paragraph that one replaced. Its other new paragraphs still return, unless the change is left out whole.
 - A resumed draft has nothing new to save until a holder writes it, even if it's carried on. If it's discarded, it isn't parked again. A parked draft's warning to check how it ends goes to whoever resumes it, and not to whoever parks it.
-- The paragraphs that a user is told were left out are those that the resumed drafts added and the new draft lacks, each counted once. A removal or a move that's left out isn't counted.
+- The paragraphs that a user is told were left out are those that the resumed drafts added and the new draft didn't get, with the same words counted once. A removal or a move that's left out isn't counted.
+- A further copy in a parked draft counts as added by another text too, or as published, if that text newly has those words after the same paragraph, or has more copies than the draft's version had. It's retracted like any other paragraph. A draft that removes one copy and adds another has moved it.
+- A further copy that's left out, even with a change that clashes, is listed although its words may be in the story. It counts as published once a turn leaves the story with more copies than it found. While its draft is parked, it's listed if the story has lost its words. In any other draft, paragraphs are stranded by their words alone.
 - In a merge, neighbouring paragraphs that the present text replaced count as one, so an addition from between them follows all that replaced them. A draft's change to white space alone is only kept if the draft returns byte for byte.
 - When an edit has a draft carried, left behind, parked or resumed, vim shows the opening messages on its own screen.
 - A save is refused with exit code 1 if the draft is empty or only white space, or Linux says for half a second that it's open for writing. A refused `handover save` doesn't end the turn. A turn that's over still gets 3, and an unchanged draft still has nothing new to save.

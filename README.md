@@ -66,6 +66,7 @@ A draft returns byte for byte if the text is still the version that it grew from
 - A change that has a retracted paragraph removes nothing. Unless it's left out whole, its other new paragraphs return, before or after what it would have removed.
 - An addition follows the paragraph that it followed, or whatever replaced that. Where both added at one place, the draft's come second.
 - A paragraph that both added appears once, and one that the present text has dropped never comes back.
+- A further copy of a paragraph is an addition like any other, and correcting an old copy doesn't stop it returning. If the present text no longer has those words anywhere, it's left out, counted and listed on the desk.
 - Paragraphs keep their bytes, and so does the spacing away from the draft's changes. A blank line sets off what it adds.
 
 **Moved and repeated paragraphs** are matched as `diff` matches lines: the longest series that two texts have in the same order is unchanged, and any other copy was removed in one place or added in another. Past 500 changed paragraphs, the series may not be the longest. A move never loses or doubles a paragraph. It stays where the present text has it if either half of the move is left out, or if the present text has moved any paragraph itself.
@@ -127,14 +128,14 @@ The proofs cover what one process decides, and which calls it makes. They don't 
 - Unless it's opened with `--from-saved` or resumes another, a new draft starts as that one, which is first copied for review. It's only passed over if it has nothing new, is blank or can't be read whole, or grew from another version of the story. Telling whether it's blank or half written, and which version it grew from, are only tested.
 - Vim's copy of the typing is preferred to the written draft, unless it's blank or the draft's file has a later time. Making that copy, and dropping it at `:q!`, are only tested.
 - A draft only counts as whole if it was set aside at the handover, or else if its editor wasn't found to be cut off, and it's vim's copy or Linux said that nobody had it open for writing. Any other that's carried is marked for a warning. Setting a draft aside, telling that an editor was cut off, and printing the warning are only tested.
-- A paragraph of a turn is found stranded exactly if it isn't in the story, wasn't in the story as that turn or a later one left it, isn't in the holder's draft, and hasn't been dismissed. Paragraphs go by their text, so a second copy of one that's in the story is never stranded. Every turn is looked at, and one that can't be read counts as a problem. Keeping a former holder's late paragraphs, reading the drafts, splitting them into paragraphs, leaving a carried paragraph to the turn that wrote it, and printing the list are only tested.
+- A paragraph of a turn is found stranded exactly if it isn't in the story, wasn't in the story as that turn or a later one left it, isn't in the holder's draft, and hasn't been dismissed. Those paragraphs go by their text. Finding a parked draft's further copies, which are listed as well, is only tested. Every turn is looked at, and one that can't be read counts as a problem. Keeping a former holder's late paragraphs, reading the drafts, splitting them into paragraphs, leaving a carried paragraph to the turn that wrote it, and printing the list are only tested.
 
 **Parking**
 - A draft that's opened with `--from-saved` starts as the story's text. A draft is only parked once it has been stored, and keeps its warning. That such an edit parks the draft that would have been carried, and leaves earlier ones parked, is only tested.
-- The list of parked drafts only changes in the ledger entry that makes the holder's new draft the one to carry, once that draft has been created.
+- The list of parked drafts only changes in the ledger entry that makes the holder's new draft the one to carry, once that draft has been created, and any further copies that were found to be left out have been recorded.
 - Resuming merges every parked draft, unless reading it or a later turn fails. A draft only leaves the list if it has been merged, and the new draft is the last merge's result. That the merges go newest first, that they keep the carried draft and each other's work, and that a warning reaches the user are only tested.
 - A merge returns a draft byte for byte if the present text is the version that it grew from, and nothing was found to be retracted or put back.
-- In any other merge, the step that picks paragraphs to add never picks a retracted one, or one that the present text has cut or changed since the draft began. Giving that step the right paragraphs, and building the text from its answer, are only tested.
+- In any other merge, the step that picks paragraphs to add never picks a retracted one, a further copy that was found to have been published, or one whose words the present text has lost since the draft began. Giving that step the right paragraphs, and building the text from its answer, are only tested.
 - Comparing a later version with the one that a draft grew from finds each of the draft's removed paragraphs that the version lacks altogether, and none that it has as many copies of. That every later turn is compared, and that the merge then leaves those paragraphs alone, are only tested.
 - The other rules of merging are only tested: that a draft's new paragraphs return, that a correction's own stay, and that a retracted one displaces nothing.
 - A draft's new paragraph counts as retracted exactly if it's on the list of published paragraphs, and the story or the present text lacks it. That this list has what the later turns left in the story, and finding the draft's new paragraphs, are only tested.
@@ -146,8 +147,8 @@ A ledger entry is refused as damaged if its queue is out of order, or it counts 
 Besides the jobs named above: that the kernel refuses a fenced save, that the ledger keeps every change when processes race, that a lock shows who is alive, and that a crash leaves the story whole.
 - src/main.tests runs the program on a simulated machine. It suspends a session, a request, a save and a takeover at each of their file operations while a colleague acts, and tries kills, power cuts and failing disks during a takeover. It also deletes the hidden folder at each file operation of a session, a takeover, a save, a hold and a yield, and draws a former holder's late edits and pauses.
 - src/holds.tests times holds on that machine, for holders who are working, away, suspended and killed. It suspends a hold at each file operation while a correction takes the story, and a takeover at each while a hold is made.
-- src/model.tests compares the program with a plain model of the rules, over generated runs of up to 24 actions, and every pair of ways for two turns to end. It uses the real merge.
-- src/parking.tests kills, suspends and cuts the power to a session at each file operation of parking and resuming. It also kills a save that publishes a parked paragraph at each of its own, and draws drafts and later corrections, to look for one that resuming undoes.
+- src/model.tests compares the program with a plain model of the rules, over generated runs of up to 24 actions, and every pair of ways for two turns to end. It uses the real merge, and the real matching of copies.
+- src/parking.tests kills, suspends and cuts the power to a session at each file operation of parking and resuming. It also kills a save that publishes a parked paragraph at each of its own, and draws drafts and later corrections, to look for a correction that resuming undoes, or an addition that it loses.
 - src/merge.tests compares merging with a plain model where nothing is moved or repeated. For moves and repeats, it tries every pair of small texts for a correction that's undone or a paragraph that's lost or doubled.
 - The scripts in test/ use real processes. One holds a save at its rename with strace, one queues 40 colleagues for a story of 1 MB, and one resumes ten drafts of it.
 - test/vim.sh and test/vim_ways.sh drive real vim on a terminal, in its different modes and through each way for a turn to end. They've been run with vim 9.0, and are skipped if there's no vim. test/vim_screen.sh reads the opening messages off its screen, and also needs tmux. So does test/vim_messages.sh, which compares the screen and the text, in each mode, with those of a vim that's told nothing. A vim without popups hasn't been tried.

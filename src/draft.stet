@@ -5,6 +5,8 @@
 //     author          who has the turn
 //     base            the story as this turn found it, or last saved it
 //     carried         the unsaved paragraphs that it started with, which an earlier turn has kept
+//     carried-copies  those of them whose words the story had too
+//     left-out        the further copies that were left out of the drafts it resumed (see copies.stet)
 //     inbox           the wrapper's messages for vim to show (see messages.vim)
 //     printed         changes when a command from the editor has printed on the terminal
 //     saving          the text of a save that's under way, which then becomes `base`
@@ -28,12 +30,14 @@ import json { Json }
 import sha256
 import system { FileTime }
 import tasks
+import ./layout { paragraphs_of }
 import ./ledger { Ledger }
 import ./paragraphs { Paragraph, is_blank, split }
 import ./permissions
 import ./roster { Colleague, Holder, Roster, SessionId, Turn }
 import ./session
 import ./story { Story, damaged, read_if_there }
+import ./tally { repeated }
 
 pub type Draft { story: read Story, pub readonly turn: Turn, author: Author }
 
@@ -67,6 +71,8 @@ pub fn Draft.create(story: Story, holder: Holder, base: [u8], text: [u8]) {
 
   carried = paragraphs.without(split(text), split(base))
   if not carried.is_empty() { draft.write("carried", carried.join("\n\n")) }
+  copies = if text == base { [] } else { repeated(paragraphs_of(base), paragraphs_of(text)) }
+  if not copies.is_empty() { draft.write("carried-copies", copies.join("\n\n")) }
   draft.write("author", json.encode(draft.author))
 }
 
@@ -108,6 +114,12 @@ pub fn Draft.printed_from_desk(self) -> Text { @story.path("turns/{@path("printe
 pub fn Draft.mark_printed(self) { @write("printed", codec.hex(Random.bytes(16))) }
 
 pub fn Draft.carried(self) -> List<Paragraph> { split(@read("carried") else []) }
+
+pub fn Draft.carried_copies(self) -> List<Paragraph> { split(@read("carried-copies") else []) }
+
+pub fn Draft.left_out(self) -> List<u8>? { @read("left-out") }
+
+pub fn Draft.set_left_out(self, record: [u8]) { @write("left-out", record) }
 
 // An editor that saves by renaming leaves no file for an instant.
 pub fn Draft.text(self) -> List<u8>? { read_if_there(@story.turns, @file()) }

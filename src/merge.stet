@@ -1,25 +1,36 @@
 // Makes a parked draft's changes to the present text. It uses no ports.
 //
 // Throughout, `base` is the version that the draft grew from, and `retracted` has those of its new
-// paragraphs that have since been published and then cut or changed. `cut` has the places in `base`
-// of paragraphs that the draft removes or replaces, and that a later turn left the story without.
-// Those count as corrected, even if they've been put back.
+// paragraphs that have since been published and then cut or changed. A *further copy* is a
+// paragraph that the draft adds, and whose words it has elsewhere too.
 import diff
 import ./layout { Addition, Layout, Plan }
 import ./paragraphs { Paragraph }
+import ./tally { Tally }
+
+// What the turns after a draft's have done with its changes, where the words alone don't tell.
+pub data Later {
+  // The places in `base` of paragraphs that the draft removes or replaces, and that a later turn
+  // left the story without. Those count as corrected, even if they've been put back.
+  cut: Set<Int> = Set(),
+  // The places in the draft of further copies that a later turn left in the story.
+  published: Set<Int> = Set(),
+}
+
+fn Later.is_empty(self) -> Bool { @cut.is_empty() and @published.is_empty() }
 
 pub fn merge(
   base: [u8],
   draft: [u8],
   present: [u8],
   retracted: Set<Paragraph>,
-  cut: Set<Int>,
+  later: Later,
 ) -> List<u8> {
-  claim if present == base and retracted.is_empty() and cut.is_empty() { result == draft }
+  claim if present == base and retracted.is_empty() and later.is_empty() { result == draft }
 
-  if present == base and retracted.is_empty() and cut.is_empty() { return copy draft }
+  if present == base and retracted.is_empty() and later.is_empty() { return copy draft }
   (drafted, target) = (Layout.of(draft), Layout.of(present))
-  chosen = plan(Layout.of(base).paragraphs, drafted.paragraphs, target.paragraphs, retracted, cut)
+  chosen = plan(Layout.of(base).paragraphs, drafted.paragraphs, target.paragraphs, retracted, later)
   target.apply(chosen, drafted)
 }
 
@@ -68,6 +79,56 @@ spec fn copies(paragraph: Paragraph, text: [Paragraph]) -> Int {
   text.count(other => other == paragraph)
 }
 
+// Returns the places in the draft of its further copies. If it has moved a copy as well, there's no
+// telling which that is, so both are there.
+pub fn further_copies(base: [Paragraph], draft: [Paragraph]) -> List<Int> {
+  (had, has) = (Tally.of(base), Tally.of(draft))
+  words = Set.of(draft.filter(paragraph => has.count(paragraph) > max(had.count(paragraph), 1)))
+  var places = List<Int>()
+  if words.is_empty() { return places }
+  for change in changes(base, draft) {
+    for at in change.new_from..change.new_to {
+      if words.has(draft[at]) { places.push(at) }
+    }
+  }
+
+  places
+}
+
+// Returns those of the further copies at these `places` that the text has added too. It has if it
+// newly has those words after the same paragraph, or else if it has a copy to spare.
+pub fn also_added(
+  places: [Int],
+  base: [Paragraph],
+  draft: [Paragraph],
+  text: [Paragraph],
+) -> List<Int> {
+  if places.is_empty() { return [] }
+  var pairs = Tally.new()
+  for change in changes(base, text).filter(change => change.new_from < change.new_to) {
+    for at in change.new_from..min(change.new_to + 1, text.size) {
+      pairs.add(with_previous(text, at))
+    }
+  }
+
+  var unfound = Tally.beyond(base, draft), spare = Tally.beyond(base, text)
+  var found = List<Int>(), others = List<Int>()
+  for at in places {
+    if pairs.use_one(with_previous(draft, at)) and unfound.use_one(draft[at]) {
+      found.push(at)
+      _ = spare.use_one(draft[at])
+    } else {
+      others.push(at)
+    }
+  }
+
+  found + others.reversed().filter(at => spare.use_one(draft[at]) and unfound.use_one(draft[at]))
+}
+
+fn with_previous(text: [Paragraph], at: Int) -> List<u8> {
+  text[max(at - 1, 0)..at + 1].join("\n\n")
+}
+
 // Returns where one of the draft's changes goes in the present text, whose own changes are `made`,
 // or none if it clashes with one of those.
 fn place(change: Change, made: [Change]) -> Int? {
@@ -92,13 +153,8 @@ fn removes_any(change: Change, places: Set<Int>) -> Bool {
 
 // A change with a retracted paragraph removes nothing, since there's no telling what that one
 // replaced. It becomes two additions, on either side of what it would have removed.
-fn without_displacing(
-  change: Change,
-  draft: [Paragraph],
-  retracted: Set<Paragraph>,
-) -> List<Change> {
-  first = draft[change.new_from..change.new_to].find_where(paragraph => retracted.has(paragraph))
-    else return [change]
+fn without_displacing(change: Change, is_retracted: [Bool]) -> List<Change> {
+  first = is_retracted[change.new_from..change.new_to].find(true) else return [change]
   at = change.new_from + first
   [
     Change { ..change, to: change.from, new_to: at },
@@ -111,40 +167,24 @@ fn has_moved_any(base: [Paragraph], text: [Paragraph], made: [Change]) -> Bool {
   made.any(change => text[change.new_from..change.new_to].any(paragraph => removed.has(paragraph)))
 }
 
-// A number for each paragraph, which starts as how many copies of it there are.
-type Tally { counts: Map<Paragraph, Int> = Map() }
-
-fn Tally.of(paragraphs: [Paragraph]) -> Tally {
-  claim every paragraph: Paragraph {
-    result.count(paragraph) == paragraphs.count(other => other == paragraph)
-  }
-
-  var tally = Tally {}
-  for paragraph in paragraphs { tally.add(paragraph) }
-  tally
-}
-
-fn Tally.count(self, paragraph: Paragraph) -> Int { @counts.get(paragraph) else 0 }
-
-fn Tally.add(edit self, paragraph: Paragraph) { @counts.increment(paragraph) }
-
-// Returns false if there's none left.
-fn Tally.use_one(edit self, paragraph: Paragraph) -> Bool {
-  if @count(paragraph) <= 0 { return false }
-  @counts[paragraph] -= 1
-  true
-}
-
-// How many copies of each paragraph the draft may add. That's none of one that the present text has
-// dropped, and otherwise as many as it has more than the present text.
-fn room_to_add(base: [Paragraph], draft: [Paragraph], present: [Paragraph]) -> Tally {
+// How many copies of each paragraph the draft may add. That's none of one that the present text no
+// longer has, and otherwise as many as it has more than the present text, and than `base` with the
+// copies that were `published`.
+fn room_to_add(
+  base: [Paragraph],
+  draft: [Paragraph],
+  present: [Paragraph],
+  published: [Paragraph],
+) -> Tally {
   claim has_none_gone(result, base, present)
 
-  (had, has) = (Tally.of(base), Tally.of(present))
-  var room = Tally {}, unmatched = copy has
+  (had, has, used) = (Tally.of(base), Tally.of(present), Tally.of(published))
+  var room = Tally.new(), seen = Tally.new()
   for paragraph in draft {
-    is_dropped = has.count(paragraph) < had.count(paragraph)
-    if not is_dropped and not unmatched.use_one(paragraph) { room.add(paragraph) }
+    seen.add(paragraph)
+    is_dropped = had.count(paragraph) > 0 and has.count(paragraph) == 0
+    matched = max(had.count(paragraph) + used.count(paragraph), has.count(paragraph))
+    if not is_dropped and seen.count(paragraph) > matched { room.add(paragraph) }
   }
 
   room
@@ -176,7 +216,7 @@ fn plan(
   draft: [Paragraph],
   present: [Paragraph],
   retracted: Set<Paragraph>,
-  cut: Set<Int>,
+  later: Later,
 ) -> Plan {
   // A paragraph that the present text no longer has never comes back.
   claim brings_none_back(result.added, base, draft, present)
@@ -184,16 +224,27 @@ fn plan(
   // Nor does one that has been retracted.
   claim every addition in result.added { not retracted.has(draft[addition.source]) }
 
+  // Nor is a further copy added again once it has been published.
+  claim every addition in result.added { not later.published.has(addition.source) }
+
   made = changes(base, present)
+
+  // A published copy that the present text lacks is retracted. It may be half of a move.
+  in_present = Set.of(also_added(further_copies(base, draft), base, draft, present))
+  var is_retracted = draft.map(paragraph => retracted.has(paragraph)), staying = Tally.new()
+  for at in later.published.difference(in_present) {
+    is_retracted[at] = true
+    staying.add(draft[at])
+  }
 
   // A move is a removal and an addition. A paragraph stays where it is if its addition clashes, or
   // if the present text has an order of its own, which a move could undo.
   is_reordered = has_moved_any(base, present, made)
-  var placed = List<(Change, Int)>(), staying = Tally {}
+  var placed = List<(Change, Int)>()
   for change in changes(base, draft) {
-    found = if removes_any(change, cut) { none } else { place(change, made) }
+    found = if removes_any(change, later.cut) { none } else { place(change, made) }
     if found is not none {
-      for part in without_displacing(change, draft, retracted) {
+      for part in without_displacing(change, is_retracted) {
         placed.push((part, place(part, made) else panic("no part clashes if the whole doesn't")))
       }
     }
@@ -203,7 +254,8 @@ fn plan(
     }
   }
 
-  var room = room_to_add(base, draft, present), removed = Set<Int>()
+  var room = room_to_add(base, draft, present, later.published.map(at => draft[at]))
+  var removed = Set<Int>()
   for (change, start) in placed {
     invariant has_none_gone(room, base, present)
 
@@ -225,7 +277,10 @@ fn plan(
       invariant has_none_gone(room, base, present) and brings_none_back(added, base, draft, present)
       invariant every addition in added { not retracted.has(draft[addition.source]) }
 
-      if retracted.has(draft[source]) { continue }
+      if retracted.has(draft[source]) or later.published.has(source) or in_present.has(source) {
+        continue
+      }
+
       if room.use_one(draft[source]) { added.push(Addition { source, before }) }
     }
   }

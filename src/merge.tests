@@ -6,9 +6,13 @@ fn split_of(letters: Str) -> List<Paragraph> { layout.paragraphs_of(text_of(lett
 // `between` is the story as a turn left it, before the present text.
 fn merged(base: Str, draft: Str, present: Str, retracted: Str = "", between: Str? = none) -> Text {
   paragraphs = Set.of(split_of(retracted))
-  removed = removals(split_of(base), split_of(draft))
-  cut = Set.of(lacking(removed, split_of(base), split_of(between else base)))
-  text = merge(text_of(base).bytes, text_of(draft).bytes, text_of(present).bytes, paragraphs, cut)
+  (had, drafted, left) = (split_of(base), split_of(draft), split_of(between else base))
+  later = Later {
+    cut: Set.of(lacking(removals(had, drafted), had, left)),
+    published: Set.of(also_added(further_copies(had, drafted), had, drafted, left)),
+  }
+
+  text = merge(text_of(base).bytes, text_of(draft).bytes, text_of(present).bytes, paragraphs, later)
     .utf8_lossy()
   letters = text.replace("\n", "")
   expect text == text_of(letters)
@@ -61,6 +65,28 @@ test "a paragraph may be repeated" {
   expect merged("a*b*c", "a*b", "b*c") == "b"
 }
 
+test "a further copy is an addition like any other, unless its words are gone" {
+  expect merged("n*s*", "n*s*e*", "nYs*") == "nYs*e*"
+  expect merged("fn*s*", "Fn*s*e*", "fn*sY") == "Fn*sYe*"
+  expect merged("fn*s*", "Fn*e*s*", "fnYs*") == "FnYe*s*"
+  expect merged("n*s*", "n*s*e*", "nYsZ") == "nYsZe"
+}
+
+test "a further copy that both added appears once, whatever became of the old ones" {
+  expect merged("n*s*", "n*s*e*", "nYs*e*") == "nYs*e*"
+  expect merged("n*s*", "n*s*e*", "n*sYe*") == "n*sYe*"
+  expect merged("n*s*", "n*s*e*", "nYsZe*") == "nYsZe*"
+  expect merged("n*", "n*e*w*", "n*e*") == "n*e*w*"
+}
+
+test "a further copy is retracted like any other addition" {
+  expect merged("n*s*", "n*s*e*", "n*s*eZ", between: "n*s*e*") == "n*s*eZ"
+  expect merged("n*s*", "n*s*e*", "nYs*eZ", between: "nYs*e*") == "nYs*eZ"
+  expect merged("n*", "n*e*w*", "n*eZ", between: "n*e*") == "n*eZw*"
+  expect merged("a", "a*b*", "a*bZ", between: "a*b*") == "a*bZ"
+  expect merged("*ab", "*a*", "*ab", between: "*ab*") == "*ab"
+}
+
 test "a retracted paragraph doesn't return, even to the version that the draft grew from" {
   expect merged("abc", "abcxy", "abcX", retracted: "x") == "abcXy"
   expect merged("abc", "abcxy", "abc", retracted: "x") == "abcy"
@@ -92,12 +118,12 @@ test "nothing else does, even if it has the same words or was moved for a while"
 
 test "a byte-order mark doesn't disguise a corrected headline" {
   (base, draft) = ("\u{feff}a\n\nb\n\nc\n", "\u{feff}b\n\nc\n\na\n")
-  expect merge(base.bytes, draft.bytes, "\u{feff}A\n\nb\n\nc\n", Set(), Set()).utf8_lossy()
+  expect merge(base.bytes, draft.bytes, "\u{feff}A\n\nb\n\nc\n", Set(), Later {}).utf8_lossy()
     == "\u{feff}A\n\nb\n\nc\n"
 }
 
 test "a correction of white space stays" {
-  expect merge("a\r\n\r\nb\r\n", "a\r\n\r\nB\r\n", "a  \n\n\nb\n", Set(), Set()).utf8_lossy()
+  expect merge("a\r\n\r\nb\r\n", "a\r\n\r\nB\r\n", "a  \n\n\nb\n", Set(), Later {}).utf8_lossy()
     == "a  \n\n\nB\r\n"
 }
 
@@ -220,7 +246,8 @@ test "however paragraphs are moved or repeated, no correction is undone and noth
     for letter in ["a", "b", "c", "x"] {
       (had, drafted) = (base.count(letter), draft.count(letter))
       (has, got) = (present.count(letter), result.count(letter))
-      expect has - had <= got <= if has < had { has } else { max(has, drafted) }
+      room = if had > 0 and has == 0 { 0 } else { max(drafted - max(had, has), 0) }
+      expect has - had <= got <= has + room
       if drafted >= had and has >= had { expect got >= has }
     }
 
@@ -244,5 +271,18 @@ test "however paragraphs are moved or repeated, a retracted one only ever leaves
         <= result.count(letter)
         <= max(present.count(letter), draft.count(letter))
     }
+  }
+}
+
+test "however paragraphs are moved or repeated, a draft that was published whole adds and removes none" {
+  set_time_limit(120s)
+  base = each("abc", "aba", "ab")
+  draft = each(small_texts())
+  for present in small_texts() {
+    retracted = ["a", "b", "c", "x"].filter(
+      letter => not base.contains(letter) and not present.contains(letter)
+    )
+    result = merged(base, draft, present, retracted.join(""), between: draft)
+    expect result.bytes.sorted() == present.bytes.sorted()
   }
 }

@@ -1,8 +1,10 @@
 // Runs the real main beside a plain model of NOTES.md, which has no files, locks or clock. It uses
 // the real merge, which merge.tests compares with a model of its own.
 import server/scenarios { HostProcess, power_loss, run_command, wait, write_file }
+import ./copies { not_merged }
+import ./draft as drafts { Parcel }
 import ./main as handover
-import ./merge { lacking, merge, removals }
+import ./merge { Later, also_added, further_copies, lacking, merge, removals }
 import ./newsroom {
   Keyboards, Typed, delete_hidden_folder, draft, fake_editor, from_turn, keys, open, story,
 }
@@ -43,15 +45,20 @@ data Waiter { name: Text, rank: Rank, from_saved: Bool, process: HostProcess }
 
 data ModelParked { at: Int, base: List<Word>, text: List<Word>, has_warning: Bool }
 
+// The draft of turn `at` had it, when the story had `in_story` copies.
+data LostCopy { at: Int, word: Word, in_story: Int }
+
 data ModelTurn {
   owner: Waiter,
   base: List<Word>,
   draft: List<Word>,
   typed: List<Word>? = none,  // What's in the editor, if it has changed since it was written.
-  kept: List<Word> = [],
-  // What the turn was given by the last one, and what the desk has dismissed. Neither is its to
-  // list.
-  unlisted: List<Word> = [],
+  kept: List<List<Word>> = [],
+  late: List<Word> = [],
+  given_copies: List<Word> = [],  // The further copies that it started with.
+  left_out: List<LostCopy> = [],  // Those that the drafts it resumed had, and it didn't get.
+  reviewed: List<Word> = [],
+  unlisted: List<Word> = [],  // What the turn was given by the last one, which isn't its to list.
   handed_over: List<Word>? = none,  // The draft as it was when the story was yielded or taken.
   warned_of: List<Word>? = none,  // The carried draft, if it came with a warning to check it.
   only_typed: List<List<Word>> = [],  // Texts that it was given or handed on as someone's typing.
@@ -88,27 +95,56 @@ fn text_of(words: [Word]) -> Text { words.map(word => "{word.name}\n").join("\n"
 
 fn paragraphs_of(words: [Word]) -> List<List<u8>> { words.map(word => copy word.name.bytes) }
 
+fn words_of(text: [u8]) -> List<Word> {
+  text.utf8_lossy().words().map(name => Word.from_name(name) else panic("it's one of the words"))
+}
+
+fn count(word: Word, words: [Word]) -> Int { words.count(other => other == word) }
+
+fn has_further_copy(word: Word, text: [Word], base: [Word]) -> Bool {
+  count(word, text) > count(word, base) > 0
+}
+
 fn Model.merged(self, parked: ModelParked, present: [Word]) -> List<Word> {
   var retracted = Set<List<u8>>()
   for word in parked.text {
-    was_published = @turns[parked.at + 1..].any(later => later.base.has(word))
+    was_published = @turns[parked.at + 1..].any(turn => turn.base.has(word))
     is_gone = not @story.has(word) or not present.has(word)
     if was_published and is_gone and not parked.base.has(word) { retracted.add(word.name.bytes) }
   }
 
-  base = paragraphs_of(parked.base)
-  removed = removals(base, paragraphs_of(parked.text))
-  cut = Set.of(
-    @turns[parked.at + 1..].flat_map(later => lacking(removed, base, paragraphs_of(later.base)))
+  words_of(
+    merge(
+      text_of(parked.base).bytes,
+      text_of(parked.text).bytes,
+      text_of(present).bytes,
+      retracted,
+      @later(parked),
+    )
   )
-  text = merge(
-    text_of(parked.base).bytes,
-    text_of(parked.text).bytes,
-    text_of(present).bytes,
-    retracted,
-    cut,
-  )
-  text.utf8_lossy().words().map(name => Word.from_name(name) else panic("it's one of the words"))
+}
+
+fn Model.later(self, parked: ModelParked) -> Later {
+  (base, drafted) = (paragraphs_of(parked.base), paragraphs_of(parked.text))
+  var later = Later {}
+  for turn in @turns[parked.at + 1..] {
+    left = paragraphs_of(turn.base)
+    later.cut.extend(lacking(removals(base, drafted), base, left))
+    later.published.extend(also_added(further_copies(base, drafted), base, drafted, left))
+  }
+
+  later
+}
+
+fn Model.lost_copies(self, parked: ModelParked, present: [Word], merged: [Word]) -> List<LostCopy> {
+  stored = Parcel {
+    text: text_of(parked.text).into_bytes(),
+    base: text_of(parked.base).into_bytes(),
+  }
+
+  lost = not_merged(stored, @later(parked), text_of(present).bytes, text_of(merged).bytes)
+  words_of(lost.join(" "))
+    .map(word => LostCopy { at: parked.at, word, in_story: count(word, @story) })
 }
 
 fn Model.arrive(edit self, rank: Rank, deadline: Str, from_saved: Bool = false) {
@@ -128,7 +164,7 @@ fn Model.arrive(edit self, rank: Rank, deadline: Str, from_saved: Bool = false) 
 fn Model.serve_next(edit self) {
   if @holder is not none or @queue.is_empty() { return }
   var text = copy @story, warned_of: List<Word>? = none, only_typed = List<List<Word>>()
-  var resumed: List<Word>? = none
+  var resumed: List<Word>? = none, left_out = List<LostCopy>()
   if @to_carry is some(at) {
     last = copy (@turns[at].handed_over else @turns[at].unsaved())
     if last != @turns[at].base {
@@ -149,14 +185,19 @@ fn Model.serve_next(edit self) {
         }
       }
 
-      @turns[at].kept += last
+      @turns[at].kept.push(last)
     }
   }
 
   if @queue[0].from_saved {
     (text, warned_of, only_typed, resumed) = (@story, none, [], none)
   } else if not @parked.is_empty() {
-    for parked in reverse @parked { text = @merged(parked, text) }
+    for parked in reverse @parked {
+      merged = @merged(parked, text)
+      left_out += @lost_copies(parked, text, merged)
+      text = merged
+    }
+
     if warned_of is not none or @parked.any(parked => parked.has_warning) { warned_of = text }
     only_typed = []
     resumed = text
@@ -171,26 +212,28 @@ fn Model.serve_next(edit self) {
     base: @story,
     draft: text,
     unlisted,
+    given_copies: text.filter(word => has_further_copy(word, text, @story)),
+    left_out,
     warned_of,
     only_typed,
     resumed,
   })
 }
 
-fn Model.keep(edit self, at: Int) { @turns[at].kept += copy @turns[at].draft }
+fn Model.keep(edit self, at: Int) { @turns[at].kept.push(copy @turns[at].draft) }
 
 // A former holder leaves her text for 10 seconds before she changes it, so the desk keeps it.
 fn Model.leave_alone_if_late(edit self, at: Int) {
   if @holder == at { return }
   wait(10s)
-  @turns[at].kept += @turns[at].draft + @turns[at].unsaved()
+  @turns[at].late += @turns[at].draft + @turns[at].unsaved()
 }
 
 fn Model.hand_over(edit self, at: Int) {
   @holder = none
   @turns[at].handed_over = @turns[at].unsaved()
   if @turns[at].typed is some(typed) { @turns[at].only_typed.push(typed) }
-  @turns[at].kept += @turns[at].unsaved()
+  @turns[at].kept.push(@turns[at].unsaved())
 }
 
 // Returns the exit code.
@@ -317,8 +360,9 @@ fn Model.act(edit self, action: Action) {
         @old_commands.push(from_turn(at + 1, if at % 2 == 0 { "save" } else { "yield" }))
       }
 
+      // A holder who loses the turn partway through this waits half a second for their draft.
       delete_hidden_folder()
-      wait(500ms)
+      wait(1s)
       for waiter in @queue { expect waiter.process.exit_code() == 3 }
       for turn in @turns.filter(turn => turn.is_running) {
         expect turn.owner.process.exit_code() is none
@@ -331,7 +375,7 @@ fn Model.act(edit self, action: Action) {
       turns = @stranded_in(word)
       code = run_command("dismiss flood.md {paragraphs.label(word.name.bytes)}").exit_code
       expect code == if turns.is_empty() { 1 } else { 0 }
-      for at in turns { @turns[at].unlisted.push(word) }
+      for at in turns { @turns[at].reviewed.push(word) }
       if code == 0 { @dismissed.push(word) }
     }
   }
@@ -341,14 +385,41 @@ fn Model.act(edit self, action: Action) {
 }
 
 fn Model.stranded_in(self, word: Word) -> List<Int> {
-  var found = List<Int>()
-  if @story.has(word) or (@holder is some(at) and @turns[at].has(word)) { return found }
-  for at, turn in @turns {
-    was_written = (turn.has(word) or turn.kept.has(word)) and not turn.unlisted.has(word)
-    if was_written and not @turns[at..].any(later => later.base.has(word)) { found.push(at) }
+  var found = @lost_in(word)
+  if not @story.has(word) and not (@holder is some(at) and @turns[at].has(word)) {
+    for at, turn in @turns {
+      is_kept = turn.kept.any(text => text.has(word)) or turn.late.has(word)
+      was_written = (turn.has(word) or is_kept) and not turn.unlisted.has(word)
+      if was_written and not @turns[at..].any(later => later.base.has(word)) { found.push(at) }
+    }
   }
 
-  found
+  found.filter(at => not @turns[at].reviewed.has(word)).sorted()
+}
+
+// The turns that wrote a further copy which was left out, or is parked with its words gone.
+fn Model.lost_in(self, word: Word) -> List<Int> {
+  if @holder is some(at)
+      and max(count(word, @turns[at].draft), count(word, @turns[at].unsaved()))
+        > count(word, @story) {
+    return []
+  }
+
+  var lost = @parked
+    .flat_map(parked => @lost_copies(parked, @story, @story))
+    .filter(waiting => waiting.in_story == 0)
+  for at, turn in @turns {
+    since = @turns[at..].map(later => count(word, later.base)) + [count(word, @story)]
+    lost += turn.left_out.filter(left => ([left.in_story] + since).reversed().is_sorted())
+  }
+
+  lost.filter(left => left.word == word).map(left => {
+    @turns[..left.at + 1].find_last_where(turn => {
+      (turn.kept + [turn.draft, turn.unsaved()]).any(
+        text => has_further_copy(word, text, turn.base)
+      ) and not turn.given_copies.has(word)
+    }) else left.at
+  })
 }
 
 // Each stranded paragraph with the first turn that it's stranded in, as in "fire 2", sorted.
@@ -486,4 +557,32 @@ test "they agree however a parked paragraph is published and taken back" with sc
       + taken_back
       + [:arrive(:routine)]
   )
+}
+
+test "they agree however a further copy's words are cut, and whoever had it since" with scenarios {
+  set_time_limit(120s)
+  carried: List<Action> = each([], [:arrive(:routine), :quit(0)])
+  cut: List<Action> = each([:quit(0)], [:yield_story(0)])
+  then: List<Action> = each([:dismiss_all], [:write(0, :flood, :fire), :quit(0)], [:give_up(0)])
+  play(
+    [:write(0, :flood, :flood), :yield_story(0)]
+      + carried
+      + [:arrive_from_saved(:correction), :write(0, :storm, :strike)]
+      + cut
+      + [:arrive(:routine)]
+      + then
+      + [:write(0, :storm, :fire), :quit(0)]
+  )
+}
+
+test "a holder is told of a deletion that's slow enough to end their turn first" with scenarios {
+  play([
+    :run_out_of_time,
+    :run_out_of_time,
+    :power_cut,
+    :power_cut,
+    :run_out_of_time,
+    :arrive_from_saved(:routine),
+    :delete_folder,
+  ])
 }

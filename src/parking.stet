@@ -3,13 +3,15 @@
 // The roster says which drafts are parked. That only changes in the entry that makes a new draft
 // the one to carry, so no crash can leave a draft in both places, or in neither.
 import ./carry { Carried }
+import ./copies { LeftOut }
 import ./draft { Caveat, Draft, Parcel }
 import ./layout { paragraphs_of }
 import ./merge { merge }
 import ./paragraphs { Paragraph }
-import ./published { Published, cut_since, settle_before }
+import ./published { Published, follow, settle_before }
 import ./roster { Parked, Roster, Turn }
 import ./story { Story }
+import ./tally { Tally }
 
 // How a turn begins. Without a `text`, it starts from the story. `news` is for its user.
 pub data Opening {
@@ -17,6 +19,7 @@ pub data Opening {
   caveats: List<Caveat> = [],
   parks: Parked? = none,
   resumes: List<Turn> = [],
+  left_out: List<LeftOut> = [],
   news: List<Text> = [],
 }
 
@@ -91,7 +94,7 @@ pub fn resume(story: Story, roster: Roster, take carried: Carried, current: [u8]
   claim every parked in roster.parked {
     read_parked(parked: parked) failed _
       or Published.add_turns_after(turn: parked.turn) failed _
-      or cut_since(turn: parked.turn) failed _
+      or follow(first: parked.turn + 1) failed _
       or (result.resumes.has(parked.turn)
         and (not parked.is_unchecked or result.caveats.has(:unchecked)))
   }
@@ -102,9 +105,9 @@ pub fn resume(story: Story, roster: Roster, take carried: Carried, current: [u8]
       and last Published.add_turns_after returned _
   }
 
-  // What those turns cut counts as corrected.
-  claim before merge(base, text, _, _, cut) {
-    last cut_since(opening: roster.last_turn(), stored: Parcel { text, base }) returned cut
+  // It's merged with what all of those turns were found to have cut and published.
+  claim before merge(base, text, _, _, later) {
+    last follow(stored: Parcel { text, base }, last: roster.last_turn() - 1) returned later
   }
 
   claim result.parks is none
@@ -116,21 +119,27 @@ pub fn resume(story: Story, roster: Roster, take carried: Carried, current: [u8]
     if old carried is :unsaved(text, _) { result.text == text } else { result.text is none }
   }
 
-  var opening = carry_on(carried), added = Set<Paragraph>()
+  var opening = carry_on(carried), added = Set<Paragraph>(), lost = List<(Turn, Paragraph)>()
   var published = Published.new(roster.last_turn())
   for parked in reverse roster.parked {
-    (stored, cut) = {
+    (stored, later) = {
       published.add_turns_after(story, parked.turn, current)
       parcel = read_parked(story, parked)
-      (parcel, cut_since(story, parked.turn, roster.last_turn(), parcel, current))
+      (parcel, follow(story, parcel, parked.turn + 1, roster.last_turn() - 1, current))
     } catch e {
       opening.news.push("{parked.title()} stays parked: {e}")
       continue
     }
 
     new = paragraphs.without(paragraphs_of(stored.text), paragraphs_of(stored.base))
-    retracted = published.retracted(new, current, opening.text_or(current))
-    opening.text = merge(stored.base, stored.text, opening.text_or(current), retracted, cut)
+    present = copy opening.text_or(current)
+    retracted = published.retracted(new, current, present)
+    merged = merge(stored.base, stored.text, present, retracted, later)
+    for paragraph in copies.not_merged(stored, later, present, merged) {
+      lost.push((parked.turn, paragraph))
+    }
+
+    opening.text = merged
     opening.resumes.push(parked.turn)
 
     // Writing the result is all that's needed, even if what it was merged into was only typed.
@@ -146,7 +155,13 @@ pub fn resume(story: Story, roster: Roster, take carried: Carried, current: [u8]
   }
 
   if not opening.resumes.is_empty() {
-    left_out = paragraphs.without(added.keys(), paragraphs_of(opening.text_or(current)))
+    var left_out = Set.of(paragraphs.without(added.keys(), paragraphs_of(opening.text_or(current))))
+    in_story = Tally.of(paragraphs_of(current))
+    for (turn, paragraph) in lost {
+      left_out.add(paragraph)
+      opening.left_out.push(LeftOut { turn, paragraph, in_story: in_story.count(paragraph) })
+    }
+
     opening.news.push(left_out_notice(left_out.size))
   }
 

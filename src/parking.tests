@@ -485,6 +485,59 @@ test "a further copy is left out, counted and listed if its words are gone" with
   })
 }
 
+test "such a copy is listed under its writer, from the correction until it's dismissed or published"
+    with scenarios {
+  in_newsroom(() => {
+    ann_adds_a_section()
+    _ = open("Ed")
+    keys("Ed", "exit 0")
+    publish("Bob", 3, [headline, river])
+    expect stranded().sorted() == [stars, bridge] and desk().count("by Ann in turn 1") == 2
+
+    _ = open("Cy")
+    keys("Cy", "write; exit 0")
+    expect stranded() == [stars] and desk().contains("by Ann in turn 1")
+
+    if each(true, false) {
+      expect run_command("dismiss flood.md {paragraphs.label(stars.bytes)}").exit_code == 0
+    } else {
+      publish("Di", 5, [headline, stars, river, bridge])
+      publish("Flo", 6, [headline, river, bridge])
+    }
+
+    expect stranded().is_empty()
+  })
+}
+
+test "it's listed too if only an unsaved change has cut its words, carried or parked"
+    with scenarios {
+  in_newsroom(() => {
+    ann_adds_a_section()
+    _ = open("Bob", "--from-saved")
+    write_file(draft_file(2), text_of([headline, twelve, river]))
+    yield_turn(2)
+    if each(true, false) { publish("Di", 3, [headline, twelve, stars, river]) }
+
+    expect open("Cy").stderr().contains("1 paragraph was left out") and stranded() == [stars]
+    keys("Cy", "{each("write; exit 0", "exit 0", "exit 1")}")
+    expect stranded().has(stars)
+  })
+}
+
+test "a further copy that's left out with its change is counted and listed, like any other"
+    with scenarios {
+  in_newsroom(() => {
+    write_file("flood.md", text_of(districts + [river]))
+    ann_hands_over(text_of(districts + ["East", unhurt]))
+    publish("Bob", 2, districts + [bridge])
+
+    expect open("Cy").stderr().contains("2 paragraphs were left out") and draft(3) == story()
+    expect stranded() == ["East", unhurt]
+    keys("Cy", "add {unhurt}; pause")
+    expect stranded() == ["East"]
+  })
+}
+
 // With so few paragraphs, they're often repeated, moved, cut and put back.
 type Word = flood | fire | storm | strike
 type Version = List<Word> where 1 <= it.size <= 9
@@ -545,6 +598,18 @@ test "once a turn has published the whole draft, resuming it adds and removes no
     saved = history.later()[history.corrections.size - 1]
     for word in Word.all { expect copies(word, resumed) == copies(word, saved) }
     expect stranded().is_empty() and not told.contains("kept for review")
+  })
+}
+
+test "a new paragraph that was published twice doesn't return where it was cut" with scenarios {
+  in_newsroom(() => {
+    history = History {
+      first: [:flood],
+      drafted: [:strike, :strike, :flood],
+      corrections: [:drafted, :other([:strike])],
+    }
+
+    expect history.play().0 == [:strike]
   })
 }
 

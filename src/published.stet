@@ -1,7 +1,7 @@
 // Finds what the later turns have done with the paragraphs that a parked draft adds and removes.
 import ./draft { Draft, Parcel }
 import ./layout { paragraphs_of }
-import ./merge { lacking, removals }
+import ./merge { Later, also_added, further_copies, lacking, removals }
 import ./paragraphs { Paragraph, without }
 import ./roster { Turn }
 import ./story { Story }
@@ -64,25 +64,20 @@ pub fn Published.retracted(
   Set.of(without(found, paragraphs_of(current)) + without(found, paragraphs_of(present)))
 }
 
-// Returns the places, in a draft's base, of the paragraphs that it removes or replaces and that a
-// turn after its `turn` left the story without. `opening` is the one that has left nothing yet.
-pub fn cut_since(
-  story: Story,
-  turn: Turn,
-  opening: Int,
-  stored: Parcel,
-  current: [u8],
-) -> Set<Int> {
-  base = paragraphs_of(stored.base)
-  removed = removals(base, paragraphs_of(stored.text))
-  var cut = Set<Int>(), seen = copy stored.base
-  if removed.is_empty() { return cut }
-  for later in turn + 1..opening {
-    version = Draft.open(story, later)?.base(current) else continue
+// Compares a parked draft with the story as each turn from `first` to `last` left it.
+pub fn follow(story: Story, stored: Parcel, first: Int, last: Int, current: [u8]) -> Later {
+  (base, drafted) = (paragraphs_of(stored.base), paragraphs_of(stored.text))
+  (removed, copies) = (removals(base, drafted), further_copies(base, drafted))
+  var later = Later {}, seen = copy stored.base
+  if removed.is_empty() and copies.is_empty() { return later }
+  for turn in first..=last {
+    version = Draft.open(story, turn)?.base(current) else continue
     if version == seen { continue }
-    cut.extend(lacking(removed, base, paragraphs_of(version)))
+    left = paragraphs_of(version)
+    later.cut.extend(lacking(removed, base, left))
+    later.published.extend(also_added(copies, base, drafted, left))
     seen = version
   }
 
-  cut
+  later
 }

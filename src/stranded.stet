@@ -2,10 +2,13 @@
 // they include what a former holder writes later, and no crash can leave them unrecorded.
 import error
 import io
+import ./copies
 import ./draft { Draft }
+import ./layout { paragraphs_of }
 import ./paragraphs { Paragraph, Sieve, split }
 import ./roster { Roster, Turn }
 import ./story { Story }
+import ./tally { Tally }
 
 pub data Stranded { turn: Turn, author: Text, paragraph: Paragraph }
 
@@ -23,6 +26,62 @@ data Work {
 }
 
 pub fn find(story: Story, roster: Roster) -> Findings {
+  // A file that has never been opened costs nothing, however large it is.
+  claim if roster.last_turn() == 0 { io.Folder.read never called }
+
+  // All that's found by its words is listed, as the story is now.
+  claim if succeeds and roster.last_turn() > 0 {
+    any find_by_words(_, searched, text) returned first {
+      searched == roster
+        and Story.text returned text
+        and every stranded in first.found { result.found.has(stranded) }
+        and result.problems.size >= first.problems.size
+    }
+  }
+
+  if roster.last_turn() == 0 { return Findings { found: [], problems: [] } }
+
+  current = story.text()
+  var findings = find_by_words(story, roster, current)
+  for turn in 1..=roster.last_turn() {
+    findings.found.append(find_copies(story, roster, turn, current) catch e {
+      findings.problems.push_unique("turn {turn}: {e}")
+      continue
+    })
+  }
+
+  findings.found.sort_by(stranded => stranded.turn)
+  findings
+}
+
+// The further copies that were left out as this turn began, or that its parked draft has no place
+// for.
+fn find_copies(story: Story, roster: Roster, turn: Turn, current: [u8]) -> List<Stranded> {
+  var lost = Map<Turn, List<Paragraph>>()
+  for left in copies.left_out_by(story, turn, roster.last_turn(), current) {
+    lost.get_or_insert(left.turn, []).push(left.paragraph)
+  }
+
+  // Whoever opens the story is told of a parked draft that can't be read.
+  for parked in roster.parked.filter(parked => parked.turn == turn) {
+    lost[turn] = copies.without_a_place(story, roster, parked, current) catch _ { [] }
+  }
+
+  var found = List<Stranded>()
+  for drafted, words in lost.filter((_, words) => not words.is_empty()) {
+    unsafe = paragraphs.without(words, holders_additions(story, roster, current))
+    for writer, written in copies.by_writer(story, drafted, unsafe, current) {
+      draft = Draft.open(story, writer) else continue
+      for paragraph in paragraphs.without(written, draft.reviewed()) {
+        found.push(Stranded { turn: writer, author: draft.owner().name, paragraph })
+      }
+    }
+  }
+
+  found
+}
+
+fn find_by_words(story: Story, roster: Roster, current: [u8]) -> Findings {
   // Every turn is looked at, and one that can't be read is reported.
   claim if succeeds {
     every turn in 1..=roster.last_turn() { read_work(turn: turn) called }
@@ -31,22 +90,19 @@ pub fn find(story: Story, roster: Roster) -> Findings {
   claim if succeeds and result.problems.is_empty() { read_work never failed }
 
   // What was written is listed exactly if it never reached the story, and hasn't been dismissed.
-  claim if succeeds { lists_the_stranded(result.found) }
+  claim if succeeds { lists_the_stranded(result.found, current) }
 
-  // A file that has never been opened costs nothing, however large it is.
-  claim if roster.last_turn() == 0 { io.Folder.read never called }
-
-  if roster.last_turn() == 0 { return Findings { found: [], problems: [] } }
-
-  current = story.text()
   var sieve = Sieve.new(split(current), split(holders_draft(story, roster)))
   var found = List<Stranded>(), problems = List<Text>()
   for turn in reverse 1..roster.last_turn() + 1 {
     invariant every later in turn..=roster.last_turn() { read_work(turn: later) called }
     invariant if problems.is_empty() { read_work never failed }
     invariant every read_work(_, later, _) returned _ { later >= turn }
-    invariant every paragraph: Paragraph { sieve.safe.has(paragraph) == is_safe(paragraph, turn) }
-    invariant lists_the_stranded(found)
+    invariant every paragraph: Paragraph {
+      sieve.safe.has(paragraph) == is_safe(paragraph, turn, current)
+    }
+
+    invariant lists_the_stranded(found, current)
 
     work = (read_work(story, turn, current) catch e {
       problems.push("turn {turn}: {e}")
@@ -57,14 +113,13 @@ pub fn find(story: Story, roster: Roster) -> Findings {
     found.append(sifted.map(paragraph => Stranded { turn, author: work.author, paragraph }))
   }
 
-  found.sort_by(stranded => stranded.turn)
   Findings { found, problems }
 }
 
-spec fn lists_the_stranded(found: [Stranded]) -> Bool {
+spec fn lists_the_stranded(found: [Stranded], current: [u8]) -> Bool {
   every stranded: Stranded {
     found.has(stranded)
-      == (is_unreviewed(stranded) and not is_safe(stranded.paragraph, stranded.turn))
+      == (is_unreviewed(stranded) and not is_safe(stranded.paragraph, stranded.turn, current))
   }
 }
 
@@ -79,8 +134,8 @@ spec fn is_unreviewed(stranded: Stranded) -> Bool {
 }
 
 // It's in the story or the holder's draft, or was in the story as that turn or a later one left it.
-spec fn is_safe(paragraph: Paragraph, turn: Int) -> Bool {
-  (any Story.text returned text { split(text).has(paragraph) })
+spec fn is_safe(paragraph: Paragraph, turn: Int, current: [u8]) -> Bool {
+  split(current).has(paragraph)
     or (any holders_draft returned text { split(text).has(paragraph) })
     or (any read_work(_, later, _) returned some(work) {
       later >= turn and work.base.has(paragraph)
@@ -91,6 +146,16 @@ spec fn is_safe(paragraph: Paragraph, turn: Int) -> Bool {
 fn holders_draft(story: Story, roster: Roster) -> List<u8> {
   holder = roster.holder() else return []
   (Draft.open(story, holder.turn)?.present_texts() else []).join("\n\n") catch _ { [] }
+}
+
+// The paragraphs that the holder's draft has more copies of than the story.
+fn holders_additions(story: Story, roster: Roster, current: [u8]) -> List<Paragraph> {
+  holder = roster.holder() else return []
+  texts = (Draft.open(story, holder.turn)?.present_texts() else []) catch _ { [] }
+  texts.flat_map(text => {
+    var unmatched = Tally.of(paragraphs_of(current))
+    paragraphs_of(text).filter(paragraph => not unmatched.use_one(paragraph))
+  })
 }
 
 // Returns none if no editor was started in that turn.

@@ -3,6 +3,7 @@ import io
 import sockets
 import tasks
 import ./carry
+import ./copies
 import ./draft { Draft, SaveResult }
 import ./editor { Editor, EditorCommand }
 import ./late { Late }
@@ -145,6 +146,13 @@ fn Wrapper.open_draft(edit self, holder: Holder) -> Bool {
     id == holder.who.session and Draft.create returned _
   }
 
+  // A further copy that was left out is on record for the desk by then.
+  claim before Roster.mark_opened(_, _, _, resumes) {
+    resumes.is_empty() or any parking.resume returned opening {
+      copies.record(left_out: opening.left_out) returned _
+    }
+  }
+
   claim if succeeds and result { Roster.mark_opened called }
 
   // That same entry parks and resumes just the drafts that were stored or merged.
@@ -170,6 +178,7 @@ fn Wrapper.open_draft(edit self, holder: Holder) -> Bool {
   text = opening.text_or(current)
   Draft.create(@story, holder, current, text)
   for caveat in opening.caveats { Draft.of(@story, holder).mark(caveat, text) }
+  copies.record(Draft.of(@story, holder), opening.left_out)
 
   @ledger.change(@story, (edit roster) => {
     roster.mark_opened(holder.who.session, opening.parks, opening.resumes)

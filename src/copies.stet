@@ -1,0 +1,103 @@
+// Finds the further copies that a parked draft added, and that don't return. The desk's other
+// paragraphs go by their words, and these words have been published.
+import json { Json }
+import ./draft { Draft, Parcel }
+import ./layout { paragraphs_of }
+import ./merge { Later, also_added, further_copies }
+import ./paragraphs { Paragraph, without }
+import ./published { follow }
+import ./roster { Parked, Roster, Turn }
+import ./story { Story, damaged }
+import ./tally { Tally, repeated }
+
+// Returns those that haven't been published, that the `present` text hadn't added too, and that the
+// `merged` one didn't gain.
+pub fn not_merged(stored: Parcel, later: Later, present: [u8], merged: [u8]) -> List<Paragraph> {
+  (base, drafted) = (paragraphs_of(stored.base), paragraphs_of(stored.text))
+  places = further_copies(base, drafted)
+  if places.is_empty() { return [] }
+  before = paragraphs_of(present)
+  added = later.published.union(Set.of(also_added(places, base, drafted, before)))
+  var gained = Tally.beyond(before, paragraphs_of(merged))
+  repeated(base + added.map(at => drafted[at]), drafted)
+    .filter(paragraph => not gained.use_one(paragraph))
+}
+
+// The draft from `turn` had a further copy of the paragraph, and was resumed without it. The story
+// then had `in_story` copies.
+pub data LeftOut { turn: Turn, paragraph: Paragraph, in_story: Int }
+
+data Record { left_out: List<LeftOut> }
+
+Record is Json { is_saved = true }
+
+// `resumer` is the draft that they were left out of.
+pub fn record(resumer: Draft, left_out: [LeftOut]) {
+  if not left_out.is_empty() { resumer.set_left_out(json.encode(Record { left_out })) }
+}
+
+// Returns the copies that were left out as that turn began, and haven't been published since.
+pub fn left_out_by(story: Story, turn: Turn, last_turn: Int, current: [u8]) -> List<LeftOut> {
+  stored = Draft.open(story, turn)?.left_out() else return []
+  var waiting = (json.decode_saved<Record>(stored) catch json.Error(e) {
+    fail damaged(story.turns, "{turn}/left-out", "{e}")
+  }).left_out
+
+  // A turn that can't be read isn't known to have published anything.
+  for later in turn..=last_turn {
+    version = (Draft.open(story, later)?.base(current) catch _ { none }) else continue
+    waiting = not_added_by(version, waiting)
+  }
+
+  not_added_by(current, waiting)
+}
+
+// A copy counts as published by a version that has more of them than the one before.
+fn not_added_by(version: [u8], waiting: [LeftOut]) -> List<LeftOut> {
+  has = Tally.of(paragraphs_of(version))
+  waiting
+    .filter(left => has.count(left.paragraph) <= left.in_story)
+    .map(left => LeftOut { ..left, in_story: has.count(left.paragraph) })
+}
+
+// Returns a parked draft's unpublished copies whose words the story no longer has.
+pub fn without_a_place(
+  story: Story,
+  roster: Roster,
+  parked: Parked,
+  current: [u8],
+) -> List<Paragraph> {
+  stored = Draft.open(story, parked.turn)?.parked_by(parked.by) else return []
+  drafted = paragraphs_of(stored.text)
+  words = further_copies(paragraphs_of(stored.base), drafted).map(at => drafted[at])
+  if words.is_empty() or without(words, paragraphs_of(current)).is_empty() { return [] }
+  later = follow(story, stored, parked.turn + 1, roster.last_turn(), current) catch _ { Later {} }
+  without(not_merged(stored, later, current, current), paragraphs_of(current))
+}
+
+// Sorts further copies that the draft from `turn` has by the turn that wrote them. If that can't be
+// told, they stay with this one.
+pub fn by_writer(
+  story: Story,
+  turn: Turn,
+  copies: [Paragraph],
+  current: [u8],
+) -> Map<Turn, List<Paragraph>> {
+  var found = Map<Turn, List<Paragraph>>(), unclaimed = copy copies
+  for earlier in reverse 1..turn + 1 {
+    if unclaimed.is_empty() { break }
+    others = without(unclaimed, written_in(story, earlier, current) catch _ { [] })
+    if others.size < unclaimed.size { found[earlier] = without(unclaimed, others) }
+    unclaimed = others
+  }
+
+  found.get_or_insert(turn, []).append(unclaimed)
+  found
+}
+
+fn written_in(story: Story, turn: Turn, current: [u8]) -> List<Paragraph> {
+  draft = Draft.open(story, turn) else return []
+  base = paragraphs_of(draft.base(current))
+  copies = draft.versions().flat_map(text => repeated(base, paragraphs_of(text)))
+  without(copies, draft.carried_copies())
+}
