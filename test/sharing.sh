@@ -83,3 +83,16 @@ told Flo "Ann's draft from turn 1 stays parked"
 as_colleague "$PROGRAM" desk fire.md > listed || test $? = 1
 grep -x "  parked: Ann's draft from turn 1" listed
 test "$(EDITOR=cat "$PROGRAM" edit fire.md)" = Secret.
+
+# A colleague's deletion leaves the private turns behind, and they aren't taken for later ones.
+echo Lead. > desk/arrest.md
+chmod 600 desk/arrest.md
+adds() { echo "sh -c 'echo $1 >> \"\$0\"; \"\$PROGRAM\" yield'"; }
+EDITOR=$(adds Smith.) "$PROGRAM" edit arrest.md --as Ann || test $? = 3
+EDITOR='sed -i s/Smith/Someone/' "$PROGRAM" edit arrest.md --as Ann
+chmod 660 desk/arrest.md
+if as_colleague rm -rf desk/.arrest.md.handover 2> /dev/null; then exit 1; fi
+EDITOR=$(adds Bridge.) "$PROGRAM" edit arrest.md --as Ann || test $? = 3
+as_colleague env EDITOR=cat "$PROGRAM" edit arrest.md --as Cy > opened
+test "$(xargs < opened)" = 'Lead. Someone. Bridge.'
+as_colleague "$PROGRAM" desk arrest.md
