@@ -1,8 +1,12 @@
 // Deletions of the hidden folder that leave some of it behind, through the real main.
 import io
+import sim
+import tasks
 import server/scenarios { HostProcess, run_command }
 import ./main as handover
-import ./newsroom { Keyboards, Typed, draft, fake_editor, from_turn, keys, open, story }
+import ./newsroom {
+  Keyboards, Typed, desk, draft, fake_editor, from_turn, keys, open, story, stranded,
+}
 
 with Keyboards = Typed.new()
 
@@ -52,5 +56,115 @@ test "once the ledger is gone, the last holder's draft is carried and not an old
     }
 
     expect draft(turn_of(open("Cy"))) == "{corrected}\nThe bridge is closed.\n"
+  })
+}
+
+// Leaves turns with sealed and parked drafts, which could all still be merged into the story. The
+// last holder has taken their paragraphs out again.
+fn leave_old_drafts() {
+  _ = hands_over("Ann", "add Old one.; write")
+  _ = hands_over("Bob", "add Old two.; write", "--from-saved")
+  _ = hands_over("Cy", "replace Lead.; write")
+}
+
+// Nothing from before comes back, and drafts are carried, parked and resumed as usual.
+fn expect_fresh_start() {
+  expect hands_over("Di", "add New one.; write") == "Lead.\n"
+  expect hands_over("Ed", "add New two.; write", "--from-saved") == "Lead.\n"
+  _ = open("Flo")
+  keys("Flo", "write; exit 0")
+  expect story() == "Lead.\n\nNew two.\n\nNew one.\n"
+}
+
+test "however many of the ledger's last entries are deleted, no old draft returns" with scenarios {
+  set_time_limit(120s)
+  in_newsroom(() => {
+    leave_old_drafts()
+    ledger = io.Folder.open_to_edit("./.flood.md.handover/ledger")
+    entries = ledger.list_names().size
+    kept = each(0..=15)
+    expect entries <= 15  // So every length is tried.
+    for entry in kept + 1..=entries { ledger.remove("{entry}") }
+    expect_fresh_start()
+    expect stranded().all(paragraph => paragraph.starts_with("Old"))
+  })
+}
+
+test "whatever else is deleted with the ledger, no old draft returns" (picks: List<u8>)
+    with scenarios {
+  set_time_limit(120s)
+  in_newsroom(() => {
+    leave_old_drafts()
+    remove_ledger()
+    hidden = io.Folder.open_to_edit("./.flood.md.handover")
+    for pick in picks.first_items(12) {
+      left = hidden.walk("", _ => true)
+      if not left.is_empty() { hidden.remove_tree(left[pick % left.size].name) }
+    }
+
+    expect_fresh_start()
+    expect stranded().is_empty()
+  })
+}
+
+test "whichever later turns are deleted, a parked draft doesn't undo their corrections"
+    with scenarios {
+  in_newsroom(() => {
+    _ = hands_over("Ann", "add Smith.; write")
+    for commands in ["add Flood.", "add Smith.", "change Smith Someone"] {
+      _ = open("Bob", "--from-saved")
+      keys("Bob", "{commands}; write; exit 0")
+    }
+
+    for turn in 2..=4 {
+      if each(false, true) { io.remove_tree("./.flood.md.handover/turns/{turn}") }
+    }
+
+    expect draft(turn_of(open("Cy"))) == "Lead.\n\nFlood.\n\nSomeone.\n"
+  })
+}
+
+test "wherever a session is suspended as the ledger is deleted, it spoils no later turn"
+    with scenarios {
+  set_time_limit(120s)
+  run_as_written()
+  in_newsroom(() => {
+    _ = hands_over("Ann", "add Old one.; write")
+    for command in ["add Old two.", "write", "exit 0"] { Keyboards.press("Bob", command) }
+    operation = each(1..=500)
+    (_, paused) = sim.pause_at_file_operation(
+      operation,
+      1h,
+      () => run_command("USER=Bob edit flood.md"),
+      _ => {
+        if not desk().contains("Bob") { return none }
+        remove_ledger()
+        saved = story()
+        expect hands_over("Cy", "add New one.; write") == saved
+        some(saved)
+      },
+    )
+
+    if operation == 500 { expect paused is none }  // So no operation was left out.
+    if paused is some(some(saved)) {
+      expect story() == saved and draft(turn_of(open("Di"))) == "{saved}\nNew one.\n"
+    }
+  })
+}
+
+test "colleagues who arrive at once after a deletion each get a turn" with scenarios {
+  in_newsroom(() => {
+    leave_old_drafts()
+    remove_ledger()
+    names: [Str] = ["Di", "Ed", "Flo"]
+    for name in names {
+      for command in ["add {name} wrote.", "write", "exit 0"] { Keyboards.press(name, command) }
+    }
+
+    sim.set_max_delay(1s)
+    results =
+      simulate(only: [], () => tasks.map(names, name => run_command("USER={name} edit flood.md")))
+    expect results.all(result => result.exit_code == 0)
+    expect story().count("wrote.") == 3 and not story().contains("Old")
   })
 }
