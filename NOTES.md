@@ -44,7 +44,7 @@
 - A draft isn't carried if it's empty or only white space, its editor is in the middle of writing it, or the story has changed since it was begun. It's kept for review.
 - A draft that can't be checked for being whole is still carried, with a warning to check how it ends. That's every draft whose session was cut off, and every written draft of another user, since Linux doesn't say whether that's being written. One that its own session set aside at a handover needs no warning. The warning goes on with the text until someone changes it.
 - `--from-saved` parks just the draft that would have been carried, as it was handed over. It goes by the name of the turn that last had it, and its paragraphs are listed under whoever wrote them. If it can't be set aside, as on a full disk, the edit fails and the draft is still to be carried.
-- The next edit without `--from-saved` resumes every parked draft, newest first. One that its user may not read, or that can't be read, stays parked, and they're told why. So does one with a later turn that they can't read, since that turn may have published its paragraphs.
+- The next edit without `--from-saved` resumes every parked draft, newest first. One that its user may not read, or that can't be read, stays parked, and they're told why. So does one with a later turn that they can't read, or that has been deleted, since that turn may have published its paragraphs.
 - A parked paragraph is retracted if a later turn left it in the story, and the story or the text that it would be merged into no longer has it. It doesn't return, even if the story is again the version that its draft grew from, and it's neither stranded nor counted as left out.
 - A paragraph counts as put back by its place, so cutting and restoring one copy doesn't protect another with the same words. A change that would remove or replace it is left out whole, even if it has a retracted paragraph too.
 - A change that has a retracted paragraph removes nothing, since there's no telling which paragraph that one replaced. Its other new paragraphs still return, unless the change is left out whole.
@@ -59,6 +59,7 @@
 - Paragraphs are separated by blank lines, and compared exactly, apart from white space at the ends of lines. So a carried paragraph that the next holder rewords is listed as stranded.
 - Dismissing a paragraph only takes it off the list. It's still carried or resumed with its draft, and stays off the list when it is. The program never removes a draft or the ledger.
 - Deleting a story's hidden folder ends all of its sessions. A waiting `edit` exits with 3, and so do `handover save`, `handover hold` and `handover yield`. An open editor stays open, and its user is told to keep their text elsewhere. The drafts are gone, and turns start again from 1.
+- If a deletion takes ledger entries and leaves later turns' folders, no draft from before is carried, resumed or listed, and turns go on from the last folder's number. The old files stay. If it only takes the entry in which the last holder opened their draft, nothing is carried or resumed, but the desk's list stays.
 - A story is a regular file directly in the desk's folder, whose name doesn't begin with a dot. A link is refused. A missing story is created by its first save. A name of more than 245 bytes is too long, and `handover desk` leaves such a file out unless it's named.
 - Write access to the desk's folder is what lets someone edit a story, even a read-only one. A turn's drafts are closed to those who couldn't read the story when it began, so they aren't carried or shown to them. They stay closed when a private story is shared, and a colleague's `handover desk` then reports those turns and exits with 1. Who has a story isn't hidden.
 - If the wrapper is killed, its editor gets a hangup.

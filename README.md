@@ -91,14 +91,14 @@ When the editor is vim, what you type is part of the unsaved draft even if you n
 ## How a late save is stopped
 Each session holds an flock on a folder of its own, and saves by renaming a file from that folder onto the story. A takeover removes the folder before the next turn begins. So the kernel refuses the rename, even if the session was suspended just before making it. The queue is a series of numbered files, with no lock that a suspended process could hold. All of this is in `.flood.md.handover/`, beside the story, along with every turn's draft.
 
-Deleting that folder, as `git clean -x` does, loses the drafts and ends every session of the story. An open editor stays open, and its user is told to keep their text elsewhere.
+Deleting that folder, as `git clean -x` does, loses the drafts and ends every session of the story. An open editor stays open, and its user is told to keep their text elsewhere. If a deletion leaves turns behind that the ledger no longer knows of, the next edit fences their sessions and numbers its turn after them. No draft from before is then carried, resumed or listed.
 
 ## What's proved
 The proofs cover what one process decides, and which calls it makes. They don't cover what the kernel does with those calls, how processes interleave, or the helpers that read and write a draft's files.
 
 **The story's file**
 - The only call that writes a story is a rename out of the folder of the session that the ledger named for that turn. The editor is another program, and isn't covered. Nor is the script that vim is given.
-- No turn is granted until the last holder's folder has been found to be gone. A session's folder is only ever made under a new random name.
+- No turn is granted until the folder of the last holder that the ledger knows of has been found to be gone. A session's folder is only ever made under a new random name.
 - A save takes a lock before it reads the draft, and a draft that's refused because the turn is over, or the story has changed, has been copied for review. That the lock keeps two saves apart is only tested.
 - What's saved is what was read from the draft's own file, and never vim's copy of the typing. It's never empty or all ASCII white space, and Linux hasn't just said that the file is open for writing. Other white space, the half second's wait, and telling that a draft was only typed, or was resumed and hasn't been written, are only tested.
 - Drafts and ledger entries are only written through an open `turns` or `ledger` folder, and a session never opens its story a second time. That this shuts it out after a deletion, and that `save` and `yield` know their own session's turn, are only tested.
@@ -107,7 +107,8 @@ The proofs cover what one process decides, and which calls it makes. They don't 
 **The queue**
 - The story goes to a waiting correction before any routine edit, and within a rank to the earliest request.
 - A request stays in line until it's served, or its session's lock is found to be gone.
-- Each new holder gets the next number, and only once the last turn has ended.
+- Each new holder gets the next number, and only once the last turn has ended, or has been forgotten in a deletion.
+- A session looks for forgotten turns before it joins the queue. Forgetting them leaves no draft to carry or resume, and passes over their numbers. Finding their folders, and fencing their sessions, are only tested.
 
 **Deadlines**
 - A request has the rank and the deadline from its command line, and its times are readings of the clock that starts at boot.
@@ -124,16 +125,16 @@ The proofs cover what one process decides, and which calls it makes. They don't 
 - These are only tested: that `handover hold` records the hold, that the wrapper keeps answering, the limits on a hold's length, the exit codes, the messages and the desk's lines.
 
 **Drafts**
-- The draft to carry is that of the last holder to have opened one, unless they discarded it while they had the story.
+- The draft to carry is that of the last holder to have opened one, unless they discarded it while they had the story, or turns have been forgotten since.
 - Unless it's opened with `--from-saved` or resumes another, a new draft starts as that one, which is first copied for review. It's only passed over if it has nothing new, is blank or can't be read whole, or grew from another version of the story. Telling whether it's blank or half written, and which version it grew from, are only tested.
 - Vim's copy of the typing is preferred to the written draft, unless it's blank or the draft's file has a later time. Making that copy, and dropping it at `:q!`, are only tested.
 - A draft only counts as whole if it was set aside at the handover, or else if its editor wasn't found to be cut off, and it's vim's copy or Linux said that nobody had it open for writing. Any other that's carried is marked for a warning. Setting a draft aside, telling that an editor was cut off, and printing the warning are only tested.
-- A paragraph of a turn is found stranded exactly if it isn't in the story, wasn't in the story as that turn or a later one left it, isn't in the holder's draft, and hasn't been dismissed. Those paragraphs go by their text. Finding a parked draft's further copies, which are listed as well, is only tested. Every turn is looked at, and one that can't be read counts as a problem. Keeping a former holder's late paragraphs, reading the drafts, splitting them into paragraphs, leaving a carried paragraph to the turn that wrote it, and printing the list are only tested.
+- A paragraph of a turn is found stranded exactly if it isn't in the story, wasn't in the story as that turn or a later one left it, isn't in the holder's draft, and hasn't been dismissed. Those paragraphs go by their text. Finding a parked draft's further copies, which are listed as well, is only tested. Every turn that hasn't been forgotten is looked at, and one that can't be read counts as a problem. Keeping a former holder's late paragraphs, reading the drafts, splitting them into paragraphs, leaving a carried paragraph to the turn that wrote it, and printing the list are only tested.
 
 **Parking**
 - A draft that's opened with `--from-saved` starts as the story's text. A draft is only parked once it has been stored, and keeps its warning. That such an edit parks the draft that would have been carried, and leaves earlier ones parked, is only tested.
-- The list of parked drafts only changes in the ledger entry that makes the holder's new draft the one to carry, once that draft has been created, and any further copies that were found to be left out have been recorded.
-- Resuming merges every parked draft, unless reading it or a later turn fails. A draft only leaves the list if it has been merged, and the new draft is the last merge's result. That the merges go newest first, that they keep the carried draft and each other's work, and that a warning reaches the user are only tested.
+- Unless turns are forgotten, the list of parked drafts only changes in the ledger entry that makes the holder's new draft the one to carry, once that draft has been created, and any further copies that were found to be left out have been recorded.
+- Resuming merges every parked draft, unless reading it or a later turn fails, or a later turn is found to have been deleted. A draft only leaves the list if it has been merged, and the new draft is the last merge's result. That the merges go newest first, that they keep the carried draft and each other's work, and that a warning reaches the user are only tested.
 - A merge returns a draft byte for byte if the present text is the version that it grew from, and nothing was found to be retracted or put back.
 - In any other merge, the step that picks paragraphs to add never picks a retracted one, a further copy that was found to have been published, or one whose words the present text has lost since the draft began. Giving that step the right paragraphs, and building the text from its answer, are only tested.
 - Comparing a later version with the one that a draft grew from finds each of the draft's removed paragraphs that the version lacks altogether, and none that it has as many copies of. That every later turn is compared, and that the merge then leaves those paragraphs alone, are only tested.
@@ -146,6 +147,7 @@ A ledger entry is refused as damaged if its queue is out of order, or it counts 
 ## What's only tested
 Besides the jobs named above: that the kernel refuses a fenced save, that the ledger keeps every change when processes race, that a lock shows who is alive, and that a crash leaves the story whole.
 - src/main.tests runs the program on a simulated machine. It suspends a session, a request, a save and a takeover at each of their file operations while a colleague acts, and tries kills, power cuts and failing disks during a takeover. It also deletes the hidden folder at each file operation of a session, a takeover, a save, a hold and a yield, and draws a former holder's late edits and pauses.
+- src/deletion.tests deletes parts of the hidden folder: the ledger's last entries, the ledger and drawn files, the turns after a parked draft, and the ledger at each file operation of a session.
 - src/holds.tests times holds on that machine, for holders who are working, away, suspended and killed. It suspends a hold at each file operation while a correction takes the story, and a takeover at each while a hold is made.
 - src/model.tests compares the program with a plain model of the rules, over generated runs of up to 24 actions, and every pair of ways for two turns to end. It uses the real merge, and the real matching of copies.
 - src/parking.tests kills, suspends and cuts the power to a session at each file operation of parking and resuming. It also kills a save that publishes a parked paragraph at each of its own, and draws drafts and later corrections, to look for a correction that resuming undoes, or an addition that it loses.

@@ -79,12 +79,13 @@ pub fn without_a_place(
 // told, they stay with this one.
 pub fn by_writer(
   story: Story,
+  roster: Roster,
   turn: Turn,
   copies: [Paragraph],
   current: [u8],
 ) -> Map<Turn, List<Paragraph>> {
   var found = Map<Turn, List<Paragraph>>(), unclaimed = copy copies
-  for earlier in reverse 1..turn + 1 {
+  for earlier in reverse roster.first_turn()..turn + 1 {
     if unclaimed.is_empty() { break }
     others = without(unclaimed, written_in(story, earlier, current) catch _ { [] })
     if others.size < unclaimed.size { found[earlier] = without(unclaimed, others) }

@@ -3,6 +3,7 @@
 //     draft-ID/NAME   the file that the editor works on, and whatever the editor puts beside it
 //       .typed-N      vim's latest copy of text that hasn't been written (see typing.vim)
 //     author          who has the turn
+//     opened          is there once the ledger has made this the draft to carry
 //     base            the story as this turn found it, or last saved it
 //     carried         the unsaved paragraphs that it started with, which an earlier turn has kept
 //     carried-copies  those of them whose words the story had too
@@ -65,7 +66,13 @@ pub fn Draft.of(story: Story, holder: Holder) -> Draft {
 
 pub fn Draft.create(story: Story, holder: Holder, base: [u8], text: [u8]) {
   draft = Draft.of(story, holder)
-  story.turns.make_folders(draft.editor_folder(), mode: permissions.turn_mode(story))
+  mode = permissions.turn_mode(story)
+  story.turns.make_folders("{holder.turn}", mode: mode)
+
+  // If the ledger is still there, any later one will see the folder, and pass over its number.
+  // Otherwise the folder may be someone else's.
+  if story.is_deleted() { fail story.ledger.error("", :missing) }
+  story.turns.make_folders(draft.editor_folder(), mode: mode)
   draft.write("base", base)
   story.turns.save(draft.file(), text)
 
@@ -74,6 +81,13 @@ pub fn Draft.create(story: Story, holder: Holder, base: [u8], text: [u8]) {
   copies = if text == base { [] } else { repeated(paragraphs_of(base), paragraphs_of(text)) }
   if not copies.is_empty() { draft.write("carried-copies", copies.join("\n\n")) }
   draft.write("author", json.encode(draft.author))
+}
+
+pub fn Draft.mark_opened(self) { @write("opened", []) }
+
+// Returns false if there's no telling, as for a private turn.
+pub fn was_opened(story: Story, turn: Int) -> Bool {
+  story.turns.exists("{turn}/opened") catch io.Error { reason: :denied | :not_folder, .. } { false }
 }
 
 // Paths are from the story's `turns` folder.

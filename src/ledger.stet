@@ -22,7 +22,9 @@ fn read_entry(story: Story, entry: Int) -> Roster {
   }
 
   // Each request and each turn takes an entry of its own.
-  if max(roster.last_ticket, roster.last_turn()) > entry {
+  if [roster.last_ticket, roster.last_turn() - roster.forgotten, roster.opened].any(
+    count => count > entry
+  ) {
     fail damaged(story.ledger, name, "it counts more requests or turns than the ledger has entries")
   }
 

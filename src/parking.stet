@@ -8,7 +8,7 @@ import ./draft { Caveat, Draft, Parcel }
 import ./layout { paragraphs_of }
 import ./merge { merge }
 import ./paragraphs { Paragraph }
-import ./published { Published, follow, settle_before }
+import ./published { Published, check_none_deleted, follow, settle_before }
 import ./roster { Parked, Roster, Turn }
 import ./story { Story }
 import ./tally { Tally }
@@ -69,14 +69,21 @@ pub fn park(
 
   // A turn that can't be read mustn't hold up a correction.
   if not roster.parked.is_empty() {
-    settle_before(story, by, current) catch _ {}
+    settle_before(story, roster, by, current) catch _ {}
   }
 
   :unsaved(text, caveats) = carried else return carry_on(carried)
   turn = roster.draft_to_carry else panic("a draft was carried")
   former = former_draft(story, turn)
   former.park(by, text, current)
-  parks = Parked { turn, name: former.owner().name, by, is_unchecked: caveats.has(:unchecked) }
+  parks = Parked {
+    turn,
+    name: former.owner().name,
+    by,
+    is_unchecked: caveats.has(:unchecked),
+    opened_before: roster.opened,
+  }
+
   Opening { parks, news: ["{parks.title()} is parked, and you are starting from the saved story"] }
 }
 
@@ -90,10 +97,11 @@ pub fn resume(story: Story, roster: Roster, take carried: Carried, current: [u8]
     }
   }
 
-  // It only stays if it or a later turn can't be read, and its warning isn't lost.
+  // It only stays if it or a later turn is missing or can't be read, and its warning isn't lost.
   claim every parked in roster.parked {
     read_parked(parked: parked) failed _
       or Published.add_turns_after(turn: parked.turn) failed _
+      or check_none_deleted(parked: parked) failed _
       or follow(first: parked.turn + 1) failed _
       or (result.resumes.has(parked.turn)
         and (not parked.is_unchecked or result.caveats.has(:unchecked)))
@@ -124,6 +132,7 @@ pub fn resume(story: Story, roster: Roster, take carried: Carried, current: [u8]
   for parked in reverse roster.parked {
     (stored, later) = {
       published.add_turns_after(story, parked.turn, current)
+      check_none_deleted(story, roster, parked)
       parcel = read_parked(story, parked)
       (parcel, follow(story, parcel, parked.turn + 1, roster.last_turn() - 1, current))
     } catch e {

@@ -1,9 +1,10 @@
 // Finds what the later turns have done with the paragraphs that a parked draft adds and removes.
+import error
 import ./draft { Draft, Parcel }
 import ./layout { paragraphs_of }
 import ./merge { Later, also_added, further_copies, lacking, removals }
 import ./paragraphs { Paragraph, without }
-import ./roster { Turn }
+import ./roster { Parked, Roster, Turn }
 import ./story { Story }
 
 // The paragraphs that the turns from `first` on left in the story. Drafts are resumed newest first,
@@ -32,10 +33,22 @@ pub fn Published.add_turns_after(edit self, story: Story, turn: Turn, current: [
 
 // Makes sure that what the last turn before `turn` published is on record, even if its save was
 // stopped halfway.
-pub fn settle_before(story: Story, turn: Turn, current: [u8]) {
-  for earlier in reverse 1..turn {
+pub fn settle_before(story: Story, roster: Roster, turn: Turn, current: [u8]) {
+  for earlier in reverse roster.first_turn()..turn {
     if Draft.open(story, earlier) is some(draft) { return draft.settle_save(current) }
   }
+}
+
+// Fails if a turn has been deleted that opened a draft after this one was parked, since there's no
+// telling what it published or corrected.
+pub fn check_none_deleted(story: Story, roster: Roster, parked: Parked) {
+  before = parked.opened_before else return
+  var missing = roster.opened - before
+  for turn in parked.by..roster.last_turn() {
+    if Draft.open(story, turn) is not none { missing -= 1 }
+  }
+
+  if missing > 0 { fail error.other("a later turn has been deleted") }
 }
 
 // A turn in which no editor was started left the story as the one before it did.

@@ -7,6 +7,9 @@ pub type SessionId = Text where it.size > 0 and it.bytes.all(byte => byte is '0'
 // The holders of a story are numbered from 1, and a number is never used again.
 pub type Turn = Int where it >= 1
 
+// No ledger comes near this, but a folder's name or a damaged entry might.
+pub type TurnCount = Int where 0 <= it < 1 << 53
+
 // A length of time, or a reading of the clock that starts at boot. Any Duration fits.
 pub type Millis = Int where 0 <= it < 1 << 53
 
@@ -125,8 +128,14 @@ pub table Ending | told: Str {
 }
 
 // The draft that `name` had in `turn`, which turn `by` set aside. It's unchecked if it came with a
-// warning.
-pub data Parked { turn: Turn, name: Text, by: Turn, is_unchecked: Bool }
+// warning. `opened_before` is the roster's count at the time, which an earlier build didn't keep.
+pub data Parked {
+  turn: Turn,
+  name: Text,
+  by: Turn,
+  is_unchecked: Bool,
+  opened_before: TurnCount? = none,
+}
 
 pub fn Parked.title(self) -> Text { "{@name}'s draft from turn {@turn}" }
 
@@ -140,6 +149,8 @@ pub type Roster {
   pub readonly draft_to_carry: Turn? = none,
   pub readonly last_ticket: Int = 0,
   pub readonly parked: List<Parked> = [],  // The oldest is first.
+  pub readonly opened: TurnCount = 0,      // Goes up with each turn that opens a draft.
+  pub readonly forgotten: TurnCount = 0,   // The turns up to this one were lost in a deletion.
 }
   claim every request in @queue { request.ticket <= @last_ticket }
   // allow(slow-guard): each request is a running process, so the queue stays short.
@@ -148,7 +159,7 @@ pub type Roster {
   }
   // Each new holder gets the next number, and nobody comes straight after a holder who is still
   // there.
-  claim every method {
+  claim every method except [forget_turns] {
     if @seat is :held(holder) and not is_same_turn(@seat, old @seat) {
       old @seat is not :held(_) and holder.turn == (old self).last_turn() + 1
     } else {
@@ -187,9 +198,11 @@ pub type Roster {
     }
   }
   // The draft to carry stays through any takeover, until a holder opens another or discards it.
-  claim every method except [mark_opened, release] { @draft_to_carry == old @draft_to_carry }
+  claim every method except [mark_opened, release, forget_turns] {
+    @draft_to_carry == old @draft_to_carry
+  }
   // A parked draft waits through every takeover, discard and death of a session.
-  claim every method except [mark_opened] { @parked == old @parked }
+  claim every method except [mark_opened, forget_turns] { @parked == old @parked }
 
 pub Roster is Json { is_saved = true }
 
@@ -240,10 +253,12 @@ pub fn Roster.session_with(self, turn: Turn) -> SessionId? {
   if @seat is :held(holder) and holder.turn == turn { holder.who.session } else { none }
 }
 
-// Returns 0 if nobody has had the story yet.
+pub fn Roster.first_turn(self) -> Turn { @forgotten + 1 }
+
+// It's before `first_turn` if nobody has had the story yet.
 pub fn Roster.last_turn(self) -> Int {
   match @seat {
-    :unused => 0
+    :unused => @forgotten
     :held(holder) | :released(holder, _) => holder.turn
   }
 }
@@ -345,6 +360,7 @@ pub fn Roster.mark_opened(
 
   if @seat is :held(holder) and holder.who.session == session {
     @draft_to_carry = holder.turn
+    @opened += 1
     @parked.retain(waiting => not resumes.has(waiting.turn))
     if parks is some(added) { @parked.push(added) }
   }
@@ -379,6 +395,31 @@ pub fn Roster.forget(edit self, session: SessionId) {
 
   @release(session, :vanished)
   @queue.retain(request => request.who.session != session)
+}
+
+// Whether this roster is as new as a turn that has a folder. `was_opened` says that the folder
+// shows that its draft became the one to carry.
+pub fn Roster.knows_of(self, turn: Int, was_opened: Bool) -> Bool {
+  claim if turn > @last_turn() { not result }
+
+  if turn != @last_turn() { return turn < @last_turn() }
+  not was_opened or @draft_to_carry == turn or @seat is :unused | :released(_, :discarded)
+}
+
+// Goes on from a roster that's out of date, since a deletion has taken later entries. `latest` is
+// the last turn that has a folder.
+pub fn Roster.forget_turns(edit self, latest: TurnCount) {
+  // No draft from before is carried or resumed, and no folder's number is used again.
+  claim @draft_to_carry is none and @parked.is_empty()
+  claim @last_turn() == max((old self).last_turn(), latest) and @queue == old @queue
+  claim @seat is :unused or @seat == old @seat
+
+  @draft_to_carry = none
+  @parked = []
+  if latest > @last_turn() {
+    @seat = :unused
+    @forgotten = latest
+  }
 }
 
 // Has routine requests wait for `length` from now, in place of any earlier hold. It does nothing

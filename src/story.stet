@@ -12,7 +12,7 @@
 // If the hidden folder is deleted, the numbers start again from 1. So a process opens `ledger` and
 // `turns` once, and never reaches them by name after that. The kernel lets nothing be made in a
 // deleted folder, so the process can't touch the new ones, wherever it was suspended. The other
-// names are random, and never come back.
+// names are random, and never come back. A deletion that leaves turns behind is for leftovers.stet.
 import error
 import io
 import system

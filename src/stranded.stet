@@ -43,7 +43,7 @@ pub fn find(story: Story, roster: Roster) -> Findings {
 
   current = story.text()
   var findings = find_by_words(story, roster, current)
-  for turn in 1..=roster.last_turn() {
+  for turn in roster.first_turn()..=roster.last_turn() {
     findings.found.append(find_copies(story, roster, turn, current) catch e {
       findings.problems.push_unique("turn {turn}: {e}")
       continue
@@ -70,7 +70,7 @@ fn find_copies(story: Story, roster: Roster, turn: Turn, current: [u8]) -> List<
   var found = List<Stranded>()
   for drafted, words in lost.filter((_, words) => not words.is_empty()) {
     unsafe = paragraphs.without(words, holders_additions(story, roster, current))
-    for writer, written in copies.by_writer(story, drafted, unsafe, current) {
+    for writer, written in copies.by_writer(story, roster, drafted, unsafe, current) {
       draft = Draft.open(story, writer) else continue
       for paragraph in paragraphs.without(written, draft.reviewed()) {
         found.push(Stranded { turn: writer, author: draft.owner().name, paragraph })
@@ -84,7 +84,7 @@ fn find_copies(story: Story, roster: Roster, turn: Turn, current: [u8]) -> List<
 fn find_by_words(story: Story, roster: Roster, current: [u8]) -> Findings {
   // Every turn is looked at, and one that can't be read is reported.
   claim if succeeds {
-    every turn in 1..=roster.last_turn() { read_work(turn: turn) called }
+    every turn in roster.first_turn()..=roster.last_turn() { read_work(turn: turn) called }
   }
 
   claim if succeeds and result.problems.is_empty() { read_work never failed }
@@ -94,7 +94,7 @@ fn find_by_words(story: Story, roster: Roster, current: [u8]) -> Findings {
 
   var sieve = Sieve.new(split(current), split(holders_draft(story, roster)))
   var found = List<Stranded>(), problems = List<Text>()
-  for turn in reverse 1..roster.last_turn() + 1 {
+  for turn in reverse roster.first_turn()..roster.last_turn() + 1 {
     invariant every later in turn..=roster.last_turn() { read_work(turn: later) called }
     invariant if problems.is_empty() { read_work never failed }
     invariant every read_work(_, later, _) returned _ { later >= turn }

@@ -8,6 +8,7 @@ import ./draft { Draft, SaveResult }
 import ./editor { Editor, EditorCommand }
 import ./late { Late }
 import ./ledger { Ledger }
+import ./leftovers
 import ./messages { say }
 import ./outcome { Outcome, deletion_notice, report_deletion, report_save, unless_deleted }
 import ./parking
@@ -88,9 +89,11 @@ fn Wrapper.missed_turn(self) -> Outcome {
 // Returns none if the turn was over before this process saw it.
 fn Wrapper.wait_for_turn(edit self) -> Holder? {
   claim if succeeds and result is some(holder) { holder.who.session == @session.id }
+  claim before Roster.file_request { leftovers.forget returned _ }
 
   who = Colleague { session: @session.id, name: @options.name, rank: @options.rank }
   deadline = @options.deadline
+  leftovers.forget(@story, edit @ledger)
   @ledger.change(@story, (edit roster) => roster.file_request(who, deadline, takeover.now()))
 
   var last_status = "", last_hold_end: Millis? = none
@@ -185,6 +188,9 @@ fn Wrapper.open_draft(edit self, holder: Holder) -> Bool {
   })
 
   if not @ledger.roster.is_held_by(holder.who.session) { return false }
+
+  // This only matters if that entry is deleted.
+  Draft.of(@story, holder).mark_opened() catch _ {}
 
   after = if holder.follows is some(former) {
     ", after {former.name} {former.ending.told}"
