@@ -180,6 +180,24 @@ test "a holder who is away or suspended keeps the story for at most a deadline a
   )
 }
 
+test "a script that renews a hold only keeps the story for a holder who is working" with scenarios {
+  with_ann("", scene => {
+    is_working = each(false, true)
+    put_on_hold("1m")
+    if not is_working { scene.ann.signal(:stop) }
+    _ = ask("Bob")
+    for second in 1..=70 {
+      scene.wait_until(1s * second)
+      expect (draft(2) is none) == (is_working or second < 32)
+      if second % 5 == 0 {
+        expect hold("1m").exit_code == if draft(2) is none { 0 } else { 3 }
+      }
+
+      if is_working and second % 2 == 0 { Keyboards.press("Ann", "write") }
+    }
+  })
+}
+
 test "an overdue request takes the story from a holder who leaves during a hold" with scenarios {
   with_ann("--idle 1m", scene => {
     put_on_hold("10m")
