@@ -197,6 +197,10 @@ pub type Roster {
       holder.hold?.until == if old @seat is :held(was) { was.hold?.until } else { none }
     }
   }
+  // Only the holder's wrapper can show that they're there. Any script can run a command for them.
+  claim every method except [answer, confirm_hold] {
+    if @seat is :held(holder) and old @seat is :held(was) { last_sign(holder) == last_sign(was) }
+  }
   // The draft to carry stays through any takeover, until a holder opens another or discards it.
   claim every method except [mark_opened, release, forget_turns] {
     @draft_to_carry == old @draft_to_carry
@@ -214,6 +218,9 @@ fn goes_before(first: Request, second: Request) -> Bool {
     first.who.rank is :correction
   }
 }
+
+// The latest time at which the holder counts as having been there.
+spec fn last_sign(holder: Holder) -> Int { holder.hold?.confirmed else holder.since }
 
 // Whether the seat is as it was, apart from its holder's hold.
 spec fn is_same_turn(seat: Seat, was: Seat) -> Bool {

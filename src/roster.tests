@@ -172,3 +172,24 @@ test "only the holder can put a story on hold or confirm it, and the next starts
   roster.grant(20_000)
   expect roster.holder() is some(holder) and holder.hold is none
 }
+
+test "whatever holds are made for her, a suspended holder has just the deadline and one moment" (
+  holder: Rank,
+  suspended_from: Second,
+  holds: List<(Second, Second)>,
+) {
+  var roster = contested(holder, :routine), second = 6
+  while roster.is_held_by("1") {
+    for (_, length) in holds.filter(((made, _)) => made == second) {
+      roster.hold("1", length * 1000, second * 1000)
+    }
+
+    if second < suspended_from { roster.answer("1", true, second * 1000) }
+    roster.enforce_deadlines(second * 1000)
+    second += 1
+  }
+
+  // The deadline and one moment end at 45 s, and it takes 10 s to notice. A correction may have
+  // just asked for another moment.
+  expect second - 1 <= max(45, suspended_from + if holder is :routine { 10 } else { 30 })
+}
