@@ -1,7 +1,6 @@
 # Notes
 
 ## Open questions
-- **Should a hold keep the story for a holder who is away or suspended?** The ticket that added holds says that routine requests wait past their deadlines, but doesn't lift rule 5, so rule 5 wins. Such a holder's hold keeps a request waiting only until its deadline and one moment. After that, a holder who goes idle yields at once, and one who is suspended loses the story within 10 seconds, which is how long it takes to notice.
 - **Should a parked draft's move be made again, if a later turn published it and a correction moved the paragraph back?** Here it is, unsaved. The ticket only counts a paragraph as corrected if the story was left without it, and otherwise has the draft return byte for byte. If a paragraph's place counts as a correction, that's against rule 12.
 
 ## Rules that must always hold
@@ -9,7 +8,7 @@
 2. A paragraph that I wrote to my draft, and that didn't reach the story, is kept for the desk to review, until the hidden folder is deleted. So is one that I wrote or typed after a handover, and left for 10 seconds while my session ran, whatever I do to my draft next. It stays listed until it's published or dismissed.
 3. When I take a story over without `--from-saved`, I start from the last holder's unsaved draft, with any parked drafts merged into it.
 4. A correction gets the story before any routine edit, and nobody of my rank who asked after me gets it before me.
-5. No holder who is away, suspended or dead keeps the story past my deadline and one moment.
+5. No holder who is away, suspended or dead keeps the story past my deadline and one moment, however their hold is renewed. If they're only suspended near or after that time, it may take 10 seconds to notice.
 6. The story isn't taken from me before someone's deadline has passed, unless my wrapper yields it.
 7. Whatever crashes, the story is one whole saved version, and no two turns in one hidden folder have the same number.
 8. No session from before a deletion of the hidden folder can change the story, or a later session's draft, turn or place in line.
@@ -30,6 +29,7 @@
 - Any request's deadline ends the holder's turn, but the story then goes to the first in line.
 - A hold lasts from 1 second to 15 minutes, and a new one replaces the last. Routine requests wait for it even past their deadlines, and one that's overdue takes the story as soon as it runs out.
 - A correction takes a story that's on hold by its own deadline. A routine request that's waiting for the hold doesn't end the turn for it.
+- A hold only counts past a request's deadline and one moment once the holder's wrapper has confirmed that they're there. That takes about a tenth of a second, so a first hold at the very last instant may come too late.
 - Putting a story on hold doesn't count as typing or writing, since that would keep a correction waiting for a holder who is away. A hold is refused with 3 once its wrapper has been killed.
 - The next deadline, on the desk and in a holder's warning, counts the whole hold for as long as the holder is known to be there.
 - A request lasts as long as its process, so Ctrl-C withdraws it. A suspended request keeps its place. If its turn comes and is taken before it wakes, it exits with 3.

@@ -45,7 +45,7 @@ From inside the editor, this has routine requests wait for that long, from 1s to
       next deadline in 4m
       waiting 1: Bob (routine, asked to wait a moment)
 
-**A hold is for someone who is working.** If you're away (`--idle`) or suspended, a routine request waits for it only until 30 seconds after its deadline. If that time has already passed, you lose the story as soon as you count as away, or within 10 seconds of being suspended.
+**A hold is for someone who is working.** If you're away (`--idle`) or suspended, a routine request waits for it only until 30 seconds after its deadline. If that time has already passed, you lose the story as soon as you count as away, or within 10 seconds of being suspended. Renewing the hold, as from a script, doesn't change that.
 
 ## Correcting the saved story alone
     handover edit flood.md --as Bob --rank correction --from-saved
@@ -120,7 +120,7 @@ The proofs cover what one process decides, and which calls it makes. They don't 
 - A new hold replaces the last, and has the length from its command line. Nothing else moves the time at which it runs out. An editor can only put its own turn on hold, and each turn begins without one.
 - A hold never makes a request due sooner. Once it has run out, nobody waits for it.
 - A hold doesn't change when a correction is due, or whether a wrapper yields to one. A correction may still wait longer than it would have, since a routine request with an earlier deadline no longer ends the turn for it.
-- No routine request is due during a hold that was made or confirmed in the last 10 seconds. Only the holder's wrapper confirms a hold. It does so as it answers requests for a user who is there, if 5 seconds have passed since the last time.
+- No routine request is due during a hold that was confirmed in the last 10 seconds, where the start of the turn counts as the first time. Only the holder's wrapper confirms a hold, and making or renewing one doesn't. It does so as it answers requests for a user who is there, if 5 seconds have passed since the last time.
 - If those 10 seconds have passed, or the wrapper finds its user away, a hold keeps a routine request waiting until it runs out or until 30 seconds after the request's deadline, whichever comes first.
 - These are only tested: that `handover hold` records the hold, that the wrapper keeps answering, the limits on a hold's length, the exit codes, the messages and the desk's lines.
 

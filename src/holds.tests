@@ -207,7 +207,7 @@ test "an overdue request takes the story from a holder who leaves during a hold"
       "idle" => scene.expect_turn_at(2, 59500ms)  // Her draft was made just before the scene began.
       "suspended" => {
         scene.ann.signal(:stop)
-        scene.expect_turn_at(2, 50s)  // Her wrapper last confirmed the hold at 40 s.
+        scene.expect_turn_at(2, 49500ms)  // Her wrapper last confirmed the hold 40 s into her turn.
       }
       else => {
         scene.ann.signal(:kill)

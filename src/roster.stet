@@ -430,17 +430,18 @@ pub fn Roster.forget_turns(edit self, latest: TurnCount) {
 }
 
 // Has routine requests wait for `length` from now, in place of any earlier hold. It does nothing
-// unless this session holds the story.
+// unless this session holds the story. It's left to the wrapper to confirm.
 pub fn Roster.hold(edit self, session: SessionId, length: Millis, now: Millis) {
   claim @queue == old @queue and is_same_turn(@seat, old @seat)
   claim if @seat is :held(holder) and holder.who.session == session {
-    holder.hold is some(hold) and hold.until == now + length and hold.confirmed == now
+    holder.hold is some(hold) and hold.until == now + length
   } else {
     self == old self
   }
 
   if @seat is :held(holder) and holder.who.session == session {
-    @seat = :held(Holder { ..holder, hold: Hold { until: now + length, confirmed: now } })
+    confirmed = holder.hold?.confirmed else holder.since
+    @seat = :held(Holder { ..holder, hold: Hold { until: now + length, confirmed } })
   }
 }
 

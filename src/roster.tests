@@ -165,6 +165,7 @@ test "only the holder can put a story on hold or confirm it, and the next starts
   expect roster == contested(:routine, :routine)
 
   roster.hold("1", 600_000, 6000)
+  roster.answer("1", true, 6000)
   roster.answer("2", true, 15_000)
   expect roster.due(15_999) == 606_000 and roster.due(16_000) == 45_000
 
