@@ -60,8 +60,8 @@ claim never uses files except [
   io.Folder.rename_new,
   io.Folder.remove,
   io.Folder.make_folders,
-  Draft.create_inbox,
-  editor.Editor.tell,
+  io.Folder.create_new,
+  io.File.add,
 ]
 
 // A story is only ever written by a rename out of a session's folder. Drafts and ledger entries are
