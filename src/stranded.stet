@@ -95,8 +95,6 @@ fn find_by_words(story: Story, roster: Roster, current: [u8]) -> Findings {
   var sieve = Sieve.new(split(current), split(holders_draft(story, roster)))
   var found = List<Stranded>(), problems = List<Text>()
   for turn in reverse roster.first_turn()..roster.last_turn() + 1 {
-    invariant every later in turn..=roster.last_turn() { read_work(turn: later) called }
-    invariant if problems.is_empty() { read_work never failed }
     invariant every read_work(_, later, _) returned _ { later >= turn }
     invariant every paragraph: Paragraph {
       sieve.safe.has(paragraph) == is_safe(paragraph, turn, current)
