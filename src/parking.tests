@@ -377,6 +377,16 @@ test "a parked draft doesn't cut a paragraph that a correction has put back" wit
   })
 }
 
+test "a parked draft doesn't move a paragraph that a correction has moved back" with scenarios {
+  in_newsroom(() => {
+    ann_hands_over(text_of([twelve, headline, river, bridge]))
+    publish("Bob", 2, [twelve, headline, river])
+    publish("Di", 3, [headline, twelve, river])
+    _ = open("Cy")
+    expect draft(4) == text_of([headline, twelve, river, bridge])
+  })
+}
+
 test "an unpublished replacement for a paragraph that was put back is left out" with scenarios {
   in_newsroom(() => {
     ann_hands_over(text_of([headline, twenty, river, bridge]))
