@@ -274,7 +274,7 @@ test "however paragraphs are moved or repeated, a retracted one only ever leaves
   }
 }
 
-test "however paragraphs are moved or repeated, a draft that was published whole adds and removes none" {
+test "however paragraphs are moved or repeated, a draft that was published whole changes nothing" {
   set_time_limit(120s)
   base = each("abc", "aba", "ab")
   draft = each(small_texts())
@@ -283,6 +283,6 @@ test "however paragraphs are moved or repeated, a draft that was published whole
       letter => not base.contains(letter) and not present.contains(letter)
     )
     result = merged(base, draft, present, retracted.join(""), between: draft)
-    expect result.bytes.sorted() == present.bytes.sorted()
+    expect result == present
   }
 }

@@ -598,15 +598,14 @@ test "whatever the later turns did, resuming takes out nothing that they put in,
   })
 }
 
-test "once a turn has published the whole draft, resuming it adds and removes nothing" (
-  drawn: History,
-) with scenarios {
+test "once a turn has published the whole draft, resuming it changes nothing" (drawn: History)
+    with scenarios {
   set_time_limit(120s)
   in_newsroom(() => {
     history = History { ..drawn, corrections: [:drafted] + drawn.corrections[1..] }
     (resumed, told) = history.play()
     saved = history.later()[history.corrections.size - 1]
-    for word in Word.all { expect copies(word, resumed) == copies(word, saved) }
+    expect resumed == saved
     expect stranded().is_empty() and not told.contains("kept for review")
   })
 }
