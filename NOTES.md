@@ -1,7 +1,7 @@
 # Notes
 
 ## Open questions
-- **Should a parked draft's move be made again, if a later turn published it and a correction moved the paragraph back?** Here it is, unsaved. The ticket only counts a paragraph as corrected if the story was left without it, and otherwise has the draft return byte for byte. If a paragraph's place counts as a correction, that's against rule 12.
+- **Should a former holder's late paragraph be listed if the story has had the same words since their turn?** Here it isn't, since it counts as published. The ticket only tells a further copy from the published one in a parked draft.
 
 ## Rules that must always hold
 1. Once a story has been taken from me, nothing that my session does can overwrite it, wherever that session was suspended, and even if the hidden folder is deleted.

@@ -59,9 +59,9 @@ The next edit without the option resumes them all, newest first, apart from any 
 
 A parked paragraph is *retracted* if a later turn left it in the saved story, and it has since been cut or changed. It has been published, so it doesn't return, isn't stranded and isn't counted as left out. Only a turn's last save is kept, so **a paragraph that one turn saved and cut again may return,** unsaved. So may one that another program put in the story, if the very next turn cut it.
 
-A paragraph that a later turn left the story without counts as corrected, even if it has since been put back. The draft doesn't remove or replace it.
+A paragraph that a later turn left the story without counts as corrected, even if it has since been put back. The draft doesn't remove or replace it. Nor does it move one that a later turn moved too, even if that has been moved back.
 
-A draft returns byte for byte if the text is still the version that it grew from, none of its paragraphs is retracted, and it removes or replaces none that was put back. Otherwise its changes are made to the present text. A change is a run of neighbouring paragraphs that were added, removed or replaced.
+A draft returns byte for byte if the text is still the version that it grew from, none of its paragraphs is retracted, and it removes, replaces or moves none that was put back. Otherwise its changes are made to the present text. A change is a run of neighbouring paragraphs that were added, removed or replaced.
 - A change is left out whole if a paragraph that it removes or replaces has been changed in the present text, or was put back, or if the present text has added one between them. Its new paragraphs stay on the desk.
 - A change that has a retracted paragraph removes nothing. Unless it's left out whole, its other new paragraphs return, before or after what it would have removed.
 - An addition follows the paragraph that it followed, or whatever replaced that. Where both added at one place, the draft's come second.
@@ -120,7 +120,7 @@ The proofs cover what one process decides, and which calls it makes. They don't 
 - A new hold replaces the last, and has the length from its command line. Nothing else moves the time at which it runs out. An editor can only put its own turn on hold, and each turn begins without one.
 - A hold never makes a request due sooner. Once it has run out, nobody waits for it.
 - A hold doesn't change when a correction is due, or whether a wrapper yields to one. A correction may still wait longer than it would have, since a routine request with an earlier deadline no longer ends the turn for it.
-- No routine request is due during a hold that was confirmed in the last 10 seconds, where the start of the turn counts as the first time. Only the holder's wrapper confirms a hold, and making or renewing one doesn't. It does so as it answers requests for a user who is there, if 5 seconds have passed since the last time.
+- No routine request is due during a hold that was confirmed in the last 10 seconds, where the start of the turn counts as the first time. Only the holder's wrapper confirms a hold, and making or renewing one doesn't. The wrapper does so as it answers requests for a user who is there, if 5 seconds have passed since the last time.
 - If those 10 seconds have passed, or the wrapper finds its user away, a hold keeps a routine request waiting until it runs out or until 30 seconds after the request's deadline, whichever comes first.
 - These are only tested: that `handover hold` records the hold, that the wrapper keeps answering, the limits on a hold's length, the exit codes, the messages and the desk's lines.
 
@@ -137,7 +137,7 @@ The proofs cover what one process decides, and which calls it makes. They don't 
 - Resuming merges every parked draft, unless reading it or a later turn fails, or a later turn is found to have been deleted. A draft only leaves the list if it has been merged, and the new draft is the last merge's result. That the merges go newest first, that they keep the carried draft and each other's work, and that a warning reaches the user are only tested.
 - A merge returns a draft byte for byte if the present text is the version that it grew from, and nothing was found to be retracted or put back.
 - In any other merge, the step that picks paragraphs to add never picks a retracted one, a further copy that was found to have been published, or one whose words the present text has lost since the draft began. Giving that step the right paragraphs, and building the text from its answer, are only tested.
-- Comparing a later version with the one that a draft grew from finds each of the draft's removed paragraphs that the version lacks altogether, and none that it has as many copies of. That every later turn is compared, and that the merge then leaves those paragraphs alone, are only tested.
+- Searching a later version for what it lacks finds each of the draft's removed paragraphs that it has no copy of, and none that it has as many copies of. Comparing moves, that every later turn is compared, and that the merge then leaves those paragraphs alone, are only tested.
 - The other rules of merging are only tested: that a draft's new paragraphs return, that a correction's own stay, and that a retracted one displaces nothing.
 - A draft's new paragraph counts as retracted exactly if it's on the list of published paragraphs, and the story or the present text lacks it. That this list has what the later turns left in the story, and finding the draft's new paragraphs, are only tested.
 

@@ -6,8 +6,8 @@
 //     opened          is there once the ledger has made this the draft to carry
 //     base            the story as this turn found it, or last saved it
 //     carried         the unsaved paragraphs that it started with, which an earlier turn has kept
-//     carried-copies  those of them whose words the story had too
-//     left-out        the further copies that were left out of the drafts it resumed (see copies.stet)
+//     carried-copies  the further copies of the story's paragraphs that it started with
+//     left-out        those that the drafts it resumed had, and it didn't get (see copies.stet)
 //     inbox           the wrapper's messages for vim to show (see messages.vim)
 //     printed         changes when a command from the editor has printed on the terminal
 //     saving          the text of a save that's under way, which then becomes `base`

@@ -11,10 +11,41 @@ import ./tally { Tally }
 // What the turns after a draft's have done with its changes, where the words alone don't tell.
 pub data Later {
   // The places in `base` of paragraphs that the draft removes or replaces, and that a later turn
-  // left the story without. Those count as corrected, even if they've been put back.
+  // left the story without, or moved as well. Those count as corrected, even if they've been put
+  // back.
   cut: Set<Int> = Set(),
   // The places in the draft of further copies that a later turn left in the story.
   published: Set<Int> = Set(),
+}
+
+// The places of what a draft does that a later turn might do too.
+pub type Edits {
+  base: List<Paragraph>,
+  draft: List<Paragraph>,
+  removed: List<Int>,
+  moved: Set<Int>,
+  copies: List<Int>,
+}
+
+pub fn Edits.of(take base: List<Paragraph>, take draft: List<Paragraph>) -> Edits {
+  added =
+    Set.of(changes(base, draft).flat_map(change => copy draft[change.new_from..change.new_to]))
+  removed = removals(base, draft)
+  moved = Set.of(removed.filter(at => added.has(base[at])))
+  copies = further_copies(base, draft)
+  Edits { base, draft, removed, moved, copies }
+}
+
+pub fn Edits.is_empty(self) -> Bool { @removed.is_empty() and @copies.is_empty() }
+
+// `version` is the story as a later turn left it.
+pub fn Later.add(edit self, edits: Edits, version: [Paragraph]) {
+  @cut.extend(lacking(edits.removed, edits.base, version))
+  if not edits.moved.is_empty() {
+    @cut.extend(removals(edits.base, version).filter(at => edits.moved.has(at)))
+  }
+
+  @published.extend(also_added(edits.copies, edits.base, edits.draft, version))
 }
 
 fn Later.is_empty(self) -> Bool { @cut.is_empty() and @published.is_empty() }
@@ -50,7 +81,7 @@ fn changes(base: [Paragraph], text: [Paragraph]) -> List<Change> {
 }
 
 // Returns the places in `base` of the paragraphs that the text has removed, replaced or moved.
-pub fn removals(base: [Paragraph], text: [Paragraph]) -> List<Int> {
+fn removals(base: [Paragraph], text: [Paragraph]) -> List<Int> {
   var places = List<Int>()
   for change in changes(base, text) {
     for at in change.from..change.to { places.push(at) }
@@ -61,7 +92,7 @@ pub fn removals(base: [Paragraph], text: [Paragraph]) -> List<Int> {
 
 // Returns those of the `places` in `base` whose paragraphs the text is without. One that it has
 // moved doesn't count, and nor does another copy of the same words.
-pub fn lacking(places: [Int], base: [Paragraph], text: [Paragraph]) -> List<Int> {
+fn lacking(places: [Int], base: [Paragraph], text: [Paragraph]) -> List<Int> {
   require every at in places { 0 <= at < base.size }
   claim every at in places { text.has(base[at]) or result.has(at) }
   claim every at in result {

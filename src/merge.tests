@@ -6,12 +6,8 @@ fn split_of(letters: Str) -> List<Paragraph> { layout.paragraphs_of(text_of(lett
 // `between` is the story as a turn left it, before the present text.
 fn merged(base: Str, draft: Str, present: Str, retracted: Str = "", between: Str? = none) -> Text {
   paragraphs = Set.of(split_of(retracted))
-  (had, drafted, left) = (split_of(base), split_of(draft), split_of(between else base))
-  later = Later {
-    cut: Set.of(lacking(removals(had, drafted), had, left)),
-    published: Set.of(also_added(further_copies(had, drafted), had, drafted, left)),
-  }
-
+  var later = Later {}
+  later.add(Edits.of(split_of(base), split_of(draft)), split_of(between else base))
   text = merge(text_of(base).bytes, text_of(draft).bytes, text_of(present).bytes, paragraphs, later)
     .utf8_lossy()
   letters = text.replace("\n", "")
@@ -114,6 +110,7 @@ test "nothing else does, even if it has the same words or was moved for a while"
   expect merged("a*b*", "aYb*", "a*b*", between: "ab*") == "a*b*"
   expect merged("a*b*", "a*bY", "a*b*", between: "ab*") == "a*bY"
   expect merged("abcd", "Abcd", "abcd", between: "bcda") == "Abcd"
+  expect merged("abcde", "bcdae", "abcde", between: "aebcd") == "bcdae"
 }
 
 test "a byte-order mark doesn't disguise a corrected headline" {

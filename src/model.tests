@@ -4,7 +4,7 @@ import server/scenarios { HostProcess, power_loss, run_command, wait, write_file
 import ./copies { not_merged }
 import ./draft as drafts { Parcel }
 import ./main as handover
-import ./merge { Later, also_added, further_copies, lacking, merge, removals }
+import ./merge { Edits, Later, merge }
 import ./newsroom {
   Keyboards, Typed, delete_hidden_folder, draft, fake_editor, from_turn, keys, open, story,
 }
@@ -125,14 +125,9 @@ fn Model.merged(self, parked: ModelParked, present: [Word]) -> List<Word> {
 }
 
 fn Model.later(self, parked: ModelParked) -> Later {
-  (base, drafted) = (paragraphs_of(parked.base), paragraphs_of(parked.text))
+  edits = Edits.of(paragraphs_of(parked.base), paragraphs_of(parked.text))
   var later = Later {}
-  for turn in @turns[parked.at + 1..] {
-    left = paragraphs_of(turn.base)
-    later.cut.extend(lacking(removals(base, drafted), base, left))
-    later.published.extend(also_added(further_copies(base, drafted), base, drafted, left))
-  }
-
+  for turn in @turns[parked.at + 1..] { later.add(edits, paragraphs_of(turn.base)) }
   later
 }
 

@@ -2,7 +2,7 @@
 import error
 import ./draft { Draft, Parcel }
 import ./layout { paragraphs_of }
-import ./merge { Later, also_added, further_copies, lacking, removals }
+import ./merge { Edits, Later }
 import ./paragraphs { Paragraph, without }
 import ./roster { Parked, Roster, Turn }
 import ./story { Story }
@@ -79,16 +79,13 @@ pub fn Published.retracted(
 
 // Compares a parked draft with the story as each turn from `first` to `last` left it.
 pub fn follow(story: Story, stored: Parcel, first: Int, last: Int, current: [u8]) -> Later {
-  (base, drafted) = (paragraphs_of(stored.base), paragraphs_of(stored.text))
-  (removed, copies) = (removals(base, drafted), further_copies(base, drafted))
+  edits = Edits.of(paragraphs_of(stored.base), paragraphs_of(stored.text))
   var later = Later {}, seen = copy stored.base
-  if removed.is_empty() and copies.is_empty() { return later }
+  if edits.is_empty() { return later }
   for turn in first..=last {
     version = Draft.open(story, turn)?.base(current) else continue
     if version == seen { continue }
-    left = paragraphs_of(version)
-    later.cut.extend(lacking(removed, base, left))
-    later.published.extend(also_added(copies, base, drafted, left))
+    later.add(edits, paragraphs_of(version))
     seen = version
   }
 
