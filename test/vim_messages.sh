@@ -146,7 +146,7 @@ goes_to_the_foot() {
   open_screen Ann
   wait_for shows Ann "hasn't been saved"
   send Ann G
-  sleep 1
+  wait_for shows Ann Bot
   cursor_is_on Ann 60
 }
 
