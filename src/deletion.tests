@@ -2,24 +2,13 @@
 import io
 import sim
 import tasks
-import server/scenarios { HostProcess, run_command }
-import ./main as handover
+import server/scenarios { HostProcess }
 import ./newsroom {
-  Keyboards, Typed, desk, draft, fake_editor, from_turn, keys, open, story, stranded,
+  Keyboards, Typed, desk, draft, edit_as, in_newsroom, keys, open, story, stranded, type_ahead,
+  yield_turn,
 }
 
 with Keyboards = Typed.new()
-
-fn in_newsroom(scene: fn()) {
-  files: [(Str, [u8])] = [("flood.md", "Lead.\n")]
-  scenarios.run(
-    handover.main,
-    autostart: false,
-    files: files,
-    other_programs: _ => fake_editor(),
-    scene,
-  )
-}
 
 fn turn_of(process: HostProcess) -> Int {
   told = process.stderr()
@@ -32,7 +21,7 @@ fn hands_over(name: Str, commands: Str, options: Str = "") -> Text? {
   turn = turn_of(open(name, options))
   opened = draft(turn)
   keys(name, commands)
-  expect run_command(from_turn(turn, "yield")).exit_code == 0
+  yield_turn(turn)
   keys(name, "exit 0")
   opened
 }
@@ -130,12 +119,12 @@ test "wherever a session is suspended as the ledger is deleted, it spoils no lat
   run_as_written()
   in_newsroom(() => {
     _ = hands_over("Ann", "add Old one.; write")
-    for command in ["add Old two.", "write", "exit 0"] { Keyboards.press("Bob", command) }
+    type_ahead("Bob", "add Old two.; write; exit 0")
     operation = each(1..=500)
     (_, paused) = sim.pause_at_file_operation(
       operation,
       1h,
-      () => run_command("USER=Bob edit flood.md"),
+      () => edit_as("Bob"),
       _ => {
         if not desk().contains("Bob") { return none }
         remove_ledger()
@@ -157,13 +146,10 @@ test "colleagues who arrive at once after a deletion each get a turn" with scena
     leave_old_drafts()
     remove_ledger()
     names: [Str] = ["Di", "Ed", "Flo"]
-    for name in names {
-      for command in ["add {name} wrote.", "write", "exit 0"] { Keyboards.press(name, command) }
-    }
+    for name in names { type_ahead(name, "add {name} wrote.; write; exit 0") }
 
     sim.set_max_delay(1s)
-    results =
-      simulate(only: [], () => tasks.map(names, name => run_command("USER={name} edit flood.md")))
+    results = simulate(only: [], () => tasks.map(names, name => edit_as(name)))
     expect results.all(result => result.exit_code == 0)
     expect story().count("wrote.") == 3 and not story().contains("Old")
   })

@@ -1,28 +1,21 @@
 // `handover hold`, through the real main.
 import sim
 import server/scenarios { CommandResult, HostProcess, run_command, wait }
-import ./main as handover
-import ./newsroom { Keyboards, Typed, desk, draft, fake_editor, from_turn, keys, open, story }
+import ./newsroom {
+  Keyboards, Typed, desk, draft, edit_as, flood_story, from_turn, in_newsroom, keys, open, story,
+  type_ahead, yield_turn,
+}
 
 with Keyboards = Typed.new()
-
-const three = "Flood hits town\n\nTwelve people were hurt.\n\nThe river rose overnight.\n"
 
 // Ann has turn 1. Times are from when the scene began.
 data Scene { ann: HostProcess, began: MonotonicTime }
 
 fn with_ann(options: Str, steps: fn(Scene)) {
-  files: [(Str, [u8])] = [("flood.md", three.bytes)]
-  scenarios.run(
-    handover.main,
-    autostart: false,
-    files: files,
-    other_programs: _ => fake_editor(),
-    () => {
-      ann = open("Ann", options)
-      steps(Scene { ann, began: Clock.monotonic() })
-    },
-  )
+  in_newsroom(flood_story, () => {
+    ann = open("Ann", options)
+    steps(Scene { ann, began: Clock.monotonic() })
+  })
 }
 
 fn Scene.wait_until(self, time: Duration) { wait(@began + time - Clock.monotonic()) }
@@ -125,9 +118,9 @@ test "a hold ends with its turn" with scenarios {
     put_on_hold("10m")
     _ = ask("Bob")
     scene.wait_until(5s)
-    expect run_command(from_turn(1, "yield")).exit_code == 0
+    yield_turn(1)
     wait(500ms)
-    expect draft(2) == three and hold("10m").exit_code == 3 and not desk().contains("hold")
+    expect draft(2) == flood_story and hold("10m").exit_code == 3 and not desk().contains("hold")
 
     scene.wait_until(10s)
     expect not ask("Cy").stderr().contains("hold")
@@ -193,7 +186,7 @@ test "a script that renews a hold only keeps the story for a holder who is worki
         expect hold("1m").exit_code == if draft(2) is none { 0 } else { 3 }
       }
 
-      if is_working and second % 2 == 0 { Keyboards.press("Ann", "write") }
+      if is_working and second % 2 == 0 { type_ahead("Ann", "write") }
     }
   })
 }
@@ -212,7 +205,7 @@ test "an overdue request takes the story from a holder who leaves during a hold"
       else => {
         scene.ann.signal(:kill)
         wait(500ms)
-        expect draft(2) == three
+        expect draft(2) == flood_story
       }
     }
   })
@@ -292,12 +285,12 @@ test "wherever a takeover is suspended, a hold that succeeds meanwhile stops it"
   run_as_written()
   with_ann("", scene => {
     scene.ann.signal(:stop)
-    Keyboards.press("Bob", "exit 0")
+    type_ahead("Bob", "exit 0")
     operation = each(1..=400)
     (bob, held) = sim.pause_at_file_operation(
       operation,
       1h,
-      () => run_command("USER=Bob edit flood.md --deadline 1s"),
+      () => edit_as("Bob", "--deadline 1s"),
       _ => (Clock.monotonic(), hold("5s").exit_code),
     )
 

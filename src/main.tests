@@ -6,18 +6,12 @@ import server/scenarios {
   CommandResult, HostProcess, check_concurrent, read_file, run_command, set_disk_fault,
   start_command, wait, write_file,
 }
-import ./paragraphs
 import ./newsroom {
-  Keyboards, Typed, delete_hidden_folder, desk, draft, draft_file, fake_editor, from_turn, keys,
-  open, story, stranded,
+  Keyboards, Typed, delete_hidden_folder, desk, dismiss, dismissal, draft, draft_file, edit_as,
+  from_turn, in_newsroom, keys, open, story, stranded, type_ahead, yield_turn,
 }
 
 with Keyboards = Typed.new()
-
-fn in_newsroom(scene: fn()) {
-  files: [(Str, [u8])] = [("flood.md", "Lead.\n")]
-  scenarios.run(main, autostart: false, files: files, other_programs: _ => fake_editor(), scene)
-}
 
 test "the draft is saved when the editor exits, and not before" with scenarios {
   in_newsroom(() => {
@@ -232,7 +226,7 @@ test "a holder can save and carry on, until the turn is over" with scenarios {
 
     keys("Ann", "add Second.; write")
     bob = open("Bob", "--deadline 1h")
-    expect run_command(from_turn(1, "yield")).exit_code == 0
+    yield_turn(1)
     wait(1s)
     expect draft(2) == "Lead.\n\nFirst.\n\nSecond.\n" and bob.stderr().contains("after Ann yielded")
 
@@ -346,15 +340,13 @@ fn strand_two_paragraphs() {
   keys("Bob", "exit 1")
 }
 
-fn dismiss(paragraph: Str) -> Text { "dismiss flood.md {paragraphs.label(paragraph.bytes)}" }
-
 test "a dismissed paragraph leaves the list, and the others stay" with scenarios {
   in_newsroom(() => {
     strand_two_paragraphs()
-    expect run_command("{dismiss("One.")} 0123456789").exit_code == 1
+    expect run_command("{dismissal("One.")} 0123456789").exit_code == 1
     expect stranded() == ["One.", "Two."]
 
-    expect run_command(dismiss("One.")) == CommandResult {}
+    dismiss("One.")
     keys("Ann", "add Three.; write; exit 0")
     expect stranded() == ["Two.", "Three."]
   })
@@ -364,17 +356,8 @@ test "two people can dismiss at once" with scenarios {
   in_newsroom(() => {
     strand_two_paragraphs()
     keys("Ann", "exit 0")
-    check_concurrent(dismiss("One."), dismiss("Two."), reads: ["desk"])
+    check_concurrent(dismissal("One."), dismissal("Two."), reads: ["desk"])
   })
-}
-
-// Types a whole edit ahead, for an editor that hasn't started yet.
-fn type_ahead(name: Str) {
-  for command in ["add {name} wrote.", "write", "exit 0"] { Keyboards.press(name, command) }
-}
-
-fn edit_as(name: Str, options: Str = "") -> CommandResult {
-  run_command("USER={name} edit flood.md {options}")
 }
 
 fn is_kept(paragraph: Str) -> Bool { story().contains(paragraph) or stranded().has(paragraph) }
@@ -384,7 +367,7 @@ test "wherever a save is suspended, it can't overwrite the next holder's" with s
     ann = open("Ann")
     keys("Ann", "add Ann wrote.; write")
     ann.signal(:stop)
-    for command in ["replace Bob's.", "write", "exit 0"] { Keyboards.press("Bob", command) }
+    type_ahead("Bob", "replace Bob's.; write; exit 0")
 
     operation = each(1..=150)
     (late, bob) = sim.pause_at_file_operation(
@@ -405,7 +388,7 @@ test "wherever a save is suspended, it can't overwrite the next holder's" with s
 test "wherever a session is suspended, it holds nobody up and loses nothing" with scenarios {
   set_time_limit(120s)
   in_newsroom(() => {
-    for name in ["Ann", "Bob"] { type_ahead(name) }
+    for name in ["Ann", "Bob"] { type_ahead(name, "add {name} wrote.; write; exit 0") }
     operation = each(1..=400)
     (ann, bob) = sim.pause_at_file_operation(
       operation,
@@ -435,7 +418,7 @@ test "wherever a session is suspended, it holds nobody up and loses nothing" wit
 test "colleagues who arrive at once each get a turn of their own" with scenarios {
   in_newsroom(() => {
     names: [Str] = ["Ann", "Bob", "Cy"]
-    for name in names { type_ahead(name) }
+    for name in names { type_ahead(name, "add {name} wrote.; write; exit 0") }
     sim.set_max_delay(1s)
     results = simulate(only: [], () => tasks.map(names, name => edit_as(name)))
     for index, name in names {
@@ -451,7 +434,7 @@ test "whatever fails in a takeover, the story is whole and the old draft is kept
     ann = open("Ann")
     keys("Ann", "add Ann wrote.; write")
     ann.signal(:kill)
-    type_ahead("Bob")
+    type_ahead("Bob", "add Bob wrote.; write; exit 0")
     bob = simulate(() => edit_as("Bob"))
 
     saved = "Lead.\n\nAnn wrote.\n\nBob wrote.\n"
@@ -463,7 +446,7 @@ test "whatever fails in a takeover, the story is whole and the old draft is kept
     }
 
     expect is_kept("Ann wrote.")
-    type_ahead("Cy")
+    type_ahead("Cy", "add Cy wrote.; write; exit 0")
     expect edit_as("Cy").exit_code == 0
       and story().ends_with("Cy wrote.\n")
       and is_kept("Ann wrote.")
@@ -540,7 +523,7 @@ test "wherever a session is suspended, it doesn't take its successor's draft for
     with scenarios {
   run_as_written()  // Shorter tests give these commands damaged input.
   in_newsroom(() => {
-    Keyboards.press("Ann", "exit 0")
+    type_ahead("Ann", "exit 0")
     operation = each(1..=300)
     (_, successor) = sim.pause_at_file_operation(
       operation,
@@ -631,7 +614,7 @@ test "wherever in a takeover the editor finishes writing, half a draft isn't car
     // A yield seals the draft, and a suspended wrapper leaves it to be read as it stands.
     is_yielded = each(true, false)
     if is_yielded {
-      expect run_command(from_turn(1, "yield")).exit_code == 0
+      yield_turn(1)
     } else {
       ann.signal(:stop)
       waiter = open("Cy", "--deadline 1s")
@@ -640,7 +623,7 @@ test "wherever in a takeover the editor finishes writing, half a draft isn't car
     }
 
     wait(1s)
-    Keyboards.press("Bob", "exit 0")
+    type_ahead("Bob", "exit 0")
     operation = each(1..=200)
     (bob, _) =
       sim.pause_at_file_operation(operation, 1h, () => edit_as("Bob"), _ => keys("Ann", "finish"))
@@ -658,7 +641,7 @@ test "wherever a takeover is suspended, a save meanwhile is built on or refused"
     ann = open("Ann")
     keys("Ann", "add Ann wrote.; write")
     ann.signal(:kill)
-    type_ahead("Bob")
+    type_ahead("Bob", "add Bob wrote.; write; exit 0")
     operation = each(1..=400)
     (bob, save) = sim.pause_at_file_operation(
       operation,
@@ -722,7 +705,7 @@ test "a draft goes on as it was handed over, though nobody opens it until later"
 
     // She yields to nobody, or her wrapper yields to a colleague who is suspended.
     if each(true, false) {
-      expect run_command(from_turn(1, "yield")).exit_code == 0
+      yield_turn(1)
     } else {
       bob = open("Bob", "--deadline 1h")
       bob.signal(:stop)
@@ -741,7 +724,7 @@ test "undoing everything after a yield doesn't take the draft back" with scenari
   in_newsroom(() => {
     _ = open("Ann")
     keys("Ann", "add Scoop.; write")
-    expect run_command(from_turn(1, "yield")).exit_code == 0
+    yield_turn(1)
     keys("Ann", "replace Lead.; write")
     _ = open("Bob")
     expect draft(2) == "Lead.\n\nScoop.\n"
@@ -753,7 +736,7 @@ test "a wrapper that wakes after a yield doesn't seal the draft again" with scen
     ann = open("Ann")
     keys("Ann", "add Scoop.; write")
     ann.signal(:stop)
-    expect run_command(from_turn(1, "yield")).exit_code == 0
+    yield_turn(1)
     keys("Ann", "replace Notes to self.; write")
     ann.signal(:cont)
     wait(1s)
@@ -786,7 +769,7 @@ test "wherever a takeover is suspended, it doesn't carry what's written after th
     ann = open("Ann")
     keys("Ann", "add Scoop.; write")
     ann.signal(:stop)
-    Keyboards.press("Bob", "exit 0")
+    type_ahead("Bob", "exit 0")
     operation = each(1..=400)
     (_, was_paused) = sim.pause_at_file_operation(
       operation,
@@ -809,7 +792,7 @@ test "a dismissed paragraph doesn't come back under someone who only looked at i
     ann = open("Ann")
     keys("Ann", "add Unsaved.; write")
     ann.signal(:kill)
-    expect run_command(dismiss("Unsaved.")).exit_code == 0
+    dismiss("Unsaved.")
 
     _ = open("Bob")
     keys("Bob", "exit 0")
@@ -833,13 +816,13 @@ test "wherever a dismissal is killed, what's left is shown under its first autho
       keys(name, "add Same.; write; exit 1")
     }
 
-    dismissal = start_command(dismiss("Same."))
+    dismissing = start_command(dismissal("Same."))
     operation = each(1..=200)
     (_, killed) = sim.pause_at_file_operation(
       operation,
       1h,
-      () => dismissal.wait_for_exit(1m),
-      _ => dismissal.signal(:kill),
+      () => dismissing.wait_for_exit(1m),
+      _ => dismissing.signal(:kill),
     )
 
     if operation == 200 { expect killed is none and stranded().is_empty() }
@@ -851,7 +834,7 @@ test "wherever a refused save is suspended, the desk shows no part of its copy" 
   run_as_written()
   in_newsroom(() => {
     _ = open("Ann")
-    expect run_command(from_turn(1, "yield")).exit_code == 0
+    yield_turn(1)
     keys("Ann", "add Late.; write")
     operation = each(1..=100)
     (_, paused) = sim.pause_at_file_operation(
@@ -961,7 +944,7 @@ test "no kind of white space is saved as the story, or carried" with scenarios {
 test "a turn that's over is reported as that, whatever state its draft is in" with scenarios {
   in_newsroom(() => {
     _ = open("Ann")
-    expect run_command(from_turn(1, "yield")).exit_code == 0
+    yield_turn(1)
     keys("Ann", each("clear; write", "add Late.; write_slowly"))
     expect run_command(from_turn(1, "save")).exit_code == 3
   })
@@ -1046,7 +1029,7 @@ test "wherever a session is suspended, it changes nothing after a deletion" with
   set_time_limit(120s)
   run_as_written()
   in_newsroom(() => {
-    type_ahead("Ann")
+    type_ahead("Ann", "add Ann wrote.; write; exit 0")
     if exit_code_after_deletion("USER=Ann edit flood.md", each(1..=400), 400) is some(code) {
       expect code == 3 or (code == 0 and story().contains("Ann wrote."))
     }
@@ -1075,7 +1058,7 @@ test "wherever a takeover is suspended, it changes nothing after a deletion" wit
     bob = open("Bob")
     keys("Bob", "add Bob wrote.; write")
     bob.signal(:kill)
-    Keyboards.press("Ann", "exit 0")
+    type_ahead("Ann", "exit 0")
     if exit_code_after_deletion("USER=Ann edit flood.md", each(1..=400), 400) is some(code) {
       expect code == 3
     }
@@ -1087,7 +1070,7 @@ test "a former holder is told of a deletion too, and can't save or yield a later
   in_newsroom(() => {
     ann = open("Ann")
     late = from_turn(1, each("save", "hold 10m", "yield"))
-    expect run_command(from_turn(1, "yield")).exit_code == 0
+    yield_turn(1)
     wait(1s)
     delete_hidden_folder()
     expect run_command(late).exit_code == 3 and not io.exists("./.flood.md.handover")
@@ -1198,7 +1181,7 @@ test "wherever in a takeover vim replaces its copy, what was typed is carried" w
     ann = open("Ann")
     keys("Ann", "add Scoop.; pause")
     ann.signal(:stop)
-    Keyboards.press("Bob", "exit 0")
+    type_ahead("Bob", "exit 0")
     commands = each("pause", "write")
     operation = each(1..=500)
     (_, paused) = sim.pause_at_file_operation(
@@ -1244,7 +1227,7 @@ test "a former holder's late paragraph stays listed when her draft loses it" wit
     keys("Ann", "exit 0")
     expect stranded() == ["Late quote."] and desk().contains("by Ann in turn 1")
 
-    expect run_command(dismiss("Late quote.")).exit_code == 0
+    dismiss("Late quote.")
     expect stranded().is_empty()
   })
 }
@@ -1275,7 +1258,7 @@ test "whatever a former holder leaves for 10 seconds stays listed, if only in a 
   set_time_limit(120s)
   in_newsroom(() => {
     _ = open("Ann")
-    expect run_command(from_turn(1, "yield")).exit_code == 0
+    yield_turn(1)
 
     // `ages` has how many seconds each paragraph of her draft has been there.
     var ages = Map<Text, Int>(), due = Set<Text>(), lengthened = Set<Text>()
@@ -1302,7 +1285,7 @@ test "a late paragraph that's typed with pauses is listed once, and a slip isn't
     with scenarios {
   in_newsroom(() => {
     _ = open("Ann")
-    expect run_command(from_turn(1, "yield")).exit_code == 0
+    yield_turn(1)
     for (words, pause) in [("Ltae", 1s), ("Late", 10s), ("Late quo", 10s), ("Late quote.", 10s)] {
       keys("Ann", "replace {words}; pause")
       wait(pause)
@@ -1316,7 +1299,7 @@ test "a late paragraph that's typed with pauses is listed once, and a slip isn't
 test "a late paragraph is kept once the disk has room again" with scenarios {
   in_newsroom(() => {
     ann = open("Ann")
-    expect run_command(from_turn(1, "yield")).exit_code == 0
+    yield_turn(1)
     keys("Ann", "add Late quote.; write")
     set_disk_fault(:full)
     wait(10s)

@@ -3,12 +3,11 @@
 import server/scenarios { HostProcess, power_loss, run_command, wait, write_file }
 import ./copies { not_merged }
 import ./draft as drafts { Parcel }
-import ./main as handover
 import ./merge { Edits, Later, merge }
 import ./newsroom {
-  Keyboards, Typed, delete_hidden_folder, draft, fake_editor, from_turn, keys, open, story,
+  Keyboards, Typed, delete_hidden_folder, dismissal, draft, from_turn, in_newsroom, keys, open,
+  story, stranded,
 }
-import ./paragraphs
 import ./roster { Rank }
 
 with Keyboards = Typed.new()
@@ -368,7 +367,7 @@ fn Model.act(edit self, action: Action) {
     }
     :dismiss_all => for word in Word.all {
       turns = @stranded_in(word)
-      code = run_command("dismiss flood.md {paragraphs.label(word.name.bytes)}").exit_code
+      code = run_command(dismissal(word.name)).exit_code
       expect code == if turns.is_empty() { 1 } else { 0 }
       for at in turns { @turns[at].reviewed.push(word) }
       if code == 0 { @dismissed.push(word) }
@@ -457,25 +456,18 @@ fn Model.compare(self) {
 }
 
 fn play(actions: [Action]) {
-  files: [(Str, [u8])] = [("flood.md", "flood\n")]
-  scenarios.run(
-    handover.main,
-    autostart: false,
-    files: files,
-    other_programs: _ => fake_editor(),
-    () => {
-      var model = Model {}
-      for action in actions {
-        // Most actions need a holder, but a late write or a dismissal can find the story free.
-        is_late_write =
-          action is :write(pick, _, _) | :type_in(pick, _, _) and model.running(pick) is not none
-        needs_holder = not is_late_write and action is not :dismiss_all | :arrive_from_saved(_)
-        if model.holder is none and needs_holder { model.act(:arrive(:routine)) }
-        model.act(action)
-        model.compare()
-      }
-    },
-  )
+  in_newsroom("flood\n", () => {
+    var model = Model {}
+    for action in actions {
+      // Most actions need a holder, but a late write or a dismissal can find the story free.
+      is_late_write =
+        action is :write(pick, _, _) | :type_in(pick, _, _) and model.running(pick) is not none
+      needs_holder = not is_late_write and action is not :dismiss_all | :arrive_from_saved(_)
+      if model.holder is none and needs_holder { model.act(:arrive(:routine)) }
+      model.act(action)
+      model.compare()
+    }
+  })
 }
 
 test "the story, the drafts and the desk agree with a plain model" (actions: Actions)

@@ -1,7 +1,9 @@
 // Helpers for tests that run the real main on a simulated machine.
 import io
 import tasks
-import server/scenarios { HostProcess, read_file, run_command, start_command, wait }
+import server/scenarios { CommandResult, HostProcess, read_file, run_command, start_command, wait }
+import ./main as handover
+import ./paragraphs
 
 // What each colleague has typed, and their editor hasn't read yet.
 pub shared port Keyboards = Typed { press, next }
@@ -20,7 +22,7 @@ fn Typed.next(edit self, name: Str) -> Text? {
 
 // Stands in for the editor of the colleague that USER names. Like a real one, it has a buffer,
 // and stays open if its file's folder is gone. `pause` and `exit` do what typing.vim does.
-pub fn fake_editor() -> u8 {
+fn fake_editor() -> u8 {
   if Env.args().any(word => word.ends_with("--version")) {
     Console.print("VIM +timers")
     return 0
@@ -77,6 +79,20 @@ pub fn fake_editor() -> u8 {
   1
 }
 
+pub const flood_story = "Flood hits town\n\nTwelve people were hurt.\n\nThe river rose overnight.\n"
+
+// Plays the scene on a machine whose only story is flood.md, with that text.
+pub fn in_newsroom(text: Str = "Lead.\n", scene: fn()) {
+  files: [(Str, [u8])] = [("flood.md", text.bytes)]
+  scenarios.run(
+    handover.main,
+    autostart: false,
+    files: files,
+    other_programs: _ => fake_editor(),
+    scene,
+  )
+}
+
 // Starts a session, and lets it settle.
 pub fn open(name: Str, options: Str = "", story_name: Str = "flood.md") -> HostProcess {
   process = start_command("USER={name} edit {story_name} {options}")
@@ -84,9 +100,20 @@ pub fn open(name: Str, options: Str = "", story_name: Str = "flood.md") -> HostP
   process
 }
 
-// Gives a colleague's editor these commands, which have semicolons between them.
-pub fn keys(name: Str, commands: Str) {
+// Runs a session to its end, so its editor's commands have to be typed ahead.
+pub fn edit_as(name: Str, options: Str = "") -> CommandResult {
+  run_command("USER={name} edit flood.md {options}")
+}
+
+// Queues commands for a colleague's editor, which needn't have started. They have semicolons
+// between them.
+pub fn type_ahead(name: Str, commands: Str) {
   for command in commands.split(';') { Keyboards.press(name, command.trim()) }
+}
+
+// Gives a running editor these commands, and time to carry them out.
+pub fn keys(name: Str, commands: Str) {
+  type_ahead(name, commands)
   wait(1s)
 }
 
@@ -110,6 +137,13 @@ pub fn from_turn(turn: Int, command: Str) -> Text {
   session = session_of(turn) else panic("that turn has an editor")
   "HANDOVER_STORY=flood.md HANDOVER_TURN={turn} HANDOVER_SESSION={session} {command}"
 }
+
+pub fn yield_turn(turn: Int) { expect run_command(from_turn(turn, "yield")).exit_code == 0 }
+
+// The command line that dismisses this paragraph.
+pub fn dismissal(paragraph: Str) -> Text { "dismiss flood.md {paragraphs.label(paragraph.bytes)}" }
+
+pub fn dismiss(paragraph: Str) { expect run_command(dismissal(paragraph)) == CommandResult {} }
 
 pub fn desk() -> Text {
   result = run_command("desk")

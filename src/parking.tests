@@ -1,8 +1,8 @@
 import sim
 import server/scenarios { HostProcess, power_loss, run_command, start_command, wait, write_file }
-import ./main as handover
 import ./newsroom {
-  Keyboards, Typed, desk, draft, draft_file, fake_editor, from_turn, keys, open, story, stranded,
+  Keyboards, Typed, desk, dismiss, draft, draft_file, edit_as, flood_story, from_turn, in_newsroom,
+  keys, open, story, stranded, type_ahead, yield_turn,
 }
 import ./paragraphs
 
@@ -17,20 +17,6 @@ const arrest = "Police have arrested John Smith."
 const bridge = "The bridge is closed."
 
 fn text_of(paragraphs: [Str]) -> Text { paragraphs.join("\n\n") + "\n" }
-
-fn in_newsroom(scene: fn()) {
-  first_version = text_of([headline, twelve, river])
-  files: [(Str, [u8])] = [("flood.md", first_version.bytes)]
-  scenarios.run(
-    handover.main,
-    autostart: false,
-    files: files,
-    other_programs: _ => fake_editor(),
-    scene,
-  )
-}
-
-fn yield_turn(turn: Int) { expect run_command(from_turn(turn, "yield")).exit_code == 0 }
 
 fn ann_hands_over(text: Str) {
   _ = open("Ann")
@@ -51,7 +37,7 @@ fn parked() -> List<Text> {
 
 test "a correction of the saved story parks the draft, whether it was written or typed"
     with scenarios {
-  in_newsroom(() => {
+  in_newsroom(flood_story, () => {
     _ = open("Ann", "--idle 0s")
     keys("Ann", "add Police have arrested TK; {each("write", "pause")}")
     bob = open("Bob", "--from-saved --rank correction")
@@ -72,7 +58,7 @@ test "a correction of the saved story parks the draft, whether it was written or
 }
 
 test "a draft that wouldn't be carried isn't parked" with scenarios {
-  in_newsroom(() => {
+  in_newsroom(flood_story, () => {
     _ = open("Ann", "--idle 0s")
     keys("Ann", "add {bridge}; write")
     how = each("saved", "discarded", "blank", "half written", "outdated")
@@ -93,7 +79,7 @@ test "a draft that wouldn't be carried isn't parked" with scenarios {
 
 test "a parked draft is named for its last turn, and its paragraphs for their writer"
     with scenarios {
-  in_newsroom(() => {
+  in_newsroom(flood_story, () => {
     ann_hands_over(text_of([headline, twelve, river, bridge]))
     _ = open("Cy")
     keys("Cy", "exit 0")
@@ -104,7 +90,7 @@ test "a parked draft is named for its last turn, and its paragraphs for their wr
 }
 
 test "a resumed draft has nothing new to save until it's written" with scenarios {
-  in_newsroom(() => {
+  in_newsroom(flood_story, () => {
     _ = open("Ann", "--idle 0s")
     keys("Ann", "add {bridge}; {each("write", "pause")}")
     _ = bob_corrects()
@@ -123,7 +109,7 @@ test "a resumed draft has nothing new to save until it's written" with scenarios
 }
 
 test "a resumed draft that's carried on can be saved once a holder has written it" with scenarios {
-  in_newsroom(() => {
+  in_newsroom(flood_story, () => {
     ann_hands_over(text_of([headline, twelve, river, bridge]))
     _ = bob_corrects()
     writer = each("Cy", "Di", "nobody")
@@ -145,7 +131,7 @@ test "a resumed draft that's carried on can be saved once a holder has written i
 }
 
 test "changes beside a correction are merged with it" with scenarios {
-  in_newsroom(() => {
+  in_newsroom(flood_story, () => {
     ann_hands_over(text_of(["Flood hits city", twelve, bridge, river]))
     _ = bob_corrects()
     expect open("Cy").stderr().contains("0 paragraphs were left out")
@@ -154,7 +140,7 @@ test "changes beside a correction are merged with it" with scenarios {
 }
 
 test "a change to a corrected paragraph is left out, and stays stranded" with scenarios {
-  in_newsroom(() => {
+  in_newsroom(flood_story, () => {
     reworded = "Twelve people were hurt, police said."
     ann_hands_over(text_of([headline, reworded, river, bridge]))
     _ = bob_corrects()
@@ -165,7 +151,7 @@ test "a change to a corrected paragraph is left out, and stays stranded" with sc
 }
 
 test "a corrected paragraph doesn't come back because the draft moved it" with scenarios {
-  in_newsroom(() => {
+  in_newsroom(flood_story, () => {
     ann_hands_over(text_of([headline, river, twelve]))
     _ = bob_corrects()
     _ = open("Cy")
@@ -175,7 +161,7 @@ test "a corrected paragraph doesn't come back because the draft moved it" with s
 }
 
 test "several drafts are parked, and resumed from the newest" with scenarios {
-  in_newsroom(() => {
+  in_newsroom(flood_story, () => {
     ann_hands_over(text_of([headline, twelve, river, bridge]))
     _ = open("Bob", "--from-saved")
     keys("Bob", "change Twelve Two; write")
@@ -199,7 +185,7 @@ test "several drafts are parked, and resumed from the newest" with scenarios {
 }
 
 test "a parked draft is merged into a carried one, or outlasts its discarding" with scenarios {
-  in_newsroom(() => {
+  in_newsroom(flood_story, () => {
     ann_hands_over(text_of([headline, twelve, river, bridge]))
     _ = open("Bob", "--from-saved")
     (code, hurt) = each((127, two), (1, twelve))
@@ -211,7 +197,7 @@ test "a parked draft is merged into a carried one, or outlasts its discarding" w
 
 test "a draft is parked as it was handed over, and isn't parked again after a discard"
     with scenarios {
-  in_newsroom(() => {
+  in_newsroom(flood_story, () => {
     ann = open("Ann")
     keys("Ann", "add {bridge}  ; write")
     written = draft(1)
@@ -238,7 +224,7 @@ test "a draft is parked as it was handed over, and isn't parked again after a di
 }
 
 test "a warning goes to whoever resumes a draft, which is then carried on as one" with scenarios {
-  in_newsroom(() => {
+  in_newsroom(flood_story, () => {
     ann = open("Ann")
     write_file(draft_file(1), text_of([headline, twelve, river]) + "\nThe bri")
     ann.signal(:kill)
@@ -256,7 +242,7 @@ test "a warning goes to whoever resumes a draft, which is then carried on as one
 }
 
 test "spacing and line endings stay, and a saved draft isn't parked again" with scenarios {
-  in_newsroom(() => {
+  in_newsroom(flood_story, () => {
     original = "{headline}\r\n\r\n\r\n{twelve}\r\n\r\n{river}\r\n"
     write_file("flood.md", original)
     ann_hands_over("{original}\r\n{bridge}\r\n")
@@ -271,10 +257,10 @@ test "spacing and line endings stay, and a saved draft isn't parked again" with 
 }
 
 test "a dismissed paragraph is still resumed" with scenarios {
-  in_newsroom(() => {
+  in_newsroom(flood_story, () => {
     ann_hands_over(text_of([headline, twelve, river, bridge]))
     _ = bob_corrects()
-    expect run_command("dismiss flood.md {paragraphs.label(bridge.bytes)}").exit_code == 0
+    dismiss(bridge)
     expect stranded().is_empty() and parked().size == 1
     _ = open("Cy")
     expect draft(3) == text_of([headline, two, river, bridge])
@@ -282,7 +268,7 @@ test "a dismissed paragraph is still resumed" with scenarios {
 }
 
 test "a draft that can't be read stays parked, and the others are resumed" with scenarios {
-  in_newsroom(() => {
+  in_newsroom(flood_story, () => {
     ann_hands_over(text_of([headline, twelve, river, bridge]))
     _ = open("Bob", "--from-saved")
     keys("Bob", "change Twelve Two; write; exit 127")
@@ -302,7 +288,7 @@ test "a draft that can't be read stays parked, and the others are resumed" with 
 }
 
 test "writing a resumed draft also counts for the typing that it was merged into" with scenarios {
-  in_newsroom(() => {
+  in_newsroom(flood_story, () => {
     ann_hands_over(text_of([headline, twelve, river, bridge]))
     _ = open("Bob", "--from-saved")
     keys("Bob", "add {bridge}; pause")
@@ -317,7 +303,7 @@ test "writing a resumed draft also counts for the typing that it was merged into
 }
 
 test "a draft that can't be set aside is still carried" with scenarios {
-  in_newsroom(() => {
+  in_newsroom(flood_story, () => {
     ann_hands_over(text_of([headline, twelve, river, bridge]))
     file = ".flood.md.handover/turns/1/parked-2-base"
     scenarios.main_host().edit_disk((edit disk) => { disk.denied.push(file) })
@@ -337,7 +323,7 @@ fn publish(name: Str, turn: Int, paragraphs: [Str]) {
 
 test "a parked paragraph doesn't return once it's been published and then changed or cut"
     with scenarios {
-  in_newsroom(() => {
+  in_newsroom(flood_story, () => {
     ann_hands_over(text_of([headline, twelve, river, arrest, bridge]))
     publish("Bob", 2, [headline, twelve, river, arrest])
     corrected: List<Str> =
@@ -350,7 +336,7 @@ test "a parked paragraph doesn't return once it's been published and then change
 }
 
 test "a retracted paragraph doesn't displace the one that was put back" with scenarios {
-  in_newsroom(() => {
+  in_newsroom(flood_story, () => {
     ann_hands_over(text_of([headline, two, river, bridge]))
     publish("Bob", 2, [headline, two, river])
     if each(true, false) {
@@ -366,7 +352,7 @@ test "a retracted paragraph doesn't displace the one that was put back" with sce
 }
 
 test "a parked draft doesn't cut a paragraph that a correction has put back" with scenarios {
-  in_newsroom(() => {
+  in_newsroom(flood_story, () => {
     cut: List<Str> = each([headline, river, twenty], [twenty, headline, river], [headline, river])
     ann_hands_over(text_of(cut))
     publish("Bob", 2, cut)
@@ -378,7 +364,7 @@ test "a parked draft doesn't cut a paragraph that a correction has put back" wit
 }
 
 test "a parked draft doesn't move a paragraph that a correction has moved back" with scenarios {
-  in_newsroom(() => {
+  in_newsroom(flood_story, () => {
     ann_hands_over(text_of([twelve, headline, river, bridge]))
     publish("Bob", 2, [twelve, headline, river])
     publish("Di", 3, [headline, twelve, river])
@@ -388,7 +374,7 @@ test "a parked draft doesn't move a paragraph that a correction has moved back" 
 }
 
 test "an unpublished replacement for a paragraph that was put back is left out" with scenarios {
-  in_newsroom(() => {
+  in_newsroom(flood_story, () => {
     ann_hands_over(text_of([headline, twenty, river, bridge]))
     publish("Bob", 2, [headline, river])
     publish("Di", 3, [headline, twelve, river])
@@ -400,7 +386,7 @@ test "an unpublished replacement for a paragraph that was put back is left out" 
 
 test "a paragraph that was put back, or a turn that never opened, spoils no other change"
     with scenarios {
-  in_newsroom(() => {
+  in_newsroom(flood_story, () => {
     drafted = "{headline}  \n\n\n{twenty}\n\n{river}"
     ann_hands_over(drafted)
     _ = open("Bob", "--from-saved")
@@ -418,7 +404,7 @@ test "a paragraph that was put back, or a turn that never opened, spoils no othe
 
 test "a published paragraph doesn't return over an unsaved change to it, carried or parked"
     with scenarios {
-  in_newsroom(() => {
+  in_newsroom(flood_story, () => {
     ann_hands_over(text_of([headline, twelve, river, arrest, bridge]))
     publish("Bob", 2, [headline, twelve, river, arrest])
     _ = open("Di", "--from-saved")
@@ -433,7 +419,7 @@ test "a published paragraph doesn't return over an unsaved change to it, carried
 }
 
 test "a paragraph that's written again after it was cut does return" with scenarios {
-  in_newsroom(() => {
+  in_newsroom(flood_story, () => {
     ann_hands_over(text_of([headline, twelve, river, bridge]))
     publish("Bob", 2, [headline, twelve, river, arrest])
     publish("Di", 3, [headline, twelve, river])
@@ -446,7 +432,7 @@ test "a paragraph that's written again after it was cut does return" with scenar
 }
 
 test "a draft stays parked while a turn that may have published it can't be read" with scenarios {
-  in_newsroom(() => {
+  in_newsroom(flood_story, () => {
     ann_hands_over(text_of([headline, twelve, river, arrest, bridge]))
     publish("Bob", 2, [headline, twelve, river, arrest])
     publish("Di", 3, [headline, twelve, river])
@@ -468,7 +454,7 @@ const stars = "* * *"
 const districts: [Str] = [headline, "North", unhurt, "South", unhurt]
 
 test "a further copy of a paragraph returns, though an old copy was corrected" with scenarios {
-  in_newsroom(() => {
+  in_newsroom(flood_story, () => {
     write_file("flood.md", text_of(districts))
     ann_hands_over(text_of(districts + ["East", unhurt]))
     corrected: List<Str> = [headline, "North", "Two hurt.", "South", unhurt]
@@ -485,7 +471,7 @@ fn ann_adds_a_section() {
 }
 
 test "a further copy is left out, counted and listed if its words are gone" with scenarios {
-  in_newsroom(() => {
+  in_newsroom(flood_story, () => {
     ann_adds_a_section()
     publish("Bob", 2, [headline, river])
 
@@ -497,7 +483,7 @@ test "a further copy is left out, counted and listed if its words are gone" with
 
 test "such a copy is listed under its writer, from the correction until it's dismissed or published"
     with scenarios {
-  in_newsroom(() => {
+  in_newsroom(flood_story, () => {
     ann_adds_a_section()
     _ = open("Ed")
     keys("Ed", "exit 0")
@@ -509,7 +495,7 @@ test "such a copy is listed under its writer, from the correction until it's dis
     expect stranded() == [stars] and desk().contains("by Ann in turn 1")
 
     if each(true, false) {
-      expect run_command("dismiss flood.md {paragraphs.label(stars.bytes)}").exit_code == 0
+      dismiss(stars)
     } else {
       publish("Di", 5, [headline, stars, river, bridge])
       publish("Flo", 6, [headline, river, bridge])
@@ -521,7 +507,7 @@ test "such a copy is listed under its writer, from the correction until it's dis
 
 test "it's listed too if only an unsaved change has cut its words, carried or parked"
     with scenarios {
-  in_newsroom(() => {
+  in_newsroom(flood_story, () => {
     ann_adds_a_section()
     _ = open("Bob", "--from-saved")
     write_file(draft_file(2), text_of([headline, twelve, river]))
@@ -536,7 +522,7 @@ test "it's listed too if only an unsaved change has cut its words, carried or pa
 
 test "a further copy that's left out with its change is counted and listed, like any other"
     with scenarios {
-  in_newsroom(() => {
+  in_newsroom(flood_story, () => {
     write_file("flood.md", text_of(districts + [river]))
     ann_hands_over(text_of(districts + ["East", unhurt]))
     publish("Bob", 2, districts + [bridge])
@@ -585,7 +571,7 @@ test "whatever the later turns did, resuming takes out nothing that they put in,
   history: History,
 ) with scenarios {
   set_time_limit(120s)
-  in_newsroom(() => {
+  in_newsroom(flood_story, () => {
     (resumed, _) = history.play()
     later = history.later()
     saved = later[later.size - 1]
@@ -601,7 +587,7 @@ test "whatever the later turns did, resuming takes out nothing that they put in,
 test "once a turn has published the whole draft, resuming it changes nothing" (drawn: History)
     with scenarios {
   set_time_limit(120s)
-  in_newsroom(() => {
+  in_newsroom(flood_story, () => {
     history = History { ..drawn, corrections: [:drafted] + drawn.corrections[1..] }
     (resumed, told) = history.play()
     saved = history.later()[history.corrections.size - 1]
@@ -611,7 +597,7 @@ test "once a turn has published the whole draft, resuming it changes nothing" (d
 }
 
 test "a new paragraph that was published twice doesn't return where it was cut" with scenarios {
-  in_newsroom(() => {
+  in_newsroom(flood_story, () => {
     history = History {
       first: [:flood],
       drafted: [:strike, :strike, :flood],
@@ -644,7 +630,7 @@ test "whatever words it has, each addition returns, or else is counted and liste
     }
   }
 
-  in_newsroom(() => {
+  in_newsroom(flood_story, () => {
     history = History { first, drafted, corrections: [:other(later[0]), :other(later[1])] }
     (resumed, told) = history.play()
     var lost = List<Text>()
@@ -663,7 +649,7 @@ test "whatever words it has, each addition returns, or else is counted and liste
 test "wherever a save is killed, a paragraph that it published can be retracted" with scenarios {
   set_time_limit(120s)
   run_as_written()
-  in_newsroom(() => {
+  in_newsroom(flood_story, () => {
     ann_hands_over(text_of([headline, twelve, river, arrest]))
     keys("Ann", "exit 0")
     bob = open("Bob", "--from-saved")
@@ -694,7 +680,7 @@ test "wherever a save is killed, a paragraph that it published can be retracted"
 fn set_up_opening() -> Text {
   ann_hands_over(text_of([headline, twelve, river, bridge]))
   keys("Ann", "exit 0")
-  Keyboards.press("Cy", "exit 0")
+  type_ahead("Cy", "exit 0")
   if each(true, false) { return "USER=Cy edit flood.md --from-saved" }
   _ = bob_corrects()
   "USER=Cy edit flood.md"
@@ -703,7 +689,7 @@ fn set_up_opening() -> Text {
 // Di cuts Ann's paragraph from her draft, so that Ed would see it if it were resumed again.
 fn expect_resumed_once() {
   saved = story()
-  Keyboards.press("Di", "change bridge road")
+  type_ahead("Di", "change bridge road")
   di = open("Di", "--deadline 1s")
   wait(2s)
   keys("Di", "write; exit 0")
@@ -718,7 +704,7 @@ type Stop = killed | power_cut | suspended
 
 fn stop_at_each_operation(how: Stop) {
   run_as_written()
-  in_newsroom(() => {
+  in_newsroom(flood_story, () => {
     cy = start_command(set_up_opening())
     operation = each(1..=450)
     (_, stopped) = sim.pause_at_file_operation(
@@ -758,12 +744,12 @@ test "wherever parking or resuming is suspended, the draft comes back just once"
 
 test "whatever fails in a resumption, the draft waits or is in the new one" with scenarios {
   set_time_limit(120s)
-  in_newsroom(() => {
+  in_newsroom(flood_story, () => {
     ann_hands_over(text_of([headline, twelve, river, bridge]))
     keys("Ann", "exit 0")
     _ = bob_corrects()
-    Keyboards.press("Cy", "exit 0")
-    _ = simulate(() => run_command("USER=Cy edit flood.md"))
+    type_ahead("Cy", "exit 0")
+    _ = simulate(() => edit_as("Cy"))
     expect story() == text_of([headline, two, river]) and stranded() == [bridge]
 
     // The fault may be in the editor, which then exits with an error and so discards the draft.
