@@ -4,8 +4,8 @@ import sim
 import tasks
 import server/scenarios { HostProcess }
 import ./newsroom {
-  Keyboards, Typed, desk, draft, edit_as, in_newsroom, keys, open, story, stranded, type_ahead,
-  yield_turn,
+  Keyboards, Typed, desk, draft, edit_as, in_newsroom, keys, open, story, stranded, suspend_at_each,
+  type_ahead, yield_turn,
 }
 
 with Keyboards = Typed.new()
@@ -120,12 +120,10 @@ test "wherever a session is suspended as the ledger is deleted, it spoils no lat
   in_newsroom(() => {
     _ = hands_over("Ann", "add Old one.; write")
     type_ahead("Bob", "add Old two.; write; exit 0")
-    operation = each(1..=500)
-    (_, paused) = sim.pause_at_file_operation(
-      operation,
-      1h,
+    (_, paused) = suspend_at_each(
+      500,
       () => edit_as("Bob"),
-      _ => {
+      () => {
         if not desk().contains("Bob") { return none }
         remove_ledger()
         saved = story()
@@ -134,7 +132,6 @@ test "wherever a session is suspended as the ledger is deleted, it spoils no lat
       },
     )
 
-    if operation == 500 { expect paused is none }  // So no operation was left out.
     if paused is some(some(saved)) {
       expect story() == saved and draft(turn_of(open("Di"))) == "{saved}\nNew one.\n"
     }

@@ -1,9 +1,8 @@
 // `handover hold`, through the real main.
-import sim
 import server/scenarios { CommandResult, HostProcess, run_command, wait }
 import ./newsroom {
   Keyboards, Typed, desk, draft, edit_as, flood_story, from_turn, in_newsroom, keys, open, story,
-  type_ahead, yield_turn,
+  suspend_at_each, type_ahead, yield_turn,
 }
 
 with Keyboards = Typed.new()
@@ -259,12 +258,10 @@ test "wherever a hold is suspended, it doesn't reach the next holder's turn" wit
   run_as_written()
   with_ann("", scene => {
     scene.ann.signal(:stop)
-    operation = each(1..=80)
-    (late, had_landed) = sim.pause_at_file_operation(
-      operation,
-      1h,
+    (late, had_landed) = suspend_at_each(
+      80,
       () => hold("10m"),
-      _ => {
+      () => {
         is_on_hold = desk().contains("hold")
         _ = ask("Cy", "correction")
         wait(2s)
@@ -272,7 +269,6 @@ test "wherever a hold is suspended, it doesn't reach the next holder's turn" wit
       },
     )
 
-    if operation == 80 { expect had_landed is none }  // So no operation was left out.
     expect late.exit_code == if had_landed == false { 3 } else { 0 }
     if had_landed is not none {
       expect desk().contains("Cy has it") and not desk().contains("hold")
@@ -286,15 +282,11 @@ test "wherever a takeover is suspended, a hold that succeeds meanwhile stops it"
   with_ann("", scene => {
     scene.ann.signal(:stop)
     type_ahead("Bob", "exit 0")
-    operation = each(1..=400)
-    (bob, held) = sim.pause_at_file_operation(
-      operation,
-      1h,
+    (bob, held) = suspend_at_each(
+      400,
       () => edit_as("Bob", "--deadline 1s"),
-      _ => (Clock.monotonic(), hold("5s").exit_code),
+      () => (Clock.monotonic(), hold("5s").exit_code),
     )
-
-    if operation == 400 { expect held is none }
     expect bob.exit_code == 0
     if held is some((began, code)) {
       expect code == if Clock.monotonic() - began >= 5s { 0 } else { 3 }

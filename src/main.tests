@@ -8,7 +8,8 @@ import server/scenarios {
 }
 import ./newsroom {
   Keyboards, Typed, delete_hidden_folder, desk, dismiss, dismissal, draft, draft_file, edit_as,
-  from_turn, in_newsroom, keys, open, story, stranded, type_ahead, yield_turn,
+  from_turn, in_newsroom, keys, kill_at_each, open, story, stranded, suspend_at, suspend_at_each,
+  type_ahead, yield_turn,
 }
 
 with Keyboards = Typed.new()
@@ -369,15 +370,11 @@ test "wherever a save is suspended, it can't overwrite the next holder's" with s
     ann.signal(:stop)
     type_ahead("Bob", "replace Bob's.; write; exit 0")
 
-    operation = each(1..=150)
-    (late, bob) = sim.pause_at_file_operation(
-      operation,
-      1h,
+    (late, bob) = suspend_at_each(
+      150,
       () => run_command(from_turn(1, "save")),
-      _ => edit_as("Bob", "--deadline 1s"),
+      () => edit_as("Bob", "--deadline 1s"),
     )
-
-    if operation == 150 { expect bob is none }  // So no operation was left out.
     if bob is some(takeover) {
       expect takeover.exit_code == 0 and story() == "Bob's.\n"
       expect late.exit_code == 0 or (late.exit_code == 3 and stranded() == ["Ann wrote."])
@@ -389,19 +386,16 @@ test "wherever a session is suspended, it holds nobody up and loses nothing" wit
   set_time_limit(120s)
   in_newsroom(() => {
     for name in ["Ann", "Bob"] { type_ahead(name, "add {name} wrote.; write; exit 0") }
-    operation = each(1..=400)
-    (ann, bob) = sim.pause_at_file_operation(
-      operation,
-      1h,
+    (ann, bob) = suspend_at_each(
+      400,
       () => edit_as("Ann"),
-      _ => {
+      () => {
         began = Clock.monotonic()
         result = edit_as("Bob", "--deadline 1s")
         (result, Clock.monotonic() - began)
       },
     )
 
-    if operation == 400 { expect bob is none }
     if bob is some((result, time)) {
       expect result.exit_code == 0 and time < 3s and story().contains("Bob wrote.")
     }
@@ -458,15 +452,7 @@ test "a save that's killed anywhere doesn't stop the session's next" with scenar
     ann = open("Ann")
     keys("Ann", "add First.; write")
     ann.signal(:stop)
-    save = start_command(from_turn(1, "save"))
-    operation = each(1..=150)
-    (_, killed) = sim.pause_at_file_operation(
-      operation,
-      1h,
-      () => save.wait_for_exit(1m),
-      _ => save.signal(:kill),
-    )
-    if operation == 150 { expect killed is none }
+    _ = kill_at_each(150, from_turn(1, "save"))
 
     ann.signal(:cont)
     keys("Ann", "add Second.; write; exit 0")
@@ -494,12 +480,10 @@ test "wherever a save is suspended, a second save of its turn ends up as the sto
     ann.signal(:stop)
 
     newer = "Lead.\n\nFirst.\n\nSecond.\n"
-    operation = each(1..=150)
-    (first, second) = sim.pause_at_file_operation(
-      operation,
-      1h,
+    (first, second) = suspend_at_each(
+      150,
       () => run_command(from_turn(1, "save")),
-      _ => {
+      () => {
         write_file(draft_file(1), newer)
         save = start_command(from_turn(1, "save"))
         wait(1s)
@@ -507,7 +491,6 @@ test "wherever a save is suspended, a second save of its turn ends up as the sto
       },
     )
 
-    if operation == 150 { expect second is none }
     if second is some(save) {
       expect first.exit_code == 0 and save.wait_for_exit(1m) == 0 and story() == newer
 
@@ -524,12 +507,10 @@ test "wherever a session is suspended, it doesn't take its successor's draft for
   run_as_written()  // Shorter tests give these commands damaged input.
   in_newsroom(() => {
     type_ahead("Ann", "exit 0")
-    operation = each(1..=300)
-    (_, successor) = sim.pause_at_file_operation(
-      operation,
-      1h,
+    (_, successor) = suspend_at_each(
+      300,
       () => edit_as("Ann"),
-      _ => {
+      () => {
         bob = open("Bob", "--deadline 1s")
         wait(2s)
         keys("Bob", "add Bob wrote.; write")
@@ -537,7 +518,6 @@ test "wherever a session is suspended, it doesn't take its successor's draft for
       },
     )
 
-    if operation == 300 { expect successor is none }
     if successor is some(bob) {
       keys("Bob", "exit 1")
       expect bob.exit_code() == 1 and stranded() == ["Bob wrote."] and desk().contains("by Bob")
@@ -552,11 +532,10 @@ test "wherever a request is suspended, a working holder still gets to answer it"
     ann.signal(:stop)  // So that it's Bob's operation that's paused.
     bob = start_command("USER=Bob edit flood.md --deadline 5s")
     operation = each(1..=60)
-    (_, had_arrived) = sim.pause_at_file_operation(
+    (_, had_arrived) = suspend_at(
       operation,
-      1h,
       () => scenarios.wait_for(1m, () => bob.stderr().contains("in line")),
-      _ => {
+      () => {
         ann.signal(:cont)
         wait(10s)
         ann.stderr().contains("Bob wants")
@@ -587,15 +566,7 @@ test "a save that's killed anywhere doesn't stop the draft from being carried" w
     ann = open("Ann")
     keys("Ann", "add First.; write")
     ann.signal(:stop)
-    save = start_command(from_turn(1, "save"))
-    operation = each(1..=150)
-    (_, killed) = sim.pause_at_file_operation(
-      operation,
-      1h,
-      () => save.wait_for_exit(1m),
-      _ => save.signal(:kill),
-    )
-    if operation == 150 { expect killed is none }
+    _ = kill_at_each(150, from_turn(1, "save"))
 
     keys("Ann", "add Second.; write")
     ann.signal(:kill)
@@ -625,8 +596,7 @@ test "wherever in a takeover the editor finishes writing, half a draft isn't car
     wait(1s)
     type_ahead("Bob", "exit 0")
     operation = each(1..=200)
-    (bob, _) =
-      sim.pause_at_file_operation(operation, 1h, () => edit_as("Bob"), _ => keys("Ann", "finish"))
+    (bob, _) = suspend_at(operation, () => edit_as("Bob"), () => keys("Ann", "finish"))
 
     if operation == 200 { expect bob.stderr.contains("only partly written") }
     is_left = bob.stderr.contains("only partly written")
@@ -642,15 +612,8 @@ test "wherever a takeover is suspended, a save meanwhile is built on or refused"
     keys("Ann", "add Ann wrote.; write")
     ann.signal(:kill)
     type_ahead("Bob", "add Bob wrote.; write; exit 0")
-    operation = each(1..=400)
-    (bob, save) = sim.pause_at_file_operation(
-      operation,
-      1h,
-      () => edit_as("Bob"),
-      _ => run_command(from_turn(1, "save")),
-    )
-
-    if operation == 400 { expect save is none }
+    (bob, save) =
+      suspend_at_each(400, () => edit_as("Bob"), () => run_command(from_turn(1, "save")))
     if save is some(late) { expect late.exit_code is 0 | 3 }
     expect bob.exit_code == 0 and story() == "Lead.\n\nAnn wrote.\n\nBob wrote.\n"
   })
@@ -770,19 +733,16 @@ test "wherever a takeover is suspended, it doesn't carry what's written after th
     keys("Ann", "add Scoop.; write")
     ann.signal(:stop)
     type_ahead("Bob", "exit 0")
-    operation = each(1..=400)
-    (_, was_paused) = sim.pause_at_file_operation(
-      operation,
-      1h,
+    (_, was_paused) = suspend_at_each(
+      400,
       () => edit_as("Bob", "--deadline 1s"),
-      _ => if not desk().contains("Ann has it") {
+      () => if not desk().contains("Ann has it") {
         ann.signal(:cont)
         wait(1s)
         keys("Ann", "replace Notes to self.; write")
       },
     )
 
-    if operation == 400 { expect was_paused is none }
     expect draft(2) == "Lead.\n\nScoop.\n"
   })
 }
@@ -816,17 +776,8 @@ test "wherever a dismissal is killed, what's left is shown under its first autho
       keys(name, "add Same.; write; exit 1")
     }
 
-    dismissing = start_command(dismissal("Same."))
-    operation = each(1..=200)
-    (_, killed) = sim.pause_at_file_operation(
-      operation,
-      1h,
-      () => dismissing.wait_for_exit(1m),
-      _ => dismissing.signal(:kill),
-    )
-
-    if operation == 200 { expect killed is none and stranded().is_empty() }
-    expect stranded().is_empty() or desk().contains("by Ann in turn 1")
+    was_killed = kill_at_each(200, dismissal("Same."))
+    expect stranded().is_empty() or (was_killed and desk().contains("by Ann in turn 1"))
   })
 }
 
@@ -836,12 +787,10 @@ test "wherever a refused save is suspended, the desk shows no part of its copy" 
     _ = open("Ann")
     yield_turn(1)
     keys("Ann", "add Late.; write")
-    operation = each(1..=100)
-    (_, paused) = sim.pause_at_file_operation(
-      operation,
-      1h,
+    (_, paused) = suspend_at_each(
+      100,
       () => run_command(from_turn(1, "save")),
-      _ => {
+      () => {
         // A large copy would be only partly written here.
         kept = ".flood.md.handover/turns/1/kept"
         for name in io.list_names("./.flood.md.handover/turns/1/kept")
@@ -852,8 +801,6 @@ test "wherever a refused save is suspended, the desk shows no part of its copy" 
         expect stranded() == ["Late."]
       },
     )
-
-    if operation == 100 { expect paused is none }
   })
 }
 
@@ -898,15 +845,11 @@ test "wherever in a save the editor begins to write, only a whole draft is saved
     ann = open("Ann")
     keys("Ann", "add First.; write; add Second.")
     ann.signal(:stop)
-    operation = each(1..=150)
-    (save, paused) = sim.pause_at_file_operation(
-      operation,
-      1h,
+    (save, paused) = suspend_at_each(
+      150,
       () => run_command(from_turn(1, "save")),
-      _ => keys("Ann", "write_slowly"),
+      () => keys("Ann", "write_slowly"),
     )
-
-    if operation == 150 { expect paused is none }
     expect save.exit_code is 0 | 1
     expect story() == if save.exit_code == 0 { "Lead.\n\nFirst.\n" } else { "Lead.\n" }
   })
@@ -999,20 +942,18 @@ fn every_file() -> List<(Text, Text?)> {
   })
 }
 
-// Suspends a command of Ann's at one file operation, and has the hidden folder deleted meanwhile.
+// Suspends a command of Ann's at each file operation, and has the hidden folder deleted meanwhile.
 // Returns its exit code, or none if it had finished or she hadn't yet asked for the story.
-fn exit_code_after_deletion(command: Str, operation: Int, last_operation: Int) -> Int? {
-  (result, paused) = sim.pause_at_file_operation(
-    operation,
-    1h,
+fn exit_code_after_deletion(command: Str, limit: Int) -> Int? {
+  (result, paused) = suspend_at_each(
+    limit,
     () => run_command(command),
-    _ => {
+    () => {
       if not desk().contains("Ann") { return none }
       some((start_afresh(), every_file()))
     },
   )
 
-  if operation == last_operation { expect paused is none }  // So no operation was left out.
   (sessions, files) = try try paused
   expect every_file() == files
 
@@ -1030,7 +971,7 @@ test "wherever a session is suspended, it changes nothing after a deletion" with
   run_as_written()
   in_newsroom(() => {
     type_ahead("Ann", "add Ann wrote.; write; exit 0")
-    if exit_code_after_deletion("USER=Ann edit flood.md", each(1..=400), 400) is some(code) {
+    if exit_code_after_deletion("USER=Ann edit flood.md", 400) is some(code) {
       expect code == 3 or (code == 0 and story().contains("Ann wrote."))
     }
   })
@@ -1045,7 +986,7 @@ test "wherever a save, a hold or a yield is suspended, it changes nothing after 
     keys("Ann", "add Ann wrote.; write")
     ann.signal(:stop)
     command = each("save", "hold 10m", "yield")
-    if exit_code_after_deletion(from_turn(1, command), each(1..=150), 150) is some(code) {
+    if exit_code_after_deletion(from_turn(1, command), 150) is some(code) {
       expect code == 3 or (code == 0 and command == "save" and story().contains("Ann wrote."))
     }
   })
@@ -1059,9 +1000,7 @@ test "wherever a takeover is suspended, it changes nothing after a deletion" wit
     keys("Bob", "add Bob wrote.; write")
     bob.signal(:kill)
     type_ahead("Ann", "exit 0")
-    if exit_code_after_deletion("USER=Ann edit flood.md", each(1..=400), 400) is some(code) {
-      expect code == 3
-    }
+    if exit_code_after_deletion("USER=Ann edit flood.md", 400) is some(code) { expect code == 3 }
   })
 }
 
@@ -1183,15 +1122,8 @@ test "wherever in a takeover vim replaces its copy, what was typed is carried" w
     ann.signal(:stop)
     type_ahead("Bob", "exit 0")
     commands = each("pause", "write")
-    operation = each(1..=500)
-    (_, paused) = sim.pause_at_file_operation(
-      operation,
-      1h,
-      () => edit_as("Bob", "--deadline 1s"),
-      _ => keys("Ann", commands),
-    )
-
-    if operation == 500 { expect paused is none }
+    (_, paused) =
+      suspend_at_each(500, () => edit_as("Bob", "--deadline 1s"), () => keys("Ann", commands))
     expect draft(2) == "Lead.\n\nScoop.\n" and story() == "Lead.\n"
   })
 }

@@ -1,5 +1,6 @@
 // Helpers for tests that run the real main on a simulated machine.
 import io
+import sim
 import tasks
 import server/scenarios { CommandResult, HostProcess, read_file, run_command, start_command, wait }
 import ./main as handover
@@ -157,3 +158,32 @@ pub fn stranded() -> List<Text> {
 }
 
 pub fn delete_hidden_folder() { io.remove_tree("./.flood.md.handover") }
+
+// Runs `steps`, and suspends whichever process makes that file operation while `meanwhile` runs.
+// Returns both results. The second is none if the steps ended sooner.
+pub fn suspend_at<A, B>(
+  operation: Int,
+  steps: concurrent fn() -> A,
+  meanwhile: concurrent fn() -> B,
+) -> (A, B?) {
+  sim.pause_at_file_operation(operation, 1h, steps, _ => meanwhile())
+}
+
+// Has the test run once for each file operation up to `limit`. The steps have to end before that
+// one, so that none is left out.
+pub fn suspend_at_each<A, B>(
+  limit: Int,
+  steps: concurrent fn() -> A,
+  meanwhile: concurrent fn() -> B,
+) -> (A, B?) {
+  operation = each(1..=limit)
+  results = suspend_at(operation, steps, meanwhile)
+  if operation == limit { expect results.1 is none }
+  results
+}
+
+// Like `suspend_at_each`, but the command is killed there. Returns false if it ended sooner.
+pub fn kill_at_each(limit: Int, command: Str) -> Bool {
+  process = start_command(command)
+  suspend_at_each(limit, () => process.wait_for_exit(1m), () => process.signal(:kill)).1 is not none
+}

@@ -1,8 +1,7 @@
-import sim
 import server/scenarios { HostProcess, power_loss, run_command, start_command, wait, write_file }
 import ./newsroom {
   Keyboards, Typed, desk, dismiss, draft, draft_file, edit_as, flood_story, from_turn, in_newsroom,
-  keys, open, story, stranded, type_ahead, yield_turn,
+  keys, kill_at_each, open, story, stranded, suspend_at_each, type_ahead, yield_turn,
 }
 import ./paragraphs
 
@@ -655,16 +654,7 @@ test "wherever a save is killed, a paragraph that it published can be retracted"
     bob = open("Bob", "--from-saved")
     keys("Bob", "add {arrest}; write")
     bob.signal(:stop)
-    save = start_command(from_turn(2, "save"))
-    operation = each(1..=150)
-    (_, killed) = sim.pause_at_file_operation(
-      operation,
-      1h,
-      () => save.wait_for_exit(1m),
-      _ => save.signal(:kill),
-    )
-
-    if operation == 150 { expect killed is none }
+    _ = kill_at_each(150, from_turn(2, "save"))
     was_published = story().contains(arrest)
     bob.signal(:cont)
     keys("Bob", "exit 1")
@@ -706,19 +696,16 @@ fn stop_at_each_operation(how: Stop) {
   run_as_written()
   in_newsroom(flood_story, () => {
     cy = start_command(set_up_opening())
-    operation = each(1..=450)
-    (_, stopped) = sim.pause_at_file_operation(
-      operation,
-      1h,
+    (_, stopped) = suspend_at_each(
+      450,
       () => cy.wait_for_exit(1h),
-      _ => match how {
+      () => match how {
         :killed => cy.signal(:kill)
         :power_cut => power_loss()
         :suspended => expect_resumed_once()
       },
     )
 
-    if operation == 450 { expect stopped is none }  // So no operation was left out.
     if how is :suspended and stopped is not none {
       expect parked().is_empty() and stranded() == [bridge] and not story().contains(bridge)
     } else {
