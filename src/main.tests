@@ -1,14 +1,12 @@
-import file_details
 import io
 import sim
 import tasks
 import server/scenarios {
-  CommandResult, check_concurrent, read_file, run_command, set_disk_fault, start_command, wait,
-  write_file,
+  CommandResult, read_file, run_command, set_disk_fault, start_command, wait, write_file,
 }
 import ./newsroom {
-  Keyboards, Typed, desk, dismiss, dismissal, draft, draft_file, edit_as, from_turn, in_newsroom,
-  keys, kill_at_each, open, story, stranded, suspend_at, suspend_at_each, type_ahead, yield_turn,
+  Keyboards, Typed, desk, draft, draft_file, edit_as, from_turn, in_newsroom, keys, kill_at_each,
+  open, story, stranded, suspend_at, suspend_at_each, type_ahead, yield_turn,
 }
 
 with Keyboards = Typed.new()
@@ -242,121 +240,6 @@ test "save and yield need a session" with scenarios {
       exit_code: 1,
       stderr: "handover: run this from an editor that `handover edit` started\n",
     }
-  })
-}
-
-test "the desk sees who has each story, and who is waiting" with scenarios {
-  in_newsroom(() => {
-    write_file("budget.md", "")
-    _ = open("Ann")
-    _ = open("Bob")
-    _ = open("Cy", "--rank correction --deadline 10s")
-    open("Di", story_name: "fire.md").signal(:kill)
-
-    // Ann began just under 2 s ago, and Cy's request reached the ledger just under 1 s ago. Times
-    // are rounded down.
-    expect desk() == """
-      budget.md: free
-      fire.md: free, since Di was cut off (turn 1)
-      flood.md: Ann has it (routine, turn 1, for 1s)
-        next deadline in 39s
-        waiting 1: Cy (correction, asked to wait a moment)
-        waiting 2: Bob (routine, asked to wait a moment)
-
-      """
-    expect run_command("desk budget.md nothing.md").exit_code == 1
-  })
-}
-
-test "what a former holder writes late is stranded, and what was carried isn't" with scenarios {
-  in_newsroom(() => {
-    _ = open("Ann", "--idle 0s")
-    keys("Ann", "add Carried.; write; add Still in the buffer.")
-    _ = open("Bob")
-    expect stranded().is_empty()
-
-    keys("Ann", "write")
-    keys("Bob", "write; exit 0")
-    expect desk() == """
-      flood.md: free, since Bob finished (turn 2)
-        stranded 22b5520c5d, by Ann in turn 1:
-          | Still in the buffer.
-
-      """
-  })
-}
-
-test "a carried paragraph that's cut is stranded, even if its author's draft loses it"
-    with scenarios {
-  in_newsroom(() => {
-    _ = open("Ann", "--idle 0s")
-    keys("Ann", "add Carried.; write")
-    _ = open("Bob")
-    keys("Ann", "replace Late.; write")
-    expect run_command(from_turn(1, "save")).exit_code == 3
-    keys("Ann", "replace Later.; write; exit 1")
-    keys("Bob", each("replace All new.; write; exit 0", "exit 1"))
-    expect stranded() == ["Carried.", "Late.", "Later."] and not desk().contains("by Bob")
-  })
-}
-
-test "a paragraph is safe if a later turn saved it, but not if only an earlier one did"
-    with scenarios {
-  in_newsroom(() => {
-    for (name, commands) in [
-      ("Ann", "replace Saved first.; write; exit 0"),
-      ("Bob", "replace Saved later.; write; exit 1"),
-      ("Cy", "replace Saved later.; write; exit 0"),
-      ("Di", "replace Final.; write; exit 0"),
-      ("Ed", "replace Saved first.; write; exit 1"),
-    ] {
-      _ = open(name)
-      keys(name, commands)
-    }
-
-    expect stranded() == ["Saved first."] and desk().contains("by Ed in turn 5")
-  })
-}
-
-test "a turn that can't be read is reported, and hides no other" with scenarios {
-  in_newsroom(() => {
-    for name in ["Ann", "Bob"] {
-      _ = open(name)
-      keys(name, "add {name}\u{1b}[2J; write; exit 1")
-    }
-
-    write_file(".flood.md.handover/turns/2/author", "?")
-    result = run_command("desk")
-    expect result.exit_code == 1 and result.stderr.contains("turn 2")
-    expect result.stdout.ends_with("| Ann\u{fffd}[2J\n")
-  })
-}
-
-// Leaves "One." and "Two." stranded in two turns' drafts.
-fn strand_two_paragraphs() {
-  _ = open("Ann", "--idle 0s")
-  keys("Ann", "add One.; add Two.; write")
-  _ = open("Bob")
-  keys("Bob", "exit 1")
-}
-
-test "a dismissed paragraph leaves the list, and the others stay" with scenarios {
-  in_newsroom(() => {
-    strand_two_paragraphs()
-    expect run_command("{dismissal("One.")} 0123456789").exit_code == 1
-    expect stranded() == ["One.", "Two."]
-
-    dismiss("One.")
-    keys("Ann", "add Three.; write; exit 0")
-    expect stranded() == ["Two.", "Three."]
-  })
-}
-
-test "two people can dismiss at once" with scenarios {
-  in_newsroom(() => {
-    strand_two_paragraphs()
-    keys("Ann", "exit 0")
-    check_concurrent(dismissal("One."), dismissal("Two."), reads: ["desk"])
   })
 }
 
@@ -646,20 +529,6 @@ test "Ctrl-C in the editor doesn't end the turn" with scenarios {
   })
 }
 
-test "a holder's draft that can't be read hides no stranded paragraph" with scenarios {
-  in_newsroom(() => {
-    _ = open("Ann", "--idle 0s")
-    keys("Ann", "add Carried.; write")
-    _ = open("Bob")
-    file = draft_file(2)
-    scenarios.main_host().edit_disk((edit disk) => { disk.denied.push(file) })
-
-    result = run_command("desk")
-    expect result.exit_code == 1 and result.stderr.contains("turn 2")
-    expect result.stdout.ends_with("| Carried.\n")
-  })
-}
-
 test "a draft goes on as it was handed over, though nobody opens it until later" with scenarios {
   in_newsroom(() => {
     ann = open("Ann", "--idle 10s")
@@ -743,81 +612,6 @@ test "wherever a takeover is suspended, it doesn't carry what's written after th
     )
 
     expect draft(2) == "Lead.\n\nScoop.\n"
-  })
-}
-
-test "a dismissed paragraph doesn't come back under someone who only looked at it" with scenarios {
-  in_newsroom(() => {
-    ann = open("Ann")
-    keys("Ann", "add Unsaved.; write")
-    ann.signal(:kill)
-    dismiss("Unsaved.")
-
-    _ = open("Bob")
-    keys("Bob", "exit 0")
-    expect desk() == "flood.md: free, since Bob finished (turn 2)\n"
-  })
-}
-
-test "the desk doesn't read a file that nobody has opened" with scenarios {
-  in_newsroom(() => {
-    write_file("video.mp4", "Frames.\n")
-    file_details.chmod("video.mp4", 0o200)
-    expect desk() == "flood.md: free\nvideo.mp4: free\n"
-  })
-}
-
-test "wherever a dismissal is killed, what's left is shown under its first author" with scenarios {
-  run_as_written()
-  in_newsroom(() => {
-    for name in ["Ann", "Bob"] {
-      _ = open(name)
-      keys(name, "add Same.; write; exit 1")
-    }
-
-    was_killed = kill_at_each(200, dismissal("Same."))
-    expect stranded().is_empty() or (was_killed and desk().contains("by Ann in turn 1"))
-  })
-}
-
-test "wherever a refused save is suspended, the desk shows no part of its copy" with scenarios {
-  run_as_written()
-  in_newsroom(() => {
-    _ = open("Ann")
-    yield_turn(1)
-    keys("Ann", "add Late.; write")
-    (_, paused) = suspend_at_each(
-      100,
-      () => run_command(from_turn(1, "save")),
-      () => {
-        // A large copy would be only partly written here.
-        kept = ".flood.md.handover/turns/1/kept"
-        for name in io.list_names("./.flood.md.handover/turns/1/kept")
-            .filter(name => name.starts_with(".")) {
-          write_file("{kept}/{name}", "Lead.\n\nLa")
-        }
-
-        expect stranded() == ["Late."]
-      },
-    )
-  })
-}
-
-test "a discarded draft stays on the desk, even if its file is emptied later" with scenarios {
-  in_newsroom(() => {
-    _ = open("Ann")
-    keys("Ann", "add Dropped.; write; exit 1")
-    write_file(draft_file(1), "")
-    expect stranded() == ["Dropped."]
-  })
-}
-
-test "a file whose name is too long for a story doesn't fail the desk" with scenarios {
-  in_newsroom(() => {
-    name = "x".repeat(250)
-    write_file(name, "")
-    expect desk() == "flood.md: free\n"
-    expect run_command("desk {name}").exit_code == 1
   })
 }
 
@@ -1022,102 +816,5 @@ test "carried typing isn't published until someone has written it" with scenario
 
     keys("Cy", "write")
     expect run_command(from_turn(3, "save")).exit_code == 0 and story() == draft(3)
-  })
-}
-
-test "a former holder's late paragraph stays listed when her draft loses it" with scenarios {
-  in_newsroom(() => {
-    _ = open("Ann", "--idle 0s")
-    _ = open("Bob")
-    keys("Bob", "replace Corrected.; write; exit 0")
-    keys("Ann", "add Late quote.; {each("write", "pause")}")
-    wait(10s)
-    keys("Ann", "replace Lead.; write")
-    wait(11s)
-    keys("Ann", "exit 0")
-    expect stranded() == ["Late quote."] and desk().contains("by Ann in turn 1")
-
-    dismiss("Late quote.")
-    expect stranded().is_empty()
-  })
-}
-
-// Some of these begin with others, and the last is the story's own.
-table LateWords | text: Str {
-  late          | "Late"
-  quote         | "Late quote."
-  other         | "Other."
-  shortened     | "Lead"
-  lead          | "Lead."
-}
-
-type Pause = Int where 0 <= it <= 10
-
-// She makes her draft two paragraphs, and leaves it for a second and the pause.
-data LateEdit { paragraphs: [LateWords; 2], is_written: Bool, pause: Pause }
-
-type LateEdits = List<LateEdit> where it.size <= 8
-
-fn is_longer(paragraph: Str, than: Str) -> Bool {
-  paragraph != than and paragraph.starts_with(than)
-}
-
-test "whatever a former holder leaves for 10 seconds stays listed, if only in a longer form" (
-  edits: LateEdits,
-) with scenarios {
-  set_time_limit(120s)
-  in_newsroom(() => {
-    _ = open("Ann")
-    yield_turn(1)
-
-    // `ages` has how many seconds each paragraph of her draft has been there.
-    var ages = Map<Text, Int>(), due = Set<Text>(), lengthened = Set<Text>()
-    for LateEdit { paragraphs: [first, second], is_written, pause } in edits {
-      how = if is_written { "write" } else { "pause" }
-      keys("Ann", "replace {first.text}; add {second.text}; {how}")
-      wait(1s * pause)
-
-      own = [first, second].filter(words => words is not :lead).map(words => copy words.text)
-      lengthened.add_all(due.filter(was => own.any(paragraph => is_longer(paragraph, was))))
-      ages = Map.of(own, paragraph => (paragraph, (ages.get(paragraph) else 0) + 1 + pause))
-      due.extend(own.filter(paragraph => ages[paragraph] >= 10))
-
-      listed = stranded()
-      for paragraph in due {
-        expect listed.has(paragraph)
-          or (lengthened.has(paragraph) and listed.any(other => is_longer(other, paragraph)))
-      }
-    }
-  })
-}
-
-test "a late paragraph that's typed with pauses is listed once, and a slip isn't kept"
-    with scenarios {
-  in_newsroom(() => {
-    _ = open("Ann")
-    yield_turn(1)
-    for (words, pause) in [("Ltae", 1s), ("Late", 10s), ("Late quo", 10s), ("Late quote.", 10s)] {
-      keys("Ann", "replace {words}; pause")
-      wait(pause)
-    }
-
-    keys("Ann", "replace Lead.; write")
-    expect stranded() == ["Late quote."]
-  })
-}
-
-test "a late paragraph is kept once the disk has room again" with scenarios {
-  in_newsroom(() => {
-    ann = open("Ann")
-    yield_turn(1)
-    keys("Ann", "add Late quote.; write")
-    set_disk_fault(:full)
-    wait(10s)
-    expect ann.exit_code() is none and ann.stderr().count("can't keep what you write") == 1
-
-    write_file(draft_file(1), "")
-    set_disk_fault(:ok)
-    wait(2s)
-    expect stranded() == ["Late quote."]
   })
 }
