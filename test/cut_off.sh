@@ -12,7 +12,5 @@ kill -KILL $ann
 EDITOR='tail -n 1' "$PROGRAM" edit flood.md --as Bob > opened 2> Bob.log
 test "$(cat opened)" = 'Twelve peo'
 told Bob 'check how it ends'
-
-touch "desk/$(printf %0250d 0)"
 "$PROGRAM" desk > listed
 test "$(grep -v '^ ' listed)" = 'flood.md: free, since Bob finished (turn 2)'

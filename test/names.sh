@@ -4,6 +4,13 @@ set -eu
 . "$(dirname "$0")/helpers"
 export EDITOR='sed -i s/Lead/Edited/'
 
+# A name that's too long hides no other story.
+echo Lead. > desk/flood.md
+"$PROGRAM" edit flood.md --as Bob 2> Bob.log
+touch "desk/$(printf %0250d 0)"
+"$PROGRAM" desk > listed
+test "$(cat listed)" = 'flood.md: free, since Bob finished (turn 1)'
+
 # The limit is in bytes, so the names end in characters of each size, and in a byte that isn't UTF-8.
 for ending in x é € 🌊 "$(printf '\377')"; do
   for size in 20 $(seq 243 247) 255; do
