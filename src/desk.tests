@@ -1,7 +1,9 @@
 // What `handover desk` prints, through the real main.
 import file_details
 import server/scenarios { run_command, write_file }
-import ./newsroom { Keyboards, Typed, desk, draft_file, in_newsroom, keys, open }
+import ./newsroom {
+  Keyboards, Typed, desk, draft, draft_file, flood_story, in_newsroom, keys, open, yield_turn,
+}
 
 with Keyboards = Typed.new()
 
@@ -70,5 +72,31 @@ test "a file whose name is too long for a story doesn't fail the desk" with scen
     write_file(name, "")
     expect desk() == "flood.md: free\n"
     expect run_command("desk {name}").exit_code == 1
+  })
+}
+
+test "named stories are shown in the order given, and a missing one hides no other" with scenarios {
+  in_newsroom(flood_story, () => {
+    for name in ["a.md", "b.md"] { write_file(name, "Lead.\n") }
+    result = run_command("desk b.md nothing.md a.md")
+    expect result.stdout == "b.md: free\na.md: free\n"
+    expect result.exit_code == 1 and result.stderr.contains("nothing.md")
+  })
+}
+
+test "a paragraph's lines share a label, and a tab is only spaces on the desk" with scenarios {
+  in_newsroom(flood_story, () => {
+    roads = "Roads shut:\n\tMill Lane"
+    _ = open("Ann")
+    keys("Ann", "add {roads}; write")
+    yield_turn(1)
+    expect desk().lines()[1..] == [
+      "  stranded {paragraphs.label(roads.bytes)}, by Ann in turn 1:",
+      "    | Roads shut:",
+      "    |     Mill Lane",
+    ]
+
+    _ = open("Cy")
+    expect draft(2) == "{flood_story}\n{roads}\n"
   })
 }

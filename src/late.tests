@@ -1,7 +1,8 @@
 // What a former holder writes or types after a handover, through the real main.
 import server/scenarios { set_disk_fault, wait, write_file }
 import ./newsroom {
-  Keyboards, Typed, desk, dismiss, draft_file, in_newsroom, keys, open, stranded, yield_turn,
+  Keyboards, Typed, desk, dismiss, draft_file, flood_story, in_newsroom, keys, open, stranded,
+  yield_turn,
 }
 
 with Keyboards = Typed.new()
@@ -100,5 +101,21 @@ test "a late paragraph is kept once the disk has room again" with scenarios {
     set_disk_fault(:ok)
     wait(2s)
     expect stranded() == ["Late quote."]
+  })
+}
+
+test "a late paragraph that's reworded is listed in each form, in order" with scenarios {
+  in_newsroom(flood_story, () => {
+    ann = open("Ann")
+    yield_turn(1)
+    for command in ["add The mayor left.", "change left stayed"] {
+      keys("Ann", "{command}; write")
+      wait(10s)
+    }
+
+    write_file(draft_file(1), flood_story)
+    keys("Ann", "exit 0")
+    expect ann.exit_code() == 3 and stranded() == ["The mayor left.", "The mayor stayed."]
+    expect desk().count("by Ann in turn 1") == 2
   })
 }

@@ -533,6 +533,31 @@ test "a further copy that's left out with its change is counted and listed, like
   })
 }
 
+test "the same words are counted and listed once, however often they're left out" with scenarios {
+  in_newsroom(text_of([headline, stars, river]), () => {
+    ann_hands_over(text_of([headline, stars, river, stars, bridge, stars, "Roads are shut."]))
+    _ = open("Bob", "--from-saved --rank correction")
+    keys("Bob", "replace {headline}; add {river}; write; exit 0")
+
+    expect open("Cy").stderr().contains("1 paragraph was left out")
+    expect draft(3) == text_of([headline, river, bridge, "Roads are shut."])
+    expect stranded() == [stars] and desk().contains("by Ann in turn 1")
+  })
+}
+
+test "a byte-order mark makes the desk list a headline, but doesn't mislead a merge"
+    with scenarios {
+  in_newsroom("\u{feff}{flood_story}", () => {
+    ann_hands_over("\u{feff}BREAKING\n\n{flood_story}")
+    expect stranded() == ["\u{feff}BREAKING", headline]
+    _ = bob_corrects()
+
+    expect open("Cy").stderr().contains("0 paragraphs were left out")
+    expect draft(3) == text_of(["\u{feff}BREAKING", headline, two, river])
+    expect stranded().is_empty()
+  })
+}
+
 // With so few paragraphs, they're often repeated, moved, cut and put back.
 type Word = flood | fire | storm | strike
 type Version = List<Word> where 1 <= it.size <= 9

@@ -2,8 +2,8 @@
 import io
 import server/scenarios { check_concurrent, run_command, write_file }
 import ./newsroom {
-  Keyboards, Typed, desk, dismissal, draft_file, from_turn, in_newsroom, keys, kill_at_each, open,
-  stranded, suspend_at_each, yield_turn,
+  Keyboards, Typed, desk, dismissal, draft_file, flood_story, from_turn, in_newsroom, keys,
+  kill_at_each, open, stranded, suspend_at_each, yield_turn,
 }
 
 with Keyboards = Typed.new()
@@ -141,5 +141,13 @@ test "wherever a dismissal is killed, what's left is shown under its first autho
 
     was_killed = kill_at_each(200, dismissal("Same."))
     expect stranded().is_empty() or (was_killed and desk().contains("by Ann in turn 1"))
+  })
+}
+
+test "a story that nobody has opened has nothing to dismiss" with scenarios {
+  in_newsroom(flood_story, () => {
+    result = run_command("dismiss flood.md 0123456789")
+    expect result.stderr.ends_with("has no stranded paragraph 0123456789\n")
+    expect result.exit_code == 1 and not io.exists("./.flood.md.handover")
   })
 }

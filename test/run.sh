@@ -8,6 +8,16 @@ echo 'Rivr rises.' > 'the desk/flood.md'
 EDITOR='sed -i s/Rivr/River/' "$PROGRAM" --desk 'the desk' edit flood.md
 test "$(cat 'the desk/flood.md')" = 'River rises.'
 
+# $VISUAL comes before $EDITOR, unless it's blank.
+toll_with_visual() {
+  echo 'Twelve people were hurt.' > flood.md
+  VISUAL=$1 EDITOR='sed -i s/Twelve/Ten/' "$PROGRAM" edit flood.md
+  test "$(cat flood.md)" = "$2 people were hurt."
+}
+
+toll_with_visual 'sed -i s/Twelve/Two/' Two
+toll_with_visual ' ' Ten
+
 # In a shared folder, the group gets all that it needs for a takeover. The editor's umask stays.
 mkdir -m 2770 shared
 echo Lead. > shared/fire.md
