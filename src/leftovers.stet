@@ -7,7 +7,7 @@ import ./roster { Roster, SessionId, Turn, TurnCount }
 import ./session
 import ./story { Story }
 
-pub fn forget(story: Story, edit ledger: Ledger) {
+pub fn forget_deleted_turns(story: Story, edit ledger: Ledger) {
   // Nothing is forgotten that the ledger knows of.
   claim before Roster.forget_turns(roster, latest) {
     last Roster.knows_of(self: roster, turn: latest) returned false

@@ -32,11 +32,11 @@ claim before Roster.hold(now: time) { last takeover.now returned time }
 claim before Roster.enforce_deadlines(now: time) { last takeover.now returned time }
 
 // A session only loses its turn or its place for being dead if its lock was found to be gone.
-claim before Roster.forget(_, id) { last session.is_alive(id: id) returned false }
+claim before Roster.drop_dead(_, id) { last session.is_alive(id: id) returned false }
 
 // Otherwise a turn is ended by a deadline, or by its own session or that session's editor.
 claim never uses Roster.release except [
-  Roster.forget,
+  Roster.drop_dead,
   Roster.answer,
   wrapper.Wrapper.leave,
   from_editor.yield_story,

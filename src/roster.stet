@@ -58,7 +58,7 @@ fn Request.answer_by(self, holder: Holder) -> Int { max(@filed, holder.since) + 
 
 // When this request would end the holder's turn if there were no hold. A moment counts once, except
 // that a correction may go on asking a routine edit for more.
-fn Request.due(self, holder: Holder) -> Int {
+fn Request.due_without_hold(self, holder: Holder) -> Int {
   // Nobody loses the story before the deadline, counted from the request and from their own start.
   claim result >= @filed + @deadline and result >= holder.since + @deadline
 
@@ -98,24 +98,27 @@ fn Request.held_off_until(self, holder: Holder, is_here: Bool) -> Int {
 }
 
 // When this request ends the holder's turn, if the holder stays as they are `now`.
-pub fn Request.takes_over(self, holder: Holder, now: Millis) -> Int {
+pub fn Request.due(self, holder: Holder, now: Millis) -> Int {
   // A hold never costs its holder any time, and never delays a correction.
-  claim result >= @due(holder)
-  claim if holder.hold is none or @who.rank is :correction { result == @due(holder) }
+  claim result >= @due_without_hold(holder)
+  claim if holder.hold is none or @who.rank is :correction { result == @due_without_hold(holder) }
 
   claim if holder.hold is some(hold) and @who.rank is :routine {
     // Once it has run out, nobody waits for it.
-    result <= max(@due(holder), hold.until)
+    result <= max(@due_without_hold(holder), hold.until)
       and if now < hold.confirmed + 10_000 {
         result >= hold.until
       } else {
         // A holder who has stopped answering keeps it for just the deadline and one moment.
-        result == max(@due(holder), min(hold.until, max(@filed, holder.since) + @deadline + 30_000))
+        result == max(
+          @due_without_hold(holder),
+          min(hold.until, max(@filed, holder.since) + @deadline + 30_000),
+        )
       }
   }
 
   is_here = holder.hold is some(hold) and now < hold.confirmed + confirmation_lasts
-  max(@due(holder), @held_off_until(holder, is_here))
+  max(@due_without_hold(holder), @held_off_until(holder, is_here))
 }
 
 // How a turn ended. `told` follows the holder's name in a message.
@@ -174,15 +177,15 @@ pub type Roster {
       }
     }
   }
-  // Until it's served or forgotten, a request keeps its ticket and its deadline.
-  claim every method except [forget] {
+  // Until it's served or its session dies, a request keeps its ticket and its deadline.
+  claim every method except [drop_dead] {
     every was in old @queue {
       @queue.any(request => is_same_request(request, was))
         or (not is_same_turn(@seat, old @seat) and @seat is :held(holder) and holder.who == was.who)
     }
   }
   // A moment is never taken back from the holder who asked for it.
-  claim every method except [grant, forget] {
+  claim every method except [grant, drop_dead] {
     every was in old @queue {
       if was.moment_asked is some(asked) {
         any request in @queue {
@@ -397,7 +400,7 @@ pub fn Roster.release(edit self, session: SessionId, ending: Ending) {
 }
 
 // Removes a session whose process has ended, whether it was holding the story or waiting for it.
-pub fn Roster.forget(edit self, session: SessionId) {
+pub fn Roster.drop_dead(edit self, session: SessionId) {
   claim @queue == (old @queue).filter(request => request.who.session != session)
 
   @release(session, :vanished)
@@ -477,7 +480,8 @@ fn Roster.ask_for_moment(edit self, session: SessionId, now: Millis) {
 // A moment that can be renewed is renewed when it's half spent, and not on every look.
 fn needs_answer(request: Request, holder: Holder, now: Millis) -> Bool {
   request.moment_asked is none
-    or (holder.who.rank.outranks(request.who.rank) and request.due(holder) - now < moment / 2)
+    or (holder.who.rank.outranks(request.who.rank)
+      and request.due_without_hold(holder) - now < moment / 2)
 }
 
 // The answer of a holder's wrapper to those who are waiting. `is_here` says whether its user is.
@@ -509,7 +513,7 @@ pub fn Roster.answer(edit self, session: SessionId, is_here: Bool, now: Millis) 
       request.moment_asked is not none
         and (holder.who.rank is :routine
           or request.who.rank is :correction
-          or request.due(holder) >= now + 15_000)
+          or request.due_without_hold(holder) >= now + 15_000)
     }
   }
 
@@ -543,7 +547,7 @@ spec fn waits_for_absent(request: Request, holder: Holder, now: Int) -> Bool {
 // can end it, though the story then goes to the first in line.
 pub fn Roster.due(self, now: Millis) -> Int? {
   :held(holder) = @seat else return none
-  @queue.map(request => request.takes_over(holder, now)).min()
+  @queue.map(request => request.due(holder, now)).min()
 }
 
 // Supersedes a holder whose time has run out.
@@ -554,12 +558,11 @@ pub fn Roster.enforce_deadlines(edit self, now: Millis) {
 
   claim @queue == old @queue
   claim @seat
-    == if old @seat is :held(holder)
-        and @queue.any(request => request.takes_over(holder, now) <= now) {
-          :released(holder, :superseded)
-        } else {
-          old @seat
-        }
+    == if old @seat is :held(holder) and @queue.any(request => request.due(holder, now) <= now) {
+      :released(holder, :superseded)
+    } else {
+      old @seat
+    }
 
   if @seat is :held(holder) and @due(now) is some(due) and due <= now {
     @seat = :released(holder, :superseded)

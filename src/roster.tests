@@ -42,8 +42,8 @@ test "a session that has ended loses its turn or its place" {
   var roster = Roster.new()
   for number in 1..=3 { roster.file_request(colleague(number, :routine), 1000, 0) }
   roster.grant(0)
-  roster.forget("2")
-  roster.forget("1")
+  roster.drop_dead("2")
+  roster.drop_dead("1")
   expect roster.seat is :released(_, :vanished)
   expect roster.serve_all().map(holder => holder.who.session) == ["3"]
 }
@@ -108,14 +108,14 @@ test "the draft to carry outlasts a turn that never opened one, and a late disca
   roster.enforce_deadlines(15_000)
   roster.grant(15_000)
   roster.release("1", :discarded)
-  roster.forget("2")
+  roster.drop_dead("2")
   roster.mark_opened("2")
   expect roster.last_turn() == 2 and roster.draft_to_carry == 1
 }
 
 test "a request that's withdrawn takes its deadline with it" {
   var roster = contested(:routine, :correction)
-  roster.forget("2")
+  roster.drop_dead("2")
   roster.enforce_deadlines(1_000_000)
   expect roster.seat is :held(_)
 }

@@ -20,17 +20,17 @@ pub fn now() -> Millis {
 pub fn living_roster(story: Story) -> Roster {
   var roster = copy Ledger.load(story).roster
   for id in roster.sessions() {
-    if not session.is_alive(story, id) { roster.forget(id) }
+    if not session.is_alive(story, id) { roster.drop_dead(id) }
   }
 
   roster
 }
 
-pub fn forget_dead(story: Story, edit roster: Roster) {
+pub fn drop_dead_sessions(story: Story, edit roster: Roster) {
   for id in roster.sessions() {
     if not session.is_alive(story, id) {
       _ = session.fence(story, id)  // This only tidies up. A holder is fenced before the grant.
-      roster.forget(id)
+      roster.drop_dead(id)
     }
   }
 }
@@ -39,7 +39,7 @@ pub fn forget_dead(story: Story, edit roster: Roster) {
 // a holder who asks for a moment just in time isn't left with a story that it can't save.
 pub fn advance(story: Story, edit ledger: Ledger) {
   ledger.change(story, (edit roster) => {
-    forget_dead(story, edit roster)
+    drop_dead_sessions(story, edit roster)
     roster.start_deadlines(now())
     roster.enforce_deadlines(now())
   })

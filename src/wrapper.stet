@@ -89,11 +89,11 @@ fn Wrapper.missed_turn(self) -> Outcome {
 // Returns none if the turn was over before this process saw it.
 fn Wrapper.wait_for_turn(edit self) -> Holder? {
   claim if succeeds and result is some(holder) { holder.who.session == @session.id }
-  claim before Roster.file_request { leftovers.forget returned _ }
+  claim before Roster.file_request { leftovers.forget_deleted_turns returned _ }
 
   who = Colleague { session: @session.id, name: @options.name, rank: @options.rank }
   deadline = @options.deadline
-  leftovers.forget(@story, edit @ledger)
+  leftovers.forget_deleted_turns(@story, edit @ledger)
   @ledger.change(@story, (edit roster) => roster.file_request(who, deadline, takeover.now()))
 
   var last_status = "", last_hold_end: Millis? = none
@@ -280,7 +280,7 @@ fn Wrapper.answer_requests(edit self, draft: Draft, running: Editor) {
   if not @ledger.roster.queue.is_empty() {
     is_here = presence.was_active_within(@options.idle, draft)
     @ledger.change(@story, (edit roster) => {
-      takeover.forget_dead(@story, edit roster)
+      takeover.drop_dead_sessions(@story, edit roster)
       roster.start_deadlines(takeover.now())
       roster.answer(id, is_here, takeover.now())
     })
@@ -302,7 +302,7 @@ fn describe(request: Request, holder: Holder, story: Story) -> Text {
   asks = "{request.who.name} wants {story.name} ({request.who.rank.name})"
   if holder.who.rank.outranks(request.who.rank) { return "{asks}, and waits while you work" }
   now = takeover.now()
-  time_left = seconds(request.takes_over(holder, now) - now)
+  time_left = seconds(request.due(holder, now) - now)
   "{asks}, and takes it within {time_left}. Write your draft, or finish"
 }
 
