@@ -2,9 +2,8 @@
 // paragraphs go by their words, and these words have been published.
 import json { Json }
 import ./draft { Draft, Parcel }
-import ./layout { paragraphs_of }
 import ./merge { Later, also_added, further_copies }
-import ./paragraphs { Paragraph, without }
+import ./paragraphs { Paragraph, split_skipping_bom, without }
 import ./published { follow }
 import ./roster { Parked, Roster, Turn }
 import ./story { Story, damaged }
@@ -13,12 +12,12 @@ import ./tally { Tally, repeated }
 // Returns those that haven't been published, that the `present` text hadn't added too, and that the
 // `merged` one didn't gain.
 pub fn not_merged(stored: Parcel, later: Later, present: [u8], merged: [u8]) -> List<Paragraph> {
-  (base, drafted) = (paragraphs_of(stored.base), paragraphs_of(stored.text))
+  (base, drafted) = (split_skipping_bom(stored.base), split_skipping_bom(stored.text))
   places = further_copies(base, drafted)
   if places.is_empty() { return [] }
-  before = paragraphs_of(present)
+  before = split_skipping_bom(present)
   added = later.published.union(Set.of(also_added(places, base, drafted, before)))
-  var gained = Tally.beyond(before, paragraphs_of(merged))
+  var gained = Tally.beyond(before, split_skipping_bom(merged))
   repeated(base + added.map(at => drafted[at]), drafted)
     .filter(paragraph => not gained.use_one(paragraph))
 }
@@ -54,7 +53,7 @@ pub fn left_out_by(story: Story, turn: Turn, last_turn: Int, current: [u8]) -> L
 
 // A copy counts as published by a version that has more of them than the one before.
 fn not_added_by(version: [u8], waiting: [LeftOut]) -> List<LeftOut> {
-  has = Tally.of(paragraphs_of(version))
+  has = Tally.of(split_skipping_bom(version))
   waiting
     .filter(left => has.count(left.paragraph) <= left.in_story)
     .map(left => LeftOut { ..left, in_story: has.count(left.paragraph) })
@@ -68,11 +67,11 @@ pub fn without_a_place(
   current: [u8],
 ) -> List<Paragraph> {
   stored = Draft.open(story, parked.turn)?.parked_by(parked.by) else return []
-  drafted = paragraphs_of(stored.text)
-  words = further_copies(paragraphs_of(stored.base), drafted).map(at => drafted[at])
-  if words.is_empty() or without(words, paragraphs_of(current)).is_empty() { return [] }
+  drafted = split_skipping_bom(stored.text)
+  words = further_copies(split_skipping_bom(stored.base), drafted).map(at => drafted[at])
+  if words.is_empty() or without(words, split_skipping_bom(current)).is_empty() { return [] }
   later = follow(story, stored, parked.turn + 1, roster.last_turn(), current) catch _ { Later {} }
-  without(not_merged(stored, later, current, current), paragraphs_of(current))
+  without(not_merged(stored, later, current, current), split_skipping_bom(current))
 }
 
 // Sorts further copies that the draft from `turn` has by the turn that wrote them. If that can't be
@@ -98,7 +97,7 @@ pub fn by_writer(
 
 fn written_in(story: Story, turn: Turn, current: [u8]) -> List<Paragraph> {
   draft = Draft.open(story, turn) else return []
-  base = paragraphs_of(draft.base(current))
-  copies = draft.versions().flat_map(text => repeated(base, paragraphs_of(text)))
+  base = split_skipping_bom(draft.base(current))
+  copies = draft.versions().flat_map(text => repeated(base, split_skipping_bom(text)))
   without(copies, draft.carried_copies())
 }

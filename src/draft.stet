@@ -31,9 +31,8 @@ import json { Json }
 import sha256
 import system { FileTime }
 import tasks
-import ./layout { paragraphs_of }
 import ./ledger { Ledger }
-import ./paragraphs { Paragraph, is_blank, split }
+import ./paragraphs { Paragraph, is_blank, split_keeping_bom, split_skipping_bom, without }
 import ./permissions
 import ./roster { Colleague, Holder, Roster, SessionId, Turn }
 import ./session
@@ -75,12 +74,23 @@ pub fn Draft.create(story: Story, holder: Holder, base: [u8], text: [u8]) {
   story.turns.make_folders(draft.editor_folder(), mode: mode)
   draft.write("base", base)
   story.turns.save(draft.file(), text)
-
-  carried = paragraphs.without(split(text), split(base))
-  if not carried.is_empty() { draft.write("carried", carried.join("\n\n")) }
-  copies = if text == base { [] } else { repeated(paragraphs_of(base), paragraphs_of(text)) }
-  if not copies.is_empty() { draft.write("carried-copies", copies.join("\n\n")) }
+  if text != base { draft.record_carried(base, text) }
   draft.write("author", json.encode(draft.author))
+}
+
+// Records which of the text's paragraphs an earlier turn wrote. Each list is split in the same way
+// as the paragraphs that it will be compared with (see paragraphs.stet).
+fn Draft.record_carried(self, base: [u8], text: [u8]) {
+  new = without(split_keeping_bom(text), split_keeping_bom(base))
+  if not new.is_empty() { @write("carried", new.join("\n\n")) }
+  copies = repeated(split_skipping_bom(base), split_skipping_bom(text))
+  if not copies.is_empty() { @write("carried-copies", copies.join("\n\n")) }
+}
+
+pub fn Draft.carried(self) -> List<Paragraph> { split_keeping_bom(@read("carried") else []) }
+
+pub fn Draft.carried_copies(self) -> List<Paragraph> {
+  split_keeping_bom(@read("carried-copies") else [])
 }
 
 pub fn Draft.mark_opened(self) { @write("opened", []) }
@@ -126,10 +136,6 @@ pub fn Draft.create_inbox(self) -> io.File {
 pub fn Draft.printed_from_desk(self) -> Text { @story.path("turns/{@path("printed")}") }
 
 pub fn Draft.mark_printed(self) { @write("printed", codec.hex(Random.bytes(16))) }
-
-pub fn Draft.carried(self) -> List<Paragraph> { split(@read("carried") else []) }
-
-pub fn Draft.carried_copies(self) -> List<Paragraph> { split(@read("carried-copies") else []) }
 
 pub fn Draft.left_out(self) -> List<u8>? { @read("left-out") }
 

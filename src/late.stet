@@ -1,6 +1,6 @@
 // Keeps what a former holder writes or types, since her editor may lose it again, as at vim's :e!.
 import ./draft { Draft }
-import ./paragraphs { Paragraph, split, without }
+import ./paragraphs { Paragraph, split_keeping_bom, without }
 import ./roster { Millis }
 
 const look_every: Millis = 1000
@@ -21,7 +21,7 @@ pub type Late {
 
 // `current` is the story's text.
 pub fn Late.new(draft: Draft, current: [u8]) -> Late {
-  Late { given: split(draft.base(current)) + draft.carried() }
+  Late { given: split_keeping_bom(draft.base(current)) + draft.carried() }
 }
 
 pub fn Late.watch(edit self, draft: Draft, now: Millis) {
@@ -30,7 +30,7 @@ pub fn Late.watch(edit self, draft: Draft, now: Millis) {
 
   texts = draft.present_texts()
   if texts != @texts {
-    @see(without(texts.flat_map(text => split(text)), @given), now)
+    @see(without(texts.flat_map(text => split_keeping_bom(text)), @given), now)
     @texts = texts
   }
 

@@ -1,20 +1,13 @@
 // Takes paragraphs out of a text and puts in another text's, leaving the other bytes as they are.
-import ./paragraphs { Paragraph, split }
-
-const byte_order_mark = "\u{feff}"
+import ./paragraphs { after_bom }
 
 // `lines` has each paragraph's own bytes, with its last line ending. `gaps` has the blank lines
-// before each, and then those after the last. A byte-order mark belongs to the text, and not to
-// whichever paragraph comes first.
-pub type Layout {
-  pub readonly paragraphs: List<Paragraph>,
-  mark: [u8],
-  lines: List<[u8]>,
-  gaps: List<[u8]>,
-}
+// before each, and then those after the last. A byte-order mark belongs to the text, so the
+// paragraphs are those of `split_skipping_bom`.
+pub type Layout { mark: [u8], lines: List<[u8]>, gaps: List<[u8]> }
 
 pub fn Layout.of(whole: [u8]) -> Layout {
-  text = whole.strip_prefix(byte_order_mark) else whole
+  text = after_bom(whole)
   var lines = List<[u8]>(), gaps = List<[u8]>(), start = 0, at = 0
   while at < text.size {
     end = min(at + text[at..].find_or_end('\n') + 1, text.size)
@@ -33,10 +26,8 @@ pub fn Layout.of(whole: [u8]) -> Layout {
   }
 
   gaps.push(text[start..])
-  Layout { paragraphs: split(text), mark: whole[..whole.size - text.size], lines, gaps }
+  Layout { mark: whole[..whole.size - text.size], lines, gaps }
 }
-
-pub fn paragraphs_of(text: [u8]) -> List<Paragraph> { Layout.of(text).paragraphs }
 
 // The other text's paragraph number `source` goes before this one's number `before`.
 pub data Addition { source: Int, before: Int }

@@ -1,3 +1,7 @@
+import ./paragraphs { split_keeping_bom }
+
+const byte_order_mark = "\u{feff}"
+
 // `added` has the place in `text` for each of the other text's paragraphs.
 fn edited(text: Str, removed: [Int], other: Str = "", added: [Int] = []) -> Text {
   plan = Plan {
@@ -28,9 +32,9 @@ test "a text that nothing is done to keeps every byte" (bits: List<Bit>) {
 
 test "an added paragraph never runs into another" (bits: List<Bit>, more: List<Bit>, at: u8) {
   (text, other) = (text_of(bits).replace(byte_order_mark, ""), "b{text_of(more)}")
-  (had, added) = (split(text.bytes), split(other.bytes))
+  (had, added) = (split_keeping_bom(text.bytes), split_keeping_bom(other.bytes))
   before = Int(at) % (had.size + 1)
-  expect split(edited(text, [], other, List.filled(added.size, before)).bytes)
+  expect split_keeping_bom(edited(text, [], other, List.filled(added.size, before)).bytes)
     == had[..before] + added + had[before..]
 }
 

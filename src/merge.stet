@@ -5,7 +5,7 @@
 // paragraph that the draft adds, and whose words it has elsewhere too.
 import diff
 import ./layout { Addition, Layout, Plan }
-import ./paragraphs { Paragraph }
+import ./paragraphs { Paragraph, split_skipping_bom }
 import ./tally { Tally }
 
 // What the turns after a draft's have done with its changes, where the words alone don't tell.
@@ -60,9 +60,14 @@ pub fn merge(
   claim if present == base and retracted.is_empty() and later.is_empty() { result == draft }
 
   if present == base and retracted.is_empty() and later.is_empty() { return copy draft }
-  (drafted, target) = (Layout.of(draft), Layout.of(present))
-  chosen = plan(Layout.of(base).paragraphs, drafted.paragraphs, target.paragraphs, retracted, later)
-  target.apply(chosen, drafted)
+  chosen = plan(
+    split_skipping_bom(base),
+    split_skipping_bom(draft),
+    split_skipping_bom(present),
+    retracted,
+    later,
+  )
+  Layout.of(present).apply(chosen, Layout.of(draft))
 }
 
 // A run of neighbouring paragraphs: base[from..to] became text[new_from..new_to].

@@ -1,7 +1,7 @@
 // Each character is a paragraph.
 fn text_of(letters: Str) -> Text { letters.char_list().map(letter => "{letter}\n").join("\n") }
 
-fn split_of(letters: Str) -> List<Paragraph> { layout.paragraphs_of(text_of(letters).bytes) }
+fn split_of(letters: Str) -> List<Paragraph> { split_skipping_bom(text_of(letters).bytes) }
 
 // `between` is the story as a turn left it, before the present text.
 fn merged(base: Str, draft: Str, present: Str, retracted: Str = "", between: Str? = none) -> Text {

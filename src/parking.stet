@@ -5,9 +5,8 @@
 import ./carry { Carried }
 import ./copies { LeftOut }
 import ./draft { Caveat, Draft, Parcel }
-import ./layout { paragraphs_of }
 import ./merge { merge }
-import ./paragraphs { Paragraph }
+import ./paragraphs { Paragraph, split_skipping_bom }
 import ./published { Published, check_none_deleted, follow, settle_before }
 import ./roster { Parked, Roster, Turn }
 import ./story { Story }
@@ -140,7 +139,7 @@ pub fn resume(story: Story, roster: Roster, take carried: Carried, current: [u8]
       continue
     }
 
-    new = paragraphs.without(paragraphs_of(stored.text), paragraphs_of(stored.base))
+    new = paragraphs.without(split_skipping_bom(stored.text), split_skipping_bom(stored.base))
     present = copy opening.text_or(current)
     retracted = published.retracted(new, current, present)
     merged = merge(stored.base, stored.text, present, retracted, later)
@@ -164,8 +163,9 @@ pub fn resume(story: Story, roster: Roster, take carried: Carried, current: [u8]
   }
 
   if not opening.resumes.is_empty() {
-    var left_out = Set.of(paragraphs.without(added.keys(), paragraphs_of(opening.text_or(current))))
-    in_story = Tally.of(paragraphs_of(current))
+    var left_out =
+      Set.of(paragraphs.without(added.keys(), split_skipping_bom(opening.text_or(current))))
+    in_story = Tally.of(split_skipping_bom(current))
     for (turn, paragraph) in lost {
       left_out.add(paragraph)
       opening.left_out.push(LeftOut { turn, paragraph, in_story: in_story.count(paragraph) })

@@ -1,9 +1,8 @@
 // Finds what the later turns have done with the paragraphs that a parked draft adds and removes.
 import error
 import ./draft { Draft, Parcel }
-import ./layout { paragraphs_of }
 import ./merge { Edits, Later }
-import ./paragraphs { Paragraph, without }
+import ./paragraphs { Paragraph, split_skipping_bom, without }
 import ./roster { Parked, Roster, Turn }
 import ./story { Story }
 
@@ -54,7 +53,7 @@ pub fn check_none_deleted(story: Story, roster: Roster, parked: Parked) {
 // A turn in which no editor was started left the story as the one before it did.
 fn left_by(story: Story, turn: Turn, current: [u8]) -> List<Paragraph> {
   draft = Draft.open(story, turn) else return []
-  paragraphs_of(draft.base(current))
+  split_skipping_bom(draft.base(current))
 }
 
 // Returns those of a draft's `added` paragraphs that were published, and that the story or the
@@ -69,23 +68,24 @@ pub fn Published.retracted(
     result.has(paragraph)
       == (added.has(paragraph)
         and @paragraphs.has(paragraph)
-        and not (paragraphs_of(current).has(paragraph) and paragraphs_of(present).has(paragraph)))
+        and not (split_skipping_bom(current).has(paragraph)
+          and split_skipping_bom(present).has(paragraph)))
   }
 
   found = added.filter(paragraph => @paragraphs.has(paragraph))
   if found.is_empty() { return Set() }
-  Set.of(without(found, paragraphs_of(current)) + without(found, paragraphs_of(present)))
+  Set.of(without(found, split_skipping_bom(current)) + without(found, split_skipping_bom(present)))
 }
 
 // Compares a parked draft with the story as each turn from `first` to `last` left it.
 pub fn follow(story: Story, stored: Parcel, first: Int, last: Int, current: [u8]) -> Later {
-  edits = Edits.of(paragraphs_of(stored.base), paragraphs_of(stored.text))
+  edits = Edits.of(split_skipping_bom(stored.base), split_skipping_bom(stored.text))
   var later = Later {}, seen = copy stored.base
   if edits.is_empty() { return later }
   for turn in first..=last {
     version = Draft.open(story, turn)?.base(current) else continue
     if version == seen { continue }
-    later.add(edits, paragraphs_of(version))
+    later.add(edits, split_skipping_bom(version))
     seen = version
   }
 

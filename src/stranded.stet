@@ -4,9 +4,9 @@ import error
 import io
 import ./copies
 import ./draft { Draft }
-import ./layout { paragraphs_of }
-import ./paragraphs { Paragraph, Sieve, split }
+import ./paragraphs { Paragraph, split_keeping_bom, split_skipping_bom }
 import ./roster { Roster, Turn }
+import ./sieve
 import ./story { Story }
 import ./tally { Tally }
 
@@ -92,7 +92,8 @@ fn find_by_words(story: Story, roster: Roster, current: [u8]) -> Findings {
   // What was written is listed exactly if it never reached the story, and hasn't been dismissed.
   claim if succeeds { lists_the_stranded(result.found, current) }
 
-  var sieve = Sieve.new(split(current), split(holders_draft(story, roster)))
+  var sieve =
+    sieve.Sieve.new(split_keeping_bom(current), split_keeping_bom(holders_draft(story, roster)))
   var found = List<Stranded>(), problems = List<Text>()
   for turn in reverse roster.first_turn()..roster.last_turn() + 1 {
     invariant every read_work(_, later, _) returned _ { later >= turn }
@@ -133,8 +134,8 @@ spec fn is_unreviewed(stranded: Stranded) -> Bool {
 
 // It's in the story or the holder's draft, or was in the story as that turn or a later one left it.
 spec fn is_safe(paragraph: Paragraph, turn: Int, current: [u8]) -> Bool {
-  split(current).has(paragraph)
-    or (any holders_draft returned text { split(text).has(paragraph) })
+  split_keeping_bom(current).has(paragraph)
+    or (any holders_draft returned text { split_keeping_bom(text).has(paragraph) })
     or (any read_work(_, later, _) returned some(work) {
       later >= turn and work.base.has(paragraph)
     })
@@ -151,18 +152,19 @@ fn holders_additions(story: Story, roster: Roster, current: [u8]) -> List<Paragr
   holder = roster.holder() else return []
   texts = (Draft.open(story, holder.turn)?.present_texts() else []) catch _ { [] }
   texts.flat_map(text => {
-    var unmatched = Tally.of(paragraphs_of(current))
-    paragraphs_of(text).filter(paragraph => not unmatched.use_one(paragraph))
+    var unmatched = Tally.of(split_skipping_bom(current))
+    split_skipping_bom(text).filter(paragraph => not unmatched.use_one(paragraph))
   })
 }
 
 // Returns none if no editor was started in that turn.
 fn read_work(story: Story, turn: Turn, current: [u8]) -> Work? {
   draft = try Draft.open(story, turn)
-  written = paragraphs.without(draft.versions().flat_map(text => split(text)), draft.carried())
+  written =
+    paragraphs.without(draft.versions().flat_map(text => split_keeping_bom(text)), draft.carried())
   Work {
     author: draft.owner().name,
-    base: split(draft.base(current)),
+    base: split_keeping_bom(draft.base(current)),
     written,
     reviewed: draft.reviewed(),
   }
