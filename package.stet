@@ -7,4 +7,4 @@ limits src/main.stet
   may run sh -c *
   only src/editor may use exec.any_program, exec.any_env
   only src/permissions may use ProcessControl
-  only src/draft may use src/session.publish
+  only src/saving may use src/session.publish

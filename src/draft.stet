@@ -31,15 +31,14 @@ import json { Json }
 import sha256
 import system { FileTime }
 import tasks
-import ./ledger { Ledger }
 import ./paragraphs { Paragraph, is_blank, split_keeping_bom, split_skipping_bom, without }
 import ./permissions
-import ./roster { Colleague, Holder, Roster, SessionId, Turn }
+import ./roster { Colleague, Holder, SessionId, Turn }
 import ./session
 import ./story { Story, damaged, read_if_there }
 import ./tally { repeated }
 
-pub type Draft { story: read Story, pub readonly turn: Turn, author: Author }
+pub type Draft { pub readonly story: read Story, pub readonly turn: Turn, author: Author }
 
 // An earlier build called the editor's folder just `draft`, and didn't tell the editor its session.
 data Author { who: Colleague, has_own_folder: Bool = false }
@@ -101,11 +100,11 @@ pub fn was_opened(story: Story, turn: Int) -> Bool {
 }
 
 // Paths are from the story's `turns` folder.
-fn Draft.path(self, below: Str) -> Text { "{@turn}/{below}" }
+pub fn Draft.path(self, below: Str) -> Text { "{@turn}/{below}" }
 
 fn Draft.read(self, below: Str) -> List<u8>? { read_if_there(@story.turns, @path(below)) }
 
-fn Draft.write(self, below: Str, text: [u8]) { @story.turns.save(@path(below), text) }
+pub fn Draft.write(self, below: Str, text: [u8]) { @story.turns.save(@path(below), text) }
 
 pub fn Draft.owner(self) -> read Colleague { @author.who }
 
@@ -212,11 +211,11 @@ pub fn Draft.text_to_carry(self) -> List<u8>? {
 fn Draft.sealed_text(self) -> List<u8>? { @read("sealed") }
 
 // `is_being_written` is none for another user's draft, since Linux only tells a file's owner.
-data Look { text: List<u8>, is_being_written: Bool? }
+pub data Look { text: List<u8>, is_being_written: Bool? }
 
 // Reads the file, and gives the editor half a second to finish writing it. One that's blank may
 // have just been truncated.
-fn Draft.look(self) -> Look {
+pub fn Draft.look(self) -> Look {
   claim if succeeds and result.is_being_written != true {
     last io.Folder.is_open_for_writing returned result.is_being_written
   }
@@ -338,7 +337,7 @@ pub fn Draft.is_marked(self, caveat: Caveat, text: [u8]) -> Bool {
 }
 
 // Whether this is someone else's typing, which was carried here and hasn't been written since.
-fn Draft.is_only_typed(self, text: [u8]) -> Bool {
+pub fn Draft.is_only_typed(self, text: [u8]) -> Bool {
   @marked_at(:unwritten, text) is some(marked) and @stat() is some(file) and file.modified <= marked
 }
 
@@ -348,7 +347,7 @@ fn Draft.is_unwritten_since_resumed(self) -> Bool {
     and file.modified <= marks.modified
 }
 
-fn Draft.is_only_resumed(self, text: [u8]) -> Bool {
+pub fn Draft.is_only_resumed(self, text: [u8]) -> Bool {
   @is_unwritten_since_resumed() and @is_marked(:resumed, text)
 }
 
@@ -386,81 +385,11 @@ fn Draft.read_all(self, folder: Str) -> List<List<u8>> {
 }
 
 // A save that was stopped just after it replaced the story hasn't updated `base` yet.
-fn Draft.has_unrecorded_save(self, current: [u8]) -> Bool {
+pub fn Draft.has_unrecorded_save(self, current: [u8]) -> Bool {
   @read("saving") is some(saving) and saving == current
-}
-
-fn Draft.record_save(self) { @story.turns.rename(@path("saving"), @path("base")) }
-
-// Records such a save from a later turn, before the story changes and there's no telling that it
-// was made. `saving` stays, since a save that's only suspended will still rename it.
-pub fn Draft.settle_save(self, current: [u8]) {
-  if @has_unrecorded_save(current) { @write("base", current) }
 }
 
 // Returns the version of the story that this draft grew from. `current` is the story's text now.
 pub fn Draft.base(self, current: [u8]) -> List<u8> {
   if @has_unrecorded_save(current) { copy current } else { @story.turns.read(@path("base")) }
-}
-
-// `story_changed` means that something other than handover has changed the story.
-pub type SaveResult =
-  | saved
-  | unchanged
-  | turn_over
-  | story_changed
-  | being_written
-  | blank
-  | only_typed
-  | only_resumed
-
-// Saves the draft as the story. If it never can be saved, a copy is kept for review.
-pub fn Draft.save(self, edit ledger: Ledger) -> SaveResult {
-  // The lock comes before the draft is read, or an older text could be saved over a newer one.
-  claim before io.Folder.read { io.Folder.lock(shared: false) returned _ }
-
-  // A draft that's refused for good has been kept.
-  claim if succeeds and result is :turn_over | :story_changed {
-    after Draft.try_to_publish(_, refused, _, _) returned _ {
-      Draft.keep(text: refused.text) returned _
-    }
-  }
-
-  // Only this turn's own saves wait for this lock.
-  lock = @story.turns.subfolder("{@turn}").lock()
-  look = @look()
-  outcome = @try_to_publish(look, edit ledger, lock)
-  if outcome is :turn_over | :story_changed { @keep(look.text) }
-  outcome
-}
-
-// It borrows the turn's lock, so that the lock can't have been let go.
-fn Draft.try_to_publish(self, look: Look, edit ledger: Ledger, _lock: io.Lock) -> SaveResult {
-  // A turn saves through its own session's folder, which is the one that a takeover fences.
-  claim before session.publish(_, id, _) { Roster.session_with(turn: @turn) returned some(id) }
-  claim if succeeds {
-    (result is :saved) == session.publish(text: look.text) returned true
-  }
-
-  text = look.text
-  current = @story.text()
-
-  // The story is read before the ledger, so that a successor's save isn't taken for an outsider's.
-  // The turn may still end after this look, and then it's the fence that refuses.
-  ledger.refresh(@story)
-  id = ledger.roster.session_with(@turn) else return :turn_over
-
-  if @has_unrecorded_save(current) { @record_save() }
-  base = @base(current)
-  if text == base { return :unchanged }
-  if look.is_being_written == true { return :being_written }
-  if is_blank(text) { return :blank }
-  if @is_only_typed(text) { return :only_typed }
-  if @is_only_resumed(text) { return :only_resumed }
-  if current != base { return :story_changed }
-
-  @write("saving", text)
-  if not session.publish(@story, id, text) { return :turn_over }
-  @record_save()
-  :saved
 }

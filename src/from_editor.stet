@@ -8,6 +8,7 @@ import ./ledger { Ledger }
 import ./messages { say }
 import ./outcome { Outcome, report_deletion, report_save, unless_deleted }
 import ./roster { Roster, SessionId, Turn }
+import ./saving
 import ./session
 import ./story { Story, StoryName }
 import ./takeover
@@ -47,7 +48,7 @@ pub fn on_own_draft<E>(desk: io.Folder, command: fn(Story, Draft) -> Outcome fai
 
 pub fn save(story: Story, draft: Draft) -> Outcome {
   var ledger = Ledger.load(story)
-  report_save(story, draft.save(edit ledger))
+  report_save(story, saving.save(draft, edit ledger))
 }
 
 pub fn hold(story: Story, draft: Draft, length: Duration) -> Outcome {

@@ -12,6 +12,7 @@ import ./messages { say }
 import ./outcome { Outcome }
 import ./permissions
 import ./roster { Rank, Roster }
+import ./saving
 import ./session { Session }
 import ./story { Story, StoryName }
 import ./stranded
@@ -70,7 +71,7 @@ claim before io.Folder.save(folder, _) { is_turns(folder) }
 claim before io.Folder.create_new(folder, _) { is_turns(folder) }
 claim before io.Folder.stage(at: path) { is_temporary(path) }
 
-claim before io.Folder.rename(folder, from, _, _, into) inside session.publish, Draft.record_save {
+claim before io.Folder.rename(folder, from, _, _, into) inside session.publish, saving.record_save {
   (any session.folder returned own { from == "{own}/save" }) or (is_turns(folder) and into is none)
 }
 

@@ -1,6 +1,6 @@
 // How a command ends.
-import ./draft { SaveResult }
 import ./messages { say }
+import ./saving { SaveResult }
 import ./story { Story }
 
 pub table Outcome | exit_code: u8 {

@@ -4,6 +4,7 @@ import ./draft { Draft, Parcel }
 import ./merge { Edits, Later }
 import ./paragraphs { Paragraph, split_skipping_bom, without }
 import ./roster { Parked, Roster, Turn }
+import ./saving
 import ./story { Story }
 
 // The paragraphs that the turns from `first` on left in the story. Drafts are resumed newest first,
@@ -34,7 +35,7 @@ pub fn Published.add_turns_after(edit self, story: Story, turn: Turn, current: [
 // stopped halfway.
 pub fn settle_before(story: Story, roster: Roster, turn: Turn, current: [u8]) {
   for earlier in reverse roster.first_turn()..turn {
-    if Draft.open(story, earlier) is some(draft) { return draft.settle_save(current) }
+    if Draft.open(story, earlier) is some(draft) { return saving.settle_save(draft, current) }
   }
 }
 

@@ -4,7 +4,7 @@ import sockets
 import tasks
 import ./carry
 import ./copies
-import ./draft { Draft, SaveResult }
+import ./draft { Draft }
 import ./editor { Editor, EditorCommand }
 import ./late { Late }
 import ./ledger { Ledger }
@@ -15,6 +15,7 @@ import ./parking
 import ./permissions { Umask }
 import ./presence
 import ./roster { Colleague, Ending, Holder, Millis, Rank, Request, Roster }
+import ./saving { SaveResult }
 import ./session { Session }
 import ./story { Story }
 import ./takeover
@@ -218,7 +219,7 @@ fn Wrapper.work_on(edit self, draft: Draft) -> Outcome {
 
   // Someone who only looks at a carried draft mustn't publish it by quitting.
   is_untouched = (draft.stat(), draft.text()) == as_opened
-  saved: SaveResult = if is_untouched { :unchanged } else { draft.save(edit @ledger) }
+  saved: SaveResult = if is_untouched { :unchanged } else { saving.save(draft, edit @ledger) }
 
   // If this can't be recorded, the next holder only gets a warning that isn't needed.
   if saved is not :saved | :being_written {
