@@ -1,5 +1,6 @@
 // Decides what a new holder starts from.
-import ./draft { Caveat, Draft }
+import ./caveats { Caveat }
+import ./draft { Draft }
 import ./roster { Roster }
 import ./story { Story }
 
@@ -47,10 +48,10 @@ fn take_up(former: Draft, current: [u8]) -> Carried {
   }
 
   // There's a warning exactly if the text can't be checked now, or came to that turn with one.
-  claim if succeeds and result is :unsaved(text, caveats) {
-    caveats.has(:unchecked)
+  claim if succeeds and result is :unsaved(text, handed_on) {
+    handed_on.has(:unchecked)
       == (last Draft.read_to_carry returned :unchecked(text)
-        or Draft.is_marked(_, :unchecked, text) returned true)
+        or caveats.is_marked(_, :unchecked, text) returned true)
   }
 
   // A draft is only passed over if it has nothing new, can't be read whole, or is out of date.
@@ -78,9 +79,9 @@ fn take_up(former: Draft, current: [u8]) -> Carried {
     return :left_behind("the story has changed since it was begun")
   }
 
-  var caveats = List<Caveat>()
-  if not is_checked or former.is_marked(:unchecked, text) { caveats.push(:unchecked) }
-  if former.is_marked(:unwritten, text) { caveats.push(:unwritten) }
-  if former.hands_on_resumed(text) { caveats.push(:resumed) }
-  :unsaved(text, caveats)
+  var handed_on = List<Caveat>()
+  if not is_checked or caveats.is_marked(former, :unchecked, text) { handed_on.push(:unchecked) }
+  if caveats.is_marked(former, :unwritten, text) { handed_on.push(:unwritten) }
+  if caveats.hands_on_resumed(former, text) { handed_on.push(:resumed) }
+  :unsaved(text, handed_on)
 }

@@ -31,6 +31,7 @@ import json { Json }
 import sha256
 import system { FileTime }
 import tasks
+import ./caveats
 import ./paragraphs { Paragraph, is_blank, split_keeping_bom, split_skipping_bom, without }
 import ./permissions
 import ./roster { Colleague, Holder, SessionId, Turn }
@@ -102,7 +103,7 @@ pub fn was_opened(story: Story, turn: Int) -> Bool {
 // Paths are from the story's `turns` folder.
 pub fn Draft.path(self, below: Str) -> Text { "{@turn}/{below}" }
 
-fn Draft.read(self, below: Str) -> List<u8>? { read_if_there(@story.turns, @path(below)) }
+pub fn Draft.read(self, below: Str) -> List<u8>? { read_if_there(@story.turns, @path(below)) }
 
 pub fn Draft.write(self, below: Str, text: [u8]) { @story.turns.save(@path(below), text) }
 
@@ -271,9 +272,9 @@ pub fn Draft.read_to_carry(self) -> Reading {
   if @sealed_text() is some(sealed) { return sealed_reading(sealed) }
 
   // This is recorded before the text is read or sealed, since a late write would hide it.
-  if @is_unwritten_since_resumed() { @write("still-resumed", []) }
+  caveats.record_still_resumed(self)
   Look { text, is_being_written } = if @unwritten_text() is some(typed) {
-    @mark(:unwritten, typed)
+    caveats.mark(self, :unwritten, typed)
     Look { text: typed, is_being_written: false }
   } else {
     @look()
@@ -321,51 +322,16 @@ pub fn Draft.parked_by(self, by: Turn) -> Parcel {
   }
 }
 
-// What a later holder has to know about a text. It goes on with it until someone changes it, or for
-// `resumed`, until a holder writes it.
-pub type Caveat = unchecked | unwritten | resumed
-
-pub fn Draft.mark(self, caveat: Caveat, text: [u8]) { @store(caveat.name, text) }
-
-// Returns none if the text hasn't been marked in this turn.
-fn Draft.marked_at(self, caveat: Caveat, text: [u8]) -> FileTime? {
-  @story.turns.stat(@path(stored(caveat.name, text)))?.modified
-}
-
-pub fn Draft.is_marked(self, caveat: Caveat, text: [u8]) -> Bool {
-  @marked_at(caveat, text) is not none
-}
-
-// Whether this is someone else's typing, which was carried here and hasn't been written since.
-pub fn Draft.is_only_typed(self, text: [u8]) -> Bool {
-  @marked_at(:unwritten, text) is some(marked) and @stat() is some(file) and file.modified <= marked
-}
-
-fn Draft.is_unwritten_since_resumed(self) -> Bool {
-  @story.turns.stat(@path(Caveat.resumed.name)) is some(marks)
-    and @stat() is some(file)
-    and file.modified <= marks.modified
-}
-
-pub fn Draft.is_only_resumed(self, text: [u8]) -> Bool {
-  @is_unwritten_since_resumed() and @is_marked(:resumed, text)
-}
-
-// Whether the text to carry was resumed, and its holder didn't write it before the handover.
-pub fn Draft.hands_on_resumed(self, text: [u8]) -> Bool {
-  @read("still-resumed") is not none and @is_marked(:resumed, text)
-}
-
 pub fn Draft.mark_reviewed(self, paragraph: [u8]) { @store("reviewed", paragraph) }
 
 pub fn Draft.reviewed(self) -> List<List<u8>> { @read_all("reviewed") }
 
 // A file is named for its contents, so processes that store the same text needn't take turns.
-fn stored(folder: Str, text: [u8]) -> Text { "{folder}/{codec.hex(sha256.sha256(text))}" }
+pub fn stored_name(folder: Str, text: [u8]) -> Text { "{folder}/{codec.hex(sha256.sha256(text))}" }
 
-fn Draft.store(self, folder: Str, text: [u8]) {
+pub fn Draft.store(self, folder: Str, text: [u8]) {
   @story.turns.make_folders(@path(folder))
-  @write(stored(folder, text), text)
+  @write(stored_name(folder, text), text)
 }
 
 // Returns the kept copies from the oldest, the late paragraphs, and then the draft as it is now.

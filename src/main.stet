@@ -4,6 +4,7 @@ import exec
 import io
 import settings
 import unix { Process }
+import ./caveats
 import ./desk as desk_view
 import ./draft { Draft }
 import ./editor { EditorCommand }
@@ -85,11 +86,11 @@ claim before session.publish {
 
 // It's only ever given what's in the draft's own file, and never what was just typed.
 claim before session.publish(_, _, text) {
-  last Draft.text returned some(text) and last Draft.is_only_typed(text: text) returned false
+  last Draft.text returned some(text) and last caveats.is_only_typed(text: text) returned false
 }
 
 // Nor is it given a resumed draft that its holder hasn't written.
-claim before session.publish(_, _, text) { last Draft.is_only_resumed(text: text) returned false }
+claim before session.publish(_, _, text) { last caveats.is_only_resumed(text: text) returned false }
 
 // No ledger entry is replaced, and neither an entry nor a draft is removed.
 claim before io.Folder.rename_new(_, from, _, _, into) {

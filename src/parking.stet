@@ -3,8 +3,9 @@
 // The roster says which drafts are parked. That only changes in the entry that makes a new draft
 // the one to carry, so no crash can leave a draft in both places, or in neither.
 import ./carry { Carried }
+import ./caveats { Caveat }
 import ./copies { LeftOut }
-import ./draft { Caveat, Draft, Parcel }
+import ./draft { Draft, Parcel }
 import ./merge { merge }
 import ./paragraphs { Paragraph, split_skipping_bom }
 import ./published { Published, check_none_deleted, follow, settle_before }

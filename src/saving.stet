@@ -1,6 +1,7 @@
 // Decides what may be published, and saves it as the story. Only this module may call
 // `session.publish`, and main.stet has more claims about what it's given.
 import io
+import ./caveats
 import ./draft { Draft, Look }
 import ./ledger { Ledger }
 import ./paragraphs { is_blank }
@@ -57,8 +58,8 @@ fn try_to_publish(draft: Draft, look: Look, edit ledger: Ledger, _lock: io.Lock)
   if text == base { return :unchanged }
   if look.is_being_written == true { return :being_written }
   if is_blank(text) { return :blank }
-  if draft.is_only_typed(text) { return :only_typed }
-  if draft.is_only_resumed(text) { return :only_resumed }
+  if caveats.is_only_typed(draft, text) { return :only_typed }
+  if caveats.is_only_resumed(draft, text) { return :only_resumed }
   if current != base { return :story_changed }
 
   draft.write("saving", text)

@@ -3,6 +3,7 @@ import io
 import sockets
 import tasks
 import ./carry
+import ./caveats
 import ./copies
 import ./draft { Draft }
 import ./editor { Editor, EditorCommand }
@@ -181,7 +182,7 @@ fn Wrapper.open_draft(edit self, holder: Holder) -> Bool {
 
   text = opening.text_or(current)
   Draft.create(@story, holder, current, text)
-  for caveat in opening.caveats { Draft.of(@story, holder).mark(caveat, text) }
+  for caveat in opening.caveats { caveats.mark(Draft.of(@story, holder), caveat, text) }
   copies.record(Draft.of(@story, holder), opening.left_out)
 
   @ledger.change(@story, (edit roster) => {
