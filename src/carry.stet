@@ -2,6 +2,7 @@
 import ./caveats { Caveat }
 import ./draft { Draft }
 import ./roster { Roster }
+import ./sealing
 import ./story { Story }
 
 pub type Carried = nothing | unsaved(text: List<u8>, caveats: List<Caveat>) | left_behind(why: Text)
@@ -9,9 +10,9 @@ pub type Carried = nothing | unsaved(text: List<u8>, caveats: List<Caveat>) | le
 // Comes before a former holder is told that their turn is over, so that what they write after that
 // isn't carried. They have to be told even if it fails, so it then returns a warning for them.
 pub fn hand_over(draft: Draft) -> Text? {
-  claim Draft.seal(self: draft) called
+  claim sealing.seal(draft: draft) called
 
-  draft.seal() catch e {
+  sealing.seal(draft) catch e {
     return "what you write now may still go to the next holder: {e}"
   }
 
@@ -42,7 +43,7 @@ pub fn unsaved_draft(story: Story, roster: Roster, current: [u8]) -> Carried {
 fn take_up(former: Draft, current: [u8]) -> Carried {
   // Whatever is carried has been kept for review, and grew from the story as it is now.
   claim if succeeds and result is :unsaved(text, _) {
-    (Draft.read_to_carry returned :whole(text) or Draft.read_to_carry returned :unchecked(text))
+    (sealing.read_to_carry returned :whole(text) or sealing.read_to_carry returned :unchecked(text))
       and Draft.keep(text: text) returned _
       and any Draft.base returned base { base == current }
   }
@@ -50,7 +51,7 @@ fn take_up(former: Draft, current: [u8]) -> Carried {
   // There's a warning exactly if the text can't be checked now, or came to that turn with one.
   claim if succeeds and result is :unsaved(text, handed_on) {
     handed_on.has(:unchecked)
-      == (last Draft.read_to_carry returned :unchecked(text)
+      == (last sealing.read_to_carry returned :unchecked(text)
         or caveats.is_marked(_, :unchecked, text) returned true)
   }
 
@@ -58,17 +59,17 @@ fn take_up(former: Draft, current: [u8]) -> Carried {
   claim if succeeds and result is not :unsaved(_, _) {
     any Draft.base returned base {
       if result is :nothing {
-        Draft.text_to_carry returned some(base)
+        sealing.text_to_carry returned some(base)
       } else {
-        Draft.read_to_carry returned :partial or base != current
+        sealing.read_to_carry returned :partial or base != current
       }
     }
   }
 
   base = former.base(current)
-  if former.text_to_carry() is some(text) and text == base { return :nothing }
+  if sealing.text_to_carry(former) is some(text) and text == base { return :nothing }
 
-  (text, is_checked) = match former.read_to_carry() {
+  (text, is_checked) = match sealing.read_to_carry(former) {
     :whole(found) => (found, true)
     :unchecked(found) => (found, false)
     :partial => return :left_behind("it's empty, or only partly written")

@@ -29,15 +29,13 @@ import file_trees
 import io
 import json { Json }
 import sha256
-import system { FileTime }
 import tasks
-import ./caveats
 import ./paragraphs { Paragraph, is_blank, split_keeping_bom, split_skipping_bom, without }
 import ./permissions
 import ./roster { Colleague, Holder, SessionId, Turn }
-import ./session
 import ./story { Story, damaged, read_if_there }
 import ./tally { repeated }
+import ./typing
 
 pub type Draft { pub readonly story: read Story, pub readonly turn: Turn, author: Author }
 
@@ -115,7 +113,7 @@ pub fn Draft.editors_session(self) -> SessionId? {
 }
 
 // Editors show the whole path, so it only has the start of the ID.
-fn Draft.editor_folder(self) -> Text {
+pub fn Draft.editor_folder(self) -> Text {
   @path(if @editors_session() is some(id) { "draft-{id.first_bytes(10)}" } else { "draft" })
 }
 
@@ -123,19 +121,6 @@ fn Draft.editor_folder(self) -> Text {
 fn Draft.file(self) -> Text { "{@editor_folder()}/{@story.name}" }
 
 pub fn Draft.file_from_desk(self) -> Text { @story.path("turns/{@file()}") }
-
-pub fn Draft.inbox_from_desk(self) -> Text { @story.path("turns/{@path("inbox")}") }
-
-// Its first line isn't a message. That has the disk set room aside, in case it fills up.
-pub fn Draft.create_inbox(self) -> io.File {
-  inbox = @story.turns.create_new(@path("inbox"), replacing: none)
-  inbox.add("\n")
-  inbox
-}
-
-pub fn Draft.printed_from_desk(self) -> Text { @story.path("turns/{@path("printed")}") }
-
-pub fn Draft.mark_printed(self) { @write("printed", codec.hex(Random.bytes(16))) }
 
 pub fn Draft.left_out(self) -> List<u8>? { @read("left-out") }
 
@@ -151,65 +136,6 @@ pub fn Draft.stat(self) -> io.Stat? { @story.turns.stat(@file()) }
 pub fn Draft.write_times(self) -> List<Moment> {
   @story.turns.list(@editor_folder()).map(entry => entry.stat.modified.moment())
 }
-
-data Typed { text: List<u8>, copied: FileTime }
-
-fn Draft.typed(self) -> Typed? {
-  loop {
-    names = @story.turns.list_names(@editor_folder()) catch io.Error { reason: :missing, .. } { [] }
-    number = try names.filter_map(name => (try name.strip_prefix(".typed-")).to_int()).max()
-    path = "{@editor_folder()}/.typed-{number}"
-
-    // It goes missing when vim replaces it.
-    if @story.turns.stat(path) is some(stat) and read_if_there(@story.turns, path) is some(text) {
-      return Typed { text, copied: stat.modified }
-    }
-  }
-}
-
-// What has been typed since the file was last written. Vim removes its copy at a write, but it can
-// be stopped before that, and doesn't see another program's.
-fn Draft.unwritten_text(self) -> List<u8>? {
-  // Older typing never replaces a later write.
-  claim if succeeds and result is some(text) {
-    any Draft.typed returned some(typed) {
-      text == typed.text
-        and any Draft.stat returned stat {
-          if stat is some(file) { file.modified <= typed.copied }
-        }
-    }
-  }
-
-  // Typing is only passed over if it's blank, or there has been a write since.
-  claim if succeeds and result is none {
-    any Draft.typed returned found {
-      if found is some(typed) {
-        is_blank(typed.text) or any Draft.stat returned some(file) { file.modified > typed.copied }
-      }
-    }
-  }
-
-  Typed { text, copied } = try @typed()
-  if is_blank(text) or (@stat() is some(file) and file.modified > copied) { none } else { text }
-}
-
-// The draft as it's written now, and as it's typed. Typing is read first, since a write removes it.
-pub fn Draft.present_texts(self) -> List<List<u8>> {
-  typed = @typed()
-  var texts = List<List<u8>>()
-  if @text() is some(text) { texts.push(text) }
-  if typed is some(found) { texts.push(found.text) }
-  texts
-}
-
-// The text that goes to the next holder. The seal is looked for last, so that a text which was
-// written after it can't be returned.
-pub fn Draft.text_to_carry(self) -> List<u8>? {
-  text = @unwritten_text() else @text()
-  @sealed_text() else text
-}
-
-fn Draft.sealed_text(self) -> List<u8>? { @read("sealed") }
 
 // `is_being_written` is none for another user's draft, since Linux only tells a file's owner.
 pub data Look { text: List<u8>, is_being_written: Bool? }
@@ -234,69 +160,6 @@ pub fn Draft.look(self) -> Look {
     _ = tasks.sleep(50ms)
     waited += 50ms
   }
-}
-
-// The wrapper holds this for as long as its editor runs. Returns none if a successor is trying it.
-pub fn Draft.lock_for_editor(self) -> io.Lock? {
-  @story.turns.subfolder(@editor_folder()).lock(wait: 0s) catch io.Error { reason: :busy, .. } {
-    none
-  }
-}
-
-pub fn Draft.mark_finished(self) { @write("finished", []) }
-
-// Whether the editor is gone without having been quit normally, so that it may have been stopped in
-// the middle of a write. A suspended one isn't gone.
-fn Draft.was_cut_off(self) -> Bool {
-  not session.is_locked(@story.turns, @editor_folder()) and @read("finished") is none
-}
-
-// An `unchecked` text may be only partly written.
-pub type Reading = whole(List<u8>) | unchecked(List<u8>) | partial
-
-// Reads the text to carry. It's partial if it's blank, or the editor is in the middle of writing
-// it, as it stays if it was suspended there.
-pub fn Draft.read_to_carry(self) -> Reading {
-  // A text only counts as whole if it's sealed, or else if its editor wasn't cut off, and it's
-  // vim's finished copy or the system has said that nobody is writing it.
-  claim if succeeds and result is :whole(text) {
-    last Draft.sealed_text returned some(text)
-      or (last Draft.was_cut_off returned false
-        and (last Draft.unwritten_text returned some(text)
-          or last io.Folder.is_open_for_writing returned some(false)))
-  }
-
-  // The written file is only looked at if nothing newer has been typed.
-  claim before Draft.look { last Draft.unwritten_text returned none }
-
-  if @sealed_text() is some(sealed) { return sealed_reading(sealed) }
-
-  // This is recorded before the text is read or sealed, since a late write would hide it.
-  caveats.record_still_resumed(self)
-  Look { text, is_being_written } = if @unwritten_text() is some(typed) {
-    caveats.mark(self, :unwritten, typed)
-    Look { text: typed, is_being_written: false }
-  } else {
-    @look()
-  }
-
-  // The text may have been written after a seal that was made meanwhile.
-  if @sealed_text() is some(sealed) { return sealed_reading(sealed) }
-  if is_being_written == true or is_blank(text) { return :partial }
-  if is_being_written is none or @was_cut_off() { :unchecked(text) } else { :whole(text) }
-}
-
-fn sealed_reading(take sealed: List<u8>) -> Reading {
-  if is_blank(sealed) { :partial } else { :whole(sealed) }
-}
-
-// Fixes the text to carry, for a turn that has ended while its editor is open. The first seal
-// stays.
-pub fn Draft.seal(self) {
-  text: List<u8> = if @read_to_carry() is :whole(found) | :unchecked(found) { found } else { [] }
-  if @sealed_text() is not none { return }
-  @keep(text)
-  @write("sealed", text)
 }
 
 // Stores a durable copy that the editor can't change.
@@ -337,7 +200,7 @@ pub fn Draft.store(self, folder: Str, text: [u8]) {
 // Returns the kept copies from the oldest, the late paragraphs, and then the draft as it is now.
 // That's read first, since a paragraph may be kept and leave it meanwhile.
 pub fn Draft.versions(self) -> List<List<u8>> {
-  present = @present_texts()
+  present = typing.present_texts(self)
   @read_all("kept") + [@read("late") else []] + present
 }
 

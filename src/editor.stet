@@ -5,6 +5,7 @@ import io
 import shlex
 import tasks
 import ./draft { Draft }
+import ./inbox
 import ./messages
 import ./permissions { Umask, with_umask }
 import ./session
@@ -21,7 +22,7 @@ const start_vim = `start() { vim=$1; shift; command exec 9< "$HANDOVER_VIM_INBOX
 // killed or couldn't be run, so it says nothing about what the user wanted.
 pub type Exit = accepted | rejected | lost
 
-pub type Editor { child: exec.Child, is_vim: Bool, inbox: io.File? }
+pub type Editor { child: exec.Child, is_vim: Bool, open_inbox: io.File? }
 
 fn command_line() -> Text {
   if Env.get("VISUAL") is some(visual) and not visual.is_blank() { return "{visual}" }
@@ -65,7 +66,7 @@ pub fn Editor.start(
 ) -> Editor {
   file = "{desk_path}/{draft.file_from_desk()}"
   id = draft.owner().session
-  var launch = "exec", inbox: io.File? = none
+  var launch = "exec", open_inbox: io.File? = none
   var settings: List<exec.EnvVar> = [
     exec.any_env("HANDOVER_DESK", desk_path),
     exec.any_env("HANDOVER_STORY", story.name),
@@ -76,12 +77,17 @@ pub fn Editor.start(
   // The script isn't put in a file, where a colleague could change it and so run code as this user.
   if command.is_vim {
     launch = start_vim
-    inbox = draft.create_inbox() catch _ { none }  // Messages are still printed without one.
-    inbox_file = if inbox is none { "/dev/null" } else { "{desk_path}/{draft.inbox_from_desk()}" }
+    open_inbox = inbox.create(draft) catch _ { none }  // Messages are still printed without one.
+    inbox_file = if open_inbox is none {
+      "/dev/null"
+    } else {
+      "{desk_path}/{inbox.path_from_desk(draft)}"
+    }
+
     settings += [
       exec.any_env("HANDOVER_VIM_SCRIPT", concat([typing_script, messages_script]).utf8_lossy()),
       exec.any_env("HANDOVER_VIM_INBOX", inbox_file),
-      exec.any_env("HANDOVER_VIM_PRINTED", "{desk_path}/{draft.printed_from_desk()}"),
+      exec.any_env("HANDOVER_VIM_PRINTED", "{desk_path}/{inbox.printed_from_desk(draft)}"),
       exec.any_env("HANDOVER_VIM_MESSAGES", opening_messages.map(messages.line).join("\n")),
       exec.any_env("HANDOVER_VIM_DRAFT", file),
       exec.any_env("HANDOVER_VIM_SESSION", "{desk_path}/{session.folder(story, id)}"),
@@ -99,7 +105,7 @@ pub fn Editor.start(
 
   words: List<Text> = ["-c", "{launch} {command.line} \"$1\"", "sh", file]
   match with_umask(umask, () => exec.start(exec.any_program("sh", words), options)) {
-    :started(child) => Editor { child, is_vim: command.is_vim, inbox }
+    :started(child) => Editor { child, is_vim: command.is_vim, open_inbox }
     :not_runnable => fail error.other("can't start the editor: sh isn't a program")
     :failed(cause) => fail error.other("can't start sh for the editor: {cause}")
   }
@@ -110,8 +116,8 @@ pub fn Editor.start(
 pub fn Editor.tell(self, message: Str) {
   if not @is_vim { return messages.interrupt(message) }
   messages.overlay(message)
-  if @inbox is some(inbox) {
-    inbox.add("{messages.line(message)}\n") catch _ {}
+  if @open_inbox is some(file) {
+    file.add("{messages.line(message)}\n") catch _ {}
   }
 }
 

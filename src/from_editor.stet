@@ -4,6 +4,7 @@ import io
 import unix { Terminal }
 import ./carry
 import ./draft { Draft }
+import ./inbox
 import ./ledger { Ledger }
 import ./messages { say }
 import ./outcome { Outcome, report_deletion, report_save, unless_deleted }
@@ -36,7 +37,7 @@ pub fn on_own_draft<E>(desk: io.Folder, command: fn(Story, Draft) -> Outcome fai
 
       // If this ran in the background, it has printed on vim's screen, which has to be redrawn.
       if Terminal.is_terminal(:error) {
-        draft.mark_printed() catch _ {}
+        inbox.mark_printed(draft) catch _ {}
       }
 
       outcome

@@ -2,6 +2,7 @@
 import ./draft { Draft }
 import ./paragraphs { Paragraph, split_keeping_bom, without }
 import ./roster { Millis }
+import ./typing
 
 const look_every: Millis = 1000
 
@@ -28,7 +29,7 @@ pub fn Late.watch(edit self, draft: Draft, now: Millis) {
   if now < @next_look { return }
   @next_look = now + look_every
 
-  texts = draft.present_texts()
+  texts = typing.present_texts(draft)
   if texts != @texts {
     @see(without(texts.flat_map(text => split_keeping_bom(text)), @given), now)
     @texts = texts

@@ -9,6 +9,7 @@ import ./roster { Roster, Turn }
 import ./sieve
 import ./story { Story }
 import ./tally { Tally }
+import ./typing
 
 pub data Stranded { turn: Turn, author: Text, paragraph: Paragraph }
 
@@ -92,8 +93,10 @@ fn find_by_words(story: Story, roster: Roster, current: [u8]) -> Findings {
   // What was written is listed exactly if it never reached the story, and hasn't been dismissed.
   claim if succeeds { lists_the_stranded(result.found, current) }
 
-  var sieve =
-    sieve.Sieve.new(split_keeping_bom(current), split_keeping_bom(holders_draft(story, roster)))
+  var sieve = sieve.Sieve.new(
+    split_keeping_bom(current),
+    holders_texts(story, roster).flat_map(text => split_keeping_bom(text)),
+  )
   var found = List<Stranded>(), problems = List<Text>()
   for turn in reverse roster.first_turn()..roster.last_turn() + 1 {
     invariant every read_work(_, later, _) returned _ { later >= turn }
@@ -135,23 +138,29 @@ spec fn is_unreviewed(stranded: Stranded) -> Bool {
 // It's in the story or the holder's draft, or was in the story as that turn or a later one left it.
 spec fn is_safe(paragraph: Paragraph, turn: Int, current: [u8]) -> Bool {
   split_keeping_bom(current).has(paragraph)
-    or (any holders_draft returned text { split_keeping_bom(text).has(paragraph) })
+    or (any holders_texts returned texts {
+      any text in texts { split_keeping_bom(text).has(paragraph) }
+    })
     or (any read_work(_, later, _) returned some(work) {
       later >= turn and work.base.has(paragraph)
     })
 }
 
-// If it can't be read, more paragraphs count as stranded, and `find` reports it with its turn.
-fn holders_draft(story: Story, roster: Roster) -> List<u8> {
+// The holder's draft as it's written, and as it's typed. If it can't be read, more paragraphs count
+// as stranded, and the search reports it with its turn.
+fn holders_texts(story: Story, roster: Roster) -> List<List<u8>> {
   holder = roster.holder() else return []
-  (Draft.open(story, holder.turn)?.present_texts() else []).join("\n\n") catch _ { [] }
+  {
+    draft = Draft.open(story, holder.turn) else return []
+    typing.present_texts(draft)
+  } catch _ {
+    []
+  }
 }
 
 // The paragraphs that the holder's draft has more copies of than the story.
 fn holders_additions(story: Story, roster: Roster, current: [u8]) -> List<Paragraph> {
-  holder = roster.holder() else return []
-  texts = (Draft.open(story, holder.turn)?.present_texts() else []) catch _ { [] }
-  texts.flat_map(text => {
+  holders_texts(story, roster).flat_map(text => {
     var unmatched = Tally.of(split_skipping_bom(current))
     split_skipping_bom(text).filter(paragraph => not unmatched.use_one(paragraph))
   })

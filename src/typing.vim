@@ -1,4 +1,4 @@
-" Keeps a copy of what has been typed into the draft and not written, as .typed-N beside it.
+" Keeps a snapshot of what has been typed into the draft and not written, as .typed-N beside it.
 " It never writes the draft, or changes an option. Its lines are run by execute(), before any vimrc,
 " so it has no script variables and no continued lines.
 let g:handover = {'draft': $HANDOVER_VIM_DRAFT, 'session': $HANDOVER_VIM_SESSION, 'number': 0, 'tick': -1}
@@ -35,8 +35,8 @@ function HandoverLines(buffer)
   return option.fileformat ==# 'mac' ? [join(lines, "\r")] : lines
 endfunction
 
-" Each copy has a new number, since rename() removes its target first and would leave a gap.
-function HandoverCopy(buffer)
+" Each snapshot has a new number, since rename() removes its target first and would leave a gap.
+function HandoverSnapshot(buffer)
   let part = HandoverPath('part')
   call writefile(HandoverLines(a:buffer.bufnr), part, 'b')
   call setfperm(part, g:handover.permissions)
@@ -68,7 +68,7 @@ function HandoverCheck(...)
     elseif !buffer.changed || getbufvar(buffer.bufnr, '&key') != ''
       call HandoverForget()
     elseif buffer.changedtick != g:handover.tick
-      call HandoverCopy(buffer)
+      call HandoverSnapshot(buffer)
     endif
   catch /:E\d\+:/
     if !has_key(g:handover, 'has_complained')

@@ -17,6 +17,7 @@ import ./permissions { Umask }
 import ./presence
 import ./roster { Colleague, Ending, Holder, Millis, Rank, Request, Roster }
 import ./saving { SaveResult }
+import ./sealing
 import ./session { Session }
 import ./story { Story }
 import ./takeover
@@ -224,7 +225,7 @@ fn Wrapper.work_on(edit self, draft: Draft) -> Outcome {
 
   // If this can't be recorded, the next holder only gets a warning that isn't needed.
   if saved is not :saved | :being_written {
-    draft.mark_finished() catch _ {}
+    sealing.mark_finished(draft) catch _ {}
   }
 
   @leave(:finished)
@@ -235,7 +236,7 @@ fn Wrapper.run_editor(edit self, draft: Draft) -> editor.Exit {
   // While the editor has the screen, nothing is printed except by way of it.
   claim never uses Stderr except [Editor.tell]
 
-  _lock = draft.lock_for_editor()
+  _lock = sealing.lock_for_editor(draft)
   running = Editor.start(
     @options.editor, @options.desk_path, @story, draft, @options.own_umask, @opening_messages,
   )

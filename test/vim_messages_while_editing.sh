@@ -61,7 +61,7 @@ background_command() {
 }
 
 # Ann's cursor is where the twin's is, on the same text. Her other lines of text are the twin's too,
-# unless they show the message, or vim's own about its copy of her typing. Status lines have the
+# unless they show the message, or vim's own about keeping her typing. Status lines have the
 # files' names, and a redraw drops the ^ that stands for Ctrl-V.
 agrees_with_twin() {
   for name in Ann Twin; do
