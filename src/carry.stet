@@ -1,6 +1,7 @@
 // Decides what a new holder starts from.
 import ./caveats { Caveat }
 import ./draft { Draft }
+import ./review
 import ./roster { Roster }
 import ./sealing
 import ./story { Story }
@@ -19,8 +20,8 @@ pub fn hand_over(draft: Draft) -> Text? {
   none
 }
 
-// Takes up the roster's draft to carry, and keeps a copy of it. `current` is the
-// story's text. A draft that can't be read doesn't hold up the takeover.
+// Takes up the roster's draft to carry, and keeps it for review. `current` is the story's text. A
+// draft that can't be read doesn't hold up the takeover.
 pub fn unsaved_draft(story: Story, roster: Roster, current: [u8]) -> Carried {
   claim before take_up(former, text) { former.turn == roster.draft_to_carry and text == current }
   claim if roster.draft_to_carry is none {
@@ -44,7 +45,7 @@ fn take_up(former: Draft, current: [u8]) -> Carried {
   // Whatever is carried has been kept for review, and grew from the story as it is now.
   claim if succeeds and result is :unsaved(text, _) {
     (sealing.read_to_carry returned :whole(text) or sealing.read_to_carry returned :unchecked(text))
-      and Draft.keep(text: text) returned _
+      and review.keep(text: text) returned _
       and any Draft.base returned base { base == current }
   }
 
@@ -75,7 +76,7 @@ fn take_up(former: Draft, current: [u8]) -> Carried {
     :partial => return :left_behind("it's empty, or only partly written")
   }
 
-  former.keep(text)
+  review.keep(former, text)
   if base != current {
     return :left_behind("the story has changed since it was begun")
   }

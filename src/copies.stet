@@ -1,10 +1,12 @@
 // Finds the further copies that a parked draft added, and that don't return. The desk's other
 // paragraphs go by their words, and these words have been published.
 import json { Json }
-import ./draft { Draft, Parcel }
+import ./draft { Draft }
 import ./merge { Later, also_added, further_copies }
 import ./paragraphs { Paragraph, split_skipping_bom, without }
+import ./parcel { Parcel }
 import ./published { follow }
+import ./review
 import ./roster { Parked, Roster, Turn }
 import ./story { Story, damaged }
 import ./tally { Tally, repeated }
@@ -32,12 +34,12 @@ Record is Json { is_saved = true }
 
 // `resumer` is the draft that they were left out of.
 pub fn record(resumer: Draft, left_out: [LeftOut]) {
-  if not left_out.is_empty() { resumer.set_left_out(json.encode(Record { left_out })) }
+  if not left_out.is_empty() { resumer.write("left-out", json.encode(Record { left_out })) }
 }
 
 // Returns the copies that were left out as that turn began, and haven't been published since.
 pub fn left_out_by(story: Story, turn: Turn, last_turn: Int, current: [u8]) -> List<LeftOut> {
-  stored = Draft.open(story, turn)?.left_out() else return []
+  stored = Draft.open(story, turn)?.read("left-out") else return []
   var waiting = (json.decode_saved<Record>(stored) catch json.Error(e) {
     fail damaged(story.turns, "{turn}/left-out", "{e}")
   }).left_out
@@ -66,7 +68,8 @@ pub fn without_a_place(
   parked: Parked,
   current: [u8],
 ) -> List<Paragraph> {
-  stored = Draft.open(story, parked.turn)?.parked_by(parked.by) else return []
+  former = Draft.open(story, parked.turn) else return []
+  stored = parcel.load(former, parked.by)
   drafted = split_skipping_bom(stored.text)
   words = further_copies(split_skipping_bom(stored.base), drafted).map(at => drafted[at])
   if words.is_empty() or without(words, split_skipping_bom(current)).is_empty() { return [] }
@@ -98,6 +101,6 @@ pub fn by_writer(
 fn written_in(story: Story, turn: Turn, current: [u8]) -> List<Paragraph> {
   draft = Draft.open(story, turn) else return []
   base = split_skipping_bom(draft.base(current))
-  copies = draft.versions().flat_map(text => repeated(base, split_skipping_bom(text)))
+  copies = review.all_texts(draft).flat_map(text => repeated(base, split_skipping_bom(text)))
   without(copies, draft.carried_copies())
 }

@@ -1,26 +1,30 @@
-// The working draft of one turn. Its folder has:
+// The working draft of one turn, and the turn's folder. These files there are this module's:
 //
 //     draft-ID/NAME   the file that the editor works on, and whatever the editor puts beside it
-//       .typed-N      vim's latest copy of text that hasn't been written (see typing.vim)
 //     author          who has the turn
 //     opened          is there once the ledger has made this the draft to carry
 //     base            the story as this turn found it, or last saved it
 //     carried         the unsaved paragraphs that it started with, which an earlier turn has kept
-//     carried-copies  the further copies of the story's paragraphs that it started with
-//     left-out        those that the drafts it resumed had, and it didn't get (see copies.stet)
-//     inbox           the wrapper's messages for vim to show (see messages.vim)
-//     printed         changes when a command from the editor has printed on the terminal
-//     saving          the text of a save that's under way, which then becomes `base`
-//     sealed          the draft as it was handed over, or empty if it wasn't whole then
-//     parked-N        the draft as turn N parked it, with the version it grew from in parked-N-base
-//     finished        is there if the editor was quit normally, and its draft wasn't saved
-//     unchecked/HASH  the text that it started with, if that came with a warning
-//     unwritten/HASH  a text that it started with or handed on, if that had only been typed
-//     resumed/HASH    the text that it started with, if that was resumed and nobody had written it
-//     still-resumed   is there if it then ended without a write
-//     kept/HASH       copies of the draft from when it was handed over, or couldn't be saved
-//     late            the paragraphs that stayed in it for a while after the handover
-//     reviewed/HASH   the paragraphs that the desk has dismissed
+//     carried-copies  the repeats of the story's paragraphs that it started with
+//
+// The others belong to the modules on the left:
+//
+//     saving   saving             the text of a save that's under way, which then becomes `base`
+//     typing   draft-ID/.typed-N  vim's latest snapshot of text that hasn't been written
+//     inbox    inbox              the wrapper's messages for vim to show
+//              printed            changes when a command from the editor prints on the terminal
+//     sealing  sealed             the draft as it was handed over, or empty if it wasn't whole then
+//              finished           is there if the editor was quit normally, and nothing was saved
+//     caveats  unchecked/HASH     the text that it started with, if that came with a warning
+//              unwritten/HASH     a text that it started with or handed on, if that was only typed
+//              resumed/HASH       the text that it started with, if that was resumed and unwritten
+//              still-resumed      is there if it then ended without a write
+//     parcel   parked-N           the draft as turn N parked it
+//              parked-N-base      the version of the story that that grew from
+//     copies   left-out           the repeats that the drafts it resumed had, and it didn't get
+//     review   kept/HASH          the draft from when it was handed over, or couldn't be saved
+//              late               the paragraphs that stayed in it for a while after the handover
+//              reviewed/HASH      the paragraphs that the desk has dismissed
 //
 // The editor writes by name, so its file's path has the session's ID. A later turn with the same
 // number, after the hidden folder has been deleted, then has a different one.
@@ -35,7 +39,6 @@ import ./permissions
 import ./roster { Colleague, Holder, SessionId, Turn }
 import ./story { Story, damaged, read_if_there }
 import ./tally { repeated }
-import ./typing
 
 pub type Draft { pub readonly story: read Story, pub readonly turn: Turn, author: Author }
 
@@ -122,10 +125,6 @@ fn Draft.file(self) -> Text { "{@editor_folder()}/{@story.name}" }
 
 pub fn Draft.file_from_desk(self) -> Text { @story.path("turns/{@file()}") }
 
-pub fn Draft.left_out(self) -> List<u8>? { @read("left-out") }
-
-pub fn Draft.set_left_out(self, record: [u8]) { @write("left-out", record) }
-
 // An editor that saves by renaming leaves no file for an instant.
 pub fn Draft.text(self) -> List<u8>? { read_if_there(@story.turns, @file()) }
 
@@ -162,33 +161,6 @@ pub fn Draft.look(self) -> Look {
   }
 }
 
-// Stores a durable copy that the editor can't change.
-pub fn Draft.keep(self, text: [u8]) { @store("kept", text) }
-
-// Replaces the late paragraphs. Only the turn's own wrapper does this.
-pub fn Draft.keep_late(self, late: [Paragraph]) { @write("late", late.join("\n\n")) }
-
-// Stores the text for turn `by` to park. Each turn has its own names, since one that was superseded
-// while it did this may wake and finish.
-pub fn Draft.park(self, by: Turn, text: [u8], base: [u8]) {
-  @write("parked-{by}", text)
-  @write("parked-{by}-base", base)
-}
-
-// `base` is the version of the story that the text grew from.
-pub data Parcel { text: List<u8>, base: List<u8> }
-
-pub fn Draft.parked_by(self, by: Turn) -> Parcel {
-  Parcel {
-    text: @story.turns.read(@path("parked-{by}")),
-    base: @story.turns.read(@path("parked-{by}-base")),
-  }
-}
-
-pub fn Draft.mark_reviewed(self, paragraph: [u8]) { @store("reviewed", paragraph) }
-
-pub fn Draft.reviewed(self) -> List<List<u8>> { @read_all("reviewed") }
-
 // A file is named for its contents, so processes that store the same text needn't take turns.
 pub fn stored_name(folder: Str, text: [u8]) -> Text { "{folder}/{codec.hex(sha256.sha256(text))}" }
 
@@ -197,15 +169,8 @@ pub fn Draft.store(self, folder: Str, text: [u8]) {
   @write(stored_name(folder, text), text)
 }
 
-// Returns the kept copies from the oldest, the late paragraphs, and then the draft as it is now.
-// That's read first, since a paragraph may be kept and leave it meanwhile.
-pub fn Draft.versions(self) -> List<List<u8>> {
-  present = typing.present_texts(self)
-  @read_all("kept") + [@read("late") else []] + present
-}
-
 // Reads the files in one of the turn's folders from the oldest, apart from unfinished saves.
-fn Draft.read_all(self, folder: Str) -> List<List<u8>> {
+pub fn Draft.read_all(self, folder: Str) -> List<List<u8>> {
   entries = @story.turns.list(@path(folder)) catch io.Error { reason: :missing, .. } { return [] }
   entries
     .filter(entry => not file_trees.is_unfinished(entry.name))

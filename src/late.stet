@@ -1,6 +1,7 @@
 // Keeps what a former holder writes or types, since her editor may lose it again, as at vim's :e!.
 import ./draft { Draft }
 import ./paragraphs { Paragraph, split_keeping_bom, without }
+import ./review
 import ./roster { Millis }
 import ./typing
 
@@ -37,7 +38,7 @@ pub fn Late.watch(edit self, draft: Draft, now: Millis) {
 
   @keep_settled(now)
   if @kept != @stored {
-    draft.keep_late(@kept)
+    review.keep_late(draft, @kept)
     @stored = @kept
   }
 }

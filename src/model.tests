@@ -2,12 +2,12 @@
 // the real merge, which merge.tests compares with a model of its own.
 import server/scenarios { HostProcess, power_loss, run_command, wait, write_file }
 import ./copies { not_merged }
-import ./draft as drafts { Parcel }
 import ./merge { Edits, Later, merge }
 import ./newsroom {
   Keyboards, Typed, delete_hidden_folder, dismissal, draft, from_turn, in_newsroom, keys, open,
   story, stranded,
 }
+import ./parcel { Parcel }
 import ./roster { Rank }
 
 with Keyboards = Typed.new()

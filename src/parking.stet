@@ -5,9 +5,10 @@
 import ./carry { Carried }
 import ./caveats { Caveat }
 import ./copies { LeftOut }
-import ./draft { Draft, Parcel }
+import ./draft { Draft }
 import ./merge { merge }
 import ./paragraphs { Paragraph, split_skipping_bom }
+import ./parcel { Parcel }
 import ./published { Published, check_none_deleted, follow, settle_before }
 import ./roster { Parked, Roster, Turn }
 import ./story { Story }
@@ -59,7 +60,7 @@ pub fn park(
       result.parks is some(parked)
         and parked.turn == roster.draft_to_carry
         and parked.is_unchecked == caveats.has(:unchecked)
-        and any Draft.park(former, number, stored, base) returned _ {
+        and any parcel.store(former, number, stored, base) returned _ {
           former.turn == parked.turn and number == parked.by and stored == text and base == current
         }
     } else {
@@ -75,7 +76,7 @@ pub fn park(
   :unsaved(text, caveats) = carried else return carry_on(carried)
   turn = roster.draft_to_carry else panic("a draft was carried")
   former = former_draft(story, turn)
-  former.park(by, text, current)
+  parcel.store(former, by, text, current)
   parks = Parked {
     turn,
     name: former.owner().name,
@@ -179,7 +180,7 @@ pub fn resume(story: Story, roster: Roster, take carried: Carried, current: [u8]
 }
 
 fn read_parked(story: Story, parked: Parked) -> Parcel {
-  former_draft(story, parked.turn).parked_by(parked.by)
+  parcel.load(former_draft(story, parked.turn), parked.by)
 }
 
 fn former_draft(story: Story, turn: Turn) -> Draft {

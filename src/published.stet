@@ -1,8 +1,9 @@
 // Finds what the later turns have done with the paragraphs that a parked draft adds and removes.
 import error
-import ./draft { Draft, Parcel }
+import ./draft { Draft }
 import ./merge { Edits, Later }
 import ./paragraphs { Paragraph, split_skipping_bom, without }
+import ./parcel { Parcel }
 import ./roster { Parked, Roster, Turn }
 import ./saving
 import ./story { Story }

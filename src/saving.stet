@@ -5,6 +5,7 @@ import ./caveats
 import ./draft { Draft, Look }
 import ./ledger { Ledger }
 import ./paragraphs { is_blank }
+import ./review
 import ./roster { Roster }
 import ./session
 
@@ -19,21 +20,21 @@ pub type SaveResult =
   | only_typed
   | only_resumed
 
-// Saves the draft as the story. If it never can be saved, a copy is kept for review.
+// Saves the draft as the story. If it never can be saved, it's kept for review.
 pub fn save(draft: Draft, edit ledger: Ledger) -> SaveResult {
   // The lock comes before the draft is read, or an older text could be saved over a newer one.
   claim before io.Folder.read { io.Folder.lock(shared: false) returned _ }
 
   // A draft that's refused for good has been kept.
   claim if succeeds and result is :turn_over | :story_changed {
-    after try_to_publish(_, refused, _, _) returned _ { Draft.keep(text: refused.text) returned _ }
+    after try_to_publish(_, refused, _, _) returned _ { review.keep(text: refused.text) returned _ }
   }
 
   // Only this turn's own saves wait for this lock.
   lock = draft.story.turns.subfolder("{draft.turn}").lock()
   look = draft.look()
   outcome = try_to_publish(draft, look, edit ledger, lock)
-  if outcome is :turn_over | :story_changed { draft.keep(look.text) }
+  if outcome is :turn_over | :story_changed { review.keep(draft, look.text) }
   outcome
 }
 

@@ -4,6 +4,7 @@ import io
 import ./caveats
 import ./draft { Draft, Look }
 import ./paragraphs { is_blank }
+import ./review
 import ./session
 import ./typing
 
@@ -20,7 +21,7 @@ pub fn seal(draft: Draft) {
   }
 
   if sealed_text(draft) is not none { return }
-  draft.keep(text)
+  review.keep(draft, text)
   draft.write("sealed", text)
 }
 

@@ -5,6 +5,7 @@ import io
 import ./copies
 import ./draft { Draft }
 import ./paragraphs { Paragraph, split_keeping_bom, split_skipping_bom }
+import ./review
 import ./roster { Roster, Turn }
 import ./sieve
 import ./story { Story }
@@ -73,7 +74,7 @@ fn find_copies(story: Story, roster: Roster, turn: Turn, current: [u8]) -> List<
     unsafe = paragraphs.without(words, holders_additions(story, roster, current))
     for writer, written in copies.by_writer(story, roster, drafted, unsafe, current) {
       draft = Draft.open(story, writer) else continue
-      for paragraph in paragraphs.without(written, draft.reviewed()) {
+      for paragraph in paragraphs.without(written, review.reviewed(draft)) {
         found.push(Stranded { turn: writer, author: draft.owner().name, paragraph })
       }
     }
@@ -169,13 +170,15 @@ fn holders_additions(story: Story, roster: Roster, current: [u8]) -> List<Paragr
 // Returns none if no editor was started in that turn.
 fn read_work(story: Story, turn: Turn, current: [u8]) -> Work? {
   draft = try Draft.open(story, turn)
-  written =
-    paragraphs.without(draft.versions().flat_map(text => split_keeping_bom(text)), draft.carried())
+  written = paragraphs.without(
+    review.all_texts(draft).flat_map(text => split_keeping_bom(text)),
+    draft.carried(),
+  )
   Work {
     author: draft.owner().name,
     base: split_keeping_bom(draft.base(current)),
     written,
-    reviewed: draft.reviewed(),
+    reviewed: review.reviewed(draft),
   }
 }
 
@@ -190,7 +193,9 @@ pub fn dismiss(story: Story, roster: Roster, labels: [Text]) {
   // shown.
   for label in labels {
     for stranded in reverse found[label] {
-      if Draft.open(story, stranded.turn) is some(draft) { draft.mark_reviewed(stranded.paragraph) }
+      if Draft.open(story, stranded.turn) is some(draft) {
+        review.mark_reviewed(draft, stranded.paragraph)
+      }
     }
   }
 }

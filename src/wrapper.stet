@@ -15,6 +15,7 @@ import ./outcome { Outcome, deletion_notice, report_deletion, report_save, unles
 import ./parking
 import ./permissions { Umask }
 import ./presence
+import ./review
 import ./roster { Colleague, Ending, Holder, Millis, Rank, Request, Roster }
 import ./saving { SaveResult }
 import ./sealing
@@ -213,7 +214,7 @@ fn Wrapper.work_on(edit self, draft: Draft) -> Outcome {
   // Ctrl-C and Ctrl-\ are the editor's. Any other signal may end this process as a crash would.
   exit = sockets.ignore_signals([:int, :quit], () => @run_editor(draft))
   if exit is not :accepted {
-    if draft.text() is some(text) { draft.keep(text) }
+    if draft.text() is some(text) { review.keep(draft, text) }
     @leave(if exit is :rejected { :discarded } else { :vanished })
     say("not saved: the editor failed or gave up")
     return :failed
