@@ -57,15 +57,11 @@ pub fn Draft.open(story: Story, turn: Turn) -> Draft? {
   Draft { story, turn, author }
 }
 
-// The draft that `create` makes for this holder.
-pub fn Draft.of(story: Story, holder: Holder) -> Draft {
+pub fn Draft.create(story: Story, holder: Holder, base: [u8], text: [u8]) -> Draft {
   from story
 
-  Draft { story, turn: holder.turn, author: Author { who: holder.who, has_own_folder: true } }
-}
-
-pub fn Draft.create(story: Story, holder: Holder, base: [u8], text: [u8]) {
-  draft = Draft.of(story, holder)
+  author = Author { who: holder.who, has_own_folder: true }
+  draft = Draft { story, turn: holder.turn, author }
   mode = permissions.turn_mode(story)
   story.turns.make_folders("{holder.turn}", mode: mode)
 
@@ -77,6 +73,7 @@ pub fn Draft.create(story: Story, holder: Holder, base: [u8], text: [u8]) {
   story.turns.save(draft.file(), text)
   if text != base { draft.record_carried(base, text) }
   draft.write("author", json.encode(draft.author))
+  draft
 }
 
 // Records which of the text's paragraphs an earlier turn wrote. Each list is split in the same way

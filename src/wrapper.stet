@@ -44,12 +44,20 @@ type Wrapper {
   ledger: Ledger,
   // What the user was told as the draft opened, if there was more to tell than whose turn it is.
   opening_messages: List<Text> = [],
-  // What the user has been told since the editor started.
-  notices: Set<Notice> = Set(),
-  late: Late? = none,
+  stage: Stage = :holding,
+  // The warnings given since the editor started. This only keeps each from being given twice.
+  warned_of: Set<Warning> = Set(),
+  late: Late? = none,  // This is set up after a handover, as soon as the turn can be read.
 }
 
-type Notice = request(ticket: Int) | turn_over | deletion | trouble | late_trouble
+// What has become of the turn, as far as the wrapper has noticed. The editor stays open throughout,
+// since it may have text that it hasn't written.
+type Stage =
+  | holding      // The wrapper answers requests.
+  | handed_over  // It keeps late text for the desk.
+  | deleted      // The hidden folder is gone, so it only waits for the editor.
+
+type Warning = request(ticket: Int) | cannot_answer | cannot_keep_late_text
 
 pub fn run(story: Story, options: Options) -> Outcome {
   // The request has the rank and the deadline that its user gave.
@@ -73,8 +81,7 @@ pub fn run(story: Story, options: Options) -> Outcome {
       return report_deletion(story.name)
     }) else return wrapper.missed_turn()
 
-    if not wrapper.open_draft(holder) { return wrapper.missed_turn() }
-    draft = Draft.of(story, holder)
+    draft = wrapper.open_draft(story, holder) else return wrapper.missed_turn()
     wrapper.work_on(draft) catch e {
       if story.is_deleted() { fail e }
       say("{e}")
@@ -125,8 +132,11 @@ fn Wrapper.wait_for_turn(edit self) -> Holder? {
   }
 }
 
-// Returns false if the turn ended meanwhile.
-fn Wrapper.open_draft(edit self, holder: Holder) -> Bool {
+// Returns none if the turn ended meanwhile. The draft borrows `story`, and not the wrapper, which
+// goes on changing.
+fn Wrapper.open_draft(edit self, story: Story, holder: Holder) -> Draft? {
+  from story
+
   claim before Roster.answer(_, id, is_here, _) { id == holder.who.session and is_here }
 
   // The draft to carry is looked up while this turn lasts, and it's what the new draft starts as,
@@ -160,7 +170,7 @@ fn Wrapper.open_draft(edit self, holder: Holder) -> Bool {
     }
   }
 
-  claim if succeeds and result { Roster.mark_opened called }
+  claim if succeeds and result is not none { Roster.mark_opened called }
 
   // That same entry parks and resumes just the drafts that were stored or merged.
   claim before Roster.mark_opened(_, _, parks, resumes) {
@@ -169,43 +179,46 @@ fn Wrapper.open_draft(edit self, holder: Holder) -> Bool {
   }
 
   // Those who are still waiting get their answer first, since opening may outlast a short deadline.
-  @ledger.change(@story, (edit roster) => roster.answer(holder.who.session, true, takeover.now()))
+  @ledger.change(story, (edit roster) => roster.answer(holder.who.session, true, takeover.now()))
 
   // If the turn is over, the draft to carry may by now be a successor's.
-  if not @ledger.roster.is_held_by(holder.who.session) { return false }
+  if not @ledger.roster.is_held_by(holder.who.session) { return none }
 
-  current = @story.text()
-  carried = carry.unsaved_draft(@story, @ledger.roster, current)
+  current = story.text()
+  carried = carry.unsaved_draft(story, @ledger.roster, current)
   opening = if @options.from_saved {
-    parking.park(@story, @ledger.roster, holder.turn, carried, current)
+    parking.park(story, @ledger.roster, holder.turn, carried, current)
   } else {
-    parking.resume(@story, @ledger.roster, carried, current)
+    parking.resume(story, @ledger.roster, carried, current)
   }
 
   text = opening.text_or(current)
-  Draft.create(@story, holder, current, text)
-  for caveat in opening.caveats { caveats.mark(Draft.of(@story, holder), caveat, text) }
-  copies.record(Draft.of(@story, holder), opening.left_out)
+  draft = Draft.create(story, holder, current, text)
+  for caveat in opening.caveats { caveats.mark(draft, caveat, text) }
+  copies.record(draft, opening.left_out)
 
-  @ledger.change(@story, (edit roster) => {
+  @ledger.change(story, (edit roster) => {
     roster.mark_opened(holder.who.session, opening.parks, opening.resumes)
   })
 
-  if not @ledger.roster.is_held_by(holder.who.session) { return false }
+  if not @ledger.roster.is_held_by(holder.who.session) { return none }
 
   // This only matters if that entry is deleted.
-  Draft.of(@story, holder).mark_opened() catch _ {}
+  draft.mark_opened() catch _ {}
+  @announce_turn(holder, opening.news)
+  draft
+}
 
+fn Wrapper.announce_turn(edit self, holder: Holder, news: [Text]) {
   after = if holder.follows is some(former) {
     ", after {former.name} {former.ending.told}"
   } else {
     ""
   }
 
-  told = ["you have {@story.name}, as turn {holder.turn}{after}"] + opening.news
+  told = ["you have {@story.name}, as turn {holder.turn}{after}"] + news
   for message in told { say(message) }
-  if not opening.news.is_empty() { @opening_messages = told }
-  true
+  if not news.is_empty() { @opening_messages = told }
 }
 
 fn Wrapper.work_on(edit self, draft: Draft) -> Outcome {
@@ -245,61 +258,78 @@ fn Wrapper.run_editor(edit self, draft: Draft) -> editor.Exit {
     if running.wait(tick) is some(exit) { return exit }
 
     // A failure mustn't leave this loop, since that would kill the editor and its unwritten text.
-    @answer_requests(draft, running) catch e {
-      if @notices.add(:trouble) { running.tell("can't answer requests for {@story.name}: {e}") }
+    @watch_turn(draft, running) catch e {
+      if @warned_of.add(:cannot_answer) {
+        running.tell("can't answer requests for {@story.name}: {e}")
+      }
     }
 
     @keep_late_text(draft) catch e {
-      if @notices.add(:late_trouble) { running.tell("can't keep what you write for review: {e}") }
+      if @warned_of.add(:cannot_keep_late_text) {
+        running.tell("can't keep what you write for review: {e}")
+      }
     }
   }
 }
 
-fn Wrapper.keep_late_text(edit self, draft: Draft) {
-  if not @notices.has(:turn_over) or @notices.has(:deletion) { return }
-  if @late is none { @late = Late.new(draft, @story.text()) }
-  if edit @late is some(late) { late.watch(draft, takeover.now()) }
+// Takes one look at the turn, and acts on whatever has changed.
+fn Wrapper.watch_turn(edit self, draft: Draft, running: Editor) {
+  if @stage is :deleted { return }
+  if @story.is_deleted() { return @end_after_deletion(running) }
+  if @stage is :handed_over { return }
+
+  @answer_requests(draft)
+  if @ledger.roster.holder() is some(holder) and holder.who.session == @session.id {
+    for request in @ledger.roster.queue {
+      if @warned_of.add(:request(request.ticket)) {
+        running.tell(describe(request, holder, @story))
+      }
+    }
+  } else {
+    @end_after_handover(draft, running)
+  }
 }
 
-// Yields if the user is away, as far as their hold allows, and otherwise asks for a moment. The
-// editor stays open even when the turn is over, since it may have text that it hasn't written.
-fn Wrapper.answer_requests(edit self, draft: Draft, running: Editor) {
+// Yields if the user is away, as far as their hold allows, and otherwise asks for a moment.
+fn Wrapper.answer_requests(edit self, draft: Draft) {
   claim before Roster.answer(_, id, is_here, _) {
     id == old @session.id
       and last presence.was_active_within(time: old @options.idle) returned is_here
   }
 
-  id = @session.id
-  if @notices.has(:deletion) { return }
-  if @story.is_deleted() {
-    @notices.add(:deletion)
-    running.tell(deletion_notice(@story.name))
-    _ = session.fence(@story, id)  // A deletion that stopped partway may have left its folder.
-    return
-  }
-
-  if @notices.has(:turn_over) { return }
-
   @ledger.refresh(@story)
-  if not @ledger.roster.queue.is_empty() {
-    is_here = presence.was_active_within(@options.idle, draft)
-    @ledger.change(@story, (edit roster) => {
-      takeover.drop_dead_sessions(@story, edit roster)
-      roster.start_deadlines(takeover.now())
-      roster.answer(id, is_here, takeover.now())
-    })
-  }
+  if @ledger.roster.queue.is_empty() { return }
 
-  if @ledger.roster.holder() is some(holder) and holder.who.session == id {
-    for request in @ledger.roster.queue {
-      if @notices.add(:request(request.ticket)) { running.tell(describe(request, holder, @story)) }
-    }
-  } else {
-    @notices.add(:turn_over)
-    if carry.hand_over(draft) is some(warning) { running.tell(warning) }
-    running.tell("{@story.name} has been handed over. What you write now is only kept for review")
-    _ = session.fence(@story, id)  // From here on, vim keeps what's typed even if it's quit.
-  }
+  id = @session.id
+  is_here = presence.was_active_within(@options.idle, draft)
+  @ledger.change(@story, (edit roster) => {
+    takeover.drop_dead_sessions(@story, edit roster)
+    roster.start_deadlines(takeover.now())
+    roster.answer(id, is_here, takeover.now())
+  })
+}
+
+fn Wrapper.end_after_handover(edit self, draft: Draft, running: Editor) {
+  @stage = :handed_over
+  if carry.hand_over(draft) is some(warning) { running.tell(warning) }
+  running.tell("{@story.name} has been handed over. What you write now is only kept for review")
+
+  // From here on, vim keeps what's typed even if it's quit.
+  _ = session.fence(@story, @session.id)
+}
+
+fn Wrapper.end_after_deletion(edit self, running: Editor) {
+  @stage = :deleted
+  running.tell(deletion_notice(@story.name))
+
+  // A deletion that stopped partway may have left the session's folder.
+  _ = session.fence(@story, @session.id)
+}
+
+fn Wrapper.keep_late_text(edit self, draft: Draft) {
+  if @stage is not :handed_over { return }
+  if @late is none { @late = Late.new(draft, @story.text()) }
+  if edit @late is some(late) { late.watch(draft, takeover.now()) }
 }
 
 fn describe(request: Request, holder: Holder, story: Story) -> Text {
