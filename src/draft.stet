@@ -21,7 +21,7 @@
 //              still-resumed      is there if it then ended without a write
 //     parcel   parked-N           the draft as turn N parked it
 //              parked-N-base      the version of the story that that grew from
-//     copies   left-out           the repeats that the drafts it resumed had, and it didn't get
+//     repeats  left-out           the repeats that the drafts it resumed had, and it didn't get
 //     review   kept/HASH          the draft from when it was handed over, or couldn't be saved
 //              late               the paragraphs that stayed in it for a while after the handover
 //              reviewed/HASH      the paragraphs that the desk has dismissed
@@ -38,7 +38,7 @@ import ./paragraphs { Paragraph, is_blank, split_keeping_bom, split_skipping_bom
 import ./permissions
 import ./roster { Colleague, Holder, SessionId, Turn }
 import ./story { Story, damaged, read_if_there }
-import ./tally { repeated }
+import ./tally { repeats_of }
 
 pub type Draft { pub readonly story: read Story, pub readonly turn: Turn, author: Author }
 
@@ -81,13 +81,13 @@ pub fn Draft.create(story: Story, holder: Holder, base: [u8], text: [u8]) -> Dra
 fn Draft.record_carried(self, base: [u8], text: [u8]) {
   new = without(split_keeping_bom(text), split_keeping_bom(base))
   if not new.is_empty() { @write("carried", new.join("\n\n")) }
-  copies = repeated(split_skipping_bom(base), split_skipping_bom(text))
-  if not copies.is_empty() { @write("carried-copies", copies.join("\n\n")) }
+  repeats = repeats_of(split_skipping_bom(base), split_skipping_bom(text))
+  if not repeats.is_empty() { @write("carried-copies", repeats.join("\n\n")) }
 }
 
 pub fn Draft.carried(self) -> List<Paragraph> { split_keeping_bom(@read("carried") else []) }
 
-pub fn Draft.carried_copies(self) -> List<Paragraph> {
+pub fn Draft.carried_repeats(self) -> List<Paragraph> {
   split_keeping_bom(@read("carried-copies") else [])
 }
 

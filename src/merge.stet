@@ -1,12 +1,12 @@
 // Makes a parked draft's changes to the present text. It uses no ports.
 //
 // Throughout, `base` is the version that the draft grew from, and `retracted` has those of its new
-// paragraphs that have since been published and then cut or changed. A *further copy* is a
+// paragraphs that have since been published and then cut or changed. A *repeat* is a
 // paragraph that the draft adds, and whose words it has elsewhere too.
 import diff
 import ./layout { Addition, Layout, Plan }
 import ./paragraphs { Paragraph, split_skipping_bom }
-import ./tally { Tally }
+import ./tally { Tally, surplus }
 
 // What the turns after a draft's have done with its changes, where the words alone don't tell.
 pub data Later {
@@ -14,7 +14,7 @@ pub data Later {
   // left the story without, or moved as well. Those count as corrected, even if they've been put
   // back.
   cut: Set<Int> = Set(),
-  // The places in the draft of further copies that a later turn left in the story.
+  // The places in the draft of repeats that a later turn left in the story.
   published: Set<Int> = Set(),
 }
 
@@ -24,7 +24,7 @@ pub type Edits {
   draft: List<Paragraph>,
   removed: List<Int>,
   moved: Set<Int>,
-  copies: List<Int>,
+  repeats: List<Int>,
 }
 
 pub fn Edits.of(take base: List<Paragraph>, take draft: List<Paragraph>) -> Edits {
@@ -32,11 +32,11 @@ pub fn Edits.of(take base: List<Paragraph>, take draft: List<Paragraph>) -> Edit
     Set.of(changes(base, draft).flat_map(change => copy draft[change.new_from..change.new_to]))
   removed = removals(base, draft)
   moved = Set.of(removed.filter(at => added.has(base[at])))
-  copies = further_copies(base, draft)
-  Edits { base, draft, removed, moved, copies }
+  repeats = repeats_in(base, draft)
+  Edits { base, draft, removed, moved, repeats }
 }
 
-pub fn Edits.is_empty(self) -> Bool { @removed.is_empty() and @copies.is_empty() }
+pub fn Edits.is_empty(self) -> Bool { @removed.is_empty() and @repeats.is_empty() }
 
 // `version` is the story as a later turn left it.
 pub fn Later.add(edit self, edits: Edits, version: [Paragraph]) {
@@ -45,7 +45,7 @@ pub fn Later.add(edit self, edits: Edits, version: [Paragraph]) {
     @cut.extend(removals(edits.base, version).filter(at => edits.moved.has(at)))
   }
 
-  @published.extend(also_added(edits.copies, edits.base, edits.draft, version))
+  @published.extend(also_added(edits.repeats, edits.base, edits.draft, version))
 }
 
 fn Later.is_empty(self) -> Bool { @cut.is_empty() and @published.is_empty() }
@@ -96,12 +96,12 @@ fn removals(base: [Paragraph], text: [Paragraph]) -> List<Int> {
 }
 
 // Returns those of the `places` in `base` whose paragraphs the text is without. One that it has
-// moved doesn't count, and nor does another copy of the same words.
+// moved doesn't count, and nor does another with the same words.
 fn lacking(places: [Int], base: [Paragraph], text: [Paragraph]) -> List<Int> {
   require every at in places { 0 <= at < base.size }
   claim every at in places { text.has(base[at]) or result.has(at) }
   claim every at in result {
-    places.has(at) and copies(base[at], text) < copies(base[at], base)
+    places.has(at) and occurrences(base[at], text) < occurrences(base[at], base)
   }
 
   (had, has) = (Tally.of(base), Tally.of(text))
@@ -111,15 +111,15 @@ fn lacking(places: [Int], base: [Paragraph], text: [Paragraph]) -> List<Int> {
   fewer.filter(at => has.count(base[at]) == 0 or removed.has(at))
 }
 
-spec fn copies(paragraph: Paragraph, text: [Paragraph]) -> Int {
+spec fn occurrences(paragraph: Paragraph, text: [Paragraph]) -> Int {
   text.count(other => other == paragraph)
 }
 
-// Returns the places in the draft of its further copies. If it has moved a copy as well, there's no
+// Returns the places in the draft of its repeats. If it has moved the same words too, there's no
 // telling which that is, so both are there.
-pub fn further_copies(base: [Paragraph], draft: [Paragraph]) -> List<Int> {
-  (had, has) = (Tally.of(base), Tally.of(draft))
-  words = Set.of(draft.filter(paragraph => has.count(paragraph) > max(had.count(paragraph), 1)))
+pub fn repeats_in(base: [Paragraph], draft: [Paragraph]) -> List<Int> {
+  has = Tally.of(draft)
+  words = Set.of(surplus(base, draft).filter(paragraph => has.count(paragraph) > 1))
   var places = List<Int>()
   if words.is_empty() { return places }
   for change in changes(base, draft) {
@@ -131,8 +131,8 @@ pub fn further_copies(base: [Paragraph], draft: [Paragraph]) -> List<Int> {
   places
 }
 
-// Returns those of the further copies at these `places` that the text has added too. It has if it
-// newly has those words after the same paragraph, or else if it has a copy to spare.
+// Returns those of the repeats at these `places` that the text has added too. It has if it
+// newly has those words after the same paragraph, or else if it has one to spare.
 pub fn also_added(
   places: [Int],
   base: [Paragraph],
@@ -147,7 +147,7 @@ pub fn also_added(
     }
   }
 
-  var unfound = Tally.beyond(base, draft), spare = Tally.beyond(base, text)
+  var unfound = Tally.of(surplus(base, draft)), spare = Tally.of(surplus(base, text))
   var found = List<Int>(), others = List<Int>()
   for at in places {
     if pairs.use_one(with_previous(draft, at)) and unfound.use_one(draft[at]) {
@@ -203,9 +203,9 @@ fn has_moved_any(base: [Paragraph], text: [Paragraph], made: [Change]) -> Bool {
   made.any(change => text[change.new_from..change.new_to].any(paragraph => removed.has(paragraph)))
 }
 
-// How many copies of each paragraph the draft may add. That's none of one that the present text no
+// How many of each paragraph the draft may add. That's none of one that the present text no
 // longer has, and otherwise as many as it has more than the present text, and than `base` with the
-// copies that were `published`.
+// repeats that were `published`.
 fn room_to_add(
   base: [Paragraph],
   draft: [Paragraph],
@@ -260,13 +260,13 @@ fn plan(
   // Nor does one that has been retracted.
   claim every addition in result.added { not retracted.has(draft[addition.source]) }
 
-  // Nor is a further copy added again once it has been published.
+  // Nor is a repeat added again once it has been published.
   claim every addition in result.added { not later.published.has(addition.source) }
 
   made = changes(base, present)
 
   // A published copy that the present text lacks is retracted. It may be half of a move.
-  in_present = Set.of(also_added(further_copies(base, draft), base, draft, present))
+  in_present = Set.of(also_added(repeats_in(base, draft), base, draft, present))
   var is_retracted = draft.map(paragraph => retracted.has(paragraph)), staying = Tally.new()
   for at in later.published.difference(in_present) {
     is_retracted[at] = true

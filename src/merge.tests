@@ -61,21 +61,21 @@ test "a paragraph may be repeated" {
   expect merged("a*b*c", "a*b", "b*c") == "b"
 }
 
-test "a further copy is an addition like any other, unless its words are gone" {
+test "a repeat is an addition like any other, unless its words are gone" {
   expect merged("n*s*", "n*s*e*", "nYs*") == "nYs*e*"
   expect merged("fn*s*", "Fn*s*e*", "fn*sY") == "Fn*sYe*"
   expect merged("fn*s*", "Fn*e*s*", "fnYs*") == "FnYe*s*"
   expect merged("n*s*", "n*s*e*", "nYsZ") == "nYsZe"
 }
 
-test "a further copy that both added appears once, whatever became of the old ones" {
+test "a repeat that both added appears once, whatever became of the old ones" {
   expect merged("n*s*", "n*s*e*", "nYs*e*") == "nYs*e*"
   expect merged("n*s*", "n*s*e*", "n*sYe*") == "n*sYe*"
   expect merged("n*s*", "n*s*e*", "nYsZe*") == "nYsZe*"
   expect merged("n*", "n*e*w*", "n*e*") == "n*e*w*"
 }
 
-test "a further copy is retracted like any other addition" {
+test "a repeat is retracted like any other addition" {
   expect merged("n*s*", "n*s*e*", "n*s*eZ", between: "n*s*e*") == "n*s*eZ"
   expect merged("n*s*", "n*s*e*", "nYs*eZ", between: "nYs*e*") == "nYs*eZ"
   expect merged("n*", "n*e*w*", "n*eZ", between: "n*e*") == "n*eZw*"

@@ -1,13 +1,13 @@
 // Runs the real main beside a plain model of NOTES.md, which has no files, locks or clock. It uses
 // the real merge, which merge.tests compares with a model of its own.
 import server/scenarios { HostProcess, power_loss, run_command, wait, write_file }
-import ./copies { not_merged }
 import ./merge { Edits, Later, merge }
 import ./newsroom {
   Keyboards, Typed, delete_hidden_folder, dismissal, draft, from_turn, in_newsroom, keys, open,
   story, stranded,
 }
 import ./parcel { Parcel }
+import ./repeats { not_merged }
 import ./roster { Rank }
 
 with Keyboards = Typed.new()
@@ -45,7 +45,7 @@ data Waiter { name: Text, rank: Rank, from_saved: Bool, process: HostProcess }
 data ModelParked { at: Int, base: List<Word>, text: List<Word>, has_warning: Bool }
 
 // The draft of turn `at` had it, when the story had `in_story` copies.
-data LostCopy { at: Int, word: Word, in_story: Int }
+data LostRepeat { at: Int, word: Word, in_story: Int }
 
 data ModelTurn {
   owner: Waiter,
@@ -54,8 +54,8 @@ data ModelTurn {
   typed: List<Word>? = none,  // What's in the editor, if it has changed since it was written.
   kept: List<List<Word>> = [],
   late: List<Word> = [],
-  given_copies: List<Word> = [],  // The further copies that it started with.
-  left_out: List<LostCopy> = [],  // Those that the drafts it resumed had, and it didn't get.
+  given_repeats: List<Word> = [],   // The repeats that it started with.
+  left_out: List<LostRepeat> = [],  // Those that the drafts it resumed had, and it didn't get.
   reviewed: List<Word> = [],
   unlisted: List<Word> = [],  // What the turn was given by the last one, which isn't its to list.
   handed_over: List<Word>? = none,  // The draft as it was when the story was yielded or taken.
@@ -100,7 +100,7 @@ fn words_of(text: [u8]) -> List<Word> {
 
 fn count(word: Word, words: [Word]) -> Int { words.count(other => other == word) }
 
-fn has_further_copy(word: Word, text: [Word], base: [Word]) -> Bool {
+fn has_repeat(word: Word, text: [Word], base: [Word]) -> Bool {
   count(word, text) > count(word, base) > 0
 }
 
@@ -130,7 +130,12 @@ fn Model.later(self, parked: ModelParked) -> Later {
   later
 }
 
-fn Model.lost_copies(self, parked: ModelParked, present: [Word], merged: [Word]) -> List<LostCopy> {
+fn Model.lost_repeats(
+  self,
+  parked: ModelParked,
+  present: [Word],
+  merged: [Word],
+) -> List<LostRepeat> {
   stored = Parcel {
     text: text_of(parked.text).into_bytes(),
     base: text_of(parked.base).into_bytes(),
@@ -138,7 +143,7 @@ fn Model.lost_copies(self, parked: ModelParked, present: [Word], merged: [Word])
 
   lost = not_merged(stored, @later(parked), text_of(present).bytes, text_of(merged).bytes)
   words_of(lost.join(" "))
-    .map(word => LostCopy { at: parked.at, word, in_story: count(word, @story) })
+    .map(word => LostRepeat { at: parked.at, word, in_story: count(word, @story) })
 }
 
 fn Model.arrive(edit self, rank: Rank, deadline: Str, from_saved: Bool = false) {
@@ -158,7 +163,7 @@ fn Model.arrive(edit self, rank: Rank, deadline: Str, from_saved: Bool = false) 
 fn Model.serve_next(edit self) {
   if @holder is not none or @queue.is_empty() { return }
   var text = copy @story, warned_of: List<Word>? = none, only_typed = List<List<Word>>()
-  var resumed: List<Word>? = none, left_out = List<LostCopy>()
+  var resumed: List<Word>? = none, left_out = List<LostRepeat>()
   if @to_carry is some(at) {
     last = copy (@turns[at].handed_over else @turns[at].unsaved())
     if last != @turns[at].base {
@@ -188,7 +193,7 @@ fn Model.serve_next(edit self) {
   } else if not @parked.is_empty() {
     for parked in reverse @parked {
       merged = @merged(parked, text)
-      left_out += @lost_copies(parked, text, merged)
+      left_out += @lost_repeats(parked, text, merged)
       text = merged
     }
 
@@ -206,7 +211,7 @@ fn Model.serve_next(edit self) {
     base: @story,
     draft: text,
     unlisted,
-    given_copies: text.filter(word => has_further_copy(word, text, @story)),
+    given_repeats: text.filter(word => has_repeat(word, text, @story)),
     left_out,
     warned_of,
     only_typed,
@@ -391,7 +396,7 @@ fn Model.stranded_in(self, word: Word) -> List<Int> {
   found.filter(at => not @turns[at].reviewed.has(word)).sorted()
 }
 
-// The turns that wrote a further copy which was left out, or is parked with its words gone.
+// The turns that wrote a repeat which was left out, or is parked with its words gone.
 fn Model.lost_in(self, word: Word) -> List<Int> {
   if @holder is some(at)
       and max(count(word, @turns[at].draft), count(word, @turns[at].unsaved()))
@@ -400,7 +405,7 @@ fn Model.lost_in(self, word: Word) -> List<Int> {
   }
 
   var lost = @parked
-    .flat_map(parked => @lost_copies(parked, @story, @story))
+    .flat_map(parked => @lost_repeats(parked, @story, @story))
     .filter(waiting => waiting.in_story == 0)
   for at, turn in @turns {
     since = @turns[at..].map(later => count(word, later.base)) + [count(word, @story)]
@@ -409,9 +414,8 @@ fn Model.lost_in(self, word: Word) -> List<Int> {
 
   lost.filter(left => left.word == word).map(left => {
     @turns[..left.at + 1].find_last_where(turn => {
-      (turn.kept + [turn.draft, turn.unsaved()]).any(
-        text => has_further_copy(word, text, turn.base)
-      ) and not turn.given_copies.has(word)
+      (turn.kept + [turn.draft, turn.unsaved()]).any(text => has_repeat(word, text, turn.base))
+        and not turn.given_repeats.has(word)
     }) else left.at
   })
 }
@@ -546,7 +550,7 @@ test "they agree however a parked paragraph is published and taken back" with sc
   )
 }
 
-test "they agree however a further copy's words are cut, and whoever had it since" with scenarios {
+test "they agree however a repeat's words are cut, and whoever had it since" with scenarios {
   set_time_limit(120s)
   carried: List<Action> = each([], [:arrive(:routine), :quit(0)])
   cut: List<Action> = each([:quit(0)], [:yield_story(0)])

@@ -33,7 +33,7 @@ fn fake_editor() -> u8 {
   argument = copy Env.args().last() else panic("the draft is the last argument")
   file: Path = "{argument}"
   beside: Path = "{argument.parent_folder()}"
-  var copies = 0
+  var snapshots = 0
   {
     var buffer = io.read_text(file) catch io.Error { reason: :missing, .. } { "" }
     while tasks.sleep(50ms) is :woke {
@@ -46,9 +46,9 @@ fn fake_editor() -> u8 {
           buffer = buffer.replace(from, to)
         }
         ("pause", _) => {
-          io.save("{beside}/.typed-{copies + 1}", buffer)
-          io.remove("{beside}/.typed-{copies}")
-          copies += 1
+          io.save("{beside}/.typed-{snapshots + 1}", buffer)
+          io.remove("{beside}/.typed-{snapshots}")
+          snapshots += 1
         }
         ("clear", _) => buffer = ""
         ("write", how) => {
@@ -56,7 +56,7 @@ fn fake_editor() -> u8 {
             if io.exists(file) { fail e }
           }
 
-          if copies > 0 and how != "unnoticed" { io.remove("{beside}/.typed-{copies}") }
+          if snapshots > 0 and how != "unnoticed" { io.remove("{beside}/.typed-{snapshots}") }
         }
         ("write_slowly", _) => {
           in_place = io.open_to_write(file)
@@ -66,8 +66,9 @@ fn fake_editor() -> u8 {
           in_place.add(buffer.bytes[buffer.size - 4..])
         }
         ("exit", some(code)) => {
-          if copies > 0 and io.exists("{Env.get("HANDOVER_VIM_SESSION") else panic("it's vim")}") {
-            io.remove("{beside}/.typed-{copies}")
+          if snapshots > 0
+              and io.exists("{Env.get("HANDOVER_VIM_SESSION") else panic("it's vim")}") {
+            io.remove("{beside}/.typed-{snapshots}")
           }
 
           return u8(code.to_int() else panic("an exit code"))

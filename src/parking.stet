@@ -4,12 +4,12 @@
 // the one to carry, so no crash can leave a draft in both places, or in neither.
 import ./carry { Carried }
 import ./caveats { Caveat }
-import ./copies { LeftOut }
 import ./draft { Draft }
 import ./merge { merge }
 import ./paragraphs { Paragraph, split_skipping_bom }
 import ./parcel { Parcel }
 import ./published { Published, check_none_deleted, follow, settle_before }
+import ./repeats { LeftOut }
 import ./roster { Parked, Roster, Turn }
 import ./story { Story }
 import ./tally { Tally }
@@ -145,7 +145,7 @@ pub fn resume(story: Story, roster: Roster, take carried: Carried, current: [u8]
     present = copy opening.text_or(current)
     retracted = published.retracted(new, current, present)
     merged = merge(stored.base, stored.text, present, retracted, later)
-    for paragraph in copies.not_merged(stored, later, present, merged) {
+    for paragraph in repeats.not_merged(stored, later, present, merged) {
       lost.push((parked.turn, paragraph))
     }
 

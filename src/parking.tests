@@ -452,7 +452,7 @@ const unhurt = "No injuries."
 const stars = "* * *"
 const districts: [Str] = [headline, "North", unhurt, "South", unhurt]
 
-test "a further copy of a paragraph returns, though an old copy was corrected" with scenarios {
+test "a repeat of a paragraph returns, though the original was corrected" with scenarios {
   in_newsroom(flood_story, () => {
     write_file("flood.md", text_of(districts))
     ann_hands_over(text_of(districts + ["East", unhurt]))
@@ -469,7 +469,7 @@ fn ann_adds_a_section() {
   ann_hands_over(text_of([headline, twelve, stars, river, stars, bridge]))
 }
 
-test "a further copy is left out, counted and listed if its words are gone" with scenarios {
+test "a repeat is left out, counted and listed if its words are gone" with scenarios {
   in_newsroom(flood_story, () => {
     ann_adds_a_section()
     publish("Bob", 2, [headline, river])
@@ -480,7 +480,7 @@ test "a further copy is left out, counted and listed if its words are gone" with
   })
 }
 
-test "such a copy is listed under its writer, from the correction until it's dismissed or published"
+test "such a repeat is listed under its writer, from the correction until it's dismissed or published"
     with scenarios {
   in_newsroom(flood_story, () => {
     ann_adds_a_section()
@@ -519,7 +519,7 @@ test "it's listed too if only an unsaved change has cut its words, carried or pa
   })
 }
 
-test "a further copy that's left out with its change is counted and listed, like any other"
+test "a repeat that's left out with its change is counted and listed, like any other"
     with scenarios {
   in_newsroom(flood_story, () => {
     write_file("flood.md", text_of(districts + [river]))
@@ -579,7 +579,7 @@ fn History.later(self) -> List<List<Word>> {
 
 fn names(words: [Word]) -> List<Str> { words.map(word => word.name) }
 
-fn copies(word: Word, words: [Word]) -> Int { words.count(other => other == word) }
+fn count(word: Word, words: [Word]) -> Int { words.count(other => other == word) }
 
 // Parks Ann's draft, makes the corrections, and returns what Cy starts from and is told.
 fn History.play(self) -> (List<Word>, Text) {
@@ -601,7 +601,7 @@ test "whatever the later turns did, resuming takes out nothing that they put in,
     saved = later[later.size - 1]
     for word in Word.all {
       for version in later {
-        expect copies(word, resumed) >= copies(word, saved) - copies(word, version)
+        expect count(word, resumed) >= count(word, saved) - count(word, version)
         if version.has(word) and not saved.has(word) { expect not resumed.has(word) }
       }
     }
@@ -659,9 +659,9 @@ test "whatever words it has, each addition returns, or else is counted and liste
     (resumed, told) = history.play()
     var lost = List<Text>()
     for word in Word.all {
-      (added, saved) = (copies(word, drafted) - copies(word, first), copies(word, later[1]))
+      (added, saved) = (count(word, drafted) - count(word, first), count(word, later[1]))
       is_gone = first.has(word) and saved == 0
-      expect copies(word, resumed) == if is_gone { 0 } else { saved + added }
+      expect count(word, resumed) == if is_gone { 0 } else { saved + added }
       if is_gone and added > 0 { lost.push(word.name) }
     }
 

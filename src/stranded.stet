@@ -2,20 +2,20 @@
 // they include what a former holder writes later, and no crash can leave them unrecorded.
 import error
 import io
-import ./copies
 import ./draft { Draft }
 import ./paragraphs { Paragraph, split_keeping_bom, split_skipping_bom }
+import ./repeats
 import ./review
 import ./roster { Roster, Turn }
 import ./sieve
 import ./story { Story }
-import ./tally { Tally }
+import ./tally { surplus }
 import ./typing
 
 pub data Stranded { turn: Turn, author: Text, paragraph: Paragraph }
 
-// `found` is in order of turn, and has a paragraph once for each copy of it. `problems` has a
-// message for each turn that couldn't be read.
+// `found` is in order of turn, and has a paragraph once for each time it was found. `problems` has
+// a message for each turn that couldn't be read.
 pub data Findings { found: List<Stranded>, problems: List<Text> }
 
 // The paragraphs of one turn. `base` has those of the story as that turn left it. `written` leaves
@@ -46,7 +46,7 @@ pub fn find(story: Story, roster: Roster) -> Findings {
   current = story.text()
   var findings = find_by_words(story, roster, current)
   for turn in roster.first_turn()..=roster.last_turn() {
-    findings.found.append(find_copies(story, roster, turn, current) catch e {
+    findings.found.append(find_repeats(story, roster, turn, current) catch e {
       findings.problems.push_unique("turn {turn}: {e}")
       continue
     })
@@ -56,23 +56,23 @@ pub fn find(story: Story, roster: Roster) -> Findings {
   findings
 }
 
-// The further copies that were left out as this turn began, or that its parked draft has no place
+// The repeats that were left out as this turn began, or that its parked draft has no place
 // for.
-fn find_copies(story: Story, roster: Roster, turn: Turn, current: [u8]) -> List<Stranded> {
+fn find_repeats(story: Story, roster: Roster, turn: Turn, current: [u8]) -> List<Stranded> {
   var lost = Map<Turn, List<Paragraph>>()
-  for left in copies.left_out_by(story, turn, roster.last_turn(), current) {
+  for left in repeats.left_out_by(story, turn, roster.last_turn(), current) {
     lost.get_or_insert(left.turn, []).push(left.paragraph)
   }
 
   // Whoever opens the story is told of a parked draft that can't be read.
   for parked in roster.parked.filter(parked => parked.turn == turn) {
-    lost[turn] = copies.without_a_place(story, roster, parked, current) catch _ { [] }
+    lost[turn] = repeats.without_a_place(story, roster, parked, current) catch _ { [] }
   }
 
   var found = List<Stranded>()
   for drafted, words in lost.filter((_, words) => not words.is_empty()) {
     unsafe = paragraphs.without(words, holders_additions(story, roster, current))
-    for writer, written in copies.by_writer(story, roster, drafted, unsafe, current) {
+    for writer, written in repeats.by_writer(story, roster, drafted, unsafe, current) {
       draft = Draft.open(story, writer) else continue
       for paragraph in paragraphs.without(written, review.reviewed(draft)) {
         found.push(Stranded { turn: writer, author: draft.owner().name, paragraph })
@@ -159,12 +159,10 @@ fn holders_texts(story: Story, roster: Roster) -> List<List<u8>> {
   }
 }
 
-// The paragraphs that the holder's draft has more copies of than the story.
+// The paragraphs that the holder's draft has more of than the story.
 fn holders_additions(story: Story, roster: Roster, current: [u8]) -> List<Paragraph> {
-  holders_texts(story, roster).flat_map(text => {
-    var unmatched = Tally.of(split_skipping_bom(current))
-    split_skipping_bom(text).filter(paragraph => not unmatched.use_one(paragraph))
-  })
+  in_story = split_skipping_bom(current)
+  holders_texts(story, roster).flat_map(text => surplus(in_story, split_skipping_bom(text)))
 }
 
 // Returns none if no editor was started in that turn.

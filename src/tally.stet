@@ -1,6 +1,7 @@
+// Counts how often each paragraph occurs in a text.
 import ./paragraphs { Paragraph }
 
-// A number for each paragraph, which starts as how many copies of it there are.
+// A number for each paragraph, which starts as how often it occurs.
 pub type Tally { counts: Map<Paragraph, Int> = Map() }
 
 pub fn Tally.new() -> Tally { Tally {} }
@@ -15,13 +16,6 @@ pub fn Tally.of(paragraphs: [Paragraph]) -> Tally {
   tally
 }
 
-// How many more copies of each paragraph the text has than `base`.
-pub fn Tally.beyond(base: [Paragraph], text: [Paragraph]) -> Tally {
-  var tally = Tally.of(text)
-  for paragraph in base { _ = tally.use_one(paragraph) }
-  tally
-}
-
 pub fn Tally.count(self, paragraph: Paragraph) -> Int { @counts.get(paragraph) else 0 }
 
 pub fn Tally.add(edit self, paragraph: Paragraph) { @counts.increment(paragraph) }
@@ -33,9 +27,19 @@ pub fn Tally.use_one(edit self, paragraph: Paragraph) -> Bool {
   true
 }
 
-// The text's copies of the paragraphs in `base`, beyond as many as that has.
-pub fn repeated(base: [Paragraph], text: [Paragraph]) -> List<Paragraph> {
-  had = Tally.of(base)
-  var unmatched = copy had
-  text.filter(paragraph => had.count(paragraph) > 0 and not unmatched.use_one(paragraph))
+// What's left of the text once each paragraph of `base` has been matched with one of its own.
+pub fn surplus(base: [Paragraph], text: [Paragraph]) -> List<Paragraph> {
+  var unmatched = Tally.of(base)
+  text.filter(paragraph => not unmatched.use_one(paragraph))
 }
+
+// The part of that surplus whose words `base` has.
+pub fn repeats_of(base: [Paragraph], text: [Paragraph]) -> List<Paragraph> {
+  extra = surplus(base, text)
+  if extra.is_empty() { return [] }
+  known = Set.of(base)
+  extra.filter(paragraph => known.has(paragraph))
+}
+
+expect surplus([['a'], ['b']], [['a'], ['x'], ['a']]) == [['x'], ['a']]
+expect repeats_of([['a'], ['b']], [['a'], ['x'], ['a'], ['x']]) == [['a']]

@@ -4,7 +4,6 @@ import sockets
 import tasks
 import ./carry
 import ./caveats
-import ./copies
 import ./draft { Draft }
 import ./editor { Editor, EditorCommand }
 import ./late { Late }
@@ -15,6 +14,7 @@ import ./outcome { Outcome, deletion_notice, report_deletion, report_save, unles
 import ./parking
 import ./permissions { Umask }
 import ./presence
+import ./repeats
 import ./review
 import ./roster { Colleague, Ending, Holder, Millis, Rank, Request, Roster }
 import ./saving { SaveResult }
@@ -163,10 +163,10 @@ fn Wrapper.open_draft(edit self, story: Story, holder: Holder) -> Draft? {
     id == holder.who.session and Draft.create returned _
   }
 
-  // A further copy that was left out is on record for the desk by then.
+  // A repeat that was left out is on record for the desk by then.
   claim before Roster.mark_opened(_, _, _, resumes) {
     resumes.is_empty() or any parking.resume returned opening {
-      copies.record(left_out: opening.left_out) returned _
+      repeats.record(left_out: opening.left_out) returned _
     }
   }
 
@@ -195,7 +195,7 @@ fn Wrapper.open_draft(edit self, story: Story, holder: Holder) -> Draft? {
   text = opening.text_or(current)
   draft = Draft.create(story, holder, current, text)
   for caveat in opening.caveats { caveats.mark(draft, caveat, text) }
-  copies.record(draft, opening.left_out)
+  repeats.record(draft, opening.left_out)
 
   @ledger.change(story, (edit roster) => {
     roster.mark_opened(holder.who.session, opening.parks, opening.resumes)

@@ -1,31 +1,30 @@
-// Finds the further copies that a parked draft added, and that don't return. The desk's other
+// Finds the repeats that a parked draft added, and that don't return. The desk's other
 // paragraphs go by their words, and these words have been published.
 import json { Json }
 import ./draft { Draft }
-import ./merge { Later, also_added, further_copies }
+import ./merge { Later, also_added, repeats_in }
 import ./paragraphs { Paragraph, split_skipping_bom, without }
 import ./parcel { Parcel }
 import ./published { follow }
 import ./review
 import ./roster { Parked, Roster, Turn }
 import ./story { Story, damaged }
-import ./tally { Tally, repeated }
+import ./tally { Tally, repeats_of, surplus }
 
 // Returns those that haven't been published, that the `present` text hadn't added too, and that the
 // `merged` one didn't gain.
 pub fn not_merged(stored: Parcel, later: Later, present: [u8], merged: [u8]) -> List<Paragraph> {
   (base, drafted) = (split_skipping_bom(stored.base), split_skipping_bom(stored.text))
-  places = further_copies(base, drafted)
+  places = repeats_in(base, drafted)
   if places.is_empty() { return [] }
   before = split_skipping_bom(present)
   added = later.published.union(Set.of(also_added(places, base, drafted, before)))
-  var gained = Tally.beyond(before, split_skipping_bom(merged))
-  repeated(base + added.map(at => drafted[at]), drafted)
-    .filter(paragraph => not gained.use_one(paragraph))
+  gained = surplus(before, split_skipping_bom(merged))
+  surplus(gained, repeats_of(base + added.map(at => drafted[at]), drafted))
 }
 
-// The draft from `turn` had a further copy of the paragraph, and was resumed without it. The story
-// then had `in_story` copies.
+// The draft from `turn` had a repeat of the paragraph, and was resumed without it. The story
+// then had it `in_story` times.
 pub data LeftOut { turn: Turn, paragraph: Paragraph, in_story: Int }
 
 data Record { left_out: List<LeftOut> }
@@ -37,7 +36,7 @@ pub fn record(resumer: Draft, left_out: [LeftOut]) {
   if not left_out.is_empty() { resumer.write("left-out", json.encode(Record { left_out })) }
 }
 
-// Returns the copies that were left out as that turn began, and haven't been published since.
+// Returns the repeats that were left out as that turn began, and haven't been published since.
 pub fn left_out_by(story: Story, turn: Turn, last_turn: Int, current: [u8]) -> List<LeftOut> {
   stored = Draft.open(story, turn)?.read("left-out") else return []
   var waiting = (json.decode_saved<Record>(stored) catch json.Error(e) {
@@ -53,7 +52,7 @@ pub fn left_out_by(story: Story, turn: Turn, last_turn: Int, current: [u8]) -> L
   not_added_by(current, waiting)
 }
 
-// A copy counts as published by a version that has more of them than the one before.
+// A repeat counts as published by a version that has more of them than the one before.
 fn not_added_by(version: [u8], waiting: [LeftOut]) -> List<LeftOut> {
   has = Tally.of(split_skipping_bom(version))
   waiting
@@ -61,7 +60,7 @@ fn not_added_by(version: [u8], waiting: [LeftOut]) -> List<LeftOut> {
     .map(left => LeftOut { ..left, in_story: has.count(left.paragraph) })
 }
 
-// Returns a parked draft's unpublished copies whose words the story no longer has.
+// Returns a parked draft's unpublished repeats whose words the story no longer has.
 pub fn without_a_place(
   story: Story,
   roster: Roster,
@@ -71,22 +70,22 @@ pub fn without_a_place(
   former = Draft.open(story, parked.turn) else return []
   stored = parcel.load(former, parked.by)
   drafted = split_skipping_bom(stored.text)
-  words = further_copies(split_skipping_bom(stored.base), drafted).map(at => drafted[at])
+  words = repeats_in(split_skipping_bom(stored.base), drafted).map(at => drafted[at])
   if words.is_empty() or without(words, split_skipping_bom(current)).is_empty() { return [] }
   later = follow(story, stored, parked.turn + 1, roster.last_turn(), current) catch _ { Later {} }
   without(not_merged(stored, later, current, current), split_skipping_bom(current))
 }
 
-// Sorts further copies that the draft from `turn` has by the turn that wrote them. If that can't be
+// Sorts repeats that the draft from `turn` has by the turn that wrote them. If that can't be
 // told, they stay with this one.
 pub fn by_writer(
   story: Story,
   roster: Roster,
   turn: Turn,
-  copies: [Paragraph],
+  repeats: [Paragraph],
   current: [u8],
 ) -> Map<Turn, List<Paragraph>> {
-  var found = Map<Turn, List<Paragraph>>(), unclaimed = copy copies
+  var found = Map<Turn, List<Paragraph>>(), unclaimed = copy repeats
   for earlier in reverse roster.first_turn()..turn + 1 {
     if unclaimed.is_empty() { break }
     others = without(unclaimed, written_in(story, earlier, current) catch _ { [] })
@@ -101,6 +100,6 @@ pub fn by_writer(
 fn written_in(story: Story, turn: Turn, current: [u8]) -> List<Paragraph> {
   draft = Draft.open(story, turn) else return []
   base = split_skipping_bom(draft.base(current))
-  copies = review.all_texts(draft).flat_map(text => repeated(base, split_skipping_bom(text)))
-  without(copies, draft.carried_copies())
+  repeats = review.all_texts(draft).flat_map(text => repeats_of(base, split_skipping_bom(text)))
+  without(repeats, draft.carried_repeats())
 }
