@@ -3,46 +3,16 @@
 // The roster says which drafts are parked. That only changes in the entry that makes a new draft
 // the one to carry, so no crash can leave a draft in both places, or in neither.
 import ./carry { Carried }
-import ./caveats { Caveat }
 import ./draft { Draft }
 import ./merge { merge }
-import ./paragraphs { Paragraph, split_skipping_bom }
+import ./opening { Opening }
+import ./paragraphs { Paragraph, split_skipping_bom, without }
 import ./parcel { Parcel }
 import ./published { Published, check_none_deleted, follow, settle_before }
-import ./repeats { LeftOut }
+import ./repeats { LeftOut, not_merged }
 import ./roster { Parked, Roster, Turn }
 import ./story { Story }
 import ./tally { Tally }
-
-// How a turn begins. Without a `text`, it starts from the story. `news` is for its user.
-pub data Opening {
-  text: List<u8>? = none,
-  caveats: List<Caveat> = [],
-  parks: Parked? = none,
-  resumes: List<Turn> = [],
-  left_out: List<LeftOut> = [],
-  news: List<Text> = [],
-}
-
-pub fn Opening.text_or(self, current: [u8]) -> [u8] {
-  if @text is some(unsaved) { unsaved } else { current }
-}
-
-const check_ending = "check how it ends, since it may be only partly written"
-
-fn carry_on(take carried: Carried) -> Opening {
-  match take carried {
-    :nothing => Opening {}
-    :unsaved(text, caveats) => {
-      var news: List<Text> = ["you are starting from a draft that hasn't been saved"]
-      if caveats.has(:unchecked) { news.push(check_ending) }
-      Opening { text, caveats, news }
-    }
-    :left_behind(why) => Opening {
-      news: ["the last draft is kept for review, and isn't carried along: {why}"],
-    }
-  }
-}
 
 // `carried` is what turn `by` would have started from, and `current` is the story's text.
 pub fn park(
@@ -73,7 +43,7 @@ pub fn park(
     settle_before(story, roster, by, current) catch _ {}
   }
 
-  :unsaved(text, caveats) = carried else return carry_on(carried)
+  :unsaved(text, caveats) = carried else return Opening.of(carried)
   turn = roster.draft_to_carry else panic("a draft was carried")
   former = former_draft(story, turn)
   parcel.store(former, by, text, current)
@@ -85,7 +55,7 @@ pub fn park(
     opened_before: roster.opened,
   }
 
-  Opening { parks, news: ["{parks.title()} is parked, and you are starting from the saved story"] }
+  Opening.parking(parks)
 }
 
 // Merges the parked drafts into what the turn would otherwise start from. As with a carried draft,
@@ -128,7 +98,7 @@ pub fn resume(story: Story, roster: Roster, take carried: Carried, current: [u8]
     if old carried is :unsaved(text, _) { result.text == text } else { result.text is none }
   }
 
-  var opening = carry_on(carried), added = Set<Paragraph>(), lost = List<(Turn, Paragraph)>()
+  var opening = Opening.of(carried), losses = Losses {}
   var published = Published.new(roster.last_turn())
   for parked in reverse roster.parked {
     (stored, later) = {
@@ -137,7 +107,7 @@ pub fn resume(story: Story, roster: Roster, take carried: Carried, current: [u8]
       parcel = read_parked(story, parked)
       (parcel, follow(story, parcel, parked.turn + 1, roster.last_turn() - 1, current))
     } catch e {
-      opening.news.push("{parked.title()} stays parked: {e}")
+      opening.leave_parked(parked, "{e}")
       continue
     }
 
@@ -145,38 +115,38 @@ pub fn resume(story: Story, roster: Roster, take carried: Carried, current: [u8]
     present = copy opening.text_or(current)
     retracted = published.retracted(new, current, present)
     merged = merge(stored.base, stored.text, present, retracted, later)
-    for paragraph in repeats.not_merged(stored, later, present, merged) {
-      lost.push((parked.turn, paragraph))
-    }
-
-    opening.text = merged
-    opening.resumes.push(parked.turn)
-
-    // Writing the result is all that's needed, even if what it was merged into was only typed.
-    opening.caveats.retain(caveat => caveat is not :unwritten)
-    opening.caveats.push_unique(:resumed)
-    opening.news.push("you are resuming {parked.title()}, which hasn't been saved")
-    if parked.is_unchecked {
-      opening.caveats.push_unique(:unchecked)
-      opening.news.push(check_ending)
-    }
-
-    added.extend(new.filter(paragraph => not retracted.has(paragraph)))
+    offered = new.filter(paragraph => not retracted.has(paragraph))
+    losses.add(parked.turn, offered, not_merged(stored, later, present, merged))
+    opening.resume(parked, merged)
   }
 
   if not opening.resumes.is_empty() {
-    var left_out =
-      Set.of(paragraphs.without(added.keys(), split_skipping_bom(opening.text_or(current))))
-    in_story = Tally.of(split_skipping_bom(current))
-    for (turn, paragraph) in lost {
-      left_out.add(paragraph)
-      opening.left_out.push(LeftOut { turn, paragraph, in_story: in_story.count(paragraph) })
-    }
-
-    opening.news.push(left_out_notice(left_out.size))
+    count = losses.count(split_skipping_bom(opening.text_or(current)))
+    opening.report_left_out(count, losses.left_out(split_skipping_bom(current)))
   }
 
   opening
+}
+
+// What the resumed drafts may have lost. Their new paragraphs are only looked for at the end, since
+// another draft may bring the same words.
+type Losses { offered: Set<Paragraph> = Set(), repeats: List<(Turn, Paragraph)> = [] }
+
+fn Losses.add(edit self, turn: Turn, offered: [Paragraph], lost_repeats: [Paragraph]) {
+  @offered.extend(offered)
+  for paragraph in lost_repeats { @repeats.push((turn, paragraph)) }
+}
+
+// `text` is the new draft. The same words count once.
+fn Losses.count(self, text: [Paragraph]) -> Int {
+  var lost = Set.of(without(@offered.keys(), text))
+  for (_, paragraph) in @repeats { lost.add(paragraph) }
+  lost.size
+}
+
+fn Losses.left_out(self, in_story: [Paragraph]) -> List<LeftOut> {
+  has = Tally.of(in_story)
+  @repeats.map(((turn, paragraph)) => LeftOut { turn, paragraph, in_story: has.count(paragraph) })
 }
 
 fn read_parked(story: Story, parked: Parked) -> Parcel {
@@ -185,10 +155,4 @@ fn read_parked(story: Story, parked: Parked) -> Parcel {
 
 fn former_draft(story: Story, turn: Turn) -> Draft {
   Draft.open(story, turn) else fail story.turns.error("{turn}", :missing)
-}
-
-table left_out_notice(count: Int) -> Text {
-  0    => "0 paragraphs were left out"
-  1    => "1 paragraph was left out, and is kept for review"
-  else => "{count} paragraphs were left out, and are kept for review"
 }

@@ -2,7 +2,7 @@
 import io
 import sockets
 import tasks
-import ./carry
+import ./carry { Carried }
 import ./caveats
 import ./draft { Draft }
 import ./editor { Editor, EditorCommand }
@@ -10,6 +10,7 @@ import ./late { Late }
 import ./ledger { Ledger }
 import ./leftovers
 import ./messages { say }
+import ./opening { Opening }
 import ./outcome { Outcome, deletion_notice, report_deletion, report_save, unless_deleted }
 import ./parking
 import ./permissions { Umask }
@@ -144,14 +145,16 @@ fn Wrapper.open_draft(edit self, story: Story, holder: Holder) -> Draft? {
   claim before carry.unsaved_draft(_, roster, _) { roster.is_held_by(holder.who.session) }
   claim before Draft.create(_, author, base, text) {
     author == holder
-      and last carry.unsaved_draft(current: base) returned carried
+      and last carry.unsaved_draft(roster: seen, current: base) returned carried
       and last Story.text returned base
       and if old @options.from_saved {
         text == base
+      } else if seen.parked.is_empty() {
+        is_as_carried(text, carried, base)
       } else {
         last parking.resume(carried: carried, current: base) returned opening
           and if opening.resumes.is_empty() {
-            text == if carried is :unsaved(unsaved, _) { unsaved } else { base }
+            is_as_carried(text, carried, base)
           } else {
             opening.text == text
           }
@@ -176,6 +179,10 @@ fn Wrapper.open_draft(edit self, story: Story, holder: Holder) -> Draft? {
   claim before Roster.mark_opened(_, _, parks, resumes) {
     (any parking.park returned opening { parks == opening.parks and resumes.is_empty() })
       or (any parking.resume returned opening { parks is none and resumes == opening.resumes })
+      or (not old @options.from_saved
+        and parking.resume never called
+        and parks is none
+        and resumes.is_empty())
   }
 
   // Those who are still waiting get their answer first, since opening may outlast a short deadline.
@@ -188,6 +195,8 @@ fn Wrapper.open_draft(edit self, story: Story, holder: Holder) -> Draft? {
   carried = carry.unsaved_draft(story, @ledger.roster, current)
   opening = if @options.from_saved {
     parking.park(story, @ledger.roster, holder.turn, carried, current)
+  } else if @ledger.roster.parked.is_empty() {
+    Opening.of(carried)
   } else {
     parking.resume(story, @ledger.roster, carried, current)
   }
@@ -207,6 +216,10 @@ fn Wrapper.open_draft(edit self, story: Story, holder: Holder) -> Draft? {
   draft.mark_opened() catch _ {}
   @announce_turn(holder, opening.news)
   draft
+}
+
+spec fn is_as_carried(text: [u8], carried: Carried, base: [u8]) -> Bool {
+  text == if carried is :unsaved(unsaved, _) { unsaved } else { base }
 }
 
 fn Wrapper.announce_turn(edit self, holder: Holder, news: [Text]) {
