@@ -1,7 +1,8 @@
 // Runs the real main beside a plain model of NOTES.md, which has no files, locks or clock. It uses
 // the real merge, which merge.tests compares with a model of its own.
 import server/scenarios { HostProcess, power_loss, run_command, wait, write_file }
-import ./merge { Edits, Later, merge }
+import ./edits { Edits }
+import ./merge { Later, merge }
 import ./newsroom {
   Keyboards, Typed, delete_hidden_folder, dismissal, draft, from_turn, in_newsroom, keys, open,
   story, stranded,

@@ -1,7 +1,8 @@
 // Finds what the later turns have done with the paragraphs that a parked draft adds and removes.
 import error
 import ./draft { Draft }
-import ./merge { Edits, Later }
+import ./edits { Edits }
+import ./merge { Later }
 import ./paragraphs { Paragraph, split_skipping_bom, without }
 import ./parcel { Parcel }
 import ./roster { Parked, Roster, Turn }

@@ -2,7 +2,8 @@
 // paragraphs go by their words, and these words have been published.
 import json { Json }
 import ./draft { Draft }
-import ./merge { Later, also_added, repeats_in }
+import ./edits { Edits, repeats_in }
+import ./merge { Later }
 import ./paragraphs { Paragraph, split_skipping_bom, without }
 import ./parcel { Parcel }
 import ./published { follow }
@@ -18,7 +19,7 @@ pub fn not_merged(stored: Parcel, later: Later, present: [u8], merged: [u8]) -> 
   places = repeats_in(base, drafted)
   if places.is_empty() { return [] }
   before = split_skipping_bom(present)
-  added = later.published.union(Set.of(also_added(places, base, drafted, before)))
+  added = later.published.union(Set.of(Edits.of(base, drafted).repeats_shared_by(before)))
   gained = surplus(before, split_skipping_bom(merged))
   surplus(gained, repeats_of(base + added.map(at => drafted[at]), drafted))
 }
