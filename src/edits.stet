@@ -4,7 +4,7 @@
 // A *place* is a paragraph's index. A *repeat* is a paragraph that the draft adds, and whose words
 // it has elsewhere too. So a repeat has to be known by its place.
 import diff
-import ./paragraphs { Paragraph }
+import ./paragraphs { Paragraph, without }
 import ./tally { Tally, surplus }
 
 // A run of neighbouring paragraphs: base[from..to] became text[new_from..new_to].
@@ -58,7 +58,8 @@ pub type Edits {
   pub readonly base: List<Paragraph>,
   pub readonly draft: List<Paragraph>,
   pub readonly own_changes: List<Change>,
-  pub readonly repeats: List<Int>,  // These are places in the draft, and the next two in `base`.
+  pub readonly new: Set<Paragraph>,  // The draft's paragraphs whose words `base` doesn't have.
+  pub readonly repeats: List<Int>,   // These are places in the draft, and the next two in `base`.
   removed: List<Int>,
   moved: Set<Int>,
 }
@@ -67,10 +68,9 @@ pub fn Edits.of(take base: List<Paragraph>, take draft: List<Paragraph>) -> Edit
   made = changes(base, draft)
   (removed, moved) = (removals(made), Set.of(moves(base, draft, made)))
   repeats = repeats_in(base, draft)
-  Edits { base, draft, own_changes: made, repeats, removed, moved }
+  new = Set.of(without(draft, base))
+  Edits { base, draft, own_changes: made, new, repeats, removed, moved }
 }
-
-pub fn Edits.is_empty(self) -> Bool { @removed.is_empty() and @repeats.is_empty() }
 
 // Returns the places in `base` that the draft takes out and the text is without, or that both move.
 pub fn Edits.removals_shared_by(self, text: [Paragraph]) -> List<Int> {

@@ -1,66 +1,71 @@
-// Makes a parked draft's changes to the present text. It uses no ports.
-//
-// Throughout, `base` is the version that the draft grew from, and `retracted` has those of its new
-// paragraphs that have since been published and then cut or changed. A *repeat* is a
-// paragraph that the draft adds, and whose words it has elsewhere too.
-import ./edits { Change, Edits, changes, moves }
+// Makes a parked draft's changes to the present text. It uses no ports. README.md has the rules,
+// and edits.stet the terms.
+import ./edits { Change, changes, moves }
+import ./history { History }
 import ./layout { Addition, Layout, Plan }
 import ./paragraphs { Paragraph, split_skipping_bom }
 import ./tally { Tally }
 
-// What the turns after a draft's have done with its changes, where the words alone don't tell.
-pub data Later {
-  // The places in `base` of paragraphs that the draft removes or replaces, and that a later turn
-  // left the story without, or moved as well. Those count as corrected, even if they've been put
-  // back.
-  cut: Set<Int> = Set(),
-  // The places in the draft of repeats that a later turn left in the story.
-  published: Set<Int> = Set(),
+// `offered` has the draft's new paragraphs that weren't retracted, whether or not they're in
+// `text`.
+pub data Merged { text: List<u8>, offered: Set<Paragraph>, lost_repeats: List<Paragraph> }
+
+// `current` is the story's text, and `present` is that or an unsaved draft of it.
+pub fn merge(history: History, current: [u8], present: [u8]) -> Merged {
+  claim if present == history.stored.base
+      and history.retracted(current, present).is_empty()
+      and history.published_repeats.is_empty()
+      and history.corrected.is_empty() {
+    result.text == history.stored.text
+  }
+
+  // Any other merge is planned from that history, and all that it shows to be retracted.
+  claim before plan(planned, _, retracted) {
+    planned == history
+      and last History.retracted(
+        self: history,
+        current: current,
+        present: present,
+      ) returned retracted
+  }
+
+  retracted = history.retracted(current, present)
+  is_undisturbed = present == history.stored.base
+    and retracted.is_empty()
+    and history.published_repeats.is_empty()
+    and history.corrected.is_empty()
+  text = if is_undisturbed {
+    copy history.stored.text
+  } else {
+    chosen = plan(history, split_skipping_bom(present), retracted)
+    Layout.of(present).apply(chosen, Layout.of(history.stored.text))
+  }
+
+  lost_repeats = history.lost_repeats(present, text)
+  Merged { text, offered: history.edits.new.difference(retracted), lost_repeats }
 }
 
-// `version` is the story as a later turn left it.
-pub fn Later.add(edit self, edits: Edits, version: [Paragraph]) {
-  @cut.extend(edits.removals_shared_by(version))
-  @published.extend(edits.repeats_shared_by(version))
-}
-
-fn Later.is_empty(self) -> Bool { @cut.is_empty() and @published.is_empty() }
-
-pub fn merge(
-  base: [u8],
-  draft: [u8],
-  present: [u8],
-  retracted: Set<Paragraph>,
-  later: Later,
-) -> List<u8> {
-  claim if present == base and retracted.is_empty() and later.is_empty() { result == draft }
-
-  if present == base and retracted.is_empty() and later.is_empty() { return copy draft }
-  edits = Edits.of(split_skipping_bom(base), split_skipping_bom(draft))
-  chosen = plan(edits, split_skipping_bom(present), retracted, later)
-  Layout.of(present).apply(chosen, Layout.of(draft))
-}
-
-fn plan(edits: Edits, present: [Paragraph], retracted: Set<Paragraph>, later: Later) -> Plan {
+fn plan(history: History, present: [Paragraph], retracted: Set<Paragraph>) -> Plan {
   // A paragraph that the present text no longer has never comes back.
-  claim brings_none_back(result.added, edits.base, edits.draft, present)
+  claim brings_none_back(result.added, history.edits.base, history.edits.draft, present)
 
   // Nor does one that has been retracted.
-  claim every addition in result.added { not retracted.has(edits.draft[addition.source]) }
+  claim every addition in result.added { not retracted.has(history.edits.draft[addition.source]) }
 
   // Nor is a repeat added again once it has been published.
-  claim every addition in result.added { not later.published.has(addition.source) }
+  claim every addition in result.added { not history.published_repeats.has(addition.source) }
 
-  fates = fates_of(edits, present, retracted, later)
+  edits = history.edits
+  fates = fates_of(history, present, retracted)
   made = changes(edits.base, present)
-  (placed, clashing) = place_changes(edits.own_changes, made, later.cut, fates)
+  (placed, clashing) = place_changes(edits.own_changes, made, history.corrected, fates)
 
   // If the present text has an order of its own, any move could undo it.
   is_reordered = not moves(edits.base, present, made).is_empty()
   stopped = if is_reordered { edits.own_changes } else { clashing }
   removed = pick_removals(placed, present, unmoved(edits.draft, stopped, fates))
 
-  published = later.published.map(at => edits.draft[at])
+  published = history.published_repeats.map(at => edits.draft[at])
   room = room_to_add(edits.base, edits.draft, present, published, removed)
   Plan { removed: Set.of(removed), added: pick_additions(placed, edits.draft, fates, room) }
 }
@@ -72,17 +77,13 @@ type Fate =
   | retracted      // It was published, and has since been cut or changed.
 
 // Returns a fate for each place in the draft.
-fn fates_of(
-  edits: Edits,
-  present: [Paragraph],
-  retracted: Set<Paragraph>,
-  later: Later,
-) -> List<Fate> {
+fn fates_of(history: History, present: [Paragraph], retracted: Set<Paragraph>) -> List<Fate> {
+  edits = history.edits
   in_present = Set.of(edits.repeats_shared_by(present))
   List.filled_by(edits.draft.size, at => {
     if retracted.has(edits.draft[at]) { return Fate.retracted }
     if in_present.has(at) { return Fate.added_already }
-    if later.published.has(at) { Fate.retracted } else { Fate.offered }
+    if history.published_repeats.has(at) { Fate.retracted } else { Fate.offered }
   })
 }
 

@@ -1,15 +1,25 @@
+import ./parcel { Parcel }
+
 // Each character is a paragraph.
 fn text_of(letters: Str) -> Text { letters.char_list().map(letter => "{letter}\n").join("\n") }
 
 fn split_of(letters: Str) -> List<Paragraph> { split_skipping_bom(text_of(letters).bytes) }
 
+fn history_of(base: Str, draft: Str) -> History {
+  History.new(Parcel { text: draft.bytes, base: base.bytes })
+}
+
+fn merged_text(history: History, present: Str) -> Text {
+  // The story is empty, so every new paragraph that was published is retracted.
+  merge(history, "", present.bytes).text.utf8_lossy()
+}
+
 // `between` is the story as a turn left it, before the present text.
 fn merged(base: Str, draft: Str, present: Str, retracted: Str = "", between: Str? = none) -> Text {
-  paragraphs = Set.of(split_of(retracted))
-  var later = Later {}
-  later.add(Edits.of(split_of(base), split_of(draft)), split_of(between else base))
-  text = merge(text_of(base).bytes, text_of(draft).bytes, text_of(present).bytes, paragraphs, later)
-    .utf8_lossy()
+  var history = history_of(text_of(base), text_of(draft))
+  history.add(split_of(between else base))
+  history.published_new = Set.of(split_of(retracted))
+  text = merged_text(history, text_of(present))
   letters = text.replace("\n", "")
   expect text == text_of(letters)
   letters
@@ -115,12 +125,11 @@ test "nothing else does, even if it has the same words or was moved for a while"
 
 test "a byte-order mark doesn't disguise a corrected headline" {
   (base, draft) = ("\u{feff}a\n\nb\n\nc\n", "\u{feff}b\n\nc\n\na\n")
-  expect merge(base.bytes, draft.bytes, "\u{feff}A\n\nb\n\nc\n", Set(), Later {}).utf8_lossy()
-    == "\u{feff}A\n\nb\n\nc\n"
+  expect merged_text(history_of(base, draft), "\u{feff}A\n\nb\n\nc\n") == "\u{feff}A\n\nb\n\nc\n"
 }
 
 test "a correction of white space stays" {
-  expect merge("a\r\n\r\nb\r\n", "a\r\n\r\nB\r\n", "a  \n\n\nb\n", Set(), Later {}).utf8_lossy()
+  expect merged_text(history_of("a\r\n\r\nb\r\n", "a\r\n\r\nB\r\n"), "a  \n\n\nb\n")
     == "a  \n\n\nB\r\n"
 }
 

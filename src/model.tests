@@ -1,14 +1,13 @@
 // Runs the real main beside a plain model of NOTES.md, which has no files, locks or clock. It uses
 // the real merge, which merge.tests compares with a model of its own.
 import server/scenarios { HostProcess, power_loss, run_command, wait, write_file }
-import ./edits { Edits }
-import ./merge { Later, merge }
+import ./history { History }
+import ./merge { merge }
 import ./newsroom {
   Keyboards, Typed, delete_hidden_folder, dismissal, draft, from_turn, in_newsroom, keys, open,
   story, stranded,
 }
 import ./parcel { Parcel }
-import ./repeats { not_merged }
 import ./roster { Rank }
 
 with Keyboards = Typed.new()
@@ -113,22 +112,20 @@ fn Model.merged(self, parked: ModelParked, present: [Word]) -> List<Word> {
     if was_published and is_gone and not parked.base.has(word) { retracted.add(word.name.bytes) }
   }
 
-  words_of(
-    merge(
-      text_of(parked.base).bytes,
-      text_of(parked.text).bytes,
-      text_of(present).bytes,
-      retracted,
-      @later(parked),
-    )
-  )
+  history = @history_of(parked)
+  (current, target) = (text_of(@story), text_of(present))
+  expect history.retracted(current.bytes, target.bytes) == retracted
+  words_of(merge(history, current.bytes, target.bytes).text)
 }
 
-fn Model.later(self, parked: ModelParked) -> Later {
-  edits = Edits.of(paragraphs_of(parked.base), paragraphs_of(parked.text))
-  var later = Later {}
-  for turn in @turns[parked.at + 1..] { later.add(edits, paragraphs_of(turn.base)) }
-  later
+fn Model.history_of(self, parked: ModelParked) -> History {
+  var history = History.new(Parcel {
+    text: text_of(parked.text).into_bytes(),
+    base: text_of(parked.base).into_bytes(),
+  })
+
+  for turn in @turns[parked.at + 1..] { history.add(paragraphs_of(turn.base)) }
+  history
 }
 
 fn Model.lost_repeats(
@@ -137,12 +134,7 @@ fn Model.lost_repeats(
   present: [Word],
   merged: [Word],
 ) -> List<LostRepeat> {
-  stored = Parcel {
-    text: text_of(parked.text).into_bytes(),
-    base: text_of(parked.base).into_bytes(),
-  }
-
-  lost = not_merged(stored, @later(parked), text_of(present).bytes, text_of(merged).bytes)
+  lost = @history_of(parked).lost_repeats(text_of(present).bytes, text_of(merged).bytes)
   words_of(lost.join(" "))
     .map(word => LostRepeat { at: parked.at, word, in_story: count(word, @story) })
 }

@@ -4,15 +4,16 @@
 // the one to carry, so no crash can leave a draft in both places, or in neither.
 import ./carry { Carried }
 import ./draft { Draft }
-import ./merge { merge }
+import ./history { History }
+import ./merge { Merged, merge }
 import ./opening { Opening }
 import ./paragraphs { Paragraph, split_skipping_bom, without }
 import ./parcel { Parcel }
-import ./published { Published, check_none_deleted, follow, settle_before }
-import ./repeats { LeftOut, not_merged }
+import ./repeats { LeftOut }
 import ./roster { Parked, Roster, Turn }
 import ./story { Story }
 import ./tally { Tally }
+import ./versions { Versions, check_none_deleted, settle_before }
 
 // `carried` is what turn `by` would have started from, and `current` is the story's text.
 pub fn park(
@@ -64,34 +65,27 @@ pub fn resume(story: Story, roster: Roster, take carried: Carried, current: [u8]
   // A draft only leaves the list if it has been read and merged.
   claim every turn in result.resumes {
     any read_parked(_, parked) returned stored {
-      parked.turn == turn and merge(base: stored.base, draft: stored.text) returned _
+      parked.turn == turn and any merge(history, _, _) returned _ { history.stored == stored }
     }
   }
 
   // It only stays if it or a later turn is missing or can't be read, and its warning isn't lost.
   claim every parked in roster.parked {
-    read_parked(parked: parked) failed _
-      or Published.add_turns_after(turn: parked.turn) failed _
-      or check_none_deleted(parked: parked) failed _
-      or follow(first: parked.turn + 1) failed _
+    is_obstructed(parked)
       or (result.resumes.has(parked.turn)
         and (not parked.is_unchecked or result.caveats.has(:unchecked)))
   }
 
-  // It's merged without its retracted paragraphs, once the turns after it have been read.
-  claim before merge(_, _, present, retracted, _) {
-    last Published.retracted(current: current, present: present) returned retracted
-      and last Published.add_turns_after returned _
-  }
-
-  // It's merged with what all of those turns were found to have cut and published.
-  claim before merge(base, text, _, _, later) {
-    last follow(stored: Parcel { text, base }, last: roster.last_turn() - 1) returned later
+  // It's merged with what the turns after it were found to have done, and the story as it is now.
+  claim before merge(history, text, _) {
+    text == current and any trace_all(_, traced, _) returned traces {
+      traced == roster and any found in traces { found.past == :known(history) }
+    }
   }
 
   claim result.parks is none
   claim if not result.resumes.is_empty() {
-    result.caveats.has(:resumed) and result.text is some(text) and last merge returned text
+    result.caveats.has(:resumed) and last merge returned merged and result.text == merged.text
   }
 
   claim if result.resumes.is_empty() {
@@ -99,25 +93,15 @@ pub fn resume(story: Story, roster: Roster, take carried: Carried, current: [u8]
   }
 
   var opening = Opening.of(carried), losses = Losses {}
-  var published = Published.new(roster.last_turn())
-  for parked in reverse roster.parked {
-    (stored, later) = {
-      published.add_turns_after(story, parked.turn, current)
-      check_none_deleted(story, roster, parked)
-      parcel = read_parked(story, parked)
-      (parcel, follow(story, parcel, parked.turn + 1, roster.last_turn() - 1, current))
-    } catch e {
-      opening.leave_parked(parked, "{e}")
-      continue
+  for Trace { parked, past } in reverse trace_all(story, roster, current) {
+    match past {
+      :unknown(why) => opening.leave_parked(parked, why)
+      :known(history) => {
+        merged = merge(history, current, opening.text_or(current))
+        losses.add(parked.turn, merged)
+        opening.resume(parked, merged.text)
+      }
     }
-
-    new = paragraphs.without(split_skipping_bom(stored.text), split_skipping_bom(stored.base))
-    present = copy opening.text_or(current)
-    retracted = published.retracted(new, current, present)
-    merged = merge(stored.base, stored.text, present, retracted, later)
-    offered = new.filter(paragraph => not retracted.has(paragraph))
-    losses.add(parked.turn, offered, not_merged(stored, later, present, merged))
-    opening.resume(parked, merged)
   }
 
   if not opening.resumes.is_empty() {
@@ -128,13 +112,66 @@ pub fn resume(story: Story, roster: Roster, take carried: Carried, current: [u8]
   opening
 }
 
+data Trace { parked: Parked, past: Past }
+
+type Past = known(History) | unknown(why: Text)
+
+// Finds every parked draft's history, in one pass over the later turns. A turn that can't be read
+// may have published anything, so the drafts from before it have none.
+fn trace_all(story: Story, roster: Roster, current: [u8]) -> List<Trace> {
+  var traces = roster.parked.map(parked => Trace.begin(story, roster, parked))
+  oldest = roster.parked.map(parked => parked.turn).min() else return traces
+  var since = Versions.between(story, oldest, roster.last_turn(), current)
+  {
+    while since.next() is some(version) {
+      for edit one in traces { one.add(since.turn, version) }
+    }
+  } catch e {
+    for edit one in traces {
+      if one.parked.turn < since.turn { one.past = :unknown("{e}") }
+    }
+  }
+
+  traces
+}
+
+fn Trace.begin(story: Story, roster: Roster, parked: Parked) -> Trace {
+  {
+    check_none_deleted(story, roster, parked)
+    Trace { parked, past: :known(History.new(read_parked(story, parked))) }
+  } catch e {
+    Trace { parked, past: :unknown("{e}") }
+  }
+}
+
+// `version` is the story as that turn left it.
+fn Trace.add(edit self, turn: Int, version: [Paragraph]) {
+  if turn <= @parked.turn { return }
+  if edit @past is :known(history) { history.add(version) }
+}
+
+// The draft or a later turn was found to be missing or unreadable.
+spec fn is_obstructed(parked: Parked) -> Bool {
+  read_parked(parked: parked) failed _
+    or check_none_deleted(parked: parked) failed _
+    or any versions.left_by(_, turn, _) failed _ { turn > parked.turn }
+}
+
+fn read_parked(story: Story, parked: Parked) -> Parcel {
+  parcel.load(former_draft(story, parked.turn), parked.by)
+}
+
+fn former_draft(story: Story, turn: Turn) -> Draft {
+  Draft.open(story, turn) else fail story.turns.error("{turn}", :missing)
+}
+
 // What the resumed drafts may have lost. Their new paragraphs are only looked for at the end, since
 // another draft may bring the same words.
 type Losses { offered: Set<Paragraph> = Set(), repeats: List<(Turn, Paragraph)> = [] }
 
-fn Losses.add(edit self, turn: Turn, offered: [Paragraph], lost_repeats: [Paragraph]) {
-  @offered.extend(offered)
-  for paragraph in lost_repeats { @repeats.push((turn, paragraph)) }
+fn Losses.add(edit self, turn: Turn, merged: Merged) {
+  @offered.add_all(merged.offered)
+  for paragraph in merged.lost_repeats { @repeats.push((turn, paragraph)) }
 }
 
 // `text` is the new draft. The same words count once.
@@ -147,12 +184,4 @@ fn Losses.count(self, text: [Paragraph]) -> Int {
 fn Losses.left_out(self, in_story: [Paragraph]) -> List<LeftOut> {
   has = Tally.of(in_story)
   @repeats.map(((turn, paragraph)) => LeftOut { turn, paragraph, in_story: has.count(paragraph) })
-}
-
-fn read_parked(story: Story, parked: Parked) -> Parcel {
-  parcel.load(former_draft(story, parked.turn), parked.by)
-}
-
-fn former_draft(story: Story, turn: Turn) -> Draft {
-  Draft.open(story, turn) else fail story.turns.error("{turn}", :missing)
 }

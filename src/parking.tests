@@ -565,11 +565,11 @@ type Version = List<Word> where 1 <= it.size <= 9
 // A later turn leaves the story as it first was, as Ann drafted it, or as something else.
 type Correction = first | drafted | other(Version)
 
-data History { first: Version, drafted: Version, corrections: List<Correction> }
+data Timeline { first: Version, drafted: Version, corrections: List<Correction> }
   where 1 <= corrections.size <= 3
 
 // The story as each later turn left it.
-fn History.later(self) -> List<List<Word>> {
+fn Timeline.later(self) -> List<List<Word>> {
   @corrections.map(correction => match correction {
     :first => copy @first
     :drafted => copy @drafted
@@ -582,7 +582,7 @@ fn names(words: [Word]) -> List<Str> { words.map(word => word.name) }
 fn count(word: Word, words: [Word]) -> Int { words.count(other => other == word) }
 
 // Parks Ann's draft, makes the corrections, and returns what Cy starts from and is told.
-fn History.play(self) -> (List<Word>, Text) {
+fn Timeline.play(self) -> (List<Word>, Text) {
   write_file("flood.md", text_of(names(@first)))
   ann_hands_over(text_of(names(@drafted)))
   for at, version in @later() { publish("Editor{at}", at + 2, names(version)) }
@@ -592,12 +592,12 @@ fn History.play(self) -> (List<Word>, Text) {
 }
 
 test "whatever the later turns did, resuming takes out nothing that they put in, or the reverse" (
-  history: History,
+  timeline: Timeline,
 ) with scenarios {
   set_time_limit(120s)
   in_newsroom(flood_story, () => {
-    (resumed, _) = history.play()
-    later = history.later()
+    (resumed, _) = timeline.play()
+    later = timeline.later()
     saved = later[later.size - 1]
     for word in Word.all {
       for version in later {
@@ -608,13 +608,13 @@ test "whatever the later turns did, resuming takes out nothing that they put in,
   })
 }
 
-test "once a turn has published the whole draft, resuming it changes nothing" (drawn: History)
+test "once a turn has published the whole draft, resuming it changes nothing" (drawn: Timeline)
     with scenarios {
   set_time_limit(120s)
   in_newsroom(flood_story, () => {
-    history = History { ..drawn, corrections: [:drafted] + drawn.corrections[1..] }
-    (resumed, told) = history.play()
-    saved = history.later()[history.corrections.size - 1]
+    timeline = Timeline { ..drawn, corrections: [:drafted] + drawn.corrections[1..] }
+    (resumed, told) = timeline.play()
+    saved = timeline.later()[timeline.corrections.size - 1]
     expect resumed == saved
     expect stranded().is_empty() and not told.contains("kept for review")
   })
@@ -622,13 +622,13 @@ test "once a turn has published the whole draft, resuming it changes nothing" (d
 
 test "a new paragraph that was published twice doesn't return where it was cut" with scenarios {
   in_newsroom(flood_story, () => {
-    history = History {
+    timeline = Timeline {
       first: [:flood],
       drafted: [:strike, :strike, :flood],
       corrections: [:drafted, :other([:strike])],
     }
 
-    expect history.play().0 == [:strike]
+    expect timeline.play().0 == [:strike]
   })
 }
 
@@ -655,8 +655,8 @@ test "whatever words it has, each addition returns, or else is counted and liste
   }
 
   in_newsroom(flood_story, () => {
-    history = History { first, drafted, corrections: [:other(later[0]), :other(later[1])] }
-    (resumed, told) = history.play()
+    timeline = Timeline { first, drafted, corrections: [:other(later[0]), :other(later[1])] }
+    (resumed, told) = timeline.play()
     var lost = List<Text>()
     for word in Word.all {
       (added, saved) = (count(word, drafted) - count(word, first), count(word, later[1]))

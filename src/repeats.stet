@@ -2,27 +2,15 @@
 // paragraphs go by their words, and these words have been published.
 import json { Json }
 import ./draft { Draft }
-import ./edits { Edits, repeats_in }
-import ./merge { Later }
+import ./edits { repeats_in }
+import ./history { History }
 import ./paragraphs { Paragraph, split_skipping_bom, without }
-import ./parcel { Parcel }
-import ./published { follow }
+import ./parcel
 import ./review
 import ./roster { Parked, Roster, Turn }
 import ./story { Story, damaged }
-import ./tally { Tally, repeats_of, surplus }
-
-// Returns those that haven't been published, that the `present` text hadn't added too, and that the
-// `merged` one didn't gain.
-pub fn not_merged(stored: Parcel, later: Later, present: [u8], merged: [u8]) -> List<Paragraph> {
-  (base, drafted) = (split_skipping_bom(stored.base), split_skipping_bom(stored.text))
-  places = repeats_in(base, drafted)
-  if places.is_empty() { return [] }
-  before = split_skipping_bom(present)
-  added = later.published.union(Set.of(Edits.of(base, drafted).repeats_shared_by(before)))
-  gained = surplus(before, split_skipping_bom(merged))
-  surplus(gained, repeats_of(base + added.map(at => drafted[at]), drafted))
-}
+import ./tally { Tally, repeats_of }
+import ./versions { Versions }
 
 // The draft from `turn` had a repeat of the paragraph, and was resumed without it. The story
 // then had it `in_story` times.
@@ -44,21 +32,17 @@ pub fn left_out_by(story: Story, turn: Turn, last_turn: Int, current: [u8]) -> L
     fail damaged(story.turns, "{turn}/left-out", "{e}")
   }).left_out
 
-  // A turn that can't be read isn't known to have published anything.
-  for later in turn..=last_turn {
-    version = (Draft.open(story, later)?.base(current) catch _ { none }) else continue
-    waiting = not_added_by(version, waiting)
+  // A repeat counts as published by a version that has more of them than the one before. A turn
+  // that can't be read isn't known to have published anything.
+  var since = Versions.between(story, turn - 1, last_turn + 1, current)
+  var later = Tally.of(split_skipping_bom(current))
+  while (since.next() catch _ { continue }) is some(version) {
+    earlier = Tally.of(version)
+    waiting.retain(left => later.count(left.paragraph) <= earlier.count(left.paragraph))
+    later = earlier
   }
 
-  not_added_by(current, waiting)
-}
-
-// A repeat counts as published by a version that has more of them than the one before.
-fn not_added_by(version: [u8], waiting: [LeftOut]) -> List<LeftOut> {
-  has = Tally.of(split_skipping_bom(version))
-  waiting
-    .filter(left => has.count(left.paragraph) <= left.in_story)
-    .map(left => LeftOut { ..left, in_story: has.count(left.paragraph) })
+  waiting.filter(left => later.count(left.paragraph) <= left.in_story)
 }
 
 // Returns a parked draft's unpublished repeats whose words the story no longer has.
@@ -73,8 +57,17 @@ pub fn without_a_place(
   drafted = split_skipping_bom(stored.text)
   words = repeats_in(split_skipping_bom(stored.base), drafted).map(at => drafted[at])
   if words.is_empty() or without(words, split_skipping_bom(current)).is_empty() { return [] }
-  later = follow(story, stored, parked.turn + 1, roster.last_turn(), current) catch _ { Later {} }
-  without(not_merged(stored, later, current, current), split_skipping_bom(current))
+
+  // If a later turn can't be read, none of them is taken to have published anything.
+  var history = History.new(stored)
+  var since = Versions.between(story, parked.turn, roster.last_turn() + 1, current)
+  {
+    while since.next() is some(version) { history.add(version) }
+  } catch _ {
+    history.published_repeats.clear()
+  }
+
+  without(history.lost_repeats(current, current), split_skipping_bom(current))
 }
 
 // Sorts repeats that the draft from `turn` has by the turn that wrote them. If that can't be
