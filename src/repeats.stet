@@ -1,4 +1,5 @@
-// Finds the repeats that a parked draft added, and that don't return. The desk's other
+// Keeps track of the repeats that a parked draft added, and that don't return. A repeat is a
+// paragraph whose words the draft has elsewhere too, such as a second `* * *`. The desk's other
 // paragraphs go by their words, and these words have been published.
 import json { Json }
 import ./draft { Draft }
@@ -25,8 +26,29 @@ pub fn record(resumer: Draft, left_out: [LeftOut]) {
   if not left_out.is_empty() { resumer.write("left-out", json.encode(Record { left_out })) }
 }
 
+// Returns the repeats that were left out as this turn began, or that its own parked draft has no
+// place for. They're grouped by the turn whose draft had them.
+pub fn lost_in(
+  story: Story,
+  roster: Roster,
+  turn: Turn,
+  current: [u8],
+) -> Map<Turn, List<Paragraph>> {
+  var lost = Map<Turn, List<Paragraph>>()
+  for left in left_out_by(story, turn, roster.last_turn(), current) {
+    lost.get_or_insert(left.turn, []).push(left.paragraph)
+  }
+
+  // Whoever opens the story is told of a parked draft that can't be read.
+  for parked in roster.parked.filter(parked => parked.turn == turn) {
+    lost[turn] = without_a_place(story, roster, parked, current) catch _ { [] }
+  }
+
+  lost.filter((_, words) => not words.is_empty())
+}
+
 // Returns the repeats that were left out as that turn began, and haven't been published since.
-pub fn left_out_by(story: Story, turn: Turn, last_turn: Int, current: [u8]) -> List<LeftOut> {
+fn left_out_by(story: Story, turn: Turn, last_turn: Int, current: [u8]) -> List<LeftOut> {
   stored = Draft.open(story, turn)?.read("left-out") else return []
   var waiting = (json.decode_saved<Record>(stored) catch json.Error(e) {
     fail damaged(story.turns, "{turn}/left-out", "{e}")
@@ -46,12 +68,7 @@ pub fn left_out_by(story: Story, turn: Turn, last_turn: Int, current: [u8]) -> L
 }
 
 // Returns a parked draft's unpublished repeats whose words the story no longer has.
-pub fn without_a_place(
-  story: Story,
-  roster: Roster,
-  parked: Parked,
-  current: [u8],
-) -> List<Paragraph> {
+fn without_a_place(story: Story, roster: Roster, parked: Parked, current: [u8]) -> List<Paragraph> {
   former = Draft.open(story, parked.turn) else return []
   stored = parcel.load(former, parked.by)
   drafted = split_skipping_bom(stored.text)
