@@ -57,6 +57,10 @@ pub fn Draft.open(story: Story, turn: Turn) -> Draft? {
   Draft { story, turn, author }
 }
 
+pub fn Draft.open_existing(story: Story, turn: Turn) -> Draft {
+  Draft.open(story, turn) else fail story.turns.error("{turn}", :missing)
+}
+
 pub fn Draft.create(story: Story, holder: Holder, base: [u8], text: [u8]) -> Draft {
   from story
 

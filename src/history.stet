@@ -24,8 +24,18 @@ pub fn History.new(take stored: Parcel) -> History {
 
 // `version` is the story as a later turn left it. The turns may be added in any order.
 pub fn History.add(edit self, version: [Paragraph]) {
-  if version == @edits.base { return }
+  // Nothing is forgotten or made up.
+  claim @stored == old @stored and identical(@edits, old @edits)
+  claim every paragraph: Paragraph {
+    @published_new.has(paragraph)
+      == ((old @published_new).has(paragraph)
+        or (@edits.new.has(paragraph) and version.has(paragraph)))
+  }
+
+  claim @corrected.has_all(old @corrected) and @published_repeats.has_all(old @published_repeats)
+
   @published_new.extend(version.filter(paragraph => @edits.new.has(paragraph)))
+  if version == @edits.base { return }  // Matching places is slow, and would find nothing.
   @published_repeats.extend(@edits.repeats_shared_by(version))
   @corrected.extend(@edits.removals_shared_by(version))
 }

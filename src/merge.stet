@@ -78,6 +78,13 @@ type Fate =
 
 // Returns a fate for each place in the draft.
 fn fates_of(history: History, present: [Paragraph], retracted: Set<Paragraph>) -> List<Fate> {
+  claim result.size == history.edits.draft.size
+  claim every at, fate in result {
+    if fate is :offered {
+      not retracted.has(history.edits.draft[at]) and not history.published_repeats.has(at)
+    }
+  }
+
   edits = history.edits
   in_present = Set.of(edits.repeats_shared_by(present))
   List.filled_by(edits.draft.size, at => {
@@ -205,9 +212,21 @@ fn pick_additions(
   fates: [Fate],
   take room: Tally,
 ) -> List<Addition> {
+  claim every addition in result {
+    source = addition.source
+    0 <= source < draft.size
+      and source < fates.size
+      and fates[source] is :offered
+      and (old room).count(draft[source]) > 0
+  }
+
   var added = List<Addition>()
   for Placed { change, start } in placed {
+    invariant every paragraph: Paragraph { room.count(paragraph) <= (old room).count(paragraph) }
+
     for source in change.new_from..change.new_to {
+      invariant every paragraph: Paragraph { room.count(paragraph) <= (old room).count(paragraph) }
+
       if fates[source] is :offered and room.use_one(draft[source]) {
         added.push(Addition { source, before: start })
       }

@@ -4,16 +4,16 @@
 // the one to carry, so no crash can leave a draft in both places, or in neither.
 import ./carry { Carried }
 import ./draft { Draft }
-import ./history { History }
 import ./merge { Merged, merge }
 import ./opening { Opening }
 import ./paragraphs { Paragraph, split_skipping_bom, without }
-import ./parcel { Parcel }
+import ./parcel
 import ./repeats { LeftOut }
 import ./roster { Parked, Roster, Turn }
 import ./story { Story }
 import ./tally { Tally }
-import ./versions { Versions, check_none_deleted, settle_before }
+import ./tracing { Trace, is_obstructed, trace_all }
+import ./versions { settle_before }
 
 // `carried` is what turn `by` would have started from, and `current` is the story's text.
 pub fn park(
@@ -46,7 +46,7 @@ pub fn park(
 
   :unsaved(text, caveats) = carried else return Opening.of(carried)
   turn = roster.draft_to_carry else panic("a draft was carried")
-  former = former_draft(story, turn)
+  former = Draft.open_existing(story, turn)
   parcel.store(former, by, text, current)
   parks = Parked {
     turn,
@@ -64,17 +64,13 @@ pub fn park(
 pub fn resume(story: Story, roster: Roster, take carried: Carried, current: [u8]) -> Opening {
   // A draft only leaves the list if it has been read and merged.
   claim every turn in result.resumes {
-    any read_parked(_, parked) returned stored {
+    any tracing.read_parked(_, parked) returned stored {
       parked.turn == turn and any merge(history, _, _) returned _ { history.stored == stored }
     }
   }
 
   // It only stays if it or a later turn is missing or can't be read, and its warning isn't lost.
-  claim every parked in roster.parked {
-    is_obstructed(parked)
-      or (result.resumes.has(parked.turn)
-        and (not parked.is_unchecked or result.caveats.has(:unchecked)))
-  }
+  claim every parked in roster.parked { is_obstructed(parked) or is_resumed(parked, result) }
 
   // It's merged with what the turns after it were found to have done, and the story as it is now.
   claim before merge(history, text, _) {
@@ -85,7 +81,10 @@ pub fn resume(story: Story, roster: Roster, take carried: Carried, current: [u8]
 
   claim result.parks is none
   claim if not result.resumes.is_empty() {
-    result.caveats.has(:resumed) and last merge returned merged and result.text == merged.text
+    result.caveats.has(:resumed)
+      and result.text is some(text)
+      and last merge returned merged
+      and merged.text == text
   }
 
   claim if result.resumes.is_empty() {
@@ -93,7 +92,12 @@ pub fn resume(story: Story, roster: Roster, take carried: Carried, current: [u8]
   }
 
   var opening = Opening.of(carried), losses = Losses {}
-  for Trace { parked, past } in reverse trace_all(story, roster, current) {
+  traces = trace_all(story, roster, current)
+  for at, Trace { parked, past } in reverse traces {
+    invariant every done in at..traces.size {
+      traces[done].past is :unknown(_) or is_resumed(traces[done].parked, opening)
+    }
+
     match past {
       :unknown(why) => opening.leave_parked(parked, why)
       :known(history) => {
@@ -112,57 +116,8 @@ pub fn resume(story: Story, roster: Roster, take carried: Carried, current: [u8]
   opening
 }
 
-data Trace { parked: Parked, past: Past }
-
-type Past = known(History) | unknown(why: Text)
-
-// Finds every parked draft's history, in one pass over the later turns. A turn that can't be read
-// may have published anything, so the drafts from before it have none.
-fn trace_all(story: Story, roster: Roster, current: [u8]) -> List<Trace> {
-  var traces = roster.parked.map(parked => Trace.begin(story, roster, parked))
-  oldest = roster.parked.map(parked => parked.turn).min() else return traces
-  var since = Versions.between(story, oldest, roster.last_turn(), current)
-  {
-    while since.next() is some(version) {
-      for edit one in traces { one.add(since.turn, version) }
-    }
-  } catch e {
-    for edit one in traces {
-      if one.parked.turn < since.turn { one.past = :unknown("{e}") }
-    }
-  }
-
-  traces
-}
-
-fn Trace.begin(story: Story, roster: Roster, parked: Parked) -> Trace {
-  {
-    check_none_deleted(story, roster, parked)
-    Trace { parked, past: :known(History.new(read_parked(story, parked))) }
-  } catch e {
-    Trace { parked, past: :unknown("{e}") }
-  }
-}
-
-// `version` is the story as that turn left it.
-fn Trace.add(edit self, turn: Int, version: [Paragraph]) {
-  if turn <= @parked.turn { return }
-  if edit @past is :known(history) { history.add(version) }
-}
-
-// The draft or a later turn was found to be missing or unreadable.
-spec fn is_obstructed(parked: Parked) -> Bool {
-  read_parked(parked: parked) failed _
-    or check_none_deleted(parked: parked) failed _
-    or any versions.left_by(_, turn, _) failed _ { turn > parked.turn }
-}
-
-fn read_parked(story: Story, parked: Parked) -> Parcel {
-  parcel.load(former_draft(story, parked.turn), parked.by)
-}
-
-fn former_draft(story: Story, turn: Turn) -> Draft {
-  Draft.open(story, turn) else fail story.turns.error("{turn}", :missing)
+spec fn is_resumed(parked: Parked, opening: Opening) -> Bool {
+  opening.resumes.has(parked.turn) and (not parked.is_unchecked or opening.caveats.has(:unchecked))
 }
 
 // What the resumed drafts may have lost. Their new paragraphs are only looked for at the end, since

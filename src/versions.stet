@@ -23,6 +23,34 @@ pub fn Versions.between(story: Story, after: Int, before: Int, current: [u8]) ->
 // Returns the paragraphs of the next version that differs from the last. If a turn can't be read it
 // fails, and a caller that can do without that turn may call it again.
 pub fn Versions.next(edit self) -> List<Paragraph>? {
+  // No turn is passed over, and none is read that wasn't asked for.
+  claim @after == old @after and @turn <= old @turn
+  claim if succeeds {
+    every turn in @turn..old @turn { left_by(turn: turn) returned _ }
+  }
+
+  claim if succeeds and result is none { @turn <= @after + 1 }
+  claim every left_by(_, turn, _) returned _ { @after < turn and @turn <= turn < old @turn }
+
+  // A failure is that of the last turn that was tried.
+  claim if fails {
+    any left_by(_, turn, _) failed _ { turn == @turn }
+      and every turn in @turn + 1..old @turn { left_by(turn: turn) returned _ }
+  }
+
+  // A version is what that turn left, and any that was passed over is the same as the last one.
+  claim if succeeds and result is some(version) {
+    any left_by(_, turn, _) returned some(text) {
+      turn == @turn and @last_text == text and version == split_skipping_bom(text)
+    }
+  } else {
+    @last_text == old @last_text
+  }
+
+  claim every left_by(_, turn, _) returned text {
+    text is none or text == old @last_text or (turn == @turn and text == @last_text)
+  }
+
   while @turn - 1 > @after {
     @turn -= 1
     text = left_by(@story, @turn, @current) else continue
