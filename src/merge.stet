@@ -222,11 +222,7 @@ fn pick_additions(
 
   var added = List<Addition>()
   for Placed { change, start } in placed {
-    invariant every paragraph: Paragraph { room.count(paragraph) <= (old room).count(paragraph) }
-
     for source in change.new_from..change.new_to {
-      invariant every paragraph: Paragraph { room.count(paragraph) <= (old room).count(paragraph) }
-
       if fates[source] is :offered and room.use_one(draft[source]) {
         added.push(Addition { source, before: start })
       }

@@ -78,8 +78,8 @@ fn was_cut_off(draft: Draft) -> Bool {
 
 // The wrapper holds this for as long as its editor runs. Returns none if a successor is trying it.
 pub fn lock_for_editor(draft: Draft) -> io.Lock? {
-  draft.story.turns.subfolder(draft.editor_folder())
-      .lock(wait: 0s) catch io.Error { reason: :busy, .. } {
+  turns = draft.story.turns
+  turns.subfolder(draft.editor_folder()).lock(wait: 0s) catch io.Error { reason: :busy, .. } {
     none
   }
 }

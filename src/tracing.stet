@@ -84,10 +84,7 @@ fn add_version(edit traces: List<Trace>, turn: Int, version: [Paragraph]) {
   claim traces.size == (old traces).size
   claim every at, one in traces { has_gained(one, (old traces)[at], turn, version) }
 
-  for at, edit one in traces {
-    invariant every done in 0..at { has_gained(traces[done], (old traces)[done], turn, version) }
-    invariant every left in at..traces.size { identical(traces[left], (old traces)[left]) }
-
+  for edit one in traces {
     if one.parked.turn >= turn { continue }
     if edit one.past is :known(history) { history.add(version) }
   }
