@@ -13,8 +13,8 @@ import ./story { Story, damaged }
 import ./tally { Tally, repeats_of }
 import ./versions { Versions }
 
-// The draft from `turn` had a repeat of the paragraph, and was resumed without it. The story
-// then had it `in_story` times.
+// The draft from `turn` had a repeat of the paragraph, and was resumed without it. The story then
+// had it `in_story` times.
 pub data LeftOut { turn: Turn, paragraph: Paragraph, in_story: Int }
 
 data Record { left_out: List<LeftOut> }
@@ -87,8 +87,8 @@ fn without_a_place(story: Story, roster: Roster, parked: Parked, current: [u8]) 
   without(history.lost_repeats(current, current), split_skipping_bom(current))
 }
 
-// Sorts repeats that the draft from `turn` has by the turn that wrote them. If that can't be
-// told, they stay with this one.
+// Sorts repeats that the draft from `turn` has by the turn that wrote them. If that can't be told,
+// they stay with this one.
 pub fn by_writer(
   story: Story,
   roster: Roster,

@@ -1,12 +1,12 @@
 // Decides by their words which paragraphs of a story's drafts are stranded. It uses no ports.
-import ./paragraphs
+import ./paragraphs { Paragraph }
 
 // Goes through a story's turns from the latest to the first. A paragraph is safe if it's been in
 // the story at some time since its turn, or is on its way there in the present holder's draft.
-pub type Sieve { pub readonly safe: Set<paragraphs.Paragraph> }
+pub type Sieve { pub readonly safe: Set<Paragraph> }
 
-pub fn Sieve.new(story: [paragraphs.Paragraph], holders_draft: [paragraphs.Paragraph]) -> Sieve {
-  claim every paragraph: paragraphs.Paragraph {
+pub fn Sieve.new(story: [Paragraph], holders_draft: [Paragraph]) -> Sieve {
+  claim every paragraph: Paragraph {
     result.safe.has(paragraph) == (story.has(paragraph) or holders_draft.has(paragraph))
   }
 
@@ -19,12 +19,12 @@ pub fn Sieve.new(story: [paragraphs.Paragraph], holders_draft: [paragraphs.Parag
 // left it, and `reviewed` has those that the desk has dismissed.
 pub fn Sieve.sift(
   edit self,
-  base: [paragraphs.Paragraph],
-  written: [paragraphs.Paragraph],
-  reviewed: [paragraphs.Paragraph],
-) -> List<paragraphs.Paragraph> {
+  base: [Paragraph],
+  written: [Paragraph],
+  reviewed: [Paragraph],
+) -> List<Paragraph> {
   // Nothing becomes safe except by having been in the story.
-  claim every paragraph: paragraphs.Paragraph {
+  claim every paragraph: Paragraph {
     @safe.has(paragraph) == ((old @safe).has(paragraph) or base.has(paragraph))
   }
 

@@ -1,5 +1,5 @@
 // Each word is a paragraph.
-fn words(text: Str) -> List<paragraphs.Paragraph> { text.words().map(word => copy word.bytes) }
+fn words(text: Str) -> List<Paragraph> { text.words().map(word => copy word.bytes) }
 
 test "a paragraph that a later turn saved isn't stranded, even if it has been cut since" {
   var sieve = Sieve.new(words("lead"), [])
