@@ -126,7 +126,6 @@ If a script runs `handover save`, `hold` or `yield` in the background, send its 
 When the editor is vim, what you type is part of the unsaved draft even if you never write it. It needs no setup, and text counts once it has been left alone for 10 seconds, in any mode.
 - If you quit without writing while the story is yours, as by `:q!` or `:cq`, it's thrown away. What you type after being told that the story has been handed over goes only to the desk, and stays there when you quit.
 - `handover save` and quitting publish only what was written.
-- Nothing is copied from a buffer that vim encrypts, or in its restricted mode.
 
 ## How a late save is stopped
 Each session holds an flock on a folder of its own, and saves by renaming a file from that folder onto the story. A takeover removes the folder before the next turn begins. So the kernel refuses the rename, even if the session was suspended just before making it. The queue is kept in the *ledger*, a series of numbered files with no lock that a suspended process could hold. All of this is in `.flood.md.handover/`, beside the story, along with every turn's draft.

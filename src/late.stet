@@ -7,8 +7,8 @@ import ./typing
 
 const look_every: Millis = 1000
 
-// The promise is 10 seconds, and vim's copy and the look each take up to one. What's gone sooner
-// than this is likely to be a slip, or a paragraph in the middle of being reworded.
+// The promise is 10 seconds, and vim's snapshot and the look each take up to one. What's gone
+// sooner than this is likely to be a slip, or a paragraph in the middle of being reworded.
 const settling_time: Millis = 5000
 
 pub type Late {
